@@ -1,0 +1,18 @@
+// A manager's buildings.
+import ../../src/buildings
+import ./layout { Field, Layout }
+
+view BuildingsScreen() at "/" in Layout {
+  live cards = await Server.buildings.mine()
+
+  <h1>"Your buildings"</h1>
+  <ul class="list">
+    for card in @cards { <li>"{card.premises.name}, {card.premises.address}"</li> }
+  </ul>
+  <form on.submit={_ = await Server.buildings.add(form)}>
+    <Field label="Building name" name="name" required/>
+    <Field label="Address" name="address" required/>
+    <button class="primary">"Add building"</button>
+  </form>
+  <button on.click={Server.sign_out("/")}>"Sign out"</button>
+}
