@@ -12,6 +12,7 @@ export query mine(user: User, db: State) -> List<BuildingCard> {
 
 // Returns the new building's id.
 export mutation add(user: User, edit db: State, edit tx: Tx, premises: Premises) -> Text {
+  access.check_is_manager(user)
   id = tx.new_id()
   db.buildings.insert(id, Building { manager_id: user.id, premises })
   id

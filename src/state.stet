@@ -31,32 +31,32 @@ pub const store_options: saved_state.Options = saved_state.Options {
   members: members.Options {
     token_transport: :cookie,
     names: :confirmed_emails,
-    // So that an admin who leaves can be removed by another. Any admin can then demote or disable
-    // the rest, so say that in your README.
-    top_role: Role.admin.rank(),
+    // So that a supervisor who leaves can be removed by another.
+    top_role: Role.supervisor.rank(),
   },
 }
 
 pub State is saved_state.Stored {
   keeps_members = true
   keeps_jobs = true
-  staff_role = Role.staff.rank()  // The lowest rank for an export that takes `Staff`.
+  staff_role = Role.supervisor.rank()  // The lowest rank for an export that takes `Staff`.
 
   // This runs after every change, whichever mutation, job or sign-up made it. If a rule is broken,
-  // nothing is saved. To add a rule, copy one of these, and test it in state.tests.
+  // nothing is saved.
   fn rules(before: State, after: State, edit tx: saved_state.Tx) {
     // A new table won't compile until it's listed here. Give it a rule, or write `name: _`.
     State { names, buildings } = after
 
     only_own_name = names.all_changes(before.names, (member_id, _, _) => member_id == tx.user_id)
     tx.guard_rule(
-      "only staff can set someone else's name",
-      only_own_name or tx.role >= Role.staff.rank(),
+      "only a supervisor can set someone else's name",
+      only_own_name or tx.role >= Role.supervisor.rank(),
     )
 
     only_own_buildings = buildings.all_changes(before.buildings, (_, was, now) => {
       (was is none or was?.manager_id == tx.user_id)
         and (now is none or now?.manager_id == tx.user_id)
+        and roles.with_rank(tx.role) is :manager
     })
 
     kept_own_buildings = tx.keeps_rule("only its manager changes a building", only_own_buildings)

@@ -18,10 +18,10 @@ fn is_allowed(user_id: Str, role: Int = 0, make_edit: fn(edit State)) -> Bool {
   tx.broken_rule is none  // It's an Error, whose text() is the rule's message, or else its name.
 }
 
-test "only staff can set someone else's name" {
+test "only a supervisor can set someone else's name" {
   expect is_allowed("ann", current => current.names.put("ann", "Ann"))
   expect not is_allowed("bo", current => current.names.put("ann", "Ann"))
-  expect is_allowed("bo", Role.staff.rank(), current => current.names.put("ann", "Ann"))
+  expect is_allowed("bo", Role.supervisor.rank(), current => current.names.put("ann", "Ann"))
 }
 
 test "only its manager changes a building" {
@@ -30,4 +30,5 @@ test "only its manager changes a building" {
   expect not is_allowed("bo", current => current.buildings.remove("mill"))
   expect not is_allowed("bo", current => current.buildings.put("mill", mill_of("bo")))
   expect not is_allowed("bo", current => current.buildings.put("new", mill_of("ann")))
+  expect not is_allowed("ann", Role.dispatcher.rank(), current => current.buildings.remove("mill"))
 }

@@ -1,25 +1,41 @@
-// The page. Each screen is a view with an address. To add one, write it in a file of its own and
-// import that file here.
+// The page. Each screen is a view with an address, in one of the files that's imported here.
 import calls { CallError }
+import router
 import site
-import ./layout { Layout }
+import ../../src/account
 import ./account_screen
 import ./buildings_screen
+import ./layout { Layout, Lobby }
 import ./people_screen
 import ./reset_screens
+import ./shell { Shell }
 import ./sign_in { SignInForm }
 
-// The page's settings, which an ordinary app leaves as they are.
 const config = site.Config {}
+
+// Sends each person on to the screen where they work.
+view Home() at "/" in Shell {
+  live me = await Server.account.me()
+
+  task go_to_work {
+    router.replace(if @me.role is :manager { "/buildings" } else { "/account" })
+  }
+
+  <p class="muted">"One moment…"</p>
+}
 
 // This takes a screen's place if there's no such address, or if a query that the screen awaits is
 // refused.
 view ErrorPage(error: CallError) at else in Layout {
-  // If a session has just ended, the layout is already offering a sign-in.
-  if error.kind is :signed_out and not Server.session_ended {
-    <SignInForm/>
-  } else {
-    <h1>{error.message}</h1>
-    <a href="/">"Go to the start"</a>
-  }
+  <Lobby>
+    // If a session has just ended, the layout is already offering a sign-in.
+    if error.kind is :signed_out and not Server.session_ended {
+      <SignInForm/>
+    } else {
+      <div class="card stack">
+        <h1>{error.message}</h1>
+        <a href="/">"Go to your first screen"</a>
+      </div>
+    }
+  </Lobby>
 }

@@ -1,8 +1,9 @@
 // A manager's buildings.
 import ../../src/buildings
-import ./layout { Field, Layout }
+import ./layout { Field }
+import ./shell { Shell }
 
-view BuildingsScreen() at "/" in Layout {
+view BuildingsScreen() at "/buildings" in Shell {
   live cards = await Server.buildings.mine()
 
   <h1>"Your buildings"</h1>
@@ -14,5 +15,4 @@ view BuildingsScreen() at "/" in Layout {
     <Field label="Address" name="address" required/>
     <button class="primary">"Add building"</button>
   </form>
-  <button on.click={Server.sign_out("/")}>"Sign out"</button>
 }
