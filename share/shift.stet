@@ -1,0 +1,49 @@
+// One line of a keyholder's weekly hours, such as Monday to Friday from 22:00 to 06:00.
+import time { TimeOfDay }
+import ./wall_clock {
+  Day, Minute, Weekday, day_of, minutes_per_day, next_midnight, since_midnight, start_of,
+  weekday_of,
+}
+
+pub type Days = List<Weekday> where 1 <= it.size <= 7, "Choose at least one day."
+
+// `days` are those on which it starts. If `to` isn't later than `from`, it ends on the next day.
+pub data Shift { key id: Int, days: Days, from: TimeOfDay, to: TimeOfDay }
+
+pub fn Shift.ends_next_day(self) -> Bool { since_midnight(@to) <= since_midnight(@from) }
+
+pub fn Shift.covers(self, minute: Minute) -> Bool {
+  claim result == any day: Day { @runs_from(day, minute) }
+
+  today = day_of(minute)
+  has_begun = minute >= start_of(today) + since_midnight(@from)
+  has_ended = minute >= start_of(today) + since_midnight(@to)
+  if @ends_next_day() {
+    (@starts_on(today) and has_begun) or (@starts_on(today - 1) and not has_ended)
+  } else {
+    @starts_on(today) and has_begun and not has_ended
+  }
+}
+
+// What the hours mean: on each of their days they start at `from`, and run without a break until
+// the clock next shows `to`.
+spec fn Shift.runs_from(self, day: Day, minute: Minute) -> Bool {
+  (from, to) = (@from.hour * 60 + @from.minute, @to.hour * 60 + @to.minute)
+  length = if to > from { to - from } else { to + 24 * 60 - from }
+  @days.has(weekday_of(day)) and 0 <= minute - (day * 24 * 60 + from) < length
+}
+
+fn Shift.starts_on(self, day: Day) -> Bool { @days.has(weekday_of(day)) }
+
+// Returns the next minute at which `covers` could change its answer.
+pub fn Shift.next_change(self, minute: Minute) -> Minute {
+  claim result > minute
+  claim every later in minute..result { @covers(later) == @covers(minute) }
+
+  midnight = start_of(day_of(minute))
+  (begins, ends) = (midnight + since_midnight(@from), midnight + since_midnight(@to))
+  var next = next_midnight(minute)
+  if begins > minute { next = min(next, begins) }
+  if ends > minute { next = min(next, ends) }
+  next
+}

@@ -1,0 +1,58 @@
+// Whether one keyholder can be called at a given minute.
+import ../share/shift { Shift }
+import ../share/wall_clock { Minute, next_midnight }
+
+// Time away, from `start` up to but not including `end`.
+pub data Absence { key id: Text, start: Minute, end: Minute } where start < end
+
+// Everything that decides whether someone can be called.
+pub data Schedule { hours: List<Shift>, absences: List<Absence> = [], is_flagged: Bool = false }
+
+// Outside their hours someone is `off_duty`, so `away` and `flagged` say what has cost cover.
+pub type Status = available | off_duty | away | flagged
+
+pub fn Schedule.is_away(self, minute: Minute) -> Bool {
+  @absences.any(absence => absence.start <= minute < absence.end)
+}
+
+pub fn Schedule.status_at(self, minute: Minute) -> Status {
+  claim (result is :available) == @can_open_up(minute)
+
+  if not @hours.any(line => line.covers(minute)) { return :off_duty }
+  if @is_away(minute) { return :away }
+  if @is_flagged { :flagged } else { :available }
+}
+
+// The rule that the calling order and the chart are both proved against.
+pub spec fn Schedule.can_open_up(self, minute: Minute) -> Bool {
+  (any line in @hours { line.covers(minute) })
+    and (every absence in @absences { minute < absence.start or minute >= absence.end })
+    and not @is_flagged
+}
+
+// Returns the next minute at which their status could change.
+pub fn Schedule.next_change(self, minute: Minute) -> Minute {
+  claim result > minute
+  claim every later in minute..result { @status_at(later) == @status_at(minute) }
+
+  var next = next_midnight(minute)
+  for done, line in @hours {
+    invariant next > minute
+    invariant every earlier in @hours[..done] { next <= earlier.next_change(minute) }
+
+    next = min(next, line.next_change(minute))
+  }
+
+  for done, absence in @absences {
+    invariant next > minute
+    invariant every line in @hours { next <= line.next_change(minute) }
+    invariant every earlier in @absences[..done] {
+      not (minute < earlier.start < next) and not (minute < earlier.end < next)
+    }
+
+    if absence.start > minute { next = min(next, absence.start) }
+    if absence.end > minute { next = min(next, absence.end) }
+  }
+
+  next
+}
