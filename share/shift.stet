@@ -15,9 +15,8 @@ pub fn Shift.ends_next_day(self) -> Bool { since_midnight(@to) <= since_midnight
 pub fn Shift.covers(self, minute: Minute) -> Bool {
   claim result == any day: Day { @runs_from(day, minute) }
 
-  today = day_of(minute)
-  has_begun = minute >= start_of(today) + since_midnight(@from)
-  has_ended = minute >= start_of(today) + since_midnight(@to)
+  (today, clock) = (day_of(minute), minute.floor_mod(minutes_per_day))
+  (has_begun, has_ended) = (clock >= since_midnight(@from), clock >= since_midnight(@to))
   if @ends_next_day() {
     (@starts_on(today) and has_begun) or (@starts_on(today - 1) and not has_ended)
   } else {
@@ -38,7 +37,7 @@ fn Shift.starts_on(self, day: Day) -> Bool { @days.has(weekday_of(day)) }
 // Returns the next minute at which `covers` could change its answer.
 pub fn Shift.next_change(self, minute: Minute) -> Minute {
   claim result > minute
-  claim every later in minute..result { @covers(later) == @covers(minute) }
+  claim @is_steady(minute, result)
 
   midnight = start_of(day_of(minute))
   (begins, ends) = (midnight + since_midnight(@from), midnight + since_midnight(@to))
@@ -46,4 +45,8 @@ pub fn Shift.next_change(self, minute: Minute) -> Minute {
   if begins > minute { next = min(next, begins) }
   if ends > minute { next = min(next, ends) }
   next
+}
+
+pub spec fn Shift.is_steady(self, start: Minute, end: Minute) -> Bool {
+  every minute in start..end { @covers(minute) == @covers(start) }
 }

@@ -1,0 +1,111 @@
+// When a whole list of keyholders covers a building, and when it doesn't.
+import ../share/wall_clock { Minute }
+import ./availability { Schedule, Status }
+
+// A time with nobody available, from `start` up to but not including `end`.
+pub data Gap { key start: Minute, end: Minute }
+
+// A time in which nobody's status changes. It has one status for each schedule, in their order.
+pub data Stretch { key start: Minute, end: Minute, statuses: List<Status> }
+
+pub fn gaps(schedules: [Schedule], start: Minute, end: Minute) -> List<Gap> {
+  // No gap is missed, and no gap has a minute in which someone could open up.
+  claim misses_nothing(schedules, result, start, end)
+  claim every gap in result {
+    is_gap(schedules, gap) and start <= gap.start < gap.end <= end
+  }
+
+  // They're in order and never touch, so each is listed whole and counted once.
+  claim every i in 1..result.size { result[i - 1].end < result[i].start }
+
+  var found = List<Gap>(), at = start
+  while at < end {
+    invariant misses_nothing(schedules, found, start, at)
+    invariant every gap in found {
+      is_gap(schedules, gap) and start <= gap.start < gap.end <= at
+    }
+
+    until = next_change(schedules, at, end)
+    if not schedules.any(schedule => schedule.status_at(at) is :available) {
+      if edit found.last() is some(last) and last.end == at {
+        last.end = until
+      } else {
+        found.push(Gap { start: at, end: until })
+      }
+    }
+
+    at = until
+  }
+
+  found
+}
+
+spec fn is_covered(schedules: [Schedule], minute: Minute) -> Bool {
+  any schedule in schedules { schedule.can_open_up(minute) }
+}
+
+spec fn misses_nothing(schedules: [Schedule], found: [Gap], start: Minute, end: Minute) -> Bool {
+  every minute in start..end {
+    is_covered(schedules, minute) or (any gap in found { gap.start <= minute < gap.end })
+  }
+}
+
+spec fn is_gap(schedules: [Schedule], gap: Gap) -> Bool {
+  every minute in gap.start..gap.end { not is_covered(schedules, minute) }
+}
+
+pub fn stretches(schedules: [Schedule], start: Minute, end: Minute) -> List<Stretch> {
+  // They follow one another from `start` to `end`, and each is right for all of its minutes.
+  claim if start < end { result.first()?.start == start and result.last()?.end == end }
+  claim every i in 1..result.size { result[i - 1].end == result[i].start }
+  claim every stretch in result { is_true_of(schedules, stretch) }
+
+  var found = List<Stretch>(), at = start
+  while at < end {
+    invariant if found.last() is some(latest) { latest.end == at }
+    invariant every stretch in found { is_true_of(schedules, stretch) }
+
+    until = next_change(schedules, at, end)
+    statuses = statuses_at(schedules, at)
+    if edit found.last() is some(last) and last.statuses == statuses {
+      last.end = until
+    } else {
+      found.push(Stretch { start: at, end: until, statuses })
+    }
+
+    at = until
+  }
+
+  found
+}
+
+spec fn is_true_of(schedules: [Schedule], stretch: Stretch) -> Bool {
+  stretch.start < stretch.end
+    and stretch.statuses.size == schedules.size
+    and every minute in stretch.start..stretch.end {
+      every i in 0..schedules.size { stretch.statuses[i] == schedules[i].status_at(minute) }
+    }
+}
+
+fn statuses_at(schedules: [Schedule], minute: Minute) -> List<Status> {
+  schedules.map(schedule => schedule.status_at(minute))
+}
+
+// Returns the next minute at which anyone's status could change, or `end` if that's sooner.
+fn next_change(schedules: [Schedule], minute: Minute, end: Minute) -> Minute {
+  require minute < end
+  claim minute < result <= end
+  claim every schedule in schedules {
+    every later in minute..result { schedule.status_at(later) == schedule.status_at(minute) }
+  }
+
+  var next = end
+  for done, schedule in schedules {
+    invariant minute < next <= end
+    invariant every earlier in schedules[..done] { next <= earlier.next_change(minute) }
+
+    next = min(next, schedule.next_change(minute))
+  }
+
+  next
+}
