@@ -5,6 +5,7 @@
 
 .compact { max-width: 28rem }
 .shell > header .brand svg { color: light-dark(#a86a00, #f0b944) }
+.center-clock { display: inline-flex; align-items: center; gap: .4rem; font-weight: 600; font-variant-numeric: tabular-nums }
 
 /* What a visitor sees */
 .lobby { display: grid; grid-template-columns: 1fr 1fr; min-height: 100dvh }

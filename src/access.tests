@@ -35,6 +35,7 @@ test "only a supervisor can tell what someone's email address is" with scenarios
 // too.
 const not_for_dispatchers = """
   /_calls/* except /_calls/account/* /_calls/reset/* /_calls/sign_out /_calls/session
+  /_calls/center/clock
   """
 
 // This is called for each of two users, on one server. If the test can't make an export work, it
@@ -47,7 +48,7 @@ fn set_up_users(name: Str) -> Customer {
   Customer {
     people: [user],
     staff: [copy admin, copy dispatcher],  // They may see every user's data.
-    staff_only: ["/_calls/people/*"],
+    staff_only: ["/_calls/people/* /_calls/center/* except /_calls/center/clock"],
     refused: [(signed_out, "/_calls/account/me"), (dispatcher, not_for_dispatchers)],
     leavers: [(leaver, admin.new_call(Server.people.set_disabled(leaver_id, true)))],
   }

@@ -20,6 +20,7 @@ pub type State {
   // By user id. Show these to others, and not email addresses.
   pub names: store.Table<Text, UserName> = store.Table(),
   pub buildings: store.Table<Text, Building, store.InMemory, BuildingIndexes> = store.Table(),
+  pub zone_name: Text? = none,
 }
 
 pub State is store.Tables
@@ -45,13 +46,17 @@ pub State is saved_state.Stored {
   // nothing is saved.
   fn rules(before: State, after: State, edit tx: saved_state.Tx) {
     // A new table won't compile until it's listed here. Give it a rule, or write `name: _`.
-    State { names, buildings } = after
+    State { names, buildings, zone_name } = after
 
     only_own_name = names.all_changes(before.names, (member_id, _, _) => member_id == tx.user_id)
     tx.guard_rule(
       "only a supervisor can set someone else's name",
       only_own_name or tx.role >= Role.supervisor.rank(),
     )
+
+    zone_allowed = zone_name == before.zone_name or roles.with_rank(tx.role) is :supervisor
+    kept_zone = tx.keeps_rule("only a supervisor sets the time zone", zone_allowed)
+    proved require kept_zone
 
     only_own_buildings = buildings.all_changes(before.buildings, (_, was, now) => {
       (was is none or was?.manager_id == tx.user_id)

@@ -32,3 +32,9 @@ test "only its manager changes a building" {
   expect not is_allowed("bo", current => current.buildings.put("new", mill_of("ann")))
   expect not is_allowed("ann", Role.dispatcher.rank(), current => current.buildings.remove("mill"))
 }
+
+test "only a supervisor sets the time zone" {
+  role = each(Role.manager, Role.dispatcher, Role.supervisor)
+  expect is_allowed("bo", role.rank(), current => { current.zone_name = "UTC" })
+    == (role is :supervisor)
+}

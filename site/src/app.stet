@@ -8,6 +8,7 @@ import ./buildings_screen
 import ./layout { Layout, Lobby }
 import ./people_screen
 import ./reset_screens
+import ./settings_screen
 import ./shell { Shell }
 import ./sign_in { SignInForm }
 

@@ -1,13 +1,24 @@
 // The frame around the screens that need an account.
 import icons { Icon }
 import router
+import ../../share/wording { day_and_clock_text }
 import ../../src/account
+import ../../src/center
 import ./layout { Layout }
 
 pub view Shell(children: view()) in Layout {
   live me = await Server.account.me()
+  live clock = await Server.center.clock()
 
   task live { await Server.follow_changes() }
+
+  // Who is available also changes with the time, when nobody has saved anything.
+  task keep_time {
+    loop {
+      await sleep(15s)
+      Server.refresh()
+    }
+  }
 
   <div class="shell">
     <header>
@@ -20,15 +31,31 @@ pub view Shell(children: view()) in Layout {
         }
         if @me.role is :supervisor {
           <a href="/people" aria-current={current("people")}><Icon name={icons.users}/>"People"</a>
+          <a href="/settings" aria-current={current("settings")}>
+            <Icon name={icons.settings}/>"Settings"
+          </a>
         }
         <a href="/account" aria-current={current("account")}><Icon name={icons.user}/>"Account"</a>
       </nav>
       <div class="row">
+        <time class="center-clock wide-only" title="The time at the dispatch center">
+          <Icon name={icons.clock}/>{day_and_clock_text(@clock.now)}
+        </time>
         <span class="wide-only">{@me.name}</span>
         <button class="ghost" on.click={Server.sign_out("/")}>"Sign out"</button>
       </div>
     </header>
-    <main class="flow">children()</main>
+    <main class="flow">
+      if @clock.zone_name is none {
+        <p class="alert warning">
+          <span>
+            "Times are in UTC until a supervisor chooses the center's time zone. "
+            if @me.role is :supervisor { <a href="/settings">"Choose the time zone"</a> }
+          </span>
+        </p>
+      }
+      children()
+    </main>
   </div>
 }
 
