@@ -2,17 +2,60 @@
 // test the user themselves.
 import calls
 import server/backend { User }
+import server/private_rows { Reader }
 import ./building { Building }
-import ./roles
+import ./roles { Role }
 import ./state { State }
 
-pub fn check_is_manager(user: User) {
-  if roles.with_rank(user.role) is not :manager {
-    fail calls.forbidden("Only a building's manager can do that.")
-  }
+// To `manage` is to read and edit all of a building. To `dispatch` is to see who can be called
+// there, and to flag their numbers.
+pub type Purpose = manage | dispatch
+
+table refusal(role: Role, purpose: Purpose) -> Str? {
+  :manager                   | :manage   => none
+  :manager                   | :dispatch => "Only a dispatcher can do that."
+  :dispatcher or :supervisor | :manage   => "Only a building's manager can do that."
+  :dispatcher or :supervisor | :dispatch => none
 }
 
-pub fn own_buildings(db: State, user: User) -> List<(Text, Building)> {
-  check_is_manager(user)
-  db.buildings.all_with_key(it => it.manager, user.id).to_list()
+pub fn check_role(user: User, purpose: Purpose) {
+  if refusal(roles.with_rank(user.role), purpose) is some(reason) { fail calls.forbidden(reason) }
+}
+
+// A building that a user has been let into. Its private rows can only be read with `reader`.
+pub check Opened {
+  pub readonly id: Text,
+  pub readonly building: Building,
+  pub readonly reader: Reader,
+}
+
+pub fn open(db: State, user: User, id: Str, purpose: Purpose) -> Opened {
+  spec is_at_dispatch = user.role >= Role.dispatcher.rank()
+  claim succeeds
+    == (db.buildings.row(id) is some(row) and match purpose {
+      :manage => not is_at_dispatch and row.manager_id == user.id
+      :dispatch => is_at_dispatch
+    })
+
+  claim if succeeds { result.id == id and result.reader.owner == id }
+  claim if succeeds { db.buildings.row(id) == result.building }
+
+  check_role(user, purpose)
+
+  // Another manager's building gets the same answer as one that doesn't exist.
+  missing = calls.not_found("That building isn't on your list. It may have been removed.")
+  building = db.buildings.get(id) else fail missing
+  if purpose is :manage and building.manager_id != user.id { fail missing }
+  Opened { id, building, reader: private_rows.read_as(id) }
+}
+
+// Returns every building that the user may open for this purpose.
+pub fn open_all(db: State, user: User, purpose: Purpose) -> List<Opened> {
+  check_role(user, purpose)
+  ids = match purpose {
+    :manage => db.buildings.all_with_key(it => it.manager, user.id).keys()
+    :dispatch => db.buildings.all().keys()
+  }
+
+  ids.map(id => open(db, user, id, purpose))
 }

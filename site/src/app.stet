@@ -4,6 +4,7 @@ import router
 import site
 import ../../src/account
 import ./account_screen
+import ./building_screen
 import ./buildings_screen
 import ./layout { Layout, Lobby }
 import ./people_screen

@@ -1,18 +1,27 @@
 // A manager's buildings.
+import icons { Icon }
 import ../../src/buildings
-import ./layout { Field }
+import ./building_forms { NewBuildingDialog }
 import ./shell { Shell }
 
 view BuildingsScreen() at "/buildings" in Shell {
-  live cards = await Server.buildings.mine()
+  live own = await Server.buildings.mine()
+  var is_adding = false
 
-  <h1>"Your buildings"</h1>
+  <title>"Your buildings"</title>
+  <header>
+    <h1>"Your buildings"</h1>
+    <button class="primary" on.click={@is_adding = true}>
+      <Icon name={icons.plus}/>"Add a building"
+    </button>
+  </header>
+  if @own.is_empty() {
+    <p class="empty">"Add your first building, and then the people who can unlock it."</p>
+  }
   <ul class="list">
-    for card in @cards { <li>"{card.premises.name}, {card.premises.address}"</li> }
+    for building in @own {
+      <li><a href="/buildings/{building.id}">{building.premises.name}</a></li>
+    }
   </ul>
-  <form on.submit={_ = await Server.buildings.add(form)}>
-    <Field label="Building name" name="name" required/>
-    <Field label="Address" name="address" required/>
-    <button class="primary">"Add building"</button>
-  </form>
+  if @is_adding { <NewBuildingDialog on.close={@is_adding = false}/> }
 }

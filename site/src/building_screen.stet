@@ -1,0 +1,49 @@
+// One building, as its manager sees it.
+import calls
+import icons { Icon }
+import router
+import widgets/dialog
+import widgets/menus { Menu, MenuItem }
+import ../../src/buildings { OwnBuilding }
+import ./building_forms { EditBuildingDialog }
+import ./shell { Shell }
+
+view BuildingScreen(id: Text) at "/buildings/{id}" in Shell {
+  live building = await Server.buildings.one(id)
+
+  <title>{@building.premises.name}</title>
+  <Heading building={@building}/>
+}
+
+view Heading(building: OwnBuilding) {
+  live decision = calls.deciding_on(building)
+  var is_editing = false
+
+  fn remove() {
+    detail = "Its keyholders go too, and dispatch will have nobody to call for it."
+    if await dialog.confirm(
+      "Remove {building.premises.name}?",
+      detail,
+      accept: "Remove",
+      is_destructive: true,
+    ) {
+      await Server.buildings.remove(@decision.seen)
+      router.replace("/buildings")
+    }
+  }
+
+  <header>
+    <hgroup>
+      <h1>{building.premises.name}</h1>
+      <p>{building.premises.address}</p>
+    </hgroup>
+    <Menu aria-label="More about this building">
+      view label() { "Building" <Icon name={icons.chevron_down}/> }
+      <MenuItem on.click={@is_editing = true}>"Edit details"</MenuItem>
+      <MenuItem on.click={await remove()}>"Remove building"</MenuItem>
+    </Menu>
+  </header>
+  if @is_editing {
+    <EditBuildingDialog building={building} on.close={@is_editing = false}/>
+  }
+}
