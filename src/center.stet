@@ -1,5 +1,5 @@
 // The dispatch center's clock. Everyone's hours go by it, wherever their device is.
-import calls
+import calls { Edit }
 import text_search
 import tzdata
 import zone { Zone }
@@ -30,10 +30,9 @@ export query zones(_staff: Staff, typed: Text) -> List<Text> {
   found
 }
 
-export mutation set_zone(_staff: Staff, edit db: State, zone_name: Text) {
-  if tzdata.load(zone_name) is none {
-    fail calls.invalid("There's no such time zone.", field: "zone_name")
-  }
-
-  db.zone_name = zone_name
+export mutation set_zone(_staff: Staff, edit db: State, change: Edit<Text?>) -> Text? {
+  name = change.over(db.zone_name) else fail calls.invalid("Choose a time zone.")
+  if tzdata.load(name) is none { fail calls.invalid("There's no such time zone.") }
+  db.zone_name = name
+  name
 }

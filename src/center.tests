@@ -26,8 +26,9 @@ test "everyone's clock follows the zone that a supervisor chooses, and keeps mov
 test "only a supervisor chooses the zone, and only a real one" {
   play(() => {
     (ann, _) = invited("ann", each(:manager, :dispatcher))
-    expect ann.send(Server.center.set_zone("Asia/Tokyo")) fails e and e.kind is :forbidden
-    expect signed_in("admin").send(Server.center.set_zone("Mars/Olympus")) fails e
+    expect ann.send(Server.center.set_zone(Edit.of(none, "Asia/Tokyo"))) fails e
+      and e.kind is :forbidden
+    expect signed_in("admin").send(Server.center.set_zone(Edit.of(none, "Mars/Olympus"))) fails e
       and e.message == "There's no such time zone."
   })
 }

@@ -1,5 +1,6 @@
 // The center's settings, which a supervisor chooses.
-import widgets/combobox { Option, SearchableSelect }
+import editing { Draft }
+import widgets/combobox { Option, SelectField }
 import widgets/toasts
 import ../../src/center
 import ./shell { Shell }
@@ -9,6 +10,7 @@ view SettingsScreen() at "/settings" in Shell {
 
   // Only a supervisor may ask for this, so anyone else is turned away before they see the form.
   live first_zones = await Server.center.zones("")
+  var draft = Draft.of(@clock.zone_name)
   var typed = ""
   live matches = Server.center.zones(@typed)
 
@@ -16,19 +18,21 @@ view SettingsScreen() at "/settings" in Shell {
   <h1>"Settings"</h1>
   <form
     class="card compact"
+    edits={edit @draft}
+    key={1}
     on.submit={
       await Server.center.set_zone(form)
       toasts.show("The center's clock is set.", kind: :success)
     }
   >
     <label for="zone">"Time zone"</label>
-    <SearchableSelect
+    <SelectField
       id="zone"
-      name="zone_name"
+      value={edit @draft}
       placeholder="Search for a large city near you"
       required
       options={(@matches else @first_zones).map(option_for)}
-      initial={@clock.zone_name.map(name => option_for(name))}
+      saved={@clock.zone_name.map(name => option_for(name))}
       on.search={@typed = value}
     />
     <p class="muted">
