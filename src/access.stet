@@ -2,7 +2,7 @@
 // test the user themselves.
 import calls
 import server/backend { User }
-import server/private_rows { Reader }
+import server/private_rows { Private, Reader }
 import ./building { Building }
 import ./roles { Role }
 import ./state { State }
@@ -27,6 +27,10 @@ pub check Opened {
   pub readonly id: Text,
   pub readonly building: Building,
   pub readonly reader: Reader,
+}
+
+pub fn Opened.read<T: Copy + Owned>(self, stored: Private<T>) -> T {
+  copy (stored.read(@reader) else panic("that row belongs to another building"))
 }
 
 pub fn open(db: State, user: User, id: Str, purpose: Purpose) -> Opened {

@@ -1,7 +1,10 @@
+import calls { Edit, Seen }
 import server/access_test { Customer }
-import server/scenarios { anonymous }
+import server/scenarios { TestClient, anonymous }
 import server/two_worlds
 import ./account { joined, signed_in }
+import ./buildings { add_building }
+import ./keyholders { details_of, listed }
 import ./main { play }
 import ./people { invited }
 
@@ -45,6 +48,7 @@ fn set_up_users(name: Str) -> Customer {
   expect signed_out.post("/_calls/sign_out", "").status() == 204
   ((dispatcher, _), (leaver, leaver_id)) =
     (invited("desk-{name}", :dispatcher), invited("left-{name}", :dispatcher))
+  set_up_building(user, name)
   Customer {
     people: [user],
     staff: [copy admin, copy dispatcher],  // They may see every user's data.
@@ -52,4 +56,16 @@ fn set_up_users(name: Str) -> Customer {
     refused: [(signed_out, "/_calls/account/me"), (dispatcher, not_for_dispatchers)],
     leavers: [(leaver, admin.new_call(Server.people.set_disabled(leaver_id, true)))],
   }
+}
+
+// These calls show the test how to use the exports whose arguments it can't make up.
+fn set_up_building(manager: TestClient, name: Str) {
+  id = add_building(manager, "{name} house", "1 {name} street")
+  (first, second) = (details_of("{name} first"), details_of("{name} second"))
+  first_id = manager.send(Server.keyholders.add(id, first))
+  second_id = manager.send(Server.keyholders.add(id, second))
+  _ = manager.send(Server.keyholders.add(id, details_of("{name} third")))
+  _ = manager.send(Server.keyholders.update(id, first_id, Edit.of(first, first)))
+  manager.send(Server.keyholders.move(id, second_id, first_id))
+  manager.send(Server.keyholders.remove(id, Seen.of(listed(manager, id, "{name} third"))))
 }

@@ -39,5 +39,6 @@ export mutation update(user: User, edit db: State, id: Text, change: Edit<Premis
 export mutation remove(user: User, edit db: State, seen: Seen<OwnBuilding>) {
   opened = access.open(db, user, seen.value.id, :manage)
   seen.check_unchanged(OwnBuilding(opened))
+  _ = db.keyholders.remove_range(:under(opened.id))
   db.buildings.remove(opened.id)
 }

@@ -1,9 +1,11 @@
 // What the server saves, and the rules that it follows. Rows are held in memory, and each change is
 // synced to a log on disk before the reply is sent.
 import server/members
+import server/private_rows { Private }
 import server/saved_state
 import server/store
 import ./building { Building }
+import ./keyholder { Keyholder }
 import ./roles { Role }
 
 // A form shows the message that follows each `where`.
@@ -21,6 +23,9 @@ pub type State {
   pub names: store.Table<Text, UserName> = store.Table(),
   pub buildings: store.Table<Text, Building, store.InMemory, BuildingIndexes> = store.Table(),
   pub zone_name: Text? = none,
+
+  // The keys of these begin with a building's id, which is also their rows' owner.
+  pub keyholders: store.Table<(Text, Text), Private<Keyholder>> = store.Table(),
 }
 
 pub State is store.Tables
@@ -46,7 +51,7 @@ pub State is saved_state.Stored {
   // nothing is saved.
   fn rules(before: State, after: State, edit tx: saved_state.Tx) {
     // A new table won't compile until it's listed here. Give it a rule, or write `name: _`.
-    State { names, buildings, zone_name } = after
+    State { names, buildings, zone_name, keyholders } = after
 
     only_own_name = names.all_changes(before.names, (member_id, _, _) => member_id == tx.user_id)
     tx.guard_rule(
@@ -66,5 +71,15 @@ pub State is saved_state.Stored {
 
     kept_own_buildings = tx.keeps_rule("only its manager changes a building", only_own_buildings)
     proved require kept_own_buildings
+
+    only_own_lists =
+      keyholders.all_changes(before.keyholders, (key, _, _) => before.is_manager(tx, key.0))
+    kept_own_lists =
+      tx.keeps_rule("only its manager changes a building's keyholders", only_own_lists)
+    proved require kept_own_lists
   }
+}
+
+fn State.is_manager(self, tx: saved_state.Tx, building_id: Str) -> Bool {
+  roles.with_rank(tx.role) is :manager and @buildings.get(building_id)?.manager_id == tx.user_id
 }

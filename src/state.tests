@@ -2,16 +2,22 @@
 // would notice if a rule were weakened or removed. The same works for a rule that you add.
 
 import ./building { Premises }
+import ./keyholders { details_of }
+
+fn on_the_list(name: Str) -> Private<Keyholder> {
+  Private("mill", Keyholder { details: details_of(name), rank: 0 })
+}
 
 fn mill_of(manager_id: Str) -> Building {
   Building { manager_id, premises: Premises { name: "Old Mill", address: "1 Race Street" } }
 }
 
 // Returns whether the rules let `user_id` make this edit, starting from a State in which Ann has
-// one building.
+// one building, with one keyholder.
 fn is_allowed(user_id: Str, role: Int = 0, make_edit: fn(edit State)) -> Bool {
   var before = State {}
   before.buildings.insert("mill", mill_of("ann"))
+  before.keyholders.insert(("mill", "zoe"), on_the_list("Zoe"))
   var after = copy before, tx = saved_state.fake_tx(user_id, Moment.epoch(), role)
   make_edit(edit after)
   saved_state.run_rules(before, after, edit tx)
@@ -37,4 +43,14 @@ test "only a supervisor sets the time zone" {
   role = each(Role.manager, Role.dispatcher, Role.supervisor)
   expect is_allowed("bo", role.rank(), current => { current.zone_name = "UTC" })
     == (role is :supervisor)
+}
+
+test "only its manager changes a building's keyholders" {
+  (user_id, role) = (each("ann", "bo"), each(Role.manager, Role.dispatcher, Role.supervisor))
+  may = user_id == "ann" and role is :manager
+  key = ("mill", each("zoe", "new"))
+  expect is_allowed(user_id, role.rank(), current => current.keyholders.put(key, on_the_list("Al")))
+    == may
+  expect is_allowed(user_id, role.rank(), current => current.keyholders.remove(("mill", "zoe")))
+    == may
 }

@@ -1,0 +1,17 @@
+// Phone numbers are kept as they're typed, and compared by their digits.
+
+pub type Phone = Text
+  where is_phone(it), "Enter a number of 7 to 15 digits. Put any extension in the note."
+
+const punctuation = ascii_set(" +-().")
+
+fn is_phone(text: Str) -> Bool {
+  text.size <= 30
+    and text.bytes.all(byte => byte.is_digit() or punctuation.has(byte))
+    and 7 <= digits(text).size <= 15
+}
+
+fn digits(text: Str) -> List<u8> { text.bytes.filter(byte => byte.is_digit()) }
+
+expect Phone.of(each("555-0142", "+1 (217) 555.0142")) is not none
+expect Phone.of(each("", "911", "call the desk", "555-0142 x12", "1234567890123456")) is none

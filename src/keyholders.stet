@@ -1,0 +1,73 @@
+// A manager's list of the people who can unlock a building.
+import calls { Edit, Seen }
+import server/backend { Tx, User }
+import ./access
+import ./keyholder { Details, Keyholder }
+import ./roster
+import ./state { State }
+
+// This is far more than a dispatcher would call, and keeps the chart quick to work out.
+const max_keyholders = 30
+
+pub data Listed { key id: Text, details: Details }
+
+export query list(user: User, db: State, building_id: Text) -> List<Listed> {
+  opened = access.open(db, user, building_id, :manage)
+  roster.entries(db, opened).map(entry => Listed { id: entry.id, details: entry.details })
+}
+
+// Puts them last in the calling order, and returns their id.
+export mutation add(
+  user: User,
+  edit db: State,
+  edit tx: Tx,
+  building_id: Text,
+  details: Details,
+) -> Text {
+  opened = access.open(db, user, building_id, :manage)
+  listed = roster.entries(db, opened)
+  if listed.size >= max_keyholders {
+    fail calls.invalid("A building can have up to {max_keyholders} keyholders.")
+  }
+
+  rank = if listed.last() is some(last) { roster.find(db, opened, last.id).rank + 1 } else { 0 }
+  id = tx.new_id()
+  roster.save(edit db, opened, id, Keyholder { details, rank })
+  id
+}
+
+export mutation update(
+  user: User,
+  edit db: State,
+  building_id: Text,
+  id: Text,
+  change: Edit<Details>,
+) -> Details {
+  opened = access.open(db, user, building_id, :manage)
+  saved = roster.find(db, opened, id)
+  details = change.over(saved.details)
+  roster.save(edit db, opened, id, Keyholder { ..saved, details })
+  details
+}
+
+export mutation remove(user: User, edit db: State, building_id: Text, seen: Seen<Listed>) {
+  opened = access.open(db, user, building_id, :manage)
+  id = seen.value.id
+  seen.check_unchanged(Listed { id, details: roster.find(db, opened, id).details })
+  db.keyholders.remove((opened.id, id))
+}
+
+// Has them called just before the keyholder `before`, or last if that's none.
+export mutation move(user: User, edit db: State, building_id: Text, id: Text, before: Text?) {
+  opened = access.open(db, user, building_id, :manage)
+  var order = roster.entries(db, opened).map(entry => entry.id).filter(other => other != id)
+  place = match before {
+    some(next) => order.find(next) else fail calls.invalid("The list has changed. Try again.")
+    none => order.size
+  }
+
+  order.insert(place, id)
+  for rank, each_id in order {
+    roster.save(edit db, opened, each_id, Keyholder { ..roster.find(db, opened, each_id), rank })
+  }
+}

@@ -1,0 +1,114 @@
+import tasks
+import server/scenarios { TestClient, kill, start }
+import ../share/shift { Shift, any_time }
+import ./account { joined, signed_in }
+import ./buildings { add_building }
+import ./main { play }
+import ./people { invited }
+import ./roles
+
+with scenarios
+
+pub fn details_of(
+  name: Str,
+  phone: Str = "555-0100",
+  hours: List<Shift> = [any_time()],
+) -> Details {
+  Details { name, phone, hours }
+}
+
+pub fn listed(manager: TestClient, building_id: Str, name: Str) -> Listed {
+  everyone = manager.send(Server.keyholders.list(building_id))
+  copy (everyone.first_where(it => it.details.name == name) else panic("they aren't listed"))
+}
+
+fn names(manager: TestClient, building_id: Str) -> List<Text> {
+  manager.send(Server.keyholders.list(building_id)).map(it => it.details.name)
+}
+
+test "the calling order is the order of adding, until the manager moves someone" {
+  play(() => {
+    ann = joined("ann")
+    mill = add_building(ann, "Old Mill")
+    ids = ["Zoe", "Al", "Max"].map(name => ann.send(Server.keyholders.add(mill, details_of(name))))
+    expect names(ann, mill) == ["Zoe", "Al", "Max"]
+    ann.send(Server.keyholders.move(mill, ids[2], ids[0]))
+    ann.send(Server.keyholders.move(mill, ids[0], none))
+    expect names(ann, mill) == ["Max", "Al", "Zoe"]
+
+    ann.send(Server.keyholders.remove(mill, Seen.of(listed(ann, mill, "Max"))))
+    _ = ann.send(Server.keyholders.add(mill, details_of("Bea")))
+    expect ann.send(Server.keyholders.move(mill, ids[0], ids[2])) fails e
+      and e.message == "The list has changed. Try again."
+    expect ann.send(Server.keyholders.move(mill, ids[2], none)) fails e and e.kind is :not_found
+    expect names(ann, mill) == ["Al", "Zoe", "Bea"]
+  })
+}
+
+test "nobody but the manager reads or changes a list" {
+  play(() => {
+    (role, kind) = each(
+      (roles.Role.manager, calls.CallErrorKind.not_found),
+      (:dispatcher, :forbidden),
+      (:supervisor, :forbidden),
+    )
+    (ann, (bo, _)) = (joined("ann"), invited("bo", role))
+    mill = add_building(ann, "Old Mill")
+    id = ann.send(Server.keyholders.add(mill, details_of("Zoe")))
+    change = Edit.of(details_of("Zoe"), details_of("Bo"))
+    expect bo.send(Server.keyholders.list(mill)) fails e and e.kind == kind
+    expect bo.send(Server.keyholders.add(mill, details_of("Bo"))) fails e and e.kind == kind
+    expect bo.send(Server.keyholders.update(mill, id, change)) fails e and e.kind == kind
+    expect bo.send(Server.keyholders.move(mill, id, none)) fails e and e.kind == kind
+    expect bo.send(Server.keyholders.remove(mill, Seen.of(listed(ann, mill, "Zoe")))) fails e
+      and e.kind == kind
+  })
+}
+
+test "a manager who becomes a dispatcher can no longer change their list" {
+  play(() => {
+    (ann, ann_id) = invited("ann")
+    mill = add_building(ann, "Old Mill")
+    signed_in("admin").send(Server.people.set_role(ann_id, :dispatcher))
+    expect ann.send(Server.keyholders.add(mill, details_of("Zoe"))) fails e and e.kind is :forbidden
+  })
+}
+
+test "a keyholder can't be edited or removed from a screen that's behind" {
+  play(() => {
+    ann = joined("ann")
+    mill = add_building(ann, "Old Mill")
+    id = ann.send(Server.keyholders.add(mill, details_of("Zoe")))
+    seen = listed(ann, mill, "Zoe")
+    change = Edit.of(seen.details, details_of("Zoe", "555-0199"))
+    _ = ann.send(Server.keyholders.update(mill, id, change))
+    expect ann.send(Server.keyholders.update(mill, id, change)) fails e
+      and e.code == "changed_elsewhere"
+    expect ann.send(Server.keyholders.remove(mill, Seen.of(seen))) fails e
+      and e.code == "changed_elsewhere"
+  })
+}
+
+test "a keyholder is added once, even if that's sent again after the server is killed" {
+  play(() => {
+    ann = joined("ann")
+    mill = add_building(ann, "Old Mill")
+    same_call = ann.with_header("idempotency-key", "k1")
+    _ = same_call.send(Server.keyholders.add(mill, details_of("Zoe")))
+    kill()
+    start([])
+    _ = same_call.send(Server.keyholders.add(mill, details_of("Zoe")))
+    expect names(ann, mill) == ["Zoe"]
+  })
+}
+
+test "a list stops at 30, even if more are added at once" {
+  play(() => {
+    ann = joined("ann")
+    mill = add_building(ann, "Old Mill")
+    replies =
+      tasks.map_index(33, i => ann.post_call(Server.keyholders.add(mill, details_of("K{i}"))))
+    expect replies.count(reply => reply.contains("up to 30 keyholders")) == 3
+    expect names(ann, mill).size == 30
+  })
+}
