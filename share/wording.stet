@@ -1,6 +1,7 @@
 // How times are written for people. Dispatch works by the 24-hour clock.
 import time { Date }
-import ./wall_clock { Day, Minute, day_of, minutes_per_day, weekday_of }
+import ./shift { Shift }
+import ./wall_clock { Day, Minute, Weekday, day_of, minutes_per_day, since_midnight, weekday_of }
 
 pub fn clock_text(minute: Minute) -> Text {
   clock = minute.floor_mod(minutes_per_day)
@@ -16,4 +17,38 @@ pub fn day_text(day: Day) -> Text { "{weekday_of(day).label} {date_text(day)}" }
 
 pub fn day_and_clock_text(minute: Minute) -> Text {
   "{day_text(day_of(minute))}, {clock_text(minute)}"
+}
+
+// Three or more days in a row are written as a range, as in "Mon–Wed, Sat".
+pub fn days_text(days: [Weekday]) -> Text {
+  if Weekday.all.all(day => days.has(day)) { return "Every day" }
+  var parts = List<Text>(), run = List<Weekday>()
+  for day in Weekday.all {
+    if days.has(day) { run.push(day) }
+    if days.has(day) and day is not :sunday { continue }
+    if run.size >= 3 {
+      parts.push("{run[0].label}–{run[run.size - 1].label}")
+    } else {
+      parts.append(run.map(it => Text(it.label)))
+    }
+
+    run.clear()
+  }
+
+  parts.join(", ")
+}
+
+pub fn shift_text(line: Shift) -> Text {
+  (from, to) = (since_midnight(line.from), since_midnight(line.to))
+  times = if from == 0 and to == 0 {
+    "all day"
+  } else if to == 0 {
+    "{clock_text(from)}–24:00"
+  } else if line.ends_next_day() {
+    "{clock_text(from)}–{clock_text(to)} next day"
+  } else {
+    "{clock_text(from)}–{clock_text(to)}"
+  }
+
+  "{days_text(line.days)}, {times}"
 }

@@ -3,6 +3,8 @@
 /* Night blue, so that red can be kept for the hours when nobody has the keys. */
 @palette { color: #24508f; gray: cool }
 
+.pair { display: grid; grid-template-columns: repeat(auto-fit, minmax(10rem, 1fr)); gap: 1rem }
+dialog.roomy { width: 46rem; max-width: calc(100vw - 1rem) }
 .compact { max-width: 28rem }
 .shell > header .brand svg { color: light-dark(#a86a00, #f0b944) }
 .center-clock { display: inline-flex; align-items: center; gap: .4rem; font-weight: 600; font-variant-numeric: tabular-nums }

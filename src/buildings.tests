@@ -20,7 +20,7 @@ test "a manager adds, renames and removes a building" with test_tabs {
     expect tab.is_visible("Enter an address of up to 160 characters.")
     tab.type("Address", "1 Race Street")
     tab.click("Save")
-    expect tab.texts(css("main hgroup")) == ["Old Mill 1 Race Street"]
+    expect tab.texts(css("main > header hgroup")) == ["Old Mill 1 Race Street"]
 
     tab.click("More about this building")
     tab.click("Edit details")

@@ -1,5 +1,6 @@
 import tasks
-import server/scenarios { TestClient, kill, start }
+import test_tabs { css }
+import server/scenarios { TestClient, kill, start, wait }
 import ../share/shift { Shift, any_time }
 import ./account { joined, signed_in }
 import ./buildings { add_building }
@@ -110,5 +111,56 @@ test "a list stops at 30, even if more are added at once" {
       tasks.map_index(33, i => ann.post_call(Server.keyholders.add(mill, details_of("K{i}"))))
     expect replies.count(reply => reply.contains("up to 30 keyholders")) == 3
     expect names(ann, mill).size == 30
+  })
+}
+
+// ## Through the page
+
+test "a manager adds a keyholder, is told of each mistake, and edits their hours" with test_tabs {
+  play(() => {
+    ann = joined("ann")
+    tab = ann.open_tab("/buildings/{add_building(ann, "Old Mill")}")
+    tab.click("Add a keyholder")
+    tab.type("Name", "Zoe")
+    tab.type("Phone", "555")
+    tab.click("Save")
+    expect tab.has_text(css("dialog"), "Enter a number of 7 to 15 digits.")
+    tab.type("Phone", "555-0142")
+    tab.click("Save")
+    expect tab.has_text(css("dialog"), "Give from 1 to 21 lines of hours.")
+    tab.click("Nights")
+    tab.click("Weekends")
+    for day in ["Sat", "Sun"] { tab.click("{day}, line 2") }
+    tab.click("Save")
+    expect tab.has_text(css("dialog"), "Choose at least one day.")
+    tab.click("Sun, line 2")
+    tab.click("Save")
+    expect tab.texts(css(".shift")) == ["Every day, 18:00–08:00 next day", "Sun, all day"]
+
+    tab.click("Edit Zoe")
+    tab.click("Wed, line 1")
+    tab.type("From, line 1", "22:30")
+    tab.click("Remove line 2")
+    tab.click("Save")
+    expect tab.texts(css(".shift")) == ["Mon, Tue, Thu–Sun, 22:30–08:00 next day"]
+    expect tab.texts(css(".who .phone")) == ["555-0142"]
+  })
+}
+
+test "a manager reorders the list, and removes someone though the reply is lost" with test_tabs {
+  play(() => {
+    ann = joined("ann")
+    mill = add_building(ann, "Old Mill")
+    for name in ["Zoe", "Al", "Max"] { _ = ann.send(Server.keyholders.add(mill, details_of(name))) }
+    tab = ann.open_tab("/buildings/{mill}")
+    tab.press_in("Move Max", "space")
+    for key in ["up", "up", "space"] { tab.press(key) }
+    expect tab.texts(css(".who strong")) == ["Max", "Zoe", "Al"]
+
+    tab.click("Remove Zoe")
+    tab.set_network(:lost_reply(1))
+    tab.click("Remove")
+    wait(45s)
+    expect tab.texts(css(".who strong")) == ["Max", "Al"] and names(ann, mill) == ["Max", "Al"]
   })
 }

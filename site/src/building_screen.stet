@@ -5,14 +5,18 @@ import router
 import widgets/dialog
 import widgets/menus { Menu, MenuItem }
 import ../../src/buildings { OwnBuilding }
+import ../../src/keyholders
 import ./building_forms { EditBuildingDialog }
+import ./keyholder_list { KeyholderList }
 import ./shell { Shell }
 
 view BuildingScreen(id: Text) at "/buildings/{id}" in Shell {
   live building = await Server.buildings.one(id)
+  live listed = await Server.keyholders.list(id)
 
   <title>{@building.premises.name}</title>
   <Heading building={@building}/>
+  <KeyholderList building_id={id} saved={@listed}/>
 }
 
 view Heading(building: OwnBuilding) {

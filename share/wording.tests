@@ -1,0 +1,12 @@
+import ./shift { any_time, hours, weekdays }
+import ./wall_clock { march }
+
+expect day_and_clock_text(march(6, "07:05")) == "Sat Mar 6, 07:05"
+
+expect days_text([:sunday, :monday, :saturday]) == "Mon, Sat, Sun"
+expect days_text([:monday, :wednesday, :friday, :saturday, :sunday]) == "Mon, Wed, Fri–Sun"
+
+expect shift_text(any_time()) == "Every day, all day"
+expect shift_text(hours(weekdays, "09:00", "17:30")) == "Mon–Fri, 09:00–17:30"
+expect shift_text(hours([:friday], "18:00", "00:00")) == "Fri, 18:00–24:00"
+expect shift_text(hours([:friday], "07:00", "07:00")) == "Fri, 07:00–07:00 next day"

@@ -1,0 +1,94 @@
+// A building's keyholders, which its manager drags into calling order.
+import calls
+import icons { Icon }
+import extra/sortable { Sortable }
+import widgets/dialog
+import ../../share/wording { shift_text }
+import ../../src/keyholders { Listed }
+import ./keyholder_forms { EditKeyholderDialog, NewKeyholderDialog }
+
+type Task = add | change(id: Text)
+
+pub view KeyholderList(building_id: Text, saved: List<Listed>) {
+  // A dropped row stays where it was put while the move is being saved.
+  live shown =
+    with_moves(saved, Server.keyholders.move.pending.map(call => (call.args.id, call.args.before)))
+  var open: Task? = none
+
+  <section aria-label="Keyholders">
+    <header>
+      <hgroup>
+        <h2>"Keyholders"</h2>
+        <p>"Dispatch calls whoever is available, from the top. Drag a row to change the order."</p>
+      </hgroup>
+      <button class="primary" on.click={@open = :add}>
+        <Icon name={icons.plus}/>"Add a keyholder"
+      </button>
+    </header>
+    if saved.is_empty() {
+      <p class="empty">
+        "Nobody is listed, so dispatch has no one to call. Add your first keyholder."
+      </p>
+    }
+    <Sortable
+      class="keyholders"
+      items={@shown}
+      id={listed => listed.id}
+      name={listed => listed.details.name}
+      label="Calling order"
+      by_handle_only
+      on.move={Server.keyholders.move(building_id, value.id, value.before)}
+    >
+      view row(listed) {
+        <KeyholderRow building_id={building_id} listed={listed} on.open={@open = value}/>
+      }
+    </Sortable>
+    if @open is some(:add) {
+      <NewKeyholderDialog building_id={building_id} on.close={@open = none}/>
+    }
+    for listed in saved {
+      if @open == :change(listed.id) {
+        <EditKeyholderDialog building_id={building_id} listed={listed} on.close={@open = none}/>
+      }
+    }
+  </section>
+}
+
+fn with_moves(take rows: List<Listed>, moves: [(Text, Text?)]) -> List<Listed> {
+  for (id, before) in moves {
+    moved = rows.remove(rows.find_where(row => row.id == id) else continue)
+    rows.insert(rows.find_where(row => row.id == before) else rows.size, moved)
+  }
+
+  rows
+}
+
+view KeyholderRow(building_id: Text, listed: Listed, on.open: Task) {
+  live name = listed.details.name
+  live decision = calls.deciding_on(listed)
+
+  fn remove() {
+    if await dialog.confirm("Take {@name} off the list?", accept: "Remove", is_destructive: true) {
+      await Server.keyholders.remove(building_id, @decision.seen)
+    }
+  }
+
+  <div class="keyholder">
+    <div class="who">
+      <strong>{@name}</strong>
+      <span class="phone">{listed.details.phone}</span>
+      if not listed.details.note.is_blank() { <small class="muted">{listed.details.note}</small> }
+    </div>
+    <div class="when">
+      for line in listed.details.hours { <span class="shift">{shift_text(line)}</span> }
+    </div>
+    <div class="row buttons">
+      <button class="small" aria-label="Edit {@name}" on.click={on.open(:change(listed.id))}>
+        "Edit"
+      </button>
+      <button class="ghost icon small" aria-label="Remove {@name}" on.click={await remove()}>
+        <Icon name={icons.trash}/>
+      </button>
+    </div>
+  </div>
+}
