@@ -1,7 +1,9 @@
 // How times are written for people. Dispatch works by the 24-hour clock.
 import time { Date }
 import ./shift { Shift }
-import ./wall_clock { Day, Minute, Weekday, day_of, minutes_per_day, since_midnight, weekday_of }
+import ./wall_clock {
+  Day, Minute, Weekday, day_of, minutes_per_day, since_midnight, start_of, weekday_of,
+}
 
 pub fn clock_text(minute: Minute) -> Text {
   clock = minute.floor_mod(minutes_per_day)
@@ -51,4 +53,20 @@ pub fn shift_text(line: Shift) -> Text {
   }
 
   "{days_text(line.days)}, {times}"
+}
+
+// Whole days are written without times. Another year is spelled out, so that a slip in one shows.
+pub fn absence_text(start: Minute, end: Minute, now: Minute) -> Text {
+  first = edge_text(day_of(start), start, now)
+  last = edge_text(day_of(end - 1), end, now)
+  is_one_day = start == start_of(day_of(start)) and end == start + minutes_per_day
+  if is_one_day { first } else { "{first} – {last}" }
+}
+
+fn edge_text(day: Day, edge: Minute, now: Minute) -> Text {
+  year = Date.from_day_number(day).year
+  var text = day_text(day)
+  if year != Date.from_day_number(day_of(now)).year { text.add(", {year}") }
+  if edge.floor_mod(minutes_per_day) != 0 { text.add(", {clock_text(edge)}") }
+  text
 }

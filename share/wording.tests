@@ -10,3 +10,11 @@ expect shift_text(any_time()) == "Every day, all day"
 expect shift_text(hours(weekdays, "09:00", "17:30")) == "Mon–Fri, 09:00–17:30"
 expect shift_text(hours([:friday], "18:00", "00:00")) == "Fri, 18:00–24:00"
 expect shift_text(hours([:friday], "07:00", "07:00")) == "Fri, 07:00–07:00 next day"
+
+test "time away is written by its first and last days" {
+  now = march(1, "09:00")
+  expect absence_text(march(3, "00:00"), march(4, "00:00"), now) == "Wed Mar 3"
+  expect absence_text(march(3, "18:00"), march(10, "00:00"), now) == "Wed Mar 3, 18:00 – Tue Mar 9"
+  expect absence_text(march(3, "00:00"), march(3, "00:00") + 367 * minutes_per_day, now)
+    == "Wed Mar 3 – Fri Mar 3, 2028"
+}

@@ -3,6 +3,11 @@
 /* Night blue, so that red can be kept for the hours when nobody has the keys. */
 @palette { color: #24508f; gray: cool }
 
+:root {
+  --away-tint: light-dark(#fdf0d2, #43340f);
+  --away-text: light-dark(#6b4700, #f5d68a);
+}
+
 .pair { display: grid; grid-template-columns: repeat(auto-fit, minmax(10rem, 1fr)); gap: 1rem }
 dialog.roomy { width: 46rem; max-width: calc(100vw - 1rem) }
 .compact { max-width: 28rem }

@@ -2,6 +2,7 @@ import calls { Edit, Seen }
 import server/access_test { Customer }
 import server/scenarios { TestClient, anonymous }
 import server/two_worlds
+import ./absences { trip }
 import ./account { joined, signed_in }
 import ./buildings { add_building }
 import ./keyholders { details_of, listed }
@@ -66,6 +67,9 @@ fn set_up_building(manager: TestClient, name: Str) {
   second_id = manager.send(Server.keyholders.add(id, second))
   _ = manager.send(Server.keyholders.add(id, details_of("{name} third")))
   _ = manager.send(Server.keyholders.update(id, first_id, Edit.of(first, first)))
+  for days in [trip(3, 5), trip(8, 9)] { manager.send(Server.absences.add(id, first_id, days)) }
+  absence_id = copy manager.send(Server.keyholders.list(id))[0].absences[0].id
+  manager.send(Server.absences.cancel(id, first_id, absence_id))
   manager.send(Server.keyholders.move(id, second_id, first_id))
   manager.send(Server.keyholders.remove(id, Seen.of(listed(manager, id, "{name} third"))))
 }

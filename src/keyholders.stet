@@ -1,7 +1,9 @@
 // A manager's list of the people who can unlock a building.
 import calls { Edit, Seen }
-import server/backend { Tx, User }
+import server/backend { Now, Tx, User }
 import ./access
+import ./availability { Absence, Status }
+import ./center
 import ./keyholder { Details, Keyholder }
 import ./roster
 import ./state { State }
@@ -9,11 +11,19 @@ import ./state { State }
 // This is far more than a dispatcher would call, and keeps the chart quick to work out.
 const max_keyholders = 30
 
+// A keyholder as their manager saw them, when they chose to remove them.
 pub data Listed { key id: Text, details: Details }
 
-export query list(user: User, db: State, building_id: Text) -> List<Listed> {
-  opened = access.open(db, user, building_id, :manage)
-  roster.entries(db, opened).map(entry => Listed { id: entry.id, details: entry.details })
+// `absences` leaves out those that are over.
+pub data Standing { listed: Listed, absences: List<Absence>, status: Status }
+
+export query list(user: User, db: State, now: Now, building_id: Text) -> List<Standing> {
+  minute = center.minute_of(db, now)
+  roster.entries(db, access.open(db, user, building_id, :manage)).map(entry => Standing {
+    listed: Listed { id: entry.id, details: entry.details },
+    absences: entry.absences.filter(absence => absence.end > minute),
+    status: entry.schedule().status_at(minute),
+  })
 }
 
 // Puts them last in the calling order, and returns their id.

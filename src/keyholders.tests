@@ -19,12 +19,12 @@ pub fn details_of(
 }
 
 pub fn listed(manager: TestClient, building_id: Str, name: Str) -> Listed {
-  everyone = manager.send(Server.keyholders.list(building_id))
+  everyone = manager.send(Server.keyholders.list(building_id)).map(it => it.listed)
   copy (everyone.first_where(it => it.details.name == name) else panic("they aren't listed"))
 }
 
 fn names(manager: TestClient, building_id: Str) -> List<Text> {
-  manager.send(Server.keyholders.list(building_id)).map(it => it.details.name)
+  manager.send(Server.keyholders.list(building_id)).map(it => it.listed.details.name)
 }
 
 test "the calling order is the order of adding, until the manager moves someone" {

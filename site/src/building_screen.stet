@@ -5,6 +5,7 @@ import router
 import widgets/dialog
 import widgets/menus { Menu, MenuItem }
 import ../../src/buildings { OwnBuilding }
+import ../../src/center
 import ../../src/keyholders
 import ./building_forms { EditBuildingDialog }
 import ./keyholder_list { KeyholderList }
@@ -13,10 +14,11 @@ import ./shell { Shell }
 view BuildingScreen(id: Text) at "/buildings/{id}" in Shell {
   live building = await Server.buildings.one(id)
   live listed = await Server.keyholders.list(id)
+  live clock = await Server.center.clock()
 
   <title>{@building.premises.name}</title>
   <Heading building={@building}/>
-  <KeyholderList building_id={id} saved={@listed}/>
+  <KeyholderList building_id={id} saved={@listed} now={@clock.now}/>
 }
 
 view Heading(building: OwnBuilding) {

@@ -3,13 +3,16 @@ import calls
 import icons { Icon }
 import extra/sortable { Sortable }
 import widgets/dialog
+import ../../share/wall_clock { Minute }
 import ../../share/wording { shift_text }
-import ../../src/keyholders { Listed }
+import ../../src/availability { Status }
+import ../../src/keyholders { Standing }
 import ./keyholder_forms { EditKeyholderDialog, NewKeyholderDialog }
+import ./time_away { AbsenceLabel, TimeAwayDialog }
 
-type Task = add | change(id: Text)
+type Task = add | change(id: Text) | add_time_away(id: Text)
 
-pub view KeyholderList(building_id: Text, saved: List<Listed>) {
+pub view KeyholderList(building_id: Text, saved: List<Standing>, now: Minute) {
   // A dropped row stays where it was put while the move is being saved.
   live shown =
     with_moves(saved, Server.keyholders.move.pending.map(call => (call.args.id, call.args.before)))
@@ -33,39 +36,47 @@ pub view KeyholderList(building_id: Text, saved: List<Listed>) {
     <Sortable
       class="keyholders"
       items={@shown}
-      id={listed => listed.id}
-      name={listed => listed.details.name}
+      id={it => it.listed.id}
+      name={it => it.listed.details.name}
       label="Calling order"
       by_handle_only
       on.move={Server.keyholders.move(building_id, value.id, value.before)}
     >
-      view row(listed) {
-        <KeyholderRow building_id={building_id} listed={listed} on.open={@open = value}/>
+      view row(standing) {
+        <KeyholderRow
+          building_id={building_id}
+          standing={standing}
+          now={now}
+          on.open={@open = value}
+        />
       }
     </Sortable>
     if @open is some(:add) {
       <NewKeyholderDialog building_id={building_id} on.close={@open = none}/>
     }
-    for listed in saved {
+    for listed in saved.map(it => it.listed) {
       if @open == :change(listed.id) {
         <EditKeyholderDialog building_id={building_id} listed={listed} on.close={@open = none}/>
+      } else if @open == :add_time_away(listed.id) {
+        <TimeAwayDialog building_id={building_id} listed={listed} on.close={@open = none}/>
       }
     }
   </section>
 }
 
-fn with_moves(take rows: List<Listed>, moves: [(Text, Text?)]) -> List<Listed> {
+fn with_moves(take rows: List<Standing>, moves: [(Text, Text?)]) -> List<Standing> {
   for (id, before) in moves {
-    moved = rows.remove(rows.find_where(row => row.id == id) else continue)
-    rows.insert(rows.find_where(row => row.id == before) else rows.size, moved)
+    moved = rows.remove(rows.find_where(row => row.listed.id == id) else continue)
+    rows.insert(rows.find_where(row => row.listed.id == before) else rows.size, moved)
   }
 
   rows
 }
 
-view KeyholderRow(building_id: Text, listed: Listed, on.open: Task) {
-  live name = listed.details.name
-  live decision = calls.deciding_on(listed)
+view KeyholderRow(building_id: Text, standing: Standing, now: Minute, on.open: Task) {
+  live listed = standing.listed
+  live name = @listed.details.name
+  live decision = calls.deciding_on(@listed)
 
   fn remove() {
     if await dialog.confirm("Take {@name} off the list?", accept: "Remove", is_destructive: true) {
@@ -75,15 +86,25 @@ view KeyholderRow(building_id: Text, listed: Listed, on.open: Task) {
 
   <div class="keyholder">
     <div class="who">
-      <strong>{@name}</strong>
-      <span class="phone">{listed.details.phone}</span>
-      if not listed.details.note.is_blank() { <small class="muted">{listed.details.note}</small> }
+      <div class="row"><strong>{@name}</strong><StatusNow status={standing.status}/></div>
+      <span class="phone">{@listed.details.phone}</span>
+      if not @listed.details.note.is_blank() { <small class="muted">{@listed.details.note}</small> }
     </div>
     <div class="when">
-      for line in listed.details.hours { <span class="shift">{shift_text(line)}</span> }
+      for line in @listed.details.hours { <span class="shift">{shift_text(line)}</span> }
+      for absence in standing.absences {
+        <AbsenceLabel building_id={building_id} listed={@listed} absence={absence} now={now}/>
+      }
     </div>
     <div class="row buttons">
-      <button class="small" aria-label="Edit {@name}" on.click={on.open(:change(listed.id))}>
+      <button
+        class="small"
+        aria-label="Add time away for {@name}"
+        on.click={on.open(:add_time_away(@listed.id))}
+      >
+        "Add time away"
+      </button>
+      <button class="small" aria-label="Edit {@name}" on.click={on.open(:change(@listed.id))}>
         "Edit"
       </button>
       <button class="ghost icon small" aria-label="Remove {@name}" on.click={await remove()}>
@@ -91,4 +112,13 @@ view KeyholderRow(building_id: Text, listed: Listed, on.open: Task) {
       </button>
     </div>
   </div>
+}
+
+view StatusNow(status: Status) {
+  match status {
+    :available => <small class="status success">"Available now"</small>
+    :off_duty => <small class="status muted">"Off duty"</small>
+    :away => <small class="status warning">"Away now"</small>
+    :flagged => <small class="status danger">"Wrong number"</small>
+  }
 }

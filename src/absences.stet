@@ -1,0 +1,79 @@
+// A keyholder's vacations and other time away.
+import calls
+import time { Date, TimeOfDay }
+import server/backend { Tx, User }
+import ../share/wall_clock { Minute, minute_at, start_of }
+import ./access
+import ./availability { Absence }
+import ./center
+import ./roster
+import ./state { State }
+
+const max_absences = 50
+
+// Without times, they're away for the whole of both days and every day between.
+pub data Trip {
+  first_day: Date,
+  leaves_at: TimeOfDay? = none,
+  last_day: Date,
+  back_at: TimeOfDay? = none,
+}
+
+fn Trip.start(self) -> Minute {
+  if @leaves_at is some(clock) {
+    minute_at(@first_day, clock)
+  } else {
+    start_of(@first_day.day_number())
+  }
+}
+
+fn Trip.end(self) -> Minute {
+  if @back_at is some(clock) {
+    minute_at(@last_day, clock)
+  } else {
+    start_of(@last_day.day_number() + 1)
+  }
+}
+
+export mutation add(
+  user: User,
+  edit db: State,
+  edit tx: Tx,
+  building_id: Text,
+  keyholder_id: Text,
+  trip: Trip,
+) {
+  opened = access.open(db, user, building_id, :manage)
+  var saved = roster.find(db, opened, keyholder_id)
+  (start, end, now) = (trip.start(), trip.end(), center.minute_of(db, tx.now))
+  if end <= start {
+    fail calls.invalid("They have to come back after they leave.", field: "last_day")
+  }
+
+  if end <= now {
+    fail calls.invalid("That time has already passed.", field: "last_day")
+  }
+
+  saved.absences.retain(absence => absence.end > now)
+  if saved.absences.size >= max_absences {
+    fail calls.invalid("A keyholder can have up to {max_absences} absences planned.")
+  }
+
+  saved.absences.push(Absence { id: tx.new_id(), start, end })
+  saved.absences.sort_by(absence => absence.start)
+  roster.save(edit db, opened, keyholder_id, saved)
+}
+
+// An absence is never edited, so its id says just what the manager saw.
+export mutation cancel(
+  user: User,
+  edit db: State,
+  building_id: Text,
+  keyholder_id: Text,
+  id: Text,
+) {
+  opened = access.open(db, user, building_id, :manage)
+  var saved = roster.find(db, opened, keyholder_id)
+  saved.absences.remove(saved.absences.find_where(absence => absence.id == id) else return)
+  roster.save(edit db, opened, keyholder_id, saved)
+}
