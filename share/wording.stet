@@ -70,3 +70,29 @@ fn edge_text(day: Day, edge: Minute, now: Minute) -> Text {
   if edge.floor_mod(minutes_per_day) != 0 { text.add(", {clock_text(edge)}") }
   text
 }
+
+pub fn duration_text(minutes: Int) -> Text {
+  (hours, rest) = (minutes / 60, minutes % 60)
+  if hours == 0 { return "{rest} min" }
+  if rest == 0 { "{hours} h" } else { "{hours} h {rest} min" }
+}
+
+// An end at midnight is written as 24:00, so that it reads as part of the day that it ends.
+pub fn end_clock_text(end: Minute) -> Text {
+  if end == start_of(day_of(end)) { "24:00" } else { clock_text(end) }
+}
+
+pub fn span_text(start: Minute, end: Minute) -> Text {
+  last_day = day_of(end - 1)
+  if last_day == day_of(start) { return "{day_and_clock_text(start)}–{end_clock_text(end)}" }
+  "{day_and_clock_text(start)} to {day_text(last_day)}, {end_clock_text(end)}"
+}
+
+// For a time that's still to come. Today's needs no date.
+pub fn when_text(minute: Minute, now: Minute) -> Text {
+  match day_of(minute) - day_of(now) {
+    0 => clock_text(minute)
+    1 => "{clock_text(minute)} tomorrow"
+    else => day_and_clock_text(minute)
+  }
+}

@@ -18,3 +18,8 @@ test "time away is written by its first and last days" {
   expect absence_text(march(3, "00:00"), march(3, "00:00") + 367 * minutes_per_day, now)
     == "Wed Mar 3 – Fri Mar 3, 2028"
 }
+
+expect [45, 60, 1505].map(duration_text) == ["45 min", "1 h", "25 h 5 min"]
+expect span_text(march(1, "22:00"), march(2, "00:00")) == "Mon Mar 1, 22:00–24:00"
+expect span_text(march(1, "22:00"), march(2, "06:00")) == "Mon Mar 1, 22:00 to Tue Mar 2, 06:00"
+expect when_text(march(2, "06:00"), march(1, "23:00")) == "06:00 tomorrow"

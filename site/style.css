@@ -4,15 +4,29 @@
 @palette { color: #24508f; gray: cool }
 
 :root {
+  --several-color: light-dark(#2f5c9c, #5f8fd3);
+  --several-text: light-dark(white, #08152b);
+  --alone-color: light-dark(#c3d7f2, #274672);
+  --alone-text: light-dark(#17345e, #dbe7f8);
+  --gap-color: #cc3327;
   --away-tint: light-dark(#fdf0d2, #43340f);
   --away-text: light-dark(#6b4700, #f5d68a);
 }
 
+.with-aside { display: grid; grid-template-columns: minmax(0, 1fr) 19rem; gap: 2rem 2.5rem; margin-top: 1.25rem }
+@media (max-width: 62rem) { .with-aside { grid-template-columns: minmax(0, 1fr) } }
 .pair { display: grid; grid-template-columns: repeat(auto-fit, minmax(10rem, 1fr)); gap: 1rem }
 dialog.roomy { width: 46rem; max-width: calc(100vw - 1rem) }
 .compact { max-width: 28rem }
-.shell > header .brand svg { color: light-dark(#a86a00, #f0b944) }
-.center-clock { display: inline-flex; align-items: center; gap: .4rem; font-weight: 600; font-variant-numeric: tabular-nums }
+.shell > header .brand svg { color: #f0b944; background: #16305a }
+.center-clock {
+  display: inline-flex; align-items: center; gap: .4rem; margin-inline-end: 1rem;
+  font-weight: 600; font-variant-numeric: tabular-nums; white-space: nowrap;
+}
+@media (max-width: 48rem) {
+  .center-clock { display: none }
+  .stats dt + dd { font-size: 1.25rem }
+}
 
 /* What a visitor sees */
 .lobby { display: grid; grid-template-columns: 1fr 1fr; min-height: 100dvh }

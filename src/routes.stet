@@ -7,6 +7,7 @@ import ./account_mail
 import ./buildings
 import ./center
 import ./keyholders
+import ./outlook
 import ./people
 import ./reset
 import ./state { database }
@@ -25,6 +26,7 @@ pub fn add(edit router: backend.Router) {
   buildings.add_routes(edit router)
   center.add_routes(edit router)
   keyholders.add_routes(edit router)
+  outlook.add_routes(edit router)
   people.add_routes(edit router)
   reset.add_routes(edit router)
   backend.add_sign_out(edit router, database)

@@ -5,20 +5,28 @@ import router
 import widgets/dialog
 import widgets/menus { Menu, MenuItem }
 import ../../src/buildings { OwnBuilding }
-import ../../src/center
 import ../../src/keyholders
+import ../../src/outlook
 import ./building_forms { EditBuildingDialog }
+import ./cover_chart { CoverChart }
+import ./cover_figures { CoverFigures }
+import ./gap_list { GapList }
 import ./keyholder_list { KeyholderList }
 import ./shell { Shell }
 
 view BuildingScreen(id: Text) at "/buildings/{id}" in Shell {
   live building = await Server.buildings.one(id)
   live listed = await Server.keyholders.list(id)
-  live clock = await Server.center.clock()
+  live two_weeks = await Server.outlook.two_weeks(id)
 
   <title>{@building.premises.name}</title>
   <Heading building={@building}/>
-  <KeyholderList building_id={id} saved={@listed} now={@clock.now}/>
+  <CoverFigures outlook={@two_weeks}/>
+  <div class="with-aside">
+    <CoverChart outlook={@two_weeks}/>
+    <GapList outlook={@two_weeks}/>
+  </div>
+  <KeyholderList building_id={id} saved={@listed} now={@two_weeks.now}/>
 }
 
 view Heading(building: OwnBuilding) {

@@ -11,7 +11,7 @@
 /* Each day is a checkbox that's drawn as a key to press. */
 .days { display: flex; flex-wrap: wrap; gap: 3px }
 .days label {
-  position: relative; display: grid; place-content: center; width: 2.45rem; height: 2.2rem;
+  position: relative; display: flex; align-items: center; justify-content: center; width: 2.45rem; height: 2.2rem;
   border: 1px solid var(--input); border-radius: 6px; font-size: .8rem; background: var(--background);
 }
 .days input { position: absolute; inset: 0; width: 100%; height: 100%; margin: 0; opacity: 0; cursor: pointer }

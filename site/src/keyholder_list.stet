@@ -116,9 +116,9 @@ view KeyholderRow(building_id: Text, standing: Standing, now: Minute, on.open: T
 
 view StatusNow(status: Status) {
   match status {
-    :available => <small class="status success">"Available now"</small>
-    :off_duty => <small class="status muted">"Off duty"</small>
-    :away => <small class="status warning">"Away now"</small>
-    :flagged => <small class="status danger">"Wrong number"</small>
+    :available => <span class="status success">"Available now"</span>
+    :off_duty => <span class="status muted">"Off duty"</span>
+    :away => <span class="status warning">"Away now"</span>
+    :flagged => <span class="status danger">"Wrong number"</span>
   }
 }

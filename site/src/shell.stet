@@ -38,7 +38,7 @@ pub view Shell(children: view()) in Layout {
         <a href="/account" aria-current={current("account")}><Icon name={icons.user}/>"Account"</a>
       </nav>
       <div class="row">
-        <time class="center-clock wide-only" title="The time at the dispatch center">
+        <time class="center-clock" title="The time at the dispatch center">
           <Icon name={icons.clock}/>{day_and_clock_text(@clock.now)}
         </time>
         <span class="wide-only">{@me.name}</span>

@@ -1,0 +1,50 @@
+// The times when nobody could open up, in words, with the reason for each.
+import ../../share/wall_clock { Minute }
+import ../../share/wording { day_and_clock_text, duration_text, span_text }
+import ../../src/cover { Gap }
+import ../../src/outlook { ExplainedGap, Outlook }
+
+const shown_at_first = 6
+
+pub view GapList(outlook: Outlook) {
+  var shows_all = false
+
+  <section class="gaps" aria-label="Gaps">
+    <h2>"When nobody could open up"</h2>
+    if outlook.gaps.is_empty() {
+      <p class="alert success">"Someone is available at every minute of these two weeks."</p>
+    }
+    <ul>
+      for i, it in outlook.gaps if @shows_all or i < shown_at_first key it.gap.start {
+        <li>
+          <strong>{gap_text(it.gap, outlook.end)}</strong>
+          <small class="muted">
+            "{duration_text(it.gap.end - it.gap.start)} · {reason_text(it)}"
+          </small>
+        </li>
+      }
+    </ul>
+    if outlook.gaps.size > shown_at_first {
+      <button class="link" on.click={@shows_all = not @shows_all}>
+        if @shows_all { "Show fewer" } else { "Show all {outlook.gaps.size} gaps" }
+      </button>
+    }
+  </section>
+}
+
+// A gap that reaches the `end` of what was looked at may well go on after it.
+pub fn gap_text(gap: Gap, end: Minute) -> Text {
+  if gap.end == end {
+    "From {day_and_clock_text(gap.start)}"
+  } else {
+    span_text(gap.start, gap.end)
+  }
+}
+
+pub fn reason_text(explained: ExplainedGap) -> Text {
+  var reasons = explained.flagged.map(name => Text("{name}'s number is flagged."))
+  for name in explained.away { reasons.push("{name} is away.") }
+  if reasons.is_empty() { return "Outside everyone's hours." }
+  if explained.has_unlisted_hours { reasons.push("The rest is outside everyone's hours.") }
+  reasons.join(" ")
+}

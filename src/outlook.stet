@@ -1,0 +1,55 @@
+// A building's cover from now to the end of the fourteenth day, for its manager.
+import server/backend { Now, User }
+import ../share/wall_clock { Minute, day_of, start_of }
+import ./access
+import ./availability { Status }
+import ./center
+import ./cover { Gap, Stretch }
+import ./roster
+import ./state { State }
+
+const days_ahead = 14
+
+pub fn end_of_outlook(now: Minute) -> Minute { start_of(day_of(now) + days_ahead) }
+
+// `away` and `flagged` name those who would otherwise have covered some of the gap.
+pub data ExplainedGap { gap: Gap, away: List<Text>, flagged: List<Text>, has_unlisted_hours: Bool }
+
+// `names` is in calling order, as each stretch's statuses are.
+pub data Outlook {
+  now: Minute,
+  end: Minute,
+  names: List<Text>,
+  stretches: List<Stretch>,
+  gaps: List<ExplainedGap>,
+}
+
+export query two_weeks(user: User, db: State, now: Now, building_id: Text) -> Outlook {
+  entries = roster.entries(db, access.open(db, user, building_id, :manage))
+  names = entries.map(entry => Text(entry.details.name))
+  schedules = entries.map(entry => entry.schedule())
+  start = center.minute_of(db, now)
+  end = end_of_outlook(start)
+  stretches = cover.stretches(schedules, start, end)
+  gaps = cover.gaps(schedules, start, end).map(gap => explain(gap, names, stretches))
+  Outlook { now: start, end, names, stretches, gaps }
+}
+
+fn explain(gap: Gap, names: [Text], stretches: [Stretch]) -> ExplainedGap {
+  within = stretches.filter(stretch => stretch.start < gap.end and gap.start < stretch.end)
+  ExplainedGap {
+    gap,
+    away: ever(:away, names, within),
+    flagged: ever(:flagged, names, within),
+    has_unlisted_hours: within.any(stretch => stretch.statuses.all(status => status is :off_duty)),
+  }
+}
+
+fn ever(status: Status, names: [Text], stretches: [Stretch]) -> List<Text> {
+  var found = List<Text>()
+  for i, name in names {
+    if stretches.any(stretch => stretch.statuses[i] == status) { found.push(name) }
+  }
+
+  found
+}

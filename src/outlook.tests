@@ -1,0 +1,92 @@
+import test_tabs { BrowserTab, css }
+import server/scenarios { TestClient, wait }
+import ../share/shift { any_time, hours, weekdays }
+import ../share/wall_clock { Weekday }
+import ./absences { trip }
+import ./account { joined }
+import ./buildings { add_building }
+import ./keyholders { details_of }
+import ./main { play }
+
+with scenarios
+
+pub data Mill { id: Text, zoe: Text, al: Text, max: Text }
+
+// Zoe has workdays, Al has every night and Max has Saturdays, which leaves Sundays from 06:00 to
+// 18:00.
+pub fn add_mill(manager: TestClient) -> Mill {
+  id = add_building(manager, "Old Mill")
+  ids = [
+    details_of("Zoe", "555-0101", [hours(weekdays, "06:00", "20:00")]),
+    details_of("Al", "555-0102", [hours(Weekday.all, "18:00", "06:00")]),
+    details_of("Max", "555-0103", [hours([:saturday], "00:00", "00:00")]),
+  ].map(details => manager.send(Server.keyholders.add(id, details)))
+  Mill { id, zoe: ids[0], al: ids[1], max: ids[2] }
+}
+
+pub fn gaps_listed(tab: BrowserTab) -> List<Text> { tab.texts(css(".gaps li")) }
+
+fn on_day(day: Str, selector: Str) -> Text { css(".day[aria-label='{day}'] {selector}") }
+
+test "the chart and its list show each gap, and why" with test_tabs {
+  play(() => {
+    ann = joined("ann")
+    mill = add_mill(ann)
+    ann.send(Server.absences.add(mill.id, mill.al, trip(7, 8)))
+    tab = ann.open_tab("/buildings/{mill.id}")
+    expect gaps_listed(tab) == [
+      "Sun Mar 7, 00:00 to Mon Mar 8, 06:00 30 h · Al is away. The rest is outside everyone's hours.",
+      "Mon Mar 8, 20:00–24:00 4 h · Al is away.",
+      "Sun Mar 14, 06:00–18:00 12 h · Outside everyone's hours.",
+    ]
+    expect tab.texts(css(".stats dd"))
+      == ["Zoe", "until 20:00", "Sun Mar 7, 00:00", "for 30 h", "46 h", "in 3 gaps"]
+
+    expect tab.count(css(".day")) == 14 and tab.count(css(".bar.gap")) == 4
+    expect tab.texts(on_day("Mon Mar 1", ".bar")) == ["Zoe", "Zoe +1", "Al"]
+    expect tab.texts(on_day("Sun Mar 7", ".bar")) == ["00:00–24:00"]
+    expect tab.texts(on_day("Mon Mar 8", ".gap")) == ["00:00–06:00", "20:00–24:00"]
+    expect tab.name_of(on_day("Tue Mar 2", ".several")) == "Tue Mar 2, 18:00–20:00: Zoe, Al"
+  })
+}
+
+test "a gap is drawn at its hours" with test_tabs {
+  play(() => {
+    ann = joined("ann")
+    tab = ann.open_tab("/buildings/{add_mill(ann).id}")
+    day = tab.bounding_box(on_day("Sun Mar 7", ".track"))
+    gap = tab.bounding_box(on_day("Sun Mar 7", ".gap"))
+    expect (gap.x - (day.x + day.width / 4.0)).abs() < 1.0
+      and (gap.width - day.width / 2.0).abs() < 1.0
+  })
+}
+
+test "an empty list is all gap, until someone is added on another device" with test_tabs {
+  play(() => {
+    ann = joined("ann")
+    id = add_building(ann, "Depot")
+    tab = ann.open_tab("/buildings/{id}")
+    expect gaps_listed(tab) == ["From Mon Mar 1, 09:00 327 h · Outside everyone's hours."]
+    expect tab.texts(css(".stats dd"))
+      == ["Nobody", "for these two weeks", "Now", "for 327 h or more", "327 h", "in 1 gap"]
+
+    _ = ann.send(Server.keyholders.add(id, details_of("Zoe", hours: [any_time()])))
+    wait(5s)
+    expect tab.count(css(".bar.gap")) == 0 and gaps_listed(tab).is_empty()
+    expect tab.texts(css(".stats dd"))
+      == ["Zoe", "for these two weeks", "None", "in these two weeks", "0 min", "in 0 gaps"]
+  })
+}
+
+test "a chart that's left open moves on at midnight" with test_tabs {
+  play(() => {
+    ann = joined("ann")
+    mill = add_mill(ann)
+    wait(14h + 59m)
+    tab = ann.open_tab("/buildings/{mill.id}")
+    expect tab.texts(css(".date")).last() == "Sun Mar 14"
+    wait(80s)
+    expect tab.texts(css(".date")).last() == "Mon Mar 15"
+    expect tab.texts(css(".stats dd"))[..2] == ["Al", "until 06:00"]
+  })
+}
