@@ -47,7 +47,7 @@ pub fn open(db: State, user: User, id: Str, purpose: Purpose) -> Opened {
   check_role(user, purpose)
 
   // Another manager's building gets the same answer as one that doesn't exist.
-  missing = calls.not_found("That building isn't on your list. It may have been removed.")
+  missing = calls.not_found("That building wasn't found. It may have been removed.")
   building = db.buildings.get(id) else fail missing
   if purpose is :manage and building.manager_id != user.id { fail missing }
   Opened { id, building, reader: private_rows.read_as(id) }

@@ -39,7 +39,7 @@ test "only a supervisor can tell what someone's email address is" with scenarios
 // too.
 const not_for_dispatchers = """
   /_calls/* except /_calls/account/* /_calls/reset/* /_calls/sign_out /_calls/session
-  /_calls/center/clock
+  /_calls/center/clock /_calls/dispatch/*
   """
 
 // This is called for each of two users, on one server. If the test can't make an export work, it
@@ -53,7 +53,9 @@ fn set_up_users(name: Str) -> Customer {
   Customer {
     people: [user],
     staff: [copy admin, copy dispatcher],  // They may see every user's data.
-    staff_only: ["/_calls/people/* /_calls/center/* except /_calls/center/clock"],
+    staff_only: [
+      "/_calls/people/* /_calls/dispatch/* /_calls/center/* except /_calls/center/clock",
+    ],
     refused: [(signed_out, "/_calls/account/me"), (dispatcher, not_for_dispatchers)],
     leavers: [(leaver, admin.new_call(Server.people.set_disabled(leaver_id, true)))],
   }

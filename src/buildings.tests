@@ -42,7 +42,7 @@ test "another manager's building looks just like one that doesn't exist" {
     expect bo.send(Server.buildings.mine()).is_empty()
     for id in [copy mill.id, "no-such-id"] {
       expect bo.send(Server.buildings.one(id)) fails e
-        and e.message == "That building isn't on your list. It may have been removed."
+        and e.message == "That building wasn't found. It may have been removed."
     }
 
     expect bo.send(Server.buildings.remove(Seen.of(mill))) fails e and e.kind is :not_found

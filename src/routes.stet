@@ -6,6 +6,7 @@ import ./account
 import ./account_mail
 import ./buildings
 import ./center
+import ./dispatch
 import ./keyholders
 import ./outlook
 import ./people
@@ -25,6 +26,7 @@ pub fn add(edit router: backend.Router) {
   account.add_routes(edit router)
   buildings.add_routes(edit router)
   center.add_routes(edit router)
+  dispatch.add_routes(edit router)
   keyholders.add_routes(edit router)
   outlook.add_routes(edit router)
   people.add_routes(edit router)

@@ -6,6 +6,7 @@ import ../../src/account
 import ./account_screen
 import ./building_screen
 import ./buildings_screen
+import ./dispatch_screens
 import ./layout { Layout, Lobby }
 import ./people_screen
 import ./reset_screens
@@ -20,7 +21,7 @@ view Home() at "/" in Shell {
   live me = await Server.account.me()
 
   task go_to_work {
-    router.replace(if @me.role is :manager { "/buildings" } else { "/account" })
+    router.replace(if @me.role is :manager { "/buildings" } else { "/dispatch" })
   }
 
   <p class="muted">"One moment…"</p>

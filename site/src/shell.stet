@@ -28,6 +28,10 @@ pub view Shell(children: view()) in Layout {
           <a href="/buildings" aria-current={current("buildings")}>
             <Icon name={icons.building_2}/>"Buildings"
           </a>
+        } else {
+          <a href="/dispatch" aria-current={current("dispatch")}>
+            <Icon name={icons.phone_call}/>"Dispatch"
+          </a>
         }
         if @me.role is :supervisor {
           <a href="/people" aria-current={current("people")}><Icon name={icons.users}/>"People"</a>

@@ -1,0 +1,46 @@
+// Whom to call for one building, right now.
+import icons { Icon }
+import ../../share/wall_clock { Minute }
+import ../../share/wording { clock_text, when_text }
+import ../../src/dispatch { CallSheet, Contact }
+
+pub view Sheet(sheet: CallSheet) {
+  <hgroup>
+    <h1>{sheet.premises.name}</h1>
+    <p>"{sheet.premises.address} · Managed by {sheet.manager}"</p>
+  </hgroup>
+  if not sheet.premises.directions.is_blank() {
+    <p class="directions"><Icon name={icons.signpost}/><span>{sheet.premises.directions}</span></p>
+  }
+  if sheet.contacts.is_empty() {
+    <div class="nobody" role="status">
+      <Icon name={icons.phone_off}/>
+      <strong>"Nobody is available at {clock_text(sheet.now)}"</strong>
+    </div>
+  } else {
+    <h2>"Call in this order, as of {clock_text(sheet.now)}"</h2>
+    <ol aria-label="Calling order">
+      for contact in sheet.contacts { <ContactRow contact={contact} now={sheet.now}/> }
+    </ol>
+  }
+  if sheet.relief is some(relief) {
+    <p class="relief">
+      "Next to be available: {relief.name}, from {when_text(relief.from, sheet.now)}."
+    </p>
+  } else if sheet.contacts.is_empty() {
+    <p class="relief">"Nobody is due in the coming two weeks."</p>
+  }
+}
+
+view ContactRow(contact: Contact, now: Minute) {
+  <li>
+    <div class="person">
+      <strong>{contact.name}</strong>
+      if not contact.note.is_blank() { <span>{contact.note}</span> }
+      if contact.until is some(until) {
+        <small class="muted">"Until {when_text(until, now)}"</small>
+      }
+    </div>
+    <a class="dial" href="tel:{contact.phone}">{contact.phone}</a>
+  </li>
+}

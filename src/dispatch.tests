@@ -1,0 +1,82 @@
+import calls
+import test_tabs { BrowserTab, css }
+import server/scenarios { wait }
+import ./absences { trip }
+import ./account { joined }
+import ./buildings { add_building }
+import ./main { play }
+import ./outlook { add_mill }
+import ./people { invited }
+import ./keyholders
+
+with scenarios
+
+pub fn calls_listed(tab: BrowserTab) -> List<Text> { tab.texts(css("ol .person strong")) }
+
+test "a dispatcher finds a building among every manager's" with test_tabs {
+  play(() => {
+    tab = invited("dee", :dispatcher).0.open_tab("/")
+    expect tab.is_visible("No manager has added a building yet.")
+    mill = add_mill(joined("ann"))
+    _ = add_building(joined("bo"), "Café Millefeuille", "9 Yard Lane")
+    wait(5s)
+    expect tab.texts(css(".place"))
+      == ["Café Millefeuille 9 Yard Lane Nobody", "Old Mill 1 Race Street 1 to call"]
+    tab.type("Find a building", "yard cafe")
+    expect tab.texts(css(".place strong")) == ["Café Millefeuille"]
+    tab.type("Find a building", "mill")
+    tab.press("enter")
+    expect tab.address() == "/dispatch"
+    tab.type("Find a building", "mill race")
+    tab.press("enter")
+    expect tab.address() == "/dispatch/{mill.id}"
+    expect tab.texts(css("ol .person")) == ["Zoe Until 20:00"]
+      and tab.texts(css(".dial")) == ["555-0101"]
+    expect tab.is_visible("Next to be available: Al, from 18:00.")
+  })
+}
+
+test "an open sheet follows the clock, the manager's order and time away" with test_tabs {
+  play(() => {
+    (ann, (dee, _)) = (joined("ann"), invited("dee", :dispatcher))
+    mill = add_mill(ann)
+    wait(8h + 59m)
+    tab = dee.open_tab("/dispatch/{mill.id}")
+    expect calls_listed(tab) == ["Zoe"]
+    wait(80s)
+    expect calls_listed(tab) == ["Zoe", "Al"]
+
+    ann.send(Server.keyholders.move(mill.id, mill.al, mill.zoe))
+    wait(5s)
+    expect tab.texts(css("ol .person")) == ["Al Until 06:00 tomorrow", "Zoe Until 20:00"]
+
+    ann.send(Server.absences.add(mill.id, mill.al, trip(1, 3)))
+    ann.send(Server.absences.add(mill.id, mill.zoe, trip(1, 1)))
+    wait(5s)
+    expect calls_listed(tab).is_empty() and tab.is_visible("Nobody is available at 18:00")
+    expect tab.is_visible("Next to be available: Zoe, from 06:00 tomorrow.")
+  })
+}
+
+test "the calling order goes by the center's clock, and has nobody else's number" {
+  play(() => {
+    (mill, (sue, _)) = (add_mill(joined("ann")), invited("sue", :supervisor))
+
+    // It's 03:00 there.
+    _ = sue.send(Server.center.set_zone(calls.Edit.of(none, "America/Chicago")))
+    reply = sue.post_call(Server.dispatch.call_sheet(mill.id))
+    expect reply.contains("555-0102")
+      and not reply.contains("555-0101")
+      and not reply.contains("555-0103")
+  })
+}
+
+test "a manager can't use the dispatcher's desk, even for their own building" {
+  play(() => {
+    ann = joined("ann")
+    mill = add_mill(ann)
+    expect ann.send(Server.dispatch.directory()) fails e
+      and e.message == "Only a dispatcher can do that."
+    expect ann.send(Server.dispatch.call_sheet(mill.id)) fails e and e.kind is :forbidden
+  })
+}
