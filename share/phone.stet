@@ -13,5 +13,17 @@ fn is_phone(text: Str) -> Bool {
 
 fn digits(text: Str) -> List<u8> { text.bytes.filter(byte => byte.is_digit()) }
 
+// Only the last ten digits count, so that adding a country code isn't taken for a correction.
+pub fn is_same_number(first: Str, second: Str) -> Bool {
+  last_ten_digits(first) == last_ten_digits(second)
+}
+
+fn last_ten_digits(text: Str) -> List<u8> {
+  all = digits(text)
+  all[max(0, all.size - 10)..]
+}
+
+expect is_same_number("(217) 555-0142", each("2175550142", "+1 217 555 0142"))
+expect not is_same_number("(217) 555-0142", each("(317) 555-0142", "555-0142", "(217) 555-0124"))
 expect Phone.of(each("555-0142", "+1 (217) 555.0142")) is not none
 expect Phone.of(each("", "911", "call the desk", "555-0142 x12", "1234567890123456")) is none

@@ -5,6 +5,7 @@ import server/two_worlds
 import ./absences { trip }
 import ./account { joined, signed_in }
 import ./buildings { add_building }
+import ./flags { Dialed }
 import ./keyholders { details_of, listed }
 import ./main { play }
 import ./people { invited }
@@ -35,11 +36,16 @@ test "only a supervisor can tell what someone's email address is" with scenarios
   })
 }
 
+const not_for_managers = """
+  /_calls/people/* /_calls/dispatch/* /_calls/flags/raise /_calls/flags/take_back
+  /_calls/center/* except /_calls/center/clock
+  """
+
 // What a dispatcher may use comes after `except`, so that a route that's added later is refused
 // too.
 const not_for_dispatchers = """
   /_calls/* except /_calls/account/* /_calls/reset/* /_calls/sign_out /_calls/session
-  /_calls/center/clock /_calls/dispatch/*
+  /_calls/center/clock /_calls/dispatch/* /_calls/flags/raise /_calls/flags/take_back
   """
 
 // This is called for each of two users, on one server. If the test can't make an export work, it
@@ -49,20 +55,18 @@ fn set_up_users(name: Str) -> Customer {
   expect signed_out.post("/_calls/sign_out", "").status() == 204
   ((dispatcher, _), (leaver, leaver_id)) =
     (invited("desk-{name}", :dispatcher), invited("left-{name}", :dispatcher))
-  set_up_building(user, name)
+  set_up_building(user, dispatcher, name)
   Customer {
     people: [user],
     staff: [copy admin, copy dispatcher],  // They may see every user's data.
-    staff_only: [
-      "/_calls/people/* /_calls/dispatch/* /_calls/center/* except /_calls/center/clock",
-    ],
+    staff_only: [not_for_managers],
     refused: [(signed_out, "/_calls/account/me"), (dispatcher, not_for_dispatchers)],
     leavers: [(leaver, admin.new_call(Server.people.set_disabled(leaver_id, true)))],
   }
 }
 
 // These calls show the test how to use the exports whose arguments it can't make up.
-fn set_up_building(manager: TestClient, name: Str) {
+fn set_up_building(manager: TestClient, dispatcher: TestClient, name: Str) {
   id = add_building(manager, "{name} house", "1 {name} street")
   (first, second) = (details_of("{name} first"), details_of("{name} second"))
   first_id = manager.send(Server.keyholders.add(id, first))
@@ -74,4 +78,11 @@ fn set_up_building(manager: TestClient, name: Str) {
   manager.send(Server.absences.cancel(id, first_id, absence_id))
   manager.send(Server.keyholders.move(id, second_id, first_id))
   manager.send(Server.keyholders.remove(id, Seen.of(listed(manager, id, "{name} third"))))
+
+  dialed = Seen.of(Dialed { keyholder_id: first_id, phone: first.phone })
+  raising = Server.flags.raise(id, dialed, :other, "{name} note")
+  dispatcher.send(raising)
+  dispatcher.send(Server.flags.take_back(id, manager.send(Server.flags.for_manager(id))[0].flag_id))
+  dispatcher.send(raising)
+  _ = manager.send(Server.flags.correct(id, second_id, Edit.of(second.phone, "555-0199")))
 }

@@ -40,5 +40,6 @@ export mutation remove(user: User, edit db: State, seen: Seen<OwnBuilding>) {
   opened = access.open(db, user, seen.value.id, :manage)
   seen.check_unchanged(OwnBuilding(opened))
   _ = db.keyholders.remove_range(:under(opened.id))
+  _ = db.flags.remove_range(:under(opened.id))
   db.buildings.remove(opened.id)
 }

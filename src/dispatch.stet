@@ -7,6 +7,7 @@ import ./account
 import ./building { Premises }
 import ./center
 import ./cover
+import ./flags { Report }
 import ./outlook { end_of_outlook }
 import ./roster { Entry }
 import ./state { State }
@@ -38,6 +39,7 @@ pub data CallSheet {
   now: Minute,
   contacts: List<Contact>,
   relief: Relief?,
+  flagged: List<Report>,
 }
 
 export query call_sheet(user: User, db: State, now: Now, building_id: Text) -> CallSheet {
@@ -49,6 +51,7 @@ export query call_sheet(user: User, db: State, now: Now, building_id: Text) -> C
     now: minute,
     contacts: calling_order(entries, minute).map(entry => contact(entry, minute)),
     relief: entries.filter_map(entry => relief(entry, minute)).min_by(it => it.from),
+    flagged: flags.reports(db, opened),
   }
 }
 
@@ -56,7 +59,8 @@ pub fn calling_order(entries: [Entry], now: Minute) -> List<Entry> {
   // It's everyone who can open up, in the manager's order.
   claim result == entries.filter(entry => entry.schedule().can_open_up(now))
 
-  // Nobody is called while they're away.
+  // Nobody is called on a flagged number, or while they're away.
+  claim every entry in result { entry.flag is none }
   claim every entry in result {
     every absence in entry.absences { not (absence.start <= now < absence.end) }
   }

@@ -3,19 +3,39 @@ import calls
 import server/private_rows { Private }
 import ./access { Opened }
 import ./availability { Absence, Schedule }
+import ./flag { Flag }
 import ./keyholder { Details, Keyholder }
 import ./state { State }
 
-pub data Entry { key id: Text, details: Details, absences: List<Absence> }
+pub data Entry { key id: Text, details: Details, absences: List<Absence>, flag: Flag? }
 
-pub fn Entry.schedule(self) -> Schedule { Schedule { hours: @details.hours, absences: @absences } }
+pub fn Entry.schedule(self) -> Schedule {
+  Schedule { hours: @details.hours, absences: @absences, is_flagged: @flag is not none }
+}
 
 // Returns everyone on the building's list, in calling order.
 pub fn entries(db: State, opened: Opened) -> List<Entry> {
+  flags = flags_of(db, opened)
   var rows =
     db.keyholders.all().under(opened.id).map(row => (row.key().1, opened.read(row.value())))
   rows.sort_by(((_, saved)) => saved.rank)
-  rows.map(((id, saved)) => Entry { id, details: saved.details, absences: saved.absences })
+  rows.map(((id, saved)) => entry_of(id, saved, flags))
+}
+
+fn entry_of(id: Str, saved: Keyholder, flags: [Flag]) -> Entry {
+  claim (result.flag is none) == (every raised in flags { not raised.holds_for(id, saved.details) })
+
+  flag = flags.first_where(raised => raised.holds_for(id, saved.details))
+  Entry { id, details: saved.details, absences: saved.absences, flag }
+}
+
+pub fn is_flagged(db: State, opened: Opened, id: Str, details: Details) -> Bool {
+  flags_of(db, opened).any(raised => raised.holds_for(id, details))
+}
+
+// This includes the flags on numbers that have since been corrected.
+fn flags_of(db: State, opened: Opened) -> List<Flag> {
+  db.flags.all().under(opened.id).map(row => opened.read(row.value()))
 }
 
 pub fn find(db: State, opened: Opened, id: Str) -> Keyholder {

@@ -7,6 +7,7 @@ import ./account_mail
 import ./buildings
 import ./center
 import ./dispatch
+import ./flags
 import ./keyholders
 import ./outlook
 import ./people
@@ -27,6 +28,7 @@ pub fn add(edit router: backend.Router) {
   buildings.add_routes(edit router)
   center.add_routes(edit router)
   dispatch.add_routes(edit router)
+  flags.add_routes(edit router)
   keyholders.add_routes(edit router)
   outlook.add_routes(edit router)
   people.add_routes(edit router)

@@ -5,6 +5,7 @@ import server/private_rows { Private }
 import server/saved_state
 import server/store
 import ./building { Building }
+import ./flag { Flag }
 import ./keyholder { Keyholder }
 import ./roles { Role }
 
@@ -26,6 +27,7 @@ pub type State {
 
   // The keys of these begin with a building's id, which is also their rows' owner.
   pub keyholders: store.Table<(Text, Text), Private<Keyholder>> = store.Table(),
+  pub flags: store.Table<(Text, Text), Private<Flag>> = store.Table(),
 }
 
 pub State is store.Tables
@@ -51,7 +53,7 @@ pub State is saved_state.Stored {
   // nothing is saved.
   fn rules(before: State, after: State, edit tx: saved_state.Tx) {
     // A new table won't compile until it's listed here. Give it a rule, or write `name: _`.
-    State { names, buildings, zone_name, keyholders } = after
+    State { names, buildings, zone_name, keyholders, flags } = after
 
     only_own_name = names.all_changes(before.names, (member_id, _, _) => member_id == tx.user_id)
     tx.guard_rule(
@@ -77,6 +79,15 @@ pub State is saved_state.Stored {
     kept_own_lists =
       tx.keeps_rule("only its manager changes a building's keyholders", only_own_lists)
     proved require kept_own_lists
+
+    is_at_dispatch = roles.with_rank(tx.role) is not :manager
+    only_dispatch_flags = flags.all_changes(before.flags, (key, _, now) => {
+      is_at_dispatch or (now is none and not buildings.has(key.0))
+    })
+
+    kept_flags =
+      tx.keeps_rule("only dispatch raises a flag, or takes one back", only_dispatch_flags)
+    proved require kept_flags
   }
 }
 

@@ -1,0 +1,111 @@
+// Flagging a wrong number, taking a flag back, and correcting the number.
+import calls { Edit, Seen }
+import server/backend { Tx, User }
+import server/private_rows { Private }
+import ../share/phone { Phone }
+import ../share/wall_clock { Minute }
+import ./access { Opened }
+import ./account
+import ./center
+import ./flag { Flag, Problem }
+import ./keyholder { Details, Keyholder, Note }
+import ./roster
+import ./state { State }
+
+// The number that a dispatcher rang.
+pub data Dialed { keyholder_id: Text, phone: Text }
+
+// A flag that still holds.
+pub data Report {
+  key keyholder_id: Text,
+  flag_id: Text,
+  name: Text,
+  phone: Phone,
+  problem: Problem,
+  note: Text,
+  raised_by: Text,
+  raised_at: Minute,
+}
+
+export query for_manager(user: User, db: State, building_id: Text) -> List<Report> {
+  reports(db, access.open(db, user, building_id, :manage))
+}
+
+pub fn reports(db: State, opened: Opened) -> List<Report> {
+  roster.entries(db, opened).filter_map(entry => {
+    raised = try entry.flag
+    Report {
+      keyholder_id: entry.id,
+      flag_id: raised.id,
+      name: entry.details.name,
+      phone: entry.details.phone,
+      problem: raised.problem,
+      note: raised.note,
+      raised_by: account.name_of(db, raised.raised_by),
+      raised_at: center.minute_of(db, raised.raised_at),
+    }
+  })
+}
+
+export mutation raise(
+  user: User,
+  edit db: State,
+  edit tx: Tx,
+  building_id: Text,
+  seen: Seen<Dialed>,
+  problem: Problem,
+  note: Note,
+) {
+  opened = access.open(db, user, building_id, :dispatch)
+  keyholder_id = seen.value.keyholder_id
+  details = roster.find(db, opened, keyholder_id).details
+  seen.check_unchanged(
+    Dialed { keyholder_id, phone: details.phone },
+    message: "The manager has just changed that number, so it wasn't flagged. Try the new one.",
+  )
+
+  // Two dispatchers may ring the same number during one alarm.
+  if roster.is_flagged(db, opened, keyholder_id, details) { return }
+  raised = Flag {
+    id: tx.new_id(),
+    keyholder_id,
+    name: details.name,
+    phone: details.phone,
+    problem,
+    note,
+    raised_by: user.id,
+    raised_at: tx.now,
+  }
+
+  db.flags.insert((opened.id, raised.id), Private(opened.id, raised))
+}
+
+// This goes by the flag's id, so a screen that's behind can't take back a newer one.
+export mutation take_back(user: User, edit db: State, building_id: Text, flag_id: Text) {
+  opened = access.open(db, user, building_id, :dispatch)
+  if not db.flags.has((opened.id, flag_id)) {
+    fail calls.not_found("That flag has already been taken back.")
+  }
+
+  db.flags.remove((opened.id, flag_id))
+}
+
+export mutation correct(
+  user: User,
+  edit db: State,
+  building_id: Text,
+  keyholder_id: Text,
+  change: Edit<Phone>,
+) -> Phone {
+  opened = access.open(db, user, building_id, :manage)
+  saved = roster.find(db, opened, keyholder_id)
+  details = Details { ..saved.details, phone: change.over(saved.details.phone) }
+  if roster.is_flagged(db, opened, keyholder_id, details) {
+    fail calls.invalid(
+      "Dispatch flagged that number. If you're sure of it, ask them to take the flag back."
+    )
+  }
+
+  roster.save(edit db, opened, keyholder_id, Keyholder { ..saved, details })
+  details.phone
+}
