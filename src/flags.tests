@@ -1,10 +1,11 @@
 import tasks
-import server/scenarios { TestClient, kill, start }
+import test_tabs { css }
+import server/scenarios { TestClient, kill, start, wait }
 import ./account { joined }
-import ./dispatch
+import ./dispatch { calls_listed }
 import ./keyholders { details_of, listed }
 import ./main { play }
-import ./outlook { Mill, add_mill }
+import ./outlook { Mill, add_mill, gaps_listed }
 import ./people { invited }
 
 with scenarios
@@ -114,5 +115,98 @@ test "a manager can't flag or take back, and a dispatcher can't correct" {
     expect ann.send(Server.flags.take_back(mill.id, flag_id)) fails e and e.kind is :forbidden
     correction = Server.flags.correct(mill.id, mill.zoe, Edit.of("555-0101", "555-0199"))
     expect dee.send(correction) fails e and e.message == "Only a building's manager can do that."
+  })
+}
+
+// ## Through the page
+
+test "a flag opens a gap on the manager's page, until they correct the number" with test_tabs {
+  play(() => {
+    (ann, (dee, _)) = (joined("ann"), invited("dee", :dispatcher))
+    mill = add_mill(ann)
+    (page, desk) = (ann.open_tab("/buildings/{mill.id}"), dee.open_tab("/dispatch/{mill.id}"))
+    expect page.count(css(".bar.gap")) == 2
+
+    desk.click("Wrong number for Zoe")
+    desk.click("Reached someone else")
+    desk.type("Note for the manager (optional)", "A bakery")
+    desk.click("Flag this number")
+    wait(2s)
+    expect calls_listed(desk).is_empty() and desk.is_visible("Nobody is available at 09:00")
+    expect page.has_text(
+      css(".wrong-number"),
+      "Reached someone else. Flagged by dee on Mon Mar 1, 09:00. “A bakery”",
+    )
+    expect gaps_listed(page)[0] == "Mon Mar 1, 09:00–18:00 9 h · Zoe's number is flagged."
+    expect page.count(css(".bar.gap")) == 12
+    expect page.texts(css(".keyholder .status")) == ["Wrong number", "Off duty", "Off duty"]
+
+    page.click("Correct Zoe's number")
+    page.type("Phone", "555 0101")
+    page.click("Save")
+    expect page.has_text(css("dialog"), "Dispatch flagged that number.")
+    page.type("Phone", "555-0110")
+    page.click("Save")
+    wait(2s)
+    expect page.count(css(".bar.gap")) == 2 and not page.is_visible(css(".wrong-number, dialog"))
+    expect desk.texts(css(".dial")) == ["555-0110"] and not desk.is_visible("Flagged numbers")
+  })
+}
+
+test "a dispatcher flags over a bad line, and then takes it back" with test_tabs {
+  play(() => {
+    desk = invited("dee", :dispatcher).0.open_tab("/dispatch/{add_mill(joined("ann")).id}")
+    desk.click("Wrong number for Zoe")
+    desk.set_network(each(:lost_request(1), :lost_reply(1)))
+    desk.click("Flag this number")
+    wait(10s)
+    expect desk.texts(css("del")) == ["555-0101"]
+    desk.click("Take back the flag on Zoe")
+    desk.click("Yes, the number is right")
+    expect calls_listed(desk) == ["Zoe"]
+  })
+}
+
+test "a dispatcher is told if the number changes while they're flagging it" with test_tabs {
+  play(() => {
+    ann = joined("ann")
+    mill = add_mill(ann)
+    desk = invited("dee", :dispatcher).0.open_tab("/dispatch/{mill.id}")
+    desk.click("Wrong number for Zoe")
+    edit_zoe(ann, mill, "Zoe", "555-0199")
+    wait(2s)
+    desk.click("Flag this number")
+    expect desk.has_text(css("dialog"), "has changed since")
+    desk.click("Flag this number")
+    expect desk.has_text(css("dialog"), "The manager has just changed that number")
+    expect desk.texts(css(".dial")) == ["555-0199"]
+  })
+}
+
+test "a number that changed during the call isn't flagged by the first press" with test_tabs {
+  play(() => {
+    (ann, (dee, _)) = (joined("ann"), invited("dee", :dispatcher))
+    mill = add_mill(ann)
+    desk = dee.open_tab("/dispatch/{mill.id}")
+    edit_zoe(ann, mill, "Zoe", "555-0199")
+    wait(5s)
+    desk.click("Wrong number for Zoe")
+    desk.click("Flag this number")
+    expect desk.has_text(css("dialog"), "has changed since")
+    expect numbers_to_call(dee, mill) == ["555-0199"]
+    desk.click("Flag this number")
+    expect numbers_to_call(dee, mill).is_empty()
+  })
+}
+
+test "a flag can still be sent after that person's hours have ended" with test_tabs {
+  play(() => {
+    mill = add_mill(joined("ann"))
+    wait(10h + 59m)
+    desk = invited("dee", :dispatcher).0.open_tab("/dispatch/{mill.id}")
+    desk.click("Wrong number for Zoe")
+    wait(80s)
+    desk.click("Flag this number")
+    expect calls_listed(desk) == ["Al"] and desk.texts(css("del")) == ["555-0101"]
   })
 }

@@ -14,7 +14,7 @@ const max_keyholders = 30
 // A keyholder as their manager saw them, when they chose to remove them.
 pub data Listed { key id: Text, details: Details }
 
-// `absences` leaves out those that are over.
+// `absences` leaves out those that are over. A flag shows in `status` even outside their hours.
 pub data Standing { listed: Listed, absences: List<Absence>, status: Status }
 
 export query list(user: User, db: State, now: Now, building_id: Text) -> List<Standing> {
@@ -22,7 +22,7 @@ export query list(user: User, db: State, now: Now, building_id: Text) -> List<St
   roster.entries(db, access.open(db, user, building_id, :manage)).map(entry => Standing {
     listed: Listed { id: entry.id, details: entry.details },
     absences: entry.absences.filter(absence => absence.end > minute),
-    status: entry.schedule().status_at(minute),
+    status: if entry.flag is none { entry.schedule().status_at(minute) } else { :flagged },
   })
 }
 

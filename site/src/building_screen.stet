@@ -5,6 +5,7 @@ import router
 import widgets/dialog
 import widgets/menus { Menu, MenuItem }
 import ../../src/buildings { OwnBuilding }
+import ../../src/flags
 import ../../src/keyholders
 import ../../src/outlook
 import ./building_forms { EditBuildingDialog }
@@ -13,14 +14,17 @@ import ./cover_figures { CoverFigures }
 import ./gap_list { GapList }
 import ./keyholder_list { KeyholderList }
 import ./shell { Shell }
+import ./wrong_numbers { WrongNumber }
 
 view BuildingScreen(id: Text) at "/buildings/{id}" in Shell {
   live building = await Server.buildings.one(id)
   live listed = await Server.keyholders.list(id)
   live two_weeks = await Server.outlook.two_weeks(id)
+  live reports = await Server.flags.for_manager(id)
 
   <title>{@building.premises.name}</title>
   <Heading building={@building}/>
+  for report in @reports { <WrongNumber building_id={id} report={report}/> }
   <CoverFigures outlook={@two_weeks}/>
   <div class="with-aside">
     <CoverChart outlook={@two_weeks}/>

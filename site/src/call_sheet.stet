@@ -1,10 +1,16 @@
 // Whom to call for one building, right now.
+import calls
 import icons { Icon }
 import ../../share/wall_clock { Minute }
 import ../../share/wording { clock_text, when_text }
 import ../../src/dispatch { CallSheet, Contact }
+import ../../src/flags { Dialed }
+import ./flagging { FlagDialog, FlaggedList, WrongCall }
 
-pub view Sheet(sheet: CallSheet) {
+pub view Sheet(building_id: Text, sheet: CallSheet) {
+  // This is a copy, so that the dialog stays open if that person's hours end meanwhile.
+  var flagging: WrongCall? = none
+
   <hgroup>
     <h1>{sheet.premises.name}</h1>
     <p>"{sheet.premises.address} · Managed by {sheet.manager}"</p>
@@ -20,7 +26,9 @@ pub view Sheet(sheet: CallSheet) {
   } else {
     <h2>"Call in this order, as of {clock_text(sheet.now)}"</h2>
     <ol aria-label="Calling order">
-      for contact in sheet.contacts { <ContactRow contact={contact} now={sheet.now}/> }
+      for contact in sheet.contacts {
+        <ContactRow contact={contact} now={sheet.now} on.flag={@flagging = value}/>
+      }
     </ol>
   }
   if sheet.relief is some(relief) {
@@ -30,9 +38,17 @@ pub view Sheet(sheet: CallSheet) {
   } else if sheet.contacts.is_empty() {
     <p class="relief">"Nobody is due in the coming two weeks."</p>
   }
+  if not sheet.flagged.is_empty() {
+    <FlaggedList building_id={building_id} reports={sheet.flagged}/>
+  }
+  if @flagging is some(call) {
+    <FlagDialog building_id={building_id} call={call} on.close={@flagging = none}/>
+  }
 }
 
-view ContactRow(contact: Contact, now: Minute) {
+view ContactRow(contact: Contact, now: Minute, on.flag: WrongCall) {
+  live decision = calls.deciding_on(Dialed { keyholder_id: contact.id, phone: contact.phone })
+
   <li>
     <div class="person">
       <strong>{contact.name}</strong>
@@ -42,5 +58,12 @@ view ContactRow(contact: Contact, now: Minute) {
       }
     </div>
     <a class="dial" href="tel:{contact.phone}">{contact.phone}</a>
+    <button
+      class="ghost"
+      aria-label="Wrong number for {contact.name}"
+      on.click={on.flag(WrongCall { name: contact.name, seen: @decision.seen })}
+    >
+      <Icon name={icons.flag}/>"Wrong number"
+    </button>
   </li>
 }

@@ -76,5 +76,5 @@ view CallScreen(id: Text) at "/dispatch/{id}" in Desk {
 
   <title>{@sheet.premises.name}</title>
   <a class="back" href="/dispatch">"← All buildings"</a>
-  <Sheet sheet={@sheet}/>
+  <Sheet building_id={id} sheet={@sheet}/>
 }
