@@ -8,6 +8,7 @@ import ./access { Opened }
 import ./account
 import ./center
 import ./flag { Flag, Problem }
+import ./flag_mail
 import ./keyholder { Details, Keyholder, Note }
 import ./roster
 import ./state { State }
@@ -78,6 +79,7 @@ export mutation raise(
   }
 
   db.flags.insert((opened.id, raised.id), Private(opened.id, raised))
+  flag_mail.queue(edit tx, opened.id)
 }
 
 // This goes by the flag's id, so a screen that's behind can't take back a newer one.

@@ -7,6 +7,7 @@ import ./account_mail
 import ./buildings
 import ./center
 import ./dispatch
+import ./flag_mail
 import ./flags
 import ./keyholders
 import ./outlook
@@ -36,6 +37,7 @@ pub fn add(edit router: backend.Router) {
   backend.add_sign_out(edit router, database)
   router.background(() => account_mail.send_codes(database))
   router.background(() => account_mail.send_links(database))
+  router.background(() => flag_mail.send_queued())
 }
 
 // Says who sent each request.

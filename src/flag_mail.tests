@@ -1,0 +1,34 @@
+import server/scenarios { checkpoint, kill, start, wait }
+import ./account { joined }
+import ./flags { flag_zoe }
+import ./main { play }
+import ./outlook { add_mill }
+import ./people { invited }
+
+with scenarios
+
+test "the manager gets one mail for a flag, which has a link and no number" {
+  play(() => {
+    (mill, (dee, _)) = (add_mill(joined("ann")), invited("dee", :dispatcher))
+    since = checkpoint()
+    for _ in 0..2 { dee.send(flag_zoe(mill)) }
+    wait(1m)
+    mails = since.outgoing_calls("MAIL")
+    expect mails.size == 1 and since.outgoing_calls("MAIL ann@example.com").size == 1
+    expect mails[0].contains("Old Mill")
+      and mails[0].contains("https://app.example/buildings/{mill.id}")
+    expect not mails[0].contains("555-0101")
+  })
+}
+
+test "the mail still goes if the server is killed just after the flag" {
+  play(() => {
+    (mill, (dee, _)) = (add_mill(joined("ann")), invited("dee", :dispatcher))
+    since = checkpoint()
+    dee.send(flag_zoe(mill))
+    kill()
+    start([])
+    wait(5m)
+    expect not since.outgoing_calls("MAIL ann@example.com").is_empty()
+  })
+}
