@@ -64,11 +64,21 @@ pub fn absence_text(start: Minute, end: Minute, now: Minute) -> Text {
 }
 
 fn edge_text(day: Day, edge: Minute, now: Minute) -> Text {
+  text = day_and_year_text(day, now)
+  if edge.floor_mod(minutes_per_day) == 0 { text } else { "{text}, {clock_text(edge)}" }
+}
+
+fn day_and_year_text(day: Day, now: Minute) -> Text {
   year = Date.from_day_number(day).year
-  var text = day_text(day)
-  if year != Date.from_day_number(day_of(now)).year { text.add(", {year}") }
-  if edge.floor_mod(minutes_per_day) != 0 { text.add(", {clock_text(edge)}") }
-  text
+  if year == Date.from_day_number(day_of(now)).year {
+    day_text(day)
+  } else {
+    "{day_text(day)}, {year}"
+  }
+}
+
+pub fn past_text(minute: Minute, now: Minute) -> Text {
+  "{day_and_year_text(day_of(minute), now)}, {clock_text(minute)}"
 }
 
 pub fn duration_text(minutes: Int) -> Text {

@@ -3,9 +3,11 @@ import calls
 import time { Date, TimeOfDay }
 import server/backend { Tx, User }
 import ../share/wall_clock { Minute, minute_at, start_of }
+import ../share/wording { absence_text }
 import ./access
 import ./availability { Absence }
 import ./center
+import ./history
 import ./roster
 import ./state { State }
 
@@ -62,18 +64,24 @@ export mutation add(
   saved.absences.push(Absence { id: tx.new_id(), start, end })
   saved.absences.sort_by(absence => absence.start)
   roster.save(edit db, opened, keyholder_id, saved)
+  dates = absence_text(start, end, now)
+  history.record(edit db, edit tx, opened.id, "Marked {saved.details.name} as away {dates}")
 }
 
 // An absence is never edited, so its id says just what the manager saw.
 export mutation cancel(
   user: User,
   edit db: State,
+  edit tx: Tx,
   building_id: Text,
   keyholder_id: Text,
   id: Text,
 ) {
   opened = access.open(db, user, building_id, :manage)
   var saved = roster.find(db, opened, keyholder_id)
-  saved.absences.remove(saved.absences.find_where(absence => absence.id == id) else return)
+  canceled =
+    saved.absences.remove(saved.absences.find_where(absence => absence.id == id) else return)
   roster.save(edit db, opened, keyholder_id, saved)
+  dates = absence_text(canceled.start, canceled.end, center.minute_of(db, tx.now))
+  history.record(edit db, edit tx, opened.id, "Canceled {saved.details.name}'s time away, {dates}")
 }

@@ -4,6 +4,7 @@ import text_search
 import server/backend { Tx, User }
 import ./access { Opened }
 import ./building { Building, Premises }
+import ./history
 import ./state { State }
 
 pub data OwnBuilding { key id: Text, premises: Premises }
@@ -26,13 +27,22 @@ export mutation add(user: User, edit db: State, edit tx: Tx, premises: Premises)
   access.check_role(user, :manage)
   id = tx.new_id()
   db.buildings.insert(id, Building { manager_id: user.id, premises })
+  history.record(edit db, edit tx, id, "Added the building")
   id
 }
 
-export mutation update(user: User, edit db: State, id: Text, change: Edit<Premises>) -> Premises {
+export mutation update(
+  user: User,
+  edit db: State,
+  edit tx: Tx,
+  id: Text,
+  change: Edit<Premises>,
+) -> Premises {
   opened = access.open(db, user, id, :manage)
   premises = change.over(opened.building.premises)
+  if premises == opened.building.premises { return premises }
   db.buildings.put(id, Building { ..opened.building, premises })
+  history.record(edit db, edit tx, id, "Edited the details of {premises.name}, {premises.address}")
   premises
 }
 
@@ -41,5 +51,6 @@ export mutation remove(user: User, edit db: State, seen: Seen<OwnBuilding>) {
   seen.check_unchanged(OwnBuilding(opened))
   _ = db.keyholders.remove_range(:under(opened.id))
   _ = db.flags.remove_range(:under(opened.id))
+  _ = db.history.remove_range(:under(opened.id))
   db.buildings.remove(opened.id)
 }

@@ -9,6 +9,7 @@ import ./account
 import ./center
 import ./flag { Flag, Problem }
 import ./flag_mail
+import ./history
 import ./keyholder { Details, Keyholder, Note }
 import ./roster
 import ./state { State }
@@ -79,22 +80,35 @@ export mutation raise(
   }
 
   db.flags.insert((opened.id, raised.id), Private(opened.id, raised))
+  text: Text = "Flagged {details.name}'s number, {details.phone}: {problem.label}"
+  history.record(edit db, edit tx, opened.id, text)
   flag_mail.queue(edit tx, opened.id)
 }
 
 // This goes by the flag's id, so a screen that's behind can't take back a newer one.
-export mutation take_back(user: User, edit db: State, building_id: Text, flag_id: Text) {
+export mutation take_back(
+  user: User,
+  edit db: State,
+  edit tx: Tx,
+  building_id: Text,
+  flag_id: Text,
+) {
   opened = access.open(db, user, building_id, :dispatch)
-  if not db.flags.has((opened.id, flag_id)) {
-    fail calls.not_found("That flag has already been taken back.")
-  }
-
+  stored = db.flags.get((opened.id, flag_id))
+    else fail calls.not_found("That flag has already been taken back.")
   db.flags.remove((opened.id, flag_id))
+  history.record(
+    edit db,
+    edit tx,
+    opened.id,
+    "Took back the flag on {opened.read(stored).name}'s number",
+  )
 }
 
 export mutation correct(
   user: User,
   edit db: State,
+  edit tx: Tx,
   building_id: Text,
   keyholder_id: Text,
   change: Edit<Phone>,
@@ -109,5 +123,11 @@ export mutation correct(
   }
 
   roster.save(edit db, opened, keyholder_id, Keyholder { ..saved, details })
+  history.record(
+    edit db,
+    edit tx,
+    opened.id,
+    "Corrected {details.name}'s number to {details.phone}",
+  )
   details.phone
 }

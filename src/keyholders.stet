@@ -4,6 +4,7 @@ import server/backend { Now, Tx, User }
 import ./access
 import ./availability { Absence, Status }
 import ./center
+import ./history
 import ./keyholder { Details, Keyholder }
 import ./roster
 import ./state { State }
@@ -43,12 +44,14 @@ export mutation add(
   rank = if listed.last() is some(last) { roster.find(db, opened, last.id).rank + 1 } else { 0 }
   id = tx.new_id()
   roster.save(edit db, opened, id, Keyholder { details, rank })
+  history.record(edit db, edit tx, opened.id, "Added {details.name}, on {details.phone}")
   id
 }
 
 export mutation update(
   user: User,
   edit db: State,
+  edit tx: Tx,
   building_id: Text,
   id: Text,
   change: Edit<Details>,
@@ -56,19 +59,44 @@ export mutation update(
   opened = access.open(db, user, building_id, :manage)
   saved = roster.find(db, opened, id)
   details = change.over(saved.details)
+  if details == saved.details { return details }
   roster.save(edit db, opened, id, Keyholder { ..saved, details })
+  history.record(edit db, edit tx, opened.id, describe_edit(saved.details, details))
   details
 }
 
-export mutation remove(user: User, edit db: State, building_id: Text, seen: Seen<Listed>) {
+fn describe_edit(was: Details, now: Details) -> Text {
+  var parts = List<Text>()
+  if now.hours != was.hours { parts.push("hours") }
+  if now.note != was.note { parts.push("note") }
+  if now.name != was.name { parts.push("name to {now.name}") }
+  if now.phone != was.phone { parts.push("number to {now.phone}") }
+  "Changed {was.name}'s {parts.join(" and ")}"
+}
+
+export mutation remove(
+  user: User,
+  edit db: State,
+  edit tx: Tx,
+  building_id: Text,
+  seen: Seen<Listed>,
+) {
   opened = access.open(db, user, building_id, :manage)
   id = seen.value.id
   seen.check_unchanged(Listed { id, details: roster.find(db, opened, id).details })
   db.keyholders.remove((opened.id, id))
+  history.record(edit db, edit tx, opened.id, "Took {seen.value.details.name} off the list")
 }
 
 // Has them called just before the keyholder `before`, or last if that's none.
-export mutation move(user: User, edit db: State, building_id: Text, id: Text, before: Text?) {
+export mutation move(
+  user: User,
+  edit db: State,
+  edit tx: Tx,
+  building_id: Text,
+  id: Text,
+  before: Text?,
+) {
   opened = access.open(db, user, building_id, :manage)
   var order = roster.entries(db, opened).map(entry => entry.id).filter(other => other != id)
   place = match before {
@@ -76,8 +104,13 @@ export mutation move(user: User, edit db: State, building_id: Text, id: Text, be
     none => order.size
   }
 
+  name = roster.find(db, opened, id).details.name
   order.insert(place, id)
-  for rank, each_id in order {
-    roster.save(edit db, opened, each_id, Keyholder { ..roster.find(db, opened, each_id), rank })
-  }
+  roster.set_order(edit db, opened, order)
+  history.record(
+    edit db,
+    edit tx,
+    opened.id,
+    "Moved {name} to place {place + 1} in the calling order",
+  )
 }

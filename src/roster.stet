@@ -47,3 +47,16 @@ pub fn find(db: State, opened: Opened, id: Str) -> Keyholder {
 pub fn save(edit db: State, opened: Opened, id: Str, take saved: Keyholder) {
   db.keyholders.put((opened.id, id), Private(opened.id, saved))
 }
+
+pub fn set_order(edit db: State, opened: Opened, ids: [Text]) {
+  for rank, id in ids {
+    // Only this building's rows change, which the proofs of State's rules need to know.
+    invariant every key: (Text, Text) {
+      key.0 == opened.id or identical(db.keyholders.row(key), old db.keyholders.row(key))
+    }
+
+    _ = db.keyholders.update((opened.id, id), stored => {
+      stored = Private(opened.id, Keyholder { ..opened.read(stored), rank })
+    })
+  }
+}

@@ -1,8 +1,10 @@
-// What the server saves, and the rules that it follows. Rows are held in memory, and each change is
-// synced to a log on disk before the reply is sent.
+// What the server saves. Rows are held in memory, and each change is synced to a log on disk before
+// the reply is sent. rules.stet says how they may change.
+part rules
+
 import server/members
 import server/private_rows { Private }
-import server/saved_state
+import server/saved_state { Tx }
 import server/store
 import ./building { Building }
 import ./flag { Flag }
@@ -12,6 +14,9 @@ import ./roles { Role }
 // A form shows the message that follows each `where`.
 pub type UserName = Text
   where not it.is_blank() and it.char_count() <= 100, "Enter a name of up to 100 characters."
+
+// One line of a building's history.
+pub data Event { user_id: Text, at: Moment, text: Private<Text> }
 
 pub data BuildingIndexes { manager: store.Index<Text> }
 
@@ -28,6 +33,7 @@ pub type State {
   // The keys of these begin with a building's id, which is also their rows' owner.
   pub keyholders: store.Table<(Text, Text), Private<Keyholder>> = store.Table(),
   pub flags: store.Table<(Text, Text), Private<Flag>> = store.Table(),
+  pub history: store.Table<(Text, Text), Event> = store.Table(),
 }
 
 pub State is store.Tables
@@ -51,46 +57,40 @@ pub State is saved_state.Stored {
 
   // This runs after every change, whichever mutation, job or sign-up made it. If a rule is broken,
   // nothing is saved.
-  fn rules(before: State, after: State, edit tx: saved_state.Tx) {
-    // A new table won't compile until it's listed here. Give it a rule, or write `name: _`.
-    State { names, buildings, zone_name, keyholders, flags } = after
+  fn rules(before: State, after: State, edit tx: Tx) {
+    // A new table won't compile until it's listed here, as a reminder to give it a rule.
+    State { names: _, buildings: _, zone_name: _, keyholders: _, flags: _, history: _ } = after
 
-    only_own_name = names.all_changes(before.names, (member_id, _, _) => member_id == tx.user_id)
-    tx.guard_rule(
-      "only a supervisor can set someone else's name",
-      only_own_name or tx.role >= Role.supervisor.rank(),
-    )
+    tx.guard_rule("only a supervisor can set someone else's name", only_own_name(before, after, tx))
 
-    zone_allowed = zone_name == before.zone_name or roles.with_rank(tx.role) is :supervisor
+    zone_allowed = after.zone_name == before.zone_name or is_supervisor(tx)
     kept_zone = tx.keeps_rule("only a supervisor sets the time zone", zone_allowed)
     proved require kept_zone
 
-    only_own_buildings = buildings.all_changes(before.buildings, (_, was, now) => {
-      (was is none or was?.manager_id == tx.user_id)
-        and (now is none or now?.manager_id == tx.user_id)
-        and roles.with_rank(tx.role) is :manager
-    })
+    kept_buildings =
+      tx.keeps_rule("only its manager changes a building", only_own_buildings(before, after, tx))
+    proved require kept_buildings
 
-    kept_own_buildings = tx.keeps_rule("only its manager changes a building", only_own_buildings)
-    proved require kept_own_buildings
+    kept_lists = tx.keeps_rule(
+      "only its manager changes a building's keyholders",
+      only_own_lists(before, after, tx),
+    )
+    proved require kept_lists
 
-    only_own_lists =
-      keyholders.all_changes(before.keyholders, (key, _, _) => before.is_manager(tx, key.0))
-    kept_own_lists =
-      tx.keeps_rule("only its manager changes a building's keyholders", only_own_lists)
-    proved require kept_own_lists
-
-    is_at_dispatch = roles.with_rank(tx.role) is not :manager
-    only_dispatch_flags = flags.all_changes(before.flags, (key, _, now) => {
-      is_at_dispatch or (now is none and not buildings.has(key.0))
-    })
-
-    kept_flags =
-      tx.keeps_rule("only dispatch raises a flag, or takes one back", only_dispatch_flags)
+    kept_flags = tx.keeps_rule(
+      "only dispatch raises a flag, or takes one back",
+      only_dispatch_flags(before, after, tx),
+    )
     proved require kept_flags
-  }
-}
 
-fn State.is_manager(self, tx: saved_state.Tx, building_id: Str) -> Bool {
-  roles.with_rank(tx.role) is :manager and @buildings.get(building_id)?.manager_id == tx.user_id
+    kept_record =
+      tx.keeps_rule("every change to a building is in its history", all_is_recorded(before, after))
+    proved require kept_record
+
+    kept_history = tx.keeps_rule(
+      "history is in its author's name, and is never rewritten",
+      history_is_honest(before, after, tx),
+    )
+    proved require kept_history
+  }
 }

@@ -25,17 +25,36 @@ fn mill_of(manager_id: Str) -> Building {
   Building { manager_id, premises: Premises { name: "Old Mill", address: "1 Race Street" } }
 }
 
-// Returns whether the rules let `user_id` make this edit, starting from a State in which Ann has
-// one building, with one keyholder, who is flagged.
+fn event_by(user_id: Str) -> Event {
+  Event { user_id, at: Moment.epoch(), text: Private("mill", "Did something") }
+}
+
+// Ann has one building, with one keyholder, who is flagged.
+fn sample_state() -> State {
+  var sample = State {}
+  sample.buildings.insert("mill", mill_of("ann"))
+  sample.keyholders.insert(("mill", "zoe"), on_the_list("Zoe"))
+  sample.flags.insert(("mill", "1"), zoes_flag())
+  sample.history.insert(("mill", "1"), event_by("ann"))
+  sample
+}
+
+// Returns whether the rules let `user_id` make this edit, if they write it in the history.
 fn is_allowed(user_id: Str, role: Int = 0, make_edit: fn(edit State)) -> Bool {
-  var before = State {}
-  before.buildings.insert("mill", mill_of("ann"))
-  before.keyholders.insert(("mill", "zoe"), on_the_list("Zoe"))
-  before.flags.insert(("mill", "1"), zoes_flag())
+  is_allowed_unrecorded(user_id, role, current => {
+    make_edit(edit current)
+    for id in current.buildings.all().keys() {
+      current.history.insert((id, "9"), event_by(user_id))
+    }
+  })
+}
+
+fn is_allowed_unrecorded(user_id: Str, role: Int, make_edit: fn(edit State)) -> Bool {
+  before = sample_state()
   var after = copy before, tx = saved_state.fake_tx(user_id, Moment.epoch(), role)
   make_edit(edit after)
   saved_state.run_rules(before, after, edit tx)
-  tx.broken_rule is none  // It's an Error, whose text() is the rule's message, or else its name.
+  tx.broken_rule is none
 }
 
 test "only a supervisor can set someone else's name" {
@@ -75,4 +94,24 @@ test "only dispatch raises a flag, or takes one back" {
   expect is_allowed("ann", role.rank(), current => current.flags.put(("mill", "2"), zoes_flag()))
     == may
   expect is_allowed("ann", role.rank(), current => current.flags.remove(("mill", "1"))) == may
+}
+
+test "every change to a building is in its history" {
+  expect not is_allowed_unrecorded(
+    "ann",
+    0,
+    current => current.buildings.put("new", mill_of("ann")),
+  )
+  expect not is_allowed_unrecorded("ann", 0, current => current.keyholders.remove(("mill", "zoe")))
+  expect not is_allowed_unrecorded(
+    "dee",
+    Role.dispatcher.rank(),
+    current => current.flags.remove(("mill", "1")),
+  )
+}
+
+test "history is in its author's name, and is never rewritten" {
+  expect not is_allowed("ann", current => current.history.put(("mill", "2"), event_by("bo")))
+  expect not is_allowed("bo", current => current.history.put(("mill", "1"), event_by("bo")))
+  expect not is_allowed("ann", current => current.history.remove(("mill", "1")))
 }

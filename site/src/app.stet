@@ -7,6 +7,7 @@ import ./account_screen
 import ./building_screen
 import ./buildings_screen
 import ./dispatch_screens
+import ./history_screen
 import ./layout { Layout, Lobby }
 import ./people_screen
 import ./reset_screens

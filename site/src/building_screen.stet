@@ -55,6 +55,7 @@ view Heading(building: OwnBuilding) {
       <h1>{building.premises.name}</h1>
       <p>{building.premises.address}</p>
     </hgroup>
+    <a class="button ghost" href="/buildings/{building.id}/history">"History"</a>
     <Menu aria-label="More about this building">
       view label() { "Building" <Icon name={icons.chevron_down}/> }
       <MenuItem on.click={@is_editing = true}>"Edit details"</MenuItem>

@@ -1,0 +1,54 @@
+// What each of the rules in `State.rules` tests. Each is given the State before and after a change.
+part of state
+
+fn only_own_name(before: State, after: State, tx: Tx) -> Bool {
+  is_supervisor(tx) or after.names.all_changes(before.names, (id, _, _) => id == tx.user_id)
+}
+
+fn only_own_buildings(before: State, after: State, tx: Tx) -> Bool {
+  after.buildings.all_changes(before.buildings, (_, was, now) => {
+    is_manager_of(tx, was) and is_manager_of(tx, now)
+  })
+}
+
+fn only_own_lists(before: State, after: State, tx: Tx) -> Bool {
+  after.keyholders.all_changes(before.keyholders, (key, _, _) => {
+    before.buildings.has(key.0) and is_manager_of(tx, before.buildings.get(key.0))
+  })
+}
+
+// A building that's removed takes its flags with it.
+fn only_dispatch_flags(before: State, after: State, tx: Tx) -> Bool {
+  after.flags.all_changes(before.flags, (key, _, now) => {
+    is_at_dispatch(tx) or (now is none and not after.buildings.has(key.0))
+  })
+}
+
+fn all_is_recorded(before: State, after: State) -> Bool {
+  after.buildings.all_changes(before.buildings, (id, _, _) => is_recorded(before, after, id))
+    and after.keyholders.all_changes(before.keyholders, (key, _, _) => {
+      is_recorded(before, after, key.0)
+    })
+    and after.flags.all_changes(before.flags, (key, _, _) => is_recorded(before, after, key.0))
+}
+
+// A building that's removed takes its history with it too.
+fn is_recorded(before: State, after: State, building_id: Str) -> Bool {
+  not after.buildings.has(building_id)
+    or after.history.count_under(building_id) > before.history.count_under(building_id)
+}
+
+fn history_is_honest(before: State, after: State, tx: Tx) -> Bool {
+  after.history.all_changes(before.history, (key, was, now) => match now {
+    some(event) => was is none and event.user_id == tx.user_id
+    none => not after.buildings.has(key.0)
+  })
+}
+
+fn is_supervisor(tx: Tx) -> Bool { tx.role >= Role.supervisor.rank() }
+fn is_at_dispatch(tx: Tx) -> Bool { tx.role >= Role.dispatcher.rank() }
+
+// `row` is none before a building is added, and after it's removed.
+fn is_manager_of(tx: Tx, row: Building?) -> Bool {
+  not is_at_dispatch(tx) and (row is none or row?.manager_id == tx.user_id)
+}
