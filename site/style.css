@@ -15,6 +15,7 @@
 
 .with-aside { display: grid; grid-template-columns: minmax(0, 1fr) 19rem; gap: 2rem 2.5rem; margin-top: 1.25rem }
 @media (max-width: 62rem) { .with-aside { grid-template-columns: minmax(0, 1fr) } }
+.cards { display: grid; grid-template-columns: repeat(auto-fill, minmax(min(19rem, 100%), 1fr)); gap: 1.25rem; padding: 0 }
 .pair { display: grid; grid-template-columns: repeat(auto-fit, minmax(10rem, 1fr)); gap: 1rem }
 dialog.roomy { width: 46rem; max-width: calc(100vw - 1rem) }
 .compact { max-width: 28rem }

@@ -11,4 +11,9 @@ pub type Directions = Text where it.char_count() <= 500, "Keep this to 500 chara
 // What a manager says about a building. `directions` is for the crew, such as which gate to use.
 pub data Premises { name: BuildingName, address: Address, directions: Directions = "" }
 
-pub data Building { manager_id: Text, premises: Premises }
+// `checked_at` is when it was added, or when its manager last said that its list was right.
+pub data Building { manager_id: Text, premises: Premises, checked_at: Moment }
+
+const check_interval = 24h * 90
+
+pub fn Building.is_check_due(self, now: Moment) -> Bool { now - @checked_at >= check_interval }

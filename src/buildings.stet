@@ -1,9 +1,10 @@
 // A manager's buildings.
 import calls { Edit, Seen }
-import text_search
-import server/backend { Tx, User }
+import server/backend { Now, Tx, User }
+import ../share/wall_clock { Minute }
 import ./access { Opened }
 import ./building { Building, Premises }
+import ./center
 import ./history
 import ./state { State }
 
@@ -11,11 +12,6 @@ pub data OwnBuilding { key id: Text, premises: Premises }
 
 fn OwnBuilding.new(opened: Opened) -> OwnBuilding {
   OwnBuilding { id: opened.id, premises: opened.building.premises }
-}
-
-export query mine(user: User, db: State) -> List<OwnBuilding> {
-  own = access.open_all(db, user, :manage).map(opened => OwnBuilding(opened))
-  own.sorted_by(it => text_search.fold(it.premises.name))
 }
 
 export query one(user: User, db: State, id: Text) -> OwnBuilding {
@@ -26,7 +22,7 @@ export query one(user: User, db: State, id: Text) -> OwnBuilding {
 export mutation add(user: User, edit db: State, edit tx: Tx, premises: Premises) -> Text {
   access.check_role(user, :manage)
   id = tx.new_id()
-  db.buildings.insert(id, Building { manager_id: user.id, premises })
+  db.buildings.insert(id, Building { manager_id: user.id, premises, checked_at: tx.now })
   history.record(edit db, edit tx, id, "Added the building")
   id
 }
@@ -44,6 +40,19 @@ export mutation update(
   db.buildings.put(id, Building { ..opened.building, premises })
   history.record(edit db, edit tx, id, "Edited the details of {premises.name}, {premises.address}")
   premises
+}
+
+pub data LastCheck { at: Minute, is_due: Bool }
+
+export query last_check(user: User, db: State, now: Now, id: Text) -> LastCheck {
+  saved = access.open(db, user, id, :manage).building
+  LastCheck { at: center.minute_of(db, saved.checked_at), is_due: saved.is_check_due(now) }
+}
+
+export mutation confirm(user: User, edit db: State, edit tx: Tx, id: Text) {
+  opened = access.open(db, user, id, :manage)
+  db.buildings.put(id, Building { ..opened.building, checked_at: tx.now })
+  history.record(edit db, edit tx, id, "Checked that the list is still right")
 }
 
 export mutation remove(user: User, edit db: State, seen: Seen<OwnBuilding>) {

@@ -1,7 +1,8 @@
 import test_tabs { css }
-import server/scenarios { TestClient, anonymous }
-import ./account { joined }
+import server/scenarios { TestClient, anonymous, wait }
+import ./account { joined, signed_in }
 import ./main { play }
+import ./outlook
 import ./people { invited }
 
 with scenarios
@@ -39,7 +40,7 @@ test "another manager's building looks just like one that doesn't exist" {
   play(() => {
     (ann, bo) = (joined("ann"), joined("bo"))
     mill = ann.send(Server.buildings.one(add_building(ann, "Old Mill")))
-    expect bo.send(Server.buildings.mine()).is_empty()
+    expect bo.send(Server.outlook.summaries()).is_empty()
     for id in [copy mill.id, "no-such-id"] {
       expect bo.send(Server.buildings.one(id)) fails e
         and e.message == "That building wasn't found. It may have been removed."
@@ -54,5 +55,20 @@ test "a dispatcher can't add a building" {
   play(() => {
     (dee, _) = invited("dee", each(:dispatcher, :supervisor))
     expect add_building(dee, "Old Mill") fails e and e.kind is :forbidden
+  })
+}
+
+test "a list is due for a check after 90 days, until its manager says it's right" with test_tabs {
+  play(() => {
+    id = add_building(joined("ann"), "Old Mill")
+    wait(24h * 89)
+    expect not signed_in("ann").send(Server.buildings.last_check(id)).is_due
+    wait(24h)
+    tab = signed_in("ann").open_tab("/")
+    expect tab.is_visible("Due for a check")
+    tab.click("Old Mill")
+    expect tab.has_text(css(".list-check.due"), "last checked on Mon Mar 1, 09:00.")
+    tab.click("It's still right")
+    expect tab.has_text(css(".list-check:not(.due)"), "last checked on Sun May 30, 09:00.")
   })
 }

@@ -36,6 +36,7 @@ pub data Relief { name: Text, from: Minute }
 pub data CallSheet {
   premises: Premises,
   manager: Text,
+  checked_at: Minute,
   now: Minute,
   contacts: List<Contact>,
   relief: Relief?,
@@ -48,6 +49,7 @@ export query call_sheet(user: User, db: State, now: Now, building_id: Text) -> C
   CallSheet {
     premises: opened.building.premises,
     manager: account.name_of(db, opened.building.manager_id),
+    checked_at: center.minute_of(db, opened.building.checked_at),
     now: minute,
     contacts: calling_order(entries, minute).map(entry => contact(entry, minute)),
     relief: entries.filter_map(entry => relief(entry, minute)).min_by(it => it.from),

@@ -33,6 +33,7 @@ test "a dispatcher finds a building among every manager's" with test_tabs {
     expect tab.texts(css("ol .person")) == ["Zoe Until 20:00"]
       and tab.texts(css(".dial")) == ["555-0101"]
     expect tab.is_visible("Next to be available: Al, from 18:00.")
+    expect tab.is_visible("ann keeps this list. Last checked on Mon Mar 1, 09:00.")
   })
 }
 

@@ -1,8 +1,10 @@
 // A building's cover from now to the end of the fourteenth day, for its manager.
+import text_search
 import server/backend { Now, User }
 import ../share/wall_clock { Minute, day_of, start_of }
 import ./access
 import ./availability { Status }
+import ./building { Premises }
 import ./center
 import ./cover { Gap, Stretch }
 import ./roster
@@ -11,6 +13,37 @@ import ./state { State }
 const days_ahead = 14
 
 pub fn end_of_outlook(now: Minute) -> Minute { start_of(day_of(now) + days_ahead) }
+
+pub data Summary {
+  key id: Text,
+  premises: Premises,
+  now: Minute,
+  end: Minute,
+  gaps: List<Gap>,
+  keyholders: Int,
+  flagged: Int,
+  is_check_due: Bool,
+}
+
+export query summaries(user: User, db: State, now: Now) -> List<Summary> {
+  start = center.minute_of(db, now)
+  end = end_of_outlook(start)
+  own = access.open_all(db, user, :manage).map(opened => {
+    entries = roster.entries(db, opened)
+    Summary {
+      id: opened.id,
+      premises: opened.building.premises,
+      now: start,
+      end,
+      gaps: cover.gaps(entries.map(entry => entry.schedule()), start, end),
+      keyholders: entries.size,
+      flagged: entries.count(entry => entry.flag is not none),
+      is_check_due: opened.building.is_check_due(now),
+    }
+  })
+
+  own.sorted_by(summary => text_search.fold(summary.premises.name))
+}
 
 // `away` and `flagged` name those who would otherwise have covered some of the gap.
 pub data ExplainedGap { gap: Gap, away: List<Text>, flagged: List<Text>, has_unlisted_hours: Bool }

@@ -6,7 +6,9 @@ import ./absences { trip }
 import ./account { joined }
 import ./buildings { add_building }
 import ./keyholders { details_of }
+import ./flags { flag_zoe }
 import ./main { play }
+import ./people { invited }
 
 with scenarios
 
@@ -88,5 +90,28 @@ test "a chart that's left open moves on at midnight" with test_tabs {
     wait(80s)
     expect tab.texts(css(".date")).last() == "Mon Mar 15"
     expect tab.texts(css(".stats dd"))[..2] == ["Al", "until 06:00"]
+  })
+}
+
+test "a manager's first screen sums up each of their buildings" with test_tabs {
+  play(() => {
+    (ann, bo) = (joined("ann"), joined("bo"))
+    mill = add_mill(ann)
+    _ = ann.send(Server.keyholders.add(add_building(ann, "annex"), details_of("Bea")))
+    _ = add_building(bo, "Depot")
+    tab = ann.open_tab("/")
+    expect tab.texts(css(".card h2")) == ["annex", "Old Mill"]
+    expect tab.texts(css(".verdict")) == [
+      "Covered around the clock No gaps in two weeks",
+      "Next gap: Sun Mar 7, 06:00 24 h without cover in two weeks",
+    ]
+    sunday = css(".weeks > :nth-child(7) .gap")
+    expect (tab.attribute(sunday, "y"), tab.attribute(sunday, "height")) == ("360", "720")
+
+    invited("dee", :dispatcher).0.send(flag_zoe(mill))
+    wait(2s)
+    expect tab.texts(css(".verdict"))[1]
+      == "Nobody could open up now 141 h without cover in two weeks"
+    expect tab.texts(css(".badge")) == ["1 keyholder", "1 wrong number", "3 keyholders"]
   })
 }

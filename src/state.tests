@@ -22,7 +22,11 @@ fn zoes_flag() -> Private<Flag> {
 }
 
 fn mill_of(manager_id: Str) -> Building {
-  Building { manager_id, premises: Premises { name: "Old Mill", address: "1 Race Street" } }
+  Building {
+    manager_id,
+    premises: Premises { name: "Old Mill", address: "1 Race Street" },
+    checked_at: Moment.epoch(),
+  }
 }
 
 fn event_by(user_id: Str) -> Event {

@@ -13,6 +13,7 @@ import ./cover_chart { CoverChart }
 import ./cover_figures { CoverFigures }
 import ./gap_list { GapList }
 import ./keyholder_list { KeyholderList }
+import ./list_check { ListCheck }
 import ./shell { Shell }
 import ./wrong_numbers { WrongNumber }
 
@@ -21,6 +22,7 @@ view BuildingScreen(id: Text) at "/buildings/{id}" in Shell {
   live listed = await Server.keyholders.list(id)
   live two_weeks = await Server.outlook.two_weeks(id)
   live reports = await Server.flags.for_manager(id)
+  live last_check = await Server.buildings.last_check(id)
 
   <title>{@building.premises.name}</title>
   <Heading building={@building}/>
@@ -31,6 +33,7 @@ view BuildingScreen(id: Text) at "/buildings/{id}" in Shell {
     <GapList outlook={@two_weeks}/>
   </div>
   <KeyholderList building_id={id} saved={@listed} now={@two_weeks.now}/>
+  <ListCheck building_id={id} last={@last_check} now={@two_weeks.now}/>
 }
 
 view Heading(building: OwnBuilding) {

@@ -25,3 +25,4 @@ ol > li:first-child::before { color: var(--primary-foreground); background: var(
 }
 .relief { color: var(--muted-foreground) }
 .nobody + .relief { font-size: 1.15rem; color: var(--foreground) }
+.kept-by { padding-top: .75rem; border-top: 1px solid var(--border) }

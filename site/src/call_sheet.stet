@@ -2,7 +2,7 @@
 import calls
 import icons { Icon }
 import ../../share/wall_clock { Minute }
-import ../../share/wording { clock_text, when_text }
+import ../../share/wording { clock_text, past_text, when_text }
 import ../../src/dispatch { CallSheet, Contact }
 import ../../src/flags { Dialed }
 import ./flagging { FlagDialog, FlaggedList, WrongCall }
@@ -13,7 +13,7 @@ pub view Sheet(building_id: Text, sheet: CallSheet) {
 
   <hgroup>
     <h1>{sheet.premises.name}</h1>
-    <p>"{sheet.premises.address} · Managed by {sheet.manager}"</p>
+    <p>{sheet.premises.address}</p>
   </hgroup>
   if not sheet.premises.directions.is_blank() {
     <p class="directions"><Icon name={icons.signpost}/><span>{sheet.premises.directions}</span></p>
@@ -41,6 +41,9 @@ pub view Sheet(building_id: Text, sheet: CallSheet) {
   if not sheet.flagged.is_empty() {
     <FlaggedList building_id={building_id} reports={sheet.flagged}/>
   }
+  <small class="kept-by muted">
+    "{sheet.manager} keeps this list. Last checked on {past_text(sheet.checked_at, sheet.now)}."
+  </small>
   if @flagging is some(call) {
     <FlagDialog building_id={building_id} call={call} on.close={@flagging = none}/>
   }
