@@ -38,6 +38,7 @@ test "only a supervisor can tell what someone's email address is" with scenarios
 
 const not_for_managers = """
   /_calls/people/* /_calls/dispatch/* /_calls/flags/raise /_calls/flags/take_back
+  /_calls/watch_list/*
   /_calls/center/* except /_calls/center/clock
   """
 
@@ -46,6 +47,7 @@ const not_for_managers = """
 const not_for_dispatchers = """
   /_calls/* except /_calls/account/* /_calls/reset/* /_calls/sign_out /_calls/session
   /_calls/center/clock /_calls/dispatch/* /_calls/flags/raise /_calls/flags/take_back
+  /_calls/watch_list/*
   """
 
 // This is called for each of two users, on one server. If the test can't make an export work, it

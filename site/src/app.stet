@@ -14,6 +14,7 @@ import ./reset_screens
 import ./settings_screen
 import ./shell { Shell }
 import ./sign_in { SignInForm }
+import ./watch_screen
 
 const config = site.Config {}
 

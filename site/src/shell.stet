@@ -32,6 +32,9 @@ pub view Shell(children: view()) in Layout {
           <a href="/dispatch" aria-current={current("dispatch")}>
             <Icon name={icons.phone_call}/>"Dispatch"
           </a>
+          <a href="/tonight" aria-current={current("tonight")}>
+            <Icon name={icons.moon}/>"Tonight"
+          </a>
         }
         if @me.role is :supervisor {
           <a href="/people" aria-current={current("people")}><Icon name={icons.users}/>"People"</a>

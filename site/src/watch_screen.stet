@@ -1,0 +1,72 @@
+// Every building's next 24 hours, with the worst covered first.
+import extra/data_table { DataTable }
+import ../../share/wall_clock { Minute, minutes_per_day }
+import ../../share/wording { duration_text, when_text }
+import ../../src/watch_list { Row }
+import ./shell { Shell }
+
+view WatchScreen() at "/tonight" in Shell {
+  live watch = await Server.watch_list.next_day()
+  live columns = [
+    data_table.column("name", "Building", cell_class: "wrap", also_shows: ["address"]),
+    data_table.column("strip", "Next 24 hours", has_data: false),
+    data_table.column("minutes_uncovered", "Without cover", searchable: false),
+    data_table.column("flagged", "Wrong numbers", searchable: false),
+    data_table.column("manager", "Manager", filter: true),
+  ]
+  live table =
+    data_table.table(@watch.rows, row => row.id, @columns, default_sort: "-minutes_uncovered,name")
+  live with_gaps = @watch.rows.count(row => not row.gaps.is_empty())
+
+  <title>"Tonight"</title>
+  <hgroup>
+    <h1>"Tonight"</h1>
+    <p>"Buildings with a gap in the next 24 hours: {@with_gaps} of {@watch.rows.size}"</p>
+  </hgroup>
+  <DataTable table={@table} label="Buildings" empty="No manager has added a building yet.">
+    view cell(row, field) {
+      match field {
+        "name" => <div class="two-lines">
+          <a href="/dispatch/{row.id}">{row.name}</a><small class="muted">{row.address}</small>
+        </div>
+        "strip" => <Strip row={row} now={@watch.now}/>
+        "minutes_uncovered" => if row.gaps.is_empty() {
+          "–"
+        } else {
+          {duration_text(row.minutes_uncovered)}
+        }
+        "flagged" => if row.flagged == 0 {
+          "–"
+        } else {
+          <span class="badge danger">"{row.flagged}"</span>
+        }
+        else => <div class="two-lines">
+          <span>{row.manager}</span>
+          if row.is_check_due { <small class="warning">"List is due for a check"</small> }
+        </div>
+      }
+    }
+  </DataTable>
+}
+
+view Strip(row: Row, now: Minute) {
+  <div class="two-lines">
+    <svg
+      class="strip"
+      viewBox="0 0 {minutes_per_day} 1"
+      preserveAspectRatio="none"
+      aria-hidden="true"
+    >
+      for gap in row.gaps {
+        <rect x={gap.start - now} width={gap.end - gap.start} height="1"/>
+      }
+    </svg>
+    <small class="muted">
+      match row.gaps.first()?.start {
+        none => "Covered"
+        some(start) if start == now => "Nobody now"
+        some(start) => "Nobody from {when_text(start, now)}"
+      }
+    </small>
+  </div>
+}

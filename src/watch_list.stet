@@ -1,0 +1,46 @@
+// Every building's cover for the next 24 hours, so that dispatch can chase a gap before an alarm.
+import fields
+import server/backend { Now, User }
+import ../share/wall_clock { Minute, minutes_per_day }
+import ./access { Opened }
+import ./account
+import ./center
+import ./cover { Gap }
+import ./roster
+import ./state { State }
+
+pub data Row {
+  key id: Text,
+  name: Text,
+  address: Text,
+  manager: Text,
+  gaps: List<Gap>,
+  minutes_uncovered: Int,
+  flagged: Int,
+  is_check_due: Bool,
+}
+
+pub Row is fields.Fields
+
+pub data WatchList { now: Minute, rows: List<Row> }
+
+export query next_day(user: User, db: State, now: Now) -> WatchList {
+  start = center.minute_of(db, now)
+  rows = access.open_all(db, user, :dispatch).map(opened => row_of(db, opened, start, now))
+  WatchList { now: start, rows }
+}
+
+fn row_of(db: State, opened: Opened, start: Minute, now: Moment) -> Row {
+  (building, entries) = (opened.building, roster.entries(db, opened))
+  gaps = cover.gaps(entries.map(entry => entry.schedule()), start, start + minutes_per_day)
+  Row {
+    id: opened.id,
+    name: building.premises.name,
+    address: building.premises.address,
+    manager: account.name_of(db, building.manager_id),
+    minutes_uncovered: gaps.sum(gap => gap.end - gap.start),
+    gaps,
+    flagged: entries.count(entry => entry.flag is not none),
+    is_check_due: building.is_check_due(now),
+  }
+}

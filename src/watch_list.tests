@@ -1,0 +1,36 @@
+import test_tabs { css }
+import server/scenarios
+import ./absences { trip }
+import ./account { joined }
+import ./buildings { add_building }
+import ./flags { flag_zoe }
+import ./keyholders { details_of }
+import ./main { play }
+import ./outlook { add_mill }
+import ./people { invited }
+
+with scenarios
+
+test "the watch list puts the worst covered first, and looks just 24 hours ahead" with test_tabs {
+  play(() => {
+    (ann, bo, (dee, _)) = (joined("ann"), joined("bo"), invited("dee", :dispatcher))
+    dee.send(flag_zoe(add_mill(ann)))
+    for (name, day_away) in [("Annex", 3), ("Depot", 2)] {
+      id = add_building(bo, name, "9 Yard Lane")
+      bea = bo.send(Server.keyholders.add(id, details_of("Bea")))
+      bo.send(Server.absences.add(id, bea, trip(day_away, day_away)))
+    }
+
+    tab = dee.open_tab("/")
+    tab.click("Tonight")
+    expect tab.is_visible("Buildings with a gap in the next 24 hours: 2 of 3")
+    expect tab.texts(css("tbody tr")) == [
+      "Old Mill 1 Race Street Nobody now 12 h 1 ann",
+      "Depot 9 Yard Lane Nobody from 00:00 tomorrow 9 h – bo",
+      "Annex 9 Yard Lane Covered – – bo",
+    ]
+    depots_gap = css("rect[width='540'][x='900']")
+    expect tab.count(depots_gap) == 1 and tab.count(css(".strip rect")) == 3
+    expect ann.send(Server.watch_list.next_day()) fails e and e.kind is :forbidden
+  })
+}
