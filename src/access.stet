@@ -8,14 +8,16 @@ import ./roles { Role }
 import ./state { State }
 
 // To `manage` is to read and edit all of a building. To `dispatch` is to see who can be called
-// there, and to flag their numbers.
-pub type Purpose = manage | dispatch
+// there, and to flag their numbers. To `hand_over` is to give it to another manager.
+pub type Purpose = manage | dispatch | hand_over
 
 table refusal(role: Role, purpose: Purpose) -> Str? {
-  :manager                   | :manage   => none
-  :manager                   | :dispatch => "Only a dispatcher can do that."
-  :dispatcher or :supervisor | :manage   => "Only a building's manager can do that."
-  :dispatcher or :supervisor | :dispatch => none
+  :manager                   | :manage    => none
+  :manager                   | :dispatch  => "Only a dispatcher can do that."
+  :dispatcher or :supervisor | :manage    => "Only a building's manager can do that."
+  :dispatcher or :supervisor | :dispatch  => none
+  :supervisor                | :hand_over => none
+  _                          | :hand_over => "Only a supervisor can do that."
 }
 
 pub fn check_role(user: User, purpose: Purpose) {
@@ -34,13 +36,7 @@ pub fn Opened.read<T: Copy + Owned>(self, stored: Private<T>) -> T {
 }
 
 pub fn open(db: State, user: User, id: Str, purpose: Purpose) -> Opened {
-  spec is_at_dispatch = user.role >= Role.dispatcher.rank()
-  claim succeeds
-    == (db.buildings.row(id) is some(row) and match purpose {
-      :manage => not is_at_dispatch and row.manager_id == user.id
-      :dispatch => is_at_dispatch
-    })
-
+  claim succeeds == (db.buildings.row(id) is some(row) and may_open(user, row, purpose))
   claim if succeeds { result.id == id and result.reader.owner == id }
   claim if succeeds { db.buildings.row(id) == result.building }
 
@@ -53,12 +49,20 @@ pub fn open(db: State, user: User, id: Str, purpose: Purpose) -> Opened {
   Opened { id, building, reader: private_rows.read_as(id) }
 }
 
+spec fn may_open(user: User, building: Building, purpose: Purpose) -> Bool {
+  match purpose {
+    :manage => user.role < Role.dispatcher.rank() and building.manager_id == user.id
+    :dispatch => user.role >= Role.dispatcher.rank()
+    :hand_over => user.role >= Role.supervisor.rank()
+  }
+}
+
 // Returns every building that the user may open for this purpose.
 pub fn open_all(db: State, user: User, purpose: Purpose) -> List<Opened> {
   check_role(user, purpose)
   ids = match purpose {
     :manage => db.buildings.all_with_key(it => it.manager, user.id).keys()
-    :dispatch => db.buildings.all().keys()
+    :dispatch | :hand_over => db.buildings.all().keys()
   }
 
   ids.map(id => open(db, user, id, purpose))

@@ -38,7 +38,7 @@ test "only a supervisor can tell what someone's email address is" with scenarios
 
 const not_for_managers = """
   /_calls/people/* /_calls/dispatch/* /_calls/flags/raise /_calls/flags/take_back
-  /_calls/watch_list/*
+  /_calls/watch_list/* /_calls/handover/*
   /_calls/center/* except /_calls/center/clock
   """
 

@@ -9,6 +9,7 @@ import ./center
 import ./dispatch
 import ./flag_mail
 import ./flags
+import ./handover
 import ./history
 import ./keyholders
 import ./outlook
@@ -32,6 +33,7 @@ pub fn add(edit router: backend.Router) {
   center.add_routes(edit router)
   dispatch.add_routes(edit router)
   flags.add_routes(edit router)
+  handover.add_routes(edit router)
   history.add_routes(edit router)
   keyholders.add_routes(edit router)
   outlook.add_routes(edit router)

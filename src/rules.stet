@@ -7,8 +7,15 @@ fn only_own_name(before: State, after: State, tx: Tx) -> Bool {
 
 fn only_own_buildings(before: State, after: State, tx: Tx) -> Bool {
   after.buildings.all_changes(before.buildings, (_, was, now) => {
-    is_manager_of(tx, was) and is_manager_of(tx, now)
+    (is_manager_of(tx, was) and is_manager_of(tx, now))
+      or (is_supervisor(tx) and is_handover(was, now))
   })
+}
+
+// Nothing changes but the manager.
+fn is_handover(was: Building?, now: Building?) -> Bool {
+  (some(earlier), some(later)) = (was, now) else return false
+  later == Building { ..earlier, manager_id: later.manager_id }
 }
 
 fn only_own_lists(before: State, after: State, tx: Tx) -> Bool {

@@ -67,8 +67,10 @@ pub State is saved_state.Stored {
     kept_zone = tx.keeps_rule("only a supervisor sets the time zone", zone_allowed)
     proved require kept_zone
 
-    kept_buildings =
-      tx.keeps_rule("only its manager changes a building", only_own_buildings(before, after, tx))
+    kept_buildings = tx.keeps_rule(
+      "only its manager changes a building, apart from a handover",
+      only_own_buildings(before, after, tx),
+    )
     proved require kept_buildings
 
     kept_lists = tx.keeps_rule(

@@ -76,6 +76,19 @@ test "only its manager changes a building" {
   expect not is_allowed("ann", Role.dispatcher.rank(), current => current.buildings.remove("mill"))
 }
 
+test "a supervisor can change a building's manager, and nothing else about it" {
+  (supervisor, dispatcher) = (Role.supervisor.rank(), Role.dispatcher.rank())
+  renamed = Building {
+    ..mill_of("bo"),
+    premises: Premises { name: "New Mill", address: "1 Race Street" },
+  }
+
+  expect is_allowed("sue", supervisor, current => current.buildings.put("mill", mill_of("bo")))
+  expect not is_allowed("dee", dispatcher, current => current.buildings.put("mill", mill_of("bo")))
+  expect not is_allowed("sue", supervisor, current => current.buildings.put("mill", renamed))
+  expect not is_allowed("sue", supervisor, current => current.buildings.remove("mill"))
+}
+
 test "only a supervisor sets the time zone" {
   role = each(Role.manager, Role.dispatcher, Role.supervisor)
   expect is_allowed("bo", role.rank(), current => { current.zone_name = "UTC" })

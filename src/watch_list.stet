@@ -13,6 +13,7 @@ pub data Row {
   key id: Text,
   name: Text,
   address: Text,
+  manager_id: Text,
   manager: Text,
   gaps: List<Gap>,
   minutes_uncovered: Int,
@@ -37,6 +38,7 @@ fn row_of(db: State, opened: Opened, start: Minute, now: Moment) -> Row {
     id: opened.id,
     name: building.premises.name,
     address: building.premises.address,
+    manager_id: building.manager_id,
     manager: account.name_of(db, building.manager_id),
     minutes_uncovered: gaps.sum(gap => gap.end - gap.start),
     gaps,

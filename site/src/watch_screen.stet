@@ -2,21 +2,20 @@
 import extra/data_table { DataTable }
 import ../../share/wall_clock { Minute, minutes_per_day }
 import ../../share/wording { duration_text, when_text }
+import ../../src/account
+import ../../src/roles { Role }
 import ../../src/watch_list { Row }
+import ./handing_over { HandOverDialog }
 import ./shell { Shell }
 
 view WatchScreen() at "/tonight" in Shell {
   live watch = await Server.watch_list.next_day()
-  live columns = [
-    data_table.column("name", "Building", cell_class: "wrap", also_shows: ["address"]),
-    data_table.column("strip", "Next 24 hours", has_data: false),
-    data_table.column("minutes_uncovered", "Without cover", searchable: false),
-    data_table.column("flagged", "Wrong numbers", searchable: false),
-    data_table.column("manager", "Manager", filter: true),
-  ]
+  live me = await Server.account.me()
+  live columns = columns_for(@me.role)
   live table =
     data_table.table(@watch.rows, row => row.id, @columns, default_sort: "-minutes_uncovered,name")
   live with_gaps = @watch.rows.count(row => not row.gaps.is_empty())
+  var handing_over: Text? = none
 
   <title>"Tonight"</title>
   <hgroup>
@@ -40,6 +39,13 @@ view WatchScreen() at "/tonight" in Shell {
         } else {
           <span class="badge danger">"{row.flagged}"</span>
         }
+        "actions" => <button
+          class="small"
+          aria-label="Hand over {row.name}"
+          on.click={@handing_over = row.id}
+        >
+          "Hand over"
+        </button>
         else => <div class="two-lines">
           <span>{row.manager}</span>
           if row.is_check_due { <small class="warning">"List is due for a check"</small> }
@@ -47,6 +53,24 @@ view WatchScreen() at "/tonight" in Shell {
       }
     }
   </DataTable>
+  if @watch.rows.first_where(it => it.id == @handing_over) is some(row) {
+    <HandOverDialog row={row} on.close={@handing_over = none}/>
+  }
+}
+
+fn columns_for(role: Role) -> List<data_table.Column> {
+  var columns: List<data_table.Column> = [
+    data_table.column("name", "Building", cell_class: "wrap", also_shows: ["address"]),
+    data_table.column("strip", "Next 24 hours", has_data: false),
+    data_table.column("minutes_uncovered", "Without cover", searchable: false),
+    data_table.column("flagged", "Wrong numbers", searchable: false),
+    data_table.column("manager", "Manager", filter: true),
+  ]
+  if role is :supervisor {
+    columns.push(data_table.actions_column("Hand over", width: 112))
+  }
+
+  columns
 }
 
 view Strip(row: Row, now: Minute) {

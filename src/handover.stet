@@ -1,0 +1,35 @@
+// A supervisor gives a building to another manager, as when its own has left.
+import calls { Seen }
+import server/backend { Tx, User }
+import ./access
+import ./account
+import ./building { Building }
+import ./history
+import ./roles
+import ./state { State }
+
+// Who had the building when the supervisor decided.
+pub data Charge { building_id: Text, manager_id: Text }
+
+export mutation hand_over(
+  user: User,
+  edit db: State,
+  edit tx: Tx,
+  seen: Seen<Charge>,
+  successor_id: Text,
+) {
+  opened = access.open(db, user, seen.value.building_id, :hand_over)
+  seen.check_unchanged(Charge { building_id: opened.id, manager_id: opened.building.manager_id })
+  if not is_active_manager(tx, successor_id) {
+    fail calls.invalid("Choose a manager who has an active account.", field: "successor_id")
+  }
+
+  db.buildings.put(opened.id, Building { ..opened.building, manager_id: successor_id })
+  successor = account.name_of(db, successor_id)
+  history.record(edit db, edit tx, opened.id, "Handed the building to {successor}")
+}
+
+fn is_active_manager(tx: Tx, id: Str) -> Bool {
+  member = tx.members.get(id) else return false
+  roles.with_rank(member.role) is :manager and not member.disabled and not member.invited
+}

@@ -1,0 +1,51 @@
+import test_tabs { css }
+import server/scenarios { wait }
+import ./account { signed_in }
+import ./main { play }
+import ./outlook { add_mill }
+import ./people { invited }
+
+with scenarios
+
+test "a building that's handed over leaves one manager's screen, and comes to the other's"
+    with test_tabs {
+  play(() => {
+    ((ann, _), (bo, _)) = (invited("ann"), invited("bo"))
+    mill = add_mill(ann)
+    (anns_page, office) =
+      (ann.open_tab("/buildings/{mill.id}"), signed_in("admin").open_tab("/tonight"))
+    office.click("Hand over Old Mill")
+    office.type("New manager", "bo")
+    office.click("bo (bo@example.com)")
+    office.click("Hand it over")
+    wait(20s)
+    expect anns_page.is_visible("That building wasn't found. It may have been removed.")
+    expect not anns_page.has_text(css("body"), "555-0101")
+    expect bo.open_tab("/buildings/{mill.id}").texts(css(".who strong")) == ["Zoe", "Al", "Max"]
+    expect bo.send(Server.history.page(mill.id, none)).lines[0].text == "Handed the building to bo"
+  })
+}
+
+test "only a supervisor hands over, only to an active manager, and only as they saw it"
+    with test_tabs {
+  play(() => {
+    ((ann, ann_id), (bo, bo_id), (_, cy_id)) = (invited("ann"), invited("bo"), invited("cy"))
+    ((dee, dee_id), supervisor) = (invited("dee", :dispatcher), signed_in("admin"))
+    seen = Seen.of(Charge { building_id: add_mill(ann).id, manager_id: ann_id })
+    expect not dee.open_tab("/tonight").is_visible("Hand over Old Mill")
+    for client in [ann, bo, dee] {
+      expect client.send(Server.handover.hand_over(seen, bo_id)) fails e
+        and e.message == "Only a supervisor can do that."
+    }
+
+    supervisor.send(Server.people.set_disabled(cy_id, true))
+    for id in [cy_id, dee_id, "nobody"] {
+      expect supervisor.send(Server.handover.hand_over(seen, id)) fails e
+        and e.message == "Choose a manager who has an active account."
+    }
+
+    supervisor.send(Server.handover.hand_over(seen, bo_id))
+    expect supervisor.send(Server.handover.hand_over(seen, ann_id)) fails e
+      and e.code == "changed_elsewhere"
+  })
+}
