@@ -13,7 +13,8 @@
   --away-text: light-dark(#6b4700, #f5d68a);
 }
 
-.with-aside { display: grid; grid-template-columns: minmax(0, 1fr) 19rem; gap: 2rem 2.5rem; margin-top: 1.25rem }
+.with-aside { display: grid; grid-template-columns: minmax(0, 1fr) 19rem; gap: 2rem 2.5rem; padding-top: 1.25rem }
+.with-aside > * > * { margin-block: 0 }
 @media (max-width: 62rem) { .with-aside { grid-template-columns: minmax(0, 1fr) } }
 .cards { display: grid; grid-template-columns: repeat(auto-fill, minmax(min(19rem, 100%), 1fr)); gap: 1.25rem; padding: 0 }
 .pair { display: grid; grid-template-columns: repeat(auto-fit, minmax(10rem, 1fr)); gap: 1rem }

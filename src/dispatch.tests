@@ -7,7 +7,8 @@ import ./buildings { add_building }
 import ./main { play }
 import ./outlook { add_mill }
 import ./people { invited }
-import ./keyholders
+import ./flags { flag_zoe }
+import ./keyholders { details_of }
 
 with scenarios
 
@@ -79,5 +80,28 @@ test "a manager can't use the dispatcher's desk, even for their own building" {
     expect ann.send(Server.dispatch.directory()) fails e
       and e.message == "Only a dispatcher can do that."
     expect ann.send(Server.dispatch.call_sheet(mill.id)) fails e and e.kind is :forbidden
+  })
+}
+
+test "a sheet that can't be kept up to date says so" with test_tabs {
+  play(() => {
+    tab = invited("dee", :dispatcher).0.open_tab("/dispatch/{add_mill(joined("ann")).id}")
+    tab.set_network(:offline)
+    wait(1m)
+    expect tab.has_text(css("body"), "couldn't be brought up to date")
+    expect tab.is_visible("Call in this order, as of 09:00")
+  })
+}
+
+test "a flagged building's screens fit on a phone" with test_tabs {
+  play(() => {
+    (ann, (dee, _)) = (joined("ann"), invited("dee", :dispatcher))
+    mill = add_mill(ann)
+    _ = ann.send(Server.keyholders.add(mill.id, details_of("Bea", "+44 (0) 7700 900 123")))
+    dee.send(flag_zoe(mill))
+    for tab in [ann.open_tab("/buildings/{mill.id}"), dee.open_tab("/dispatch/{mill.id}")] {
+      tab.resize(360, 800)
+      expect not tab.overflows_horizontally(css("html, main"))
+    }
   })
 }

@@ -127,7 +127,7 @@ test "a flag opens a gap on the manager's page, until they correct the number" w
     (page, desk) = (ann.open_tab("/buildings/{mill.id}"), dee.open_tab("/dispatch/{mill.id}"))
     expect page.count(css(".bar.gap")) == 2
 
-    desk.click("Wrong number for Zoe")
+    desk.click("Flag Zoe's number as wrong")
     desk.click("Reached someone else")
     desk.type("Note for the manager (optional)", "A bakery")
     desk.click("Flag this number")
@@ -156,7 +156,7 @@ test "a flag opens a gap on the manager's page, until they correct the number" w
 test "a dispatcher flags over a bad line, and then takes it back" with test_tabs {
   play(() => {
     desk = invited("dee", :dispatcher).0.open_tab("/dispatch/{add_mill(joined("ann")).id}")
-    desk.click("Wrong number for Zoe")
+    desk.click("Flag Zoe's number as wrong")
     desk.set_network(each(:lost_request(1), :lost_reply(1)))
     desk.click("Flag this number")
     wait(10s)
@@ -172,7 +172,7 @@ test "a dispatcher is told if the number changes while they're flagging it" with
     ann = joined("ann")
     mill = add_mill(ann)
     desk = invited("dee", :dispatcher).0.open_tab("/dispatch/{mill.id}")
-    desk.click("Wrong number for Zoe")
+    desk.click("Flag Zoe's number as wrong")
     edit_zoe(ann, mill, "Zoe", "555-0199")
     wait(2s)
     desk.click("Flag this number")
@@ -190,7 +190,7 @@ test "a number that changed during the call isn't flagged by the first press" wi
     desk = dee.open_tab("/dispatch/{mill.id}")
     edit_zoe(ann, mill, "Zoe", "555-0199")
     wait(5s)
-    desk.click("Wrong number for Zoe")
+    desk.click("Flag Zoe's number as wrong")
     desk.click("Flag this number")
     expect desk.has_text(css("dialog"), "has changed since")
     expect numbers_to_call(dee, mill) == ["555-0199"]
@@ -204,7 +204,7 @@ test "a flag can still be sent after that person's hours have ended" with test_t
     mill = add_mill(joined("ann"))
     wait(10h + 59m)
     desk = invited("dee", :dispatcher).0.open_tab("/dispatch/{mill.id}")
-    desk.click("Wrong number for Zoe")
+    desk.click("Flag Zoe's number as wrong")
     wait(80s)
     desk.click("Flag this number")
     expect calls_listed(desk) == ["Al"] and desk.texts(css("del")) == ["555-0101"]

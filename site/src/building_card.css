@@ -1,5 +1,6 @@
 .card { position: relative; display: grid; align-content: start; gap: .9rem; overflow-wrap: anywhere }
 .card:hover { border-color: var(--primary) }
+.card h2, .card small { margin: 0 }
 h2 a { color: inherit; text-decoration: none }
 h2 a::after { content: ""; position: absolute; inset: 0 }
 .verdict { display: grid }

@@ -23,17 +23,30 @@ view BuildingScreen(id: Text) at "/buildings/{id}" in Shell {
   live two_weeks = await Server.outlook.two_weeks(id)
   live reports = await Server.flags.for_manager(id)
   live last_check = await Server.buildings.last_check(id)
+  live now = @two_weeks.now
 
   <title>{@building.premises.name}</title>
   <Heading building={@building}/>
   for report in @reports { <WrongNumber building_id={id} report={report}/> }
+
+  // Whatever the manager should do next comes first.
+  if @last_check.is_due {
+    <ListCheck building_id={id} last={@last_check} now={@now}/>
+  }
+  if @listed.is_empty() {
+    <KeyholderList building_id={id} saved={@listed} now={@now}/>
+  }
   <CoverFigures outlook={@two_weeks}/>
   <div class="with-aside">
     <CoverChart outlook={@two_weeks}/>
     <GapList outlook={@two_weeks}/>
   </div>
-  <KeyholderList building_id={id} saved={@listed} now={@two_weeks.now}/>
-  <ListCheck building_id={id} last={@last_check} now={@two_weeks.now}/>
+  if not @listed.is_empty() {
+    <KeyholderList building_id={id} saved={@listed} now={@now}/>
+  }
+  if not @last_check.is_due {
+    <ListCheck building_id={id} last={@last_check} now={@now}/>
+  }
 }
 
 view Heading(building: OwnBuilding) {

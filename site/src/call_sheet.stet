@@ -62,11 +62,11 @@ view ContactRow(contact: Contact, now: Minute, on.flag: WrongCall) {
     </div>
     <a class="dial" href="tel:{contact.phone}">{contact.phone}</a>
     <button
-      class="ghost"
-      aria-label="Wrong number for {contact.name}"
+      class="small"
+      aria-label="Flag {contact.name}'s number as wrong"
       on.click={on.flag(WrongCall { name: contact.name, seen: @decision.seen })}
     >
-      <Icon name={icons.flag}/>"Wrong number"
+      <Icon name={icons.flag}/>"Flag as wrong"
     </button>
   </li>
 }

@@ -1,5 +1,4 @@
 // The coming two weeks, drawn as a row of 24 hours for each day.
-import widgets/tooltips
 import ../../share/wall_clock { Day, Minute, day_of, minutes_per_day, start_of, weekday_of }
 import ../../share/wording { clock_text, day_text, end_clock_text, span_text }
 import ../../src/cover { Stretch }
@@ -52,7 +51,6 @@ pub view CoverChart(outlook: Outlook) {
         <DayRow day={day} outlook={outlook} covered={@covered}/>
       }
     </div>
-    <tooltips.Tooltips delay={100ms}/>
   </section>
 }
 

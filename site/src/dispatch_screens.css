@@ -16,7 +16,8 @@ ul { margin: 0; padding: 0; list-style: none; overflow: auto }
 .place[aria-current] { background: var(--alone-color) }
 .place[aria-current] small { color: var(--alone-text) }
 
-article { display: grid; gap: 1.25rem }
+.sheet-pane { display: grid; grid-template-columns: minmax(0, 1fr); gap: 1rem }
+.sheet-pane > :global(*) { max-width: none; margin: 0 }
 .back { display: none }
 .waiting {
   display: grid; place-content: center; justify-items: center; gap: .75rem; min-height: 24rem;
@@ -27,6 +28,6 @@ article { display: grid; gap: 1.25rem }
 /* A narrow screen has the search or the sheet, and not both. */
 @media (max-width: 56rem) {
   .desk { grid-template-columns: minmax(0, 1fr) }
-  .has-sheet .finder, .desk:not(.has-sheet) article { display: none }
+  .has-sheet .finder, .desk:not(.has-sheet) .sheet-pane { display: none }
   .back { display: block }
 }

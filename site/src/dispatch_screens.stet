@@ -40,7 +40,7 @@ view Desk(children: view()) in Shell {
         }
       </ul>
     </div>
-    <article>children()</article>
+    <div class="sheet-pane">children()</div>
   </div>
 }
 
