@@ -2,7 +2,7 @@
 import calls
 import time { Date, TimeOfDay }
 import server/backend { Tx, User }
-import ../share/wall_clock { Minute, minute_at, start_of }
+import ../share/wall_clock { Minute, minute_at, since_midnight, start_of }
 import ../share/wording { absence_text }
 import ./access
 import ./availability { Absence }
@@ -29,8 +29,9 @@ fn Trip.start(self) -> Minute {
   }
 }
 
+// Someone who is back at midnight on their last day away has been away for all of it.
 fn Trip.end(self) -> Minute {
-  if @back_at is some(clock) {
+  if @back_at is some(clock) and since_midnight(clock) > 0 {
     minute_at(@last_day, clock)
   } else {
     start_of(@last_day.day_number() + 1)

@@ -18,6 +18,7 @@ test "a trip has all of its first and last days, unless it has times" {
   expect (trip(3, 5).start(), trip(3, 5).end()) == (march(3, "00:00"), march(6, "00:00"))
   evening = Trip { ..trip(3, 3), leaves_at: at("18:00"), back_at: at("23:30") }
   expect (evening.start(), evening.end()) == (march(3, "18:00"), march(3, "23:30"))
+  expect Trip { ..trip(3, 5), back_at: at("00:00") }.end() == march(6, "00:00")
 }
 
 test "a manager adds time away, is told of dates that can't be right, and cancels it"
