@@ -19,7 +19,7 @@ The brief doesn't settle these. Each says what the app does today.
 1. A manager never sees or changes another manager's building, and can't tell that it exists.
 2. A dispatcher or a supervisor never adds, rewrites, reorders or removes a keyholder, even in a building that they used to manage.
 3. Only a dispatcher or a supervisor flags a number, or takes a flag back.
-4. Every change to a building is written in its history, under the name of whoever made it. Nobody rewrites that, though it goes when the building is removed.
+4. Every change to a building is written in its history, under the name of whoever made it. Nobody rewrites that. When a building is removed, its keyholders, flags and history all go with it.
 
 ### Cover
 5. A keyholder is available when it's within their weekly hours, they aren't away, and their number isn't flagged.

@@ -2,11 +2,14 @@ import calls { Edit, Seen }
 import server/access_test { Customer }
 import server/scenarios { TestClient, anonymous }
 import server/two_worlds
-import ./absences { trip }
+import ../share/wall_clock { at }
+import ./absences { Trip, trip }
 import ./account { joined, signed_in }
+import ./building { Premises }
 import ./buildings { add_building }
+import ./center
 import ./flags { Dialed }
-import ./keyholders { details_of, listed }
+import ./keyholders { Listed, details_of, listed }
 import ./main { play }
 import ./people { invited }
 
@@ -20,9 +23,41 @@ test "each route keeps users apart" with scenarios {
   ])
 }
 
-// The test above lets a `:shared` route send anything. This one plays a scene twice, changing only
-// a secret, and fails if any route then sends an outsider something different. Copy it for each
-// thing that your app hides, such as a private title or a bid.
+// The next three play a scene twice, changing only a secret, and fail if any route then sends an
+// outsider something different.
+test "a manager can't tell that another's building exists" with scenarios {
+  set_time_limit(5m)
+  two_worlds.run(play, worlds => {
+    (ann, bo) = (joined("ann"), joined("bo"))
+    added = worlds.secretly(owner: ann, outsiders: [bo, anonymous()], () => {
+      reply =
+        ann.post_call(Server.buildings.add(Premises { name: "Old Mill", address: "1 Race Street" }))
+      _ = ann.send(Server.keyholders.add(reply.text_at(""), details_of("Zoe")))
+      reply
+    })
+
+    try_to_write(bo, added.text_at(""), "any-id")
+  })
+}
+
+test "a dispatcher can't tell the number of someone who is away" with scenarios {
+  set_time_limit(5m)
+  two_worlds.run(play, worlds => {
+    (ann, (dee, _)) = (joined("ann"), invited("dee", :dispatcher))
+    id = add_building(ann, "Old Mill")
+    zoe = ann.send(Server.keyholders.add(id, details_of("Zoe")))
+    ann.send(Server.absences.add(id, zoe, trip(1, 5)))
+    _ = worlds.secretly_either(
+      owner: ann,
+      outsiders: [dee],
+      () => ann.post_call(Server.flags.correct(id, zoe, Edit.of("555-0100", "555-0111"))),
+      () => ann.post_call(Server.flags.correct(id, zoe, Edit.of("555-0100", "555-0122"))),
+    )
+
+    try_to_write(dee, id, zoe)
+  })
+}
+
 test "only a supervisor can tell what someone's email address is" with scenarios {
   set_time_limit(5m)
   two_worlds.run(play, worlds => {
@@ -33,7 +68,24 @@ test "only a supervisor can tell what someone's email address is" with scenarios
       () => admin.post_call(Server.people.invite("Ann", "ann@example.com", :manager)),
       () => admin.post_call(Server.people.invite("Ann", "amy@example.com", :manager)),
     )
+
+    try_to_write(bo, "any-id", "any-id")
   })
+}
+
+// two_worlds can't make up these calls' arguments.
+fn try_to_write(outsider: TestClient, id: Str, keyholder_id: Str) {
+  guess = details_of("Zoe", "555-0111")
+  _ = outsider.post_call(Server.keyholders.add(id, guess))
+  _ = outsider.post_call(Server.keyholders.update(id, keyholder_id, Edit.of(guess, guess)))
+  _ = outsider.post_call(Server.keyholders.move(id, keyholder_id, none))
+  _ = outsider.post_call(Server.keyholders.remove(id, Seen.of(Listed {
+    id: keyholder_id,
+    details: guess,
+  })))
+
+  _ = outsider.post_call(Server.absences.add(id, keyholder_id, trip(3, 5)))
+  _ = outsider.post_call(Server.center.set_zone(Edit.of(none, "UTC")))
 }
 
 const not_for_managers = """
@@ -75,7 +127,8 @@ fn set_up_building(manager: TestClient, dispatcher: TestClient, name: Str) {
   second_id = manager.send(Server.keyholders.add(id, second))
   _ = manager.send(Server.keyholders.add(id, details_of("{name} third")))
   _ = manager.send(Server.keyholders.update(id, first_id, Edit.of(first, first)))
-  for days in [trip(3, 5), trip(8, 9)] { manager.send(Server.absences.add(id, first_id, days)) }
+  with_times = Trip { ..trip(8, 9), leaves_at: at("18:00"), back_at: at("07:00") }
+  for days in [trip(3, 5), with_times] { manager.send(Server.absences.add(id, first_id, days)) }
   absence_id = copy manager.send(Server.keyholders.list(id))[0].absences[0].id
   manager.send(Server.absences.cancel(id, first_id, absence_id))
   manager.send(Server.keyholders.move(id, second_id, first_id))

@@ -2,7 +2,9 @@ import tasks
 import test_tabs { css }
 import server/scenarios { TestClient, kill, start, wait }
 import ./account { joined }
+import ./buildings
 import ./dispatch { calls_listed }
+import ./history
 import ./keyholders { details_of, listed }
 import ./main { play }
 import ./outlook { Mill, add_mill, gaps_listed }
@@ -115,6 +117,30 @@ test "a manager can't flag or take back, and a dispatcher can't correct" {
     expect ann.send(Server.flags.take_back(mill.id, flag_id)) fails e and e.kind is :forbidden
     correction = Server.flags.correct(mill.id, mill.zoe, Edit.of("555-0101", "555-0199"))
     expect dee.send(correction) fails e and e.message == "Only a building's manager can do that."
+  })
+}
+
+test "a flag is saved once, with its line of history, even if the server crashes or its disk fails" {
+  play(() => {
+    (ann, (dee, _)) = (joined("ann"), invited("dee", :dispatcher))
+    mill = add_mill(ann)
+    same_call = dee.with_header("idempotency-key", "k1")
+    _ = simulate(() => same_call.post_call(flag_zoe(mill)))
+    same_call.send(flag_zoe(mill))
+    expect numbers_to_call(dee, mill).is_empty()
+    lines = ann.send(Server.history.page(mill.id, none)).lines
+    expect lines.count(line => line.text.starts_with("Flagged")) == 1
+  })
+}
+
+test "a building that's removed leaves the dispatcher's desk, flags and all" {
+  play(() => {
+    (ann, (dee, _)) = (joined("ann"), invited("dee", :dispatcher))
+    mill = add_mill(ann)
+    dee.send(flag_zoe(mill))
+    ann.send(Server.buildings.remove(Seen.of(ann.send(Server.buildings.one(mill.id)))))
+    expect dee.send(Server.dispatch.directory()).is_empty()
+    expect dee.send(flag_zoe(mill)) fails e and e.message.contains("may have been removed")
   })
 }
 

@@ -52,6 +52,15 @@ fn history_is_honest(before: State, after: State, tx: Tx) -> Bool {
   })
 }
 
+fn leaves_nothing_behind(before: State, after: State) -> Bool {
+  after.buildings.all_changes(before.buildings, (id, _, now) => {
+    now is not none
+      or (after.keyholders.count_under(id) == 0
+        and after.flags.count_under(id) == 0
+        and after.history.count_under(id) == 0)
+  })
+}
+
 fn is_supervisor(tx: Tx) -> Bool { tx.role >= Role.supervisor.rank() }
 fn is_at_dispatch(tx: Tx) -> Bool { tx.role >= Role.dispatcher.rank() }
 

@@ -94,5 +94,11 @@ pub State is saved_state.Stored {
       history_is_honest(before, after, tx),
     )
     proved require kept_history
+
+    kept_clean = tx.keeps_rule(
+      "nothing is kept of a building that's removed",
+      leaves_nothing_behind(before, after),
+    )
+    proved require kept_clean
   }
 }

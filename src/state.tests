@@ -43,6 +43,13 @@ fn sample_state() -> State {
   sample
 }
 
+fn remove_mill(edit current: State) {
+  current.buildings.remove("mill")
+  current.keyholders.remove(("mill", "zoe"))
+  current.flags.remove(("mill", "1"))
+  current.history.remove(("mill", "1"))
+}
+
 // Returns whether the rules let `user_id` make this edit, if they write it in the history.
 fn is_allowed(user_id: Str, role: Int = 0, make_edit: fn(edit State)) -> Bool {
   is_allowed_unrecorded(user_id, role, current => {
@@ -68,12 +75,12 @@ test "only a supervisor can set someone else's name" {
 }
 
 test "only its manager changes a building" {
-  expect is_allowed("ann", current => current.buildings.remove("mill"))
+  expect is_allowed("ann", remove_mill)
   expect is_allowed("bo", current => current.buildings.put("new", mill_of("bo")))
-  expect not is_allowed("bo", current => current.buildings.remove("mill"))
+  expect not is_allowed("bo", remove_mill)
   expect not is_allowed("bo", current => current.buildings.put("mill", mill_of("bo")))
   expect not is_allowed("bo", current => current.buildings.put("new", mill_of("ann")))
-  expect not is_allowed("ann", Role.dispatcher.rank(), current => current.buildings.remove("mill"))
+  expect not is_allowed("ann", Role.dispatcher.rank(), remove_mill)
 }
 
 test "a supervisor can change a building's manager, and nothing else about it" {
@@ -86,7 +93,7 @@ test "a supervisor can change a building's manager, and nothing else about it" {
   expect is_allowed("sue", supervisor, current => current.buildings.put("mill", mill_of("bo")))
   expect not is_allowed("dee", dispatcher, current => current.buildings.put("mill", mill_of("bo")))
   expect not is_allowed("sue", supervisor, current => current.buildings.put("mill", renamed))
-  expect not is_allowed("sue", supervisor, current => current.buildings.remove("mill"))
+  expect not is_allowed("sue", supervisor, remove_mill)
 }
 
 test "only a supervisor sets the time zone" {
@@ -131,4 +138,16 @@ test "history is in its author's name, and is never rewritten" {
   expect not is_allowed("ann", current => current.history.put(("mill", "2"), event_by("bo")))
   expect not is_allowed("bo", current => current.history.put(("mill", "1"), event_by("bo")))
   expect not is_allowed("ann", current => current.history.remove(("mill", "1")))
+}
+
+test "nothing is kept of a building that's removed" {
+  left_behind = each(0..3)
+  expect not is_allowed("ann", current => {
+    remove_mill(edit current)
+    match left_behind {
+      0 => current.keyholders.put(("mill", "zoe"), on_the_list("Zoe"))
+      1 => current.flags.put(("mill", "1"), zoes_flag())
+      else => current.history.put(("mill", "1"), event_by("ann"))
+    }
+  })
 }
