@@ -1,0 +1,103 @@
+#!/usr/bin/env node
+// Runs the built server with a city's worth of buildings and the largest list that it allows, and
+// fails if a screen's query is wrong or takes more than a few seconds.
+import assert from "node:assert/strict";
+import { spawn } from "node:child_process";
+import { randomUUID } from "node:crypto";
+import { setTimeout as sleep } from "node:timers/promises";
+
+const cityBuildings = 2000;
+const slowestMs = 5000;
+const password = "a-long-password";
+const everyDay = ["monday", "tuesday", "wednesday", "thursday", "friday", "saturday", "sunday"];
+
+let log = "";
+const server = spawn(process.env.PROGRAM, {
+  env: { ...process.env, ADMIN_EMAIL: "sue@example.com", ADMIN_PASSWORD: password, SMTP: "log" },
+  timeout: 300_000,
+});
+for (const stream of [server.stdout, server.stderr]) stream.on("data", text => (log += text));
+
+// Returns a function that calls the server's exports, and keeps its own session.
+function client() {
+  let cookie = "";
+  return async (name, body = {}) => {
+    const reply = await fetch(`${process.env.URL}/_calls/${name}`, {
+      method: "POST",
+      headers: { cookie, "content-type": "application/json", "idempotency-key": randomUUID() },
+      body: JSON.stringify(body),
+    });
+    const text = await reply.text();
+    assert(reply.ok, `${name}: ${reply.status} ${text}`);
+    cookie = reply.headers.getSetCookie()[0]?.split(";")[0] ?? cookie;
+    return text ? JSON.parse(text) : null;
+  };
+}
+
+async function eventually(find) {
+  for (let tries = 0; tries < 300; tries++) {
+    const found = await find();
+    if (found) return found;
+    await sleep(100);
+  }
+  assert.fail(`gave up waiting. The server said:\n${log}`);
+}
+
+async function signIn() {
+  const [supervisor, manager] = [client(), client()];
+  await eventually(() => fetch(`${process.env.URL}/healthz`).catch(() => null));
+  await supervisor("account/sign_in", { email: "sue@example.com", password });
+  await supervisor("people/invite", { name: "Ann", email: "ann@example.com", role: "manager" });
+  const code = await eventually(() => log.match(/\/reset#([\w.-]+)/)?.[1]);
+  await manager("reset/set_password", { code, password });
+  await manager("account/sign_in", { email: "ann@example.com", password });
+  return [supervisor, manager];
+}
+
+async function addBuilding(manager, name, lists) {
+  const building_id = await manager("buildings/add", { premises: { name, address: "1 Race Street" } });
+  for (const [i, hours] of lists.entries()) {
+    await manager("keyholders/add", { building_id, details: { name: `K${i}`, phone: "555-0100", hours } });
+  }
+  return building_id;
+}
+
+function shift(id, from, to) {
+  const clock = minute => new Date(minute * 60_000).toISOString().slice(11, 16);
+  return { id, days: everyDay, from: clock(from), to: clock(to) };
+}
+
+async function timed(caller, name, body) {
+  const start = performance.now();
+  const result = await caller(name, body);
+  const ms = Math.round(performance.now() - start);
+  console.log(`${name}: ${ms} ms`);
+  assert(ms < slowestMs, `${name} took ${ms} ms`);
+  return result;
+}
+
+const times = (count, make) => Array.from({ length: count }, (_, i) => make(i));
+
+try {
+  const [supervisor, manager] = await signIn();
+  const aroundTheClock = [[shift(1, 360, 840)], [shift(1, 840, 1320)], [shift(1, 1320, 360)]];
+  for (let done = 0; done < cityBuildings; done += 20) {
+    await Promise.all(times(20, i => addBuilding(manager, `Building ${done + i}`, aroundTheClock)));
+  }
+
+  // Thirty people have 21 separate minutes each, so a day has 630 gaps.
+  const minuteOf = (person, line) => 2 * (person * 21 + line);
+  const scattered = times(30, i => times(21, j => shift(j, minuteOf(i, j), minuteOf(i, j) + 1)));
+  const building_id = await addBuilding(manager, "Scattered", scattered);
+
+  const { gaps, end } = await timed(manager, "outlook/two_weeks", { building_id });
+  assert.equal(gaps.filter(it => it.gap.start >= end - 1440).length, 630);
+  assert.equal((await timed(manager, "outlook/summaries")).length, cityBuildings + 1);
+  await timed(supervisor, "dispatch/call_sheet", { building_id });
+  const places = await timed(supervisor, "dispatch/directory");
+  assert.equal(places.filter(it => it.name != "Scattered" && it.available == 1).length, cityBuildings);
+  const { rows } = await timed(supervisor, "watch_list/next_day");
+  assert.deepEqual(rows.filter(it => it.gaps.length).map(it => it.minutes_uncovered), [1440 - 630]);
+} finally {
+  server.kill();
+}
