@@ -19,16 +19,15 @@
 .cards { display: grid; grid-template-columns: repeat(auto-fill, minmax(min(19rem, 100%), 1fr)); gap: 1.25rem; padding: 0 }
 .pair { display: grid; grid-template-columns: repeat(auto-fit, minmax(10rem, 1fr)); gap: 1rem }
 dialog.roomy { width: 46rem; max-width: calc(100vw - 1rem) }
+label input[role=combobox] { width: 100% }
 .compact { max-width: 28rem }
 .shell > header .brand svg { color: #f0b944; background: #16305a }
 .center-clock {
   display: inline-flex; align-items: center; gap: .4rem; margin-inline-end: 1rem;
   font-weight: 600; font-variant-numeric: tabular-nums; white-space: nowrap;
 }
-@media (max-width: 48rem) {
-  .center-clock { display: none }
-  .stats dt + dd { font-size: 1.25rem }
-}
+@media (max-width: 62rem) { .center-clock { display: none } }
+@media (max-width: 48rem) { .stats dt + dd { font-size: 1.25rem } }
 
 /* What a visitor sees */
 .lobby { display: grid; grid-template-columns: 1fr 1fr; min-height: 100dvh }

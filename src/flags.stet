@@ -97,12 +97,8 @@ export mutation take_back(
   stored = db.flags.get((opened.id, flag_id))
     else fail calls.not_found("That flag has already been taken back.")
   db.flags.remove((opened.id, flag_id))
-  history.record(
-    edit db,
-    edit tx,
-    opened.id,
-    "Took back the flag on {opened.read(stored).name}'s number",
-  )
+  name = opened.read(stored).name
+  history.record(edit db, edit tx, opened.id, "Took back the flag on {name}'s number")
 }
 
 export mutation correct(
@@ -123,11 +119,7 @@ export mutation correct(
   }
 
   roster.save(edit db, opened, keyholder_id, Keyholder { ..saved, details })
-  history.record(
-    edit db,
-    edit tx,
-    opened.id,
-    "Corrected {details.name}'s number to {details.phone}",
-  )
+  text: Text = "Corrected {details.name}'s number to {details.phone}"
+  history.record(edit db, edit tx, opened.id, text)
   details.phone
 }

@@ -107,10 +107,6 @@ export mutation move(
   name = roster.find(db, opened, id).details.name
   order.insert(place, id)
   roster.set_order(edit db, opened, order)
-  history.record(
-    edit db,
-    edit tx,
-    opened.id,
-    "Moved {name} to place {place + 1} in the calling order",
-  )
+  text: Text = "Moved {name} to place {place + 1} in the calling order"
+  history.record(edit db, edit tx, opened.id, text)
 }

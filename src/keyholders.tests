@@ -140,6 +140,7 @@ test "a manager adds a keyholder, is told of each mistake, and edits their hours
     tab.click("Edit Zoe")
     tab.click("Wed, line 1")
     tab.type("From, line 1", "22:30")
+    wait(70s)  // The page refreshes under the form meanwhile.
     tab.click("Remove line 2")
     tab.click("Save")
     expect tab.texts(css(".shift")) == ["Mon, Tue, Thu–Sun, 22:30–08:00 next day"]

@@ -52,6 +52,19 @@ test "the chart and its list show each gap, and why" with test_tabs {
   })
 }
 
+test "a long list of gaps is folded until it's asked for" with test_tabs {
+  play(() => {
+    ann = joined("ann")
+    id = add_building(ann, "Depot")
+    days = details_of("Zoe", hours: [hours(Weekday.all, "08:00", "20:00")])
+    _ = ann.send(Server.keyholders.add(id, days))
+    tab = ann.open_tab("/buildings/{id}")
+    expect gaps_listed(tab).size == 6
+    tab.click("Show all 14 gaps")
+    expect gaps_listed(tab)[13] == "From Sun Mar 14, 20:00 4 h · Outside everyone's hours."
+  })
+}
+
 test "a gap is drawn at its hours" with test_tabs {
   play(() => {
     ann = joined("ann")

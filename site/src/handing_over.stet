@@ -27,14 +27,16 @@ pub view HandOverDialog(row: Row, on.close) {
       <p>
         "The new manager gets its keyholders, flags and history. {row.manager} will no longer see it."
       </p>
-      <label for="successor">"New manager"</label>
-      <SearchableSelect
-        id="successor"
-        name="successor_id"
-        required
-        options={@everyone.map(all => successors(all, row, @typed))}
-        on.search={@typed = value}
-      />
+      <label>
+        "New manager"
+        <SearchableSelect
+          placeholder="Search by name or email"
+          name="successor_id"
+          required
+          options={@everyone.map(all => successors(all, row, @typed))}
+          on.search={@typed = value}
+        />
+      </label>
       <FormButtons save="Hand it over" on.cancel={on.close()}/>
     </form>
   </Dialog>

@@ -40,6 +40,7 @@ pub view KeyholderList(building_id: Text, saved: List<Standing>, now: Minute) {
       name={it => it.listed.details.name}
       label="Calling order"
       by_handle_only
+      hidden={saved.is_empty()}
       on.move={Server.keyholders.move(building_id, value.id, value.before)}
     >
       view row(standing) {

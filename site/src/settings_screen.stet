@@ -25,16 +25,17 @@ view SettingsScreen() at "/settings" in Shell {
       toasts.show("The center's clock is set.", kind: :success)
     }
   >
-    <label for="zone">"Time zone"</label>
-    <SelectField
-      id="zone"
-      value={edit @draft}
-      placeholder="Search for a large city near you"
-      required
-      options={(@matches else @first_zones).map(option_for)}
-      saved={@clock.zone_name.map(name => option_for(name))}
-      on.search={@typed = value}
-    />
+    <label>
+      "Time zone"
+      <SelectField
+        value={edit @draft}
+        placeholder="Search for a large city near you"
+        required
+        options={(@matches else @first_zones).map(option_for)}
+        saved={@clock.zone_name.map(name => option_for(name))}
+        on.search={@typed = value}
+      />
+    </label>
     <p class="muted">
       "Every keyholder's hours go by this clock. If you change it, 22:00 stays 22:00 in the new zone."
     </p>
