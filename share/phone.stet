@@ -13,6 +13,11 @@ fn is_phone(text: Str) -> Bool {
 
 fn digits(text: Str) -> List<u8> { text.bytes.filter(byte => byte.is_digit()) }
 
+pub fn dial_link(text: Str) -> Href {
+  number = digits(text).utf8_lossy()
+  if text.trim().starts_with("+") { "tel:+{number}" } else { "tel:{number}" }
+}
+
 // Only the last ten digits count, so that adding a country code isn't taken for a correction.
 pub fn is_same_number(first: Str, second: Str) -> Bool {
   last_ten_digits(first) == last_ten_digits(second)

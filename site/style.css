@@ -26,7 +26,7 @@ label input[role=combobox] { width: 100% }
   display: inline-flex; align-items: center; gap: .4rem; margin-inline-end: 1rem;
   font-weight: 600; font-variant-numeric: tabular-nums; white-space: nowrap;
 }
-@media (max-width: 62rem) { .center-clock { display: none } }
+@media (max-width: 62rem) { .center-clock, .own-name { display: none } }
 @media (max-width: 48rem) { .stats dt + dd { font-size: 1.25rem } }
 
 /* What a visitor sees */

@@ -66,6 +66,33 @@ test "time away outlasts an edit, and leaves the list once it's over" {
   })
 }
 
+test "adding or canceling one absence leaves the others, even one that has begun" {
+  play(() => {
+    ann = joined("ann")
+    mill = add_building(ann, "Old Mill")
+    zoe = ann.send(Server.keyholders.add(mill, details_of("Zoe")))
+    for day in [1, 8, 15] { ann.send(Server.absences.add(mill, zoe, trip(day, day + 1))) }
+    second = copy ann.send(Server.keyholders.list(mill))[0].absences[1].id
+    for _ in 0..2 { ann.send(Server.absences.cancel(mill, zoe, second)) }
+    left = ann.send(Server.keyholders.list(mill))[0].absences.map(it => it.start)
+    expect left == [march(1, "00:00"), march(15, "00:00")]
+  })
+}
+
+test "a keyholder can have 50 absences planned" {
+  play(() => {
+    ann = joined("ann")
+    mill = add_building(ann, "Old Mill")
+    adding = Server.absences.add(
+      mill,
+      ann.send(Server.keyholders.add(mill, details_of("Zoe"))),
+      trip(3, 3),
+    )
+    for _ in 0..50 { ann.send(adding) }
+    expect ann.send(adding) fails e and e.message.contains("up to 50 absences")
+  })
+}
+
 test "nobody but the manager adds or cancels time away" {
   play(() => {
     (ann, (bo, _)) = (joined("ann"), invited("bo", each(:manager, :dispatcher, :supervisor)))

@@ -51,6 +51,19 @@ test "another manager's building looks just like one that doesn't exist" {
   })
 }
 
+test "a building can't be edited or removed from a screen that's behind" {
+  play(() => {
+    ann = joined("ann")
+    seen = ann.send(Server.buildings.one(add_building(ann, "Old Mill")))
+    renaming = Edit.of(seen.premises, Premises { ..seen.premises, name: "New Mill" })
+    _ = ann.send(Server.buildings.update(seen.id, renaming))
+    expect ann.send(Server.buildings.update(seen.id, renaming)) fails e
+      and e.code == "changed_elsewhere"
+    expect ann.send(Server.buildings.remove(Seen.of(seen))) fails e
+      and e.code == "changed_elsewhere"
+  })
+}
+
 test "a dispatcher can't add a building" {
   play(() => {
     (dee, _) = invited("dee", each(:dispatcher, :supervisor))

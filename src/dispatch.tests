@@ -8,6 +8,7 @@ import ./main { play }
 import ./outlook { add_mill }
 import ./people { invited }
 import ./flags { flag_zoe }
+import ./keyholder { Details }
 import ./keyholders { details_of }
 
 with scenarios
@@ -57,6 +58,32 @@ test "an open sheet follows the clock, the manager's order and time away" with t
     wait(5s)
     expect calls_listed(tab).is_empty() and tab.is_visible("Nobody is available at 18:00")
     expect tab.is_visible("Next to be available: Zoe, from 06:00 tomorrow.")
+  })
+}
+
+test "a sheet has the directions, each note, and numbers that can be dialed" with test_tabs {
+  play(() => {
+    ann = joined("ann")
+    premises = Premises { name: "Depot", address: "9 Yard Lane", directions: "Use the north gate." }
+    id = ann.send(Server.buildings.add(premises))
+    porter = Details { ..details_of("Bea", "+1 (217) 555-0142"), note: "Night porter" }
+    for details in [porter, details_of("Cy")] { _ = ann.send(Server.keyholders.add(id, details)) }
+    tab = invited("dee", :dispatcher).0.open_tab("/dispatch/{id}")
+    expect tab.texts(css(".directions")) == ["Use the north gate."]
+    expect tab.texts(css("ol .person")) == ["Bea Night porter", "Cy"]
+    expect tab.attribute("+1 (217) 555-0142", "href") == "tel:+12175550142"
+    expect tab.texts(css(".place .badge")) == ["2 to call"]
+  })
+}
+
+test "someone who is away for the whole two weeks isn't said to be next" with test_tabs {
+  play(() => {
+    ann = joined("ann")
+    id = add_building(ann, "Depot")
+    bea = ann.send(Server.keyholders.add(id, details_of("Bea")))
+    ann.send(Server.absences.add(id, bea, trip(1, 31)))
+    tab = invited("dee", :dispatcher).0.open_tab("/dispatch/{id}")
+    expect tab.texts(css(".relief")) == ["Nobody is due in the coming two weeks."]
   })
 }
 

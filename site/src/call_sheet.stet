@@ -1,6 +1,7 @@
 // Whom to call for one building, right now.
 import calls
 import icons { Icon }
+import ../../share/phone { dial_link }
 import ../../share/wall_clock { Minute }
 import ../../share/wording { clock_text, past_text, when_text }
 import ../../src/dispatch { CallSheet, Contact }
@@ -60,7 +61,7 @@ view ContactRow(contact: Contact, now: Minute, on.flag: WrongCall) {
         <small class="muted">"Until {when_text(until, now)}"</small>
       }
     </div>
-    <a class="dial" href="tel:{contact.phone}">{contact.phone}</a>
+    <a class="dial" href={dial_link(contact.phone)}>{contact.phone}</a>
     <button
       class="small"
       aria-label="Flag {contact.name}'s number as wrong"

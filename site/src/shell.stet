@@ -48,7 +48,7 @@ pub view Shell(children: view()) in Layout {
         <time class="center-clock" title="The time at the dispatch center">
           <Icon name={icons.clock}/>{day_and_clock_text(@clock.now)}
         </time>
-        <span class="wide-only">{@me.name}</span>
+        <span class="own-name">{@me.name}</span>
         <button class="ghost" on.click={Server.sign_out("/")}>"Sign out"</button>
       </div>
     </header>
