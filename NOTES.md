@@ -4,6 +4,7 @@
 The brief doesn't settle these. Each says what the app does today.
 - **Should a dispatcher get off-duty numbers as a last resort?** They don't. When nobody is available, they're told who is next and from when.
 - **What if a flagged number was right after all?** The manager can't overrule a flag. A dispatcher has to take it back.
+- **Should the center approve a new building?** It doesn't. An invited manager may add any name and address, and two managers may list the same one. Dispatch then sees both.
 - **May managers sign themselves up?** No, since a stranger could then list their own number for someone else's address. The center invites them.
 
 ## Rules that must always hold
@@ -12,7 +13,7 @@ The brief doesn't settle these. Each says what the app does today.
 | Person | Sees | Does |
 |-|-|-|
 | Manager | Their own buildings, and nothing of any other | Adds, edits and removes those buildings, their keyholders, hours and time away, and sets the calling order |
-| Dispatcher | Every building, and who can be called there now | Flags a wrong number, and takes a flag back |
+| Dispatcher | Every building, who can be called there now, and its flagged numbers | Flags a wrong number, and takes a flag back |
 | Supervisor | What a dispatcher sees, and everyone's account | What a dispatcher does. Also invites people, gives roles, sets the center's time zone, and hands a building to another manager |
 | Anyone else | The sign-in form | Nothing |
 
@@ -28,3 +29,17 @@ The brief doesn't settle these. Each says what the app does today.
 8. A dispatcher gets everyone who is available now, in the manager's order.
 9. Every minute of the coming two weeks with nobody available is marked as a gap, and no other minute is.
 10. A flag holds until the number is corrected or a dispatcher takes it back. It never lands on a number that the dispatcher didn't see.
+
+## Other rules
+- Every time is by the center's clock, which is UTC until a supervisor chooses a zone. On the days when the clocks change, hours follow the clock, and the chart and its totals still count 24 hours.
+- The coming two weeks run from now to the end of the fourteenth day, counting today.
+- Hours belong to the day that they start on, and stop just before their end. If they end at the time that they start, they last 24 hours.
+- Time away with no times runs from midnight to midnight. It cuts into a night that began before it, and someone counts again from the moment that it ends. "Back at 00:00" means the end of the last day.
+- Time away can't be added once it has passed, and leaves the list when it's over.
+- A flag only opens a gap where nobody else is available. The manager is told of it either way.
+- A correction has to change the last ten digits. Changing back to a flagged number brings the flag back, and so does adding someone again with the same name and number. Anyone else with that number is still called.
+- A number has 7 to 15 digits. An extension goes in the note.
+- A building has up to 30 keyholders, each with up to 21 lines of hours and 50 absences.
+- A list is due for a check 90 days after it was added, or after its manager last said that it was right. It's still used meanwhile.
+- An open screen shows other people's changes at once, and catches up with the clock within 15 seconds.
+- A manager who is disabled or given another role keeps their buildings, which dispatch still sees, until a supervisor hands them to an active manager.
