@@ -24,7 +24,7 @@ Open http://127.0.0.1:8081 and sign in as that supervisor. Choose the center's t
 - **The calling order** has just the people on a list who are within their hours, not away and not flagged, in the list's order (src/dispatch.stet).
 - **The gaps** found for a list have every minute with nobody available, and no other. The stretches that the chart is drawn from are right for each of their minutes (src/cover.stet).
 - **A flag** holds for as long as that keyholder's number stays as it was typed (src/flag.stet, src/roster.stet).
-- **A building's keyholders, flags and history** can only be read through one function. It lets in just that building's manager, dispatchers and supervisors (src/access.stet).
+- **What a building's keyholders, flags and history say** can only be read through one function. It lets in just that building's manager, dispatchers and supervisors (src/access.stet).
 - **No change can break these** (src/state.stet). Only its manager changes a building or its keyholders, apart from a supervisor's handover. Only dispatch raises or takes back a flag. Each change adds a line to the history, in its author's name, and no line is rewritten. Removing a building removes all of its rows. Only a supervisor sets the time zone.
 
 ## What's only tested

@@ -10,6 +10,10 @@ import ./state { State }
 pub data Entry { key id: Text, details: Details, absences: List<Absence>, flag: Flag? }
 
 pub fn Entry.schedule(self) -> Schedule {
+  // The calling order and its claim both call this, so they'd agree even if it left something out.
+  claim result.hours == @details.hours and result.absences == @absences
+  claim result.is_flagged == (@flag is not none)
+
   Schedule { hours: @details.hours, absences: @absences, is_flagged: @flag is not none }
 }
 
