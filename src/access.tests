@@ -2,7 +2,8 @@ import calls { Edit, Seen }
 import server/access_test { Customer }
 import server/scenarios { TestClient, anonymous }
 import server/two_worlds
-import ../share/wall_clock { at }
+import ../share/shift { hours }
+import ../share/wall_clock { Weekday, at }
 import ./absences { Trip, trip }
 import ./account { joined, signed_in }
 import ./building { Premises }
@@ -126,6 +127,14 @@ fn set_up_building(manager: TestClient, dispatcher: TestClient, name: Str) {
   first_id = manager.send(Server.keyholders.add(id, first))
   second_id = manager.send(Server.keyholders.add(id, second))
   _ = manager.send(Server.keyholders.add(id, details_of("{name} third")))
+
+  // An edit only works if it begins from what's saved, so the test can't vary its days by itself.
+  for day in Weekday.all {
+    one_day = details_of("{name} {day.name}", hours: [hours([day], "08:00", "16:00")])
+    one_day_id = manager.send(Server.keyholders.add(id, one_day))
+    _ = manager.send(Server.keyholders.update(id, one_day_id, Edit.of(one_day, one_day)))
+  }
+
   _ = manager.send(Server.keyholders.update(id, first_id, Edit.of(first, first)))
   with_times = Trip { ..trip(8, 9), leaves_at: at("18:00"), back_at: at("07:00") }
   for days in [trip(3, 5), with_times] { manager.send(Server.absences.add(id, first_id, days)) }
