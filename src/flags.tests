@@ -73,22 +73,55 @@ test "a flag that arrives after a correction doesn't land on the new number" {
   })
 }
 
-test "however two flags and a correction race, the corrected number is the one to call" {
-  play(() => {
-    (ann, (dee, _), (eve, _)) =
-      (joined("ann"), invited("dee", :dispatcher), invited("eve", :dispatcher))
-    mill = add_mill(ann)
-    correction = Server.flags.correct(mill.id, mill.zoe, Edit.of("555-0101", "555-0199"))
-    simulate(only: [], () => {
-      _ = tasks.map_index(3, i => match i {
-        0 => dee.post_call(flag_zoe(mill))
-        1 => eve.post_call(flag_zoe(mill))
-        else => ann.post_call(correction)
-      })
-    })
+// A change takes about 8 ms, so calls that start this far apart can overlap or follow on.
+type Delay = Int where 0 <= it <= 30
 
-    expect numbers_to_call(dee, mill) == ["555-0199"]
-  })
+test "however two flags and a correction race, they end as if they had come one at a time" (
+  delays_ms: [Delay; 3],
+) {
+  play(() => { _ = race_flags_and_correction(delays_ms) })
+}
+
+test "the flags that come before a correction are taken, in each of the six orders" {
+  (delays_ms, taken) = each(
+    ([0, 100, 200], [true, true]),
+    ([100, 0, 200], [true, true]),
+    ([0, 200, 100], [true, false]),
+    ([200, 0, 100], [false, true]),
+    ([100, 200, 0], [false, false]),
+    ([200, 100, 0], [false, false]),
+  )
+  play(() => { expect race_flags_and_correction(delays_ms) == taken })
+}
+
+// Two dispatchers flag Zoe's number and the manager corrects it, each after their own delay. This
+// checks all that has to hold in any order, and returns whether each flag was taken.
+fn race_flags_and_correction(delays_ms: [Int]) -> List<Bool> {
+  ann = joined("ann")
+  desks = ["dee", "eve"].map(name => invited(name, :dispatcher).0)
+  mill = add_mill(ann)
+  correction = Server.flags.correct(mill.id, mill.zoe, Edit.of("555-0101", "555-0199"))
+  replies = simulate(only: [], () => tasks.map_index(3, i => {
+    wait(1ms * delays_ms[i])
+    if i < 2 { desks[i].post_call(flag_zoe(mill)) } else { ann.post_call(correction) }
+  }))
+
+  expect replies[2].status() == 200 and numbers_to_call(desks[0], mill) == ["555-0199"]
+  expect replies.all(it => it.status() == 200 or it.contains("has just changed that number"))
+  taken = replies[..2].map(reply => reply.status() == 200)
+
+  var newest_first: List<Text> = ["Corrected Zoe's number to 555-0199"]
+  if taken.has(true) {
+    newest_first.push("Flagged Zoe's number, 555-0101: Not in service")
+  }
+
+  lines = ann.send(Server.history.page(mill.id, none)).lines.map(line => line.text)
+  expect lines.filter(line => not line.starts_with("Added")) == newest_first
+
+  // A flag that was taken is still on the old number.
+  edit_zoe(ann, mill, "Zoe", "555-0101")
+  expect numbers_to_call(desks[0], mill).is_empty() == taken.has(true)
+  taken
 }
 
 test "a number that's flagged twice has one flag, and a late taking back spares a newer one" {
