@@ -60,6 +60,7 @@ export mutation remove(user: User, edit db: State, seen: Seen<OwnBuilding>) {
   seen.check_unchanged(OwnBuilding(opened))
   _ = db.keyholders.remove_range(:under(opened.id))
   _ = db.flags.remove_range(:under(opened.id))
+  _ = db.aliases.remove_range(:under(opened.id))
   _ = db.history.remove_range(:under(opened.id))
   db.buildings.remove(opened.id)
 }

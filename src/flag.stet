@@ -1,6 +1,6 @@
 // A dispatcher's report of a wrong number. It's kept apart from the keyholder, so that a dispatcher
 // never writes to a manager's rows, and a manager never writes to a dispatcher's.
-import text_search
+import unicode
 import ../share/phone { Phone, is_same_number }
 import ./keyholder { Details, KeyholderName, Note }
 
@@ -21,12 +21,28 @@ pub data Flag {
   raised_at: Moment,
 }
 
+// An id and a name that a flagged person has had. Editing them saves one, so that the flag still
+// knows them afterward. It has no number, so it can't flag one that dispatch didn't.
+pub data Alias { flag_id: Text, keyholder_id: Text, name: KeyholderName }
+
+pub fn Flag.alias_for(self, keyholder_id: Str, details: Details) -> Alias {
+  Alias { flag_id: @id, keyholder_id, name: details.name }
+}
+
 // A flag holds while that person has that number. It goes by their name too, so that taking them
 // off the list and adding them again doesn't get round it.
-pub fn Flag.holds_for(self, keyholder_id: Str, details: Details) -> Bool {
+pub fn Flag.holds_for(self, aliases: [Alias], keyholder_id: Str, details: Details) -> Bool {
   claim if keyholder_id == @keyholder_id and details.phone == @phone { result }
 
   is_same_number(@phone, details.phone)
     and (keyholder_id == @keyholder_id
-      or text_search.equals_no_case(@name.trim(), details.name.trim()))
+      or is_same_name(@name, details.name)
+      or aliases.any(alias => {
+        alias.flag_id == @id
+          and (keyholder_id == alias.keyholder_id or is_same_name(alias.name, details.name))
+      }))
+}
+
+fn is_same_name(first: Str, second: Str) -> Bool {
+  unicode.name_key(first) == unicode.name_key(second)
 }

@@ -10,7 +10,7 @@ import ./center
 import ./flag { Flag, Problem }
 import ./flag_mail
 import ./history
-import ./keyholder { Details, Keyholder, Note }
+import ./keyholder { Details, Note }
 import ./roster
 import ./state { State }
 
@@ -118,7 +118,7 @@ export mutation correct(
     )
   }
 
-  roster.save(edit db, opened, keyholder_id, Keyholder { ..saved, details })
+  roster.set_details(edit db, edit tx, opened, keyholder_id, details)
   text: Text = "Corrected {details.name}'s number to {details.phone}"
   history.record(edit db, edit tx, opened.id, text)
   details.phone

@@ -27,7 +27,8 @@ fn numbers_to_call(dispatcher: TestClient, mill: Mill) -> List<Text> {
 }
 
 fn edit_zoe(manager: TestClient, mill: Mill, name: Str, phone: Str) {
-  was = copy manager.send(Server.keyholders.list(mill.id))[0].listed.details
+  everyone = manager.send(Server.keyholders.list(mill.id)).map(it => it.listed)
+  was = (everyone.first_where(it => it.id == mill.zoe) else panic("she isn't listed")).details
   _ = manager.send(
     Server.keyholders.update(mill.id, mill.zoe, Edit.of(was, details_of(name, phone)))
   )
@@ -60,6 +61,57 @@ test "a flag follows someone who is added again, and spares whoever really has t
     }
 
     expect dee.send(Server.dispatch.call_sheet(mill.id)).contacts.map(it => it.name) == ["Bea"]
+  })
+}
+
+fn add_again(manager: TestClient, mill: Mill, name: Str, new_name: Str) -> Mill {
+  manager.send(Server.keyholders.remove(mill.id, Seen.of(listed(manager, mill.id, name))))
+  zoe = manager.send(Server.keyholders.add(mill.id, details_of(new_name, "555-0101")))
+  Mill { ..mill, zoe }
+}
+
+test "a flag outlasts any run of renaming someone and adding them again, until it's taken back" {
+  play(() => {
+    (ann, (dee, _)) = (joined("ann"), invited("dee", :dispatcher))
+    var mill = add_mill(ann), name: Text = "Zoe"
+    dee.send(flag_zoe(mill))
+    for step in 0..3 {
+      if each(true, false) {
+        name = "Zoe {step}"
+        edit_zoe(ann, mill, name, "555-0101")
+      } else {
+        mill = add_again(ann, mill, name, name)
+      }
+
+      expect numbers_to_call(dee, mill).is_empty()
+    }
+
+    dee.send(
+      Server.flags.take_back(mill.id, ann.send(Server.flags.for_manager(mill.id))[0].flag_id)
+    )
+    expect numbers_to_call(dee, mill) == ["555-0101"]
+  })
+}
+
+test "a flag doesn't spread to someone who took the flagged person's place, with another number" {
+  play(() => {
+    (ann, (dee, _)) = (joined("ann"), invited("dee", :dispatcher))
+    mill = add_mill(ann)
+    dee.send(flag_zoe(mill))
+    edit_zoe(ann, mill, "Bea", "555-0199")
+    _ = add_again(ann, mill, "Bea", "Bea")
+    expect numbers_to_call(dee, mill) == ["555-0101"]
+  })
+}
+
+test "a flag knows a name that's pasted in with another kind of space or accent" {
+  play(() => {
+    (ann, (dee, _)) = (joined("ann"), invited("dee", :dispatcher))
+    mill = add_mill(ann)
+    edit_zoe(ann, mill, "Zoë", "555-0101")
+    dee.send(flag_zoe(mill))
+    _ = add_again(ann, mill, "Zoë", each("ZOË", "Zoë\u{a0}", "Zoe\u{308}"))
+    expect numbers_to_call(dee, mill).is_empty()
   })
 }
 
@@ -171,6 +223,7 @@ test "a building that's removed leaves the dispatcher's desk, flags and all" {
     (ann, (dee, _)) = (joined("ann"), invited("dee", :dispatcher))
     mill = add_mill(ann)
     dee.send(flag_zoe(mill))
+    edit_zoe(ann, mill, "Zoe Quinn", "555-0101")
     ann.send(Server.buildings.remove(Seen.of(ann.send(Server.buildings.one(mill.id)))))
     expect dee.send(Server.dispatch.directory()).is_empty()
     expect dee.send(flag_zoe(mill)) fails e and e.message.contains("may have been removed")

@@ -60,7 +60,7 @@ export mutation update(
   saved = roster.find(db, opened, id)
   details = change.over(saved.details)
   if details == saved.details { return details }
-  roster.save(edit db, opened, id, Keyholder { ..saved, details })
+  roster.set_details(edit db, edit tx, opened, id, details)
   history.record(edit db, edit tx, opened.id, describe_edit(saved.details, details))
   details
 }

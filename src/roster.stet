@@ -1,9 +1,10 @@
 // Reads a building's keyholders, once access.stet has opened it.
 import calls
+import server/backend { Tx }
 import server/private_rows { Private }
 import ./access { Opened }
 import ./availability { Absence, Schedule }
-import ./flag { Flag }
+import ./flag { Alias, Flag }
 import ./keyholder { Details, Keyholder }
 import ./state { State }
 
@@ -19,27 +20,33 @@ pub fn Entry.schedule(self) -> Schedule {
 
 // Returns everyone on the building's list, in calling order.
 pub fn entries(db: State, opened: Opened) -> List<Entry> {
-  flags = flags_of(db, opened)
+  (flags, aliases) = (flags_of(db, opened), aliases_of(db, opened))
   var rows =
     db.keyholders.all().under(opened.id).map(row => (row.key().1, opened.read(row.value())))
   rows.sort_by(((_, saved)) => saved.rank)
-  rows.map(((id, saved)) => entry_of(id, saved, flags))
+  rows.map(((id, saved)) => entry_of(id, saved, flags, aliases))
 }
 
-fn entry_of(id: Str, saved: Keyholder, flags: [Flag]) -> Entry {
-  claim (result.flag is none) == (every raised in flags { not raised.holds_for(id, saved.details) })
+fn entry_of(id: Str, saved: Keyholder, flags: [Flag], aliases: [Alias]) -> Entry {
+  claim (result.flag is none)
+    == (every raised in flags { not raised.holds_for(aliases, id, saved.details) })
 
-  flag = flags.first_where(raised => raised.holds_for(id, saved.details))
+  flag = flags.first_where(raised => raised.holds_for(aliases, id, saved.details))
   Entry { id, details: saved.details, absences: saved.absences, flag }
 }
 
 pub fn is_flagged(db: State, opened: Opened, id: Str, details: Details) -> Bool {
-  flags_of(db, opened).any(raised => raised.holds_for(id, details))
+  aliases = aliases_of(db, opened)
+  flags_of(db, opened).any(raised => raised.holds_for(aliases, id, details))
 }
 
 // This includes the flags on numbers that have since been corrected.
 fn flags_of(db: State, opened: Opened) -> List<Flag> {
   db.flags.all().under(opened.id).map(row => opened.read(row.value()))
+}
+
+fn aliases_of(db: State, opened: Opened) -> List<Alias> {
+  db.aliases.all().under(opened.id).map(row => opened.read(row.value()))
 }
 
 pub fn find(db: State, opened: Opened, id: Str) -> Keyholder {
@@ -50,6 +57,30 @@ pub fn find(db: State, opened: Opened, id: Str) -> Keyholder {
 
 pub fn save(edit db: State, opened: Opened, id: Str, take saved: Keyholder) {
   db.keyholders.put((opened.id, id), Private(opened.id, saved))
+}
+
+// A flag that holds for them, before or after this, learns their id and their name.
+pub fn set_details(edit db: State, edit tx: Tx, opened: Opened, id: Str, details: Details) {
+  saved = find(db, opened, id)
+  add_aliases(edit db, edit tx, opened, id, saved.details)
+  add_aliases(edit db, edit tx, opened, id, details)
+  save(edit db, opened, id, Keyholder { ..saved, details })
+}
+
+fn add_aliases(edit db: State, edit tx: Tx, opened: Opened, id: Str, details: Details) {
+  aliases = aliases_of(db, opened)
+  for raised in flags_of(db, opened) {
+    // This only adds rows to this building, which the proofs of State's rules need to know.
+    invariant every key: (Text, Text) {
+      identical(db.aliases.row(key), old db.aliases.row(key))
+        or (key.0 == opened.id and old db.aliases.row(key) is none)
+    }
+
+    alias = raised.alias_for(id, details)
+    if raised.holds_for(aliases, id, details) and not aliases.has(alias) {
+      db.aliases.insert((opened.id, tx.new_id()), Private(opened.id, alias))
+    }
+  }
 }
 
 pub fn set_order(edit db: State, opened: Opened, ids: [Text]) {

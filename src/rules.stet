@@ -19,9 +19,7 @@ fn is_handover(was: Building?, now: Building?) -> Bool {
 }
 
 fn only_own_lists(before: State, after: State, tx: Tx) -> Bool {
-  after.keyholders.all_changes(before.keyholders, (key, _, _) => {
-    before.buildings.has(key.0) and is_manager_of(tx, before.buildings.get(key.0))
-  })
+  after.keyholders.all_changes(before.keyholders, (key, _, _) => manages(before, tx, key.0))
 }
 
 // A building that's removed takes its flags with it.
@@ -31,12 +29,21 @@ fn only_dispatch_flags(before: State, after: State, tx: Tx) -> Bool {
   })
 }
 
+// To change or remove an alias could lift a flag.
+fn aliases_only_grow(before: State, after: State, tx: Tx) -> Bool {
+  after.aliases.all_changes(before.aliases, (key, was, now) => match now {
+    some(_) => was is none and manages(before, tx, key.0)
+    none => not after.buildings.has(key.0)
+  })
+}
+
 fn all_is_recorded(before: State, after: State) -> Bool {
   after.buildings.all_changes(before.buildings, (id, _, _) => is_recorded(before, after, id))
     and after.keyholders.all_changes(before.keyholders, (key, _, _) => {
       is_recorded(before, after, key.0)
     })
     and after.flags.all_changes(before.flags, (key, _, _) => is_recorded(before, after, key.0))
+    and after.aliases.all_changes(before.aliases, (key, _, _) => is_recorded(before, after, key.0))
 }
 
 // A building that's removed takes its history with it too.
@@ -57,12 +64,17 @@ fn leaves_nothing_behind(before: State, after: State) -> Bool {
     now is not none
       or (after.keyholders.count_under(id) == 0
         and after.flags.count_under(id) == 0
+        and after.aliases.count_under(id) == 0
         and after.history.count_under(id) == 0)
   })
 }
 
 fn is_supervisor(tx: Tx) -> Bool { tx.role >= Role.supervisor.rank() }
 fn is_at_dispatch(tx: Tx) -> Bool { tx.role >= Role.dispatcher.rank() }
+
+fn manages(db: State, tx: Tx, building_id: Str) -> Bool {
+  db.buildings.has(building_id) and is_manager_of(tx, db.buildings.get(building_id))
+}
 
 // `row` is none before a building is added, and after it's removed.
 fn is_manager_of(tx: Tx, row: Building?) -> Bool {

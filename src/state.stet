@@ -7,7 +7,7 @@ import server/private_rows { Private }
 import server/saved_state { Tx }
 import server/store
 import ./building { Building }
-import ./flag { Flag }
+import ./flag { Alias, Flag }
 import ./keyholder { Keyholder }
 import ./roles { Role }
 
@@ -33,6 +33,7 @@ pub type State {
   // The keys of these begin with a building's id, which is also their rows' owner.
   pub keyholders: store.Table<(Text, Text), Private<Keyholder>> = store.Table(),
   pub flags: store.Table<(Text, Text), Private<Flag>> = store.Table(),
+  pub aliases: store.Table<(Text, Text), Private<Alias>> = store.Table(),
   pub history: store.Table<(Text, Text), Event> = store.Table(),
 }
 
@@ -59,7 +60,15 @@ pub State is saved_state.Stored {
   // nothing is saved.
   fn rules(before: State, after: State, edit tx: Tx) {
     // A new table won't compile until it's listed here, as a reminder to give it a rule.
-    State { names: _, buildings: _, zone_name: _, keyholders: _, flags: _, history: _ } = after
+    State {
+      names: _,
+      buildings: _,
+      zone_name: _,
+      keyholders: _,
+      flags: _,
+      aliases: _,
+      history: _,
+    } = after
 
     tx.guard_rule("only a supervisor can set someone else's name", only_own_name(before, after, tx))
 
@@ -84,6 +93,12 @@ pub State is saved_state.Stored {
       only_dispatch_flags(before, after, tx),
     )
     proved require kept_flags
+
+    kept_aliases = tx.keeps_rule(
+      "only its manager adds an alias to a building, and none is rewritten",
+      aliases_only_grow(before, after, tx),
+    )
+    proved require kept_aliases
 
     kept_record =
       tx.keeps_rule("every change to a building is in its history", all_is_recorded(before, after))

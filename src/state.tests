@@ -21,6 +21,10 @@ fn zoes_flag() -> Private<Flag> {
   })
 }
 
+fn alias_of(name: Str) -> Private<Alias> {
+  Private("mill", Alias { flag_id: "1", keyholder_id: "zoe", name })
+}
+
 fn mill_of(manager_id: Str) -> Building {
   Building {
     manager_id,
@@ -39,6 +43,7 @@ fn sample_state() -> State {
   sample.buildings.insert("mill", mill_of("ann"))
   sample.keyholders.insert(("mill", "zoe"), on_the_list("Zoe"))
   sample.flags.insert(("mill", "1"), zoes_flag())
+  sample.aliases.insert(("mill", "1"), alias_of("Zo"))
   sample.history.insert(("mill", "1"), event_by("ann"))
   sample
 }
@@ -47,6 +52,7 @@ fn remove_mill(edit current: State) {
   current.buildings.remove("mill")
   current.keyholders.remove(("mill", "zoe"))
   current.flags.remove(("mill", "1"))
+  current.aliases.remove(("mill", "1"))
   current.history.remove(("mill", "1"))
 }
 
@@ -120,7 +126,16 @@ test "only dispatch raises a flag, or takes one back" {
   expect is_allowed("ann", role.rank(), current => current.flags.remove(("mill", "1"))) == may
 }
 
+test "only its manager adds an alias to a building, and none is rewritten" {
+  (user_id, role) = (each("ann", "bo"), each(Role.manager, Role.dispatcher, Role.supervisor))
+  (rank, may) = (role.rank(), user_id == "ann" and role is :manager)
+  expect is_allowed(user_id, rank, it => it.aliases.put(("mill", "2"), alias_of("Al"))) == may
+  expect not is_allowed(user_id, rank, it => it.aliases.put(("mill", "1"), alias_of("Al")))
+  expect not is_allowed(user_id, rank, it => it.aliases.remove(("mill", "1")))
+}
+
 test "every change to a building is in its history" {
+  expect not is_allowed_unrecorded("ann", 0, it => it.aliases.put(("mill", "2"), alias_of("Al")))
   expect not is_allowed_unrecorded(
     "ann",
     0,
@@ -141,12 +156,13 @@ test "history is in its author's name, and is never rewritten" {
 }
 
 test "nothing is kept of a building that's removed" {
-  left_behind = each(0..3)
+  left_behind = each(0..4)
   expect not is_allowed("ann", current => {
     remove_mill(edit current)
     match left_behind {
       0 => current.keyholders.put(("mill", "zoe"), on_the_list("Zoe"))
       1 => current.flags.put(("mill", "1"), zoes_flag())
+      2 => current.aliases.put(("mill", "1"), alias_of("Zo"))
       else => current.history.put(("mill", "1"), event_by("ann"))
     }
   })
