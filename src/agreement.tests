@@ -1,0 +1,382 @@
+// Draws a run of changes to one building, and makes each on the server and on the plain model in
+// model.tests. After each, every screen's answer has to agree with the model, and with the others.
+import calls { Edit, Seen }
+import time { Date, TimeOfDay }
+import server/scenarios { TestClient, checkpoint, kill, move_clock, start }
+import ../share/shift { Shift }
+import ../share/wall_clock { Minute, Weekday }
+import ./absences { Trip }
+import ./account { joined, signed_in }
+import ./availability { Status }
+import ./buildings { add_building }
+import ./center
+import ./dispatch { CallSheet, Contact, Relief }
+import ./flags { Dialed }
+import ./keyholder { Details }
+import ./keyholders { Listed, details_of }
+import ./main { play }
+import ./model { Hours, Model, Name, Number, Person, Slot, day, gaps_before }
+import ./outlook { ExplainedGap, Outlook }
+import ./watch_list
+
+with scenarios
+
+// A run starts an hour before `turn`, when most of these change their clocks. The offsets from UTC
+// are in minutes, and were worked out by hand.
+table Center      | zone: Str?            | turn: Str              | before: Int | after: Int {
+  unset           | none                  | "2027-03-08T00:00:00Z" | 0           | 0
+  new_york_spring | "America/New_York"    | "2027-03-14T07:00:00Z" | -300        | -240
+  new_york_fall   | "America/New_York"    | "2027-11-07T06:00:00Z" | -240        | -300
+  auckland_fall   | "Pacific/Auckland"    | "2027-04-03T14:00:00Z" | 780         | 720
+  lord_howe_fall  | "Australia/Lord_Howe" | "2027-04-03T15:00:00Z" | 660         | 630
+  kathmandu       | "Asia/Kathmandu"      | "2027-12-31T18:15:00Z" | 345         | 345
+  honolulu        | "Pacific/Honolulu"    | "2028-02-29T04:00:00Z" | -600        | -600
+}
+
+fn Center.turn_in_utc(self) -> Int { (time.parse(@turn) else never).ms() / 60_000 }
+
+fn Center.clock_at(self, utc: Int) -> Minute {
+  utc + if utc < @turn_in_utc() { @before } else { @after }
+}
+
+// There are few of each value, so that they often meet.
+table Time | minutes: Int {
+  midnight | 0
+  half_one | 90
+  half_two | 150
+  six      | 360
+  eighteen | 1080
+  late     | 1410
+}
+
+table Pause    | minutes: Int {
+  a_minute     | 1
+  nearly_half  | 29
+  half_an_hour | 30
+  an_hour      | 60
+  a_shift      | 480
+  a_day        | 1440
+}
+
+type Who = Int where 0 <= it < 6
+type Days = Int where -1 <= it <= 15
+data Line { days: [Bool; 7], from: Time, to: Time }
+data Form { name: Name, number: Number, lines: (Line, Line?) }
+data Away { starts_in: Days, lasts: Days, leaves_at: Time?, back_at: Time? }
+
+type Change =
+  | add(Form)
+  | add_again
+  | update(Form)
+  | rename(Name)
+  | remove
+  | move(before: Who?)
+  | go_away(Away)
+  | cancel_away
+  | flag
+  | take_back
+  | correct(Number)
+  | restart
+
+data Step { pause: Pause?, who: Who, change: Change }
+
+type Run { center: Center, utc: Int, manager: TestClient, desk: TestClient, id: Text, model: Model }
+
+test "after any run of changes, in any zone, every screen agrees with a plain model" (
+  center: Center,
+  first: [Form; 2],
+  steps: [Step; 16],
+) {
+  set_time_limit(2m)
+  play(() => {
+    var run = Run(center)
+    for form in first { run.add(filled_in(form)) }
+    for step in steps {
+      if step.pause is some(pause) { run.let_pass(pause) }
+      run.make(step.change, step.who)
+      run.check_screens()
+    }
+  })
+}
+
+fn Run.new(center: Center) -> Run {
+  utc = center.turn_in_utc() - 60
+  set_clock(utc)
+  (manager, desk) = (joined("ann"), signed_in("admin"))
+  if center.zone is some(zone) {
+    _ = desk.send(Server.center.set_zone(Edit.of(none, Text(zone))))
+  }
+
+  id = add_building(manager, "Old Mill")
+
+  // Zoe also has the keys next door, at every hour. Nothing in a run may change that.
+  zoe = details_of(Name.zoe.text, Number.first.text)
+  _ = manager.send(Server.keyholders.add(add_building(manager, "Yard"), zoe))
+  Run { center, utc, manager, desk, id, model: Model(center.clock_at(utc)) }
+}
+
+fn set_clock(utc: Int) { move_clock(Duration.from_ms(utc * 60_000 - checkpoint().at)) }
+
+// ## Making a change on both sides
+
+fn Run.let_pass(edit self, pause: Pause) {
+  @utc += pause.minutes
+  set_clock(@utc)
+  @model.now = @center.clock_at(@utc)
+}
+
+fn Run.make(edit self, change: Change, who: Who) {
+  if @model.people.is_empty() and change is not :add(_) { return }
+  place = who % max(1, @model.people.size)
+  match change {
+    :add(form) => @add(filled_in(form))
+    :add_again => @add(@remove(place))
+    :update(form) => @update(place, filled_in(form))
+    :rename(name) => @update(place, Person { ..@model.people[place], name })
+    :remove => _ = @remove(place)
+    :move(before) => @move(place, before)
+    :go_away(away) => @go_away(place, away)
+    :cancel_away => @cancel_away(place)
+    :flag => @flag(place)
+    :take_back => @take_back(place)
+    :correct(number) => @correct(place, number)
+    :restart => {
+      kill()
+      start([])
+    }
+  }
+}
+
+fn Run.add(edit self, person: Person) {
+  id = @manager.send(Server.keyholders.add(@id, details(person)))
+  @model.people.push(Person { ..person, id, away: [] })
+}
+
+fn Run.update(edit self, place: Int, typed: Person) {
+  was = copy @model.people[place]
+  _ = @manager.send(Server.keyholders.update(@id, was.id, Edit.of(details(was), details(typed))))
+  if details(typed) == details(was) { return }
+  @model.replace(place, Person { ..typed, id: was.id, away: was.away })
+}
+
+fn Run.remove(edit self, place: Int) -> Person {
+  person = @model.people.remove(place)
+  seen = Seen.of(Listed { id: person.id, details: details(person) })
+  @manager.send(Server.keyholders.remove(@id, seen))
+  person
+}
+
+fn Run.move(edit self, place: Int, before: Who?) {
+  person = @model.people.remove(place)
+  new_place = min(before else @model.people.size, @model.people.size)
+  @manager.send(Server.keyholders.move(@id, person.id, @model.people.get(new_place)?.id))
+  @model.people.insert(new_place, person)
+}
+
+fn Run.go_away(edit self, place: Int, away: Away) {
+  first_day = @model.midnight() / day + away.starts_in
+  last_day = first_day + away.lasts
+  adding = Server.absences.add(@id, @model.people[place].id, Trip {
+    first_day: Date.from_day_number(first_day),
+    leaves_at: away.leaves_at.map(it => clock(it.minutes)),
+    last_day: Date.from_day_number(last_day),
+    back_at: away.back_at.map(it => clock(it.minutes)),
+  })
+
+  leaves = first_day * day + (away.leaves_at?.minutes else 0)
+  returns = last_day * day + match away.back_at {
+    none | some(:midnight) => day
+    some(back) => back.minutes
+  }
+
+  if returns <= leaves or returns <= @model.now {
+    expect @manager.send(adding) fails e and e.field == "last_day"
+    return
+  }
+
+  @manager.send(adding)
+  @model.people[place].away.push((leaves, returns))
+}
+
+fn Run.cancel_away(edit self, place: Int) {
+  standing = copy @manager.send(Server.keyholders.list(@id))[place]
+  absence = standing.absences.last() else return
+  @manager.send(Server.absences.cancel(@id, standing.listed.id, absence.id))
+  edit away = @model.people[place].away
+  _ = away.remove(away.find((absence.start, absence.end)) else panic("that was never added"))
+}
+
+fn Run.flag(edit self, place: Int) {
+  person = copy @model.people[place]
+  dialed = Dialed { keyholder_id: person.id, phone: person.number.text }
+  @desk.send(Server.flags.raise(@id, Seen.of(dialed), :other, ""))
+  @model.flag(person)
+}
+
+fn Run.take_back(edit self, place: Int) {
+  person = copy @model.people[place]
+  reports = @desk.send(Server.dispatch.call_sheet(@id)).flagged
+  report = reports.first_where(it => it.keyholder_id == person.id) else return
+  @desk.send(Server.flags.take_back(@id, report.flag_id))
+  @model.take_back(person)
+}
+
+fn Run.correct(edit self, place: Int, number: Number) {
+  was = copy @model.people[place]
+  correcting = Server.flags.correct(@id, was.id, Edit.of(was.number.text, number.text))
+  if @model.is_flagged(Person { ..was, number }) {
+    expect @manager.send(correcting) fails e and e.message.starts_with("Dispatch flagged that")
+    return
+  }
+
+  _ = @manager.send(correcting)
+  @model.replace(place, Person { ..was, number })
+}
+
+fn filled_in(form: Form) -> Person {
+  var hours: List<Hours> = [hours_of(form.lines.0)]
+  if form.lines.1 is some(line) { hours.push(hours_of(line)) }
+  Person { id: "", name: form.name, number: form.number, hours }
+}
+
+// A line with no days ticked stands for every day.
+fn hours_of(line: Line) -> Hours {
+  var days = List<Int>()
+  for i, is_ticked in line.days {
+    if is_ticked or not line.days.has(true) { days.push(i) }
+  }
+
+  Hours { days, from: line.from.minutes, to: line.to.minutes }
+}
+
+fn details(person: Person) -> Details {
+  var lines = List<Shift>()
+  for id, hours in person.hours {
+    days = hours.days.map(i => Weekday.all[i])
+    lines.push(Shift { id, days, from: clock(hours.from), to: clock(hours.to) })
+  }
+
+  details_of(person.name.text, person.number.text, lines)
+}
+
+fn clock(minutes: Int) -> TimeOfDay { TimeOfDay.from_ms_since_midnight(minutes * 60_000) }
+
+// ## What each screen has to say
+
+fn Run.check_screens(self) {
+  slots = @model.slots()
+  sheet = @desk.send(Server.dispatch.call_sheet(@id))
+  chart = @manager.send(Server.outlook.two_weeks(@id))
+  check_against_each_other(sheet, chart)
+  check_sheet(sheet, @model, slots)
+  check_chart(chart, @model, slots)
+  @check_list(slots[0].statuses)
+  @check_overviews(slots)
+}
+
+// This doesn't use the model, so it holds even if the model has misread a rule.
+fn check_against_each_other(sheet: CallSheet, chart: Outlook) {
+  drawn = names_with(:available, chart.names, chart.stretches[..1].map(it => it.statuses))
+  expect sheet.now == chart.now and sheet.contacts.map(it => it.name) == drawn
+  first_gap = chart.gaps.first()?.gap
+  expect sheet.contacts.is_empty() == (first_gap?.start == chart.now)
+  if sheet.contacts.is_empty() { expect (sheet.relief?.from else chart.end) == first_gap?.end }
+  expect not sheet.flagged.any(report => sheet.contacts.any(it => it.id == report.keyholder_id))
+}
+
+fn check_sheet(sheet: CallSheet, model: Model, slots: [Slot]) {
+  var contacts = List<Contact>(), reliefs = List<Relief>()
+  for i, person in model.people {
+    (name, is_available) = (person.name.text, slots[0].statuses[i] is :available)
+    turn = slots.first_where(it => (it.statuses[i] is :available) != is_available)?.start
+    if is_available {
+      contacts.push(Contact {
+        id: person.id,
+        name,
+        phone: person.number.text,
+        note: "",
+        until: turn,
+      })
+    } else if turn is some(from) {
+      reliefs.push(Relief { name, from })
+    }
+  }
+
+  expect sheet.now == model.now and sheet.contacts == contacts
+  expect sheet.relief == reliefs.sorted_by(it => it.from).first()
+  expect sheet.flagged.map(it => it.keyholder_id) == flagged_ids(model)
+}
+
+fn check_chart(chart: Outlook, model: Model, slots: [Slot]) {
+  names = model.people.map(person => Text(person.name.text))
+  expect (chart.now, chart.end) == (model.now, model.end()) and chart.names == names
+
+  var merged = List<Slot>()
+  for it in slots {
+    start = if merged.last()?.statuses == it.statuses {
+      merged.remove(merged.size - 1).start
+    } else {
+      it.start
+    }
+
+    merged.push(Slot { ..it, start })
+  }
+
+  expect chart.stretches.map(it => Slot { start: it.start, end: it.end, statuses: it.statuses })
+    == merged
+  expect chart.gaps == gaps_before(model.end(), slots).map(gap => {
+    within = merged.filter(it => gap.start <= it.start < gap.end).map(it => it.statuses)
+    ExplainedGap {
+      gap,
+      away: names_with(:away, names, within),
+      flagged: names_with(:flagged, names, within),
+      has_unlisted_hours: within.has(List.filled(names.size, Status.off_duty)),
+    }
+  })
+}
+
+fn Run.check_list(self, statuses: [Status]) {
+  standings = @manager.send(Server.keyholders.list(@id))
+  expect standings.size == @model.people.size
+  for i, person in @model.people {
+    expect standings[i].listed == Listed { id: person.id, details: details(person) }
+    expect standings[i].status == if @model.is_flagged(person) { :flagged } else { statuses[i] }
+    expect standings[i].absences.map(it => (it.start, it.end)).sorted()
+      == person.away.filter(((_, returns)) => returns > @model.now).sorted()
+  }
+
+  reports = @manager.send(Server.flags.for_manager(@id))
+  expect reports.map(it => it.keyholder_id) == flagged_ids(@model)
+}
+
+// Each of these has the building, and then the one next door.
+fn Run.check_overviews(self, slots: [Slot]) {
+  flagged = flagged_ids(@model).size
+  places = @desk.send(Server.dispatch.directory())
+  expect places.map(it => it.available) == [slots[0].statuses.count(it => it is :available), 1]
+
+  cards = @manager.send(Server.outlook.summaries())
+  expect cards.all(it => it.now == @model.now and it.end == @model.end())
+  expect cards.map(it => it.gaps) == [gaps_before(@model.end(), slots), []]
+  expect cards.map(it => (it.keyholders, it.flagged)) == [(@model.people.size, flagged), (1, 0)]
+
+  (watch, tonight) =
+    (@desk.send(Server.watch_list.next_day()), gaps_before(@model.now + day, slots))
+  uncovered = tonight.sum(gap => gap.end - gap.start)
+  expect watch.now == @model.now and watch.rows.map(it => it.gaps) == [tonight, []]
+  expect watch.rows.map(it => (it.minutes_uncovered, it.flagged)) == [(uncovered, flagged), (0, 0)]
+}
+
+fn flagged_ids(model: Model) -> List<Text> {
+  model.people.filter(person => model.is_flagged(person)).map(person => person.id)
+}
+
+// Returns those who have this status at any of these times.
+fn names_with(status: Status, names: [Text], times: [List<Status>]) -> List<Text> {
+  var found = List<Text>()
+  for i, name in names {
+    if times.any(statuses => statuses[i] == status) { found.push(name) }
+  }
+
+  found
+}

@@ -1,0 +1,129 @@
+// A slow, plain model of one building, for agreement.tests. It's written from NOTES.md, and calls
+// none of the server's code. It paints hours onto a strip, so every time that's given is a whole or
+// a half hour.
+import ../share/wall_clock { Minute }
+import ./availability { Status }
+import ./cover { Gap }
+
+pub const day = 24 * 60
+pub const slot = 30
+
+// Spellings that have the same `who` are one name, and those that have the same `line` one number.
+pub table Name | text: Str | who: Int {
+  zoe          | "Zoe"     | 1
+  zoe_shouted  | "ZOE "    | 1
+  al           | "Al"      | 2
+  bea          | "Bea"     | 3
+}
+
+pub table Number | text: Str       | line: Int {
+  first          | "217-555-0101"  | 1
+  first_retyped  | "+1 2175550101" | 1
+  other_area     | "317-555-0101"  | 2
+  third          | "555-0199"      | 3
+}
+
+// Monday is day 0, and the times are minutes since midnight.
+pub data Hours { days: List<Int>, from: Int, to: Int }
+
+pub data Person {
+  id: Text,
+  name: Name,
+  number: Number,
+  hours: List<Hours>,
+  away: List<(Minute, Minute)> = [],
+}
+
+// A number that was flagged, with every id and name that its person has had while it was.
+data WrongNumber { line: Int, ids: List<Text>, names: List<Int> }
+
+fn WrongNumber.is_on(self, person: Person) -> Bool {
+  @line == person.number.line and (@ids.has(person.id) or @names.has(person.name.who))
+}
+
+// `people` is in calling order.
+pub type Model { pub now: Minute, pub people: List<Person>, wrong: List<WrongNumber> }
+
+pub fn Model.new(now: Minute) -> Model { Model { now, people: [], wrong: [] } }
+
+pub fn Model.is_flagged(self, person: Person) -> Bool { @wrong.any(it => it.is_on(person)) }
+
+pub fn Model.flag(edit self, person: Person) {
+  if @is_flagged(person) { return }
+  @wrong.push(WrongNumber { line: person.number.line, ids: [person.id], names: [person.name.who] })
+}
+
+pub fn Model.take_back(edit self, person: Person) {
+  _ = @wrong.remove(@wrong.find_where(it => it.is_on(person)) else panic("they aren't flagged"))
+}
+
+pub fn Model.replace(edit self, place: Int, edited: Person) {
+  for person in [copy @people[place], copy edited] {
+    for edit wrong in @wrong {
+      if not wrong.is_on(person) { continue }
+      wrong.ids.push(person.id)
+      wrong.names.push(person.name.who)
+    }
+  }
+
+  @people[place] = edited
+}
+
+pub fn Model.midnight(self) -> Minute { @now - @now % day }
+pub fn Model.end(self) -> Minute { @midnight() + 14 * day }
+
+// Someone's status in one half hour, or in what's left of the present one.
+pub data Slot { start: Minute, end: Minute, statuses: List<Status> }
+
+pub fn Model.slots(self) -> List<Slot> {
+  strips = @people.map(person => @painted(person))
+  var slots = List<Slot>()
+  for start in @now - @now % slot..@end() by slot {
+    statuses = strips.map(strip => strip[(start - @midnight()) / slot])
+    slots.push(Slot { start: max(start, @now), end: start + slot, statuses })
+  }
+
+  slots
+}
+
+// Returns their status in each half hour from last midnight.
+fn Model.painted(self, person: Person) -> List<Status> {
+  var strip = List.filled(14 * day / slot, Status.off_duty)
+  for date in @midnight() - day..@end() by day {
+    for hours in person.hours {
+      if not hours.days.has((date / day + 3) % 7) { continue }  // Day 0 was a Thursday.
+      var at = date + hours.from
+      loop {
+        if @midnight() <= at < @end() {
+          strip[(at - @midnight()) / slot] = @status_on_duty(person, at)
+        }
+
+        at += slot
+        if at % day == hours.to { break }
+      }
+    }
+  }
+
+  strip
+}
+
+fn Model.status_on_duty(self, person: Person, at: Minute) -> Status {
+  if person.away.any(((leaves, returns)) => leaves <= at < returns) { return :away }
+  if @is_flagged(person) { :flagged } else { :available }
+}
+
+pub fn gaps_before(end: Minute, slots: [Slot]) -> List<Gap> {
+  var gaps = List<Gap>(), was_covered = true
+  for it in slots {
+    if it.start >= end { break }
+    is_covered = it.statuses.has(:available)
+    if not is_covered {
+      start = if was_covered { it.start } else { gaps.remove(gaps.size - 1).start }
+      gaps.push(Gap { start, end: min(it.end, end) })
+    }
+
+    was_covered = is_covered
+  }
+
+  gaps
+}
