@@ -31,7 +31,8 @@ The brief doesn't settle these. Each says what the app does today.
 10. A flag holds until the number is corrected or a dispatcher takes it back. It never lands on a number that the dispatcher didn't see.
 
 ## Other rules
-- Every time is by the center's clock, which is UTC until a supervisor chooses a zone. On the days when the clocks change, hours follow the clock, and the chart and its totals still count 24 hours.
+- Every time is by the center's clock, which is UTC until a supervisor chooses a zone. On the days when the clocks change, hours follow the clock, and the chart and its totals still count 24 hours. So a handover in the lost hour happens at the jump. The repeated hour is covered the same way twice, time away included, and is drawn once.
+- Choosing another zone leaves hours and time away at the same times on the clock.
 - The coming two weeks run from now to the end of the fourteenth day, counting today.
 - Hours belong to the day that they start on, and stop just before their end. If they end at the time that they start, they last 24 hours.
 - Time away with no times runs from midnight to midnight. It cuts into a night that began before it, and someone counts again from the moment that it ends. "Back at 00:00" means the end of the last day.

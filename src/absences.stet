@@ -13,6 +13,10 @@ import ./state { State }
 
 const max_absences = 50
 
+// The center's clock can go back, in the fall or to another zone, so time away that's over is kept
+// for this long. No two zones are further apart.
+const kept_minutes = 26 * 60
+
 // Without times, they're away for the whole of both days and every day between.
 pub data Trip {
   first_day: Date,
@@ -57,8 +61,8 @@ export mutation add(
     fail calls.invalid("That time has already passed.", field: "last_day")
   }
 
-  saved.absences.retain(absence => absence.end > now)
-  if saved.absences.size >= max_absences {
+  saved.absences.retain(absence => absence.end > now - kept_minutes)
+  if saved.absences.count(absence => absence.end > now) >= max_absences {
     fail calls.invalid("A keyholder can have up to {max_absences} absences planned.")
   }
 

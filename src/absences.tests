@@ -79,15 +79,14 @@ test "adding or canceling one absence leaves the others, even one that has begun
   })
 }
 
-test "a keyholder can have 50 absences planned" {
+test "a keyholder can have 50 absences planned, and those that are over don't count" {
   play(() => {
     ann = joined("ann")
     mill = add_building(ann, "Old Mill")
-    adding = Server.absences.add(
-      mill,
-      ann.send(Server.keyholders.add(mill, details_of("Zoe"))),
-      trip(3, 3),
-    )
+    zoe = ann.send(Server.keyholders.add(mill, details_of("Zoe")))
+    ann.send(Server.absences.add(mill, zoe, trip(1, 1)))
+    wait(15h)
+    adding = Server.absences.add(mill, zoe, trip(3, 3))
     for _ in 0..50 { ann.send(adding) }
     expect ann.send(adding) fails e and e.message.contains("up to 50 absences")
   })
