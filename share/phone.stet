@@ -20,7 +20,30 @@ pub fn dial_link(text: Str) -> Href {
 
 // Only the last ten digits count, so that adding a country code isn't taken for a correction.
 pub fn is_same_number(first: Str, second: Str) -> Bool {
+  claim result
+    == every back in 1..=10 { digit_from_end(first, back) == digit_from_end(second, back) }
+
   last_ten_digits(first) == last_ten_digits(second)
+}
+
+// The last digit is 1 back. This is none if there aren't that many.
+spec fn digit_from_end(text: Str, back: Int) -> u8? {
+  all = text.bytes.filter(byte => '0' <= byte <= '9')
+  all.get(all.size - back)
+}
+
+// Adding or removing punctuation anywhere in a number is never a correction.
+pub proof fn punctuation_is_ignored(plain: Str, marked: Str, start: Str, marks: Str, end: Str) {
+  require plain == "{start}{end}" and marked == "{start}{marks}{end}"
+  require every byte in marks.bytes { not byte.is_digit() }
+  claim is_same_number(marked, plain)
+}
+
+// Nor is putting anything, such as a country code, before a number of ten digits.
+pub proof fn prefix_is_ignored(number: Str, longer: Str, prefix: Str) {
+  require longer == "{prefix}{number}"
+  require number.bytes.count(byte => byte.is_digit()) >= 10
+  claim is_same_number(longer, number)
 }
 
 fn last_ten_digits(text: Str) -> List<u8> {

@@ -3,6 +3,7 @@
 import calls
 import server/backend { User }
 import server/private_rows { Private, Reader }
+import server/store
 import ./building { Building }
 import ./roles { Role }
 import ./state { State }
@@ -29,10 +30,51 @@ pub check Opened {
   pub readonly id: Text,
   pub readonly building: Building,
   pub readonly reader: Reader,
-}
+} where reader.owner == id
 
 pub fn Opened.read<T: Copy + Owned>(self, stored: Private<T>) -> T {
   copy (stored.read(@reader) else panic("that row belongs to another building"))
+}
+
+pub type PrivateTable<T: Copy + Owned> = store.Table<(Text, Text), Private<T>>
+
+// This is how claims speak of a private row. No code can call it.
+pub spec fn saved_row<T: Copy + Owned>(rows: PrivateTable<T>, building_id: Str, id: Str) -> T? {
+  stored = try rows.row((building_id, id))
+  stored.read(private_rows.read_as(building_id))
+}
+
+// Returns this building's rows in a table, each with its own id.
+pub fn Opened.rows<T: Copy + Owned>(self, rows: PrivateTable<T>) -> List<(Text, T)> {
+  claim every (id, row) in result { identical(saved_row(rows, @id, id), some(row)) }
+  claim every id: Text {
+    if rows.row((@id, id)) is not none {
+      any row in result { row.0 == id }
+    }
+  }
+
+  claim every j in 0..result.size {
+    every i in 0..j { result[i].0 != result[j].0 }
+  }
+
+  rows.all().under(@id).to_list().map(((key, stored)) => (key.1, @read(stored)))
+}
+
+pub fn Opened.values<T: Copy + Owned>(self, rows: PrivateTable<T>) -> List<T> {
+  claim @has_just(rows, result)
+
+  @rows(rows).map(row => row.1)
+}
+
+pub spec fn Opened.has_just<T: Copy + Owned>(self, rows: PrivateTable<T>, values: [T]) -> Bool {
+  (every value in values {
+    any id: Text { identical(saved_row(rows, @id, id), some(value)) }
+  })
+    and every id: Text {
+      if saved_row(rows, @id, id) is some(row) {
+        any value in values { identical(value, row) }
+      }
+    }
 }
 
 pub fn open(db: State, user: User, id: Str, purpose: Purpose) -> Opened {

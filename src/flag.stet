@@ -33,6 +33,13 @@ pub fn Flag.alias_for(self, keyholder_id: Str, details: Details) -> Alias {
 // off the list and adding them again doesn't get round it.
 pub fn Flag.holds_for(self, aliases: [Alias], keyholder_id: Str, details: Details) -> Bool {
   claim if keyholder_id == @keyholder_id and details.phone == @phone { result }
+  claim result
+    == (is_same_number(@phone, details.phone)
+      and (is_same_person(@keyholder_id, @name, keyholder_id, details.name)
+        or any alias in aliases {
+          alias.flag_id == @id
+            and is_same_person(alias.keyholder_id, alias.name, keyholder_id, details.name)
+        }))
 
   is_same_number(@phone, details.phone)
     and (keyholder_id == @keyholder_id
@@ -45,4 +52,8 @@ pub fn Flag.holds_for(self, aliases: [Alias], keyholder_id: Str, details: Detail
 
 fn is_same_name(first: Str, second: Str) -> Bool {
   unicode.name_key(first) == unicode.name_key(second)
+}
+
+pub spec fn is_same_person(id: Str, name: Str, other_id: Str, other_name: Str) -> Bool {
+  id == other_id or unicode.name_key(name) == unicode.name_key(other_name)
 }

@@ -2,9 +2,10 @@
 import calls
 import server/backend { Tx }
 import server/private_rows { Private }
-import ./access { Opened }
+import ../share/phone { is_same_number }
+import ./access { Opened, saved_row }
 import ./availability { Absence, Schedule }
-import ./flag { Alias, Flag }
+import ./flag { Alias, Flag, is_same_person }
 import ./keyholder { Details, Keyholder }
 import ./state { State }
 
@@ -20,14 +21,62 @@ pub fn Entry.schedule(self) -> Schedule {
 
 // Returns everyone on the building's list, in calling order.
 pub fn entries(db: State, opened: Opened) -> List<Entry> {
+  // Each entry is one of this building's rows, just as it's saved, and no row is left out.
+  claim every entry in result { is_as_saved(db, opened.id, entry) }
+  claim every id: Text {
+    if db.keyholders.row((opened.id, id)) is not none {
+      any entry in result { entry.id == id }
+    }
+  }
+
+  // Nobody comes twice, or before someone with a lower rank.
+  claim every j in 0..result.size {
+    every i in 0..j {
+      result[i].id != result[j].id
+        and rank_of(db, opened.id, result[i].id) <= rank_of(db, opened.id, result[j].id)
+    }
+  }
+
   (flags, aliases) = (flags_of(db, opened), aliases_of(db, opened))
-  var rows =
-    db.keyholders.all().under(opened.id).map(row => (row.key().1, opened.read(row.value())))
+  var rows = opened.rows(db.keyholders)
   rows.sort_by(((_, saved)) => saved.rank)
   rows.map(((id, saved)) => entry_of(id, saved, flags, aliases))
 }
 
+pub spec fn rank_of(db: State, building_id: Str, id: Str) -> Int {
+  saved_row(db.keyholders, building_id, id)?.rank else 0
+}
+
+spec fn is_as_saved(db: State, building_id: Str, entry: Entry) -> Bool {
+  saved_row(db.keyholders, building_id, entry.id) is some(saved)
+    and entry.details == saved.details
+    and entry.absences == saved.absences
+    and (entry.flag is not none) == has_flag(db, building_id, entry.id, saved.details)
+}
+
+// Whether dispatch has flagged this number of this person, going by the rows that are saved.
+pub spec fn has_flag(db: State, building_id: Str, id: Str, details: Details) -> Bool {
+  any flag_id: Text {
+    saved_row(db.flags, building_id, flag_id) is some(raised)
+      and is_same_number(raised.phone, details.phone)
+      and knows(db, building_id, raised, id, details.name)
+  }
+}
+
+spec fn knows(db: State, building_id: Str, raised: Flag, id: Str, name: Str) -> Bool {
+  is_same_person(raised.keyholder_id, raised.name, id, name) or any alias_id: Text {
+    saved_row(db.aliases, building_id, alias_id) is some(alias)
+      and alias.flag_id == raised.id
+      and is_same_person(alias.keyholder_id, alias.name, id, name)
+  }
+}
+
 fn entry_of(id: Str, saved: Keyholder, flags: [Flag], aliases: [Alias]) -> Entry {
+  claim result.id == id and result.details == saved.details and result.absences == saved.absences
+  claim if result.flag is some(raised) {
+    flags.has(raised) and raised.holds_for(aliases, id, saved.details)
+  }
+
   claim (result.flag is none)
     == (every raised in flags { not raised.holds_for(aliases, id, saved.details) })
 
@@ -36,18 +85,16 @@ fn entry_of(id: Str, saved: Keyholder, flags: [Flag], aliases: [Alias]) -> Entry
 }
 
 pub fn is_flagged(db: State, opened: Opened, id: Str, details: Details) -> Bool {
+  claim result == has_flag(db, opened.id, id, details)
+
   aliases = aliases_of(db, opened)
   flags_of(db, opened).any(raised => raised.holds_for(aliases, id, details))
 }
 
 // This includes the flags on numbers that have since been corrected.
-fn flags_of(db: State, opened: Opened) -> List<Flag> {
-  db.flags.all().under(opened.id).map(row => opened.read(row.value()))
-}
+fn flags_of(db: State, opened: Opened) -> List<Flag> { opened.values(db.flags) }
 
-fn aliases_of(db: State, opened: Opened) -> List<Alias> {
-  db.aliases.all().under(opened.id).map(row => opened.read(row.value()))
-}
+fn aliases_of(db: State, opened: Opened) -> List<Alias> { opened.values(db.aliases) }
 
 pub fn find(db: State, opened: Opened, id: Str) -> Keyholder {
   stored = db.keyholders.get((opened.id, id))
