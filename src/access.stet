@@ -78,7 +78,7 @@ pub spec fn Opened.has_just<T: Copy + Owned>(self, rows: PrivateTable<T>, values
 }
 
 pub fn open(db: State, user: User, id: Str, purpose: Purpose) -> Opened {
-  claim succeeds == (db.buildings.row(id) is some(row) and may_open(user, row, purpose))
+  claim succeeds == is_let_in(db, user, id, purpose)
   claim if succeeds { result.id == id and result.reader.owner == id }
   claim if succeeds { db.buildings.row(id) == result.building }
 
@@ -91,6 +91,10 @@ pub fn open(db: State, user: User, id: Str, purpose: Purpose) -> Opened {
   Opened { id, building, reader: private_rows.read_as(id) }
 }
 
+pub spec fn is_let_in(db: State, user: User, id: Str, purpose: Purpose) -> Bool {
+  db.buildings.row(id) is some(building) and may_open(user, building, purpose)
+}
+
 spec fn may_open(user: User, building: Building, purpose: Purpose) -> Bool {
   match purpose {
     :manage => user.role < Role.dispatcher.rank() and building.manager_id == user.id
@@ -101,6 +105,15 @@ spec fn may_open(user: User, building: Building, purpose: Purpose) -> Bool {
 
 // Returns every building that the user may open for this purpose.
 pub fn open_all(db: State, user: User, purpose: Purpose) -> List<Opened> {
+  claim succeeds == (refusal(roles.with_rank(user.role), purpose) is none)
+  claim if succeeds {
+    (every opened in result { is_let_in(db, user, opened.id, purpose) }) and every id: Text {
+      if is_let_in(db, user, id, purpose) {
+        any opened in result { opened.id == id }
+      }
+    }
+  }
+
   check_role(user, purpose)
   ids = match purpose {
     :manage => db.buildings.all_with_key(it => it.manager, user.id).keys()

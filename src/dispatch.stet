@@ -2,13 +2,14 @@
 import text_search
 import server/backend { Now, User }
 import ../share/wall_clock { Minute }
-import ./access
+import ./access { Opened, saved_row }
 import ./account
 import ./building { Premises }
 import ./center
 import ./cover
 import ./flags { Report }
 import ./outlook { end_of_outlook }
+import ./roles { Role }
 import ./roster { Entry }
 import ./state { State }
 
@@ -16,15 +17,33 @@ pub data Place { key id: Text, name: Text, address: Text, available: Int }
 
 // The page has every building, so that a search never waits for the network.
 export query directory(user: User, db: State, now: Now) -> List<Place> {
+  claim succeeds == (user.role >= Role.dispatcher.rank())
+  claim if succeeds {
+    every id: Text {
+      (db.buildings.row(id) is not none) == any place in result { place.id == id }
+    }
+  }
+
+  claim if succeeds {
+    every place in result {
+      (place.available > 0) == roster.has_cover(db, place.id, center.minute_of(db, now))
+    }
+  }
+
   minute = center.minute_of(db, now)
-  places = access.open_all(db, user, :dispatch).map(opened => Place {
+  places = access.open_all(db, user, :dispatch).map(opened => place_of(db, opened, minute))
+  places.sorted_by(place => text_search.fold(place.name))
+}
+
+fn place_of(db: State, opened: Opened, now: Minute) -> Place {
+  claim result.id == opened.id and (result.available > 0) == roster.has_cover(db, opened.id, now)
+
+  Place {
     id: opened.id,
     name: opened.building.premises.name,
     address: opened.building.premises.address,
-    available: calling_order(roster.entries(db, opened), minute).size,
-  })
-
-  places.sorted_by(place => text_search.fold(place.name))
+    available: calling_order(roster.entries(db, opened), now).size,
+  }
 }
 
 // `until` is none if they're available for as far ahead as the chart goes.
@@ -44,17 +63,71 @@ pub data CallSheet {
 }
 
 export query call_sheet(user: User, db: State, now: Now, building_id: Text) -> CallSheet {
+  claim succeeds == access.is_let_in(db, user, building_id, :dispatch)
+  claim if succeeds { result.now == center.minute_of(db, now) }
+  claim if succeeds {
+    is_calling_order(db, building_id, result.contacts, result.now)
+  }
+
+  // With nobody to call, the wait that it gives is just as long as the gap on the manager's chart.
+  claim if succeeds and result.contacts.is_empty() {
+    (every minute in result.now..(result.relief?.from else end_of_outlook(result.now)) {
+      not roster.has_cover(db, building_id, minute)
+    }) and (if result.relief is some(due) { roster.has_cover(db, building_id, due.from) })
+  }
+
   opened = access.open(db, user, building_id, :dispatch)
   (entries, minute) = (roster.entries(db, opened), center.minute_of(db, now))
+  available = calling_order(entries, minute)
+  contacts = available.map(entry => contact(entry, minute))
+  prove every entry in available { roster.is_available(db, building_id, entry.id, minute) }
+  prove every it in contacts { roster.is_available(db, building_id, it.id, minute) }
+  prove every entry in available {
+    any it in contacts { it.id == entry.id }
+  }
+
+  prove every entry in entries {
+    if roster.is_available(db, building_id, entry.id, minute) {
+      any it in contacts { it.id == entry.id }
+    }
+  }
+
+  prove every j in 0..entries.size {
+    every i in 0..j {
+      roster.comes_before(db, building_id, entries[i].id, entries[j].id)
+    }
+  }
+
+  prove every j in 0..available.size {
+    every i in 0..j {
+      roster.comes_before(db, building_id, available[i].id, available[j].id)
+    }
+  }
+
   CallSheet {
     premises: opened.building.premises,
     manager: account.name_of(db, opened.building.manager_id),
     checked_at: center.minute_of(db, opened.building.checked_at),
     now: minute,
-    contacts: calling_order(entries, minute).map(entry => contact(entry, minute)),
-    relief: entries.filter_map(entry => relief(entry, minute)).min_by(it => it.from),
+    contacts,
+    relief: first_relief(entries, minute),
     flagged: flags.reports(db, opened),
   }
+}
+
+// It has everyone who is available and nobody else, each once, in the manager's order, and with the
+// name and number that are saved for them.
+spec fn is_calling_order(db: State, building_id: Str, contacts: [Contact], now: Minute) -> Bool {
+  (every id: Text {
+    roster.is_available(db, building_id, id, now) == any it in contacts { it.id == id }
+  })
+    and (every it in contacts {
+      saved_row(db.keyholders, building_id, it.id)?.details is some(saved)
+        and it.name == saved.name
+        and it.phone == saved.phone
+        and it.note == saved.note
+    })
+    and roster.is_in_order(db, building_id, contacts.map(it => it.id))
 }
 
 pub fn calling_order(entries: [Entry], now: Minute) -> List<Entry> {
@@ -71,12 +144,42 @@ pub fn calling_order(entries: [Entry], now: Minute) -> List<Entry> {
 }
 
 fn contact(entry: Entry, now: Minute) -> Contact {
+  claim result.id == entry.id and result.name == entry.details.name
+  claim result.phone == entry.details.phone and result.note == entry.details.note
+
+  // They can be called until then, and no longer.
+  claim every minute in now..(result.until else end_of_outlook(now)) {
+    entry.schedule().can_open_up(minute)
+  }
+
+  claim if result.until is some(until) { not entry.schedule().can_open_up(until) }
+
   until = cover.gaps([entry.schedule()], now, end_of_outlook(now)).first()?.start
   details = entry.details
   Contact { id: entry.id, name: details.name, phone: details.phone, note: details.note, until }
 }
 
+fn first_relief(entries: [Entry], now: Minute) -> Relief? {
+  claim if result is some(due) { roster.anyone_can_open_up(entries, due.from) }
+  claim roster.anyone_can_open_up(entries, now)
+    or every minute in now..(result?.from else end_of_outlook(now)) {
+      not roster.anyone_can_open_up(entries, minute)
+    }
+
+  entries.filter_map(entry => relief(entry, now)).min_by(it => it.from)
+}
+
 fn relief(entry: Entry, now: Minute) -> Relief? {
+  // Someone who can't be called now is due at the first minute that they can.
+  spec schedule = entry.schedule()
+  claim if result is some(due) {
+    now < due.from < end_of_outlook(now) and schedule.can_open_up(due.from)
+  }
+
+  claim schedule.can_open_up(now) or every minute in now..(result?.from else end_of_outlook(now)) {
+    not schedule.can_open_up(minute)
+  }
+
   gaps = cover.gaps([entry.schedule()], now, end_of_outlook(now))
   gap = try gaps.first()
   if gap.start > now or gap.end == end_of_outlook(now) { return none }

@@ -12,7 +12,12 @@ import ./state { State }
 
 const days_ahead = 14
 
-pub fn end_of_outlook(now: Minute) -> Minute { start_of(day_of(now) + days_ahead) }
+pub fn end_of_outlook(now: Minute) -> Minute {
+  // It's the midnight that ends the fourteenth day, counting today.
+  claim result.floor_mod(24 * 60) == 0 and 13 * 24 * 60 < result - now <= 14 * 24 * 60
+
+  start_of(day_of(now) + days_ahead)
+}
 
 pub data Summary {
   key id: Text,

@@ -3,6 +3,7 @@ import calls
 import server/backend { Tx }
 import server/private_rows { Private }
 import ../share/phone { is_same_number }
+import ../share/wall_clock { Minute }
 import ./access { Opened, saved_row }
 import ./availability { Absence, Schedule }
 import ./flag { Alias, Flag, is_same_person }
@@ -29,18 +30,33 @@ pub fn entries(db: State, opened: Opened) -> List<Entry> {
     }
   }
 
-  // Nobody comes twice, or before someone with a lower rank.
-  claim every j in 0..result.size {
-    every i in 0..j {
-      result[i].id != result[j].id
-        and rank_of(db, opened.id, result[i].id) <= rank_of(db, opened.id, result[j].id)
+  claim every entry in result {
+    every minute: Minute {
+      entry.schedule().can_open_up(minute) == is_available(db, opened.id, entry.id, minute)
     }
   }
+
+  claim every minute: Minute {
+    has_cover(db, opened.id, minute) == anyone_can_open_up(result, minute)
+  }
+
+  claim is_in_order(db, opened.id, result.map(entry => entry.id))
 
   (flags, aliases) = (flags_of(db, opened), aliases_of(db, opened))
   var rows = opened.rows(db.keyholders)
   rows.sort_by(((_, saved)) => saved.rank)
   rows.map(((id, saved)) => entry_of(id, saved, flags, aliases))
+}
+
+// Nobody comes twice, or before someone with a lower rank.
+pub spec fn is_in_order(db: State, building_id: Str, ids: [Text]) -> Bool {
+  every j in 0..ids.size {
+    every i in 0..j { comes_before(db, building_id, ids[i], ids[j]) }
+  }
+}
+
+pub spec fn comes_before(db: State, building_id: Str, first: Str, second: Str) -> Bool {
+  first != second and rank_of(db, building_id, first) <= rank_of(db, building_id, second)
 }
 
 pub spec fn rank_of(db: State, building_id: Str, id: Str) -> Int {
@@ -69,6 +85,23 @@ spec fn knows(db: State, building_id: Str, raised: Flag, id: Str, name: Str) -> 
       and alias.flag_id == raised.id
       and is_same_person(alias.keyholder_id, alias.name, id, name)
   }
+}
+
+// Rule 5 of NOTES.md, for a saved row. Every screen's answer is proved against this.
+pub spec fn is_available(db: State, building_id: Str, id: Str, minute: Minute) -> Bool {
+  saved_row(db.keyholders, building_id, id) is some(saved)
+    and (any line in saved.details.hours { line.covers(minute) })
+    and (every absence in saved.absences { not (absence.start <= minute < absence.end) })
+    and not has_flag(db, building_id, id, saved.details)
+}
+
+pub spec fn anyone_can_open_up(entries: [Entry], minute: Minute) -> Bool {
+  any entry in entries { entry.schedule().can_open_up(minute) }
+}
+
+pub spec fn has_cover(db: State, building_id: Str, minute: Minute) -> Bool {
+  opaque
+  any id: Text { is_available(db, building_id, id, minute) }
 }
 
 fn entry_of(id: Str, saved: Keyholder, flags: [Flag], aliases: [Alias]) -> Entry {
