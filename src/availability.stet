@@ -17,6 +17,12 @@ pub fn Schedule.is_away(self, minute: Minute) -> Bool {
 
 pub fn Schedule.status_at(self, minute: Minute) -> Status {
   claim (result is :available) == @can_open_up(minute)
+  claim (result is :off_duty) == every line in @hours { not line.covers(minute) }
+  claim if result is :away {
+    any absence in @absences { absence.start <= minute < absence.end }
+  }
+
+  claim if result is :flagged { @is_flagged }
 
   if not @hours.any(line => line.covers(minute)) { return :off_duty }
   if @is_away(minute) { return :away }

@@ -79,7 +79,7 @@ pub fn stretches(schedules: [Schedule], start: Minute, end: Minute) -> List<Stre
   found
 }
 
-spec fn is_true_of(schedules: [Schedule], stretch: Stretch) -> Bool {
+pub spec fn is_true_of(schedules: [Schedule], stretch: Stretch) -> Bool {
   stretch.start < stretch.end
     and stretch.statuses.size == schedules.size
     and every minute in stretch.start..stretch.end {

@@ -2,12 +2,13 @@
 import text_search
 import server/backend { Now, User }
 import ../share/wall_clock { Minute, day_of, start_of }
-import ./access
+import ./access { Opened }
 import ./availability { Status }
 import ./building { Premises }
 import ./center
 import ./cover { Gap, Stretch }
-import ./roster
+import ./roles { Role }
+import ./roster { Entry }
 import ./state { State }
 
 const days_ahead = 14
@@ -31,23 +32,42 @@ pub data Summary {
 }
 
 export query summaries(user: User, db: State, now: Now) -> List<Summary> {
-  start = center.minute_of(db, now)
-  end = end_of_outlook(start)
-  own = access.open_all(db, user, :manage).map(opened => {
-    entries = roster.entries(db, opened)
-    Summary {
-      id: opened.id,
-      premises: opened.building.premises,
-      now: start,
-      end,
-      gaps: cover.gaps(entries.map(entry => entry.schedule()), start, end),
-      keyholders: entries.size,
-      flagged: entries.count(entry => entry.flag is not none),
-      is_check_due: opened.building.is_check_due(now),
+  // A manager gets each of their own buildings, and no other.
+  claim succeeds == (user.role < Role.dispatcher.rank())
+  claim if succeeds {
+    every id: Text {
+      (db.buildings.row(id)?.manager_id == user.id) == any summary in result { summary.id == id }
     }
-  })
+  }
 
+  claim if succeeds {
+    every summary in result {
+      summary.now == center.minute_of(db, now)
+        and summary.end == end_of_outlook(summary.now)
+        and roster.are_the_gaps(db, summary.id, summary.gaps, summary.now, summary.end)
+    }
+  }
+
+  start = center.minute_of(db, now)
+  own = access.open_all(db, user, :manage).map(opened => summary_of(db, opened, start, now))
   own.sorted_by(summary => text_search.fold(summary.premises.name))
+}
+
+fn summary_of(db: State, opened: Opened, start: Minute, now: Moment) -> Summary {
+  claim result.id == opened.id and result.now == start and result.end == end_of_outlook(start)
+  claim roster.are_the_gaps(db, opened.id, result.gaps, start, result.end)
+
+  (entries, end) = (roster.entries(db, opened), end_of_outlook(start))
+  Summary {
+    id: opened.id,
+    premises: opened.building.premises,
+    now: start,
+    end,
+    gaps: roster.gaps(entries, start, end),
+    keyholders: entries.size,
+    flagged: entries.count(entry => entry.flag is not none),
+    is_check_due: opened.building.is_check_due(now),
+  }
 }
 
 // `away` and `flagged` name those who would otherwise have covered some of the gap.
@@ -63,17 +83,53 @@ pub data Outlook {
 }
 
 export query two_weeks(user: User, db: State, now: Now, building_id: Text) -> Outlook {
+  claim succeeds == access.is_let_in(db, user, building_id, :manage)
+  claim if succeeds {
+    result.now == center.minute_of(db, now)
+      and result.end == end_of_outlook(result.now)
+      and roster.are_the_gaps(
+        db,
+        building_id,
+        result.gaps.map(it => it.gap),
+        result.now,
+        result.end,
+      )
+  }
+
+  claim if access.open(db, user, building_id, :manage) returns opened {
+    if roster.entries(db, opened) returns listed { succeeds and draws(result, listed) }
+  }
+
   entries = roster.entries(db, access.open(db, user, building_id, :manage))
+  outlook_of(entries, center.minute_of(db, now))
+}
+
+// The stretches run from now to the end, and give each name its own status at every minute.
+spec fn draws(outlook: Outlook, entries: [Entry]) -> Bool {
+  stretches = outlook.stretches
+  outlook.names == entries.map(entry => Text(entry.details.name))
+    and stretches.first()?.start == outlook.now
+    and stretches.last()?.end == outlook.end
+    and (every i in 1..stretches.size { stretches[i - 1].end == stretches[i].start })
+    and every stretch in stretches {
+      cover.is_true_of(entries.map(entry => entry.schedule()), stretch)
+    }
+}
+
+fn outlook_of(entries: [Entry], start: Minute) -> Outlook {
+  claim result.now == start and result.end == end_of_outlook(start) and draws(result, entries)
+  claim result.gaps.map(it => it.gap) == roster.gaps(entries, start, result.end)
+
   names = entries.map(entry => Text(entry.details.name))
-  schedules = entries.map(entry => entry.schedule())
-  start = center.minute_of(db, now)
   end = end_of_outlook(start)
-  stretches = cover.stretches(schedules, start, end)
-  gaps = cover.gaps(schedules, start, end).map(gap => explain(gap, names, stretches))
+  stretches = cover.stretches(entries.map(entry => entry.schedule()), start, end)
+  gaps = roster.gaps(entries, start, end).map(gap => explain(gap, names, stretches))
   Outlook { now: start, end, names, stretches, gaps }
 }
 
 fn explain(gap: Gap, names: [Text], stretches: [Stretch]) -> ExplainedGap {
+  claim result.gap == gap
+
   within = stretches.filter(stretch => stretch.start < gap.end and gap.start < stretch.end)
   ExplainedGap {
     gap,

@@ -6,6 +6,7 @@ import ../share/phone { is_same_number }
 import ../share/wall_clock { Minute }
 import ./access { Opened, saved_row }
 import ./availability { Absence, Schedule }
+import ./cover { Gap }
 import ./flag { Alias, Flag, is_same_person }
 import ./keyholder { Details, Keyholder }
 import ./state { State }
@@ -102,6 +103,37 @@ pub spec fn anyone_can_open_up(entries: [Entry], minute: Minute) -> Bool {
 pub spec fn has_cover(db: State, building_id: Str, minute: Minute) -> Bool {
   opaque
   any id: Text { is_available(db, building_id, id, minute) }
+}
+
+// Rule 9 of NOTES.md: the gaps have every minute with no cover, and no other. They're in order and
+// never touch, so each is listed whole and counted once.
+pub spec fn are_the_gaps(
+  db: State,
+  building_id: Str,
+  found: [Gap],
+  start: Minute,
+  end: Minute,
+) -> Bool {
+  (every minute in start..end {
+    has_cover(db, building_id, minute) != is_in_gap(found, minute)
+  })
+    and (every gap in found { start <= gap.start < gap.end <= end })
+    and every i in 1..found.size { found[i - 1].end < found[i].start }
+}
+
+spec fn is_in_gap(found: [Gap], minute: Minute) -> Bool {
+  any gap in found { gap.start <= minute < gap.end }
+}
+
+pub fn gaps(listed: [Entry], start: Minute, end: Minute) -> List<Gap> {
+  claim every minute in start..end {
+    anyone_can_open_up(listed, minute) != is_in_gap(result, minute)
+  }
+
+  claim every gap in result { start <= gap.start < gap.end <= end }
+  claim every i in 1..result.size { result[i - 1].end < result[i].start }
+
+  cover.gaps(listed.map(entry => entry.schedule()), start, end)
 }
 
 fn entry_of(id: Str, saved: Keyholder, flags: [Flag], aliases: [Alias]) -> Entry {

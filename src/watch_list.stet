@@ -6,6 +6,7 @@ import ./access { Opened }
 import ./account
 import ./center
 import ./cover { Gap }
+import ./roles { Role }
 import ./roster
 import ./state { State }
 
@@ -26,14 +27,30 @@ pub Row is fields.Fields
 pub data WatchList { now: Minute, rows: List<Row> }
 
 export query next_day(user: User, db: State, now: Now) -> WatchList {
+  claim succeeds == (user.role >= Role.dispatcher.rank())
+  claim if succeeds {
+    every id: Text {
+      (db.buildings.row(id) is not none) == any row in result.rows { row.id == id }
+    }
+  }
+
+  claim if succeeds {
+    result.now == center.minute_of(db, now) and every row in result.rows {
+      roster.are_the_gaps(db, row.id, row.gaps, result.now, result.now + 24 * 60)
+    }
+  }
+
   start = center.minute_of(db, now)
   rows = access.open_all(db, user, :dispatch).map(opened => row_of(db, opened, start, now))
   WatchList { now: start, rows }
 }
 
 fn row_of(db: State, opened: Opened, start: Minute, now: Moment) -> Row {
+  claim result.id == opened.id
+  claim roster.are_the_gaps(db, opened.id, result.gaps, start, start + 24 * 60)
+
   (building, entries) = (opened.building, roster.entries(db, opened))
-  gaps = cover.gaps(entries.map(entry => entry.schedule()), start, start + minutes_per_day)
+  gaps = roster.gaps(entries, start, start + minutes_per_day)
   Row {
     id: opened.id,
     name: building.premises.name,
