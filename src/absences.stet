@@ -68,7 +68,7 @@ export mutation add(
 
   saved.absences.push(Absence { id: tx.new_id(), start, end })
   saved.absences.sort_by(absence => absence.start)
-  roster.save(edit db, opened, keyholder_id, saved)
+  roster.set_absences(edit db, opened, keyholder_id, saved.absences)
   dates = absence_text(start, end, now)
   history.record(edit db, edit tx, opened.id, "Marked {saved.details.name} as away {dates}")
 }
@@ -86,7 +86,7 @@ export mutation cancel(
   var saved = roster.find(db, opened, keyholder_id)
   canceled =
     saved.absences.remove(saved.absences.find_where(absence => absence.id == id) else return)
-  roster.save(edit db, opened, keyholder_id, saved)
+  roster.set_absences(edit db, opened, keyholder_id, saved.absences)
   dates = absence_text(canceled.start, canceled.end, center.minute_of(db, tx.now))
   history.record(edit db, edit tx, opened.id, "Canceled {saved.details.name}'s time away, {dates}")
 }

@@ -8,6 +8,7 @@ import ./building { Premises }
 import ./center
 import ./cover
 import ./flags { Report }
+import ./meaning
 import ./outlook { end_of_outlook }
 import ./roles { Role }
 import ./roster { Entry }
@@ -26,7 +27,7 @@ export query directory(user: User, db: State, now: Now) -> List<Place> {
 
   claim if succeeds {
     every place in result {
-      (place.available > 0) == roster.has_cover(db, place.id, center.minute_of(db, now))
+      (place.available > 0) == meaning.has_cover(db, place.id, center.minute_of(db, now))
     }
   }
 
@@ -36,7 +37,7 @@ export query directory(user: User, db: State, now: Now) -> List<Place> {
 }
 
 fn place_of(db: State, opened: Opened, now: Minute) -> Place {
-  claim result.id == opened.id and (result.available > 0) == roster.has_cover(db, opened.id, now)
+  claim result.id == opened.id and (result.available > 0) == meaning.has_cover(db, opened.id, now)
 
   Place {
     id: opened.id,
@@ -72,45 +73,21 @@ export query call_sheet(user: User, db: State, now: Now, building_id: Text) -> C
   // With nobody to call, the wait that it gives is just as long as the gap on the manager's chart.
   claim if succeeds and result.contacts.is_empty() {
     (every minute in result.now..(result.relief?.from else end_of_outlook(result.now)) {
-      not roster.has_cover(db, building_id, minute)
-    }) and (if result.relief is some(due) { roster.has_cover(db, building_id, due.from) })
+      not meaning.has_cover(db, building_id, minute)
+    }) and (if result.relief is some(due) { meaning.has_cover(db, building_id, due.from) })
   }
 
   opened = access.open(db, user, building_id, :dispatch)
   (entries, minute) = (roster.entries(db, opened), center.minute_of(db, now))
-  available = calling_order(entries, minute)
-  contacts = available.map(entry => contact(entry, minute))
-  prove every entry in available { roster.is_available(db, building_id, entry.id, minute) }
-  prove every it in contacts { roster.is_available(db, building_id, it.id, minute) }
-  prove every entry in available {
-    any it in contacts { it.id == entry.id }
-  }
-
-  prove every entry in entries {
-    if roster.is_available(db, building_id, entry.id, minute) {
-      any it in contacts { it.id == entry.id }
-    }
-  }
-
-  prove every j in 0..entries.size {
-    every i in 0..j {
-      roster.comes_before(db, building_id, entries[i].id, entries[j].id)
-    }
-  }
-
-  prove every j in 0..available.size {
-    every i in 0..j {
-      roster.comes_before(db, building_id, available[i].id, available[j].id)
-    }
-  }
-
+  contacts = contacts_among(entries, minute)
+  proof contacts_are_the_calling_order(db, building_id, entries, contacts, minute)
   CallSheet {
     premises: opened.building.premises,
     manager: account.name_of(db, opened.building.manager_id),
     checked_at: center.minute_of(db, opened.building.checked_at),
     now: minute,
     contacts,
-    relief: first_relief(entries, minute),
+    relief: first_relief(entries, minute, end_of_outlook(minute)),
     flagged: flags.reports(db, opened),
   }
 }
@@ -119,7 +96,7 @@ export query call_sheet(user: User, db: State, now: Now, building_id: Text) -> C
 // name and number that are saved for them.
 spec fn is_calling_order(db: State, building_id: Str, contacts: [Contact], now: Minute) -> Bool {
   (every id: Text {
-    roster.is_available(db, building_id, id, now) == any it in contacts { it.id == id }
+    meaning.is_available(db, building_id, id, now) == any it in contacts { it.id == id }
   })
     and (every it in contacts {
       saved_row(db.keyholders, building_id, it.id)?.details is some(saved)
@@ -127,7 +104,67 @@ spec fn is_calling_order(db: State, building_id: Str, contacts: [Contact], now: 
         and it.phone == saved.phone
         and it.note == saved.note
     })
-    and roster.is_in_order(db, building_id, contacts.map(it => it.id))
+    and every j in 0..contacts.size {
+      every i in 0..j {
+        meaning.comes_before(db, building_id, contacts[i].id, contacts[j].id)
+      }
+    }
+}
+
+proof fn contacts_are_the_calling_order(
+  db: State,
+  building_id: Str,
+  entries: [Entry],
+  contacts: [Contact],
+  now: Minute,
+) {
+  require roster.is_the_list(db, building_id, entries) and are_contacts_of(entries, contacts, now)
+  claim is_calling_order(db, building_id, contacts, now)
+
+  roster.list_shows_cover(db, building_id, entries)
+  available = entries.filter(entry => entry.schedule().can_open_up(now))
+  prove every entry in available { meaning.is_available(db, building_id, entry.id, now) }
+  prove every it in contacts { meaning.is_available(db, building_id, it.id, now) }
+  prove every entry in available {
+    any it in contacts { it.id == entry.id }
+  }
+
+  prove every entry in entries {
+    if meaning.is_available(db, building_id, entry.id, now) {
+      any it in contacts { it.id == entry.id }
+    }
+  }
+
+  prove every id: Text {
+    meaning.is_available(db, building_id, id, now) == any it in contacts { it.id == id }
+  }
+
+  prove every entry in available { roster.is_as_saved(db, building_id, entry) }
+  prove every j in 0..available.size {
+    every i in 0..j {
+      meaning.comes_before(db, building_id, available[i].id, available[j].id)
+    }
+  }
+}
+
+spec fn are_contacts_of(entries: [Entry], contacts: [Contact], now: Minute) -> Bool {
+  available = entries.filter(entry => entry.schedule().can_open_up(now))
+  contacts.size == available.size
+    and every i in 0..contacts.size { is_contact_of(available[i], contacts[i]) }
+}
+
+spec fn is_contact_of(entry: Entry, it: Contact) -> Bool {
+  details = entry.details
+  it.id == entry.id
+    and it.name == details.name
+    and it.phone == details.phone
+    and it.note == details.note
+}
+
+fn contacts_among(entries: [Entry], now: Minute) -> List<Contact> {
+  claim are_contacts_of(entries, result, now)
+
+  calling_order(entries, now).map(entry => contact(entry, now))
 }
 
 pub fn calling_order(entries: [Entry], now: Minute) -> List<Entry> {
@@ -144,8 +181,7 @@ pub fn calling_order(entries: [Entry], now: Minute) -> List<Entry> {
 }
 
 fn contact(entry: Entry, now: Minute) -> Contact {
-  claim result.id == entry.id and result.name == entry.details.name
-  claim result.phone == entry.details.phone and result.note == entry.details.note
+  claim is_contact_of(entry, result)
 
   // They can be called until then, and no longer.
   claim every minute in now..(result.until else end_of_outlook(now)) {
@@ -159,29 +195,25 @@ fn contact(entry: Entry, now: Minute) -> Contact {
   Contact { id: entry.id, name: details.name, phone: details.phone, note: details.note, until }
 }
 
-fn first_relief(entries: [Entry], now: Minute) -> Relief? {
+fn first_relief(entries: [Entry], now: Minute, end: Minute) -> Relief? {
   claim if result is some(due) { roster.anyone_can_open_up(entries, due.from) }
-  claim roster.anyone_can_open_up(entries, now)
-    or every minute in now..(result?.from else end_of_outlook(now)) {
-      not roster.anyone_can_open_up(entries, minute)
-    }
+  claim roster.anyone_can_open_up(entries, now) or every minute in now..(result?.from else end) {
+    not roster.anyone_can_open_up(entries, minute)
+  }
 
-  entries.filter_map(entry => relief(entry, now)).min_by(it => it.from)
+  entries.filter_map(entry => relief(entry, now, end)).min_by(it => it.from)
 }
 
-fn relief(entry: Entry, now: Minute) -> Relief? {
+fn relief(entry: Entry, now: Minute, end: Minute) -> Relief? {
   // Someone who can't be called now is due at the first minute that they can.
   spec schedule = entry.schedule()
-  claim if result is some(due) {
-    now < due.from < end_of_outlook(now) and schedule.can_open_up(due.from)
-  }
+  claim if result is some(due) { now < due.from < end and schedule.can_open_up(due.from) }
 
-  claim schedule.can_open_up(now) or every minute in now..(result?.from else end_of_outlook(now)) {
-    not schedule.can_open_up(minute)
-  }
+  claim schedule.can_open_up(now)
+    or every minute in now..(result?.from else end) { not schedule.can_open_up(minute) }
 
-  gaps = cover.gaps([entry.schedule()], now, end_of_outlook(now))
+  gaps = cover.gaps([entry.schedule()], now, end)
   gap = try gaps.first()
-  if gap.start > now or gap.end == end_of_outlook(now) { return none }
+  if gap.start > now or gap.end == end { return none }
   Relief { name: entry.details.name, from: gap.end }
 }

@@ -33,13 +33,7 @@ pub fn Flag.alias_for(self, keyholder_id: Str, details: Details) -> Alias {
 // off the list and adding them again doesn't get round it.
 pub fn Flag.holds_for(self, aliases: [Alias], keyholder_id: Str, details: Details) -> Bool {
   claim if keyholder_id == @keyholder_id and details.phone == @phone { result }
-  claim result
-    == (is_same_number(@phone, details.phone)
-      and (is_same_person(@keyholder_id, @name, keyholder_id, details.name)
-        or any alias in aliases {
-          alias.flag_id == @id
-            and is_same_person(alias.keyholder_id, alias.name, keyholder_id, details.name)
-        }))
+  claim result == @applies_to(aliases, keyholder_id, details)
 
   is_same_number(@phone, details.phone)
     and (keyholder_id == @keyholder_id
@@ -52,6 +46,14 @@ pub fn Flag.holds_for(self, aliases: [Alias], keyholder_id: Str, details: Detail
 
 fn is_same_name(first: Str, second: Str) -> Bool {
   unicode.name_key(first) == unicode.name_key(second)
+}
+
+// It's on its own number however that's typed, for its own person, and on nothing else.
+pub spec fn Flag.applies_to(self, aliases: [Alias], id: Str, details: Details) -> Bool {
+  is_same_number(@phone, details.phone)
+    and (is_same_person(@keyholder_id, @name, id, details.name) or any alias in aliases {
+      alias.flag_id == @id and is_same_person(alias.keyholder_id, alias.name, id, details.name)
+    })
 }
 
 pub spec fn is_same_person(id: Str, name: Str, other_id: Str, other_name: Str) -> Bool {

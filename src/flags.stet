@@ -4,13 +4,14 @@ import server/backend { Tx, User }
 import server/private_rows { Private }
 import ../share/phone { Phone }
 import ../share/wall_clock { Minute }
-import ./access { Opened }
+import ./access { Opened, saved_row }
 import ./account
 import ./center
 import ./flag { Flag, Problem }
 import ./flag_mail
 import ./history
 import ./keyholder { Details, Note }
+import ./meaning
 import ./roster
 import ./state { State }
 
@@ -58,6 +59,18 @@ export mutation raise(
   problem: Problem,
   note: Note,
 ) {
+  // That person is flagged afterward, and any new flag is on the number that the dispatcher saw.
+  claim if succeeds {
+    saved_row(db.keyholders, building_id, seen.value.keyholder_id)?.details is some(saved)
+      and saved.phone == seen.value.phone
+      and meaning.has_flag(db, building_id, seen.value.keyholder_id, saved)
+  }
+
+  claim every key: (Text, Text) {
+    identical(db.flags.row(key), old db.flags.row(key))
+      or (key.0 == building_id and saved_row(db.flags, key.0, key.1)?.phone == seen.value.phone)
+  }
+
   opened = access.open(db, user, building_id, :dispatch)
   keyholder_id = seen.value.keyholder_id
   details = roster.find(db, opened, keyholder_id).details
@@ -93,6 +106,9 @@ export mutation take_back(
   building_id: Text,
   flag_id: Text,
 ) {
+  claim if succeeds { db.flags.row((building_id, flag_id)) is none }
+  claim db.flags.differs_only_at(old db.flags, (building_id, flag_id))
+
   opened = access.open(db, user, building_id, :dispatch)
   stored = db.flags.get((opened.id, flag_id))
     else fail calls.not_found("That flag has already been taken back.")
@@ -109,6 +125,13 @@ export mutation correct(
   keyholder_id: Text,
   change: Edit<Phone>,
 ) -> Phone {
+  // A correction that's accepted is saved, and is never to a number that's flagged for them.
+  claim if succeeds {
+    saved_row(db.keyholders, building_id, keyholder_id)?.details is some(saved)
+      and saved.phone == result
+      and not meaning.has_flag(old db, building_id, keyholder_id, saved)
+  }
+
   opened = access.open(db, user, building_id, :manage)
   saved = roster.find(db, opened, keyholder_id)
   details = Details { ..saved.details, phone: change.over(saved.details.phone) }

@@ -6,6 +6,7 @@ import ./availability { Absence, Status }
 import ./center
 import ./history
 import ./keyholder { Details, Keyholder }
+import ./meaning
 import ./roster
 import ./state { State }
 
@@ -43,7 +44,7 @@ export mutation add(
 
   rank = if listed.last() is some(last) { roster.find(db, opened, last.id).rank + 1 } else { 0 }
   id = tx.new_id()
-  roster.save(edit db, opened, id, Keyholder { details, rank })
+  roster.add(edit db, opened, id, Keyholder { details, rank })
   history.record(edit db, edit tx, opened.id, "Added {details.name}, on {details.phone}")
   id
 }
@@ -56,6 +57,9 @@ export mutation update(
   id: Text,
   change: Edit<Details>,
 ) -> Details {
+  claim if succeeds { meaning.flag_outlasts_edit(db, old db, building_id, id) }
+  claim meaning.keeps_flags(db, old db)
+
   opened = access.open(db, user, building_id, :manage)
   saved = roster.find(db, opened, id)
   details = change.over(saved.details)

@@ -7,6 +7,7 @@ import ./availability { Status }
 import ./building { Premises }
 import ./center
 import ./cover { Gap, Stretch }
+import ./meaning
 import ./roles { Role }
 import ./roster { Entry }
 import ./state { State }
@@ -44,7 +45,7 @@ export query summaries(user: User, db: State, now: Now) -> List<Summary> {
     every summary in result {
       summary.now == center.minute_of(db, now)
         and summary.end == end_of_outlook(summary.now)
-        and roster.are_the_gaps(db, summary.id, summary.gaps, summary.now, summary.end)
+        and meaning.are_the_gaps(db, summary.id, summary.gaps, summary.now, summary.end)
     }
   }
 
@@ -55,7 +56,7 @@ export query summaries(user: User, db: State, now: Now) -> List<Summary> {
 
 fn summary_of(db: State, opened: Opened, start: Minute, now: Moment) -> Summary {
   claim result.id == opened.id and result.now == start and result.end == end_of_outlook(start)
-  claim roster.are_the_gaps(db, opened.id, result.gaps, start, result.end)
+  claim meaning.are_the_gaps(db, opened.id, result.gaps, start, result.end)
 
   (entries, end) = (roster.entries(db, opened), end_of_outlook(start))
   Summary {
@@ -87,7 +88,7 @@ export query two_weeks(user: User, db: State, now: Now, building_id: Text) -> Ou
   claim if succeeds {
     result.now == center.minute_of(db, now)
       and result.end == end_of_outlook(result.now)
-      and roster.are_the_gaps(
+      and meaning.are_the_gaps(
         db,
         building_id,
         result.gaps.map(it => it.gap),

@@ -1,4 +1,6 @@
 // Reads a building's keyholders, once access.stet has opened it.
+part roster_proofs
+
 import calls
 import server/backend { Tx }
 import server/private_rows { Private }
@@ -7,8 +9,12 @@ import ../share/wall_clock { Minute }
 import ./access { Opened, saved_row }
 import ./availability { Absence, Schedule }
 import ./cover { Gap }
-import ./flag { Alias, Flag, is_same_person }
+import ./flag { Alias, Flag }
 import ./keyholder { Details, Keyholder }
+import ./meaning {
+  comes_before, flag_outlasts_edit, has_cover, has_flag, is_available, is_in_gap, keeps_flags,
+  rank_of,
+}
 import ./state { State }
 
 pub data Entry { key id: Text, details: Details, absences: List<Absence>, flag: Flag? }
@@ -23,106 +29,54 @@ pub fn Entry.schedule(self) -> Schedule {
 
 // Returns everyone on the building's list, in calling order.
 pub fn entries(db: State, opened: Opened) -> List<Entry> {
-  // Each entry is one of this building's rows, just as it's saved, and no row is left out.
-  claim every entry in result { is_as_saved(db, opened.id, entry) }
-  claim every id: Text {
-    if db.keyholders.row((opened.id, id)) is not none {
-      any entry in result { entry.id == id }
-    }
-  }
-
-  claim every entry in result {
-    every minute: Minute {
-      entry.schedule().can_open_up(minute) == is_available(db, opened.id, entry.id, minute)
-    }
-  }
-
+  claim is_the_list(db, opened.id, result)
   claim every minute: Minute {
     has_cover(db, opened.id, minute) == anyone_can_open_up(result, minute)
   }
 
-  claim is_in_order(db, opened.id, result.map(entry => entry.id))
-
-  (flags, aliases) = (flags_of(db, opened), aliases_of(db, opened))
+  flags = flags_of(db, opened)
   var rows = opened.rows(db.keyholders)
   rows.sort_by(((_, saved)) => saved.rank)
-  rows.map(((id, saved)) => entry_of(id, saved, flags, aliases))
-}
-
-// Nobody comes twice, or before someone with a lower rank.
-pub spec fn is_in_order(db: State, building_id: Str, ids: [Text]) -> Bool {
-  every j in 0..ids.size {
-    every i in 0..j { comes_before(db, building_id, ids[i], ids[j]) }
+  prove every (id, saved) in rows {
+    identical(saved_row(db.keyholders, opened.id, id), some(saved))
   }
+
+  prove every (id, saved) in rows { rank_of(db, opened.id, id) == saved.rank }
+  prove every j in 0..rows.size {
+    every i in 0..j { comes_before(db, opened.id, rows[i].0, rows[j].0) }
+  }
+
+  listed = rows.map(((id, saved)) => {
+    flag = flags.holding(db, opened, id, saved.details).first()
+    Entry { id, details: saved.details, absences: saved.absences, flag }
+  })
+
+  prove every entry in listed { is_as_saved(db, opened.id, entry) }
+  proof list_shows_cover(db, opened.id, listed)
+  listed
 }
 
-pub spec fn comes_before(db: State, building_id: Str, first: Str, second: Str) -> Bool {
-  first != second and rank_of(db, building_id, first) <= rank_of(db, building_id, second)
+// Each entry is one of the building's rows, just as it's saved. No row is left out, and they're in
+// the manager's order.
+pub spec fn is_the_list(db: State, building_id: Str, listed: [Entry]) -> Bool {
+  (every entry in listed { is_as_saved(db, building_id, entry) })
+    and (every id: Text {
+      saved_row(db.keyholders, building_id, id) is none or any entry in listed { entry.id == id }
+    })
+    and every j in 0..listed.size {
+      every i in 0..j { comes_before(db, building_id, listed[i].id, listed[j].id) }
+    }
 }
 
-pub spec fn rank_of(db: State, building_id: Str, id: Str) -> Int {
-  saved_row(db.keyholders, building_id, id)?.rank else 0
-}
-
-spec fn is_as_saved(db: State, building_id: Str, entry: Entry) -> Bool {
+pub spec fn is_as_saved(db: State, building_id: Str, entry: Entry) -> Bool {
   saved_row(db.keyholders, building_id, entry.id) is some(saved)
-    and entry.details == saved.details
-    and entry.absences == saved.absences
+    and identical(entry.details, saved.details)
+    and identical(entry.absences, saved.absences)
     and (entry.flag is not none) == has_flag(db, building_id, entry.id, saved.details)
-}
-
-// Whether dispatch has flagged this number of this person, going by the rows that are saved.
-pub spec fn has_flag(db: State, building_id: Str, id: Str, details: Details) -> Bool {
-  any flag_id: Text {
-    saved_row(db.flags, building_id, flag_id) is some(raised)
-      and is_same_number(raised.phone, details.phone)
-      and knows(db, building_id, raised, id, details.name)
-  }
-}
-
-spec fn knows(db: State, building_id: Str, raised: Flag, id: Str, name: Str) -> Bool {
-  is_same_person(raised.keyholder_id, raised.name, id, name) or any alias_id: Text {
-    saved_row(db.aliases, building_id, alias_id) is some(alias)
-      and alias.flag_id == raised.id
-      and is_same_person(alias.keyholder_id, alias.name, id, name)
-  }
-}
-
-// Rule 5 of NOTES.md, for a saved row. Every screen's answer is proved against this.
-pub spec fn is_available(db: State, building_id: Str, id: Str, minute: Minute) -> Bool {
-  saved_row(db.keyholders, building_id, id) is some(saved)
-    and (any line in saved.details.hours { line.covers(minute) })
-    and (every absence in saved.absences { not (absence.start <= minute < absence.end) })
-    and not has_flag(db, building_id, id, saved.details)
 }
 
 pub spec fn anyone_can_open_up(entries: [Entry], minute: Minute) -> Bool {
   any entry in entries { entry.schedule().can_open_up(minute) }
-}
-
-pub spec fn has_cover(db: State, building_id: Str, minute: Minute) -> Bool {
-  opaque
-  any id: Text { is_available(db, building_id, id, minute) }
-}
-
-// Rule 9 of NOTES.md: the gaps have every minute with no cover, and no other. They're in order and
-// never touch, so each is listed whole and counted once.
-pub spec fn are_the_gaps(
-  db: State,
-  building_id: Str,
-  found: [Gap],
-  start: Minute,
-  end: Minute,
-) -> Bool {
-  (every minute in start..end {
-    has_cover(db, building_id, minute) != is_in_gap(found, minute)
-  })
-    and (every gap in found { start <= gap.start < gap.end <= end })
-    and every i in 1..found.size { found[i - 1].end < found[i].start }
-}
-
-spec fn is_in_gap(found: [Gap], minute: Minute) -> Bool {
-  any gap in found { gap.start <= minute < gap.end }
 }
 
 pub fn gaps(listed: [Entry], start: Minute, end: Minute) -> List<Gap> {
@@ -136,30 +90,37 @@ pub fn gaps(listed: [Entry], start: Minute, end: Minute) -> List<Gap> {
   cover.gaps(listed.map(entry => entry.schedule()), start, end)
 }
 
-fn entry_of(id: Str, saved: Keyholder, flags: [Flag], aliases: [Alias]) -> Entry {
-  claim result.id == id and result.details == saved.details and result.absences == saved.absences
-  claim if result.flag is some(raised) {
-    flags.has(raised) and raised.holds_for(aliases, id, saved.details)
-  }
-
-  claim (result.flag is none)
-    == (every raised in flags { not raised.holds_for(aliases, id, saved.details) })
-
-  flag = flags.first_where(raised => raised.holds_for(aliases, id, saved.details))
-  Entry { id, details: saved.details, absences: saved.absences, flag }
-}
-
 pub fn is_flagged(db: State, opened: Opened, id: Str, details: Details) -> Bool {
   claim result == has_flag(db, opened.id, id, details)
 
-  aliases = aliases_of(db, opened)
-  flags_of(db, opened).any(raised => raised.holds_for(aliases, id, details))
+  not flags_of(db, opened).holding(db, opened, id, details).is_empty()
 }
 
-// This includes the flags on numbers that have since been corrected.
-fn flags_of(db: State, opened: Opened) -> List<Flag> { opened.values(db.flags) }
+// A building's flags, including those on numbers that have since been corrected.
+data Flags { raised: List<Flag>, aliases: List<Alias> }
 
-fn aliases_of(db: State, opened: Opened) -> List<Alias> { opened.values(db.aliases) }
+spec fn Flags.are_those_of(self, db: State, opened: Opened) -> Bool {
+  opened.has_just(db.flags, @raised) and opened.has_just(db.aliases, @aliases)
+}
+
+fn flags_of(db: State, opened: Opened) -> Flags {
+  claim result.are_those_of(db, opened)
+
+  Flags { raised: opened.values(db.flags), aliases: opened.values(db.aliases) }
+}
+
+fn Flags.holding(self, db: State, opened: Opened, id: Str, details: Details) -> List<Flag> {
+  proved require @are_those_of(db, opened)
+  claim (result.size > 0) == has_flag(db, opened.id, id, details)
+  claim every raised in result { is_same_number(raised.phone, details.phone) }
+  claim every raised in result {
+    any flag_id: Text {
+      identical(saved_row(db.flags, opened.id, flag_id), some(raised))
+    }
+  }
+
+  @raised.filter(raised => raised.holds_for(@aliases, id, details))
+}
 
 pub fn find(db: State, opened: Opened, id: Str) -> Keyholder {
   stored = db.keyholders.get((opened.id, id))
@@ -167,12 +128,33 @@ pub fn find(db: State, opened: Opened, id: Str) -> Keyholder {
   opened.read(stored)
 }
 
-pub fn save(edit db: State, opened: Opened, id: Str, take saved: Keyholder) {
+pub fn add(edit db: State, opened: Opened, id: Str, take saved: Keyholder) {
+  db.keyholders.insert((opened.id, id), Private(opened.id, saved))
+}
+
+// This is private, since a change to someone's details has to go through `set_details`.
+fn save(edit db: State, opened: Opened, id: Str, take saved: Keyholder) {
   db.keyholders.put((opened.id, id), Private(opened.id, saved))
+}
+
+pub fn set_absences(edit db: State, opened: Opened, id: Str, take absences: List<Absence>) {
+  save(edit db, opened, id, Keyholder { ..find(db, opened, id), absences })
 }
 
 // A flag that holds for them, before or after this, learns their id and their name.
 pub fn set_details(edit db: State, edit tx: Tx, opened: Opened, id: Str, details: Details) {
+  claim if succeeds {
+    saved_row(db.keyholders, opened.id, id) is some(after) and identical(after.details, details)
+  }
+
+  claim if succeeds { flag_outlasts_edit(db, old db, opened.id, id) }
+  claim keeps_flags(db, old db)
+
+  // If they're flagged now, they would be if they were taken off the list and added again.
+  claim if succeeds and has_flag(old db, opened.id, id, details) {
+    every new_id: Text { has_flag(db, opened.id, new_id, details) }
+  }
+
   saved = find(db, opened, id)
   add_aliases(edit db, edit tx, opened, id, saved.details)
   add_aliases(edit db, edit tx, opened, id, details)
@@ -180,18 +162,29 @@ pub fn set_details(edit db: State, edit tx: Tx, opened: Opened, id: Str, details
 }
 
 fn add_aliases(edit db: State, edit tx: Tx, opened: Opened, id: Str, details: Details) {
-  aliases = aliases_of(db, opened)
-  for raised in flags_of(db, opened) {
-    // This only adds rows to this building, which the proofs of State's rules need to know.
-    invariant every key: (Text, Text) {
-      identical(db.aliases.row(key), old db.aliases.row(key))
-        or (key.0 == opened.id and old db.aliases.row(key) is none)
+  claim only_adds_aliases(db, old db, opened.id) and keeps_flags(db, old db)
+  claim if has_flag(old db, opened.id, id, details) {
+    is_known_either_way(db, opened.id, id, details)
+  }
+
+  flags = flags_of(db, opened)
+  (holding, aliases) = (flags.holding(db, opened, id, details), flags.aliases)
+  prove every alias in aliases { has_alias(db, opened.id, alias) }
+  for done, raised in holding {
+    invariant only_adds_aliases(db, old db, opened.id)
+    invariant every known in aliases { has_alias(db, opened.id, known) }
+    invariant every earlier in holding[..done] {
+      has_alias(db, opened.id, earlier.alias_for(id, details))
     }
 
     alias = raised.alias_for(id, details)
-    if raised.holds_for(aliases, id, details) and not aliases.has(alias) {
+    if not aliases.has(alias) {
       db.aliases.insert((opened.id, tx.new_id()), Private(opened.id, alias))
     }
+  }
+
+  prove if holding.size > 0 { is_known_either_way(db, opened.id, id, details) } by {
+    alias_is_enough(db, opened.id, holding[0], id, details)
   }
 }
 

@@ -6,6 +6,7 @@ import ./access { Opened }
 import ./account
 import ./center
 import ./cover { Gap }
+import ./meaning
 import ./roles { Role }
 import ./roster
 import ./state { State }
@@ -36,7 +37,7 @@ export query next_day(user: User, db: State, now: Now) -> WatchList {
 
   claim if succeeds {
     result.now == center.minute_of(db, now) and every row in result.rows {
-      roster.are_the_gaps(db, row.id, row.gaps, result.now, result.now + 24 * 60)
+      meaning.are_the_gaps(db, row.id, row.gaps, result.now, result.now + 24 * 60)
     }
   }
 
@@ -47,7 +48,7 @@ export query next_day(user: User, db: State, now: Now) -> WatchList {
 
 fn row_of(db: State, opened: Opened, start: Minute, now: Moment) -> Row {
   claim result.id == opened.id
-  claim roster.are_the_gaps(db, opened.id, result.gaps, start, start + 24 * 60)
+  claim meaning.are_the_gaps(db, opened.id, result.gaps, start, start + 24 * 60)
 
   (building, entries) = (opened.building, roster.entries(db, opened))
   gaps = roster.gaps(entries, start, start + minutes_per_day)

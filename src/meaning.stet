@@ -1,0 +1,104 @@
+// What the rules in NOTES.md mean for the rows that are saved. Only claims use this, and each
+// screen's answer is proved against it. Don't share it with the code, or one slip would be in both.
+import ../share/phone { is_same_number }
+import ../share/wall_clock { Minute }
+import ./access { PrivateTable, saved_row }
+import ./cover { Gap }
+import ./flag { Alias, Flag, is_same_person }
+import ./keyholder { Details }
+import ./state { State }
+
+// Rule 5.
+pub spec fn is_available(db: State, building_id: Str, id: Str, minute: Minute) -> Bool {
+  saved_row(db.keyholders, building_id, id) is some(saved)
+    and (any line in saved.details.hours { line.covers(minute) })
+    and (every absence in saved.absences { not (absence.start <= minute < absence.end) })
+    and not has_flag(db, building_id, id, saved.details)
+}
+
+pub spec fn has_cover(db: State, building_id: Str, minute: Minute) -> Bool {
+  opaque
+  any id: Text { is_available(db, building_id, id, minute) }
+}
+
+// Rule 8: nobody comes twice, or before someone with a lower rank.
+pub spec fn comes_before(db: State, building_id: Str, first: Str, second: Str) -> Bool {
+  first != second and rank_of(db, building_id, first) <= rank_of(db, building_id, second)
+}
+
+pub spec fn rank_of(db: State, building_id: Str, id: Str) -> Int {
+  saved_row(db.keyholders, building_id, id)?.rank else 0
+}
+
+// Rule 9: the gaps have every minute with no cover, and no other. They're in order and never touch,
+// so each is listed whole and counted once.
+pub spec fn are_the_gaps(
+  db: State,
+  building_id: Str,
+  found: [Gap],
+  start: Minute,
+  end: Minute,
+) -> Bool {
+  (every minute in start..end {
+    has_cover(db, building_id, minute) != is_in_gap(found, minute)
+  })
+    and (every gap in found { start <= gap.start < gap.end <= end })
+    and every i in 1..found.size { found[i - 1].end < found[i].start }
+}
+
+pub spec fn is_in_gap(found: [Gap], minute: Minute) -> Bool {
+  any gap in found { gap.start <= minute < gap.end }
+}
+
+// Rule 10: someone who was flagged, and still has that number, is still flagged.
+pub spec fn flag_outlasts_edit(after: State, before: State, building_id: Str, id: Str) -> Bool {
+  was = saved_row(before.keyholders, building_id, id)?.details else return true
+  now = saved_row(after.keyholders, building_id, id)?.details else return true
+  not has_flag(before, building_id, id, was)
+    or not is_same_number(was.phone, now.phone)
+    or has_flag(after, building_id, id, now)
+}
+
+// Any name and number that a flag held for, it still does.
+pub spec fn keeps_flags(after: State, before: State) -> Bool {
+  every key: (Text, Text) {
+    every details: Details {
+      not has_flag(before, key.0, key.1, details) or has_flag(after, key.0, key.1, details)
+    }
+  }
+}
+
+// Whether dispatch has flagged this number of this person.
+pub spec fn has_flag(db: State, building_id: Str, id: Str, details: Details) -> Bool {
+  any_holds(db.flags, db.aliases, building_id, id, details)
+}
+
+// This takes just its two tables, so a proof sees at once that other changes don't affect it.
+spec fn any_holds(
+  flags: PrivateTable<Flag>,
+  aliases: PrivateTable<Alias>,
+  building_id: Str,
+  id: Str,
+  details: Details,
+) -> Bool {
+  opaque
+  any flag_id: Text {
+    saved_row(flags, building_id, flag_id) is some(raised)
+      and holds(aliases, building_id, raised, id, details)
+  }
+}
+
+pub spec fn holds(
+  aliases: PrivateTable<Alias>,
+  building_id: Str,
+  raised: Flag,
+  id: Str,
+  details: Details,
+) -> Bool {
+  is_same_number(raised.phone, details.phone)
+    and (is_same_person(raised.keyholder_id, raised.name, id, details.name) or any alias_id: Text {
+      saved_row(aliases, building_id, alias_id) is some(alias)
+        and alias.flag_id == raised.id
+        and is_same_person(alias.keyholder_id, alias.name, id, details.name)
+    })
+}
