@@ -4,10 +4,11 @@ import time { Date, TimeOfDay }
 import server/backend { Tx, User }
 import ../share/wall_clock { Minute, minute_at, since_midnight, start_of }
 import ../share/wording { absence_text }
-import ./access
+import ./access { saved_row }
 import ./availability { Absence }
 import ./center
 import ./history
+import ./meaning
 import ./roster
 import ./state { State }
 
@@ -42,6 +43,10 @@ fn Trip.end(self) -> Minute {
   }
 }
 
+spec fn planned(db: State, building_id: Str, keyholder_id: Str) -> [Absence] {
+  saved_row(db.keyholders, building_id, keyholder_id)?.absences else []
+}
+
 export mutation add(
   user: User,
   edit db: State,
@@ -50,8 +55,21 @@ export mutation add(
   keyholder_id: Text,
   trip: Trip,
 ) {
+  // They aren't called at any time during the trip.
+  claim if succeeds {
+    every minute in trip.start()..trip.end() {
+      not meaning.is_available(db, building_id, keyholder_id, minute)
+    }
+  }
+
+  // No other time away is lost, unless it ended more than 26 hours ago.
+  claim every absence in planned(old db, building_id, keyholder_id) {
+    absence.end <= center.minute_of(old db, old tx.now) - 26 * 60
+      or planned(db, building_id, keyholder_id).has(absence)
+  }
+
   opened = access.open(db, user, building_id, :manage)
-  var saved = roster.find(db, opened, keyholder_id)
+  saved = roster.find(db, opened, keyholder_id)
   (start, end, now) = (trip.start(), trip.end(), center.minute_of(db, tx.now))
   if end <= start {
     fail calls.invalid("They have to come back after they leave.", field: "last_day")
@@ -61,16 +79,24 @@ export mutation add(
     fail calls.invalid("That time has already passed.", field: "last_day")
   }
 
-  saved.absences.retain(absence => absence.end > now - kept_minutes)
   if saved.absences.count(absence => absence.end > now) >= max_absences {
     fail calls.invalid("A keyholder can have up to {max_absences} absences planned.")
   }
 
-  saved.absences.push(Absence { id: tx.new_id(), start, end })
-  saved.absences.sort_by(absence => absence.start)
-  roster.set_absences(edit db, opened, keyholder_id, saved.absences)
+  absences = with_one_more(saved.absences, Absence { id: tx.new_id(), start, end }, now)
+  roster.set_absences(edit db, opened, keyholder_id, absences)
   dates = absence_text(start, end, now)
   history.record(edit db, edit tx, opened.id, "Marked {saved.details.name} as away {dates}")
+}
+
+fn with_one_more(absences: [Absence], added: Absence, now: Minute) -> List<Absence> {
+  claim result.has(added)
+  claim every absence in absences { absence.end <= now - kept_minutes or result.has(absence) }
+
+  var kept = absences.filter(absence => absence.end > now - kept_minutes)
+  kept.push(added)
+  kept.sort_by(absence => absence.start)
+  kept
 }
 
 // An absence is never edited, so its id says just what the manager saw.
@@ -82,10 +108,18 @@ export mutation cancel(
   keyholder_id: Text,
   id: Text,
 ) {
+  claim every absence in planned(old db, building_id, keyholder_id) {
+    absence.id == id or planned(db, building_id, keyholder_id).has(absence)
+  }
+
   opened = access.open(db, user, building_id, :manage)
   var saved = roster.find(db, opened, keyholder_id)
   canceled =
     saved.absences.remove(saved.absences.find_where(absence => absence.id == id) else return)
+  prove every absence in planned(db, building_id, keyholder_id) {
+    absence.id == id or saved.absences.has(absence)
+  }
+
   roster.set_absences(edit db, opened, keyholder_id, saved.absences)
   dates = absence_text(canceled.start, canceled.end, center.minute_of(db, tx.now))
   history.record(edit db, edit tx, opened.id, "Canceled {saved.details.name}'s time away, {dates}")

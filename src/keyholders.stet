@@ -101,6 +101,8 @@ export mutation move(
   id: Text,
   before: Text?,
 ) {
+  claim roster.only_ranks_differ(db, old db)
+
   opened = access.open(db, user, building_id, :manage)
   var order = roster.entries(db, opened).map(entry => entry.id).filter(other => other != id)
   place = match before {

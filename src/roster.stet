@@ -123,6 +123,10 @@ fn Flags.holding(self, db: State, opened: Opened, id: Str, details: Details) -> 
 }
 
 pub fn find(db: State, opened: Opened, id: Str) -> Keyholder {
+  claim if succeeds {
+    identical(saved_row(db.keyholders, opened.id, id), some(result))
+  }
+
   stored = db.keyholders.get((opened.id, id))
     else fail calls.not_found("That keyholder has been taken off the list.")
   opened.read(stored)
@@ -138,6 +142,11 @@ fn save(edit db: State, opened: Opened, id: Str, take saved: Keyholder) {
 }
 
 pub fn set_absences(edit db: State, opened: Opened, id: Str, take absences: List<Absence>) {
+  claim succeeds == (saved_row(old db.keyholders, opened.id, id) is not none)
+  claim if succeeds {
+    identical(saved_row(db.keyholders, opened.id, id)?.absences, some(old absences))
+  }
+
   save(edit db, opened, id, Keyholder { ..find(db, opened, id), absences })
 }
 
@@ -147,6 +156,11 @@ pub fn set_details(edit db: State, edit tx: Tx, opened: Opened, id: Str, details
     saved_row(db.keyholders, opened.id, id) is some(after) and identical(after.details, details)
   }
 
+  claim identical(
+    saved_row(db.keyholders, opened.id, id)?.absences,
+    saved_row(old db.keyholders, opened.id, id)?.absences,
+  )
+  claim rank_of(db, opened.id, id) == rank_of(old db, opened.id, id)
   claim if succeeds { flag_outlasts_edit(db, old db, opened.id, id) }
   claim keeps_flags(db, old db)
 
@@ -188,8 +202,21 @@ fn add_aliases(edit db: State, edit tx: Tx, opened: Opened, id: Str, details: De
   }
 }
 
+pub spec fn only_ranks_differ(after: State, before: State) -> Bool {
+  every key: (Text, Text) {
+    (was, now) =
+      (saved_row(before.keyholders, key.0, key.1), saved_row(after.keyholders, key.0, key.1))
+    identical(was?.details, now?.details) and identical(was?.absences, now?.absences)
+  }
+}
+
 pub fn set_order(edit db: State, opened: Opened, ids: [Text]) {
+  // Nothing changes about anyone but their rank.
+  claim only_ranks_differ(db, old db)
+
   for rank, id in ids {
+    invariant only_ranks_differ(db, old db)
+
     // Only this building's rows change, which the proofs of State's rules need to know.
     invariant every key: (Text, Text) {
       key.0 == opened.id or identical(db.keyholders.row(key), old db.keyholders.row(key))
