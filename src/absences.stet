@@ -116,10 +116,6 @@ export mutation cancel(
   var saved = roster.find(db, opened, keyholder_id)
   canceled =
     saved.absences.remove(saved.absences.find_where(absence => absence.id == id) else return)
-  prove every absence in planned(db, building_id, keyholder_id) {
-    absence.id == id or saved.absences.has(absence)
-  }
-
   roster.set_absences(edit db, opened, keyholder_id, saved.absences)
   dates = absence_text(canceled.start, canceled.end, center.minute_of(db, tx.now))
   history.record(edit db, edit tx, opened.id, "Canceled {saved.details.name}'s time away, {dates}")

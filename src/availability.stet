@@ -42,15 +42,9 @@ pub fn Schedule.next_change(self, minute: Minute) -> Minute {
   claim every later in minute..result { @status_at(later) == @status_at(minute) }
 
   var next = next_midnight(minute)
-  for done, line in @hours {
-    invariant next > minute
-    invariant every earlier in @hours[..done] { earlier.is_steady(minute, next) }
-
-    next = min(next, line.next_change(minute))
-  }
+  for line in @hours { next = min(next, line.next_change(minute)) }
 
   for done, absence in @absences {
-    invariant next > minute
     invariant every line in @hours { line.is_steady(minute, next) }
     invariant every earlier in @absences[..done] {
       not (minute < earlier.start < next) and not (minute < earlier.end < next)

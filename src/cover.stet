@@ -20,6 +20,7 @@ pub fn gaps(schedules: [Schedule], start: Minute, end: Minute) -> List<Gap> {
 
   var found = List<Gap>(), at = start
   while at < end {
+    // The gaps are already right for all the time before `at`.
     invariant misses_nothing(schedules, found, start, at)
     invariant every gap in found {
       is_gap(schedules, gap) and start <= gap.start < gap.end <= at
@@ -62,8 +63,9 @@ pub fn stretches(schedules: [Schedule], start: Minute, end: Minute) -> List<Stre
 
   var found = List<Stretch>(), at = start
   while at < end {
-    invariant if found.last() is some(latest) { latest.end == at }
+    // The stretches reach `at`, and are already right for all the time before it.
     invariant every stretch in found { is_true_of(schedules, stretch) }
+    invariant if found.last() is some(latest) { latest.end == at }
 
     until = next_change(schedules, at, end)
     statuses = statuses_at(schedules, at)
@@ -100,12 +102,7 @@ fn next_change(schedules: [Schedule], minute: Minute, end: Minute) -> Minute {
   }
 
   var next = end
-  for done, schedule in schedules {
-    invariant minute < next <= end
-    invariant every earlier in schedules[..done] { next <= earlier.next_change(minute) }
-
-    next = min(next, schedule.next_change(minute))
-  }
+  for schedule in schedules { next = min(next, schedule.next_change(minute)) }
 
   next
 }
