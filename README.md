@@ -20,23 +20,37 @@ Open http://127.0.0.1:8081 and sign in as that supervisor. Choose the center's t
     stet accept            # records the saved types, after they change
 
 ## What's proved
+The proofs about cover run from the saved rows to the answer that the server gives a screen. src/meaning.stet says what the rules mean for those rows. They start from the present minute on the center's clock, and stop before the page.
+
 - **Hours** run from their start to the next time that the clock shows their end, across midnight and from Sunday into Monday (share/shift.stet).
-- **The calling order** has just the people on a list who are within their hours, not away and not flagged, in the list's order (src/dispatch.stet).
-- **The gaps** found for a list have every minute with nobody available, and no other. The stretches that the chart is drawn from are right for each of their minutes (src/cover.stet).
-- **A flag** holds for as long as that keyholder's number stays as it was typed (src/flag.stet, src/roster.stet).
+- **A dispatcher's call sheet** has everyone who is within their hours, not away and not flagged, and nobody else. Each comes once, in the saved order, with their saved name, number and note. If there's nobody, the wait that it gives is right. The directory has every building, and shows "Nobody" for just those with nobody available (src/dispatch.stet).
+- **The gaps** in a manager's two weeks, on their first screen and in dispatch's next 24 hours have every minute with nobody available, and no other. The stretches that the chart is drawn from give each person's status for every minute (src/outlook.stet, src/watch_list.stet).
+- **Those screens are never refused** to someone who may see them, and the lists of buildings leave none out.
+- **A flag** holds for just its own person's number, going by the last ten digits, however it's punctuated. Flagging someone takes effect, and only saves the number that the dispatcher saw. Taking a flag back leaves the others. Editing someone never lifts their flag unless it changes that number, and it would still hold if they were then added again. A correction to a number that's flagged for them is refused (share/phone.stet, src/flag.stet, src/flags.stet, src/roster.stet). This covers today's ways to edit a keyholder, and not one that's added later.
+- **Time away** stops someone from being called as soon as it's added. Editing or reordering keyholders never loses any, and nor does adding or canceling another trip, until it has been over for 26 hours (src/absences.stet, src/roster.stet).
 - **What a building's keyholders, flags and history say** can only be read through one function. It lets in just that building's manager, dispatchers and supervisors (src/access.stet).
-- **No change can break these** (src/state.stet). Only its manager changes a building or its keyholders, apart from a supervisor's handover. Only dispatch raises or takes back a flag. Each change adds a line to the history, in its author's name, and no line is rewritten. Removing a building removes all of its rows. Only a supervisor sets the time zone.
+- **A manager's first screen has only their own buildings.** If they ask for another's details, keyholders, chart, flags, history or call sheet, they get the same refusal as from a server with no data (src/privacy.stet). That says nothing of changes, timing, or a query that's added later.
+- **No change can break these,** and each is also checked as a change is saved (src/state.stet). Only its manager changes a building or its keyholders, apart from a supervisor's handover. Only dispatch raises or takes back a flag, and the names that a flag knows someone by are never rewritten. Each change adds a line to the history, in its author's name, and no line is rewritten. Removing a building removes all of its rows. Only a supervisor sets the time zone.
+
+The proofs take the word of Stet's libraries for the store, who is signed in, and whether two names are the same. They say nothing of a call that panics.
+
+## What's checked at run time
+- Only a supervisor sets someone else's name (src/state.stet).
 
 ## What's only tested
-- Reading a list and its flags from the store in order, turning the present moment into the center's time, and turning typed dates into time away. The proofs start from those.
-- That retyping a flagged number another way doesn't lift the flag, that correcting it does, and that a flag never lands on a newer number.
-- That a manager learns nothing of another's building, such as its name, and that a dispatcher isn't sent the number of someone who is off duty or away, unless it's flagged.
-- Everything on the page, including the chart, the totals and each gap's reason. Also the mail, the history's wording and the accounts.
+src/agreement.tests draws runs of adds, edits, moves, time away, flags, corrections, waits and restarts, in several zones and across changes of the clocks. After each step it holds the answer for each screen about cover against a plain model, and the call sheet against the chart. src/zones.tests has cases that were worked out by hand.
+
+- Turning the present moment into the center's time, and typed dates into time away.
+- That adding or moving someone saves the place that the manager chose, and that a valid change is accepted.
+- The counts and totals, each gap's reason, who is named as next, the "until" on the call sheet, the manager's list of keyholders, and the lists of flagged numbers.
+- That a flag outlasts a longer run of renaming someone, removing them and adding them again.
+- That a manager learns nothing of another's building by trying to change it, and that a dispatcher isn't sent the number of someone who is off duty or away, unless it's flagged. Ids show the order in which things were added, so a manager may be able to tell that others have been at work.
+- Everything on the page, including how the chart is drawn. Also the mail, the history's wording and the accounts.
 - Stale screens, people acting at once, lost replies, crashes and restarts.
 
 ## Finding your way
 - share/ has the clock, the weekly hours and the wording, which both sides use.
-- src/ is the server. Start at state.stet and access.stet, then availability.stet and cover.stet. routes.stet lists the files that the page calls.
+- src/ is the server. Start at state.stet and access.stet, then meaning.stet, availability.stet and cover.stet. routes.stet lists the files that the page calls.
 - site/src/ is the page, which starts in app.stet.
 
 The page uses Stet's look, data tables, sortable list, dialogs, menus, toasts, tooltips and searchable selects. Stet has no part for charts, so those are drawn by hand. The dispatcher's search isn't a combobox, since its list has to stay in view with each building's state. Nor is the desk in resizable panes, since a phone shows one side at a time. Times aren't written by relative_time, since it goes by the device's clock and not the center's.
