@@ -23,11 +23,11 @@ Open http://127.0.0.1:8081 and sign in as that supervisor. Choose the center's t
 The proofs about cover run from the saved rows to the answer that the server gives a screen. src/meaning.stet says what the rules mean for those rows. They start from the present minute on the center's clock, and stop before the page.
 
 - **Hours** run from their start to the next time that the clock shows their end, across midnight and from Sunday into Monday (share/shift.stet).
-- **A dispatcher's call sheet** has everyone who is within their hours, not away and not flagged, and nobody else. Each comes once, in the saved order, with their saved name, number and note. If there's nobody, the wait that it gives is right. The directory has every building, and shows "Nobody" for just those with nobody available (src/dispatch.stet).
+- **A dispatcher's call sheet** has everyone who is within their hours, not away and not flagged, and nobody else. Each comes once, in the saved order, with their saved name, number and note. If there's nobody, the wait that it gives is right. The directory has every building, and its count is zero for just those with nobody available (src/dispatch.stet).
 - **The gaps** in a manager's two weeks, on their first screen and in dispatch's next 24 hours have every minute with nobody available, and no other. The stretches that the chart is drawn from give each person's status for every minute (src/outlook.stet, src/watch_list.stet).
 - **Those screens are never refused** to someone who may see them, and the lists of buildings leave none out.
 - **A flag** holds for just its own person's number, going by the last ten digits, however it's punctuated. Flagging someone takes effect, and only saves the number that the dispatcher saw. Taking a flag back leaves the others. Editing someone never lifts their flag unless it changes that number, and it would still hold if they were then added again. A correction to a number that's flagged for them is refused (share/phone.stet, src/flag.stet, src/flags.stet, src/roster.stet). This covers today's ways to edit a keyholder, and not one that's added later.
-- **Time away** stops someone from being called as soon as it's added. Editing or reordering keyholders never loses any, and nor does adding or canceling another trip, until it has been over for 26 hours (src/absences.stet, src/roster.stet).
+- **Time away** that's added keeps that person from being available for all of it. Editing or reordering keyholders never loses any, and nor does adding or canceling another trip, until it has been over for 26 hours (src/absences.stet, src/roster.stet).
 - **What a building's keyholders, flags and history say** can only be read through one function. It lets in just that building's manager, dispatchers and supervisors (src/access.stet).
 - **A manager's first screen has only their own buildings.** If they ask for another's details, keyholders, chart, flags, history or call sheet, they get the same refusal as from a server with no data (src/privacy.stet). That says nothing of changes, timing, or a query that's added later.
 - **No change can break these,** and each is also checked as a change is saved (src/state.stet). Only its manager changes a building or its keyholders, apart from a supervisor's handover. Only dispatch raises or takes back a flag, and the names that a flag knows someone by are never rewritten. Each change adds a line to the history, in its author's name, and no line is rewritten. Removing a building removes all of its rows. Only a supervisor sets the time zone.

@@ -63,6 +63,7 @@ export mutation add(
   }
 
   // No other time away is lost, unless it ended more than 26 hours ago.
+  claim db.keyholders.differs_only_at(old db.keyholders, (building_id, keyholder_id))
   claim every absence in planned(old db, building_id, keyholder_id) {
     absence.end <= center.minute_of(old db, old tx.now) - 26 * 60
       or planned(db, building_id, keyholder_id).has(absence)
@@ -108,6 +109,7 @@ export mutation cancel(
   keyholder_id: Text,
   id: Text,
 ) {
+  claim db.keyholders.differs_only_at(old db.keyholders, (building_id, keyholder_id))
   claim every absence in planned(old db, building_id, keyholder_id) {
     absence.id == id or planned(db, building_id, keyholder_id).has(absence)
   }

@@ -125,6 +125,8 @@ export mutation correct(
   keyholder_id: Text,
   change: Edit<Phone>,
 ) -> Phone {
+  claim meaning.keeps_flags(db, old db) and meaning.keeps_time_away(db, old db)
+
   // A correction that's accepted is saved, and is never to a number that's flagged for them.
   claim if succeeds {
     saved_row(db.keyholders, building_id, keyholder_id)?.details is some(saved)

@@ -58,7 +58,7 @@ export mutation update(
   change: Edit<Details>,
 ) -> Details {
   claim if succeeds { meaning.flag_outlasts_edit(db, old db, building_id, id) }
-  claim meaning.keeps_flags(db, old db)
+  claim meaning.keeps_flags(db, old db) and meaning.keeps_time_away(db, old db)
 
   opened = access.open(db, user, building_id, :manage)
   saved = roster.find(db, opened, id)

@@ -21,6 +21,16 @@ pub spec fn has_cover(db: State, building_id: Str, minute: Minute) -> Bool {
   any id: Text { is_available(db, building_id, id, minute) }
 }
 
+// Rule 6 rests on nobody's time away being lost.
+pub spec fn keeps_time_away(after: State, before: State) -> Bool {
+  every key: (Text, Text) {
+    identical(
+      saved_row(after.keyholders, key.0, key.1)?.absences,
+      saved_row(before.keyholders, key.0, key.1)?.absences,
+    )
+  }
+}
+
 // Rule 8: nobody comes twice, or before someone with a lower rank.
 pub spec fn comes_before(db: State, building_id: Str, first: Str, second: Str) -> Bool {
   first != second and rank_of(db, building_id, first) <= rank_of(db, building_id, second)

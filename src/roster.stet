@@ -13,7 +13,7 @@ import ./flag { Alias, Flag }
 import ./keyholder { Details, Keyholder }
 import ./meaning {
   comes_before, flag_outlasts_edit, has_cover, has_flag, is_available, is_in_gap, keeps_flags,
-  rank_of,
+  keeps_time_away, rank_of,
 }
 import ./state { State }
 
@@ -156,10 +156,7 @@ pub fn set_details(edit db: State, edit tx: Tx, opened: Opened, id: Str, details
     saved_row(db.keyholders, opened.id, id) is some(after) and identical(after.details, details)
   }
 
-  claim identical(
-    saved_row(db.keyholders, opened.id, id)?.absences,
-    saved_row(old db.keyholders, opened.id, id)?.absences,
-  )
+  claim keeps_time_away(db, old db)
   claim rank_of(db, opened.id, id) == rank_of(old db, opened.id, id)
   claim if succeeds { flag_outlasts_edit(db, old db, opened.id, id) }
   claim keeps_flags(db, old db)
