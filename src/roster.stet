@@ -100,13 +100,16 @@ pub fn is_flagged(db: State, opened: Opened, id: Str, details: Details) -> Bool 
 data Flags { raised: List<Flag>, aliases: List<Alias> }
 
 spec fn Flags.are_those_of(self, db: State, opened: Opened) -> Bool {
-  opened.has_just(db.flags, @raised) and opened.has_just(db.aliases, @aliases)
+  opened.has_just(db.flags, @raised)
+    and if @raised.is_empty() { @aliases.is_empty() } else { opened.has_just(db.aliases, @aliases) }
 }
 
 fn flags_of(db: State, opened: Opened) -> Flags {
   claim result.are_those_of(db, opened)
 
-  Flags { raised: opened.values(db.flags), aliases: opened.values(db.aliases) }
+  raised = opened.values(db.flags)
+  if raised.is_empty() { return Flags { raised, aliases: [] } }  // Most buildings have none.
+  Flags { raised, aliases: opened.values(db.aliases) }
 }
 
 fn Flags.holding(self, db: State, opened: Opened, id: Str, details: Details) -> List<Flag> {
