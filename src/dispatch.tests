@@ -76,6 +76,24 @@ test "a sheet has the directions, each note, and numbers that can be dialed" wit
   })
 }
 
+test "a number that's written for callers abroad dials the person whom it's for" with test_tabs {
+  play(() => {
+    ann = joined("ann")
+    id = add_building(ann, "Depot")
+    links = [
+      ("+44 (0) 7700 900 123", "tel:+447700900123"),
+      ("(+44) 7700 900124", "tel:+447700900124"),
+      ("1+217 555 0142", "tel:12175550142"),
+    ]
+    for (phone, _) in links {
+      _ = ann.send(Server.keyholders.add(id, details_of("Bea", phone)))
+    }
+
+    tab = invited("dee", :dispatcher).0.open_tab("/dispatch/{id}")
+    for (phone, link) in links { expect tab.attribute(phone, "href") == link }
+  })
+}
+
 test "someone who is away for the whole two weeks isn't said to be next" with test_tabs {
   play(() => {
     ann = joined("ann")
