@@ -13,10 +13,8 @@ fn is_phone(text: Str) -> Bool {
 
 fn digits(text: Str) -> List<u8> { text.bytes.filter(byte => byte.is_digit()) }
 
-pub fn dial_link(text: Str) -> Href {
-  number = digits(text).utf8_lossy()
-  if text.trim().starts_with("+") { "tel:+{number}" } else { "tel:{number}" }
-}
+// `Href.tel` refuses a plus that isn't at the start, and such a number is dialed by its digits.
+pub fn dial_link(text: Str) -> Href { Href.tel(text) else "tel:{digits(text).utf8_lossy()}" }
 
 // Only the last ten digits count, so that adding a country code isn't taken for a correction.
 pub fn is_same_number(first: Str, second: Str) -> Bool {
