@@ -39,6 +39,22 @@ test "a dispatcher finds a building among every manager's" with test_tabs {
   })
 }
 
+test "a dispatcher finds a building without knowing how its manager punctuated it" with test_tabs {
+  play(() => {
+    ann = joined("ann")
+    _ = add_building(ann, "St Mary’s School", "5 N Main St")
+    _ = add_building(ann, "Co-op", "9 Yard Lane")
+    tab = invited("dee", :dispatcher).0.open_tab("/dispatch")
+    for typed in ["St. Mary's", "st marys", "5 N. Main St.", "school, main"] {
+      tab.type("Find a building", typed)
+      expect tab.texts(css(".place strong")) == ["St Mary’s School"]
+    }
+
+    tab.type("Find a building", "coop")
+    expect tab.texts(css(".place strong")) == ["Co-op"]
+  })
+}
+
 test "an open sheet follows the clock, the manager's order and time away" with test_tabs {
   play(() => {
     (ann, (dee, _)) = (joined("ann"), invited("dee", :dispatcher))
