@@ -1,0 +1,39 @@
+fn place_at(address: Str) -> Place { Place { id: address, name: "Depot", address, available: 0 } }
+
+// Each of these has its letters, and then the same with punctuation inside.
+table Word | plain: Str | marked: Str {
+  marys    | "Marys"    | "Mary's"
+  oneil    | "ONeil"    | "O’Neil"
+  coop     | "Coop"     | "Co-op"
+  ymca     | "YMCA"     | "Y.M.C.A"
+  cafe     | "Cafe"     | "Ca‑fé"
+  flat     | "12B"      | "12/B"
+}
+
+table Mark | text: Str {
+  space    | " "
+  pasted   | "\u{a0}"
+  stop     | ". "
+  comma    | ", "
+  tight    | ","
+  dash     | " – "
+  bracket  | " ("
+  hash     | " #"
+}
+
+data Spelling { is_marked: Bool, then: Mark }
+
+fn spelled(word: Word, spelling: Spelling) -> Text {
+  "{if spelling.is_marked { word.marked } else { word.plain }}{spelling.then.text}"
+}
+
+test "whatever punctuation each side uses, a building's own words find it, and no others do" (
+  words: [(Word, Spelling, Spelling); 3],
+  other: Word,
+) {
+  place = place_at(words.map(((word, saved, _)) => spelled(word, saved)).join(""))
+  typed = words.map(((word, _, spelling)) => spelled(word, spelling)).join("")
+  expect is_match(place, typed)
+  is_its_own = words.any(((word, _, _)) => word == other)
+  expect is_match(place, "{typed}{other.plain}") == is_its_own
+}
