@@ -44,9 +44,23 @@ view Desk(children: view()) in Shell {
   </div>
 }
 
+// The dispatcher can't know how the manager wrote it, so "st marys" finds "St. Mary's".
 fn is_match(place: Place, typed: Str) -> Bool {
-  text: Text = "{place.name} {place.address}"
-  typed.words().list().all(word => text_search.contains(text, word))
+  letters = parts_of("{place.name} {place.address}").join("")
+  words_of(typed).all(word => letters.contains(word))
+}
+
+// The words of a search, without their case, accents or punctuation.
+fn words_of(typed: Str) -> List<Text> {
+  text_search.fold(typed).replace(",", " ").words().list().map(word => parts_of(word).join(""))
+}
+
+const punctuation = ascii_set_where(c => c is '!'..='/' | ':'..='@' | '['..='`' | '{'..='~')
+
+// The runs of letters and digits, without their case or accents.
+fn parts_of(text: Str) -> List<Text> {
+  spaced = text_search.fold(text).bytes.map(byte => if punctuation.has(byte) { ' ' } else { byte })
+  spaced.words().list().map(part => part.utf8_lossy())
 }
 
 view PlaceRow(place: Place, is_picked: Bool) {
