@@ -55,6 +55,23 @@ test "a dispatcher finds a building without knowing how its manager punctuated i
   })
 }
 
+test "Enter doesn't open a building whose address only contains the one that's typed"
+    with test_tabs {
+  play(() => {
+    id = add_building(joined("ann"), "Depot", "21 Grace Street")
+    tab = invited("dee", :dispatcher).0.open_tab("/dispatch")
+    for typed in ["1 Grace Street", "2 Grace Street", "21 Race Street"] {
+      tab.type("Find a building", typed)
+      tab.press("enter")
+      expect tab.address() == "/dispatch"
+    }
+
+    tab.type("Find a building", "21 gra")
+    tab.press("enter")
+    expect tab.address() == "/dispatch/{id}"
+  })
+}
+
 test "an open sheet follows the clock, the manager's order and time away" with test_tabs {
   play(() => {
     (ann, (dee, _)) = (joined("ann"), invited("dee", :dispatcher))
