@@ -12,9 +12,8 @@ view Desk(children: view()) in Shell {
   live matches = @places.filter(place => is_match(place, @typed))
   live picked = router.segments().get(1)
 
-  // Enter never guesses between two buildings, since the wrong one's numbers would look right.
   fn open_only_match() {
-    if @matches is [only] { router.push("/dispatch/{only.id}") }
+    if only_match(@places, @typed) is some(id) { router.push("/dispatch/{id}") }
   }
 
   <div class="desk" class.has-sheet={@picked is not none}>
@@ -42,6 +41,12 @@ view Desk(children: view()) in Shell {
     </div>
     <div class="sheet-pane">children()</div>
   </div>
+}
+
+// Returns the id that Enter opens. It never guesses, since the wrong numbers would look right.
+fn only_match(places: [Place], typed: Str) -> Text? {
+  [only] = places.filter(place => is_match(place, typed)) else return none
+  only.id
 }
 
 // The dispatcher can't know how the manager wrote it, so "st marys" finds "St. Mary's".

@@ -37,3 +37,30 @@ test "whatever punctuation each side uses, a building's own words find it, and n
   is_its_own = words.any(((word, _, _)) => word == other)
   expect is_match(place, "{typed}{other.plain}") == is_its_own
 }
+
+// Several of these are inside others.
+table Number | text: Str {
+  one        | "1"
+  two        | "2"
+  twelve     | "12"
+  twenty_one | "21"
+  one_a      | "1A"
+}
+
+table Street | text: Str {
+  race       | "Race"
+  grace      | "Grace"
+  ace        | "Ace"
+  bay        | "Bay"
+}
+
+fn address_of(at: (Number, Street)) -> Text { "{at.0.text} {at.1.text} Street" }
+
+test "Enter opens the building at the address that's typed, and never one at another" (
+  listed: [(Number, Street); 2],
+) {
+  alarm = address_of((each(Number.all), each(Street.all)))
+  places = listed.map(at => place_at(address_of(at)))
+  expect (only_match(places, alarm) else alarm) == alarm
+  expect only_match([place_at(alarm)], alarm) == alarm
+}
