@@ -1,15 +1,15 @@
 // The dispatcher's desk: a search of every building, beside the one that's been picked.
 import icons { Icon }
 import router
-import text_search
 import ../../src/dispatch { Place }
 import ./call_sheet { Sheet }
+import ./place_search { matching, only_match }
 import ./shell { Shell }
 
 view Desk(children: view()) in Shell {
   live places = await Server.dispatch.directory()
   var typed = ""
-  live matches = @places.filter(place => is_match(place, @typed))
+  live matches = matching(@places, @typed)
   live picked = router.segments().get(1)
 
   fn open_only_match() {
@@ -41,31 +41,6 @@ view Desk(children: view()) in Shell {
     </div>
     <div class="sheet-pane">children()</div>
   </div>
-}
-
-// Returns the id that Enter opens. It never guesses, since the wrong numbers would look right.
-fn only_match(places: [Place], typed: Str) -> Text? {
-  [only] = places.filter(place => is_match(place, typed)) else return none
-  only.id
-}
-
-// The dispatcher can't know how the manager wrote it, so "st marys" finds "St. Mary's".
-fn is_match(place: Place, typed: Str) -> Bool {
-  letters = parts_of("{place.name} {place.address}").join("")
-  words_of(typed).all(word => letters.contains(word))
-}
-
-// The words of a search, without their case, accents or punctuation.
-fn words_of(typed: Str) -> List<Text> {
-  text_search.fold(typed).replace(",", " ").words().list().map(word => parts_of(word).join(""))
-}
-
-const punctuation = ascii_set_where(c => c is '!'..='/' | ':'..='@' | '['..='`' | '{'..='~')
-
-// The runs of letters and digits, without their case or accents.
-fn parts_of(text: Str) -> List<Text> {
-  spaced = text_search.fold(text).bytes.map(byte => if punctuation.has(byte) { ' ' } else { byte })
-  spaced.words().list().map(part => part.utf8_lossy())
 }
 
 view PlaceRow(place: Place, is_picked: Bool) {

@@ -33,9 +33,9 @@ test "whatever punctuation each side uses, a building's own words find it, and n
 ) {
   place = place_at(words.map(((word, saved, _)) => spelled(word, saved)).join(""))
   typed = words.map(((word, _, spelling)) => spelled(word, spelling)).join("")
-  expect is_match(place, typed)
+  expect matching([place], typed) == [place]
   is_its_own = words.any(((word, _, _)) => word == other)
-  expect is_match(place, "{typed}{other.plain}") == is_its_own
+  expect matching([place], "{typed}{other.plain}").has(place) == is_its_own
 }
 
 // Several of these are inside others.
