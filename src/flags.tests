@@ -115,6 +115,25 @@ test "a flag knows a name that's pasted in with another kind of space or accent"
   })
 }
 
+test "a manager who is sure of an earlier flagged number is told how to get it back" {
+  play(() => {
+    (ann, (dee, _)) = (joined("ann"), invited("dee", :dispatcher))
+    mill = add_mill(ann)
+    dee.send(flag_zoe(mill))
+    edit_zoe(ann, mill, "Zoe", "555-0199")
+    dialed = Seen.of(Dialed { keyholder_id: mill.zoe, phone: "555-0199" })
+    dee.send(Server.flags.raise(mill.id, dialed, :other, ""))
+
+    // Dispatch only sees the flag on the number that's saved, so it can't take back the first yet.
+    going_back = Server.flags.correct(mill.id, mill.zoe, Edit.of("555-0199", "555-0101"))
+    expect ann.send(going_back) fails e and e.message.contains("save it with Edit")
+    edit_zoe(ann, mill, "Zoe", "555-0101")
+    [report] = dee.send(Server.dispatch.call_sheet(mill.id)).flagged else panic("not one flag")
+    dee.send(Server.flags.take_back(mill.id, report.flag_id))
+    expect numbers_to_call(dee, mill) == ["555-0101"]
+  })
+}
+
 test "a flag that arrives after a correction doesn't land on the new number" {
   play(() => {
     (ann, (dee, _)) = (joined("ann"), invited("dee", :dispatcher))
