@@ -225,7 +225,15 @@ fn Run.correct(edit self, place: Int, number: Number) {
   was = copy @model.people[place]
   correcting = Server.flags.correct(@id, was.id, Edit.of(was.number.text, number.text))
   if @model.is_flagged(Person { ..was, number }) {
-    expect @manager.send(correcting) fails e and e.message.starts_with("Dispatch flagged that")
+    // They're only sent straight to dispatch about a flag that's on dispatch's sheet.
+    is_on_sheet = @desk.send(Server.dispatch.call_sheet(@id)).flagged.any(report => {
+      report.keyholder_id == was.id
+        and Number.all.any(it => it.text == report.phone and it.line == number.line)
+    })
+
+    expect @manager.send(correcting) fails e
+      and e.message.starts_with("Dispatch flagged that")
+      and e.message.contains("If you're sure of it, ask them") == is_on_sheet
     return
   }
 
