@@ -2,7 +2,7 @@
 import calls { Edit, Seen }
 import server/backend { Tx, User }
 import server/private_rows { Private }
-import ../share/phone { Phone }
+import ../share/phone { Phone, is_same_number }
 import ../share/wall_clock { Minute }
 import ./access { Opened, saved_row }
 import ./account
@@ -138,13 +138,20 @@ export mutation correct(
   saved = roster.find(db, opened, keyholder_id)
   details = Details { ..saved.details, phone: change.over(saved.details.phone) }
   if roster.is_flagged(db, opened, keyholder_id, details) {
-    fail calls.invalid(
-      "Dispatch flagged that number. If you're sure of it, ask them to take the flag back."
-    )
+    fail calls.invalid(advice_on_flagged(saved.details.phone, details.phone))
   }
 
   roster.set_details(edit db, edit tx, opened, keyholder_id, details)
   text: Text = "Corrected {details.name}'s number to {details.phone}"
   history.record(edit db, edit tx, opened.id, text)
   details.phone
+}
+
+// Dispatch only sees a flag while its number is on the list.
+fn advice_on_flagged(saved: Phone, typed: Phone) -> Text {
+  if is_same_number(saved, typed) {
+    "Dispatch flagged that number. If you're sure of it, ask them to take the flag back."
+  } else {
+    "Dispatch flagged that number earlier. If you're sure of it, save it with Edit in the list of keyholders, and then ask them to take the flag back."
+  }
 }
