@@ -92,6 +92,24 @@ test "a keyholder can have 50 absences planned, and those that are over don't co
   })
 }
 
+test "a keyholder can have 100 absences with those that have just ended, and more a day later" {
+  play(() => {
+    ann = joined("ann")
+    mill = add_building(ann, "Old Mill")
+    zoe = ann.send(Server.keyholders.add(mill, details_of("Zoe")))
+    for back_at in ["10:00", "11:00"] {
+      adding = Server.absences.add(mill, zoe, Trip { ..trip(1, 1), back_at: at(back_at) })
+      for _ in 0..50 { ann.send(adding) }
+      wait(1h)
+    }
+
+    later = Server.absences.add(mill, zoe, trip(8, 9))
+    expect ann.send(later) fails e and e.message.contains("Try again in a day")
+    wait(25h)
+    ann.send(later)
+  })
+}
+
 test "nobody but the manager adds or cancels time away" {
   play(() => {
     (ann, (bo, _)) = (joined("ann"), invited("bo", each(:manager, :dispatcher, :supervisor)))

@@ -93,6 +93,20 @@ test "a flag outlasts any run of renaming someone and adding them again, until i
   })
 }
 
+test "a flagged person can have 20 names, and can still be corrected after that" {
+  play(() => {
+    (ann, (dee, _)) = (joined("ann"), invited("dee", :dispatcher))
+    mill = add_mill(ann)
+    dee.send(flag_zoe(mill))
+    for n in 2..=20 { edit_zoe(ann, mill, "Zoe {n}", "555-0101") }
+    expect edit_zoe(ann, mill, "Zoe 21", "555-0101") fails e and e.message.contains("too often")
+    edit_zoe(ann, mill, "Zoe 2", "555-0101")
+    expect numbers_to_call(dee, mill).is_empty()
+    edit_zoe(ann, mill, "Zoe 21", "555-0199")
+    expect numbers_to_call(dee, mill) == ["555-0199"]
+  })
+}
+
 test "a flag doesn't spread to someone who took the flagged person's place, with another number" {
   play(() => {
     (ann, (dee, _)) = (joined("ann"), invited("dee", :dispatcher))
