@@ -1,0 +1,95 @@
+// Dispatch's screens read every building's rows every few seconds, so a manager mustn't be able to
+// make one building's grow without end. Add each new kind of change to `Change`.
+import calls { Edit, Seen }
+import time { TimeOfDay }
+import server/scenarios { TestClient, move_clock, stored_rows }
+import ./absences { Trip, trip }
+import ./account { joined, signed_in }
+import ./buildings { add_building }
+import ./flags { Dialed }
+import ./keyholder { Details }
+import ./keyholders { Listed, details_of }
+import ./main { play }
+
+with scenarios
+
+type Change = add | add_again | rename | correct_and_go_back | move | short_trip | confirm
+type Who = Int where 0 <= it < 2
+
+// `people` were both flagged at the start. Each round takes a minute.
+type Run { manager: TestClient, id: Text, people: List<Listed>, round: Int = 0 }
+
+test "whatever changes a manager keeps repeating, the building's rows stop growing" (
+  changes: [(Who, Change); 3],
+) {
+  set_time_limit(2m)
+  play(() => {
+    var run = Run()
+    run.repeat(changes, 100)
+    full = bytes_saved()
+    run.repeat(changes, 20)
+
+    // Ranks may gain a digit, but a row or an absence for each round would take over 1,000 bytes.
+    expect bytes_saved() - full < 100
+  })
+}
+
+// Dispatch doesn't read the history, or the libraries' own tables.
+fn bytes_saved() -> Int {
+  rows = stored_rows().filter(row => row.table != "history" and not row.table.starts_with("kit_"))
+  rows.sum(row => row.value.size)
+}
+
+fn Run.new() -> Run {
+  (manager, desk) = (joined("ann"), signed_in("admin"))
+  id = add_building(manager, "Old Mill")
+  people = ["Zoe", "Al"].map(name => {
+    details = details_of(name)
+    keyholder_id = manager.send(Server.keyholders.add(id, details))
+    dialed = Seen.of(Dialed { keyholder_id, phone: details.phone })
+    desk.send(Server.flags.raise(id, dialed, :other, ""))
+    Listed { id: keyholder_id, details }
+  })
+
+  Run { manager, id, people }
+}
+
+fn Run.repeat(edit self, changes: [(Who, Change)], rounds: Int) {
+  for _ in 0..rounds {
+    for (who, change) in changes {
+      @make(change, who) catch refusal { expect refusal.kind is :invalid }
+    }
+
+    @round += 1
+    move_clock(1m)
+  }
+}
+
+fn Run.make(edit self, change: Change, who: Who) {
+  was = copy @people[who]
+  match change {
+    :add => _ = @manager.send(Server.keyholders.add(@id, was.details))
+    :add_again => {
+      @manager.send(Server.keyholders.remove(@id, Seen.of(was)))
+      @people[who].id = @manager.send(Server.keyholders.add(@id, was.details))
+    }
+    :rename => @update(who, details_of("{who} {@round.zero_pad(3)}", was.details.phone))
+    :correct_and_go_back => {
+      correcting = Server.flags.correct(@id, was.id, Edit.of(was.details.phone, "555-0199"))
+      @people[who].details.phone = @manager.send(correcting)
+      @update(who, was.details)
+    }
+    :move => @manager.send(Server.keyholders.move(@id, was.id, none))
+    :short_trip => {
+      back_at = TimeOfDay.from_ms_since_midnight((9h + 1m * (@round + 2)).ms())
+      @manager.send(Server.absences.add(@id, was.id, Trip { ..trip(1, 1), back_at }))
+    }
+    :confirm => @manager.send(Server.buildings.confirm(@id))
+  }
+}
+
+fn Run.update(edit self, who: Who, details: Details) {
+  was = copy @people[who]
+  updating = Server.keyholders.update(@id, was.id, Edit.of(was.details, details))
+  @people[who].details = @manager.send(updating)
+}
