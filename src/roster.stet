@@ -175,9 +175,12 @@ pub fn set_details(edit db: State, edit tx: Tx, opened: Opened, id: Str, details
   save(edit db, opened, id, Keyholder { ..saved, details })
 }
 
+// Every one is read for each of dispatch's screens, so one manager could otherwise stall them all.
+const max_aliases_per_flag = 20
+
 fn add_aliases(edit db: State, edit tx: Tx, opened: Opened, id: Str, details: Details) {
   claim only_adds_aliases(db, old db, opened.id) and keeps_flags(db, old db)
-  claim if has_flag(old db, opened.id, id, details) {
+  claim if succeeds and has_flag(old db, opened.id, id, details) {
     is_known_either_way(db, opened.id, id, details)
   }
 
@@ -192,9 +195,14 @@ fn add_aliases(edit db: State, edit tx: Tx, opened: Opened, id: Str, details: De
     }
 
     alias = raised.alias_for(id, details)
-    if not aliases.has(alias) {
-      db.aliases.insert((opened.id, tx.new_id()), Private(opened.id, alias))
+    if aliases.has(alias) { continue }
+    if aliases.count(known => known.flag_id == raised.id) >= max_aliases_per_flag {
+      fail calls.invalid(
+        "They've been renamed or added again too often since their number was flagged. Take them off the list, and add them with the right number."
+      )
     }
+
+    db.aliases.insert((opened.id, tx.new_id()), Private(opened.id, alias))
   }
 
   prove if holding.size > 0 { is_known_either_way(db, opened.id, id, details) } by {
