@@ -18,6 +18,9 @@ const max_absences = 50
 // for this long. No two zones are further apart.
 const kept_minutes = 26 * 60
 
+// This counts those too. It lets a full list end, and be filled again on the same day.
+const max_saved_absences = 2 * max_absences
+
 // Without times, they're away for the whole of both days and every day between.
 pub data Trip {
   first_day: Date,
@@ -85,6 +88,10 @@ export mutation add(
   }
 
   absences = with_one_more(saved.absences, Absence { id: tx.new_id(), start, end }, now)
+  if absences.size > max_saved_absences {
+    fail calls.invalid("They've had too much time away added lately. Try again in a day.")
+  }
+
   roster.set_absences(edit db, opened, keyholder_id, absences)
   dates = absence_text(start, end, now)
   history.record(edit db, edit tx, opened.id, "Marked {saved.details.name} as away {dates}")
