@@ -52,6 +52,32 @@ test "the chart and its list show each gap, and why" with test_tabs {
   })
 }
 
+test "the keyboard can find out who is behind each bar, and when" with test_tabs {
+  play(() => {
+    ann = joined("ann")
+    tab = ann.open_tab("/buildings/{add_mill(ann).id}")
+    tab.press_in("More about this building", "tab")
+    for (key, tip) in [
+      ("left", "Mon Mar 1, 09:00–18:00: Zoe"),
+      ("right", "Mon Mar 1, 18:00–20:00: Zoe, Al"),
+      ("down", "Tue Mar 2, 18:00–20:00: Zoe, Al"),
+      ("left", "Tue Mar 2, 06:00–18:00: Zoe"),
+      ("left", "Mon Mar 1, 20:00 to Tue Mar 2, 06:00: Al"),
+      ("up", "Mon Mar 1, 09:00–18:00: Zoe"),
+    ] {
+      tab.press(key)
+      wait(1s)
+      expect tab.texts(css("[role=tooltip]")) == [tip]
+    }
+
+    for _ in 0..6 { tab.press("down") }
+    wait(1s)
+    expect tab.has_text(css("[role=tooltip]"), "Sun Mar 7, 06:00–18:00: nobody.")
+    tab.press("tab")
+    expect tab.is_focused("Add a keyholder")
+  })
+}
+
 test "a long list of gaps is folded until it's asked for" with test_tabs {
   play(() => {
     ann = joined("ann")
