@@ -1,0 +1,28 @@
+// What a mouse can find out on the page, the keyboard can too. Add each new screen here.
+import test_tabs { css }
+import server/scenarios { TestClient }
+import ./account { joined, signed_in }
+import ./flags { flag_zoe }
+import ./main { play }
+import ./outlook { add_mill }
+
+with scenarios
+
+test "no screen has a tip that only a mouse can reach" with test_tabs {
+  play(() => {
+    (ann, desk) = (joined("ann"), signed_in("admin"))
+    mill = add_mill(ann)
+    desk.send(flag_zoe(mill))
+    check_tips(ann, ["/buildings/{mill.id}", "/buildings", "/buildings/{mill.id}/history"])
+    check_tips(desk, ["/dispatch/{mill.id}", "/tonight", "/people", "/settings", "/account"])
+  })
+}
+
+// A browser shows a `title` only under the pointer, and a `data-tip` shows at the focus too.
+fn check_tips(person: TestClient, addresses: [Text]) {
+  tab = person.open_tab("/")
+  for address in addresses {
+    tab.visit(address)
+    expect tab.count(css("body [title], [data-tip]:not([tabindex], a, button)")) == 0
+  }
+}
