@@ -18,11 +18,13 @@ test "no screen has a tip that only a mouse can reach" with test_tabs {
   })
 }
 
-// A browser shows a `title` only under the pointer, and a `data-tip` shows at the focus too.
+// A browser shows a `title` only under the pointer, and a `data-tip` shows at the focus too. The
+// title of a table's sort button only repeats what's written on it.
 fn check_tips(person: TestClient, addresses: [Text]) {
   tab = person.open_tab("/")
   for address in addresses {
     tab.visit(address)
-    expect tab.count(css("body [title], [data-tip]:not([tabindex], a, button)")) == 0
+    expect tab.count(css("body [title]:not(.table-sort), [data-tip]:not([tabindex], a, button)"))
+      == 0
   }
 }

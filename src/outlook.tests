@@ -56,9 +56,9 @@ test "the keyboard can find out who is behind each bar, and when" with test_tabs
   play(() => {
     ann = joined("ann")
     tab = ann.open_tab("/buildings/{add_mill(ann).id}")
-    tab.press_in("More about this building", "tab")
+    tab.focus("More about this building")
     for (key, tip) in [
-      ("left", "Mon Mar 1, 09:00–18:00: Zoe"),
+      ("tab", "Mon Mar 1, 09:00–18:00: Zoe"),
       ("right", "Mon Mar 1, 18:00–20:00: Zoe, Al"),
       ("down", "Tue Mar 2, 18:00–20:00: Zoe, Al"),
       ("left", "Tue Mar 2, 06:00–18:00: Zoe"),
@@ -70,6 +70,8 @@ test "the keyboard can find out who is behind each bar, and when" with test_tabs
       expect tab.texts(css("[role=tooltip]")) == [tip]
     }
 
+    for key in ["left", "up"] { tab.press(key) }
+    expect tab.is_focused("Mon Mar 1, 09:00–18:00: Zoe")
     for _ in 0..6 { tab.press("down") }
     wait(1s)
     expect tab.has_text(css("[role=tooltip]"), "Sun Mar 7, 06:00–18:00: nobody.")

@@ -19,6 +19,8 @@
   position: absolute; inset-block: 0; display: flex; align-items: center; container-type: inline-size;
   border-radius: 3px; font-size: .72rem; box-shadow: inset -1px 0 var(--background);
 }
+.bar:focus-visible { z-index: 3; outline: 2px solid var(--foreground) }
+.chart:not(:has(.bar:focus-visible)) .keys { display: none }
 .bar span { padding-inline: .4rem; overflow: hidden; text-overflow: ellipsis; white-space: nowrap }
 .past { position: absolute; inset-block: -2px; z-index: 2; border-right: 2px solid var(--foreground); pointer-events: none }
 

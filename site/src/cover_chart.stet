@@ -34,27 +34,36 @@ fn available(outlook: Outlook, stretch: Stretch) -> List<Text> {
 pub view CoverChart(outlook: Outlook) {
   live covered = watches(outlook)
 
+  // The bars fill the two weeks, and a new one begins with each watch, each gap and each day.
+  fn focus_bar_at(minute: Minute) {
+    if not (start_of(day_of(outlook.now)) <= minute < outlook.end) { return }
+    starts = @covered.map(watch => watch.start) + outlook.gaps.map(it => it.gap.start)
+    start = starts.filter(it => it <= minute).max() else outlook.now
+    Window.focus("bar-{max(start, start_of(day_of(minute)))}")
+  }
+
   <section class="chart" aria-label="The coming two weeks">
     <div class="row">
       <h2>"The coming two weeks"</h2>
+      <small class="keys muted">"Arrow keys move between the bars."</small>
       <div class="legend end">
         <span><i class="several"></i>"Two or more"</span>
         <span><i class="alone"></i>"One person"</span>
         <span><i class="gap"></i>"Nobody"</span>
       </div>
     </div>
-    <div class="days">
+    <div class="days" tabindex="-1">
       <div class="axis" aria-hidden="true">
         for hour in 0..=24 by 3 { <span>{hour.zero_pad(2)}</span> }
       </div>
       for day in day_of(outlook.now)..day_of(outlook.end) {
-        <DayRow day={day} outlook={outlook} covered={@covered}/>
+        <DayRow day={day} outlook={outlook} covered={@covered} on.go={focus_bar_at(value)}/>
       }
     </div>
   </section>
 }
 
-view DayRow(day: Day, outlook: Outlook, covered: List<Watch>) {
+view DayRow(day: Day, outlook: Outlook, covered: List<Watch>, on.go: Minute) {
   live is_today = day == day_of(outlook.now)
 
   <div
@@ -72,6 +81,8 @@ view DayRow(day: Day, outlook: Outlook, covered: List<Watch>) {
           day={day}
           start={watch.start}
           end={watch.end}
+          is_first={@is_today and watch.start == outlook.now}
+          on.go={on.go(value)}
           class={if watch.names.size > 1 { "several" } else { "alone" }}
           tip="{span_text(watch.start, watch.end)}: {watch.names.join(", ")}"
         >
@@ -85,6 +96,8 @@ view DayRow(day: Day, outlook: Outlook, covered: List<Watch>) {
           day={day}
           start={it.gap.start}
           end={it.gap.end}
+          is_first={@is_today and it.gap.start == outlook.now}
+          on.go={on.go(value)}
           class="gap"
           tip="{gap_text(it.gap, outlook.end)}: nobody. {reason_text(it)}"
         >
@@ -98,8 +111,18 @@ view DayRow(day: Day, outlook: Outlook, covered: List<Watch>) {
   </div>
 }
 
-// Draws as much of the time from `start` to `end` as falls on this day.
-view Bar(day: Day, start: Minute, end: Minute, tip: Text, children: view(), ...div) {
+// Draws as much of the time from `start` to `end` as falls on this day. Tab stops only at the first
+// bar, and the arrow keys go from there.
+view Bar(
+  day: Day,
+  start: Minute,
+  end: Minute,
+  tip: Text,
+  is_first: Bool,
+  on.go: Minute,
+  children: view(),
+  ...div,
+) {
   (from, to) = clipped(day, start, end)
   if from < to {
     <div
@@ -107,6 +130,12 @@ view Bar(day: Day, start: Minute, end: Minute, tip: Text, children: view(), ...d
       role="img"
       aria-label={tip}
       data-tip={tip}
+      id="bar-{from}"
+      tabindex={if is_first { 0 } else { -1 }}
+      on.keydown.left.prevent={on.go(from - 1)}
+      on.keydown.right.prevent={on.go(to)}
+      on.keydown.up.prevent={on.go(from - minutes_per_day)}
+      on.keydown.down.prevent={on.go(from + minutes_per_day)}
       style.left="{share_of_day(from - start_of(day))}%"
       style.width="{share_of_day(to - from)}%"
       ...

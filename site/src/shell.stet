@@ -45,7 +45,7 @@ pub view Shell(children: view()) in Layout {
         <a href="/account" aria-current={current("account")}><Icon name={icons.user}/>"Account"</a>
       </nav>
       <div class="row">
-        <time class="center-clock" title="The time at the dispatch center">
+        <time class="center-clock" data-tip="The time at the dispatch center" tabindex="0">
           <Icon name={icons.clock}/>{day_and_clock_text(@clock.now)}
         </time>
         <span class="own-name">{@me.name}</span>
