@@ -121,6 +121,12 @@ export mutation cancel(
     absence.id == id or planned(db, building_id, keyholder_id).has(absence)
   }
 
+  // The one that's canceled does go.
+  claim if succeeds and planned(old db, building_id, keyholder_id).any(it => it.id == id) {
+    planned(db, building_id, keyholder_id).size
+      == planned(old db, building_id, keyholder_id).size - 1
+  }
+
   opened = access.open(db, user, building_id, :manage)
   var saved = roster.find(db, opened, keyholder_id)
   canceled =

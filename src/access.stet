@@ -114,6 +114,10 @@ pub fn open_all(db: State, user: User, purpose: Purpose) -> List<Opened> {
     }
   }
 
+  claim if succeeds {
+    every opened in result { db.buildings.row(opened.id) == opened.building }
+  }
+
   check_role(user, purpose)
   ids = match purpose {
     :manage => db.buildings.all_with_key(it => it.manager, user.id).keys()

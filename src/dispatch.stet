@@ -31,12 +31,22 @@ export query directory(user: User, db: State, now: Now) -> List<Place> {
     }
   }
 
+  // Nobody picks one building's name or address, and gets another's keyholders.
+  claim if succeeds {
+    every place in result { is_labeled(place, db.buildings.row(place.id)?.premises) }
+  }
+
   minute = center.minute_of(db, now)
   places = access.open_all(db, user, :dispatch).map(opened => place_of(db, opened, minute))
   places.sorted_by(place => text_search.fold(place.name))
 }
 
+spec fn is_labeled(place: Place, saved: Premises?) -> Bool {
+  saved?.name == place.name and saved?.address == place.address
+}
+
 fn place_of(db: State, opened: Opened, now: Minute) -> Place {
+  claim is_labeled(result, opened.building.premises)
   claim result.id == opened.id and (result.available > 0) == meaning.has_cover(db, opened.id, now)
 
   Place {
@@ -66,6 +76,7 @@ pub data CallSheet {
 export query call_sheet(user: User, db: State, now: Now, building_id: Text) -> CallSheet {
   claim succeeds == access.is_let_in(db, user, building_id, :dispatch)
   claim if succeeds { result.now == center.minute_of(db, now) }
+  claim if succeeds { db.buildings.row(building_id)?.premises == result.premises }
   claim if succeeds {
     is_calling_order(db, building_id, result.contacts, result.now)
   }

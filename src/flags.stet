@@ -71,6 +71,13 @@ export mutation raise(
       or (key.0 == building_id and saved_row(db.flags, key.0, key.1)?.phone == seen.value.phone)
   }
 
+  // It names that person, and never takes the place of an earlier one.
+  claim every key: (Text, Text) {
+    identical(db.flags.row(key), old db.flags.row(key))
+      or (old db.flags.row(key) is none
+        and saved_row(db.flags, key.0, key.1)?.keyholder_id == seen.value.keyholder_id)
+  }
+
   opened = access.open(db, user, building_id, :dispatch)
   keyholder_id = seen.value.keyholder_id
   details = roster.find(db, opened, keyholder_id).details
@@ -132,6 +139,14 @@ export mutation correct(
     saved_row(db.keyholders, building_id, keyholder_id)?.details is some(saved)
       and saved.phone == result
       and not meaning.has_flag(old db, building_id, keyholder_id, saved)
+  }
+
+  // It changes their number, and no other detail of anyone.
+  claim db.keyholders.differs_only_at(old db.keyholders, (building_id, keyholder_id))
+  claim if succeeds {
+    saved_row(old db.keyholders, building_id, keyholder_id)?.details is some(was)
+      and saved_row(db.keyholders, building_id, keyholder_id)?.details
+        == Details { ..was, phone: result }
   }
 
   opened = access.open(db, user, building_id, :manage)

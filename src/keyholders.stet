@@ -1,7 +1,7 @@
 // A manager's list of the people who can unlock a building.
 import calls { Edit, Seen }
 import server/backend { Now, Tx, User }
-import ./access
+import ./access { saved_row }
 import ./availability { Absence, Status }
 import ./center
 import ./history
@@ -36,6 +36,11 @@ export mutation add(
   building_id: Text,
   details: Details,
 ) -> Text {
+  claim if succeeds {
+    saved_row(db.keyholders, building_id, result)?.details == details
+      and db.keyholders.differs_only_at(old db.keyholders, (building_id, result))
+  }
+
   opened = access.open(db, user, building_id, :manage)
   listed = roster.entries(db, opened)
   if listed.size >= max_keyholders {
@@ -59,6 +64,10 @@ export mutation update(
 ) -> Details {
   claim if succeeds { meaning.flag_outlasts_edit(db, old db, building_id, id) }
   claim meaning.keeps_flags(db, old db) and meaning.keeps_time_away(db, old db)
+
+  // What their form is told was saved is what's saved, and nobody else changes.
+  claim if succeeds { saved_row(db.keyholders, building_id, id)?.details == result }
+  claim db.keyholders.differs_only_at(old db.keyholders, (building_id, id))
 
   opened = access.open(db, user, building_id, :manage)
   saved = roster.find(db, opened, id)
@@ -85,6 +94,9 @@ export mutation remove(
   building_id: Text,
   seen: Seen<Listed>,
 ) {
+  claim if succeeds { db.keyholders.row((building_id, seen.value.id)) is none }
+  claim db.keyholders.differs_only_at(old db.keyholders, (building_id, seen.value.id))
+
   opened = access.open(db, user, building_id, :manage)
   id = seen.value.id
   seen.check_unchanged(Listed { id, details: roster.find(db, opened, id).details })
