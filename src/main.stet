@@ -18,8 +18,9 @@ import ./privacy
 import ./routes
 import ./state { database }
 
-// The only way into a building's private rows is through access.open.
-claim never uses private_rows.read_as except [access.open]
+// The only way into a building's private rows is through access.open. The rules look inside them
+// too, but only to refuse a change.
+claim never uses private_rows.read_as except [access.open, state.State.rules]
 
 fn main() {
   system.private_file_modes()  // so that this machine's other users can't read what it saves

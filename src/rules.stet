@@ -37,6 +37,31 @@ fn aliases_only_grow(before: State, after: State, tx: Tx) -> Bool {
   })
 }
 
+// The flag has to learn their id and their new name, so that it also outlasts the next rename, or
+// their being added again. `roster.set_details` sees to that.
+fn renames_keep_flags(before: State, after: State) -> Bool {
+  after.keyholders.all_changes(before.keyholders, (key, was, now) => {
+    (some(earlier), some(later)) = (was, now) else return true
+    (saved, edited) = (inside(earlier).details, inside(later).details)
+    if saved.name == edited.name or not is_same_number(saved.phone, edited.phone) { return true }
+    (known, known_after) = (rows_of(before.aliases, key.0), rows_of(after.aliases, key.0))
+    rows_of(before.flags, key.0)
+      .filter(raised => raised.holds_for(known, key.1, saved))
+      .all(raised => known_after.has(raised.alias_for(key.1, edited)))
+  })
+}
+
+fn rows_of<T: Copy + Owned>(
+  rows: store.Table<(Text, Text), Private<T>>,
+  building_id: Str,
+) -> List<T> {
+  rows.all().under(building_id).values().map(stored => inside(stored))
+}
+
+fn inside<T: Copy + Owned>(stored: Private<T>) -> T {
+  copy (stored.read(private_rows.read_as(stored.owner)) else panic("a row's owner can read it"))
+}
+
 fn all_is_recorded(before: State, after: State) -> Bool {
   after.buildings.all_changes(before.buildings, (id, _, _) => is_recorded(before, after, id))
     and after.keyholders.all_changes(before.keyholders, (key, _, _) => {

@@ -6,6 +6,7 @@ import server/members
 import server/private_rows { Private }
 import server/saved_state { Tx }
 import server/store
+import ../share/phone { is_same_number }
 import ./building { Building }
 import ./flag { Alias, Flag }
 import ./keyholder { Keyholder }
@@ -71,6 +72,8 @@ pub State is saved_state.Stored {
     } = after
 
     tx.guard_rule("only a supervisor can set someone else's name", only_own_name(before, after, tx))
+
+    tx.guard_rule("renaming someone never lifts their flag", renames_keep_flags(before, after))
 
     zone_allowed = after.zone_name == before.zone_name or is_supervisor(tx)
     kept_zone = tx.keeps_rule("only a supervisor sets the time zone", zone_allowed)

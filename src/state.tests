@@ -4,8 +4,8 @@
 import ./building { Premises }
 import ./keyholders { details_of }
 
-fn on_the_list(name: Str) -> Private<Keyholder> {
-  Private("mill", Keyholder { details: details_of(name), rank: 0 })
+fn on_the_list(name: Str, phone: Str = "555-0100") -> Private<Keyholder> {
+  Private("mill", Keyholder { details: details_of(name, phone), rank: 0 })
 }
 
 fn zoes_flag() -> Private<Flag> {
@@ -37,11 +37,12 @@ fn event_by(user_id: Str) -> Event {
   Event { user_id, at: Moment.epoch(), text: Private("mill", "Did something") }
 }
 
-// Ann has one building, with one keyholder, who is flagged.
+// Ann has one building, with one flagged keyholder, who is listed again under an alias.
 fn sample_state() -> State {
   var sample = State {}
   sample.buildings.insert("mill", mill_of("ann"))
   sample.keyholders.insert(("mill", "zoe"), on_the_list("Zoe"))
+  sample.keyholders.insert(("mill", "again"), on_the_list("Zo"))
   sample.flags.insert(("mill", "1"), zoes_flag())
   sample.aliases.insert(("mill", "1"), alias_of("Zo"))
   sample.history.insert(("mill", "1"), event_by("ann"))
@@ -50,7 +51,7 @@ fn sample_state() -> State {
 
 fn remove_mill(edit current: State) {
   current.buildings.remove("mill")
-  current.keyholders.remove(("mill", "zoe"))
+  for id in ["zoe", "again"] { current.keyholders.remove(("mill", id)) }
   current.flags.remove(("mill", "1"))
   current.aliases.remove(("mill", "1"))
   current.history.remove(("mill", "1"))
@@ -112,8 +113,8 @@ test "only its manager changes a building's keyholders" {
   (user_id, role) = (each("ann", "bo"), each(Role.manager, Role.dispatcher, Role.supervisor))
   may = user_id == "ann" and role is :manager
   key = ("mill", each("zoe", "new"))
-  expect is_allowed(user_id, role.rank(), current => current.keyholders.put(key, on_the_list("Al")))
-    == may
+  al = on_the_list("Al", "555-0199")
+  expect is_allowed(user_id, role.rank(), current => current.keyholders.put(key, al)) == may
   expect is_allowed(user_id, role.rank(), current => current.keyholders.remove(("mill", "zoe")))
     == may
 }
@@ -132,6 +133,23 @@ test "only its manager adds an alias to a building, and none is rewritten" {
   expect is_allowed(user_id, rank, it => it.aliases.put(("mill", "2"), alias_of("Al"))) == may
   expect not is_allowed(user_id, rank, it => it.aliases.put(("mill", "1"), alias_of("Al")))
   expect not is_allowed(user_id, rank, it => it.aliases.remove(("mill", "1")))
+}
+
+test "a flag learns the id and the new name of someone who is renamed and keeps their number" {
+  zoe = ("mill", "zoe")
+  expect is_allowed("ann", it => it.keyholders.put(zoe, on_the_list("Zo")))
+  expect is_allowed("ann", it => it.keyholders.put(zoe, on_the_list("Al", "555-0199")))
+  expect not is_allowed("ann", it => it.keyholders.put(zoe, on_the_list("Al", "(555) 0100")))
+  expect is_allowed("ann", current => {
+    current.keyholders.put(zoe, on_the_list("Al"))
+    current.aliases.put(("mill", "2"), alias_of("Al"))
+  })
+
+  // The flag only knows this row by its name, as when someone has been added again.
+  expect not is_allowed("ann", current => {
+    current.keyholders.put(("mill", "again"), on_the_list("Al"))
+    current.aliases.put(("mill", "2"), alias_of("Al"))
+  })
 }
 
 test "every change to a building is in its history" {
