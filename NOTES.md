@@ -6,6 +6,12 @@ The brief doesn't settle these. Each says what the app does today.
 - **What if a flagged number was right after all?** The manager can't overrule a flag. A dispatcher has to take it back.
 - **Should the center approve a new building?** It doesn't. An invited manager may add any name and address, and two managers may list the same one. Dispatch then sees both.
 - **May managers sign themselves up?** No, since a stranger could then list their own number for someone else's address. The center invites them.
+- **Should a flag be on the number, whoever has it?** It's on one person's number. So a dead number is still called for anyone else who is listed with it, and a manager gets round a flag by adding the person under a new name, or by adding the building again. Flagging it for the whole building would close the first two, but would also stop calls to whoever really has that number.
+- **Which country's numbers does the center dial?** Comparing the last ten digits suits full North American numbers. Retyping 555-0101 as 1 555-0101, or 0412 345 678 as +61 412 345 678, lifts a flag though it's the same line. Mending only a wrong country code doesn't lift one. With the country as a setting, whole numbers could be compared.
+- **Should the chart draw the hour that's repeated in the fall twice?** It doesn't, so rule 9 can be false for up to an hour a year. At the first 01:50, someone whose hours began at 01:45 is shown as cover "until 06:00", though they drop off the call sheet ten minutes later, for 45 minutes. The sheet is right about who is available now. The alternative is a chart in elapsed time, with days of 23 and 25 hours.
+- **Who should hear of a flag when the manager has left?** Nobody does. A disabled manager gets no mail, and one with another role gets a link that they can't open. A handover mails nobody, and Tonight doesn't mark such a building. Supervisors could be mailed instead.
+- **Should a manager have a limit on buildings or changes?** There's only the server's 100,000 changes a day for each account, and history is kept for good. A hostile manager can add 3,000 of the largest lists in half a minute, and Tonight then takes 13 s to load, though the desk stays quick. A supervisor can disable them, but has to hand each building to a manager to have it removed.
+- **May a supervisor also hold a manager's account?** Nothing stops them from inviting a second address of their own, and handing it a building whose list they can then rewrite. The history shows the handover. A second supervisor could be made to approve it.
 
 ## Rules that must always hold
 
@@ -39,8 +45,11 @@ The brief doesn't settle these. Each says what the app does today.
 - Time away can't be added once it has passed, and leaves the list when it's over.
 - A flag only opens a gap where nobody else is available. The manager is told of it either way.
 - A correction has to change the last ten digits. Changing back to a flagged number brings the flag back, and so does adding someone again with that number, under any name that they've had while it was flagged. Renaming them never lifts it. Anyone else with that number is still called.
+- Dispatch sees a flag, and can take it back, only while its number is on the list. So going back to a number that was flagged earlier is done with Edit, and not as a correction.
+- A flag keeps track of up to 20 names or re-addings of its person. An edit that needs more is refused, and they can then be added afresh with the right number.
 - A number has 7 to 15 digits. An extension goes in the note.
-- A building has up to 30 keyholders, each with up to 21 lines of hours and 50 absences.
+- A building has up to 30 keyholders, each with up to 21 lines of hours and 50 absences. With those that ended in the last 26 hours, they can have 100.
+- The desk's search ignores case, accents and punctuation. Enter opens a building only if it's the one match, each typed word begins one of its words, and each typed number is whole.
 - A list is due for a check 90 days after it was added, or after its manager last said that it was right. It's still used meanwhile.
 - An open screen shows other people's changes at once, and catches up with the clock within 15 seconds.
 - A manager who is disabled or given another role keeps their buildings, which dispatch still sees, until a supervisor hands them to an active manager.

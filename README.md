@@ -23,12 +23,13 @@ Open http://127.0.0.1:8081 and sign in as that supervisor. Choose the center's t
 The proofs about cover run from the saved rows to the answer that the server gives a screen. src/meaning.stet says what the rules mean for those rows. They start from the present minute on the center's clock, and stop before the page.
 
 - **Hours** run from their start to the next time that the clock shows their end, across midnight and from Sunday into Monday (share/shift.stet).
-- **A dispatcher's call sheet** has everyone who is within their hours, not away and not flagged, and nobody else. Each comes once, in the saved order, with their saved name, number and note. If there's nobody, the wait that it gives is right. The directory has every building, and its count is zero for just those with nobody available (src/dispatch.stet).
+- **A dispatcher's call sheet** has everyone who is within their hours, not away and not flagged, and nobody else. Each comes once, in the saved order, with their saved name, number and note. If there's nobody, the wait that it gives is right. It has that building's name, address and directions. The directory has every building, under its own name and address, and its count is zero for just those with nobody available (src/dispatch.stet).
 - **The gaps** in a manager's two weeks, on their first screen and in dispatch's next 24 hours have every minute with nobody available, and no other. The stretches that the chart is drawn from give each person's status for every minute (src/outlook.stet, src/watch_list.stet).
-- **Those screens are never refused** to someone who may see them, and the lists of buildings leave none out.
-- **A flag** holds for just its own person's number, going by the last ten digits, however it's punctuated. Flagging someone takes effect, and only saves the number that the dispatcher saw. Taking a flag back leaves the others. Editing someone never lifts their flag unless it changes that number, and it would still hold if they were then added again. A correction to a number that's flagged for them is refused (share/phone.stet, src/flag.stet, src/flags.stet, src/roster.stet). This covers today's ways to edit a keyholder, and not one that's added later.
-- **Time away** that's added keeps that person from being available for all of it. Editing or reordering keyholders never loses any, and nor does adding or canceling another trip, until it has been over for 26 hours (src/absences.stet, src/roster.stet).
-- **What a building's keyholders, flags and history say** can only be read through one function. It lets in just that building's manager, dispatchers and supervisors (src/access.stet).
+- **Those screens are never refused** to someone who may see them, unless the server runs out of time, and the lists of buildings leave none out.
+- **A flag** holds for just its own number, going by the last ten digits, however it's punctuated, and for just the ids and names that are saved for it. Flagging someone takes effect, only saves that person and the number that the dispatcher saw, and leaves the other flags. Taking a flag back leaves the others. Editing someone never lifts their flag unless it changes that number, and it would still hold if they were then added again. A correction to a number that's flagged for them is refused (share/phone.stet, src/flag.stet, src/flags.stet, src/roster.stet). This covers today's ways to edit a keyholder. A later one is checked at run time (below).
+- **Adding, editing or removing a keyholder** changes nobody else. Someone who is added has the details that were sent, an edit saves the details that it reports, a correction changes no detail but the number, and someone who is removed is gone (src/keyholders.stet, src/flags.stet).
+- **Time away** that's added keeps that person from being available for all of it. Editing or reordering keyholders never loses any, and nor does adding or canceling another trip, until it has been over for 26 hours. Canceling a trip removes it (src/absences.stet, src/roster.stet).
+- **What a building's keyholders, flags and history say** can only be read through one function, apart from the rules that check a change. It lets in just that building's manager, dispatchers and supervisors (src/access.stet).
 - **A manager's first screen has only their own buildings.** If they ask for another's details, keyholders, chart, flags, history or call sheet, they get the same refusal as from a server with no data (src/privacy.stet). That says nothing of changes, timing, or a query that's added later.
 - **No change can break these,** and each is also checked as a change is saved (src/state.stet). Only its manager changes a building or its keyholders, apart from a supervisor's handover. Only dispatch raises or takes back a flag, and the names that a flag knows someone by are never rewritten. Each change adds a line to the history, in its author's name, and no line is rewritten. Removing a building removes all of its rows. Only a supervisor sets the time zone.
 
@@ -36,16 +37,18 @@ The proofs take the word of Stet's libraries for the store, who is signed in, an
 
 ## What's checked at run time
 - Only a supervisor sets someone else's name (src/state.stet).
+- No change, by any route, renames someone who keeps a flagged number without saving that name for the flag (src/rules.stet).
 
 ## What's only tested
 src/agreement.tests draws runs of adds, edits, moves, time away, flags, corrections, waits and restarts, in several zones and across changes of the clocks. After each step it holds the answer for each screen about cover against a plain model, and the call sheet against the chart. src/zones.tests has cases that were worked out by hand.
 
 - Turning the present moment into the center's time, and typed dates into time away.
-- That adding or moving someone saves the place that the manager chose, and that a valid change is accepted.
+- That adding or moving someone saves the place that the manager chose, that an edit saves what was typed, and that a valid change is accepted.
 - The counts and totals, each gap's reason, who is named as next, the "until" on the call sheet, the manager's list of keyholders, and the lists of flagged numbers.
-- That a flag outlasts a longer run of renaming someone, removing them and adding them again.
-- That a manager learns nothing of another's building by trying to change it, and that a dispatcher isn't sent the number of someone who is off duty or away, unless it's flagged. Ids show the order in which things were added, so a manager may be able to tell that others have been at work.
-- Everything on the page, including how the chart is drawn. Also the mail, the history's wording and the accounts.
+- That a flag outlasts a longer run of renaming someone, removing them and adding them again, and that it learns nobody else's name.
+- That one building's rows stop growing, whatever its manager repeats, apart from its history (src/growth.tests).
+- That a manager learns nothing of another's building by trying to change it, and that a dispatcher isn't sent the number of someone who is off duty or away, unless it's flagged.
+- Everything on the page, including how the chart is drawn, the desk's search and the links that dial a number. Also the mail, the history's wording and the accounts.
 - Stale screens, people acting at once, lost replies, crashes and restarts.
 
 ## Finding your way

@@ -16,7 +16,8 @@ fn digits(text: Str) -> List<u8> { text.bytes.filter(byte => byte.is_digit()) }
 // `Href.tel` refuses a plus that isn't at the start, and such a number is dialed by its digits.
 pub fn dial_link(text: Str) -> Href { Href.tel(text) else "tel:{digits(text).utf8_lossy()}" }
 
-// Only the last ten digits count, so that adding a country code isn't taken for a correction.
+// Only the last ten digits count, so that adding a country code to a North American number isn't
+// taken for a correction. For a shorter number, or one that drops a leading 0, it is.
 pub fn is_same_number(first: Str, second: Str) -> Bool {
   claim result
     == every back in 1..=10 { digit_from_end(first, back) == digit_from_end(second, back) }
