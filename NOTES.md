@@ -44,7 +44,7 @@ The brief doesn't settle these. Each says what the app does today.
 - Time away with no times runs from midnight to midnight. It cuts into a night that began before it, and someone counts again from the moment that it ends. "Back at 00:00" means the end of the last day.
 - Time away can't be added once it has passed, and leaves the list when it's over.
 - A flag only opens a gap where nobody else is available. The manager is told of it either way.
-- A correction has to change the last ten digits. Changing back to a flagged number brings the flag back, and so does adding someone again with that number, under any name that they've had while it was flagged. Renaming them never lifts it. Anyone else with that number is still called.
+- A correction has to change the last ten digits. Changing back to a flagged number brings the flag back, and so does adding someone again with that number, under any name that they've had while it was flagged. Renaming them never lifts it. Anyone else with that number is still called, unless they have one of those names.
 - Dispatch sees a flag, and can take it back, only while its number is on the list. So going back to a number that was flagged earlier is done with Edit, and not as a correction.
 - A flag keeps track of up to 20 names or re-addings of its person. An edit that needs more is refused, and they can then be added afresh with the right number.
 - A number has 7 to 15 digits. An extension goes in the note.

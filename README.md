@@ -27,7 +27,7 @@ The proofs about cover run from the saved rows to the answer that the server giv
 - **The gaps** in a manager's two weeks, on their first screen and in dispatch's next 24 hours have every minute with nobody available, and no other. The stretches that the chart is drawn from give each person's status for every minute (src/outlook.stet, src/watch_list.stet).
 - **Those screens are never refused** to someone who may see them, unless the server runs out of time, and the lists of buildings leave none out.
 - **A flag** holds for just its own number, going by the last ten digits, however it's punctuated, and for just the ids and names that are saved for it. Flagging someone takes effect, only saves that person and the number that the dispatcher saw, and leaves the other flags. Taking a flag back leaves the others. Editing someone never lifts their flag unless it changes that number, and it would still hold if they were then added again. A correction to a number that's flagged for them is refused (share/phone.stet, src/flag.stet, src/flags.stet, src/roster.stet). This covers today's ways to edit a keyholder. A later one is checked at run time (below).
-- **Adding, editing or removing a keyholder** changes nobody else. Someone who is added has the details that were sent, an edit saves the details that it reports, a correction changes no detail but the number, and someone who is removed is gone (src/keyholders.stet, src/flags.stet).
+- **Adding, editing or removing a keyholder** changes nobody else's saved details, place or time away. Someone who is added has the details that were sent, an edit saves the details that it reports, a correction changes no detail but the number, and someone who is removed is gone (src/keyholders.stet, src/flags.stet).
 - **Time away** that's added keeps that person from being available for all of it. Editing or reordering keyholders never loses any, and nor does adding or canceling another trip, until it has been over for 26 hours. Canceling a trip removes it (src/absences.stet, src/roster.stet).
 - **What a building's keyholders, flags and history say** can only be read through one function, apart from the rules that check a change. It lets in just that building's manager, dispatchers and supervisors (src/access.stet).
 - **A manager's first screen has only their own buildings.** If they ask for another's details, keyholders, chart, flags, history or call sheet, they get the same refusal as from a server with no data (src/privacy.stet). That says nothing of changes, timing, or a query that's added later.
