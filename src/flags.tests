@@ -1,3 +1,4 @@
+import sim
 import tasks
 import test_tabs { css }
 import server/scenarios { TestClient, kill, start, wait }
@@ -176,7 +177,10 @@ test "the flags that come before a correction are taken, in each of the six orde
     ([100, 200, 0], [false, false]),
     ([200, 100, 0], [false, false]),
   )
-  play(() => { expect race_flags_and_correction(delays_ms) == taken })
+  play(() => {
+    sim.set_max_delay(5ms)  // Or a call could be held up until after the next one.
+    expect race_flags_and_correction(delays_ms) == taken
+  })
 }
 
 // Two dispatchers flag Zoe's number and the manager corrects it, each after their own delay. This
