@@ -21,7 +21,7 @@ import ./watch_list
 with scenarios
 
 // The moment is written as the center's clock shows it, with its offset from UTC.
-fn set_clock(moment: Str) {
+pub fn set_clock(moment: Str) {
   move_clock(Duration.from_ms((time.parse(moment) else panic("not a time")).ms() - checkpoint().at))
 }
 

@@ -1,0 +1,182 @@
+// Flags on a number that several keyholders share. Every answer here was worked out by hand.
+import calls { Edit, Seen }
+import time { Date }
+import server/scenarios { TestClient, checkpoint, kill, start, stored_rows, wait }
+import ../share/shift { hours }
+import ../share/wall_clock { Minute, Weekday, at, minute_at }
+import ./buildings { add_building }
+import ./cover { Gap }
+import ./dispatch { CallSheet, Relief }
+import ./flag { Problem }
+import ./flags { Dialed }
+import ./history
+import ./keyholders { Listed, details_of }
+import ./main { play }
+import ./outlook
+import ./people { invited }
+import ./watch_list
+import ./zones { set_clock }
+
+with scenarios
+
+// Ann manages the Mill, and Dee is a dispatcher.
+pub data Mill { id: Text, ann: TestClient, ann_id: Text, dee: TestClient, zoe: Listed, al: Listed }
+
+// Zoe has the nights and Al the days, on one phone. It's Monday, January 11.
+pub fn open_mill(clock: Str = "20:00") -> Mill {
+  set_clock("2027-01-11T{clock}:00Z")
+  ((ann, ann_id), (dee, _)) = (invited("ann"), invited("dee", :dispatcher))
+  id = add_building(ann, "The Mill")
+  people = [
+    details_of("Zoe", "217-555-0142", [hours(Weekday.all, "18:00", "06:00")]),
+    details_of("Al", "(217) 555-0142", [hours(Weekday.all, "06:00", "18:00")]),
+    details_of("Max", "217-555-0199", [hours([:saturday], "08:00", "12:00")]),
+  ].map(details => Listed { id: ann.send(Server.keyholders.add(id, details)), details })
+  Mill { id, ann, ann_id, dee, zoe: people[0], al: people[1] }
+}
+
+pub fn Mill.flagging(self, person: Listed, problem: Problem) -> calls.ExportCall<()> {
+  dialed = Dialed { keyholder_id: person.id, phone: person.details.phone }
+  Server.flags.raise(@id, Seen.of(dialed), problem, "")
+}
+
+pub fn Mill.flag(self, person: Listed, problem: Problem) { @dee.send(@flagging(person, problem)) }
+
+fn Mill.take_back(self, name: Str, problem: Problem) {
+  [report] = @sheet().flagged.filter(it => it.name == name and it.problem == problem)
+    else panic("their row doesn't have just one such flag")
+  @dee.send(Server.flags.take_back(@id, report.flag_id))
+}
+
+fn Mill.sheet(self) -> CallSheet { @dee.send(Server.dispatch.call_sheet(@id)) }
+pub fn Mill.called(self) -> List<Text> { @sheet().contacts.map(it => it.name) }
+
+fn Mill.gaps(self) -> List<Gap> {
+  @ann.send(Server.outlook.two_weeks(@id)).gaps.map(it => it.gap)
+}
+
+// Returns who is shown as flagged, which has to be the same on every screen.
+fn Mill.flagged(self) -> List<Text> {
+  standings = @ann.send(Server.keyholders.list(@id)).filter(it => it.status is :flagged)
+  names = standings.map(it => Text(it.listed.details.name))
+  reports = @sheet().flagged
+  expect Set.of(reports.map(it => it.name)) == Set.of(names)
+  expect @ann.send(Server.flags.for_manager(@id)) == reports
+  expect @dee.send(Server.watch_list.next_day()).rows[0].flagged == names.size
+  names
+}
+
+fn Mill.flags_in_history(self) -> Int {
+  @ann.send(Server.history.page(@id, none)).lines.count(line => line.text.starts_with("Flagged"))
+}
+
+fn january(day: Int, clock: Str) -> Minute {
+  minute_at(Date.parse("2027-01-{day}") else panic("not a date"), at(clock))
+}
+
+fn all_but_saturday_mornings() -> List<Gap> {
+  [
+    Gap { start: january(11, "20:00"), end: january(16, "08:00") },
+    Gap { start: january(16, "12:00"), end: january(23, "08:00") },
+    Gap { start: january(23, "12:00"), end: january(25, "00:00") },
+  ]
+}
+
+fn every_night() -> List<Gap> {
+  var gaps: List<Gap> = [Gap { start: january(11, "20:00"), end: january(12, "06:00") }]
+  for day in 12..24 {
+    gaps.push(Gap { start: january(day, "18:00"), end: january(day + 1, "06:00") })
+  }
+
+  gaps.push(Gap { start: january(24, "18:00"), end: january(25, "00:00") })
+  gaps
+}
+
+test "a number that's not in service is flagged for everyone on it, in that building alone" {
+  play(() => {
+    mill = open_mill()
+    yard = add_building(mill.ann, "Yard")
+    _ = mill.ann.send(Server.keyholders.add(yard, details_of("Al", "(217) 555-0142")))
+    since = checkpoint()
+    mill.flag(mill.zoe, :not_in_service)
+    expect mill.called().is_empty() and mill.flagged() == ["Zoe", "Al"]
+    expect mill.sheet().relief == Relief { name: "Max", from: january(16, "08:00") }
+    expect mill.gaps() == all_but_saturday_mornings()
+    expect mill.dee.send(Server.dispatch.call_sheet(yard)).contacts.map(it => it.name) == ["Al"]
+    wait(1m)
+    expect since.outgoing_calls("MAIL").size == 1 and mill.flags_in_history() == 1
+    expect since.outgoing_calls("MAIL ann@example.com").size == 1
+
+    mill.take_back("Al", :not_in_service)
+    expect mill.called() == ["Zoe"] and mill.flagged().is_empty() and mill.gaps().is_empty()
+  })
+}
+
+test "the other reasons stay on one person" {
+  play(() => {
+    mill = open_mill()
+    mill.flag(mill.zoe, each(:someone_else, :other))
+    expect mill.flagged() == ["Zoe"] and mill.gaps() == every_night()
+    expect mill.sheet().relief == Relief { name: "Al", from: january(12, "06:00") }
+  })
+}
+
+test "a dead number is flagged for whoever is given it, and a correction frees just one person" {
+  play(() => {
+    mill = open_mill()
+    mill.flag(mill.zoe, :not_in_service)
+    guard = details_of("Night guard", "+1 217 555 0142")
+    guard_id = mill.ann.send(Server.keyholders.add(mill.id, guard))
+    expect mill.flagged() == ["Zoe", "Al", "Night guard"]
+    expect mill.gaps() == all_but_saturday_mornings()
+
+    correction = Edit.of(mill.al.details.phone, "217-555-0143")
+    _ = mill.ann.send(Server.flags.correct(mill.id, mill.al.id, correction))
+    expect mill.flagged() == ["Zoe", "Night guard"] and mill.gaps() == every_night()
+    retyping = Server.flags.correct(mill.id, guard_id, Edit.of(guard.phone, "2175550142"))
+    expect mill.ann.send(retyping) fails e
+      and e.message.starts_with("Dispatch flagged that number.")
+  })
+}
+
+test "someone under two flags stays out until neither holds" {
+  play(() => {
+    mill = open_mill("17:00")
+    mill.flag(mill.al, :someone_else)
+    set_clock("2027-01-11T20:00:00Z")
+    mill.flag(mill.zoe, :not_in_service)
+    mill.take_back("Zoe", :not_in_service)
+    expect mill.called() == ["Zoe"] and mill.flagged() == ["Al"]
+  })
+}
+
+test "a report of a dead number counts after another reason, and only once" {
+  (first, flags) = each((Problem.someone_else, 2), (:not_in_service, 1))
+  play(() => {
+    (mill, (eve, _)) = (open_mill(), invited("eve", :dispatcher))
+    since = checkpoint()
+    mill.flag(mill.zoe, first)
+    eve.send(mill.flagging(mill.zoe, :not_in_service))
+    expect mill.flagged() == ["Zoe", "Al"]
+    wait(1m)
+    expect mill.flags_in_history() == flags and since.outgoing_calls("MAIL").size == flags
+  })
+}
+
+test "a flag that an earlier release saved on one person holds for everyone on its number" {
+  play(() => {
+    mill = open_mill()
+    mill.flag(mill.zoe, :not_in_service)
+
+    // This is all that those releases saved, so nothing else may be needed to find Al.
+    [row] = stored_rows("flags") else panic("not one flag")
+    for part in [`"problem":"not_in_service"`, `"name":"Zoe"`, `"phone":"217-555-0142"`] {
+      expect row.value.contains(part)
+    }
+
+    expect not row.value.contains(mill.al.id) and stored_rows("aliases").is_empty()
+    kill()
+    start([])
+    expect mill.flagged() == ["Zoe", "Al"] and mill.gaps() == all_but_saturday_mornings()
+  })
+}
