@@ -11,6 +11,7 @@ import ./availability { Status }
 import ./buildings { add_building }
 import ./center
 import ./dispatch { CallSheet, Contact, Relief }
+import ./flag { Problem }
 import ./flags { Dialed }
 import ./keyholder { Details }
 import ./keyholders { Listed, details_of }
@@ -73,7 +74,7 @@ type Change =
   | move(before: Who?)
   | go_away(Away)
   | cancel_away
-  | flag
+  | flag(is_dead: Bool)
   | take_back
   | correct(Number)
   | restart
@@ -137,7 +138,7 @@ fn Run.make(edit self, change: Change, who: Who) {
     :move(before) => @move(place, before)
     :go_away(away) => @go_away(place, away)
     :cancel_away => @cancel_away(place)
-    :flag => @flag(place)
+    :flag(is_dead) => @flag(place, is_dead)
     :take_back => @take_back(place)
     :correct(number) => @correct(place, number)
     :restart => {
@@ -206,11 +207,13 @@ fn Run.cancel_away(edit self, place: Int) {
   _ = away.remove(away.find((absence.start, absence.end)) else panic("that was never added"))
 }
 
-fn Run.flag(edit self, place: Int) {
+// The note has the flag's serial in the model, so that both sides can take back the same one.
+fn Run.flag(edit self, place: Int, is_dead: Bool) {
   person = copy @model.people[place]
   dialed = Dialed { keyholder_id: person.id, phone: person.number.text }
-  @desk.send(Server.flags.raise(@id, Seen.of(dialed), :other, ""))
-  @model.flag(person)
+  note: Text = "{@model.flag(person, is_dead) else -1}"
+  problem = if is_dead { Problem.not_in_service } else { :other }
+  @desk.send(Server.flags.raise(@id, Seen.of(dialed), problem, note))
 }
 
 fn Run.take_back(edit self, place: Int) {
@@ -218,7 +221,7 @@ fn Run.take_back(edit self, place: Int) {
   reports = @desk.send(Server.dispatch.call_sheet(@id)).flagged
   report = reports.first_where(it => it.keyholder_id == person.id) else return
   @desk.send(Server.flags.take_back(@id, report.flag_id))
-  @model.take_back(person)
+  @model.take_back(report.note.to_int() else panic("that's no serial"))
 }
 
 fn Run.correct(edit self, place: Int, number: Number) {
@@ -227,8 +230,7 @@ fn Run.correct(edit self, place: Int, number: Number) {
   if @model.is_flagged(Person { ..was, number }) {
     // They're only sent straight to dispatch about a flag that's on dispatch's sheet.
     is_on_sheet = @desk.send(Server.dispatch.call_sheet(@id)).flagged.any(report => {
-      report.keyholder_id == was.id
-        and Number.all.any(it => it.text == report.phone and it.line == number.line)
+      report.keyholder_id == was.id and line_of(report.phone) == number.line
     })
 
     expect @manager.send(correcting) fails e
@@ -290,7 +292,11 @@ fn check_against_each_other(sheet: CallSheet, chart: Outlook) {
   expect sheet.contacts.is_empty() == (first_gap?.start == chart.now)
   if sheet.contacts.is_empty() { expect (sheet.relief?.from else chart.end) == first_gap?.end }
   expect not sheet.flagged.any(report => sheet.contacts.any(it => it.id == report.keyholder_id))
+  dead = sheet.flagged.filter(it => it.problem is :not_in_service).map(it => line_of(it.phone))
+  expect not sheet.contacts.any(it => dead.has(line_of(it.phone)))
 }
+
+fn line_of(phone: Str) -> Int? { Number.all.first_where(it => it.text == phone)?.line }
 
 fn check_sheet(sheet: CallSheet, model: Model, slots: [Slot]) {
   var contacts = List<Contact>(), reliefs = List<Relief>()

@@ -81,6 +81,11 @@ export query call_sheet(user: User, db: State, now: Now, building_id: Text) -> C
     is_calling_order(db, building_id, result.contacts, result.now)
   }
 
+  // Nobody is called on a number that's flagged as not in service there.
+  claim if succeeds {
+    every it in result.contacts { not meaning.is_dead(db, building_id, it.phone) }
+  }
+
   // With nobody to call, the wait that it gives is just as long as the gap on the manager's chart.
   claim if succeeds and result.contacts.is_empty() {
     (every minute in result.now..(result.relief?.from else end_of_outlook(result.now)) {

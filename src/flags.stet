@@ -66,6 +66,11 @@ export mutation raise(
       and meaning.has_flag(db, building_id, seen.value.keyholder_id, saved)
   }
 
+  // A report of a dead number is never dropped, whatever flags there were.
+  claim if succeeds and problem is :not_in_service {
+    meaning.is_dead(db, building_id, seen.value.phone)
+  }
+
   claim every key: (Text, Text) {
     identical(db.flags.row(key), old db.flags.row(key))
       or (key.0 == building_id and saved_row(db.flags, key.0, key.1)?.phone == seen.value.phone)

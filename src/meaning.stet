@@ -78,6 +78,22 @@ pub spec fn keeps_flags(after: State, before: State) -> Bool {
   }
 }
 
+// Rule 11. This asks nothing about whose number it is, so it doesn't share a slip with `has_flag`.
+pub spec fn is_dead(db: State, building_id: Str, phone: Str) -> Bool {
+  any flag_id: Text {
+    saved_row(db.flags, building_id, flag_id) is some(raised)
+      and raised.problem is :not_in_service
+      and is_same_number(raised.phone, phone)
+  }
+}
+
+// The call sheet, the directory and every list of gaps are proved against `is_available`.
+pub proof fn dead_number_is_never_cover(db: State, building_id: Str, id: Str, minute: Minute) {
+  require saved_row(db.keyholders, building_id, id) is some(saved)
+    and is_dead(db, building_id, saved.details.phone)
+  claim not is_available(db, building_id, id, minute)
+}
+
 // Whether dispatch has flagged this number of this person.
 pub spec fn has_flag(db: State, building_id: Str, id: Str, details: Details) -> Bool {
   any_holds(db.flags, db.aliases, building_id, id, details)

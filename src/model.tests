@@ -34,27 +34,34 @@ pub data Person {
   away: List<(Minute, Minute)> = [],
 }
 
-// A number that was flagged, with every id and name that its person has had while it was.
-data WrongNumber { line: Int, ids: List<Text>, names: List<Int> }
+// A number that was flagged. It's dead for everyone, or else wrong for one person, and then this has
+// every id and name that they've had while it was. `serial` counts the flags that came before it.
+data WrongNumber { serial: Int, line: Int, is_dead: Bool, ids: List<Text>, names: List<Int> }
 
 fn WrongNumber.is_on(self, person: Person) -> Bool {
-  @line == person.number.line and (@ids.has(person.id) or @names.has(person.name.who))
+  @line == person.number.line and (@is_dead or @ids.has(person.id) or @names.has(person.name.who))
 }
 
 // `people` is in calling order.
-pub type Model { pub now: Minute, pub people: List<Person>, wrong: List<WrongNumber> }
+pub type Model { pub now: Minute, pub people: List<Person>, wrong: List<WrongNumber>, raised: Int = 0 }
 
 pub fn Model.new(now: Minute) -> Model { Model { now, people: [], wrong: [] } }
 
 pub fn Model.is_flagged(self, person: Person) -> Bool { @wrong.any(it => it.is_on(person)) }
 
-pub fn Model.flag(edit self, person: Person) {
-  if @is_flagged(person) { return }
-  @wrong.push(WrongNumber { line: person.number.line, ids: [person.id], names: [person.name.who] })
+// Returns the new flag's serial, or none if the report adds nothing.
+pub fn Model.flag(edit self, person: Person, is_dead: Bool) -> Int? {
+  earlier = @wrong.filter(it => it.is_on(person))
+  if is_dead and earlier.any(it => it.is_dead) { return none }
+  if not is_dead and earlier.any(it => not it.is_dead or it.ids[0] == person.id) { return none }
+  (serial, line) = (copy @raised, person.number.line)
+  @wrong.push(WrongNumber { serial, line, is_dead, ids: [person.id], names: [person.name.who] })
+  @raised += 1
+  serial
 }
 
-pub fn Model.take_back(edit self, person: Person) {
-  _ = @wrong.remove(@wrong.find_where(it => it.is_on(person)) else panic("they aren't flagged"))
+pub fn Model.take_back(edit self, serial: Int) {
+  _ = @wrong.remove(@wrong.find_where(it => it.serial == serial) else panic("there's no such flag"))
 }
 
 pub fn Model.replace(edit self, place: Int, edited: Person) {
