@@ -6,7 +6,6 @@ The brief doesn't settle these. Each says what the app does today.
 - **What if a flagged number was right after all?** The manager can't overrule a flag. A dispatcher has to take it back.
 - **Should the center approve a new building?** It doesn't. An invited manager may add any name and address, and two managers may list the same one. Dispatch then sees both.
 - **May managers sign themselves up?** No, since a stranger could then list their own number for someone else's address. The center invites them.
-- **Should a flag be on the number, whoever has it?** It's on one person's number. So a dead number is still called for anyone else who is listed with it, and a manager gets round a flag by adding the person under a new name, or by adding the building again. Flagging it for the whole building would close the first two, but would also stop calls to whoever really has that number.
 - **Which country's numbers does the center dial?** Comparing the last ten digits suits full North American numbers. Retyping 555-0101 as 1 555-0101, or 0412 345 678 as +61 412 345 678, lifts a flag though it's the same line. Mending only a wrong country code doesn't lift one. With the country as a setting, whole numbers could be compared.
 - **Should the chart draw the hour that's repeated in the fall twice?** It doesn't, so rule 9 can be false for up to an hour a year. At the first 01:50, someone whose hours began at 01:45 is shown as cover "until 06:00", though they drop off the call sheet ten minutes later, for 45 minutes. The sheet is right about who is available now. The alternative is a chart in elapsed time, with days of 23 and 25 hours.
 - **Who should hear of a flag when the manager has left?** Nobody does. A disabled manager gets no mail, and one with another role gets a link that they can't open. A handover mails nobody, and Tonight doesn't mark such a building. Supervisors could be mailed instead.
@@ -35,6 +34,7 @@ The brief doesn't settle these. Each says what the app does today.
 8. A dispatcher gets everyone who is available now, in the manager's order.
 9. Every minute of the coming two weeks with nobody available is marked as a gap, and no other minute is.
 10. A flag holds until the number is corrected or a dispatcher takes it back. It never lands on a number that the dispatcher didn't see.
+11. Nobody is called, or counts as cover, on a number that's flagged as not in service at that building.
 
 ## Other rules
 - Every time is by the center's clock, which is UTC until a supervisor chooses a zone. On the days when the clocks change, hours follow the clock, and the chart and its totals still count 24 hours. So a handover in the lost hour happens at the jump. The repeated hour is covered the same way twice, time away included, and is drawn once.
@@ -44,9 +44,12 @@ The brief doesn't settle these. Each says what the app does today.
 - Time away with no times runs from midnight to midnight. It cuts into a night that began before it, and someone counts again from the moment that it ends. "Back at 00:00" means the end of the last day.
 - Time away can't be added once it has passed, and leaves the list when it's over.
 - A flag only opens a gap where nobody else is available. The manager is told of it either way.
-- A correction has to change the last ten digits. Changing back to a flagged number brings the flag back, and so does adding someone again with that number, under any name that they've had while it was flagged. Renaming them never lifts it. Anyone else with that number is still called, unless they have one of those names.
+- "Not in service" is about the number. It's one flag, which holds for everyone in that building who has the number or is given it later, under any name. Taking it back lifts it from all of them. No flag reaches another building.
+- The other two reasons are about one person. Renaming them never lifts the flag, and adding them again with that number brings it back, under any name that they've had while it was flagged. Anyone else with that number is still called, unless they have one of those names.
+- A correction has to change the last ten digits, and frees only the person who is corrected. Changing back to a flagged number brings the flag back. Someone under two flags stays out until neither holds.
+- A report of "Not in service" is a new flag unless that number already has one for that reason. Any other report is a new flag unless that person is already flagged, not counting a dead number that was reported on someone else's row.
 - Dispatch sees a flag, and can take it back, only while its number is on the list. So going back to a number that was flagged earlier is done with Edit, and not as a correction.
-- A flag keeps track of up to 20 names or re-addings of its person. An edit that needs more is refused, and they can then be added afresh with the right number.
+- A flag on one person keeps track of up to 20 of their names or re-addings. An edit that needs more is refused, and they can then be added afresh with the right number.
 - A number has 7 to 15 digits. An extension goes in the note.
 - A building has up to 30 keyholders, each with up to 21 lines of hours and 50 absences. With those that ended in the last 26 hours, they can have 100.
 - The desk's search ignores case, accents and punctuation. Enter opens a building only if it's the one match, each typed word begins one of its words, and each typed number is whole.

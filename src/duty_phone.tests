@@ -163,6 +163,34 @@ test "a report of a dead number counts after another reason, and only once" {
   })
 }
 
+test "a report on one person outlasts a dead number that was flagged on another's row" {
+  play(() => {
+    mill = open_mill()
+    mill.flag(mill.zoe, :not_in_service)
+    for person in [copy mill.zoe, copy mill.al] { mill.flag(person, :someone_else) }
+    mill.flag(mill.al, :not_in_service)
+    expect mill.flags_in_history() == 2
+    mill.take_back("Zoe", :not_in_service)
+    expect mill.flagged() == ["Al"]
+  })
+}
+
+test "everyone on a full list can be renamed and corrected, when they share a dead number" {
+  play(() => {
+    mill = open_mill()
+    mill.flag(mill.zoe, :not_in_service)
+    for n in 4..=30 {
+      (guard, renamed) = (details_of("Guard", "2175550142"), details_of("Guard {n}", "2175550142"))
+      id = mill.ann.send(Server.keyholders.add(mill.id, guard))
+      _ = mill.ann.send(Server.keyholders.update(mill.id, id, Edit.of(guard, renamed)))
+      expect mill.called().size == n - 4
+      _ = mill.ann.send(Server.flags.correct(mill.id, id, Edit.of(guard.phone, "217-555-0143")))
+    }
+
+    expect mill.called().size == 27 and mill.flagged() == ["Zoe", "Al"]
+  })
+}
+
 test "a flag that an earlier release saved on one person holds for everyone on its number" {
   play(() => {
     mill = open_mill()

@@ -92,7 +92,8 @@ export mutation raise(
   )
 
   // Two dispatchers may ring the same number during one alarm.
-  if roster.is_flagged(db, opened, keyholder_id, details) { return }
+  earlier = roster.flags_on(db, opened, keyholder_id, details)
+  if earlier.any(it => it.is_repeated_by(keyholder_id, problem)) { return }
   raised = Flag {
     id: tx.new_id(),
     keyholder_id,
@@ -157,7 +158,7 @@ export mutation correct(
   opened = access.open(db, user, building_id, :manage)
   saved = roster.find(db, opened, keyholder_id)
   details = Details { ..saved.details, phone: change.over(saved.details.phone) }
-  if roster.is_flagged(db, opened, keyholder_id, details) {
+  if not roster.flags_on(db, opened, keyholder_id, details).is_empty() {
     fail calls.invalid(advice_on_flagged(saved.details.phone, details.phone))
   }
 

@@ -14,11 +14,11 @@ import ./people { invited }
 with scenarios
 
 // Zoe is the only one available when a scene starts.
-pub fn flag_zoe(mill: Mill) -> calls.ExportCall<()> {
+pub fn flag_zoe(mill: Mill, problem: Problem = :not_in_service) -> calls.ExportCall<()> {
   Server.flags.raise(
     mill.id,
     Seen.of(Dialed { keyholder_id: mill.zoe, phone: "555-0101" }),
-    :not_in_service,
+    problem,
     "",
   )
 }
@@ -39,7 +39,7 @@ test "only another number lifts a flag, and the wrong one brings it back" {
   play(() => {
     (ann, (dee, _)) = (joined("ann"), invited("dee", :dispatcher))
     mill = add_mill(ann)
-    dee.send(flag_zoe(mill))
+    dee.send(flag_zoe(mill, each(:not_in_service, :someone_else)))
     kill()
     start([])
     edit_zoe(ann, mill, "Zoe Quinn", "(555) 0101")
@@ -55,7 +55,7 @@ test "a flag follows someone who is added again, and spares whoever really has t
   play(() => {
     (ann, (dee, _)) = (joined("ann"), invited("dee", :dispatcher))
     mill = add_mill(ann)
-    dee.send(flag_zoe(mill))
+    dee.send(flag_zoe(mill, :someone_else))
     ann.send(Server.keyholders.remove(mill.id, Seen.of(listed(ann, mill.id, "Zoe"))))
     for name in ["zoe ", "Bea"] {
       _ = ann.send(Server.keyholders.add(mill.id, details_of(name, "555-0101")))
@@ -75,7 +75,7 @@ test "a flag outlasts any run of renaming someone and adding them again, until i
   play(() => {
     (ann, (dee, _)) = (joined("ann"), invited("dee", :dispatcher))
     var mill = add_mill(ann), name: Text = "Zoe"
-    dee.send(flag_zoe(mill))
+    dee.send(flag_zoe(mill, each(:not_in_service, :someone_else)))
     for step in 0..3 {
       if each(true, false) {
         name = "Zoe {step}"
@@ -98,7 +98,7 @@ test "a flagged person can have 20 names, and can still be corrected after that"
   play(() => {
     (ann, (dee, _)) = (joined("ann"), invited("dee", :dispatcher))
     mill = add_mill(ann)
-    dee.send(flag_zoe(mill))
+    dee.send(flag_zoe(mill, :someone_else))
     for n in 2..=20 { edit_zoe(ann, mill, "Zoe {n}", "555-0101") }
     expect edit_zoe(ann, mill, "Zoe 21", "555-0101") fails e and e.message.contains("too often")
     edit_zoe(ann, mill, "Zoe 2", "555-0101")
@@ -112,7 +112,7 @@ test "a flag doesn't spread to someone who took the flagged person's place, with
   play(() => {
     (ann, (dee, _)) = (joined("ann"), invited("dee", :dispatcher))
     mill = add_mill(ann)
-    dee.send(flag_zoe(mill))
+    dee.send(flag_zoe(mill, :someone_else))
     edit_zoe(ann, mill, "Bea", "555-0199")
     _ = add_again(ann, mill, "Bea", "Bea")
     expect numbers_to_call(dee, mill) == ["555-0101"]
@@ -124,7 +124,7 @@ test "a flag knows a name that's pasted in with another kind of space or accent"
     (ann, (dee, _)) = (joined("ann"), invited("dee", :dispatcher))
     mill = add_mill(ann)
     edit_zoe(ann, mill, "Zoë", "555-0101")
-    dee.send(flag_zoe(mill))
+    dee.send(flag_zoe(mill, :someone_else))
     _ = add_again(ann, mill, "Zoë", each("ZOË", "Zoë\u{a0}", "Zoe\u{308}"))
     expect numbers_to_call(dee, mill).is_empty()
   })
@@ -259,7 +259,7 @@ test "a building that's removed leaves the dispatcher's desk, flags and all" {
   play(() => {
     (ann, (dee, _)) = (joined("ann"), invited("dee", :dispatcher))
     mill = add_mill(ann)
-    dee.send(flag_zoe(mill))
+    dee.send(flag_zoe(mill, each(:not_in_service, :someone_else)))
     edit_zoe(ann, mill, "Zoe Quinn", "555-0101")
     ann.send(Server.buildings.remove(Seen.of(ann.send(Server.buildings.one(mill.id)))))
     expect dee.send(Server.dispatch.directory()).is_empty()

@@ -90,10 +90,11 @@ pub fn gaps(listed: [Entry], start: Minute, end: Minute) -> List<Gap> {
   cover.gaps(listed.map(entry => entry.schedule()), start, end)
 }
 
-pub fn is_flagged(db: State, opened: Opened, id: Str, details: Details) -> Bool {
-  claim result == has_flag(db, opened.id, id, details)
+// Returns the flags that would hold for someone with these details.
+pub fn flags_on(db: State, opened: Opened, id: Str, details: Details) -> List<Flag> {
+  claim (result.size > 0) == has_flag(db, opened.id, id, details)
 
-  not flags_of(db, opened).holding(db, opened, id, details).is_empty()
+  flags_of(db, opened).holding(db, opened, id, details)
 }
 
 // A building's flags, including those on numbers that have since been corrected.
@@ -153,7 +154,7 @@ pub fn set_absences(edit db: State, opened: Opened, id: Str, take absences: List
   save(edit db, opened, id, Keyholder { ..find(db, opened, id), absences })
 }
 
-// A flag that holds for them, before or after this, learns their id and their name.
+// A flag on them alone that holds, before or after this, learns their id and their name.
 pub fn set_details(edit db: State, edit tx: Tx, opened: Opened, id: Str, details: Details) {
   claim if succeeds {
     saved_row(db.keyholders, opened.id, id) is some(after) and identical(after.details, details)
@@ -191,9 +192,10 @@ fn add_aliases(edit db: State, edit tx: Tx, opened: Opened, id: Str, details: De
     invariant only_adds_aliases(db, old db, opened.id)
     invariant every known in aliases { has_alias(db, opened.id, known) }
     invariant every earlier in holding[..done] {
-      has_alias(db, opened.id, earlier.alias_for(id, details))
+      earlier.problem.is_for_everyone() or has_alias(db, opened.id, earlier.alias_for(id, details))
     }
 
+    if raised.problem.is_for_everyone() { continue }  // It goes by no name.
     alias = raised.alias_for(id, details)
     if aliases.has(alias) { continue }
     if aliases.count(known => known.flag_id == raised.id) >= max_aliases_per_flag {

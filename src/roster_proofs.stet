@@ -25,14 +25,15 @@ spec fn has_alias(db: State, building_id: Str, alias: Alias) -> Bool {
   any id: Text { saved_row(db.aliases, building_id, id) == alias }
 }
 
-// A flag with an alias for them holds whichever of their id and their name they keep.
+// A flag that's for everyone, or has an alias for them, holds whichever of their id and their name
+// they keep.
 proof fn alias_is_enough(db: State, building_id: Str, raised: Flag, id: Str, details: Details) {
   require any flag_id: Text {
     identical(saved_row(db.flags, building_id, flag_id), some(raised))
   }
 
   require is_same_number(raised.phone, details.phone)
-    and has_alias(db, building_id, raised.alias_for(id, details))
+    and (raised.problem.is_for_everyone() or has_alias(db, building_id, raised.alias_for(id, details)))
   claim is_known_either_way(db, building_id, id, details)
 }
 

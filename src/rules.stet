@@ -37,8 +37,8 @@ fn aliases_only_grow(before: State, after: State, tx: Tx) -> Bool {
   })
 }
 
-// The flag has to learn their id and their new name, so that it also outlasts the next rename, or
-// their being added again. `roster.set_details` sees to that.
+// A flag on one person has to learn their id and their new name, so that it also outlasts the next
+// rename, or their being added again. `roster.set_details` sees to that.
 fn renames_keep_flags(before: State, after: State) -> Bool {
   after.keyholders.all_changes(before.keyholders, (key, was, now) => {
     (some(earlier), some(later)) = (was, now) else return true
@@ -46,7 +46,9 @@ fn renames_keep_flags(before: State, after: State) -> Bool {
     if saved.name == edited.name or not is_same_number(saved.phone, edited.phone) { return true }
     (known, known_after) = (rows_of(before.aliases, key.0), rows_of(after.aliases, key.0))
     rows_of(before.flags, key.0)
-      .filter(raised => raised.holds_for(known, key.1, saved))
+      .filter(
+        raised => not raised.problem.is_for_everyone() and raised.holds_for(known, key.1, saved)
+      )
       .all(raised => known_after.has(raised.alias_for(key.1, edited)))
   })
 }
