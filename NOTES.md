@@ -46,7 +46,7 @@ The brief doesn't settle these. Each says what the app does today.
 - A flag only opens a gap where nobody else is available. The manager is told of it either way.
 - "Not in service" is about the number. It's one flag, which holds for everyone in that building who has the number or is given it later, under any name. Taking it back lifts it from all of them. No flag reaches another building.
 - The other two reasons are about one person. Renaming them never lifts the flag, and adding them again with that number brings it back, under any name that they've had while it was flagged. Anyone else with that number is still called, unless they have one of those names.
-- A correction has to change the last ten digits, and frees only the person who is corrected. Changing back to a flagged number brings the flag back. Someone under two flags stays out until neither holds.
+- A correction has to change the last ten digits, and frees only the person who is corrected. Changing back to a flagged number brings the flag back. Someone under two flags stays out until neither holds. Both are shown, either can be taken back first, and the counts of wrong numbers go by people.
 - A report of "Not in service" is a new flag unless that number already has one for that reason. Any other report is a new flag unless that person is already flagged, not counting a dead number that was reported on someone else's row.
 - Dispatch sees a flag, and can take it back, only while its number is on the list. So going back to a number that was flagged earlier is done with Edit, and not as a correction.
 - A flag on one person keeps track of up to 20 of their names or re-addings. An edit that needs more is refused, and they can then be added afresh with the right number.

@@ -12,7 +12,7 @@ import ./buildings { add_building }
 import ./center
 import ./dispatch { CallSheet, Contact, Relief }
 import ./flag { Problem }
-import ./flags { Dialed }
+import ./flags { Dialed, Report }
 import ./keyholder { Details }
 import ./keyholders { Listed, details_of }
 import ./main { play }
@@ -75,7 +75,7 @@ type Change =
   | go_away(Away)
   | cancel_away
   | flag(is_dead: Bool)
-  | take_back
+  | take_back(is_newest: Bool)
   | correct(Number)
   | restart
 
@@ -139,7 +139,7 @@ fn Run.make(edit self, change: Change, who: Who) {
     :go_away(away) => @go_away(place, away)
     :cancel_away => @cancel_away(place)
     :flag(is_dead) => @flag(place, is_dead)
-    :take_back => @take_back(place)
+    :take_back(is_newest) => @take_back(place, is_newest)
     :correct(number) => @correct(place, number)
     :restart => {
       kill()
@@ -216,13 +216,16 @@ fn Run.flag(edit self, place: Int, is_dead: Bool) {
   @desk.send(Server.flags.raise(@id, Seen.of(dialed), problem, note))
 }
 
-fn Run.take_back(edit self, place: Int) {
+fn Run.take_back(edit self, place: Int, is_newest: Bool) {
   person = copy @model.people[place]
   reports = @desk.send(Server.dispatch.call_sheet(@id)).flagged
-  report = reports.first_where(it => it.keyholder_id == person.id) else return
+  theirs = reports.filter(it => it.keyholder_id == person.id)
+  report = (if is_newest { theirs.last() } else { theirs.first() }) else return
   @desk.send(Server.flags.take_back(@id, report.flag_id))
-  @model.take_back(report.note.to_int() else panic("that's no serial"))
+  @model.take_back(serial_of(report))
 }
+
+fn serial_of(report: Report) -> Int { report.note.to_int() else panic("that's no serial") }
 
 fn Run.correct(edit self, place: Int, number: Number) {
   was = copy @model.people[place]
@@ -318,7 +321,7 @@ fn check_sheet(sheet: CallSheet, model: Model, slots: [Slot]) {
 
   expect sheet.now == model.now and sheet.contacts == contacts
   expect sheet.relief == reliefs.sorted_by(it => it.from).first()
-  expect sheet.flagged.map(it => it.keyholder_id) == flagged_ids(model)
+  check_reports(sheet.flagged, model)
 }
 
 fn check_chart(chart: Outlook, model: Model, slots: [Slot]) {
@@ -359,13 +362,12 @@ fn Run.check_list(self, statuses: [Status]) {
       == person.away.filter(((_, returns)) => returns > @model.now).sorted()
   }
 
-  reports = @manager.send(Server.flags.for_manager(@id))
-  expect reports.map(it => it.keyholder_id) == flagged_ids(@model)
+  check_reports(@manager.send(Server.flags.for_manager(@id)), @model)
 }
 
 // Each of these has the building, and then the one next door.
 fn Run.check_overviews(self, slots: [Slot]) {
-  flagged = flagged_ids(@model).size
+  flagged = @model.people.count(person => @model.is_flagged(person))
   places = @desk.send(Server.dispatch.directory())
   expect places.map(it => it.available) == [slots[0].statuses.count(it => it is :available), 1]
 
@@ -381,8 +383,9 @@ fn Run.check_overviews(self, slots: [Slot]) {
   expect watch.rows.map(it => (it.minutes_uncovered, it.flagged)) == [(uncovered, flagged), (0, 0)]
 }
 
-fn flagged_ids(model: Model) -> List<Text> {
-  model.people.filter(person => model.is_flagged(person)).map(person => person.id)
+fn check_reports(reports: [Report], model: Model) {
+  expect reports.map(it => (it.keyholder_id, serial_of(it)))
+    == model.people.flat_map(person => model.serials_on(person).map(serial => (person.id, serial)))
 }
 
 // Returns those who have this status at any of these times.

@@ -188,7 +188,7 @@ pub fn calling_order(entries: [Entry], now: Minute) -> List<Entry> {
   claim result == entries.filter(entry => entry.schedule().can_open_up(now))
 
   // Nobody is called on a flagged number, or while they're away.
-  claim every entry in result { entry.flag is none }
+  claim every entry in result { entry.flags.is_empty() }
   claim every entry in result {
     every absence in entry.absences { not (absence.start <= now < absence.end) }
   }

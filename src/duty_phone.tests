@@ -1,12 +1,13 @@
 // Flags on a number that several keyholders share. Every answer here was worked out by hand.
 import calls { Edit, Seen }
+import test_tabs { css }
 import time { Date }
 import server/scenarios { TestClient, checkpoint, kill, start, stored_rows, wait }
 import ../share/shift { hours }
 import ../share/wall_clock { Minute, Weekday, at, minute_at }
 import ./buildings { add_building }
 import ./cover { Gap }
-import ./dispatch { CallSheet, Relief }
+import ./dispatch { CallSheet, Relief, calls_listed }
 import ./flag { Problem }
 import ./flags { Dialed }
 import ./history
@@ -206,5 +207,60 @@ test "a flag that an earlier release saved on one person holds for everyone on i
     kill()
     start([])
     expect mill.flagged() == ["Zoe", "Al"] and mill.gaps() == all_but_saturday_mornings()
+  })
+}
+
+// ## Through the page
+
+test "both forms say that a dead number's flag is for everyone on it" with test_tabs {
+  play(() => {
+    mill = open_mill()
+    (page, desk) =
+      (mill.ann.open_tab("/buildings/{mill.id}"), mill.dee.open_tab("/dispatch/{mill.id}"))
+    desk.click("Flag Zoe's number as wrong")
+    expect desk.has_text(css("dialog"), "“Not in service” goes for everyone on that number")
+    desk.click("Flag this number")
+    wait(2s)
+    expect desk.texts(css("del")) == ["217-555-0142", "(217) 555-0142"]
+    expect desk.is_visible("Next to be available: Max, from Sat Jan 16, 08:00.")
+    expect page.texts(css(".keyholder .status")) == ["Wrong number", "Wrong number", "Off duty"]
+    expect page.texts(css(".wrong-number strong")) == [
+      "Zoe doesn't count as cover until you correct 217-555-0142",
+      "Al doesn't count as cover until you correct (217) 555-0142",
+    ]
+
+    desk.click("Take back the flag on Al")
+    expect desk.has_text(
+      css("dialog"),
+      "This goes for everyone on that number in this building. Zoe will be called on 217-555-0142 again. Al will be called on (217) 555-0142 again.",
+    )
+    desk.click("Yes, the number is right")
+    wait(2s)
+    expect calls_listed(desk) == ["Zoe"] and not page.is_visible(css(".wrong-number"))
+  })
+}
+
+test "both of someone's flags are shown, and either can be taken back first" with test_tabs {
+  (button, warning, still_flagged) = each(
+    (
+      "Al (Not in service)",
+      "This goes for everyone on that number in this building. Zoe will be called on 217-555-0142 again. Al stays out, under another flag.",
+      1,
+    ),
+    ("Al (Reached someone else)", "Al stays out, under another flag.", 2),
+  )
+  play(() => {
+    mill = open_mill()
+    mill.flag(mill.al, :someone_else)
+    mill.flag(mill.zoe, :not_in_service)
+    (page, desk) =
+      (mill.ann.open_tab("/buildings/{mill.id}"), mill.dee.open_tab("/dispatch/{mill.id}"))
+    expect page.count(css(".wrong-number")) == 2
+    expect page.texts(css(".wrong-number small")).map(it => Text(it.cut('.').0))
+      == ["Not in service", "Reached someone else", "Not in service"]
+    desk.click("Take back the flag on {button}")
+    expect desk.texts(css("dialog p")) == [warning]
+    desk.click("Yes, the number is right")
+    expect desk.count(css("del")) == still_flagged and mill.flagged().has("Al")
   })
 }

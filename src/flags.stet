@@ -18,9 +18,9 @@ import ./state { State }
 // The number that a dispatcher rang.
 pub data Dialed { keyholder_id: Text, phone: Text }
 
-// A flag that still holds.
+// A flag, and one person whom it still holds for.
 pub data Report {
-  key keyholder_id: Text,
+  keyholder_id: Text,
   flag_id: Text,
   name: Text,
   phone: Phone,
@@ -35,9 +35,8 @@ export query for_manager(user: User, db: State, building_id: Text) -> List<Repor
 }
 
 pub fn reports(db: State, opened: Opened) -> List<Report> {
-  roster.entries(db, opened).filter_map(entry => {
-    raised = try entry.flag
-    Report {
+  roster.entries(db, opened).flat_map(entry => {
+    entry.flags.map(raised => Report {
       keyholder_id: entry.id,
       flag_id: raised.id,
       name: entry.details.name,
@@ -46,7 +45,7 @@ pub fn reports(db: State, opened: Opened) -> List<Report> {
       note: raised.note,
       raised_by: account.name_of(db, raised.raised_by),
       raised_at: center.minute_of(db, raised.raised_at),
-    }
+    })
   })
 }
 

@@ -24,7 +24,7 @@ export query list(user: User, db: State, now: Now, building_id: Text) -> List<St
   roster.entries(db, access.open(db, user, building_id, :manage)).map(entry => Standing {
     listed: Listed { id: entry.id, details: entry.details },
     absences: entry.absences.filter(absence => absence.end > minute),
-    status: if entry.flag is none { entry.schedule().status_at(minute) } else { :flagged },
+    status: if entry.is_flagged() { :flagged } else { entry.schedule().status_at(minute) },
   })
 }
 

@@ -49,6 +49,10 @@ pub fn Model.new(now: Minute) -> Model { Model { now, people: [], wrong: [] } }
 
 pub fn Model.is_flagged(self, person: Person) -> Bool { @wrong.any(it => it.is_on(person)) }
 
+pub fn Model.serials_on(self, person: Person) -> List<Int> {
+  @wrong.filter(it => it.is_on(person)).map(it => it.serial)
+}
+
 // Returns the new flag's serial, or none if the report adds nothing.
 pub fn Model.flag(edit self, person: Person, is_dead: Bool) -> Int? {
   earlier = @wrong.filter(it => it.is_on(person))

@@ -66,7 +66,7 @@ fn summary_of(db: State, opened: Opened, start: Minute, now: Moment) -> Summary 
     end,
     gaps: roster.gaps(entries, start, end),
     keyholders: entries.size,
-    flagged: entries.count(entry => entry.flag is not none),
+    flagged: entries.count(entry => entry.is_flagged()),
     is_check_due: opened.building.is_check_due(now),
   }
 }

@@ -17,14 +17,17 @@ import ./meaning {
 }
 import ./state { State }
 
-pub data Entry { key id: Text, details: Details, absences: List<Absence>, flag: Flag? }
+// `flags` are those that hold for them, oldest first.
+pub data Entry { key id: Text, details: Details, absences: List<Absence>, flags: List<Flag> }
+
+pub fn Entry.is_flagged(self) -> Bool { not @flags.is_empty() }
 
 pub fn Entry.schedule(self) -> Schedule {
   // The calling order and its claim both call this, so they'd agree even if it left something out.
   claim result.hours == @details.hours and result.absences == @absences
-  claim result.is_flagged == (@flag is not none)
+  claim result.is_flagged == (@flags.size > 0)
 
-  Schedule { hours: @details.hours, absences: @absences, is_flagged: @flag is not none }
+  Schedule { hours: @details.hours, absences: @absences, is_flagged: @is_flagged() }
 }
 
 // Returns everyone on the building's list, in calling order.
@@ -47,8 +50,8 @@ pub fn entries(db: State, opened: Opened) -> List<Entry> {
   }
 
   listed = rows.map(((id, saved)) => {
-    flag = flags.holding(db, opened, id, saved.details).first()
-    Entry { id, details: saved.details, absences: saved.absences, flag }
+    holding = flags.holding(db, opened, id, saved.details)
+    Entry { id, details: saved.details, absences: saved.absences, flags: holding }
   })
 
   prove every entry in listed { is_as_saved(db, opened.id, entry) }
@@ -72,7 +75,7 @@ pub spec fn is_as_saved(db: State, building_id: Str, entry: Entry) -> Bool {
   saved_row(db.keyholders, building_id, entry.id) is some(saved)
     and identical(entry.details, saved.details)
     and identical(entry.absences, saved.absences)
-    and (entry.flag is not none) == has_flag(db, building_id, entry.id, saved.details)
+    and (entry.flags.size > 0) == has_flag(db, building_id, entry.id, saved.details)
 }
 
 pub spec fn anyone_can_open_up(entries: [Entry], minute: Minute) -> Bool {

@@ -60,7 +60,7 @@ fn row_of(db: State, opened: Opened, start: Minute, now: Moment) -> Row {
     manager: account.name_of(db, building.manager_id),
     minutes_uncovered: gaps.sum(gap => gap.end - gap.start),
     gaps,
-    flagged: entries.count(entry => entry.flag is not none),
+    flagged: entries.count(entry => entry.is_flagged()),
     is_check_due: building.is_check_due(now),
   }
 }

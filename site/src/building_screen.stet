@@ -15,7 +15,7 @@ import ./gap_list { GapList }
 import ./keyholder_list { KeyholderList }
 import ./list_check { ListCheck }
 import ./shell { Shell }
-import ./wrong_numbers { WrongNumber }
+import ./wrong_numbers { WrongNumbers }
 
 view BuildingScreen(id: Text) at "/buildings/{id}" in Shell {
   live building = await Server.buildings.one(id)
@@ -27,7 +27,7 @@ view BuildingScreen(id: Text) at "/buildings/{id}" in Shell {
 
   <title>{@building.premises.name}</title>
   <Heading building={@building}/>
-  for report in @reports { <WrongNumber building_id={id} report={report}/> }
+  <WrongNumbers building_id={id} reports={@reports}/>
 
   // Whatever the manager should do next comes first.
   if @last_check.is_due {

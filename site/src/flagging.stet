@@ -22,7 +22,10 @@ pub view FlagDialog(building_id: Text, call: WrongCall, on.close) {
       }
     >
       <h2>"Flag {call.seen.value.phone}?"</h2>
-      <p>"{call.name} leaves the calling order until the manager corrects it."</p>
+      <p>
+        "{call.name} leaves the calling order until the manager corrects it. "
+        "“{Problem.not_in_service.label}” goes for everyone on that number in this building."
+      </p>
       <fieldset>
         <legend>"What happened?"</legend>
         for problem in Problem.all {
@@ -45,7 +48,7 @@ pub view FlagDialog(building_id: Text, call: WrongCall, on.close) {
 
 pub view FlaggedList(building_id: Text, reports: List<Report>) {
   fn take_back(report: Report) {
-    detail = "{report.name} will be called on {report.phone} again."
+    detail = taking_back_text(report, reports)
     if await dialog.confirm("Take this flag back?", detail, accept: "Yes, the number is right") {
       await Server.flags.take_back(building_id, report.flag_id)
     }
@@ -53,7 +56,8 @@ pub view FlaggedList(building_id: Text, reports: List<Report>) {
 
   <h2>"Flagged, and waiting for the manager"</h2>
   <ul class="list" aria-label="Flagged numbers">
-    for report in reports {
+    for report in reports key "{report.keyholder_id} {report.flag_id}" {
+      reason = if has_another(report, reports) { " ({report.problem.label})" } else { "" }
       <li>
         <Icon name={icons.flag} class="danger"/>
         <div>
@@ -62,7 +66,7 @@ pub view FlaggedList(building_id: Text, reports: List<Report>) {
         </div>
         <button
           class="small"
-          aria-label="Take back the flag on {report.name}"
+          aria-label="Take back the flag on {report.name}{reason}"
           on.click={await take_back(report)}
         >
           "Take back"
@@ -70,6 +74,29 @@ pub view FlaggedList(building_id: Text, reports: List<Report>) {
       </li>
     }
   </ul>
+}
+
+fn has_another(report: Report, reports: [Report]) -> Bool {
+  reports.any(it => it.keyholder_id == report.keyholder_id and it.flag_id != report.flag_id)
+}
+
+// Says what becomes of each person whom the flag holds for.
+fn taking_back_text(report: Report, reports: [Report]) -> Text {
+  var sentences = List<Text>()
+  if report.problem is :not_in_service {
+    sentences.push("This goes for everyone on that number in this building.")
+  }
+
+  for it in reports {
+    if it.flag_id != report.flag_id { continue }
+    sentences.push(if has_another(it, reports) {
+      "{it.name} stays out, under another flag."
+    } else {
+      "{it.name} will be called on {it.phone} again."
+    })
+  }
+
+  sentences.join(" ")
 }
 
 pub fn report_text(report: Report) -> Text {
