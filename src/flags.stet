@@ -104,7 +104,9 @@ export mutation raise(
     raised_at: tx.now,
   }
 
+  spec flag_id = raised.id
   db.flags.insert((opened.id, raised.id), Private(opened.id, raised))
+  prove saved_row(db.flags, building_id, flag_id)?.problem == problem
   text: Text = "Flagged {details.name}'s number, {details.phone}: {problem.label}"
   history.record(edit db, edit tx, opened.id, text)
   flag_mail.queue(edit tx, opened.id)
