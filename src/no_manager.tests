@@ -1,0 +1,64 @@
+// A building whose manager has been disabled, or given another role.
+import server/scenarios { Checkpoint, TestClient, checkpoint, wait }
+import ./duty_phone { Mill, open_mill }
+import ./main { play }
+import ./people { id_of, invited }
+import ./roles { Role }
+
+with scenarios
+
+// Sue and Sam are the only active supervisors. Sid is disabled, and Sal has only been invited. This
+// returns Sue.
+fn add_supervisors() -> TestClient {
+  [(sue, _), _, (_, sid_id)] =
+    ["sue", "sam", "sid"].map(name => invited(name, :supervisor)) else panic("not three")
+  sue.send(Server.people.invite("sal", "sal@example.com", :supervisor))
+  for id in [sid_id, id_of(sue, "admin")] { sue.send(Server.people.set_disabled(id, true)) }
+  wait(1m)  // for Sal's invitation
+  sue
+}
+
+type Leaving = disabled | made_dispatcher
+
+fn Leaving.set(self, supervisor: TestClient, id: Str, has_left: Bool) {
+  supervisor.send(match self {
+    :disabled => Server.people.set_disabled(id, has_left)
+    :made_dispatcher => Server.people.set_role(id, if has_left { :dispatcher } else { :manager })
+  })
+}
+
+// Waits for the mail, and checks that each of these people has had one, and nobody else any. No
+// mail may name a keyholder or a number.
+fn check_mailed(since: Checkpoint, names: [Text]) {
+  wait(1m)
+  expect since.outgoing_calls("MAIL").size == names.size
+  for name in names {
+    expect since.outgoing_calls("MAIL {name}@example.com").size == 1
+  }
+
+  for mail in since.outgoing_calls("MAIL") {
+    words: Text = "{mail.header("subject")} {mail.body.cut_text("https://").0}"
+    expect ["Zoe", "Al ", "Al'", "Max", "0142", "0199"].all(it => not words.contains(it))
+  }
+}
+
+test "a flag goes to each active supervisor while the manager has left, and then to her again" {
+  leaving = each(Leaving.disabled, Leaving.made_dispatcher)
+  play(() => {
+    (mill, sue) = (open_mill(), add_supervisors())
+    leaving.set(sue, mill.ann_id, true)
+    expect mill.called() == ["Zoe"]
+    since = checkpoint()
+    mill.flag(mill.zoe, :someone_else)
+    check_mailed(since, ["sue", "sam"])
+    for mail in since.outgoing_calls("MAIL") {
+      expect mail.contains("The Mill") and mail.contains("needs a new manager")
+      expect mail.contains("https://app.example/tonight") and not mail.contains("/buildings/")
+    }
+
+    leaving.set(sue, mill.ann_id, false)
+    since_back = checkpoint()
+    mill.flag(mill.al, :someone_else)
+    check_mailed(since_back, ["ann"])
+  })
+}
