@@ -1,0 +1,103 @@
+// Draws changes to people's accounts and to who has a building, and checks who is told of each
+// flag. Who can act on it is found by signing in and trying, and not from their account's fields.
+import calls { Seen }
+import server/scenarios { TestClient, anonymous, as_user, checkpoint, set_peer, wait }
+import ./account { signed_in }
+import ./buildings
+import ./duty_phone { Mill, open_mill }
+import ./handover { Charge }
+import ./main { play }
+import ./people { id_of, invited }
+import ./roles { Role }
+import ./watch_list
+import ./dispatch
+import ./flags
+
+with scenarios
+
+// Ann starts with the building, Bo is another manager, Sue is a supervisor, and Sal never accepts
+// an invitation to be one. Nothing changes for the first supervisor, or for Dee.
+type Who = ann | bo | sue | sal
+type Change = give_role(Role) | disable | enable | hand_over
+
+// With `in_outage`, the relay is down when the flag is raised, and until that change has been made.
+data Round { first: (Who, Change), in_outage: (Who, Change)? }
+
+type Run { mill: Mill, admin: TestClient }
+
+test "whatever becomes of the accounts, a flag is mailed once to just those who can act on it" (
+  rounds: [Round; 4],
+) {
+  set_time_limit(2m)
+  play(() => {
+    run = Run()
+    for round in rounds {
+      run.make(round.first.0, round.first.1)
+      wait(5s)
+      run.check_flag(round.in_outage)
+    }
+  })
+}
+
+fn Run.new() -> Run {
+  (mill, admin) = (open_mill(), signed_in("admin"))
+  _ = [invited("bo"), invited("sue", :supervisor)]
+  admin.send(Server.people.invite("sal", "sal@example.com", :supervisor))
+  Run { mill, admin }
+}
+
+fn Run.make(self, who: Who, change: Change) {
+  id = id_of(@admin, who.name)
+  match change {
+    :give_role(role) => @admin.send(Server.people.set_role(id, role))
+    :disable | :enable => @admin.send(Server.people.set_disabled(id, change is :disable))
+    :hand_over => {
+      manager_id = copy @admin.send(Server.watch_list.next_day()).rows[0].manager_id
+      seen = Seen.of(Charge { building_id: @mill.id, manager_id })
+      @admin.send(Server.handover.hand_over(seen, id)) catch e { expect e.field == "successor_id" }
+    }
+  }
+}
+
+fn Run.check_flag(self, in_outage: (Who, Change)?) {
+  since = checkpoint()
+  if in_outage is not none { set_peer("smtp", :down, optional: true) }
+  @mill.flag(@mill.zoe, :not_in_service)
+  if in_outage is some((who, change)) {
+    wait(3s)
+    @make(who, change)
+    set_peer("smtp", :ok, optional: true)
+  }
+
+  wait(1m)
+  (names, path) = @who_can_act()
+  expect not names.is_empty()
+  for name in everyone {
+    mails = since.outgoing_calls("MAIL {name}@example.com").filter(it => it.contains("has flagged"))
+    expect mails.size == if names.has(name) { 1 } else { 0 }
+    expect mails.all(it => it.contains("https://app.example{path}"))
+  }
+
+  flag_id = copy @admin.send(Server.dispatch.call_sheet(@mill.id)).flagged[0].flag_id
+  @admin.send(Server.flags.take_back(@mill.id, flag_id))
+}
+
+const everyone: List<Text> = ["admin", "ann", "bo", "dee", "sue", "sal"]
+
+// Returns whoever can open the building's page, or else all who can hand it over, and where they'd
+// go.
+fn Run.who_can_act(self) -> (List<Text>, Text) {
+  var supervisors = List<Text>()
+  for name in everyone {
+    reply = anonymous().post_call(Server.account.sign_in("{name}@example.com", "a-password"))
+    if reply.status() >= 400 { continue }
+    client = as_user(name).with_login(reply)
+    if client.post_call(Server.buildings.one(@mill.id)).status() == 200 {
+      return ([name], "/buildings/{@mill.id}")
+    }
+
+    if client.post_call(Server.people.list()).status() == 200 { supervisors.push(name) }
+  }
+
+  (supervisors, "/tonight")
+}
