@@ -8,7 +8,6 @@ The brief doesn't settle these. Each says what the app does today.
 - **May managers sign themselves up?** No, since a stranger could then list their own number for someone else's address. The center invites them.
 - **Which country's numbers does the center dial?** Comparing the last ten digits suits full North American numbers. Retyping 555-0101 as 1 555-0101, or 0412 345 678 as +61 412 345 678, lifts a flag though it's the same line. Mending only a wrong country code doesn't lift one. With the country as a setting, whole numbers could be compared.
 - **Should the chart draw the hour that's repeated in the fall twice?** It doesn't, so rule 9 can be false for up to an hour a year. At the first 01:50, someone whose hours began at 01:45 is shown as cover "until 06:00", though they drop off the call sheet ten minutes later, for 45 minutes. The sheet is right about who is available now. The alternative is a chart in elapsed time, with days of 23 and 25 hours.
-- **Who should hear of a flag when the manager has left?** Nobody does. A disabled manager gets no mail, and one with another role gets a link that they can't open. A handover mails nobody, and Tonight doesn't mark such a building. Supervisors could be mailed instead.
 - **Should a manager have a limit on buildings or changes?** There's only the server's 100,000 changes a day for each account, and history is kept for good. A hostile manager can add 3,000 of the largest lists in half a minute, and Tonight then takes 13 s to load, though the desk stays quick. A supervisor can disable them, but has to hand each building to a manager to have it removed.
 - **May a supervisor also hold a manager's account?** Nothing stops them from inviting a second address of their own, and handing it a building whose list they can then rewrite. The history shows the handover. A second supervisor could be made to approve it.
 
@@ -36,6 +35,10 @@ The brief doesn't settle these. Each says what the app does today.
 10. A flag holds until the number is corrected or a dispatcher takes it back. It never lands on a number that the dispatcher didn't see.
 11. Nobody is called, or counts as cover, on a number that's flagged as not in service at that building.
 
+### Mail
+12. Every new flag is mailed to someone who can act on it: the building's active manager, or else each active supervisor. Active means neither disabled nor still only invited.
+13. No mail names a keyholder or a number.
+
 ## Other rules
 - Every time is by the center's clock, which is UTC until a supervisor chooses a zone. On the days when the clocks change, hours follow the clock, and the chart and its totals still count 24 hours. So a handover in the lost hour happens at the jump. The repeated hour is covered the same way twice, time away included, and is drawn once.
 - Choosing another zone leaves hours and time away at the same times on the clock.
@@ -43,7 +46,7 @@ The brief doesn't settle these. Each says what the app does today.
 - Hours belong to the day that they start on, and stop just before their end. If they end at the time that they start, they last 24 hours.
 - Time away with no times runs from midnight to midnight. It cuts into a night that began before it, and someone counts again from the moment that it ends. "Back at 00:00" means the end of the last day.
 - Time away can't be added once it has passed, and leaves the list when it's over.
-- A flag only opens a gap where nobody else is available. The manager is told of it either way.
+- A flag only opens a gap where nobody else is available. It's mailed either way.
 - "Not in service" is about the number. It's one flag, which holds for everyone in that building who has the number or is given it later, under any name. Taking it back lifts it from all of them. No flag reaches another building.
 - The other two reasons are about one person. Renaming them never lifts the flag, and adding them again with that number brings it back, under any name that they've had while it was flagged. Anyone else with that number is still called, unless they have one of those names.
 - A correction has to change the last ten digits, and frees only the person who is corrected. Changing back to a flagged number brings the flag back. Someone under two flags stays out until neither holds. Both are shown, either can be taken back first, and the counts of wrong numbers go by people.
@@ -56,3 +59,5 @@ The brief doesn't settle these. Each says what the app does today.
 - A list is due for a check 90 days after it was added, or after its manager last said that it was right. It's still used meanwhile.
 - An open screen shows other people's changes at once, and catches up with the clock within 15 seconds.
 - A manager who is disabled or given another role keeps their buildings, which dispatch still sees, until a supervisor hands them to an active manager.
+- The supervisors' mail about a flag names the building, says that it needs a new manager, and links to Tonight.
+- If a flag's mail has to wait for the relay, it goes to whoever can act on it when it's sent. It's tried for three days.

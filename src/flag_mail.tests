@@ -1,4 +1,6 @@
-import server/scenarios { checkpoint, kill, start, wait }
+import server/rules
+import server/saved_state
+import server/scenarios { checkpoint, kill, run_command, send_sigterm, start, wait }
 import ./account { joined }
 import ./flags { flag_zoe }
 import ./main { play }
@@ -30,5 +32,35 @@ test "the mail still goes if the server is killed just after the flag" {
     start([])
     wait(5m)
     expect not since.outgoing_calls("MAIL ann@example.com").is_empty()
+  })
+}
+
+// The queue as it was when a job held just the building's id.
+data EarlierFlagMails {}
+
+EarlierFlagMails is jobs.Queue { name = "flag_mails" }
+
+fn queue_as_earlier(_program: Str) -> u8 {
+  with saved_state.Store = database.open(state.store_options) {
+    database.change(rules.no_caller(), (db, tx) => {
+      for id in db.buildings.all().keys() { EarlierFlagMails {}.add(edit tx, id, id) }
+    })
+  } catch e {
+    panic("{e}")
+  }
+
+  0
+}
+
+test "a mail that an earlier release left waiting is sent" {
+  play(other_programs: queue_as_earlier, () => {
+    mill = add_mill(joined("ann"))
+    send_sigterm()
+    expect run_command("", program: "earlier").exit_code == 0
+    since = checkpoint()
+    start([])
+    wait(1m)
+    [mail] = since.outgoing_calls("MAIL ann@example.com") else panic("not one mail")
+    expect mail.contains("https://app.example/buildings/{mill.id}")
   })
 }

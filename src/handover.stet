@@ -5,7 +5,7 @@ import ./access
 import ./account
 import ./building { Building }
 import ./history
-import ./roles
+import ./in_charge
 import ./state { State }
 
 // Who had the building when the supervisor decided.
@@ -20,16 +20,11 @@ export mutation hand_over(
 ) {
   opened = access.open(db, user, seen.value.building_id, :hand_over)
   seen.check_unchanged(Charge { building_id: opened.id, manager_id: opened.building.manager_id })
-  if not is_active_manager(tx, successor_id) {
+  if not in_charge.is_active_manager(tx.members, successor_id) {
     fail calls.invalid("Choose a manager who has an active account.", field: "successor_id")
   }
 
   db.buildings.put(opened.id, Building { ..opened.building, manager_id: successor_id })
   successor = account.name_of(db, successor_id)
   history.record(edit db, edit tx, opened.id, "Handed the building to {successor}")
-}
-
-fn is_active_manager(tx: Tx, id: Str) -> Bool {
-  member = tx.members.get(id) else return false
-  roles.with_rank(member.role) is :manager and not member.disabled and not member.invited
 }

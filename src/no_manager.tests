@@ -1,5 +1,5 @@
 // A building whose manager has been disabled, or given another role.
-import server/scenarios { Checkpoint, TestClient, checkpoint, wait }
+import server/scenarios { Checkpoint, TestClient, checkpoint, listen_at, start, wait, write }
 import ./duty_phone { Mill, open_mill }
 import ./main { play }
 import ./people { id_of, invited }
@@ -62,3 +62,41 @@ test "a flag goes to each active supervisor while the manager has left, and then
     check_mailed(since_back, ["ann"])
   })
 }
+
+const full = "452 4.2.2 Mailbox full"
+const gone = "550 5.1.1 No such user"
+const taken = "250 OK"
+
+test "a mailbox that's full or gone doesn't hold up another supervisor's mail, or repeat it" {
+  tries: List<(Text, Text)> = each(
+    [("sue", full), ("sam", taken), ("sue", full), ("sue", taken)],
+    [("sue", gone), ("sam", full), ("sue", gone), ("sam", taken), ("sue", gone)],
+  )
+  play(() => {
+    (mill, sue) = (open_mill(), add_supervisors())
+    sue.send(Server.people.set_disabled(mill.ann_id, true))
+    start(["SMTP=127.0.0.1:2525"])
+    listen_at("relay", 2525)
+    mill.flag(mill.zoe, :not_in_service)
+    for (name, answer) in tries {
+      expect relay_one_mail(answer).contains("<{name}@example.com>")
+    }
+
+    expect write("relay", "220 relay\r\n", 20m)[0].end is :refused
+  })
+}
+
+// The scenes' own relay takes every mail, so this plays one. It returns the line with the
+// recipient.
+fn relay_one_mail(answer: Str) -> Text {
+  for line in ["220 relay", "250 relay"] { _ = say(line) }
+  recipient = say(taken)
+  if say(answer).starts_with("DATA") {
+    for line in ["354 Go on", taken] { _ = say(line) }
+  }
+
+  listen_at("relay", 2525)
+  recipient
+}
+
+fn say(line: Str) -> Text { copy write("relay", "{line}\r\n", 15m)[0].body }
