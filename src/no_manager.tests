@@ -1,6 +1,11 @@
 // A building whose manager has been disabled, or given another role.
+import calls { Seen }
+import test_tabs { css }
 import server/scenarios { Checkpoint, TestClient, checkpoint, listen_at, start, wait, write }
+import ./buildings { add_building }
+import ./dispatch { calls_listed }
 import ./duty_phone { Mill, open_mill }
+import ./handover { Charge }
 import ./main { play }
 import ./people { id_of, invited }
 import ./roles { Role }
@@ -61,6 +66,52 @@ test "a flag goes to each active supervisor while the manager has left, and then
     mill.flag(mill.al, :someone_else)
     check_mailed(since_back, ["ann"])
   })
+}
+
+test "Tonight and the call sheet mark a building for as long as its manager has left"
+    with test_tabs {
+  (leaving, is_handed_over) = (each(Leaving.disabled, Leaving.made_dispatcher), each(false, true))
+  play(() => {
+    (mill, (bo, bo_id)) = (open_mill(), invited("bo"))
+    sue = add_supervisors()
+    yard = add_building(bo, "Yard")
+    mill.flag(mill.al, :someone_else)
+    (tonight, desk) = (mill.dee.open_tab("/tonight"), mill.dee.open_tab("/dispatch/{mill.id}"))
+    expect not tonight.is_visible(mark) and not desk.is_visible(mark)
+
+    leaving.set(sue, mill.ann_id, true)
+    wait(3s)
+    expect tonight.texts(css("tbody tr")) == [
+      "Yard 1 Race Street Nobody now 24 h – bo",
+      "The Mill 1 Race Street Nobody from 06:00 tomorrow 12 h 1 ann No active manager",
+    ]
+    expect desk.texts(css(".kept-by")) == ["No active manager Last checked on Mon Jan 11, 20:00."]
+    expect desk.is_visible("Flagged, and waiting for a new manager")
+      and calls_listed(desk) == ["Zoe"]
+    expect not mill.dee.open_tab("/dispatch/{yard}").is_visible(mark)
+
+    if is_handed_over {
+      sue.send(handing_over(mill, bo_id))
+    } else {
+      leaving.set(sue, mill.ann_id, false)
+    }
+
+    wait(3s)
+    expect not tonight.is_visible(mark) and not desk.is_visible(mark)
+    expect desk.has_text(
+      css(".kept-by"),
+      "{if is_handed_over { "bo" } else { "ann" }} keeps this list.",
+    )
+  })
+}
+
+const mark = "No active manager"
+
+fn handing_over(mill: Mill, successor_id: Str) -> calls.ExportCall<()> {
+  Server.handover.hand_over(
+    Seen.of(Charge { building_id: mill.id, manager_id: mill.ann_id }),
+    successor_id,
+  )
 }
 
 const full = "452 4.2.2 Mailbox full"
