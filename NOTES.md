@@ -57,7 +57,7 @@ The brief doesn't settle these. Each says what the app does today.
 - A building has up to 30 keyholders, each with up to 21 lines of hours and 50 absences. With those that ended in the last 26 hours, they can have 100.
 - The desk's search ignores case, accents and punctuation. Enter opens a building only if it's the one match, each typed word begins one of its words, and each typed number is whole.
 - A list is due for a check 90 days after it was added, or after its manager last said that it was right. It's still used meanwhile.
-- An open screen shows other people's changes at once, and catches up with the clock within 15 seconds.
-- A manager who is disabled or given another role keeps their buildings, which dispatch still sees, until a supervisor hands them to an active manager.
+- An open screen shows other people's changes at once, or within 2 seconds if they're to an account, and catches up with the clock within 15 seconds.
+- A manager who is disabled or given another role keeps their buildings, which dispatch still sees, until a supervisor hands them to an active manager. Their keyholders are called as usual, and Tonight and the call sheet mark them "No active manager". The mark also goes if that manager is an active manager again.
 - The supervisors' mail about a flag names the building, says that it needs a new manager, and links to Tonight.
 - If a flag's mail has to wait for the relay, it goes to whoever can act on it when it's sent. It's tried for three days.

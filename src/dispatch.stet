@@ -8,11 +8,12 @@ import ./building { Premises }
 import ./center
 import ./cover
 import ./flags { Report }
+import ./in_charge
 import ./meaning
 import ./outlook { end_of_outlook }
 import ./roles { Role }
 import ./roster { Entry }
-import ./state { State }
+import ./state { State, database }
 
 pub data Place { key id: Text, name: Text, address: Text, available: Int }
 
@@ -57,6 +58,17 @@ fn place_of(db: State, opened: Opened, now: Minute) -> Place {
   }
 }
 
+// Returns the ids of those who have a building, but aren't an active manager. This is apart from
+// the screens' own queries, since one that takes `db` can't read the accounts.
+export query inactive_managers(user: User) -> List<Text> {
+  claim succeeds == (user.role >= Role.dispatcher.rank())
+
+  access.check_role(user, :dispatch)
+  buildings = database.state().buildings
+  inactive = database.members().list().items.filter(it => not in_charge.is_active(it, :manager))
+  inactive.map(it => it.id).filter(id => buildings.count_by(it => it.manager, id) > 0)
+}
+
 // `until` is none if they're available for as far ahead as the chart goes.
 pub data Contact { key id: Text, name: Text, phone: Text, note: Text, until: Minute? }
 
@@ -65,6 +77,7 @@ pub data Relief { name: Text, from: Minute }
 
 pub data CallSheet {
   premises: Premises,
+  manager_id: Text,
   manager: Text,
   checked_at: Minute,
   now: Minute,
@@ -99,6 +112,7 @@ export query call_sheet(user: User, db: State, now: Now, building_id: Text) -> C
   proof contacts_are_the_calling_order(db, building_id, entries, contacts, minute)
   CallSheet {
     premises: opened.building.premises,
+    manager_id: opened.building.manager_id,
     manager: account.name_of(db, opened.building.manager_id),
     checked_at: center.minute_of(db, opened.building.checked_at),
     now: minute,

@@ -78,8 +78,11 @@ fn Run.check_flag(self, in_outage: (Who, Change)?) {
     expect mails.all(it => it.contains("https://app.example{path}"))
   }
 
-  flag_id = copy @admin.send(Server.dispatch.call_sheet(@mill.id)).flagged[0].flag_id
-  @admin.send(Server.flags.take_back(@mill.id, flag_id))
+  // Dispatch is told of this building's manager if they can't act, and of nobody else's account.
+  sheet = @mill.dee.send(Server.dispatch.call_sheet(@mill.id))
+  inactive = @mill.dee.send(Server.dispatch.inactive_managers())
+  expect inactive == if path == "/tonight" { [sheet.manager_id] } else { [] }
+  @mill.dee.send(Server.flags.take_back(@mill.id, sheet.flagged[0].flag_id))
 }
 
 const everyone: List<Text> = ["admin", "ann", "bo", "dee", "sue", "sal"]

@@ -8,7 +8,7 @@ import ../../src/dispatch { CallSheet, Contact }
 import ../../src/flags { Dialed }
 import ./flagging { FlagDialog, FlaggedList, WrongCall }
 
-pub view Sheet(building_id: Text, sheet: CallSheet) {
+pub view Sheet(building_id: Text, sheet: CallSheet, has_manager: Bool) {
   // This is a copy, so that the dialog stays open if that person's hours end meanwhile.
   var flagging: WrongCall? = none
 
@@ -40,15 +40,18 @@ pub view Sheet(building_id: Text, sheet: CallSheet) {
     <p class="relief">"Nobody is due in the coming two weeks."</p>
   }
   if not sheet.flagged.is_empty() {
-    <FlaggedList building_id={building_id} reports={sheet.flagged}/>
+    <FlaggedList building_id={building_id} reports={sheet.flagged} has_manager={has_manager}/>
   }
   <small class="kept-by muted">
-    "{sheet.manager} keeps this list. Last checked on {past_text(sheet.checked_at, sheet.now)}."
+    if has_manager { "{sheet.manager} keeps this list." } else { <NoActiveManager/> }
+    " Last checked on {past_text(sheet.checked_at, sheet.now)}."
   </small>
   if @flagging is some(call) {
     <FlagDialog building_id={building_id} call={call} on.close={@flagging = none}/>
   }
 }
+
+pub view NoActiveManager() { <span class="badge warning">"No active manager"</span> }
 
 view ContactRow(contact: Contact, now: Minute, on.flag: WrongCall) {
   live decision = calls.deciding_on(Dialed { keyholder_id: contact.id, phone: contact.phone })

@@ -67,8 +67,9 @@ view DispatchScreen() at "/dispatch" in Desk {
 
 view CallScreen(id: Text) at "/dispatch/{id}" in Desk {
   live sheet = await Server.dispatch.call_sheet(id)
+  live inactive = await Server.dispatch.inactive_managers()
 
   <title>{@sheet.premises.name}</title>
   <a class="back" href="/dispatch">"← All buildings"</a>
-  <Sheet building_id={id} sheet={@sheet}/>
+  <Sheet building_id={id} sheet={@sheet} has_manager={not @inactive.has(@sheet.manager_id)}/>
 }

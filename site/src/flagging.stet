@@ -46,7 +46,7 @@ pub view FlagDialog(building_id: Text, call: WrongCall, on.close) {
   </Dialog>
 }
 
-pub view FlaggedList(building_id: Text, reports: List<Report>) {
+pub view FlaggedList(building_id: Text, reports: List<Report>, has_manager: Bool) {
   fn take_back(report: Report) {
     detail = taking_back_text(report, reports)
     if await dialog.confirm("Take this flag back?", detail, accept: "Yes, the number is right") {
@@ -54,7 +54,7 @@ pub view FlaggedList(building_id: Text, reports: List<Report>) {
     }
   }
 
-  <h2>"Flagged, and waiting for the manager"</h2>
+  <h2>"Flagged, and waiting for {if has_manager { "the" } else { "a new" }} manager"</h2>
   <ul class="list" aria-label="Flagged numbers">
     for report in reports key "{report.keyholder_id} {report.flag_id}" {
       reason = if has_another(report, reports) { " ({report.problem.label})" } else { "" }

@@ -3,13 +3,16 @@ import extra/data_table { DataTable }
 import ../../share/wall_clock { Minute, minutes_per_day }
 import ../../share/wording { duration_text, when_text }
 import ../../src/account
+import ../../src/dispatch
 import ../../src/roles { Role }
 import ../../src/watch_list { Row }
+import ./call_sheet { NoActiveManager }
 import ./handing_over { HandOverDialog }
 import ./shell { Shell }
 
 view WatchScreen() at "/tonight" in Shell {
   live watch = await Server.watch_list.next_day()
+  live inactive = await Server.dispatch.inactive_managers()
   live me = await Server.account.me()
   live columns = columns_for(@me.role)
   live table =
@@ -48,6 +51,7 @@ view WatchScreen() at "/tonight" in Shell {
         </button>
         else => <div class="two-lines">
           <span>{row.manager}</span>
+          if @inactive.has(row.manager_id) { <NoActiveManager/> }
           if row.is_check_due { <small class="warning">"List is due for a check"</small> }
         </div>
       }
