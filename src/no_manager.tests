@@ -1,14 +1,16 @@
 // A building whose manager has been disabled, or given another role.
-import calls { Seen }
+import calls { Edit, Seen }
 import test_tabs { css }
 import server/scenarios { Checkpoint, TestClient, checkpoint, listen_at, start, wait, write }
+import ./account { signed_in }
 import ./buildings { add_building }
 import ./dispatch { calls_listed }
 import ./duty_phone { Mill, open_mill }
 import ./handover { Charge }
 import ./main { play }
 import ./people { id_of, invited }
-import ./roles { Role }
+import ./zones { set_clock }
+import ./flags
 
 with scenarios
 
@@ -102,6 +104,58 @@ test "Tonight and the call sheet mark a building for as long as its manager has 
       css(".kept-by"),
       "{if is_handed_over { "bo" } else { "ann" }} keeps this list.",
     )
+  })
+}
+
+test "a handover mails the new manager, who then hears of each flag" with test_tabs {
+  play(() => {
+    (mill, (bo, bo_id)) = (open_mill(), invited("bo"))
+    sue = add_supervisors()
+    sue.send(Server.people.set_disabled(mill.ann_id, true))
+    mill.flag(mill.zoe, :someone_else)
+    wait(1m)
+
+    since = checkpoint()
+    expect sue.send(handing_over(mill, mill.ann_id)) fails e and e.kind is :invalid
+    expect mill.dee.send(handing_over(mill, bo_id)) fails e and e.kind is :forbidden
+    check_mailed(since, [])
+    sue.send(handing_over(mill, bo_id))
+    expect sue.send(handing_over(mill, bo_id)) fails e and e.code == "changed_elsewhere"
+    check_mailed(since, ["bo"])
+    mail = copy since.outgoing_calls("MAIL")[0].body
+    expect mail.contains("The Mill") and mail.contains("It has a number to correct.")
+    link = mail.cut_text("https://app.example").1 else panic("there's no link")
+    expect bo.open_tab(link.trim()).texts(css("h1")) == ["The Mill"]
+
+    set_clock("2027-01-12T07:00:00Z")
+    on_tuesday = checkpoint()
+    mill.flag(mill.al, :someone_else)
+    check_mailed(on_tuesday, ["bo"])
+  })
+}
+
+test "a handover's mail only speaks of numbers that are still to be corrected" {
+  is_corrected = each(false, true)
+  play(() => {
+    (mill, (_, bo_id)) = (open_mill(), invited("bo"))
+    mill.flag(mill.zoe, :not_in_service)
+    for person in [copy mill.zoe, copy mill.al] {
+      correction = Edit.of(person.details.phone, "217-555-0143")
+      if is_corrected {
+        _ = mill.ann.send(Server.flags.correct(mill.id, person.id, correction))
+      }
+    }
+
+    wait(1m)
+    since = checkpoint()
+    signed_in("admin").send(handing_over(mill, bo_id))
+    check_mailed(since, ["bo"])
+    mail = copy since.outgoing_calls("MAIL")[0].body
+    expect if is_corrected {
+      not mail.contains("correct")
+    } else {
+      mail.contains("It has numbers to correct.")
+    }
   })
 }
 
