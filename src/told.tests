@@ -1,5 +1,6 @@
 // Draws changes to people's accounts and to who has a building, and checks who is told of each
-// flag. Who can act on it is found by signing in and trying, and not from their account's fields.
+// handover and flag. Who can act is found by signing in and trying, and not from an account's
+// fields.
 import calls { Seen }
 import server/scenarios { TestClient, anonymous, as_user, checkpoint, set_peer, wait }
 import ./account { signed_in }
@@ -32,8 +33,7 @@ test "whatever becomes of the accounts, a flag is mailed once to just those who 
   play(() => {
     run = Run()
     for round in rounds {
-      run.make(round.first.0, round.first.1)
-      wait(5s)
+      run.check_change(round.first.0, round.first.1)
       run.check_flag(round.in_outage)
     }
   })
@@ -43,10 +43,23 @@ fn Run.new() -> Run {
   (mill, admin) = (open_mill(), signed_in("admin"))
   _ = [invited("bo"), invited("sue", :supervisor)]
   admin.send(Server.people.invite("sal", "sal@example.com", :supervisor))
+  wait(10s)  // for that invitation
   Run { mill, admin }
 }
 
-fn Run.make(self, who: Who, change: Change) {
+// Whoever is handed the building is told, and no other change mails anyone.
+fn Run.check_change(self, who: Who, change: Change) {
+  since = checkpoint()
+  is_made = @make(who, change)
+  wait(10s)
+  mails = since.outgoing_calls("MAIL")
+  expect mails.size == if is_made and change is :hand_over { 1 } else { 0 }
+  expect mails == since.outgoing_calls("MAIL {who.name}@example.com")
+  expect mails.all(it => it.contains("https://app.example/buildings/{@mill.id}"))
+}
+
+// Returns false if it's refused.
+fn Run.make(self, who: Who, change: Change) -> Bool {
   id = id_of(@admin, who.name)
   match change {
     :give_role(role) => @admin.send(Server.people.set_role(id, role))
@@ -54,9 +67,14 @@ fn Run.make(self, who: Who, change: Change) {
     :hand_over => {
       manager_id = copy @admin.send(Server.watch_list.next_day()).rows[0].manager_id
       seen = Seen.of(Charge { building_id: @mill.id, manager_id })
-      @admin.send(Server.handover.hand_over(seen, id)) catch e { expect e.field == "successor_id" }
+      @admin.send(Server.handover.hand_over(seen, id)) catch e {
+        expect e.field == "successor_id"
+        return false
+      }
     }
   }
+
+  true
 }
 
 fn Run.check_flag(self, in_outage: (Who, Change)?) {
@@ -65,7 +83,7 @@ fn Run.check_flag(self, in_outage: (Who, Change)?) {
   @mill.flag(@mill.zoe, :not_in_service)
   if in_outage is some((who, change)) {
     wait(3s)
-    @make(who, change)
+    _ = @make(who, change)
     set_peer("smtp", :ok, optional: true)
   }
 
