@@ -60,4 +60,5 @@ The brief doesn't settle these. Each says what the app does today.
 - An open screen shows other people's changes at once, or within 2 seconds if they're to an account, and catches up with the clock within 15 seconds.
 - A manager who is disabled or given another role keeps their buildings, which dispatch still sees, until a supervisor hands them to an active manager. Their keyholders are called as usual, and Tonight and the call sheet mark them "No active manager". The mark also goes if that manager is an active manager again.
 - The supervisors' mail about a flag names the building, says that it needs a new manager, and links to Tonight.
-- If a flag's mail has to wait for the relay, it goes to whoever can act on it when it's sent. It's tried for three days.
+- A handover mails the new manager the building's name and a link to it, and says so if anyone on its list was flagged then.
+- Mail that has to wait for the relay is tried for three days. A flag's goes to whoever can act on it when it's sent, and a handover's is dropped if they're no longer that building's active manager.

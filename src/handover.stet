@@ -4,8 +4,10 @@ import server/backend { Tx, User }
 import ./access
 import ./account
 import ./building { Building }
+import ./handover_mail { HandoverMail }
 import ./history
 import ./in_charge
+import ./roster
 import ./state { State }
 
 // Who had the building when the supervisor decided.
@@ -27,4 +29,10 @@ export mutation hand_over(
   db.buildings.put(opened.id, Building { ..opened.building, manager_id: successor_id })
   successor = account.name_of(db, successor_id)
   history.record(edit db, edit tx, opened.id, "Handed the building to {successor}")
+  flagged = roster.entries(db, opened).count(entry => entry.is_flagged())
+  handover_mail.queue(edit tx, HandoverMail {
+    building_id: opened.id,
+    manager_id: successor_id,
+    flagged,
+  })
 }

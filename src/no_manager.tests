@@ -1,7 +1,9 @@
 // A building whose manager has been disabled, or given another role.
 import calls { Edit, Seen }
 import test_tabs { css }
-import server/scenarios { Checkpoint, TestClient, checkpoint, listen_at, start, wait, write }
+import server/scenarios {
+  Checkpoint, TestClient, checkpoint, kill, listen_at, set_peer, start, wait, write,
+}
 import ./account { signed_in }
 import ./buildings { add_building }
 import ./dispatch { calls_listed }
@@ -156,6 +158,22 @@ test "a handover's mail only speaks of numbers that are still to be corrected" {
     } else {
       mail.contains("It has numbers to correct.")
     }
+  })
+}
+
+test "a handover's mail outlasts an outage and a crash, unless the building has moved on" {
+  play(() => {
+    (mill, (_, bo_id), (_, cy_id)) = (open_mill(), invited("bo"), invited("cy"))
+    (admin, since) = (signed_in("admin"), checkpoint())
+    set_peer("smtp", :down)
+    admin.send(handing_over(mill, bo_id))
+    seen = Seen.of(Charge { building_id: mill.id, manager_id: bo_id })
+    admin.send(Server.handover.hand_over(seen, cy_id))
+    wait(5s)
+    kill()
+    set_peer("smtp", :ok)
+    start([])
+    check_mailed(since, ["cy"])
   })
 }
 

@@ -10,6 +10,7 @@ import ./dispatch
 import ./flag_mail
 import ./flags
 import ./handover
+import ./handover_mail
 import ./history
 import ./keyholders
 import ./outlook
@@ -44,6 +45,7 @@ pub fn add(edit router: backend.Router) {
   router.background(() => account_mail.send_codes(database))
   router.background(() => account_mail.send_links(database))
   router.background(() => flag_mail.send_queued())
+  router.background(() => handover_mail.send_queued())
 }
 
 // Says who sent each request.

@@ -1,0 +1,50 @@
+// Tells a manager by email that they've been handed a building.
+import json { Json }
+import server/backend { Tx }
+import server/jobs
+import ./in_charge
+import ./mail_settings { Mailer }
+import ./state { database }
+
+// `flagged` counts the people who were flagged at the handover, since a job can't read their rows.
+pub data HandoverMail { building_id: Text, manager_id: Text, flagged: Int }
+
+pub HandoverMail is Json { is_saved = true }
+
+data HandoverMails {}
+
+HandoverMails is jobs.Queue {
+  name = "handover_mails"
+  Value = HandoverMail
+}
+
+pub fn queue(edit tx: Tx, job: HandoverMail) { HandoverMails {}.add(edit tx, job.building_id, job) }
+
+// Sends the queued mail until the server stops. account_mail.stet logs any fault in the settings.
+pub fn send_queued() {
+  (mailer, site_url) = (mail_settings.mailer(), mail_settings.site_url()) catch _ { return }
+  HandoverMails {}.run_calls(database, :one_peer, job => send(mailer, site_url, job.value))
+}
+
+fn send(mailer: Mailer, site_url: Href, job: HandoverMail) {
+  building = database.state().buildings.get(job.building_id) else return
+  manager = database.members().get(job.manager_id) else return
+
+  // If the mail had to wait, they may no longer be able to open its link.
+  if manager.id != building.manager_id or not in_charge.is_active(manager, :manager) { return }
+  link: Href = "{site_url}/buildings/{job.building_id}"
+  text: Text = """
+    Fire dispatch has made you the manager of the keyholder list for {building.premises.name}.
+    {next_step(job.flagged)}
+
+    {link}
+    """
+
+  jobs.require_sent(mailer.try_send(manager.name, "You have a new keyholder list to keep", text))
+}
+
+table next_step(flagged: Int) -> Str {
+  0    => "You can see it here:"
+  1    => "It has a number to correct. That person won't be called until you do:"
+  else => "It has numbers to correct. Those people won't be called until you do:"
+}
