@@ -1,5 +1,6 @@
 // Flags on a number that several keyholders share. Every answer here was worked out by hand.
 import calls { Edit, Seen }
+import tasks
 import test_tabs { css }
 import time { Date }
 import server/scenarios { TestClient, checkpoint, kill, start, stored_rows, wait }
@@ -9,7 +10,7 @@ import ./buildings { add_building }
 import ./cover { Gap }
 import ./dispatch { CallSheet, Relief, calls_listed }
 import ./flag { Problem }
-import ./flags { Dialed }
+import ./flags { Delay, Dialed }
 import ./history
 import ./keyholders { Listed, details_of }
 import ./main { play }
@@ -161,6 +162,31 @@ test "a report of a dead number counts after another reason, and only once" {
     expect mill.flagged() == ["Zoe", "Al"]
     wait(1m)
     expect mill.flags_in_history() == flags and since.outgoing_calls("MAIL").size == flags
+  })
+}
+
+test "three reports at once leave one flag on the dead number, and one mail for each flag" (
+  delays_ms: [Delay; 3],
+) {
+  play(() => {
+    (mill, (eve, _)) = (open_mill(), invited("eve", :dispatcher))
+    since = checkpoint()
+    reports = [
+      mill.flagging(mill.zoe, :someone_else),
+      mill.flagging(mill.zoe, :not_in_service),
+      mill.flagging(mill.al, :not_in_service),
+    ]
+    replies = simulate(only: [], () => tasks.map_index(3, i => {
+      wait(1ms * delays_ms[i])
+      if i == 0 { mill.dee.post_call(reports[i]) } else { eve.post_call(reports[i]) }
+    }))
+
+    expect replies.all(it => it.status() == 200) and mill.flagged() == ["Zoe", "Al"]
+    wait(1m)
+    flags = Set.of(mill.sheet().flagged.map(it => it.flag_id)).size
+    expect mill.flags_in_history() == flags and since.outgoing_calls("MAIL").size == flags
+    mill.take_back("Al", :not_in_service)
+    expect mill.flagged() == if flags == 2 { ["Zoe"] } else { [] }
   })
 }
 

@@ -160,7 +160,7 @@ test "a flag that arrives after a correction doesn't land on the new number" {
 }
 
 // A change takes about 8 ms, so calls that start this far apart can overlap or follow on.
-type Delay = Int where 0 <= it <= 30
+pub type Delay = Int where 0 <= it <= 30
 
 test "however two flags and a correction race, they end as if they had come one at a time" (
   delays_ms: [Delay; 3],

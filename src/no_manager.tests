@@ -1,5 +1,6 @@
 // A building whose manager has been disabled, or given another role.
 import calls { Edit, Seen }
+import tasks
 import test_tabs { css }
 import server/scenarios {
   Checkpoint, TestClient, checkpoint, kill, listen_at, set_peer, start, wait, write,
@@ -12,7 +13,7 @@ import ./handover { Charge }
 import ./main { play }
 import ./people { id_of, invited }
 import ./zones { set_clock }
-import ./flags
+import ./flags { Delay }
 
 with scenarios
 
@@ -174,6 +175,29 @@ test "a handover's mail outlasts an outage and a crash, unless the building has 
     set_peer("smtp", :ok)
     start([])
     check_mailed(since, ["cy"])
+  })
+}
+
+test "however a flag and a handover race, the new manager is told of the number" (
+  delays_ms: [Delay; 2],
+) {
+  play(() => {
+    (mill, (_, bo_id), admin) = (open_mill(), invited("bo"), signed_in("admin"))
+    admin.send(Server.people.set_disabled(mill.ann_id, true))
+    since = checkpoint()
+    replies = simulate(only: [], () => tasks.map_index(2, i => {
+      wait(1ms * delays_ms[i])
+      if i == 0 {
+        mill.dee.post_call(mill.flagging(mill.zoe, :other))
+      } else {
+        admin.post_call(handing_over(mill, bo_id))
+      }
+    }))
+
+    wait(1m)
+    expect replies.all(it => it.status() == 200)
+      and since.outgoing_calls("MAIL ann@example.com").is_empty()
+    expect since.outgoing_calls("MAIL bo@example.com").any(it => it.contains("correct"))
   })
 }
 
