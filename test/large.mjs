@@ -98,6 +98,21 @@ try {
   assert.equal(places.filter(it => it.name != "Scattered" && it.available == 1).length, cityBuildings);
   const { rows } = await timed(supervisor, "watch_list/next_day");
   assert.deepEqual(rows.filter(it => it.gaps.length).map(it => it.minutes_uncovered), [1440 - 630]);
+
+  // All thirty share a number, and each has a flag of their own too. Their manager has left.
+  const listed = (await manager("keyholders/list", { building_id })).map(it => it.listed.id);
+  const { manager_id } = rows[0];
+  await supervisor("people/set_disabled", { id: manager_id, is_disabled: true });
+  assert.deepEqual(await timed(supervisor, "dispatch/inactive_managers"), [manager_id]);
+  const report = (keyholder_id, problem) => {
+    return { building_id, seen: { keyholder_id, phone: "555-0100" }, problem, note: "" };
+  };
+  for (const id of listed) await supervisor("flags/raise", report(id, "other"));
+  await timed(supervisor, "flags/raise", report(listed[0], "not_in_service"));
+  assert.equal((await timed(supervisor, "dispatch/call_sheet", { building_id })).flagged.length, 60);
+  const tonight = await timed(supervisor, "watch_list/next_day");
+  assert.deepEqual(tonight.rows.filter(it => it.flagged).map(it => it.flagged), [30]);
+  await eventually(() => log.match(/\/tonight/g)?.length == 31);
 } finally {
   server.kill();
 }
