@@ -1,15 +1,7 @@
 # Notes
 
 ## Open questions
-The brief doesn't settle these. Each says what the app does today.
-- **Should a dispatcher get off-duty numbers as a last resort?** They don't. When nobody is available, they're told who is next and from when.
-- **What if a flagged number was right after all?** The manager can't overrule a flag. A dispatcher has to take it back.
-- **Should the center approve a new building?** It doesn't. An invited manager may add any name and address, and two managers may list the same one. Dispatch then sees both.
-- **May managers sign themselves up?** No, since a stranger could then list their own number for someone else's address. The center invites them.
-- **Which country's numbers does the center dial?** Comparing the last ten digits suits full North American numbers. Retyping 555-0101 as 1 555-0101, or 0412 345 678 as +61 412 345 678, lifts a flag though it's the same line. Mending only a wrong country code doesn't lift one. With the country as a setting, whole numbers could be compared.
-- **Should the chart draw the hour that's repeated in the fall twice?** It doesn't, so rule 9 can be false for up to an hour a year. At the first 01:50, someone whose hours began at 01:45 is shown as cover "until 06:00", though they drop off the call sheet ten minutes later, for 45 minutes. The sheet is right about who is available now. The alternative is a chart in elapsed time, with days of 23 and 25 hours.
-- **Should a manager have a limit on buildings or changes?** There's only the server's 100,000 changes a day for each account, and history is kept for good. A hostile manager can add 3,000 of the largest lists in half a minute, and Tonight then takes 13 s to load, though the desk stays quick. A supervisor can disable them, but has to hand each building to a manager to have it removed.
-- **May a supervisor also hold a manager's account?** Nothing stops them from inviting a second address of their own, and handing it a building whose list they can then rewrite. The history shows the handover. A second supervisor could be made to approve it.
+None.
 
 ## Rules that must always hold
 
@@ -62,3 +54,13 @@ The brief doesn't settle these. Each says what the app does today.
 - The supervisors' mail about a flag names the building, says that it needs a new manager, and links to Tonight.
 - A handover mails the new manager the building's name and a link to it, and says so if anyone on its list was flagged then.
 - Mail that has to wait for the relay is tried for three days. A flag's goes to whoever can act on it when it's sent, and a handover's is dropped if they're no longer that building's active manager.
+
+### Settled by the owner
+- Dispatch gets no off-duty numbers. When nobody is available, they're told who is next and from when.
+- A manager can't overrule a flag. A dispatcher has to take it back.
+- The center doesn't approve buildings. An invited manager may add any name and address, and if two list the same one, dispatch sees both.
+- Managers don't sign themselves up. The center invites them.
+- The center dials North American numbers, so the last ten digits are compared. README.md gives that limit.
+- The fall's repeated hour is drawn once, since gaps and "until" go by minutes on the clock, as rule 9 does. README.md gives that limit.
+- Managers are invited and trusted, so there's no limit on their buildings.
+- A supervisor may hold a manager's account too, since the history shows each handover.

@@ -3,10 +3,14 @@
 A fire dispatch center's list of who can unlock each building after an alarm.
 
 - **Managers** list their keyholders in calling order, with weekly hours and time away. They see the coming two weeks, with every gap marked and explained.
-- **Dispatchers** pick a building and get the people available now. They can flag a wrong number, which stops counting as cover, and the manager is emailed.
-- **Supervisors** work as dispatchers, invite everyone, and hand a building to a new manager. They can demote or disable each other.
+- **Dispatchers** pick a building and get the people available now. They can flag a wrong number, which stops counting as cover, and the manager is emailed. If it's not in service, that goes for everyone in the building who has it.
+- **Supervisors** work as dispatchers, invite everyone, and hand a building to a new manager, who is emailed. They get the mail about flags at a building with no active manager. They can demote or disable each other.
 
-NOTES.md has the rules, and the questions that are still open.
+NOTES.md has the rules.
+
+## Its limits
+- **Numbers are compared by their last ten digits,** which suits full North American numbers. Retyping 555-0101 as 1 555-0101, or 0412 345 678 as +61 412 345 678, lifts a flag though it's the same line. Mending only a wrong country code doesn't lift one.
+- **The hour that's repeated in the fall is drawn once,** since gaps and "until" go by minutes on the clock. At the first 01:50, someone whose hours began at 01:45 is shown as cover "until 06:00", though they drop off the call sheet ten minutes later, for 45 minutes. The sheet is always right about who is available now.
 
 ## Starting it
 It's written in Stet, and needs Node 22.15 or later.
@@ -26,7 +30,9 @@ The proofs about cover run from the saved rows to the answer that the server giv
 - **A dispatcher's call sheet** has everyone who is within their hours, not away and not flagged, and nobody else. Each comes once, in the saved order, with their saved name, number and note. If there's nobody, the wait that it gives is right. It has that building's name, address and directions. The directory has every building, under its own name and address, and its count is zero for just those with nobody available (src/dispatch.stet).
 - **The gaps** in a manager's two weeks, on their first screen and in dispatch's next 24 hours have every minute with nobody available, and no other. The stretches that the chart is drawn from give each person's status for every minute (src/outlook.stet, src/watch_list.stet).
 - **Those screens are never refused** to someone who may see them, unless the server runs out of time, and the lists of buildings leave none out.
-- **A flag** holds for just its own number, going by the last ten digits, however it's punctuated, and for just the ids and names that are saved for it. Flagging someone takes effect, only saves that person and the number that the dispatcher saw, and leaves the other flags. Taking a flag back leaves the others. Editing someone never lifts their flag unless it changes that number, and it would still hold if they were then added again. A correction to a number that's flagged for them is refused (share/phone.stet, src/flag.stet, src/flags.stet, src/roster.stet). This covers today's ways to edit a keyholder. A later one is checked at run time (below).
+- **A flag** holds for just its own number, going by the last ten digits, however it's punctuated, and in just its own building. Unless it says "Not in service", it holds for just the ids and names that are saved for it. Flagging someone takes effect, only saves that person and the number that the dispatcher saw, and leaves the other flags. Taking a flag back leaves the others. Editing someone never lifts their flag unless it changes that number, and it would still hold if they were then added again. A correction to a number that's flagged for them is refused (share/phone.stet, src/flag.stet, src/flags.stet, src/roster.stet). This covers today's ways to edit a keyholder. A later one is checked at run time (below).
+- **A number that's flagged as not in service** is never one to call on that building's sheet, and nobody there counts as cover while they have it, whatever their name. Once such a report is accepted, the number has that flag, whatever other flags there were (src/meaning.stet, src/dispatch.stet, src/flags.stet).
+- **Who is chosen to hear of a flag,** from a list of the accounts, is the building's manager if they're an active manager, and otherwise every active supervisor. Nobody else is chosen, and someone is whenever there's an active supervisor (src/in_charge.stet). Sending them the mail is only tested.
 - **Adding, editing or removing a keyholder** changes nobody else's saved details, place or time away. Someone who is added has the details that were sent, an edit saves the details that it reports, a correction changes no detail but the number, and someone who is removed is gone (src/keyholders.stet, src/flags.stet).
 - **Time away** that's added keeps that person from being available for all of it. Editing or reordering keyholders never loses any, and nor does adding or canceling another trip, until it has been over for 26 hours. Canceling a trip removes it (src/absences.stet, src/roster.stet).
 - **What a building's keyholders, flags and history say** can only be read through one function, apart from the rules that check a change. It lets in just that building's manager, dispatchers and supervisors (src/access.stet).
@@ -37,18 +43,20 @@ The proofs take the word of Stet's libraries for the store, who is signed in, an
 
 ## What's checked at run time
 - Only a supervisor sets someone else's name (src/state.stet).
-- No change, by any route, renames someone who keeps a flagged number without saving that name for the flag (src/rules.stet).
+- No change, by any route, renames someone who keeps a flagged number without saving that name for the flag, unless it's a flag for everyone on the number (src/rules.stet).
 
 ## What's only tested
-src/agreement.tests draws runs of adds, edits, moves, time away, flags, corrections, waits and restarts, in several zones and across changes of the clocks. After each step it holds the answer for each screen about cover against a plain model, and the call sheet against the chart. src/zones.tests has cases that were worked out by hand.
+src/agreement.tests draws runs of adds, edits, moves, time away, flags, corrections, waits and restarts, in several zones and across changes of the clocks. After each step it holds the answer for each screen about cover against a plain model, and the call sheet against the chart. src/told.tests draws changes to accounts, handovers and outages of the relay, and checks who is mailed. src/zones.tests, src/duty_phone.tests and src/no_manager.tests have cases that were worked out by hand.
 
 - Turning the present moment into the center's time, and typed dates into time away.
 - That adding or moving someone saves the place that the manager chose, that an edit saves what was typed, and that a valid change is accepted.
 - The counts and totals, each gap's reason, who is named as next, the "until" on the call sheet, the manager's list of keyholders, and the lists of flagged numbers.
 - That a flag outlasts a longer run of renaming someone, removing them and adding them again, and that it learns nobody else's name.
+- That a repeated report adds no second flag or mail, and that an earlier release's flags and waiting mail still work.
+- Which buildings are marked "No active manager".
 - That one building's rows stop growing, whatever its manager repeats, apart from its history (src/growth.tests).
 - That a manager learns nothing of another's building by trying to change it, and that a dispatcher isn't sent the number of someone who is off duty or away, unless it's flagged.
-- Everything on the page, including how the chart is drawn, the desk's search and the links that dial a number. Also the mail, the history's wording and the accounts.
+- Everything on the page, including how the chart is drawn, the desk's search and the links that dial a number. Also the mail, which can arrive twice after a crash, the history's wording and the accounts.
 - Stale screens, people acting at once, lost replies, crashes and restarts.
 
 ## Finding your way
