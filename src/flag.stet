@@ -48,8 +48,9 @@ pub fn Flag.holds_for(self, aliases: [Alias], keyholder_id: Str, details: Detail
       }))
 }
 
-// Whether a new report would add nothing to this flag, which holds for that person. A flag that only
-// reaches them through someone else's row could be taken back, and leave their own report unheard.
+// Whether a new report would add nothing to this flag, which holds for that person. A flag that
+// only reaches them through someone else's row could be taken back, and leave their own report
+// unheard.
 pub fn Flag.is_repeated_by(self, keyholder_id: Str, problem: Problem) -> Bool {
   if problem.is_for_everyone() { return @problem.is_for_everyone() }
   not @problem.is_for_everyone() or keyholder_id == @keyholder_id
@@ -63,9 +64,11 @@ fn is_same_name(first: Str, second: Str) -> Bool {
 // only for its own person.
 pub spec fn Flag.applies_to(self, aliases: [Alias], id: Str, details: Details) -> Bool {
   is_same_number(@phone, details.phone)
-    and (@problem is :not_in_service or is_same_person(@keyholder_id, @name, id, details.name) or any alias in aliases {
-      alias.flag_id == @id and is_same_person(alias.keyholder_id, alias.name, id, details.name)
-    })
+    and (@problem is :not_in_service
+      or is_same_person(@keyholder_id, @name, id, details.name)
+      or any alias in aliases {
+        alias.flag_id == @id and is_same_person(alias.keyholder_id, alias.name, id, details.name)
+      })
 }
 
 pub spec fn is_same_person(id: Str, name: Str, other_id: Str, other_name: Str) -> Bool {

@@ -18,7 +18,9 @@ pub fn who_can_act(everyone: [Member], manager_id: Str) -> List<Member> {
 
   // Nobody is left untold while there's a supervisor, and nobody gets a link that they can't open.
   claim if everyone.any(can_hand_over) { result.size > 0 }
-  claim every it in result { can_hand_over(it) or (it.id == manager_id and can_manage(it)) }
+  claim every it in result {
+    can_hand_over(it) or (it.id == manager_id and can_manage(it))
+  }
 
   manager = everyone.filter(it => it.id == manager_id and is_active(it, :manager))
   if manager.is_empty() { everyone.filter(it => is_active(it, :supervisor)) } else { manager }

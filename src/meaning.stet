@@ -122,9 +122,11 @@ pub spec fn holds(
   details: Details,
 ) -> Bool {
   is_same_number(raised.phone, details.phone)
-    and (raised.problem is :not_in_service or is_same_person(raised.keyholder_id, raised.name, id, details.name) or any alias_id: Text {
-      saved_row(aliases, building_id, alias_id) is some(alias)
-        and alias.flag_id == raised.id
-        and is_same_person(alias.keyholder_id, alias.name, id, details.name)
-    })
+    and (raised.problem is :not_in_service
+      or is_same_person(raised.keyholder_id, raised.name, id, details.name)
+      or any alias_id: Text {
+        saved_row(aliases, building_id, alias_id) is some(alias)
+          and alias.flag_id == raised.id
+          and is_same_person(alias.keyholder_id, alias.name, id, details.name)
+      })
 }

@@ -34,8 +34,9 @@ pub data Person {
   away: List<(Minute, Minute)> = [],
 }
 
-// A number that was flagged. It's dead for everyone, or else wrong for one person, and then this has
-// every id and name that they've had while it was. `serial` counts the flags that came before it.
+// A number that was flagged. It's dead for everyone, or else wrong for one person, and then this
+// has every id and name that they've had while it was. `serial` counts the flags that came before
+// it.
 data WrongNumber { serial: Int, line: Int, is_dead: Bool, ids: List<Text>, names: List<Int> }
 
 fn WrongNumber.is_on(self, person: Person) -> Bool {
@@ -43,7 +44,12 @@ fn WrongNumber.is_on(self, person: Person) -> Bool {
 }
 
 // `people` is in calling order.
-pub type Model { pub now: Minute, pub people: List<Person>, wrong: List<WrongNumber>, raised: Int = 0 }
+pub type Model {
+  pub now: Minute,
+  pub people: List<Person>,
+  wrong: List<WrongNumber>,
+  raised: Int = 0,
+}
 
 pub fn Model.new(now: Minute) -> Model { Model { now, people: [], wrong: [] } }
 

@@ -33,7 +33,8 @@ proof fn alias_is_enough(db: State, building_id: Str, raised: Flag, id: Str, det
   }
 
   require is_same_number(raised.phone, details.phone)
-    and (raised.problem.is_for_everyone() or has_alias(db, building_id, raised.alias_for(id, details)))
+    and (raised.problem.is_for_everyone()
+      or has_alias(db, building_id, raised.alias_for(id, details)))
   claim is_known_either_way(db, building_id, id, details)
 }
 

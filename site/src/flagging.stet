@@ -89,11 +89,13 @@ fn taking_back_text(report: Report, reports: [Report]) -> Text {
 
   for it in reports {
     if it.flag_id != report.flag_id { continue }
-    sentences.push(if has_another(it, reports) {
-      "{it.name} stays out, under another flag."
-    } else {
-      "{it.name} will be called on {it.phone} again."
-    })
+    sentences.push(
+      if has_another(it, reports) {
+        "{it.name} stays out, under another flag."
+      } else {
+        "{it.name} will be called on {it.phone} again."
+      }
+    )
   }
 
   sentences.join(" ")
