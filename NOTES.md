@@ -8,7 +8,7 @@ None.
 ### Who may see and do what
 | Person | Sees | Does |
 |-|-|-|
-| Manager | Their own buildings, and nothing of any other | Adds, edits and removes those buildings, their keyholders, hours and time away, and sets the calling order |
+| Manager | Their own buildings, and nothing of any other | Adds, edits and removes those buildings, their keyholders, hours, time away, stand-ins and extra hours, and sets the calling order |
 | Dispatcher | Every building, who can be called there now, and its flagged numbers | Flags a wrong number, and takes a flag back |
 | Supervisor | What a dispatcher sees, and everyone's account | What a dispatcher does. Also invites people, gives roles, sets the center's time zone, and hands a building to another manager |
 | Anyone else | The sign-in form | Nothing |
@@ -19,10 +19,10 @@ None.
 4. Every change to a building is written in its history, under the name of whoever made it. Nobody rewrites that. When a building is removed, its keyholders, flags and history all go with it.
 
 ### Cover
-5. A keyholder is available when it's within their weekly hours, they aren't away, and their number isn't flagged.
-6. A keyholder who is away or flagged never counts as cover, and never appears in the calling order.
+5. A keyholder is available when it's within their weekly hours or their extra hours, or they're standing in, so long as they aren't away and their number isn't flagged.
+6. A keyholder who is away or flagged never counts as cover, and never appears in the calling order, whatever gave them their hours.
 7. Hours that cross midnight carry into the next day, and Sunday night's carry into Monday.
-8. A dispatcher gets everyone who is available now, in the manager's order.
+8. A dispatcher gets everyone who is available now, once each, in the manager's order. Whoever is standing in at that minute has the earliest of their own place and the places of those whom they're standing in for. Two at one place go by their own places.
 9. Every minute of the coming two weeks with nobody available is marked as a gap, and no other minute is.
 10. A flag holds until the number is corrected or a dispatcher takes it back. It never lands on a number that the dispatcher didn't see.
 11. Nobody is called, or counts as cover, on a number that's flagged as not in service at that building.
@@ -31,6 +31,10 @@ None.
 12. Every new flag is mailed to someone who can act on it: the building's active manager, or else each active supervisor. Active means neither disabled nor still only invited.
 13. No mail names a keyholder or a number.
 
+### Stand-ins and extra hours
+14. Each time away may have one stand-in, who is another keyholder of that building. They're standing in at just those minutes of it that are in the absent person's weekly hours, as those are now. Nothing else passes on: not extra hours, not a flag, and not hours that the absent person was standing in for.
+15. Standing in and extra hours make nobody available outside the times that they were given for.
+
 ## Other rules
 - Every time is by the center's clock, which is UTC until a supervisor chooses a zone. On the days when the clocks change, hours follow the clock, and the chart and its totals still count 24 hours. So a handover in the lost hour happens at the jump. The repeated hour is covered the same way twice, time away included, and is drawn once.
 - Choosing another zone leaves hours and time away at the same times on the clock.
@@ -38,6 +42,16 @@ None.
 - Hours belong to the day that they start on, and stop just before their end. If they end at the time that they start, they last 24 hours.
 - Time away with no times runs from midnight to midnight. It cuts into a night that began before it, and someone counts again from the moment that it ends. "Back at 00:00" means the end of the last day.
 - Time away can't be added once it has passed, and leaves the list when it's over.
+- A stand-in can be named with the time away, and named, changed or cleared until it's over. Canceling it, or removing the absent person, ends the standing in.
+- Removing a stand-in warns whom they cover, and is stopped if that has changed since the warning. It leaves that time away with no stand-in, even if they're added again.
+- The call sheet says "Standing in for Zoe" at just those minutes, and names everyone if there are several. Its "until" is when that person stops being available for any reason. The manager's list shows it on both rows until the time away is over.
+- A stand-in's own place counts even outside their own hours. The chart and "First call right now" go by the calling order at each minute, and so does who is next when two are due together. The saved order doesn't change.
+- Extra hours are one unbroken stretch, from a date and time to a later one, at that person's own place in the order. They may overlap, can't be added once they've passed, and leave the list when they're over or canceled. They follow the center's clock as time away does.
+- "Fill this gap" opens the form for extra hours with that gap's start and end, and asks who. A gap that reaches the end of the two weeks is filled to there.
+- A keyholder with no weekly hours is shown as "Reserve".
+- The forms warn if the chosen person is flagged, or is away for any of the time still to come that they'd cover, and still let it be saved.
+- A gap's reason names anyone who would have covered some of it, by any kind of hours, but is away or flagged.
+- Nobody is mailed about stand-ins or extra hours.
 - A flag only opens a gap where nobody else is available. It's mailed either way.
 - "Not in service" is about the number. It's one flag, which holds for everyone in that building who has the number or is given it later, under any name. Taking it back lifts it from all of them. No flag reaches another building.
 - The other two reasons are about one person. Renaming them never lifts the flag, and adding them again with that number brings it back, under any name that they've had while it was flagged. Anyone else with that number is still called, unless they have one of those names.
@@ -46,7 +60,7 @@ None.
 - Dispatch sees a flag, and can take it back, only while its number is on the list. So going back to a number that was flagged earlier is done with Edit, and not as a correction.
 - A flag on one person keeps track of up to 20 of their names or re-addings. An edit that needs more is refused, and they can then be added afresh with the right number.
 - A number has 7 to 15 digits. An extension goes in the note.
-- A building has up to 30 keyholders, each with up to 21 lines of hours and 50 absences. With those that ended in the last 26 hours, they can have 100.
+- A building has up to 30 keyholders, each with up to 21 lines of hours, 50 stretches of extra hours and 50 absences. With absences that ended in the last 26 hours, they can have 100. Extra hours that are over never count toward the limit. If the clock goes back, the last 50 of those to end can count as cover again.
 - The desk's search ignores case, accents and punctuation. Enter opens a building only if it's the one match, each typed word begins one of its words, and each typed number is whole.
 - A list is due for a check 90 days after it was added, or after its manager last said that it was right. It's still used meanwhile.
 - An open screen shows other people's changes at once, or within 2 seconds if they're to an account, and catches up with the clock within 15 seconds.
