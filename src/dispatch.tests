@@ -7,7 +7,7 @@ import ./buildings { add_building }
 import ./main { play }
 import ./outlook { add_mill }
 import ./people { invited }
-import ./flags { flag_zoe }
+import ./flags { Dialed, flag_zoe }
 import ./keyholder { Details }
 import ./keyholders { details_of }
 
@@ -181,5 +181,33 @@ test "a flagged building's screens fit on a phone" with test_tabs {
       tab.resize(360, 800)
       expect not tab.overflows_horizontally(css("html, main"))
     }
+  })
+}
+
+test "the form for flagging opens in the center of the window" with test_tabs {
+  play(() => {
+    mill = add_mill(joined("ann"))
+    tab = invited("dee", :dispatcher).0.open_tab("/dispatch/{mill.id}")
+    tab.click("Flag Zoe's number as wrong")
+    for (width, height) in [(1280, 800), (360, 800)] {
+      tab.resize(width, height)
+      wait(1s)
+      box = tab.bounding_box(css("dialog"))
+      expect box.x > 0.0 and (box.x + box.width / 2.0 - F64(width) / 2.0).abs() < 1.0
+      expect box.y > 0.0 and (box.y + box.height / 2.0 - F64(height) / 2.0).abs() < 1.0
+    }
+  })
+}
+
+test "a phone shows all of a flag's line, with its note" with test_tabs {
+  play(() => {
+    (mill, (dee, _)) = (add_mill(joined("ann")), invited("dee", :dispatcher))
+    note = each("A pizza shop answered, and has never heard of her.", "x".repeat(200))
+    dialed = calls.Seen.of(Dialed { keyholder_id: mill.zoe, phone: "555-0101" })
+    dee.send(Server.flags.raise(mill.id, dialed, :someone_else, note))
+    tab = dee.open_tab("/dispatch/{mill.id}")
+    tab.resize(360, 800)
+    expect tab.has_text(css(".list small"), note)
+    expect not tab.overflows_horizontally(css("html, main, .list li, .list li *"))
   })
 }

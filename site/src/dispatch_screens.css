@@ -17,7 +17,7 @@ ul { margin: 0; padding: 0; list-style: none; overflow: auto }
 .place[aria-current] small { color: var(--alone-text) }
 
 .sheet-pane { display: grid; grid-template-columns: minmax(0, 1fr); gap: 1rem }
-.sheet-pane > :global(*) { max-width: none; margin: 0 }
+.sheet-pane > :global(:not(dialog)) { max-width: none; margin: 0 }
 .back { display: none }
 .waiting {
   display: grid; place-content: center; justify-items: center; gap: .75rem; min-height: 24rem;
