@@ -62,7 +62,7 @@ table Pause    | minutes: Int {
 type Who = Int where 0 <= it < 6
 type Days = Int where -1 <= it <= 15
 data Line { days: [Bool; 7], from: Time, to: Time }
-data Form { name: Name, number: Number, lines: (Line, Line?) }
+data Form { name: Name, number: Number, lines: (Line?, Line?) }
 data Away { starts_in: Days, lasts: Days, leaves_at: Time?, back_at: Time? }
 
 type Change =
@@ -247,8 +247,7 @@ fn Run.correct(edit self, place: Int, number: Number) {
 }
 
 fn filled_in(form: Form) -> Person {
-  var hours: List<Hours> = [hours_of(form.lines.0)]
-  if form.lines.1 is some(line) { hours.push(hours_of(line)) }
+  hours = [form.lines.0, form.lines.1].filter_map(line => line.map(hours_of))
   Person { id: "", name: form.name, number: form.number, hours }
 }
 

@@ -8,9 +8,10 @@ pub type KeyholderName = Text
 
 pub type Note = Text where it.char_count() <= 200, "Keep the note to 200 characters."
 
+// Someone with none is a reserve.
 pub type Hours = List<Shift>
-  where 1 <= it.size <= 21 and Set.of(it.map(line => line.id)).size == it.size,
-    "Give from 1 to 21 lines of hours."
+  where it.size <= 21 and Set.of(it.map(line => line.id)).size == it.size,
+    "Give up to 21 lines of hours."
 
 // What the manager's form says about someone.
 pub data Details { name: KeyholderName, phone: Phone, note: Note = "", hours: Hours }

@@ -126,8 +126,6 @@ test "a manager adds a keyholder, is told of each mistake, and edits their hours
     tab.click("Save")
     expect tab.has_text(css("dialog"), "Enter a number of 7 to 15 digits.")
     tab.type("Phone", "555-0142")
-    tab.click("Save")
-    expect tab.has_text(css("dialog"), "Give from 1 to 21 lines of hours.")
     tab.click("Nights")
     tab.click("Weekends")
     for day in ["Sat", "Sun"] { tab.click("{day}, line 2") }
@@ -145,6 +143,30 @@ test "a manager adds a keyholder, is told of each mistake, and edits their hours
     tab.click("Save")
     expect tab.texts(css(".shift")) == ["Mon, Tue, Thu–Sun, 22:30–08:00 next day"]
     expect tab.texts(css(".who .phone")) == ["555-0142"]
+  })
+}
+
+test "someone with no weekly hours is a reserve, and isn't cover" with test_tabs {
+  play(() => {
+    ann = joined("ann")
+    tab = ann.open_tab("/buildings/{add_building(ann, "Old Mill")}")
+    tab.click("Add a keyholder")
+    tab.type("Name", "Rae")
+    tab.type("Phone", "555-0142")
+    expect tab.has_text(css("dialog"), "With none, they're a reserve")
+    tab.click("Save")
+    expect tab.texts(css(".shift")) == ["Reserve"] and tab.is_visible("Nobody")
+
+    tab.click("Edit Rae")
+    tab.click("Any time")
+    expect not tab.has_text(css("dialog"), "reserve")
+    tab.click("Save")
+    expect tab.texts(css(".shift")) == ["Every day, all day"]
+    tab.click("Edit Rae")
+    tab.click("Remove line 1")
+    tab.click("Save")
+    expect tab.texts(css(".shift")) == ["Reserve"]
+    expect tab.texts(css(".keyholder .status")) == ["Off duty"]
   })
 }
 

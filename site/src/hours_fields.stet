@@ -34,6 +34,11 @@ pub view HoursFields(edit details: Draft<Details>) {
         on.remove={_ = @details.hours.remove(i)}
       />
     }
+    if @details.hours.is_empty() {
+      <p class="muted">
+        "With none, they're a reserve, who is only called while standing in or on extra hours."
+      </p>
+    }
     <div class="row">
       <span class="muted">"Add, then adjust:"</span>
       for pattern in Pattern.all {

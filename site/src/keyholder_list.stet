@@ -92,6 +92,7 @@ view KeyholderRow(building_id: Text, standing: Standing, now: Minute, on.open: T
       if not @listed.details.note.is_blank() { <small class="muted">{@listed.details.note}</small> }
     </div>
     <div class="when">
+      if @listed.details.hours.is_empty() { <span class="shift">"Reserve"</span> }
       for line in @listed.details.hours { <span class="shift">{shift_text(line)}</span> }
       for absence in standing.absences {
         <AbsenceLabel building_id={building_id} listed={@listed} absence={absence} now={now}/>
