@@ -98,6 +98,13 @@ pub fn span_text(start: Minute, end: Minute) -> Text {
   "{day_and_clock_text(start)} to {day_text(last_day)}, {end_clock_text(end)}"
 }
 
+// This reads like the gap that it may fill, but spells out another year, as time away does.
+pub fn extra_hours_text(start: Minute, end: Minute, now: Minute) -> Text {
+  (first, last_day) = (past_text(start, now), day_of(end - 1))
+  if last_day == day_of(start) { return "{first}–{end_clock_text(end)}" }
+  "{first} to {day_and_year_text(last_day, now)}, {end_clock_text(end)}"
+}
+
 // For a time that's still to come. Today's needs no date.
 pub fn when_text(minute: Minute, now: Minute) -> Text {
   match day_of(minute) - day_of(now) {

@@ -23,3 +23,9 @@ expect [45, 60, 1505].map(duration_text) == ["45 min", "1 h", "25 h 5 min"]
 expect span_text(march(1, "22:00"), march(2, "00:00")) == "Mon Mar 1, 22:00–24:00"
 expect span_text(march(1, "22:00"), march(2, "06:00")) == "Mon Mar 1, 22:00 to Tue Mar 2, 06:00"
 expect when_text(march(2, "06:00"), march(1, "23:00")) == "06:00 tomorrow"
+
+expect extra_hours_text(
+  march(1, "22:00"),
+  march(1, "22:00") + 366 * minutes_per_day,
+  march(1, "09:00"),
+) == "Mon Mar 1, 22:00 to Wed Mar 1, 2028, 22:00"

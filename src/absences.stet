@@ -14,9 +14,9 @@ import ./state { State }
 
 const max_absences = 50
 
-// The center's clock can go back, in the fall or to another zone, so time away that's over is kept
-// for this long. No two zones are further apart.
-const kept_minutes = 26 * 60
+// The center's clock can go back, in the fall or to another zone, so time away and extra hours
+// that are over are kept for this long. No two zones are further apart.
+pub const kept_minutes = 26 * 60
 
 // This counts those too. It lets a full list end, and be filled again on the same day.
 const max_saved_absences = 2 * max_absences

@@ -3,12 +3,13 @@ import server/access_test { Customer }
 import server/scenarios { TestClient, anonymous }
 import server/two_worlds
 import ../share/shift { hours }
-import ../share/wall_clock { Weekday, at }
+import ../share/wall_clock { Weekday, at, march_date }
 import ./absences { Trip, trip }
 import ./account { joined, signed_in }
 import ./building { Premises }
 import ./buildings { add_building }
 import ./center
+import ./extra_hours { Booking }
 import ./flags { Dialed }
 import ./keyholders { Listed, details_of, listed }
 import ./main { play }
@@ -86,7 +87,13 @@ fn try_to_write(outsider: TestClient, id: Str, keyholder_id: Str) {
   })))
 
   _ = outsider.post_call(Server.absences.add(id, keyholder_id, trip(3, 5)))
+  _ = outsider.post_call(Server.extra_hours.add(id, one_night(keyholder_id)))
   _ = outsider.post_call(Server.center.set_zone(Edit.of(none, "UTC")))
+}
+
+fn one_night(keyholder_id: Str) -> Booking {
+  (start_day, end_day) = (march_date(10), march_date(11))
+  Booking { keyholder_id, start_day, starts_at: at("18:00"), end_day, ends_at: at("06:00") }
 }
 
 const not_for_managers = """
@@ -140,6 +147,12 @@ fn set_up_building(manager: TestClient, dispatcher: TestClient, name: Str) {
   for days in [trip(3, 5), with_times] { manager.send(Server.absences.add(id, first_id, days)) }
   absence_id = copy manager.send(Server.keyholders.list(id))[0].absences[0].id
   manager.send(Server.absences.cancel(id, first_id, absence_id))
+  for _ in 0..2 {
+    manager.send(Server.extra_hours.add(id, one_night(first_id)))
+  }
+
+  extra_id = copy manager.send(Server.keyholders.list(id))[0].extra_hours[0].id
+  manager.send(Server.extra_hours.cancel(id, first_id, extra_id))
   manager.send(Server.keyholders.move(id, second_id, first_id))
   manager.send(Server.keyholders.remove(id, Seen.of(listed(manager, id, "{name} third"))))
 

@@ -5,8 +5,16 @@ import ../share/wall_clock { Minute, next_midnight }
 // Time away, from `start` up to but not including `end`.
 pub data Absence { key id: Text, start: Minute, end: Minute } where start < end
 
+// Hours that are given just once, from `start` up to but not including `end`.
+pub data ExtraHours { key id: Text, start: Minute, end: Minute } where start < end
+
 // Everything that decides whether someone can be called.
-pub data Schedule { hours: List<Shift>, absences: List<Absence> = [], is_flagged: Bool = false }
+pub data Schedule {
+  hours: List<Shift>,
+  extra_hours: List<ExtraHours> = [],
+  absences: List<Absence> = [],
+  is_flagged: Bool = false,
+}
 
 // Outside their hours someone is `off_duty`, so `away` and `flagged` say what has cost cover.
 pub type Status = available | off_duty | away | flagged
@@ -15,25 +23,34 @@ pub fn Schedule.is_away(self, minute: Minute) -> Bool {
   @absences.any(absence => absence.start <= minute < absence.end)
 }
 
+fn Schedule.is_on_duty(self, minute: Minute) -> Bool {
+  @hours.any(line => line.covers(minute)) or @extra_hours.any(it => it.start <= minute < it.end)
+}
+
 pub fn Schedule.status_at(self, minute: Minute) -> Status {
   claim (result is :available) == @can_open_up(minute)
-  claim (result is :off_duty) == every line in @hours { not line.covers(minute) }
+  claim (result is :off_duty) == not @is_due(minute)
   claim if result is :away {
     any absence in @absences { absence.start <= minute < absence.end }
   }
 
   claim if result is :flagged { @is_flagged }
 
-  if not @hours.any(line => line.covers(minute)) { return :off_duty }
+  if not @is_on_duty(minute) { return :off_duty }
   if @is_away(minute) { return :away }
   if @is_flagged { :flagged } else { :available }
 }
 
 // The rule that the calling order and the chart are both proved against.
 pub spec fn Schedule.can_open_up(self, minute: Minute) -> Bool {
-  (any line in @hours { line.covers(minute) })
+  @is_due(minute)
     and (every absence in @absences { minute < absence.start or minute >= absence.end })
     and not @is_flagged
+}
+
+spec fn Schedule.is_due(self, minute: Minute) -> Bool {
+  (any line in @hours { line.covers(minute) })
+    or any extra in @extra_hours { extra.start <= minute < extra.end }
 }
 
 // Returns the next minute at which their status could change.
@@ -52,6 +69,11 @@ pub fn Schedule.next_change(self, minute: Minute) -> Minute {
 
     if absence.start > minute { next = min(next, absence.start) }
     if absence.end > minute { next = min(next, absence.end) }
+  }
+
+  for extra in @extra_hours {
+    if extra.start > minute { next = min(next, extra.start) }
+    if extra.end > minute { next = min(next, extra.end) }
   }
 
   next

@@ -1,7 +1,7 @@
 // A keyholder as they're saved. A form shows the message that follows each `where`.
 import ../share/phone { Phone }
 import ../share/shift { Shift }
-import ./availability { Absence }
+import ./availability { Absence, ExtraHours }
 
 pub type KeyholderName = Text
   where not it.is_blank() and it.char_count() <= 80, "Enter a name of up to 80 characters."
@@ -17,4 +17,9 @@ pub type Hours = List<Shift>
 pub data Details { name: KeyholderName, phone: Phone, note: Note = "", hours: Hours }
 
 // The lowest `rank` is called first.
-pub data Keyholder { details: Details, rank: Int, absences: List<Absence> = [] }
+pub data Keyholder {
+  details: Details,
+  rank: Int,
+  absences: List<Absence> = [],
+  extra_hours: List<ExtraHours> = [],
+}

@@ -2,7 +2,7 @@
 import calls { Edit, Seen }
 import server/backend { Now, Tx, User }
 import ./access { saved_row }
-import ./availability { Absence, Status }
+import ./availability { Absence, ExtraHours, Status }
 import ./center
 import ./history
 import ./keyholder { Details, Keyholder }
@@ -16,13 +16,19 @@ const max_keyholders = 30
 // A keyholder as their manager saw them, when they chose to remove them.
 pub data Listed { key id: Text, details: Details }
 
-// `absences` leaves out those that are over. A flag shows in `status` even outside their hours.
-pub data Standing { listed: Listed, absences: List<Absence>, status: Status }
+// The lists leave out those that are over. A flag shows in `status` even outside their hours.
+pub data Standing {
+  listed: Listed,
+  extra_hours: List<ExtraHours>,
+  absences: List<Absence>,
+  status: Status,
+}
 
 export query list(user: User, db: State, now: Now, building_id: Text) -> List<Standing> {
   minute = center.minute_of(db, now)
   roster.entries(db, access.open(db, user, building_id, :manage)).map(entry => Standing {
     listed: Listed { id: entry.id, details: entry.details },
+    extra_hours: entry.extra_hours.filter(extra => extra.end > minute),
     absences: entry.absences.filter(absence => absence.end > minute),
     status: if entry.is_flagged() { :flagged } else { entry.schedule().status_at(minute) },
   })

@@ -11,7 +11,8 @@ import ./state { State }
 // Rule 5.
 pub spec fn is_available(db: State, building_id: Str, id: Str, minute: Minute) -> Bool {
   saved_row(db.keyholders, building_id, id) is some(saved)
-    and (any line in saved.details.hours { line.covers(minute) })
+    and ((any line in saved.details.hours { line.covers(minute) })
+      or any extra in saved.extra_hours { extra.start <= minute < extra.end })
     and (every absence in saved.absences { not (absence.start <= minute < absence.end) })
     and not has_flag(db, building_id, id, saved.details)
 }

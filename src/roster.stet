@@ -7,7 +7,7 @@ import server/private_rows { Private }
 import ../share/phone { is_same_number }
 import ../share/wall_clock { Minute }
 import ./access { Opened, saved_row }
-import ./availability { Absence, Schedule }
+import ./availability { Absence, ExtraHours, Schedule }
 import ./cover { Gap }
 import ./flag { Alias, Flag }
 import ./keyholder { Details, Keyholder }
@@ -18,16 +18,27 @@ import ./meaning {
 import ./state { State }
 
 // `flags` are those that hold for them, oldest first.
-pub data Entry { key id: Text, details: Details, absences: List<Absence>, flags: List<Flag> }
+pub data Entry {
+  key id: Text,
+  details: Details,
+  extra_hours: List<ExtraHours>,
+  absences: List<Absence>,
+  flags: List<Flag>,
+}
 
 pub fn Entry.is_flagged(self) -> Bool { not @flags.is_empty() }
 
 pub fn Entry.schedule(self) -> Schedule {
   // The calling order and its claim both call this, so they'd agree even if it left something out.
   claim result.hours == @details.hours and result.absences == @absences
-  claim result.is_flagged == (@flags.size > 0)
+  claim result.extra_hours == @extra_hours and result.is_flagged == (@flags.size > 0)
 
-  Schedule { hours: @details.hours, absences: @absences, is_flagged: @is_flagged() }
+  Schedule {
+    hours: @details.hours,
+    extra_hours: @extra_hours,
+    absences: @absences,
+    is_flagged: @is_flagged(),
+  }
 }
 
 // Returns everyone on the building's list, in calling order.
@@ -51,7 +62,13 @@ pub fn entries(db: State, opened: Opened) -> List<Entry> {
 
   listed = rows.map(((id, saved)) => {
     holding = flags.holding(db, opened, id, saved.details)
-    Entry { id, details: saved.details, absences: saved.absences, flags: holding }
+    Entry {
+      id,
+      details: saved.details,
+      extra_hours: saved.extra_hours,
+      absences: saved.absences,
+      flags: holding,
+    }
   })
 
   prove every entry in listed { is_as_saved(db, opened.id, entry) }
@@ -74,6 +91,7 @@ pub spec fn is_the_list(db: State, building_id: Str, listed: [Entry]) -> Bool {
 pub spec fn is_as_saved(db: State, building_id: Str, entry: Entry) -> Bool {
   saved_row(db.keyholders, building_id, entry.id) is some(saved)
     and identical(entry.details, saved.details)
+    and identical(entry.extra_hours, saved.extra_hours)
     and identical(entry.absences, saved.absences)
     and (entry.flags.size > 0) == has_flag(db, building_id, entry.id, saved.details)
 }
@@ -157,6 +175,15 @@ pub fn set_absences(edit db: State, opened: Opened, id: Str, take absences: List
   save(edit db, opened, id, Keyholder { ..find(db, opened, id), absences })
 }
 
+pub fn set_extra_hours(
+  edit db: State,
+  opened: Opened,
+  id: Str,
+  take extra_hours: List<ExtraHours>,
+) {
+  save(edit db, opened, id, Keyholder { ..find(db, opened, id), extra_hours })
+}
+
 // A flag on them alone that holds, before or after this, learns their id and their name.
 pub fn set_details(edit db: State, edit tx: Tx, opened: Opened, id: Str, details: Details) {
   claim if succeeds {
@@ -219,7 +246,9 @@ pub spec fn only_ranks_differ(after: State, before: State) -> Bool {
   every key: (Text, Text) {
     (was, now) =
       (saved_row(before.keyholders, key.0, key.1), saved_row(after.keyholders, key.0, key.1))
-    identical(was?.details, now?.details) and identical(was?.absences, now?.absences)
+    identical(was?.details, now?.details)
+      and identical(was?.absences, now?.absences)
+      and identical(was?.extra_hours, now?.extra_hours)
   }
 }
 

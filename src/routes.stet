@@ -7,6 +7,7 @@ import ./account_mail
 import ./buildings
 import ./center
 import ./dispatch
+import ./extra_hours
 import ./flag_mail
 import ./flags
 import ./handover
@@ -33,6 +34,7 @@ pub fn add(edit router: backend.Router) {
   buildings.add_routes(edit router)
   center.add_routes(edit router)
   dispatch.add_routes(edit router)
+  extra_hours.add_routes(edit router)
   flags.add_routes(edit router)
   handover.add_routes(edit router)
   history.add_routes(edit router)

@@ -1,0 +1,87 @@
+// The building that the tests of stand-ins and extra hours start from.
+import calls { Seen }
+import time { Date }
+import server/scenarios { TestClient }
+import ../share/shift { hours }
+import ../share/wall_clock { Minute, Weekday, at, minute_at }
+import ../share/wording { span_text }
+import ./absences { Trip }
+import ./buildings { add_building }
+import ./dispatch { CallSheet }
+import ./flag { Problem }
+import ./flags { Dialed }
+import ./history
+import ./keyholders { Standing, details_of }
+import ./outlook
+import ./people { invited }
+import ./zones { set_clock }
+
+// Ann manages it, and Dee is a dispatcher. The rest are the keyholders' ids, in calling order.
+pub data Mill {
+  id: Text,
+  ann: TestClient,
+  ann_id: Text,
+  dee: TestClient,
+  zoe: Text,
+  max: Text,
+  al: Text,
+  rae: Text,
+}
+
+// It's Monday, January 11, at 20:00. Zoe has the nights, and is away from Wednesday to Friday.
+pub fn open_mill() -> Mill {
+  mill = open_mill_with_nobody_away()
+  mill.ann.send(Server.absences.add(mill.id, mill.zoe, whole_days(13, 15)))
+  mill
+}
+
+pub fn open_mill_with_nobody_away() -> Mill {
+  go_to(11, "20:00")
+  ((ann, ann_id), (dee, _)) = (invited("ann"), invited("dee", :dispatcher))
+  id = add_building(ann, "The Mill")
+  ids = [
+    details_of("Zoe", "555-0101", [hours(Weekday.all, "18:00", "06:00")]),
+    details_of("Max", "555-0102", [hours([:thursday], "20:00", "23:00")]),
+    details_of("Al", "555-0103", [hours(Weekday.all, "06:00", "18:00")]),
+    details_of("Rae", "555-0104", []),
+  ].map(details => ann.send(Server.keyholders.add(id, details)))
+  Mill { id, ann, ann_id, dee, zoe: ids[0], max: ids[1], al: ids[2], rae: ids[3] }
+}
+
+pub const five_gaps: List<Text> = [
+  "Wed Jan 13, 00:00–06:00",
+  "Wed Jan 13, 18:00 to Thu Jan 14, 06:00",
+  "Thu Jan 14, 18:00–20:00",
+  "Thu Jan 14, 23:00 to Fri Jan 15, 06:00",
+  "Fri Jan 15, 18:00–24:00",
+]
+
+pub fn go_to(day: Int, clock: Str) { set_clock("2027-01-{day}T{clock}:00Z") }
+pub fn january_date(day: Int) -> Date { Date.of(2027, 1, day) else panic("not a day in January") }
+pub fn january(day: Int, clock: Str) -> Minute { minute_at(january_date(day), at(clock)) }
+
+pub fn whole_days(first: Int, last: Int) -> Trip {
+  Trip { first_day: january_date(first), last_day: january_date(last) }
+}
+
+pub fn Mill.sheet(self) -> CallSheet { @dee.send(Server.dispatch.call_sheet(@id)) }
+pub fn Mill.called(self) -> List<Text> { @sheet().contacts.map(it => it.name) }
+
+pub fn Mill.gaps(self) -> List<Text> {
+  @ann.send(Server.outlook.two_weeks(@id)).gaps.map(it => span_text(it.gap.start, it.gap.end))
+}
+
+pub fn Mill.row(self, id: Str) -> Standing {
+  rows = @ann.send(Server.keyholders.list(@id))
+  copy (rows.first_where(it => it.listed.id == id) else panic("they aren't listed"))
+}
+
+// Newest first.
+pub fn Mill.history(self) -> List<Text> {
+  @ann.send(Server.history.page(@id, none)).lines.map(it => it.text)
+}
+
+pub fn Mill.flag(self, id: Str, problem: Problem) {
+  dialed = Dialed { keyholder_id: id, phone: @row(id).listed.details.phone }
+  @dee.send(Server.flags.raise(@id, Seen.of(dialed), problem, ""))
+}
