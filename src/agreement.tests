@@ -11,6 +11,7 @@ import ./availability { Status }
 import ./buildings { add_building }
 import ./center
 import ./dispatch { CallSheet, Contact, Relief }
+import ./extra_hours { Booking }
 import ./flag { Problem }
 import ./flags { Dialed, Report }
 import ./keyholder { Details }
@@ -61,9 +62,11 @@ table Pause    | minutes: Int {
 
 type Who = Int where 0 <= it < 6
 type Days = Int where -1 <= it <= 15
+type Soon = Int where -1 <= it <= 3
 data Line { days: [Bool; 7], from: Time, to: Time }
 data Form { name: Name, number: Number, lines: (Line?, Line?) }
 data Away { starts_in: Days, lasts: Days, leaves_at: Time?, back_at: Time? }
+data Extra { starts_in: Soon, lasts: Soon, from: Time, to: Time }
 
 type Change =
   | add(Form)
@@ -74,6 +77,8 @@ type Change =
   | move(before: Who?)
   | go_away(Away)
   | cancel_away
+  | give_extra(Extra)
+  | cancel_extra
   | flag(is_dead: Bool)
   | take_back(is_newest: Bool)
   | correct(Number)
@@ -138,6 +143,8 @@ fn Run.make(edit self, change: Change, who: Who) {
     :move(before) => @move(place, before)
     :go_away(away) => @go_away(place, away)
     :cancel_away => @cancel_away(place)
+    :give_extra(extra) => @give_extra(place, extra)
+    :cancel_extra => @cancel_extra(place)
     :flag(is_dead) => @flag(place, is_dead)
     :take_back(is_newest) => @take_back(place, is_newest)
     :correct(number) => @correct(place, number)
@@ -150,14 +157,14 @@ fn Run.make(edit self, change: Change, who: Who) {
 
 fn Run.add(edit self, person: Person) {
   id = @manager.send(Server.keyholders.add(@id, details(person)))
-  @model.people.push(Person { ..person, id, away: [] })
+  @model.people.push(Person { ..person, id, away: [], extra: [] })
 }
 
 fn Run.update(edit self, place: Int, typed: Person) {
   was = copy @model.people[place]
   _ = @manager.send(Server.keyholders.update(@id, was.id, Edit.of(details(was), details(typed))))
   if details(typed) == details(was) { return }
-  @model.replace(place, Person { ..typed, id: was.id, away: was.away })
+  @model.replace(place, Person { ..typed, id: was.id, away: was.away, extra: was.extra })
 }
 
 fn Run.remove(edit self, place: Int) -> Person {
@@ -205,6 +212,35 @@ fn Run.cancel_away(edit self, place: Int) {
   @manager.send(Server.absences.cancel(@id, standing.listed.id, absence.id))
   edit away = @model.people[place].away
   _ = away.remove(away.find((absence.start, absence.end)) else panic("that was never added"))
+}
+
+fn Run.give_extra(edit self, place: Int, extra: Extra) {
+  first_day = @model.midnight() / day + extra.starts_in
+  last_day = first_day + extra.lasts
+  adding = Server.extra_hours.add(@id, Booking {
+    keyholder_id: @model.people[place].id,
+    start_day: Date.from_day_number(first_day),
+    starts_at: clock(extra.from.minutes),
+    end_day: Date.from_day_number(last_day),
+    ends_at: clock(extra.to.minutes),
+  })
+
+  (from, to) = (first_day * day + extra.from.minutes, last_day * day + extra.to.minutes)
+  if to <= from or to <= @model.now {
+    expect @manager.send(adding) fails e and e.field == "end_day"
+    return
+  }
+
+  @manager.send(adding)
+  @model.people[place].extra.push((from, to))
+}
+
+fn Run.cancel_extra(edit self, place: Int) {
+  standing = copy @manager.send(Server.keyholders.list(@id))[place]
+  canceled = standing.extra_hours.last() else return
+  @manager.send(Server.extra_hours.cancel(@id, standing.listed.id, canceled.id))
+  edit extra = @model.people[place].extra
+  _ = extra.remove(extra.find((canceled.start, canceled.end)) else panic("that was never added"))
 }
 
 // The note has the flag's serial in the model, so that both sides can take back the same one.
@@ -359,6 +395,8 @@ fn Run.check_list(self, statuses: [Status]) {
     expect standings[i].status == if @model.is_flagged(person) { :flagged } else { statuses[i] }
     expect standings[i].absences.map(it => (it.start, it.end)).sorted()
       == person.away.filter(((_, returns)) => returns > @model.now).sorted()
+    expect standings[i].extra_hours.map(it => (it.start, it.end)).sorted()
+      == person.extra.filter(((_, to)) => to > @model.now).sorted()
   }
 
   check_reports(@manager.send(Server.flags.for_manager(@id)), @model)

@@ -3,9 +3,11 @@
 import calls { Edit, Seen }
 import time { TimeOfDay }
 import server/scenarios { TestClient, move_clock, stored_rows }
+import ../share/wall_clock { at, march_date }
 import ./absences { Trip, trip }
 import ./account { joined, signed_in }
 import ./buildings { add_building }
+import ./extra_hours { Booking }
 import ./flags { Dialed }
 import ./keyholder { Details }
 import ./keyholders { Listed, details_of }
@@ -13,7 +15,16 @@ import ./main { play }
 
 with scenarios
 
-type Change = add | add_again | rename | correct_and_go_back | move | short_trip | confirm
+type Change =
+  | add
+  | add_again
+  | rename
+  | correct_and_go_back
+  | move
+  | short_trip
+  | short_extra
+  | confirm
+
 type Who = Int where 0 <= it < 2
 
 // `people` were both flagged at the start. Each round takes a minute.
@@ -81,11 +92,21 @@ fn Run.make(edit self, change: Change, who: Who) {
     }
     :move => @manager.send(Server.keyholders.move(@id, was.id, none))
     :short_trip => {
-      back_at = TimeOfDay.from_ms_since_midnight((9h + 1m * (@round + 2)).ms())
-      @manager.send(Server.absences.add(@id, was.id, Trip { ..trip(1, 1), back_at }))
+      @manager.send(Server.absences.add(@id, was.id, Trip { ..trip(1, 1), back_at: @soon() }))
     }
+    :short_extra => @manager.send(Server.extra_hours.add(@id, Booking {
+      keyholder_id: was.id,
+      start_day: march_date(1),
+      starts_at: at("09:00"),
+      end_day: march_date(1),
+      ends_at: @soon(),
+    }))
     :confirm => @manager.send(Server.buildings.confirm(@id))
   }
+}
+
+fn Run.soon(self) -> TimeOfDay {
+  TimeOfDay.from_ms_since_midnight((9h + 1m * (@round + 2)).ms())
 }
 
 fn Run.update(edit self, who: Who, details: Details) {

@@ -32,6 +32,7 @@ pub data Person {
   number: Number,
   hours: List<Hours>,
   away: List<(Minute, Minute)> = [],
+  extra: List<(Minute, Minute)> = [],
 }
 
 // A number that was flagged. It's dead for everyone, or else wrong for one person, and then this
@@ -118,6 +119,12 @@ fn Model.painted(self, person: Person) -> List<Status> {
         at += slot
         if at % day == hours.to { break }
       }
+    }
+  }
+
+  for (from, to) in person.extra {
+    for at in max(from, @midnight())..min(to, @end()) by slot {
+      strip[(at - @midnight()) / slot] = @status_on_duty(person, at)
     }
   }
 

@@ -12,6 +12,7 @@ import ./account { joined, signed_in }
 import ./buildings { add_building }
 import ./center
 import ./dispatch
+import ./extra_hours { Booking }
 import ./flags { flag_zoe }
 import ./keyholders { details_of }
 import ./main { play }
@@ -158,5 +159,33 @@ test "time away that's over in UTC still counts, once the center's own zone is c
     expect to_call(desk, id) == ["Bea"]
     _ = desk.send(Server.center.set_zone(Edit.of(none, "America/Chicago")))
     expect to_call(desk, id).is_empty()
+  })
+}
+
+test "extra hours stay at their times on the clock, when it goes back or the zone changes" {
+  play(() => {
+    (ann, desk) = open_center("America/New_York", "2027-11-07T00:30:00-04:00")
+    id = add_building(ann, "Depot")
+    keyholder_id = ann.send(Server.keyholders.add(id, details_of("Rae", hours: [])))
+    (start_day, later) = (Date.of(2027, 11, 7) else never, Date.of(2027, 12, 1) else never)
+    tonight = Booking {
+      keyholder_id,
+      start_day,
+      starts_at: at("01:00"),
+      end_day: start_day,
+      ends_at: at("01:30"),
+    }
+
+    ann.send(Server.extra_hours.add(id, tonight))
+    set_clock("2027-11-07T01:45:00-04:00")
+    ann.send(Server.extra_hours.add(id, Booking { ..tonight, start_day: later, end_day: later }))
+    expect to_call(desk, id).is_empty()
+    set_clock("2027-11-07T01:15:00-05:00")
+    expect to_call(desk, id) == ["Rae"]
+
+    set_clock("2027-11-07T02:15:00-05:00")
+    expect to_call(desk, id).is_empty()
+    _ = desk.send(Server.center.set_zone(Edit.of("America/New_York", "America/Chicago")))
+    expect to_call(desk, id) == ["Rae"]
   })
 }
