@@ -27,6 +27,12 @@ pub fn minute_at(date: Date, clock: TimeOfDay) -> Minute {
   start_of(date.day_number()) + since_midnight(clock)
 }
 
+pub fn date_of(minute: Minute) -> Date { Date.from_day_number(day_of(minute)) }
+
+pub fn clock_of(minute: Minute) -> TimeOfDay {
+  TimeOfDay.from_ms_since_midnight(minute.floor_mod(minutes_per_day) * 60_000)
+}
+
 pub fn weekday_of(day: Day) -> Weekday {
   claim Int(result) == (day + Int(Weekday.thursday)).floor_mod(7)
 

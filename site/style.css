@@ -20,6 +20,12 @@
 .pair { display: grid; grid-template-columns: repeat(auto-fit, minmax(10rem, 1fr)); gap: 1rem }
 dialog.roomy { width: 46rem; max-width: calc(100vw - 1rem) }
 label input[role=combobox] { width: 100% }
+/* A label on a keyholder's row, for something that has dates */
+.dated {
+  display: inline-flex; align-items: center; gap: .4rem; padding: .1rem .25rem .1rem .55rem;
+  border-radius: 1rem; font-size: .85rem; color: var(--alone-text); background: var(--alone-color);
+}
+.dated button { flex: none; display: grid; place-content: center; width: 1.5rem; height: 1.5rem; color: inherit }
 .compact { max-width: 28rem }
 .shell > header .brand svg { color: #f0b944; background: #16305a }
 .center-clock {

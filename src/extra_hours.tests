@@ -1,6 +1,7 @@
 // Every answer here was worked out by hand.
-import calls { Edit }
+import calls { Edit, Seen }
 import tasks
+import test_tabs { BrowserTab, css }
 import server/scenarios { checkpoint, kill, start, wait }
 import ../share/wall_clock { at }
 import ./buildings { add_building }
@@ -9,7 +10,8 @@ import ./main { play }
 import ./people { invited }
 import ./roles { Role }
 import ./zoe_away { Mill, five_gaps, go_to, january, january_date, open_mill }
-import ./outlook
+import ./outlook { gaps_listed }
+import ./dispatch
 
 with scenarios
 
@@ -132,5 +134,130 @@ test "nobody but the manager adds or cancels extra hours, and only for that buil
     expect mill.ann.send(Server.extra_hours.add(add_building(mill.ann, "Yard"), more)) fails e
       and e.kind is :not_found
     expect mill.row(mill.rae).extra_hours == had and mill.history() == history
+  })
+}
+
+// ## Through the page
+
+const time_fields: [Str] = ["Starts on", "Starts at", "Ends on", "Ends at"]
+
+fn times_typed(tab: BrowserTab) -> List<Text> { time_fields.map(field => tab.value(field)) }
+
+fn type_times(tab: BrowserTab, times: [Str]) {
+  for i, field in time_fields { tab.type(field, times[i]) }
+}
+
+pub fn warnings(tab: BrowserTab) -> List<Text> { tab.texts(css("dialog .warning")) }
+
+test "a manager fills a gap, is warned of someone who is away, and cancels extra hours"
+    with test_tabs {
+  play(() => {
+    mill = open_mill()
+    tab = mill.ann.open_tab("/buildings/{mill.id}")
+    expect tab.texts(css(".stats dd"))[4..] == ["33 h", "in 5 gaps"]
+    tab.click("Fill this gap, {five_gaps[1]}")
+    expect times_typed(tab) == ["2027-01-13", "18:00", "2027-01-14", "06:00"]
+    tab.click("Save")
+    expect tab.count(css("dialog .field-error")) == 1 and mill.gaps() == five_gaps
+    tab.type("Who", "Rae")
+    expect warnings(tab).is_empty()
+    tab.click("Save")
+    expect tab.texts(css(".stats dd"))[4..] == ["21 h", "in 4 gaps"]
+
+    tab.click("Fill this gap, {five_gaps[2]}")
+    tab.type("Who", "Zoe")
+    expect warnings(tab)
+      == ["Zoe is away Wed Jan 13 – Fri Jan 15, and won't be called then. You can still save this."]
+    tab.click("Save")
+    expect tab.texts(css(".stats dd"))[4..] == ["21 h", "in 4 gaps"]
+
+    tab.click("Add extra hours for Rae")
+    type_times(tab, ["2027-01-14", "19:00", "2027-01-14", "19:00"])
+    tab.click("Save")
+    expect tab.is_visible("Extra hours have to end after they start.")
+    tab.type("Ends at", "22:00")
+    tab.click("Save")
+    expect tab.texts(css(".extra")) == [
+      "Extra hours Thu Jan 14, 18:00–20:00",
+      "Extra hours Wed Jan 13, 18:00 to Thu Jan 14, 06:00",
+      "Extra hours Thu Jan 14, 19:00–22:00",
+    ]
+
+    tab.click("Cancel Rae's extra hours, {five_gaps[1]}")
+    tab.click("Yes, cancel them")
+    expect tab.texts(css(".stats dd"))[4..] == ["32 h", "in 5 gaps"]
+  })
+}
+
+test "the form warns of a flag, and only of time away that's within the hours to come"
+    with test_tabs {
+  play(() => {
+    mill = open_mill()
+    mill.flag(mill.rae, :someone_else)
+    tab = mill.ann.open_tab("/buildings/{mill.id}")
+    tab.click("Add extra hours for Zoe")
+    for (times, count) in [
+      (["2027-01-12", "12:00", "2027-01-13", "00:00"], 0),
+      (["2027-01-12", "12:00", "2027-01-13", "00:01"], 1),
+      (["2027-01-15", "23:59", "2027-01-16", "12:00"], 1),
+      (["2027-01-16", "00:00", "2027-01-16", "12:00"], 0),
+    ] {
+      type_times(tab, times)
+      expect warnings(tab).size == count
+    }
+
+    tab.type("Who", "Rae")
+    expect warnings(tab) == [
+      "Rae's number is flagged, so they won't be called until it's corrected. You can still save this.",
+    ]
+    tab.click("Save")
+    expect mill.row(mill.rae).extra_hours.size == 1
+  })
+}
+
+test "a gap that has begun is filled to the end of the two weeks, however long the form is open"
+    with test_tabs {
+  play(() => {
+    mill = open_mill()
+    id = add_building(mill.ann, "Depot")
+    for phone in ["555-0101", "555-0102"] {
+      _ = mill.ann.send(Server.keyholders.add(id, details_of("Bea", phone, [])))
+    }
+
+    tab = mill.ann.open_tab("/buildings/{id}")
+    tab.click("Fill this gap, From Mon Jan 11, 20:00")
+    wait(3m)
+    expect times_typed(tab) == ["2027-01-11", "20:00", "2027-01-25", "00:00"]
+    tab.type("Who", "Bea (555-0102)")
+    tab.click("Save")
+    expect gaps_listed(tab).is_empty()
+    expect mill.dee.send(Server.dispatch.call_sheet(id)).contacts.map(it => (it.phone, it.until))
+      == [("555-0102", none)]
+  })
+}
+
+test "a form that was left doesn't lend its times to another gap" with test_tabs {
+  play(() => {
+    mill = open_mill()
+    tab = mill.ann.open_tab("/buildings/{mill.id}")
+    tab.click("Fill this gap, {five_gaps[0]}")
+    tab.type("Ends at", "03:00")
+    if each(true, false) { tab.click("Cancel") } else { tab.reload() }
+    tab.click("Fill this gap, {five_gaps[4]}")
+    expect times_typed(tab) == ["2027-01-15", "18:00", "2027-01-16", "00:00"]
+  })
+}
+
+test "extra hours aren't saved for someone who was removed while the form was open" with test_tabs {
+  play(() => {
+    mill = open_mill()
+    tab = mill.ann.open_tab("/buildings/{mill.id}")
+    tab.click("Fill this gap, {five_gaps[0]}")
+    tab.type("Who", "Rae")
+    mill.ann.send(Server.keyholders.remove(mill.id, Seen.of(mill.row(mill.rae).listed)))
+    wait(5s)
+    tab.click("Save")
+    expect tab.count(css("dialog .field-error")) == 1
+    expect mill.history()[0] == "Took Rae off the list"
   })
 }

@@ -26,7 +26,10 @@ pub fn add_mill(manager: TestClient) -> Mill {
   Mill { id, zoe: ids[0], al: ids[1], max: ids[2] }
 }
 
-pub fn gaps_listed(tab: BrowserTab) -> List<Text> { tab.texts(css(".gaps li")) }
+pub fn gaps_listed(tab: BrowserTab) -> List<Text> {
+  tab.texts(css(".gaps li"))
+    .map(text => Text(text.strip_suffix(" Fill this gap") else panic("it can't be filled")))
+}
 
 fn on_day(day: Str, selector: Str) -> Text { css(".day[aria-label='{day}'] {selector}") }
 
@@ -76,7 +79,7 @@ test "the keyboard can find out who is behind each bar, and when" with test_tabs
     wait(1s)
     expect tab.has_text(css("[role=tooltip]"), "Sun Mar 7, 06:00–18:00: nobody.")
     tab.press("tab")
-    expect tab.is_focused("Add a keyholder")
+    expect tab.is_focused("Fill this gap, Sun Mar 7, 06:00–18:00")
   })
 }
 

@@ -39,7 +39,7 @@ view BuildingScreen(id: Text) at "/buildings/{id}" in Shell {
   <CoverFigures outlook={@two_weeks}/>
   <div class="with-aside">
     <CoverChart outlook={@two_weeks}/>
-    <GapList outlook={@two_weeks}/>
+    <GapList building_id={id} outlook={@two_weeks} people={@listed}/>
   </div>
   if not @listed.is_empty() {
     <KeyholderList building_id={id} saved={@listed} now={@now}/>

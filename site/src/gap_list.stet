@@ -2,12 +2,17 @@
 import ../../share/wall_clock { Minute }
 import ../../share/wording { day_and_clock_text, duration_text, span_text }
 import ../../src/cover { Gap }
+import ../../src/keyholders { Standing }
 import ../../src/outlook { ExplainedGap, Outlook }
+import ./extra_hours_forms { ExtraHoursDialog }
 
 const shown_at_first = 6
 
-pub view GapList(outlook: Outlook) {
+pub view GapList(building_id: Text, outlook: Outlook, people: List<Standing>) {
   var shows_all = false
+
+  // This is a copy, so that the dialog stays open as the clock eats into a gap that has begun.
+  var filling: Gap? = none
 
   <section class="gaps" aria-label="Gaps">
     <h2>"When nobody could open up"</h2>
@@ -21,6 +26,13 @@ pub view GapList(outlook: Outlook) {
           <small class="muted">
             "{duration_text(it.gap.end - it.gap.start)} · {reason_text(it)}"
           </small>
+          <button
+            class="link"
+            aria-label="Fill this gap, {gap_text(it.gap, outlook.end)}"
+            on.click={@filling = it.gap}
+          >
+            "Fill this gap"
+          </button>
         </li>
       }
     </ul>
@@ -30,6 +42,15 @@ pub view GapList(outlook: Outlook) {
       </button>
     }
   </section>
+  if @filling is some(gap) {
+    <ExtraHoursDialog
+      building_id={building_id}
+      people={people}
+      opening={:for_gap(gap)}
+      now={outlook.now}
+      on.close={@filling = none}
+    />
+  }
 }
 
 // A gap that reaches the `end` of what was looked at may well go on after it.

@@ -7,10 +7,11 @@ import ../../share/wall_clock { Minute }
 import ../../share/wording { shift_text }
 import ../../src/availability { Status }
 import ../../src/keyholders { Standing }
+import ./extra_hours_forms { ExtraHoursDialog, ExtraHoursLabel }
 import ./keyholder_forms { EditKeyholderDialog, NewKeyholderDialog }
 import ./time_away { AbsenceLabel, TimeAwayDialog }
 
-type Task = add | change(id: Text) | add_time_away(id: Text)
+type Task = add | change(id: Text) | add_time_away(id: Text) | add_extra_hours(id: Text)
 
 pub view KeyholderList(building_id: Text, saved: List<Standing>, now: Minute) {
   // A dropped row stays where it was put while the move is being saved.
@@ -62,6 +63,15 @@ pub view KeyholderList(building_id: Text, saved: List<Standing>, now: Minute) {
         <TimeAwayDialog building_id={building_id} listed={listed} on.close={@open = none}/>
       }
     }
+    if @open is some(:add_extra_hours(id)) {
+      <ExtraHoursDialog
+        building_id={building_id}
+        people={saved}
+        opening={:for_person(id)}
+        now={now}
+        on.close={@open = none}
+      />
+    }
   </section>
 }
 
@@ -94,6 +104,9 @@ view KeyholderRow(building_id: Text, standing: Standing, now: Minute, on.open: T
     <div class="when">
       if @listed.details.hours.is_empty() { <span class="shift">"Reserve"</span> }
       for line in @listed.details.hours { <span class="shift">{shift_text(line)}</span> }
+      for extra in standing.extra_hours {
+        <ExtraHoursLabel building_id={building_id} listed={@listed} extra={extra} now={now}/>
+      }
       for absence in standing.absences {
         <AbsenceLabel building_id={building_id} listed={@listed} absence={absence} now={now}/>
       }
@@ -105,6 +118,13 @@ view KeyholderRow(building_id: Text, standing: Standing, now: Minute, on.open: T
         on.click={on.open(:add_time_away(@listed.id))}
       >
         "Add time away"
+      </button>
+      <button
+        class="small"
+        aria-label="Add extra hours for {@name}"
+        on.click={on.open(:add_extra_hours(@listed.id))}
+      >
+        "Add extra hours"
       </button>
       <button class="small" aria-label="Edit {@name}" on.click={on.open(:change(@listed.id))}>
         "Edit"

@@ -47,7 +47,7 @@ pub view AbsenceLabel(building_id: Text, listed: Listed, absence: Absence, now: 
     }
   }
 
-  <span class="absence">
+  <span class="dated absence">
     <Icon name={icons.plane}/>
     "Away {@dates}"
     <button
