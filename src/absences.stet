@@ -1,10 +1,10 @@
-// A keyholder's vacations and other time away.
-import calls
+// A keyholder's vacations and other time away, and who stands in for them.
+import calls { Edit }
 import time { Date, TimeOfDay }
 import server/backend { Tx, User }
 import ../share/wall_clock { Minute, minute_at, since_midnight, start_of }
 import ../share/wording { absence_text }
-import ./access { saved_row }
+import ./access { Opened, saved_row }
 import ./availability { Absence }
 import ./center
 import ./history
@@ -27,6 +27,7 @@ pub data Trip {
   leaves_at: TimeOfDay? = none,
   last_day: Date,
   back_at: TimeOfDay? = none,
+  stand_in_id: Text? = none,
 }
 
 fn Trip.start(self) -> Minute {
@@ -87,14 +88,26 @@ export mutation add(
     fail calls.invalid("A keyholder can have up to {max_absences} absences planned.")
   }
 
-  absences = with_one_more(saved.absences, Absence { id: tx.new_id(), start, end }, now)
+  stand_in = name_of_stand_in(db, opened, keyholder_id, trip.stand_in_id)
+  added = Absence { id: tx.new_id(), start, end, stand_in_id: trip.stand_in_id }
+  absences = with_one_more(saved.absences, added, now)
   if absences.size > max_saved_absences {
     fail calls.invalid("They've had too much time away added lately. Try again in a day.")
   }
 
   roster.set_absences(edit db, opened, keyholder_id, absences)
-  dates = absence_text(start, end, now)
-  history.record(edit db, edit tx, opened.id, "Marked {saved.details.name} as away {dates}")
+  var text: Text = "Marked {saved.details.name} as away {absence_text(start, end, now)}"
+  if stand_in is some(name) { text += ", with {name} standing in" }
+  history.record(edit db, edit tx, opened.id, text)
+}
+
+// Refuses anyone but another keyholder of this building.
+fn name_of_stand_in(db: State, opened: Opened, absent_id: Str, stand_in_id: Text?) -> Text? {
+  id = try stand_in_id
+  if id == absent_id { fail calls.invalid("Nobody can be their own stand-in.") }
+  stored = db.keyholders.get((opened.id, id))
+    else fail calls.invalid("That stand-in isn't on this building's list. Choose another.")
+  Text(opened.read(stored).details.name)
 }
 
 fn with_one_more(absences: [Absence], added: Absence, now: Minute) -> List<Absence> {
@@ -107,7 +120,37 @@ fn with_one_more(absences: [Absence], added: Absence, now: Minute) -> List<Absen
   kept
 }
 
-// An absence is never edited, so its id says just what the manager saw.
+// Names, changes or clears the stand-in for one time away.
+export mutation set_stand_in(
+  user: User,
+  edit db: State,
+  edit tx: Tx,
+  building_id: Text,
+  keyholder_id: Text,
+  id: Text,
+  change: Edit<Text?>,
+) -> Text? {
+  opened = access.open(db, user, building_id, :manage)
+  var saved = roster.find(db, opened, keyholder_id)
+  now = center.minute_of(db, tx.now)
+  at = saved.absences.find_where(absence => absence.id == id and absence.end > now)
+    else fail calls.not_found("That time away is over, or has been canceled.")
+  was = copy saved.absences[at]
+  stand_in_id = change.over(was.stand_in_id)
+  if stand_in_id == was.stand_in_id { return stand_in_id }
+  stand_in = name_of_stand_in(db, opened, keyholder_id, stand_in_id)
+  saved.absences[at] = Absence { ..was, stand_in_id }
+  roster.set_absences(edit db, opened, keyholder_id, saved.absences)
+  dates = absence_text(was.start, was.end, now)
+  history.record(edit db, edit tx, opened.id, match stand_in {
+    some(name) => "Named {name} as {saved.details.name}'s stand-in, {dates}"
+    none => "Cleared {saved.details.name}'s stand-in, {dates}"
+  })
+
+  stand_in_id
+}
+
+// An absence's dates are never edited, so its id says which time the manager saw.
 export mutation cancel(
   user: User,
   edit db: State,

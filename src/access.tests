@@ -87,6 +87,8 @@ fn try_to_write(outsider: TestClient, id: Str, keyholder_id: Str) {
   })))
 
   _ = outsider.post_call(Server.absences.add(id, keyholder_id, trip(3, 5)))
+  naming: Edit<Text?> = Edit.of(none, Text(keyholder_id))
+  _ = outsider.post_call(Server.absences.set_stand_in(id, keyholder_id, "any-id", naming))
   _ = outsider.post_call(Server.extra_hours.add(id, one_night(keyholder_id)))
   _ = outsider.post_call(Server.center.set_zone(Edit.of(none, "UTC")))
 }
@@ -143,10 +145,20 @@ fn set_up_building(manager: TestClient, dispatcher: TestClient, name: Str) {
   }
 
   _ = manager.send(Server.keyholders.update(id, first_id, Edit.of(first, first)))
-  with_times = Trip { ..trip(8, 9), leaves_at: at("18:00"), back_at: at("07:00") }
+  with_times = Trip {
+    ..trip(8, 9),
+    leaves_at: at("18:00"),
+    back_at: at("07:00"),
+    stand_in_id: second_id,
+  }
+
   for days in [trip(3, 5), with_times] { manager.send(Server.absences.add(id, first_id, days)) }
   absence_id = copy manager.send(Server.keyholders.list(id))[0].absences[0].id
   manager.send(Server.absences.cancel(id, first_id, absence_id))
+  kept_id = copy manager.send(Server.keyholders.list(id))[0].absences[0].id
+  _ = manager.send(
+    Server.absences.set_stand_in(id, first_id, kept_id, Edit.of(second_id, second_id))
+  )
   for _ in 0..2 {
     manager.send(Server.extra_hours.add(id, one_night(first_id)))
   }

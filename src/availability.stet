@@ -3,15 +3,28 @@ import ../share/shift { Shift }
 import ../share/wall_clock { Minute, next_midnight }
 
 // Time away, from `start` up to but not including `end`.
-pub data Absence { key id: Text, start: Minute, end: Minute } where start < end
+pub data Absence { key id: Text, start: Minute, end: Minute, stand_in_id: Text? = none }
+  where start < end
 
 // Hours that are given just once, from `start` up to but not including `end`.
 pub data ExtraHours { key id: Text, start: Minute, end: Minute } where start < end
+
+// Another keyholder's weekly hours, which their stand-in has during these absences.
+pub data LentHours { keyholder_id: Text, name: Text, hours: List<Shift>, absences: List<Absence> }
+
+fn LentHours.is_in_force(self, minute: Minute) -> Bool {
+  @absences.any(absence => absence.start <= minute < absence.end)
+}
+
+pub fn LentHours.covers(self, minute: Minute) -> Bool {
+  @is_in_force(minute) and @hours.any(line => line.covers(minute))
+}
 
 // Everything that decides whether someone can be called.
 pub data Schedule {
   hours: List<Shift>,
   extra_hours: List<ExtraHours> = [],
+  lent_hours: List<LentHours> = [],
   absences: List<Absence> = [],
   is_flagged: Bool = false,
 }
@@ -24,7 +37,9 @@ pub fn Schedule.is_away(self, minute: Minute) -> Bool {
 }
 
 fn Schedule.is_on_duty(self, minute: Minute) -> Bool {
-  @hours.any(line => line.covers(minute)) or @extra_hours.any(it => it.start <= minute < it.end)
+  @hours.any(line => line.covers(minute))
+    or @extra_hours.any(it => it.start <= minute < it.end)
+    or @lent_hours.any(lent => lent.covers(minute))
 }
 
 pub fn Schedule.status_at(self, minute: Minute) -> Status {
@@ -50,7 +65,8 @@ pub spec fn Schedule.can_open_up(self, minute: Minute) -> Bool {
 
 spec fn Schedule.is_due(self, minute: Minute) -> Bool {
   (any line in @hours { line.covers(minute) })
-    or any extra in @extra_hours { extra.start <= minute < extra.end }
+    or (any extra in @extra_hours { extra.start <= minute < extra.end })
+    or any lent in @lent_hours { lent.covers(minute) }
 }
 
 // Returns the next minute at which their status could change.
@@ -58,22 +74,44 @@ pub fn Schedule.next_change(self, minute: Minute) -> Minute {
   claim result > minute
   claim every later in minute..result { @status_at(later) == @status_at(minute) }
 
-  var next = next_midnight(minute)
-  for line in @hours { next = min(next, line.next_change(minute)) }
-
-  for done, absence in @absences {
-    invariant every line in @hours { line.is_steady(minute, next) }
-    invariant every earlier in @absences[..done] {
-      not (minute < earlier.start < next) and not (minute < earlier.end < next)
-    }
-
-    if absence.start > minute { next = min(next, absence.start) }
-    if absence.end > minute { next = min(next, absence.end) }
-  }
-
+  var next = min(next_change_of(@hours, minute), next_edge(@absences, minute))
   for extra in @extra_hours {
     if extra.start > minute { next = min(next, extra.start) }
     if extra.end > minute { next = min(next, extra.end) }
+  }
+
+  for lent in @lent_hours { next = min(next, lent.next_change(minute)) }
+
+  next
+}
+
+fn LentHours.next_change(self, minute: Minute) -> Minute {
+  claim result > minute
+  claim every later in minute..result { @covers(later) == @covers(minute) }
+
+  edge = next_edge(@absences, minute)
+  if @is_in_force(minute) { min(edge, next_change_of(@hours, minute)) } else { edge }
+}
+
+// These two look no further than midnight.
+fn next_change_of(hours: [Shift], minute: Minute) -> Minute {
+  claim result > minute and every line in hours { line.is_steady(minute, result) }
+
+  var next = next_midnight(minute)
+  for line in hours { next = min(next, line.next_change(minute)) }
+
+  next
+}
+
+fn next_edge(absences: [Absence], minute: Minute) -> Minute {
+  claim result > minute and every absence in absences {
+    not (minute < absence.start < result) and not (minute < absence.end < result)
+  }
+
+  var next = next_midnight(minute)
+  for absence in absences {
+    if absence.start > minute { next = min(next, absence.start) }
+    if absence.end > minute { next = min(next, absence.end) }
   }
 
   next

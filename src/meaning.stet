@@ -12,9 +12,23 @@ import ./state { State }
 pub spec fn is_available(db: State, building_id: Str, id: Str, minute: Minute) -> Bool {
   saved_row(db.keyholders, building_id, id) is some(saved)
     and ((any line in saved.details.hours { line.covers(minute) })
-      or any extra in saved.extra_hours { extra.start <= minute < extra.end })
+      or (any extra in saved.extra_hours { extra.start <= minute < extra.end })
+      or any absent_id: Text { is_standing_in(db, building_id, id, absent_id, minute) })
     and (every absence in saved.absences { not (absence.start <= minute < absence.end) })
     and not has_flag(db, building_id, id, saved.details)
+}
+
+// Rule 14.
+pub spec fn is_standing_in(
+  db: State,
+  building_id: Str,
+  id: Str,
+  absent_id: Str,
+  minute: Minute,
+) -> Bool {
+  saved_row(db.keyholders, building_id, absent_id) is some(absent)
+    and (any it in absent.absences { it.stand_in_id == id and it.start <= minute < it.end })
+    and any line in absent.details.hours { line.covers(minute) }
 }
 
 pub spec fn has_cover(db: State, building_id: Str, minute: Minute) -> Bool {

@@ -7,7 +7,7 @@ import server/private_rows { Private }
 import ../share/phone { is_same_number }
 import ../share/wall_clock { Minute }
 import ./access { Opened, saved_row }
-import ./availability { Absence, ExtraHours, Schedule }
+import ./availability { Absence, ExtraHours, LentHours, Schedule }
 import ./cover { Gap }
 import ./flag { Alias, Flag }
 import ./keyholder { Details, Keyholder }
@@ -22,6 +22,7 @@ pub data Entry {
   key id: Text,
   details: Details,
   extra_hours: List<ExtraHours>,
+  lent_hours: List<LentHours>,
   absences: List<Absence>,
   flags: List<Flag>,
 }
@@ -31,11 +32,13 @@ pub fn Entry.is_flagged(self) -> Bool { not @flags.is_empty() }
 pub fn Entry.schedule(self) -> Schedule {
   // The calling order and its claim both call this, so they'd agree even if it left something out.
   claim result.hours == @details.hours and result.absences == @absences
-  claim result.extra_hours == @extra_hours and result.is_flagged == (@flags.size > 0)
+  claim result.extra_hours == @extra_hours and result.lent_hours == @lent_hours
+  claim result.is_flagged == (@flags.size > 0)
 
   Schedule {
     hours: @details.hours,
     extra_hours: @extra_hours,
+    lent_hours: @lent_hours,
     absences: @absences,
     is_flagged: @is_flagged(),
   }
@@ -66,6 +69,7 @@ pub fn entries(db: State, opened: Opened) -> List<Entry> {
       id,
       details: saved.details,
       extra_hours: saved.extra_hours,
+      lent_hours: lent_to(id, rows),
       absences: saved.absences,
       flags: holding,
     }
@@ -74,6 +78,15 @@ pub fn entries(db: State, opened: Opened) -> List<Entry> {
   prove every entry in listed { is_as_saved(db, opened.id, entry) }
   proof list_shows_cover(db, opened.id, listed)
   listed
+}
+
+// Returns the hours of each person who has this one as a stand-in.
+fn lent_to(id: Str, rows: [(Text, Keyholder)]) -> List<LentHours> {
+  rows.filter_map(((keyholder_id, absent)) => {
+    absences = absent.absences.filter(absence => absence.stand_in_id == id)
+    if absences.is_empty() { return none }
+    LentHours { keyholder_id, name: absent.details.name, hours: absent.details.hours, absences }
+  })
 }
 
 // Each entry is one of the building's rows, just as it's saved. No row is left out, and they're in

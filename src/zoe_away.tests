@@ -1,5 +1,5 @@
 // The building that the tests of stand-ins and extra hours start from.
-import calls { Seen }
+import calls { Edit, Seen }
 import time { Date }
 import server/scenarios { TestClient }
 import ../share/shift { hours }
@@ -60,9 +60,22 @@ pub fn go_to(day: Int, clock: Str) { set_clock("2027-01-{day}T{clock}:00Z") }
 pub fn january_date(day: Int) -> Date { Date.of(2027, 1, day) else panic("not a day in January") }
 pub fn january(day: Int, clock: Str) -> Minute { minute_at(january_date(day), at(clock)) }
 
-pub fn whole_days(first: Int, last: Int) -> Trip {
-  Trip { first_day: january_date(first), last_day: january_date(last) }
+pub fn whole_days(first: Int, last: Int, stand_in_id: Text? = none) -> Trip {
+  Trip { first_day: january_date(first), last_day: january_date(last), stand_in_id }
 }
+
+// This is for their first time away.
+pub fn Mill.naming(self, absent_id: Str, stand_in_id: Text?) -> calls.ExportCall<Text?> {
+  absence = copy @row(absent_id).absences[0]
+  Server.absences.set_stand_in(
+    @id,
+    absent_id,
+    absence.id,
+    Edit.of(absence.stand_in_id, stand_in_id),
+  )
+}
+
+pub fn Mill.stand_in_for_zoe(self, id: Text?) { _ = @ann.send(@naming(@zoe, id)) }
 
 pub fn Mill.sheet(self) -> CallSheet { @dee.send(Server.dispatch.call_sheet(@id)) }
 pub fn Mill.called(self) -> List<Text> { @sheet().contacts.map(it => it.name) }

@@ -1,0 +1,181 @@
+// Every answer here was worked out by hand.
+import calls { Edit, Seen }
+import server/scenarios { checkpoint, kill, start, wait }
+import ../share/shift { hours }
+import ../share/wall_clock { Weekday }
+import ./buildings { add_building }
+import ./dispatch { Relief }
+import ./extra_hours { give }
+import ./keyholders { details_of }
+import ./main { play }
+import ./outlook
+import ./people { invited }
+import ./roles { Role }
+import ./watch_list
+import ./zoe_away { Mill, five_gaps, go_to, january, open_mill, whole_days }
+import ./absences
+
+with scenarios
+
+fn set_zoes_hours(mill: Mill, from: Str, to: Str) {
+  was = mill.row(mill.zoe).listed.details
+  change = Edit.of(was, details_of(was.name, was.phone, [hours(Weekday.all, from, to)]))
+  _ = mill.ann.send(Server.keyholders.update(mill.id, mill.zoe, change))
+}
+
+test "a stand-in has the absent person's hours during their time away, and at no other time" {
+  play(() => {
+    mill = open_mill()
+    mill.stand_in_for_zoe(mill.rae)
+    expect mill.gaps().is_empty() and mill.ann.send(Server.outlook.summaries())[0].gaps.is_empty()
+    go_to(12, "23:59")
+    expect mill.called() == ["Zoe"]
+    go_to(14, "12:00")
+    expect mill.called() == ["Al"]
+    expect mill.sheet().relief == Relief { name: "Rae", from: january(14, "18:00") }
+    expect mill.dee.send(Server.watch_list.next_day()).rows[0].gaps.is_empty()
+    go_to(15, "23:59")
+    expect mill.called() == ["Rae"]
+    go_to(16, "00:00")
+    expect mill.called() == ["Zoe"]
+    go_to(21, "21:00")
+    expect mill.called() == ["Zoe", "Max"]
+  })
+}
+
+test "a stand-in can be named, changed and cleared, and counts once" {
+  play(() => {
+    mill = open_mill()
+    since = checkpoint()
+    mill.stand_in_for_zoe(mill.al)
+    expect mill.gaps().is_empty()
+    for _ in 0..2 { mill.stand_in_for_zoe(mill.max) }
+    wait(1m)
+    expect since.outgoing_calls("MAIL").is_empty()
+    go_to(14, "21:00")
+    expect mill.called() == ["Max"] and mill.dee.send(Server.dispatch.directory())[0].available == 1
+    mill.stand_in_for_zoe(none)
+    expect mill.gaps() == five_gaps[3..]
+    expect mill.history()[..4] == [
+      "Cleared Zoe's stand-in, Wed Jan 13 – Fri Jan 15",
+      "Named Max as Zoe's stand-in, Wed Jan 13 – Fri Jan 15",
+      "Named Al as Zoe's stand-in, Wed Jan 13 – Fri Jan 15",
+      "Marked Zoe as away Wed Jan 13 – Fri Jan 15",
+    ]
+  })
+}
+
+test "only weekly hours pass on, so a stand-in's stand-in gets nothing of the first person's" {
+  play(() => {
+    mill = open_mill()
+    mill.stand_in_for_zoe(mill.rae)
+    give(mill, mill.rae, 14, "18:00", 14, "19:00")
+    mill.ann.send(Server.absences.add(mill.id, mill.rae, whole_days(14, 14, mill.al)))
+    expect mill.history()[0] == "Marked Rae as away Thu Jan 14, with Al standing in"
+    expect mill.gaps()
+      == ["Thu Jan 14, 00:00–06:00", "Thu Jan 14, 18:00–20:00", "Thu Jan 14, 23:00–24:00"]
+    explained = mill.ann.send(Server.outlook.two_weeks(mill.id)).gaps
+    expect explained.all(it => it.away == ["Zoe", "Rae"] and not it.has_unlisted_hours)
+  })
+}
+
+test "a flag on the absent person doesn't touch the stand-in, but their own does" {
+  play(() => {
+    mill = open_mill()
+    mill.stand_in_for_zoe(mill.rae)
+    mill.flag(mill.zoe, :someone_else)
+    go_to(13, "19:00")
+    expect mill.called() == ["Rae"]
+    mill.flag(mill.rae, :someone_else)
+    expect mill.called().is_empty()
+    expect mill.sheet().relief == Relief { name: "Al", from: january(14, "06:00") }
+    first = copy mill.ann.send(Server.outlook.two_weeks(mill.id)).gaps[0]
+    expect first.flagged == ["Rae"] and first.away == ["Zoe"]
+  })
+}
+
+test "a stand-in who shares a dead number is out from when it's flagged" {
+  play(() => {
+    mill = open_mill()
+    was = mill.row(mill.rae).listed.details
+    sharing = Edit.of(was, details_of("Rae", "555-0101", []))
+    _ = mill.ann.send(Server.keyholders.update(mill.id, mill.rae, sharing))
+    mill.stand_in_for_zoe(mill.rae)
+    mill.flag(mill.zoe, :not_in_service)
+    expect mill.row(mill.rae).status is :flagged
+    go_to(13, "19:00")
+    expect mill.called().is_empty()
+  })
+}
+
+test "a stand-in follows an edit to the absent person's hours" {
+  play(() => {
+    mill = open_mill()
+    mill.stand_in_for_zoe(mill.rae)
+    set_zoes_hours(mill, "20:00", "06:00")
+    gaps = mill.ann.send(Server.outlook.two_weeks(mill.id)).gaps.map(it => it.gap)
+    expect gaps.size == 13
+    for i, gap in gaps {
+      expect (gap.start, gap.end) == (january(12 + i, "18:00"), january(12 + i, "20:00"))
+    }
+
+    set_zoes_hours(mill, "18:00", "06:00")
+    expect mill.gaps().is_empty()
+  })
+}
+
+test "canceling the time away, or removing the absent person, ends the standing in" {
+  play(() => {
+    mill = open_mill()
+    mill.stand_in_for_zoe(mill.rae)
+    zoe = mill.row(mill.zoe)
+    if each(true, false) {
+      mill.ann.send(Server.absences.cancel(mill.id, mill.zoe, zoe.absences[0].id))
+      expect mill.gaps().is_empty()
+    } else {
+      mill.ann.send(Server.keyholders.remove(mill.id, Seen.of(zoe.listed)))
+    }
+
+    chart = mill.ann.send(Server.outlook.two_weeks(mill.id))
+    expect chart.names.last() == "Rae"
+    expect chart.stretches.all(it => it.statuses.last() is some(:off_duty))
+  })
+}
+
+test "a stand-in has to be another keyholder of that building, for time away that isn't over" {
+  play(() => {
+    mill = open_mill()
+    bea = mill.ann.send(Server.keyholders.add(add_building(mill.ann, "Yard"), details_of("Bea")))
+    mill.ann.send(Server.keyholders.remove(mill.id, Seen.of(mill.row(mill.rae).listed)))
+    (had, history) = (mill.row(mill.zoe), mill.history())
+    for id in [copy mill.zoe, bea, copy mill.rae, ""] {
+      expect mill.stand_in_for_zoe(id) fails e and e.kind is :invalid
+      adding = Server.absences.add(mill.id, mill.zoe, whole_days(20, 21, id))
+      expect mill.ann.send(adding) fails e and e.kind is :invalid
+    }
+
+    expect mill.row(mill.zoe) == had and mill.history() == history
+    too_late = mill.naming(mill.zoe, mill.al)
+    go_to(16, "00:00")
+    expect mill.ann.send(too_late) fails e and e.kind is :not_found
+  })
+}
+
+test "nobody but the manager names a stand-in, and not from a screen that's behind" {
+  play(() => {
+    (role, kind) = each(
+      (Role.manager, calls.CallErrorKind.not_found),
+      (:dispatcher, :forbidden),
+      (:supervisor, :forbidden),
+    )
+    mill = open_mill()
+    (bo, _) = invited("bo", role)
+    naming = mill.naming(mill.zoe, mill.rae)
+    expect bo.send(naming) fails e and e.kind == kind
+    expect bo.send(Server.absences.add(mill.id, mill.al, whole_days(20, 21, mill.rae))) fails e
+      and e.kind == kind
+    expect mill.gaps() == five_gaps
+    mill.stand_in_for_zoe(mill.al)
+    expect mill.ann.send(naming) fails e and e.code == "changed_elsewhere"
+  })
+}
