@@ -40,6 +40,12 @@ pub fn days_text(days: [Weekday]) -> Text {
   parts.join(", ")
 }
 
+// As in "Zoe, Max and Al".
+pub fn names_text(names: [Text]) -> Text {
+  if names.size < 2 { return names.join("") }
+  "{names[..names.size - 1].join(", ")} and {names[names.size - 1]}"
+}
+
 pub fn shift_text(line: Shift) -> Text {
   (from, to) = (since_midnight(line.from), since_midnight(line.to))
   times = if from == 0 and to == 0 {

@@ -6,6 +6,8 @@ expect day_and_clock_text(march(6, "07:05")) == "Sat Mar 6, 07:05"
 expect days_text([:sunday, :monday, :saturday]) == "Mon, Sat, Sun"
 expect days_text([:monday, :wednesday, :friday, :saturday, :sunday]) == "Mon, Wed, Fri–Sun"
 
+expect names_text(["Zoe"]) == "Zoe" and names_text(["Zoe", "Max", "Al"]) == "Zoe, Max and Al"
+
 expect shift_text(any_time()) == "Every day, all day"
 expect shift_text(hours(weekdays, "09:00", "17:30")) == "Mon–Fri, 09:00–17:30"
 expect shift_text(hours([:friday], "18:00", "00:00")) == "Fri, 18:00–24:00"

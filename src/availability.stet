@@ -10,7 +10,13 @@ pub data Absence { key id: Text, start: Minute, end: Minute, stand_in_id: Text? 
 pub data ExtraHours { key id: Text, start: Minute, end: Minute } where start < end
 
 // Another keyholder's weekly hours, which their stand-in has during these absences.
-pub data LentHours { keyholder_id: Text, name: Text, hours: List<Shift>, absences: List<Absence> }
+pub data LentHours {
+  keyholder_id: Text,
+  name: Text,
+  rank: Int,
+  hours: List<Shift>,
+  absences: List<Absence>,
+}
 
 fn LentHours.is_in_force(self, minute: Minute) -> Bool {
   @absences.any(absence => absence.start <= minute < absence.end)
@@ -20,13 +26,14 @@ pub fn LentHours.covers(self, minute: Minute) -> Bool {
   @is_in_force(minute) and @hours.any(line => line.covers(minute))
 }
 
-// Everything that decides whether someone can be called.
+// Everything that decides whether someone can be called, and how soon.
 pub data Schedule {
   hours: List<Shift>,
   extra_hours: List<ExtraHours> = [],
   lent_hours: List<LentHours> = [],
   absences: List<Absence> = [],
   is_flagged: Bool = false,
+  rank: Int = 0,
 }
 
 // Outside their hours someone is `off_duty`, so `away` and `flagged` say what has cost cover.
@@ -69,7 +76,18 @@ spec fn Schedule.is_due(self, minute: Minute) -> Bool {
     or any lent in @lent_hours { lent.covers(minute) }
 }
 
-// Returns the next minute at which their status could change.
+// The lowest is called first. It's the earliest of their own rank and those of whomever they're
+// standing in for, and then their own, for two who are at one place.
+pub fn Schedule.place_at(self, minute: Minute) -> (Int, Int) {
+  var earliest = @rank
+  for lent in @lent_hours {
+    if lent.rank < earliest and lent.covers(minute) { earliest = lent.rank }
+  }
+
+  (earliest, @rank)
+}
+
+// Returns the next minute at which their status or their place could change.
 pub fn Schedule.next_change(self, minute: Minute) -> Minute {
   claim result > minute
   claim every later in minute..result { @status_at(later) == @status_at(minute) }

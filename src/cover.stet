@@ -5,8 +5,9 @@ import ./availability { Schedule, Status }
 // A time with nobody available, from `start` up to but not including `end`.
 pub data Gap { key start: Minute, end: Minute }
 
-// A time in which nobody's status changes. It has one status for each schedule, in their order.
-pub data Stretch { key start: Minute, end: Minute, statuses: List<Status> }
+// A time in which nobody's status changes, and nor does the calling order. It has one status for
+// each schedule, in their order. `to_call` has the positions of those who are available.
+pub data Stretch { key start: Minute, end: Minute, statuses: List<Status>, to_call: List<Int> }
 
 pub fn gaps(schedules: [Schedule], start: Minute, end: Minute) -> List<Gap> {
   // No gap is missed, and no gap has a minute in which someone could open up.
@@ -69,10 +70,11 @@ pub fn stretches(schedules: [Schedule], start: Minute, end: Minute) -> List<Stre
 
     until = next_change(schedules, at, end)
     statuses = statuses_at(schedules, at)
-    if edit found.last() is some(last) and last.statuses == statuses {
+    to_call = calling_order(schedules, statuses, at)
+    if edit found.last() is some(last) and last.statuses == statuses and last.to_call == to_call {
       last.end = until
     } else {
-      found.push(Stretch { start: at, end: until, statuses })
+      found.push(Stretch { start: at, end: until, statuses, to_call })
     }
 
     at = until
@@ -91,6 +93,15 @@ pub spec fn is_true_of(schedules: [Schedule], stretch: Stretch) -> Bool {
 
 fn statuses_at(schedules: [Schedule], minute: Minute) -> List<Status> {
   schedules.map(schedule => schedule.status_at(minute))
+}
+
+fn calling_order(schedules: [Schedule], statuses: [Status], minute: Minute) -> List<Int> {
+  var placed = List<((Int, Int), Int)>()
+  for i, status in statuses {
+    if status is :available { placed.push((schedules[i].place_at(minute), i)) }
+  }
+
+  placed.sorted_by(it => it.0).map(it => it.1)
 }
 
 // Returns the next minute at which anyone's status could change, or `end` if that's sooner.

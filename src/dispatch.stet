@@ -70,7 +70,14 @@ export query inactive_managers(user: User) -> List<Text> {
 }
 
 // `until` is none if they're available for as far ahead as the chart goes.
-pub data Contact { key id: Text, name: Text, phone: Text, note: Text, until: Minute? }
+pub data Contact {
+  key id: Text,
+  name: Text,
+  phone: Text,
+  note: Text,
+  stands_in_for: List<Text> = [],
+  until: Minute?,
+}
 
 // The next person to become available. Their number isn't sent until they are.
 pub data Relief { name: Text, from: Minute }
@@ -198,8 +205,13 @@ fn contacts_among(entries: [Entry], now: Minute) -> List<Contact> {
 }
 
 pub fn calling_order(entries: [Entry], now: Minute) -> List<Entry> {
-  // It's everyone who can open up, in the manager's order.
-  claim result == entries.filter(entry => entry.schedule().can_open_up(now))
+  // It's everyone who can open up, each at their place.
+  claim is_permutation(result, entries.filter(entry => entry.schedule().can_open_up(now)))
+  claim every j in 0..result.size {
+    every i in 0..j {
+      result[i].schedule().place_at(now) <= result[j].schedule().place_at(now)
+    }
+  }
 
   // Nobody is called on a flagged number, or while they're away.
   claim every entry in result { entry.flags.is_empty() }
@@ -207,7 +219,8 @@ pub fn calling_order(entries: [Entry], now: Minute) -> List<Entry> {
     every absence in entry.absences { not (absence.start <= now < absence.end) }
   }
 
-  entries.filter(entry => entry.schedule().status_at(now) is :available)
+  available = entries.filter(entry => entry.schedule().status_at(now) is :available)
+  available.sorted_by(entry => entry.schedule().place_at(now))
 }
 
 fn contact(entry: Entry, now: Minute) -> Contact {
@@ -222,7 +235,15 @@ fn contact(entry: Entry, now: Minute) -> Contact {
 
   until = cover.gaps([entry.schedule()], now, end_of_outlook(now)).first()?.start
   details = entry.details
-  Contact { id: entry.id, name: details.name, phone: details.phone, note: details.note, until }
+  stands_in_for = entry.lent_hours.filter(lent => lent.covers(now)).map(lent => lent.name)
+  Contact {
+    id: entry.id,
+    name: details.name,
+    phone: details.phone,
+    note: details.note,
+    stands_in_for,
+    until,
+  }
 }
 
 fn first_relief(entries: [Entry], now: Minute, end: Minute) -> Relief? {
@@ -231,7 +252,13 @@ fn first_relief(entries: [Entry], now: Minute, end: Minute) -> Relief? {
     not roster.anyone_can_open_up(entries, minute)
   }
 
-  entries.filter_map(entry => relief(entry, now, end)).min_by(it => it.from)
+  // Of those who are due together, it's the one who would then be called first.
+  placed = entries.filter_map(entry => {
+    due = try relief(entry, now, end)
+    (due, entry.schedule().place_at(due.from))
+  })
+
+  placed.min_by(((due, place)) => (due.from, place)).map(it => it.0)
 }
 
 fn relief(entry: Entry, now: Minute, end: Minute) -> Relief? {

@@ -74,7 +74,7 @@ fn summary_of(db: State, opened: Opened, start: Minute, now: Moment) -> Summary 
 // `away` and `flagged` name those who would otherwise have covered some of the gap.
 pub data ExplainedGap { gap: Gap, away: List<Text>, flagged: List<Text>, has_unlisted_hours: Bool }
 
-// `names` is in calling order, as each stretch's statuses are.
+// `names` is in the saved order, as each stretch's statuses are.
 pub data Outlook {
   now: Minute,
   end: Minute,

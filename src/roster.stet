@@ -21,6 +21,7 @@ import ./state { State }
 pub data Entry {
   key id: Text,
   details: Details,
+  rank: Int,
   extra_hours: List<ExtraHours>,
   lent_hours: List<LentHours>,
   absences: List<Absence>,
@@ -33,7 +34,7 @@ pub fn Entry.schedule(self) -> Schedule {
   // The calling order and its claim both call this, so they'd agree even if it left something out.
   claim result.hours == @details.hours and result.absences == @absences
   claim result.extra_hours == @extra_hours and result.lent_hours == @lent_hours
-  claim result.is_flagged == (@flags.size > 0)
+  claim result.is_flagged == (@flags.size > 0) and result.rank == @rank
 
   Schedule {
     hours: @details.hours,
@@ -41,10 +42,11 @@ pub fn Entry.schedule(self) -> Schedule {
     lent_hours: @lent_hours,
     absences: @absences,
     is_flagged: @is_flagged(),
+    rank: @rank,
   }
 }
 
-// Returns everyone on the building's list, in calling order.
+// Returns everyone on the building's list, in the saved order.
 pub fn entries(db: State, opened: Opened) -> List<Entry> {
   claim is_the_list(db, opened.id, result)
   claim every minute: Minute {
@@ -68,6 +70,7 @@ pub fn entries(db: State, opened: Opened) -> List<Entry> {
     Entry {
       id,
       details: saved.details,
+      rank: saved.rank,
       extra_hours: saved.extra_hours,
       lent_hours: lent_to(id, rows),
       absences: saved.absences,
@@ -85,7 +88,13 @@ fn lent_to(id: Str, rows: [(Text, Keyholder)]) -> List<LentHours> {
   rows.filter_map(((keyholder_id, absent)) => {
     absences = absent.absences.filter(absence => absence.stand_in_id == id)
     if absences.is_empty() { return none }
-    LentHours { keyholder_id, name: absent.details.name, hours: absent.details.hours, absences }
+    LentHours {
+      keyholder_id,
+      name: absent.details.name,
+      rank: absent.rank,
+      hours: absent.details.hours,
+      absences,
+    }
   })
 }
 

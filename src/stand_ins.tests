@@ -1,11 +1,14 @@
 // Every answer here was worked out by hand.
 import calls { Edit, Seen }
+import test_tabs { css }
 import server/scenarios { checkpoint, kill, start, wait }
 import ../share/shift { hours }
-import ../share/wall_clock { Weekday }
+import ../share/wall_clock { Minute, Weekday }
+import ./account { signed_in }
 import ./buildings { add_building }
 import ./dispatch { Relief }
 import ./extra_hours { give }
+import ./handover { Charge }
 import ./keyholders { details_of }
 import ./main { play }
 import ./outlook
@@ -177,5 +180,106 @@ test "nobody but the manager names a stand-in, and not from a screen that's behi
     expect mill.gaps() == five_gaps
     mill.stand_in_for_zoe(mill.al)
     expect mill.ann.send(naming) fails e and e.code == "changed_elsewhere"
+  })
+}
+
+// ## The calling order
+
+// Each person on the sheet, whom they're standing in for, and until when they can be called.
+fn sheet_at(mill: Mill, day: Int, clock: Str) -> List<(Text, List<Text>, Minute?)> {
+  go_to(day, clock)
+  mill.sheet().contacts.map(it => (it.name, it.stands_in_for, it.until))
+}
+
+test "a stand-in is called at the absent person's place, on the sheet and the manager's page"
+    with test_tabs {
+  play(() => {
+    mill = open_mill()
+    mill.stand_in_for_zoe(mill.rae)
+    go_to(14, "21:00")
+    (page, desk) =
+      (mill.ann.open_tab("/buildings/{mill.id}"), mill.dee.open_tab("/dispatch/{mill.id}"))
+    expect desk.texts(css("ol .person"))
+      == ["Rae Standing in for Zoe Until 06:00 tomorrow", "Max Until 23:00"]
+    expect page.texts(css(".stats dd"))[..2] == ["Rae", "until 06:00 tomorrow"]
+    today = ".day[aria-label='Thu Jan 14']"
+    expect page.texts(css("{today} .several")) == ["Rae +1"]
+    expect page.name_of(css("{today} .several")) == "Thu Jan 14, 21:00–23:00: Rae, Max"
+    expect page.texts(css(".who strong")) == ["Zoe", "Max", "Al", "Rae"]
+
+    mill.stand_in_for_zoe(mill.max)
+    wait(5s)
+    expect desk.texts(css("ol .person")) == ["Max Standing in for Zoe Until 06:00 tomorrow"]
+    expect desk.texts(css(".place .badge")) == ["1 to call"]
+    expect page.texts(css("{today} .alone")) == ["Max"] and page.count(css("{today} .several")) == 0
+  })
+}
+
+test "someone is only marked and moved up at the minutes when they're standing in" {
+  play(() => {
+    mill = open_mill()
+    mill.stand_in_for_zoe(mill.al)
+    give(mill, mill.max, 14, "17:00", 14, "19:00")
+    expect sheet_at(mill, 14, "12:00") == [("Al", [], january(16, "00:00"))]
+    expect sheet_at(mill, 14, "17:59").map(it => it.0) == ["Max", "Al"]
+
+    // Nobody's status changes at 18:00, but the order does.
+    stretches = mill.ann.send(Server.outlook.two_weeks(mill.id)).stretches
+    expect stretches[..2].map(it => it.to_call) == [[1, 2], [2, 1]]
+    expect sheet_at(mill, 14, "21:00")
+      == [("Al", ["Zoe"], january(16, "00:00")), ("Max", [], january(14, "23:00"))]
+  })
+}
+
+test "one person stands in for two, and that outlasts a handover and a restart" {
+  play(() => {
+    mill = open_mill()
+    mill.stand_in_for_zoe(mill.rae)
+    mill.ann.send(Server.absences.add(mill.id, mill.al, whole_days(14, 14, mill.rae)))
+    give(mill, mill.rae, 20, "12:00", 20, "13:00")
+    var managed = copy mill
+    if each(false, true) {
+      (bo, bo_id) = invited("bo")
+      seen = Seen.of(Charge { building_id: mill.id, manager_id: mill.ann_id })
+      signed_in("admin").send(Server.handover.hand_over(seen, bo_id))
+      managed.ann = bo
+      kill()
+      start([])
+    }
+
+    expect managed.gaps().is_empty() and managed.row(mill.rae).extra_hours.size == 1
+    expect sheet_at(mill, 13, "19:00") == [("Rae", ["Zoe"], january(15, "06:00"))]
+    expect sheet_at(mill, 14, "12:00") == [("Rae", ["Al"], january(15, "06:00"))]
+    expect sheet_at(mill, 14, "21:00")[0] == ("Rae", ["Zoe"], january(15, "06:00"))
+  })
+}
+
+test "the earliest place counts, and two at one place go by their own" {
+  play(() => {
+    mill = open_mill()
+    mill.stand_in_for_zoe(mill.rae)
+    give(mill, mill.al, 14, "21:00", 14, "22:00")
+    mill.ann.send(Server.absences.add(mill.id, mill.max, whole_days(14, 14, mill.rae)))
+    mill.ann.send(Server.keyholders.move(mill.id, mill.max, none))
+    expect sheet_at(mill, 14, "21:00").map(it => (it.0, it.1))
+      == [("Rae", ["Zoe", "Max"]), ("Al", [])]
+
+    // The list is Zoe, Al, Rae and Max, and two are at Zoe's place.
+    mill.ann.send(Server.absences.add(mill.id, mill.zoe, whole_days(14, 14, mill.al)))
+    expect mill.called() == ["Al", "Rae"]
+
+    // It's now Rae, Zoe, Al and Max, so Rae's own place is the earliest, though she has no hours.
+    mill.ann.send(Server.keyholders.move(mill.id, mill.rae, mill.zoe))
+    expect mill.called() == ["Rae", "Al"]
+  })
+}
+
+test "of two who are due together, the next is the one who would be called first" {
+  play(() => {
+    mill = open_mill()
+    mill.stand_in_for_zoe(mill.rae)
+    give(mill, mill.max, 14, "18:00", 14, "19:00")
+    go_to(14, "12:00")
+    expect mill.sheet().relief == Relief { name: "Rae", from: january(14, "18:00") }
   })
 }

@@ -17,6 +17,7 @@ ol > li:first-child { border-color: var(--primary); box-shadow: 0 0 0 1px var(--
 ol > li:first-child::before { color: var(--primary-foreground); background: var(--primary) }
 .person { flex: 1 1 12rem; display: grid }
 .person strong { font-size: 1.15rem }
+.standing-in { font-weight: 600; color: var(--primary-text) }
 .dial { font-size: 1.65rem; font-weight: 700; font-variant-numeric: tabular-nums; text-decoration: none }
 
 .nobody {

@@ -3,7 +3,7 @@ import calls
 import icons { Icon }
 import ../../share/phone { dial_link }
 import ../../share/wall_clock { Minute }
-import ../../share/wording { clock_text, past_text, when_text }
+import ../../share/wording { clock_text, names_text, past_text, when_text }
 import ../../src/dispatch { CallSheet, Contact }
 import ../../src/flags { Dialed }
 import ./flagging { FlagDialog, FlaggedList, WrongCall }
@@ -59,6 +59,9 @@ view ContactRow(contact: Contact, now: Minute, on.flag: WrongCall) {
   <li>
     <div class="person">
       <strong>{contact.name}</strong>
+      if not contact.stands_in_for.is_empty() {
+        <span class="standing-in">"Standing in for {names_text(contact.stands_in_for)}"</span>
+      }
       if not contact.note.is_blank() { <span>{contact.note}</span> }
       if contact.until is some(until) {
         <small class="muted">"Until {when_text(until, now)}"</small>

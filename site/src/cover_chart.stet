@@ -1,7 +1,6 @@
 // The coming two weeks, drawn as a row of 24 hours for each day.
 import ../../share/wall_clock { Day, Minute, day_of, minutes_per_day, start_of, weekday_of }
 import ../../share/wording { clock_text, day_text, end_clock_text, span_text }
-import ../../src/cover { Stretch }
 import ../../src/outlook { Outlook }
 import ./gap_list { gap_text, reason_text }
 
@@ -11,7 +10,7 @@ data Watch { key start: Minute, end: Minute, names: List<Text> }
 fn watches(outlook: Outlook) -> List<Watch> {
   var found = List<Watch>()
   for stretch in outlook.stretches {
-    names = available(outlook, stretch)
+    names = stretch.to_call.map(i => outlook.names[i])
     if edit found.last() is some(last) and last.names == names {
       last.end = stretch.end
     } else {
@@ -20,15 +19,6 @@ fn watches(outlook: Outlook) -> List<Watch> {
   }
 
   found.filter(watch => not watch.names.is_empty())
-}
-
-fn available(outlook: Outlook, stretch: Stretch) -> List<Text> {
-  var names = List<Text>()
-  for i, name in outlook.names {
-    if stretch.statuses[i] is :available { names.push(name) }
-  }
-
-  names
 }
 
 pub view CoverChart(outlook: Outlook) {

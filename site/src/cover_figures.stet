@@ -18,7 +18,7 @@ pub view CoverFigures(outlook: Outlook) {
 view FirstCall(outlook: Outlook) {
   <div>
     <dt>"First call right now"</dt>
-    if outlook.stretches[0].statuses.find(:available) is some(first) {
+    if outlook.stretches[0].to_call.first() is some(first) {
       leaves = outlook.stretches.first_where(it => it.statuses[first] is not :available)?.start
       <dd>{outlook.names[first]}</dd>
       <dd>{until_text(leaves else outlook.end, outlook)}</dd>
