@@ -166,7 +166,6 @@ fn set_up_building(manager: TestClient, dispatcher: TestClient, name: Str) {
   extra_id = copy manager.send(Server.keyholders.list(id))[0].extra_hours[0].id
   manager.send(Server.extra_hours.cancel(id, first_id, extra_id))
   manager.send(Server.keyholders.move(id, second_id, first_id))
-  manager.send(Server.keyholders.remove(id, Seen.of(listed(manager, id, "{name} third"))))
 
   dialed = Seen.of(Dialed { keyholder_id: first_id, phone: first.phone })
   raising = Server.flags.raise(id, dialed, :other, "{name} note")
@@ -174,4 +173,6 @@ fn set_up_building(manager: TestClient, dispatcher: TestClient, name: Str) {
   dispatcher.send(Server.flags.take_back(id, manager.send(Server.flags.for_manager(id))[0].flag_id))
   dispatcher.send(raising)
   _ = manager.send(Server.flags.correct(id, second_id, Edit.of(second.phone, "555-0199")))
+  third = Seen.of(listed(manager, id, "{name} third"))
+  manager.send(Server.keyholders.remove(id, third, [absence_id, kept_id]))
 }

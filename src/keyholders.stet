@@ -1,13 +1,15 @@
 // A manager's list of the people who can unlock a building.
 import calls { Edit, Seen }
 import server/backend { Now, Tx, User }
+import ../share/duty { Duty, duties_text }
+import ../share/wall_clock { Minute }
 import ./access { saved_row }
 import ./availability { Absence, ExtraHours, Status }
 import ./center
 import ./history
 import ./keyholder { Details, Keyholder }
 import ./meaning
-import ./roster
+import ./roster { Entry }
 import ./state { State }
 
 // This is far more than a dispatcher would call, and keeps the chart quick to work out.
@@ -16,11 +18,20 @@ const max_keyholders = 30
 // A keyholder as their manager saw them, when they chose to remove them.
 pub data Listed { key id: Text, details: Details }
 
+fn duties_of(entry: Entry, now: Minute) -> List<Duty> {
+  entry.lent_hours.flat_map(lent => {
+    lent.absences
+      .filter(it => it.end > now)
+      .map(it => Duty { absence_id: it.id, name: lent.name, start: it.start, end: it.end })
+  })
+}
+
 // The lists leave out those that are over. A flag shows in `status` even outside their hours.
 pub data Standing {
   listed: Listed,
   extra_hours: List<ExtraHours>,
   absences: List<Absence>,
+  duties: List<Duty>,
   status: Status,
 }
 
@@ -30,6 +41,7 @@ export query list(user: User, db: State, now: Now, building_id: Text) -> List<St
     listed: Listed { id: entry.id, details: entry.details },
     extra_hours: entry.extra_hours.filter(extra => extra.end > minute),
     absences: entry.absences.filter(absence => absence.end > minute),
+    duties: duties_of(entry, minute),
     status: if entry.is_flagged() { :flagged } else { entry.schedule().status_at(minute) },
   })
 }
@@ -93,21 +105,34 @@ fn describe_edit(was: Details, now: Details) -> Text {
   "Changed {was.name}'s {parts.join(" and ")}"
 }
 
+// `warned_of` has the id of each time away that the manager was told would lose its stand-in.
 export mutation remove(
   user: User,
   edit db: State,
   edit tx: Tx,
   building_id: Text,
   seen: Seen<Listed>,
+  warned_of: List<Text> = [],
 ) {
   claim if succeeds { db.keyholders.row((building_id, seen.value.id)) is none }
-  claim db.keyholders.differs_only_at(old db.keyholders, (building_id, seen.value.id))
+  claim meaning.only_loses_keyholder(db, old db, building_id, seen.value.id)
 
   opened = access.open(db, user, building_id, :manage)
   id = seen.value.id
   seen.check_unchanged(Listed { id, details: roster.find(db, opened, id).details })
-  db.keyholders.remove((opened.id, id))
-  history.record(edit db, edit tx, opened.id, "Took {seen.value.details.name} off the list")
+  (name, now) = (seen.value.details.name, center.minute_of(db, tx.now))
+  duties = roster.entries(db, opened).filter(it => it.id == id).flat_map(it => duties_of(it, now))
+  if duties.first_where(it => not warned_of.has(it.absence_id)) is some(duty) {
+    fail calls.invalid("{name} has just been named as {duty.name}'s stand-in, so wasn't removed.")
+  }
+
+  roster.remove(edit db, opened, id)
+  var text: Text = "Took {name} off the list"
+  if not duties.is_empty() {
+    text += ", which leaves no stand-in for {duties_text(duties)}"
+  }
+
+  history.record(edit db, edit tx, opened.id, text)
 }
 
 // Has them called just before the keyholder `before`, or last if that's none.

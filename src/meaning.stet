@@ -5,7 +5,7 @@ import ../share/wall_clock { Minute }
 import ./access { PrivateTable, saved_row }
 import ./cover { Gap }
 import ./flag { Alias, Flag, is_same_person }
-import ./keyholder { Details }
+import ./keyholder { Details, Keyholder }
 import ./state { State }
 
 // Rule 5.
@@ -44,6 +44,36 @@ pub spec fn keeps_time_away(after: State, before: State) -> Bool {
       saved_row(before.keyholders, key.0, key.1)?.absences,
     )
   }
+}
+
+// Nobody else changes, except that time away in that building may lose this person as its stand-in.
+pub spec fn only_loses_keyholder(after: State, before: State, building_id: Str, id: Str) -> Bool {
+  every key: (Text, Text) {
+    identical(after.keyholders.row(key), before.keyholders.row(key))
+      or (key.0 == building_id
+        and (key.1 == id
+          or (saved_row(before.keyholders, key.0, key.1) is some(was)
+            and saved_row(after.keyholders, key.0, key.1) is some(now)
+            and only_loses_stand_in(now, was, id))))
+  }
+}
+
+pub spec fn only_loses_stand_in(now: Keyholder, was: Keyholder, id: Str) -> Bool {
+  identical(now.details, was.details)
+    and now.rank == was.rank
+    and identical(now.extra_hours, was.extra_hours)
+    and now.absences.size == was.absences.size
+    and every i in 0..was.absences.size {
+      (earlier, later) = (was.absences[i], now.absences[i])
+      later.id == earlier.id
+        and later.start == earlier.start
+        and later.end == earlier.end
+        and if earlier.stand_in_id == id {
+          later.stand_in_id is none
+        } else {
+          later.stand_in_id == earlier.stand_in_id
+        }
+    }
 }
 
 // Rule 8: nobody comes twice, or before someone with a lower rank.

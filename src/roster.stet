@@ -183,6 +183,20 @@ pub fn add(edit db: State, opened: Opened, id: Str, take saved: Keyholder) {
   db.keyholders.insert((opened.id, id), Private(opened.id, saved))
 }
 
+// Any time away that they stood in for is left with no stand-in.
+pub fn remove(edit db: State, opened: Opened, id: Str) {
+  for (absent_id, saved) in opened.rows(db.keyholders) {
+    if not saved.absences.any(it => it.stand_in_id == id) { continue }
+    absences = saved.absences.map(it => {
+      if it.stand_in_id == id { Absence { ..it, stand_in_id: none } } else { it }
+    })
+
+    save(edit db, opened, absent_id, Keyholder { ..saved, absences })
+  }
+
+  db.keyholders.remove((opened.id, id))
+}
+
 // This is private, since a change to someone's details has to go through `set_details`.
 fn save(edit db: State, opened: Opened, id: Str, take saved: Keyholder) {
   db.keyholders.put((opened.id, id), Private(opened.id, saved))

@@ -1,5 +1,6 @@
 // Every answer here was worked out by hand.
 import calls { Edit, Seen }
+import tasks
 import test_tabs { css }
 import server/scenarios { checkpoint, kill, start, wait }
 import ../share/shift { hours }
@@ -281,5 +282,79 @@ test "of two who are due together, the next is the one who would be called first
     give(mill, mill.max, 14, "18:00", 14, "19:00")
     go_to(14, "12:00")
     expect mill.sheet().relief == Relief { name: "Rae", from: january(14, "18:00") }
+  })
+}
+
+// ## Removing a stand-in
+
+test "removing a stand-in warns whom they cover, and adding them again doesn't bring that back"
+    with test_tabs {
+  play(() => {
+    mill = open_mill()
+    mill.stand_in_for_zoe(mill.rae)
+    mill.ann.send(Server.absences.add(mill.id, mill.zoe, whole_days(27, 27, mill.rae)))
+    mill.ann.send(Server.absences.add(mill.id, mill.zoe, whole_days(28, 28, mill.al)))
+    mill.ann.send(Server.absences.add(mill.id, mill.max, whole_days(14, 14, mill.rae)))
+    tab = mill.ann.open_tab("/buildings/{mill.id}")
+    expect tab.texts(css(".duty")) == [
+      "Standing in for Zoe, Thu Jan 28",
+      "Standing in for Zoe, Wed Jan 13 – Fri Jan 15",
+      "Standing in for Zoe, Wed Jan 27",
+      "Standing in for Max, Thu Jan 14",
+    ]
+    mill.ann.send(Server.absences.cancel(mill.id, mill.max, mill.row(mill.max).absences[0].id))
+    wait(5s)
+    tab.click("Remove Rae")
+    expect tab.is_visible("Rae stands in for Zoe. That time away will have no stand-in.")
+    tab.click("Remove")
+    expect mill.gaps() == five_gaps
+    expect mill.history()[0] == "Took Rae off the list, which leaves no stand-in for Zoe"
+
+    _ = mill.ann.send(Server.keyholders.add(mill.id, details_of("Rae", "555-0104", [])))
+    expect mill.gaps() == five_gaps
+    expect mill.row(mill.zoe).absences.map(it => it.stand_in_id) == [none, none, mill.al]
+  })
+}
+
+test "nobody is removed who was named as a stand-in while the question was open" with test_tabs {
+  play(() => {
+    mill = open_mill()
+    tab = mill.ann.open_tab("/buildings/{mill.id}")
+    tab.click("Remove Rae")
+    mill.stand_in_for_zoe(mill.rae)
+    wait(5s)
+    tab.click("Remove")
+    expect tab.has_text(
+      css("body"),
+      "Rae has just been named as Zoe's stand-in, so wasn't removed.",
+    )
+    expect mill.gaps().is_empty()
+  })
+}
+
+test "standing in leaves the list when it's over, and needs no warning then" {
+  play(() => {
+    mill = open_mill()
+    mill.stand_in_for_zoe(mill.rae)
+    go_to(16, "00:00")
+    expect mill.row(mill.rae).duties.is_empty()
+    mill.ann.send(Server.keyholders.remove(mill.id, Seen.of(mill.row(mill.rae).listed)))
+    expect mill.history()[0] == "Took Rae off the list"
+  })
+}
+
+test "if a stand-in is named and removed at once, just one of those happens" (is_swapped: Bool) {
+  play(() => {
+    mill = open_mill()
+    naming = mill.naming(mill.zoe, mill.rae)
+    removing = Server.keyholders.remove(mill.id, Seen.of(mill.row(mill.rae).listed))
+    replies = tasks.map_index(2, i => {
+      if (i == 0) == is_swapped { mill.ann.post_call(naming) } else { mill.ann.post_call(removing) }
+    })
+
+    expect replies.count(reply => reply.status() < 300) == 1
+    is_listed = mill.ann.send(Server.keyholders.list(mill.id)).size == 4
+    expect mill.row(mill.zoe).absences[0].stand_in_id
+      == if is_listed { some(mill.rae) } else { none }
   })
 }

@@ -8,6 +8,7 @@
   border-radius: 50%; font-weight: 600; background: var(--muted);
 }
 .who, .when { display: grid; justify-items: start; gap: .15rem; overflow-wrap: anywhere }
+.duty { padding-block: .2rem; padding-inline-end: .65rem }
 .status { font-size: .85rem }
 .phone, .shift { font-variant-numeric: tabular-nums }
 

@@ -3,8 +3,9 @@ import calls
 import icons { Icon }
 import extra/sortable { Sortable }
 import widgets/dialog
+import ../../share/duty { duties_text }
 import ../../share/wall_clock { Minute }
-import ../../share/wording { shift_text }
+import ../../share/wording { absence_text, shift_text }
 import ../../src/availability { Status }
 import ../../src/keyholders { Standing }
 import ./extra_hours_forms { ExtraHoursDialog, ExtraHoursLabel }
@@ -90,8 +91,20 @@ view KeyholderRow(building_id: Text, standing: Standing, now: Minute, on.open: T
   live decision = calls.deciding_on(@listed)
 
   fn remove() {
-    if await dialog.confirm("Take {@name} off the list?", accept: "Remove", is_destructive: true) {
-      await Server.keyholders.remove(building_id, @decision.seen)
+    warned_of = standing.duties.map(it => it.absence_id)
+    detail: Text = if warned_of.is_empty() {
+      ""
+    } else {
+      "{@name} stands in for {duties_text(standing.duties)}. That time away will have no stand-in."
+    }
+
+    if await dialog.confirm(
+      "Take {@name} off the list?",
+      detail,
+      accept: "Remove",
+      is_destructive: true,
+    ) {
+      await Server.keyholders.remove(building_id, @decision.seen, warned_of)
     }
   }
 
@@ -106,6 +119,12 @@ view KeyholderRow(building_id: Text, standing: Standing, now: Minute, on.open: T
       for line in @listed.details.hours { <span class="shift">{shift_text(line)}</span> }
       for extra in standing.extra_hours {
         <ExtraHoursLabel building_id={building_id} listed={@listed} extra={extra} now={now}/>
+      }
+      for duty in standing.duties {
+        <span class="dated duty">
+          <Icon name={icons.user_round_check}/>
+          "Standing in for {duty.name}, {absence_text(duty.start, duty.end, now)}"
+        </span>
       }
       for absence in standing.absences {
         <AbsenceLabel building_id={building_id} listed={@listed} absence={absence} now={now}/>
