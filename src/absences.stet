@@ -1,8 +1,8 @@
 // A keyholder's vacations and other time away, and who stands in for them.
 import calls { Edit }
-import time { Date, TimeOfDay }
 import server/backend { Tx, User }
-import ../share/wall_clock { Minute, minute_at, since_midnight, start_of }
+import ../share/trips { Trip }
+import ../share/wall_clock { Minute }
 import ../share/wording { absence_text }
 import ./access { Opened, saved_row }
 import ./availability { Absence }
@@ -20,32 +20,6 @@ pub const kept_minutes = 26 * 60
 
 // This counts those too. It lets a full list end, and be filled again on the same day.
 const max_saved_absences = 2 * max_absences
-
-// Without times, they're away for the whole of both days and every day between.
-pub data Trip {
-  first_day: Date,
-  leaves_at: TimeOfDay? = none,
-  last_day: Date,
-  back_at: TimeOfDay? = none,
-  stand_in_id: Text? = none,
-}
-
-fn Trip.start(self) -> Minute {
-  if @leaves_at is some(clock) {
-    minute_at(@first_day, clock)
-  } else {
-    start_of(@first_day.day_number())
-  }
-}
-
-// Someone who is back at midnight on their last day away has been away for all of it.
-fn Trip.end(self) -> Minute {
-  if @back_at is some(clock) and since_midnight(clock) > 0 {
-    minute_at(@last_day, clock)
-  } else {
-    start_of(@last_day.day_number() + 1)
-  }
-}
 
 spec fn planned(db: State, building_id: Str, keyholder_id: Str) -> [Absence] {
   saved_row(db.keyholders, building_id, keyholder_id)?.absences else []

@@ -1,4 +1,5 @@
 import test_tabs { css }
+import time { Date }
 import server/scenarios { wait }
 import ../share/wall_clock { at, march, march_date }
 import ./account { joined }

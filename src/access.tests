@@ -3,8 +3,9 @@ import server/access_test { Customer }
 import server/scenarios { TestClient, anonymous }
 import server/two_worlds
 import ../share/shift { hours }
+import ../share/trips { Trip }
 import ../share/wall_clock { Weekday, at, march_date }
-import ./absences { Trip, trip }
+import ./absences { trip }
 import ./account { joined, signed_in }
 import ./building { Premises }
 import ./buildings { add_building }

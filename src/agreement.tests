@@ -4,8 +4,9 @@ import calls { Edit, Seen }
 import time { Date, TimeOfDay }
 import server/scenarios { TestClient, checkpoint, kill, move_clock, start }
 import ../share/shift { Shift }
+import ../share/trips { Trip }
 import ../share/wall_clock { Minute, Weekday }
-import ./absences { Trip }
+import ./absences
 import ./account { joined, signed_in }
 import ./availability { Status }
 import ./buildings { add_building }

@@ -257,7 +257,7 @@ test "extra hours aren't saved for someone who was removed while the form was op
     mill.ann.send(Server.keyholders.remove(mill.id, Seen.of(mill.row(mill.rae).listed)))
     wait(5s)
     tab.click("Save")
-    expect tab.count(css("dialog .field-error")) == 1
+    expect tab.has_text(css("dialog"), "That keyholder has been taken off the list.")
     expect mill.history()[0] == "Took Rae off the list"
   })
 }

@@ -3,8 +3,9 @@
 import calls { Edit, Seen }
 import time { TimeOfDay }
 import server/scenarios { TestClient, move_clock, stored_rows }
+import ../share/trips { Trip }
 import ../share/wall_clock { at, march_date }
-import ./absences { Trip, trip }
+import ./absences { trip }
 import ./account { joined, signed_in }
 import ./buildings { add_building }
 import ./extra_hours { Booking }

@@ -1,22 +1,24 @@
 // Every answer here was worked out by hand.
 import calls { Edit, Seen }
 import tasks
-import test_tabs { css }
+import test_tabs { BrowserTab, css }
 import server/scenarios { checkpoint, kill, start, wait }
 import ../share/shift { hours }
 import ../share/wall_clock { Minute, Weekday }
 import ./account { signed_in }
 import ./buildings { add_building }
 import ./dispatch { Relief }
-import ./extra_hours { give }
+import ./extra_hours { give, warnings }
 import ./handover { Charge }
 import ./keyholders { details_of }
 import ./main { play }
-import ./outlook
+import ./outlook { gaps_listed }
 import ./people { invited }
 import ./roles { Role }
 import ./watch_list
-import ./zoe_away { Mill, five_gaps, go_to, january, open_mill, whole_days }
+import ./zoe_away {
+  Mill, five_gaps, go_to, january, open_mill, open_mill_with_nobody_away, whole_days,
+}
 import ./absences
 
 with scenarios
@@ -356,5 +358,89 @@ test "if a stand-in is named and removed at once, just one of those happens" (is
     is_listed = mill.ann.send(Server.keyholders.list(mill.id)).size == 4
     expect mill.row(mill.zoe).absences[0].stand_in_id
       == if is_listed { some(mill.rae) } else { none }
+  })
+}
+
+// ## The forms
+
+fn begin_zoes_time_away(tab: BrowserTab, stand_in: Str) {
+  tab.click("Add time away for Zoe")
+  tab.type("Stand-in", stand_in)
+  tab.type("First day away", "2027-01-13")
+  tab.type("Last day away", "2027-01-15")
+}
+
+test "a manager names a stand-in with the time away, changes them, and clears them" with test_tabs {
+  play(() => {
+    mill = open_mill_with_nobody_away()
+    tab = mill.ann.open_tab("/buildings/{mill.id}")
+    begin_zoes_time_away(tab, "Al")
+    expect tab.texts(css("dialog option")) == ["Nobody", "Max", "Al", "Rae"]
+    expect warnings(tab).is_empty()
+    tab.click("Save")
+    expect gaps_listed(tab).is_empty()
+    expect tab.texts(css(".when")) == [
+      "Every day, 18:00–06:00 next day Away Wed Jan 13 – Fri Jan 15 Stand-in: Al",
+      "Thu, 20:00–23:00",
+      "Every day, 06:00–18:00 Standing in for Zoe, Wed Jan 13 – Fri Jan 15",
+      "Reserve",
+    ]
+
+    tab.click("Stand-in: Al for Zoe, Wed Jan 13 – Fri Jan 15")
+    expect tab.value("Stand-in") == mill.al
+    tab.type("Stand-in", "Max")
+    tab.click("Save")
+    tab.click("Cancel Zoe's time away, Wed Jan 13 – Fri Jan 15")
+    expect tab.has_text(css("dialog"), "Max will no longer stand in.")
+    tab.click("Keep it")
+    tab.click("Stand-in: Max for Zoe, Wed Jan 13 – Fri Jan 15")
+    tab.type("Stand-in", "Nobody")
+    tab.click("Save")
+    expect tab.texts(css(".gaps strong")) == five_gaps and tab.count(css(".duty")) == 0
+    expect tab.texts(css(".stand-in")) == ["Name a stand-in"]
+  })
+}
+
+test "both forms warn of a stand-in who is away or flagged, and still save" with test_tabs {
+  play(() => {
+    is_new = each(true, false)
+    mill = if is_new { open_mill_with_nobody_away() } else { open_mill() }
+    mill.ann.send(Server.absences.add(mill.id, mill.rae, whole_days(14, 14, mill.al)))
+    mill.flag(mill.max, :other)
+    tab = mill.ann.open_tab("/buildings/{mill.id}")
+    if is_new {
+      begin_zoes_time_away(tab, "Max")
+    } else {
+      tab.click("Name a stand-in for Zoe, Wed Jan 13 – Fri Jan 15")
+      tab.type("Stand-in", "Max")
+    }
+
+    expect warnings(tab)[0].starts_with("Max's number is flagged")
+    tab.type("Stand-in", "Rae")
+    expect warnings(tab)
+      == ["Rae is away Thu Jan 14, and won't be called then. You can still save this."]
+    tab.click("Save")
+    expect gaps_listed(tab) == [
+      "Thu Jan 14, 00:00–06:00 6 h · Zoe is away. Rae is away.",
+      "Thu Jan 14, 18:00–24:00 6 h · Max's number is flagged. Zoe is away. Rae is away.",
+    ]
+  })
+}
+
+test "new time away isn't saved if its stand-in was removed while the form was open"
+    with test_tabs {
+  play(() => {
+    mill = open_mill_with_nobody_away()
+    tab = mill.ann.open_tab("/buildings/{mill.id}")
+    begin_zoes_time_away(tab, "Rae")
+    mill.ann.send(Server.keyholders.remove(mill.id, Seen.of(mill.row(mill.rae).listed)))
+    wait(each(0s, 20s))
+    for _ in 0..2 { tab.click("Save") }
+    expect tab.has_text(css("dialog"), "That stand-in isn't on this building's list.")
+    expect mill.row(mill.zoe).absences.is_empty() and mill.history()[0] == "Took Rae off the list"
+
+    tab.type("Stand-in", "Nobody")
+    tab.click("Save")
+    expect mill.gaps() == five_gaps
   })
 }

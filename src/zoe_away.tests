@@ -3,9 +3,10 @@ import calls { Edit, Seen }
 import time { Date }
 import server/scenarios { TestClient }
 import ../share/shift { hours }
+import ../share/trips { Trip }
 import ../share/wall_clock { Minute, Weekday, at, minute_at }
 import ../share/wording { span_text }
-import ./absences { Trip }
+import ./absences
 import ./buildings { add_building }
 import ./dispatch { CallSheet }
 import ./flag { Problem }

@@ -5,9 +5,10 @@ import test_tabs { css }
 import time { Date }
 import server/scenarios { TestClient, checkpoint, move_clock, wait }
 import ../share/shift { Shift, hours }
+import ../share/trips { Trip }
 import ../share/wall_clock { Weekday, at }
 import ../share/wording { span_text }
-import ./absences { Trip, trip }
+import ./absences { trip }
 import ./account { joined, signed_in }
 import ./buildings { add_building }
 import ./center

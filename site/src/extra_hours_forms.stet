@@ -56,7 +56,7 @@ pub view ExtraHoursDialog(
             <option value="">
               {if people.is_empty() { "Add a keyholder first" } else { "Choose a keyholder" }}
             </option>
-            <KeyholderOptions people={people}/>
+            <KeyholderOptions people={people} chosen_id={@draft.keyholder_id.text()}/>
           </select>
         </label>
       </div>

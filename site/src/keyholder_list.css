@@ -12,7 +12,7 @@
 .status { font-size: .85rem }
 .phone, .shift { font-variant-numeric: tabular-nums }
 
-@media (max-width: 48rem) {
+@media (max-width: 62rem) {
   .keyholder { grid-template-columns: 1.75rem minmax(0, 1fr); align-items: start }
   .when, .buttons { grid-column: 2 }
 }

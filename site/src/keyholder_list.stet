@@ -10,9 +10,14 @@ import ../../src/availability { Status }
 import ../../src/keyholders { Standing }
 import ./extra_hours_forms { ExtraHoursDialog, ExtraHoursLabel }
 import ./keyholder_forms { EditKeyholderDialog, NewKeyholderDialog }
-import ./time_away { AbsenceLabel, TimeAwayDialog }
+import ./time_away { AbsenceLabel, StandInDialog, TimeAwayDialog }
 
-type Task = add | change(id: Text) | add_time_away(id: Text) | add_extra_hours(id: Text)
+type Task =
+  | add
+  | change(id: Text)
+  | add_time_away(id: Text)
+  | choose_stand_in(absence_id: Text)
+  | add_extra_hours(id: Text)
 
 pub view KeyholderList(building_id: Text, saved: List<Standing>, now: Minute) {
   // A dropped row stays where it was put while the move is being saved.
@@ -49,6 +54,7 @@ pub view KeyholderList(building_id: Text, saved: List<Standing>, now: Minute) {
         <KeyholderRow
           building_id={building_id}
           standing={standing}
+          people={saved}
           now={now}
           on.open={@open = value}
         />
@@ -57,11 +63,28 @@ pub view KeyholderList(building_id: Text, saved: List<Standing>, now: Minute) {
     if @open is some(:add) {
       <NewKeyholderDialog building_id={building_id} on.close={@open = none}/>
     }
-    for listed in saved.map(it => it.listed) {
+    for standing in saved key standing.listed.id {
+      listed = standing.listed
       if @open == :change(listed.id) {
         <EditKeyholderDialog building_id={building_id} listed={listed} on.close={@open = none}/>
       } else if @open == :add_time_away(listed.id) {
-        <TimeAwayDialog building_id={building_id} listed={listed} on.close={@open = none}/>
+        <TimeAwayDialog
+          building_id={building_id}
+          listed={listed}
+          people={saved}
+          now={now}
+          on.close={@open = none}
+        />
+      } else if standing.absences.first_where(it => @open == :choose_stand_in(it.id))
+          is some(absence) {
+        <StandInDialog
+          building_id={building_id}
+          listed={listed}
+          absence={absence}
+          people={saved}
+          now={now}
+          on.close={@open = none}
+        />
       }
     }
     if @open is some(:add_extra_hours(id)) {
@@ -85,7 +108,13 @@ fn with_moves(take rows: List<Standing>, moves: [(Text, Text?)]) -> List<Standin
   rows
 }
 
-view KeyholderRow(building_id: Text, standing: Standing, now: Minute, on.open: Task) {
+view KeyholderRow(
+  building_id: Text,
+  standing: Standing,
+  people: List<Standing>,
+  now: Minute,
+  on.open: Task,
+) {
   live listed = standing.listed
   live name = @listed.details.name
   live decision = calls.deciding_on(@listed)
@@ -127,7 +156,14 @@ view KeyholderRow(building_id: Text, standing: Standing, now: Minute, on.open: T
         </span>
       }
       for absence in standing.absences {
-        <AbsenceLabel building_id={building_id} listed={@listed} absence={absence} now={now}/>
+        <AbsenceLabel
+          building_id={building_id}
+          listed={@listed}
+          absence={absence}
+          people={people}
+          now={now}
+          on.choose_stand_in={on.open(:choose_stand_in(absence.id))}
+        />
       }
     </div>
     <div class="row buttons">
