@@ -8,7 +8,7 @@ import ../share/trips { Trip }
 import ../share/wall_clock { Minute, Weekday }
 import ./absences
 import ./account { joined, signed_in }
-import ./availability { Status }
+import ./availability { Absence, Status }
 import ./buildings { add_building }
 import ./center
 import ./dispatch { CallSheet, Contact, Relief }
@@ -18,7 +18,7 @@ import ./flags { Dialed, Report }
 import ./keyholder { Details }
 import ./keyholders { Listed, details_of }
 import ./main { play }
-import ./model { Hours, Model, Name, Number, Person, Slot, day, gaps_before }
+import ./model { Hours, Leave, Model, Name, Number, Person, Slot, day, gaps_before }
 import ./outlook { ExplainedGap, Outlook }
 import ./watch_list
 
@@ -66,7 +66,7 @@ type Days = Int where -1 <= it <= 15
 type Soon = Int where -1 <= it <= 3
 data Line { days: [Bool; 7], from: Time, to: Time }
 data Form { name: Name, number: Number, lines: (Line?, Line?) }
-data Away { starts_in: Days, lasts: Days, leaves_at: Time?, back_at: Time? }
+data Away { starts_in: Days, lasts: Days, leaves_at: Time?, back_at: Time?, stand_in: Who? }
 data Extra { starts_in: Soon, lasts: Soon, from: Time, to: Time }
 
 type Change =
@@ -77,6 +77,8 @@ type Change =
   | remove
   | move(before: Who?)
   | go_away(Away)
+  | lend_hours(stand_in: Who, lasts: Days)
+  | set_stand_in(Who?)
   | cancel_away
   | give_extra(Extra)
   | cancel_extra
@@ -91,7 +93,7 @@ type Run { center: Center, utc: Int, manager: TestClient, desk: TestClient, id: 
 
 test "after any run of changes, in any zone, every screen agrees with a plain model" (
   center: Center,
-  first: [Form; 2],
+  first: [Form; 3],
   steps: [Step; 16],
 ) {
   set_time_limit(2m)
@@ -143,6 +145,9 @@ fn Run.make(edit self, change: Change, who: Who) {
     :remove => _ = @remove(place)
     :move(before) => @move(place, before)
     :go_away(away) => @go_away(place, away)
+    :lend_hours(stand_in, lasts) =>
+      @go_away(place, Away { starts_in: 0, lasts, leaves_at: none, back_at: none, stand_in })
+    :set_stand_in(stand_in) => @set_stand_in(place, stand_in)
     :cancel_away => @cancel_away(place)
     :give_extra(extra) => @give_extra(place, extra)
     :cancel_extra => @cancel_extra(place)
@@ -169,9 +174,10 @@ fn Run.update(edit self, place: Int, typed: Person) {
 }
 
 fn Run.remove(edit self, place: Int) -> Person {
-  person = @model.people.remove(place)
+  duties = copy @manager.send(Server.keyholders.list(@id))[place].duties
+  person = @model.remove(place)
   seen = Seen.of(Listed { id: person.id, details: details(person) })
-  @manager.send(Server.keyholders.remove(@id, seen))
+  @manager.send(Server.keyholders.remove(@id, seen, duties.map(it => it.absence_id)))
   person
 }
 
@@ -185,11 +191,13 @@ fn Run.move(edit self, place: Int, before: Who?) {
 fn Run.go_away(edit self, place: Int, away: Away) {
   first_day = @model.midnight() / day + away.starts_in
   last_day = first_day + away.lasts
+  stand_in = @id_of(away.stand_in)
   adding = Server.absences.add(@id, @model.people[place].id, Trip {
     first_day: Date.from_day_number(first_day),
     leaves_at: away.leaves_at.map(it => clock(it.minutes)),
     last_day: Date.from_day_number(last_day),
     back_at: away.back_at.map(it => clock(it.minutes)),
+    stand_in_id: stand_in,
   })
 
   leaves = first_day * day + (away.leaves_at?.minutes else 0)
@@ -203,8 +211,37 @@ fn Run.go_away(edit self, place: Int, away: Away) {
     return
   }
 
+  if stand_in == @model.people[place].id {
+    expect @manager.send(adding) fails e and e.message == own_stand_in
+    return
+  }
+
   @manager.send(adding)
-  @model.people[place].away.push((leaves, returns))
+  @model.people[place].away.push(Leave { leaves, returns, stand_in })
+}
+
+const own_stand_in = "Nobody can be their own stand-in."
+
+fn Run.id_of(self, who: Who?) -> Text? { who.map(it => @model.people[it % @model.people.size].id) }
+
+fn leave_of(absence: Absence) -> Leave {
+  Leave { leaves: absence.start, returns: absence.end, stand_in: absence.stand_in_id }
+}
+
+fn Run.set_stand_in(edit self, place: Int, who: Who?) {
+  standing = copy @manager.send(Server.keyholders.list(@id))[place]
+  absence = standing.absences.first() else return
+  stand_in = @id_of(who)
+  change = Edit.of(absence.stand_in_id, stand_in)
+  naming = Server.absences.set_stand_in(@id, standing.listed.id, absence.id, change)
+  if stand_in == standing.listed.id {
+    expect @manager.send(naming) fails e and e.message == own_stand_in
+    return
+  }
+
+  expect @manager.send(naming) == stand_in
+  edit away = @model.people[place].away
+  away[away.find(leave_of(absence)) else panic("that was never added")].stand_in = stand_in
 }
 
 fn Run.cancel_away(edit self, place: Int) {
@@ -212,7 +249,7 @@ fn Run.cancel_away(edit self, place: Int) {
   absence = standing.absences.last() else return
   @manager.send(Server.absences.cancel(@id, standing.listed.id, absence.id))
   edit away = @model.people[place].away
-  _ = away.remove(away.find((absence.start, absence.end)) else panic("that was never added"))
+  _ = away.remove(away.find(leave_of(absence)) else panic("that was never added"))
 }
 
 fn Run.give_extra(edit self, place: Int, extra: Extra) {
@@ -326,7 +363,9 @@ fn Run.check_screens(self) {
 // This doesn't use the model, so it holds even if the model has misread a rule.
 fn check_against_each_other(sheet: CallSheet, chart: Outlook) {
   drawn = names_with(:available, chart.names, chart.stretches[..1].map(it => it.statuses))
-  expect sheet.now == chart.now and sheet.contacts.map(it => it.name) == drawn
+  called = sheet.contacts.map(it => it.name)
+  expect sheet.now == chart.now and called.sorted() == drawn.sorted()
+  expect called == chart.stretches[0].to_call.map(i => chart.names[i])
   first_gap = chart.gaps.first()?.gap
   expect sheet.contacts.is_empty() == (first_gap?.start == chart.now)
   if sheet.contacts.is_empty() { expect (sheet.relief?.from else chart.end) == first_gap?.end }
@@ -338,25 +377,22 @@ fn check_against_each_other(sheet: CallSheet, chart: Outlook) {
 fn line_of(phone: Str) -> Int? { Number.all.first_where(it => it.text == phone)?.line }
 
 fn check_sheet(sheet: CallSheet, model: Model, slots: [Slot]) {
-  var contacts = List<Contact>(), reliefs = List<Relief>()
-  for i, person in model.people {
-    (name, is_available) = (person.name.text, slots[0].statuses[i] is :available)
-    turn = slots.first_where(it => (it.statuses[i] is :available) != is_available)?.start
-    if is_available {
-      contacts.push(Contact {
-        id: person.id,
-        name,
-        phone: person.number.text,
-        note: "",
-        until: turn,
-      })
-    } else if turn is some(from) {
-      reliefs.push(Relief { name, from })
-    }
-  }
+  contacts = slots[0].to_call.map(i => Contact {
+    id: model.people[i].id,
+    name: model.people[i].name.text,
+    phone: model.people[i].number.text,
+    note: "",
+    stands_in_for: model.stands_in_for(model.people[i]),
+    until: slots.first_where(it => not it.to_call.has(i))?.start,
+  })
+
+  reliefs = slots.flat_map(it => {
+    newcomers = it.to_call.filter(i => not slots[0].to_call.has(i))
+    newcomers.map(i => Relief { name: model.people[i].name.text, from: it.start })
+  })
 
   expect sheet.now == model.now and sheet.contacts == contacts
-  expect sheet.relief == reliefs.sorted_by(it => it.from).first()
+  expect sheet.relief == reliefs.first()
   check_reports(sheet.flagged, model)
 }
 
@@ -366,7 +402,7 @@ fn check_chart(chart: Outlook, model: Model, slots: [Slot]) {
 
   var merged = List<Slot>()
   for it in slots {
-    start = if merged.last()?.statuses == it.statuses {
+    start = if merged.last()?.statuses == it.statuses and merged.last()?.to_call == it.to_call {
       merged.remove(merged.size - 1).start
     } else {
       it.start
@@ -375,8 +411,13 @@ fn check_chart(chart: Outlook, model: Model, slots: [Slot]) {
     merged.push(Slot { ..it, start })
   }
 
-  expect chart.stretches.map(it => Slot { start: it.start, end: it.end, statuses: it.statuses })
-    == merged
+  expect chart.stretches.map(it => Slot {
+    start: it.start,
+    end: it.end,
+    statuses: it.statuses,
+    to_call: it.to_call,
+  }) == merged
+
   expect chart.gaps == gaps_before(model.end(), slots).map(gap => {
     within = merged.filter(it => gap.start <= it.start < gap.end).map(it => it.statuses)
     ExplainedGap {
@@ -394,13 +435,19 @@ fn Run.check_list(self, statuses: [Status]) {
   for i, person in @model.people {
     expect standings[i].listed == Listed { id: person.id, details: details(person) }
     expect standings[i].status == if @model.is_flagged(person) { :flagged } else { statuses[i] }
-    expect standings[i].absences.map(it => (it.start, it.end)).sorted()
-      == person.away.filter(((_, returns)) => returns > @model.now).sorted()
+    expect in_order(standings[i].absences.map(leave_of))
+      == in_order(person.away.filter(it => it.returns > @model.now))
+    expect standings[i].duties.map(it => (it.name, it.start)).sorted()
+      == @model.duties_of(person.id).sorted()
     expect standings[i].extra_hours.map(it => (it.start, it.end)).sorted()
       == person.extra.filter(((_, to)) => to > @model.now).sorted()
   }
 
   check_reports(@manager.send(Server.flags.for_manager(@id)), @model)
+}
+
+fn in_order(away: [Leave]) -> List<Leave> {
+  away.sorted_by(it => (it.leaves, it.returns, Text(it.stand_in else "")))
 }
 
 // Each of these has the building, and then the one next door.

@@ -24,6 +24,7 @@ type Change =
   | move
   | short_trip
   | short_extra
+  | swap_stand_in
   | confirm
 
 type Who = Int where 0 <= it < 2
@@ -82,7 +83,8 @@ fn Run.make(edit self, change: Change, who: Who) {
   match change {
     :add => _ = @manager.send(Server.keyholders.add(@id, was.details))
     :add_again => {
-      @manager.send(Server.keyholders.remove(@id, Seen.of(was)))
+      duties = @manager.send(Server.keyholders.list(@id)).flat_map(it => it.duties)
+      @manager.send(Server.keyholders.remove(@id, Seen.of(was), duties.map(it => it.absence_id)))
       @people[who].id = @manager.send(Server.keyholders.add(@id, was.details))
     }
     :rename => @update(who, details_of("{who} {@round.zero_pad(3)}", was.details.phone))
@@ -102,6 +104,13 @@ fn Run.make(edit self, change: Change, who: Who) {
       end_day: march_date(1),
       ends_at: @soon(),
     }))
+    :swap_stand_in => {
+      rows = @manager.send(Server.keyholders.list(@id))
+      absence = rows.first_where(it => it.listed.id == was.id)?.absences.first() else return
+      other: Text? = if absence.stand_in_id is none { @people[1 - who].id } else { none }
+      swap = Edit.of(absence.stand_in_id, other)
+      _ = @manager.send(Server.absences.set_stand_in(@id, was.id, absence.id, swap))
+    }
     :confirm => @manager.send(Server.buildings.confirm(@id))
   }
 }

@@ -26,12 +26,14 @@ pub table Number | text: Str       | line: Int {
 // Monday is day 0, and the times are minutes since midnight.
 pub data Hours { days: List<Int>, from: Int, to: Int }
 
+pub data Leave { leaves: Minute, returns: Minute, stand_in: Text? }
+
 pub data Person {
   id: Text,
   name: Name,
   number: Number,
   hours: List<Hours>,
-  away: List<(Minute, Minute)> = [],
+  away: List<Leave> = [],
   extra: List<(Minute, Minute)> = [],
 }
 
@@ -87,44 +89,87 @@ pub fn Model.replace(edit self, place: Int, edited: Person) {
   @people[place] = edited
 }
 
+pub fn Model.remove(edit self, place: Int) -> Person {
+  removed = @people.remove(place)
+  for edit person in @people {
+    for edit leave in person.away {
+      if leave.stand_in == removed.id { leave.stand_in = none }
+    }
+  }
+
+  removed
+}
+
+// Returns whom this person stands in for, and from when, in the time away that isn't over.
+pub fn Model.duties_of(self, id: Str) -> List<(Text, Minute)> {
+  @people.flat_map(absent => {
+    theirs = absent.away.filter(it => it.stand_in == id and it.returns > @now)
+    theirs.map(it => (Text(absent.name.text), it.leaves))
+  })
+}
+
 pub fn Model.midnight(self) -> Minute { @now - @now % day }
 pub fn Model.end(self) -> Minute { @midnight() + 14 * day }
 
-// Someone's status in one half hour, or in what's left of the present one.
-pub data Slot { start: Minute, end: Minute, statuses: List<Status> }
+// Everyone's status in one half hour, or in what's left of the present one, and who is called then.
+pub data Slot { start: Minute, end: Minute, statuses: List<Status>, to_call: List<Int> }
 
 pub fn Model.slots(self) -> List<Slot> {
-  strips = @people.map(person => @painted(person))
+  weeks = @people.map(person => @painted(person))
   var slots = List<Slot>()
   for start in @now - @now % slot..@end() by slot {
-    statuses = strips.map(strip => strip[(start - @midnight()) / slot])
-    slots.push(Slot { start: max(start, @now), end: start + slot, statuses })
+    var statuses = List<Status>(), covered = List<List<Int>>()
+    for i, person in @people {
+      covered.push(@covered_by(person, weeks, start))
+      is_due = weeks[i][(start - @midnight()) / slot]
+        or person.extra.any(((from, to)) => from <= start < to)
+        or not covered[i].is_empty()
+      statuses.push(if is_due { @status_on_duty(person, start) } else { :off_duty })
+    }
+
+    // Go down the list, and at each place call whoever has it or is standing in for it.
+    var to_call = List<Int>()
+    for place in 0..@people.size {
+      for i in 0..@people.size {
+        has_place = i == place or covered[i].has(place)
+        if has_place and statuses[i] is :available and not to_call.has(i) { to_call.push(i) }
+      }
+    }
+
+    slots.push(Slot { start: max(start, @now), end: start + slot, statuses, to_call })
   }
 
   slots
 }
 
-// Returns their status in each half hour from last midnight.
-fn Model.painted(self, person: Person) -> List<Status> {
-  var strip = List.filled(14 * day / slot, Status.off_duty)
+pub fn Model.stands_in_for(self, person: Person) -> List<Text> {
+  covered = @covered_by(person, @people.map(it => @painted(it)), @now)
+  covered.map(i => Text(@people[i].name.text))
+}
+
+// Returns the places of those whom this person is standing in for at that time.
+fn Model.covered_by(self, person: Person, weeks: [List<Bool>], at: Minute) -> List<Int> {
+  var places = List<Int>()
+  for i, absent in @people {
+    is_named = absent.away.any(it => it.stand_in == person.id and it.leaves <= at < it.returns)
+    if is_named and weeks[i][(at - @midnight()) / slot] { places.push(i) }
+  }
+
+  places
+}
+
+// Returns whether each half hour from last midnight is in their weekly hours.
+fn Model.painted(self, person: Person) -> List<Bool> {
+  var strip = List.filled(14 * day / slot, false)
   for date in @midnight() - day..@end() by day {
     for hours in person.hours {
       if not hours.days.has((date / day + 3) % 7) { continue }  // Day 0 was a Thursday.
       var at = date + hours.from
       loop {
-        if @midnight() <= at < @end() {
-          strip[(at - @midnight()) / slot] = @status_on_duty(person, at)
-        }
-
+        if @midnight() <= at < @end() { strip[(at - @midnight()) / slot] = true }
         at += slot
         if at % day == hours.to { break }
       }
-    }
-  }
-
-  for (from, to) in person.extra {
-    for at in max(from, @midnight())..min(to, @end()) by slot {
-      strip[(at - @midnight()) / slot] = @status_on_duty(person, at)
     }
   }
 
@@ -132,7 +177,7 @@ fn Model.painted(self, person: Person) -> List<Status> {
 }
 
 fn Model.status_on_duty(self, person: Person, at: Minute) -> Status {
-  if person.away.any(((leaves, returns)) => leaves <= at < returns) { return :away }
+  if person.away.any(it => it.leaves <= at < it.returns) { return :away }
   if @is_flagged(person) { :flagged } else { :available }
 }
 
