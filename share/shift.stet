@@ -18,9 +18,9 @@ pub fn Shift.covers(self, minute: Minute) -> Bool {
   (today, clock) = (day_of(minute), minute.floor_mod(minutes_per_day))
   (has_begun, has_ended) = (clock >= since_midnight(@from), clock >= since_midnight(@to))
   if @ends_next_day() {
-    (@starts_on(today) and has_begun) or (@starts_on(today - 1) and not has_ended)
+    (has_begun and @starts_on(today)) or (not has_ended and @starts_on(today - 1))
   } else {
-    @starts_on(today) and has_begun and not has_ended
+    has_begun and not has_ended and @starts_on(today)
   }
 }
 

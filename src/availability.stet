@@ -63,6 +63,15 @@ pub fn Schedule.status_at(self, minute: Minute) -> Status {
   if @is_flagged { :flagged } else { :available }
 }
 
+// This is quicker than `status_at` for someone who is out, since it needn't look at their hours.
+pub fn Schedule.is_available(self, minute: Minute) -> Bool {
+  claim result == @can_open_up(minute)
+
+  not @is_out(minute) and @is_on_duty(minute)
+}
+
+fn Schedule.is_out(self, minute: Minute) -> Bool { @is_flagged or @is_away(minute) }
+
 // The rule that the calling order and the chart are both proved against.
 pub spec fn Schedule.can_open_up(self, minute: Minute) -> Bool {
   @is_due(minute)
@@ -85,6 +94,14 @@ pub fn Schedule.place_at(self, minute: Minute) -> (Int, Int) {
   }
 
   (earliest, @rank)
+}
+
+// Returns the next minute at which they could become available, or stop being.
+pub fn Schedule.next_turn(self, minute: Minute) -> Minute {
+  claim result > minute
+  claim every later in minute..result { @can_open_up(later) == @can_open_up(minute) }
+
+  if @is_out(minute) { next_edge(@absences, minute) } else { @next_change(minute) }
 }
 
 // Returns the next minute at which their status or their place could change.

@@ -27,8 +27,8 @@ pub fn gaps(schedules: [Schedule], start: Minute, end: Minute) -> List<Gap> {
       is_gap(schedules, gap) and start <= gap.start < gap.end <= at
     }
 
-    until = next_change(schedules, at, end)
-    if not schedules.any(schedule => schedule.status_at(at) is :available) {
+    until = next_turn(schedules, at, end)
+    if not schedules.any(schedule => schedule.is_available(at)) {
       if edit found.last() is some(last) and last.end == at {
         last.end = until
       } else {
@@ -104,7 +104,21 @@ fn calling_order(schedules: [Schedule], statuses: [Status], minute: Minute) -> L
   placed.sorted_by(it => it.0).map(it => it.1)
 }
 
-// Returns the next minute at which anyone's status could change, or `end` if that's sooner.
+// Returns the next minute at which anyone could come or go, or `end` if that's sooner.
+fn next_turn(schedules: [Schedule], minute: Minute, end: Minute) -> Minute {
+  require minute < end
+  claim minute < result <= end
+  claim every schedule in schedules {
+    every later in minute..result { schedule.can_open_up(later) == schedule.can_open_up(minute) }
+  }
+
+  var next = end
+  for schedule in schedules { next = min(next, schedule.next_turn(minute)) }
+
+  next
+}
+
+// The same for a change to anyone's status or place.
 fn next_change(schedules: [Schedule], minute: Minute, end: Minute) -> Minute {
   require minute < end
   claim minute < result <= end

@@ -99,6 +99,46 @@ try {
   const { rows } = await timed(supervisor, "watch_list/next_day");
   assert.deepEqual(rows.filter(it => it.gaps.length).map(it => it.minutes_uncovered), [1440 - 630]);
 
+  // The same list again, where everyone has 50 absences with stand-ins, and 50 extra stretches.
+  // At first just 20 are away for the whole two weeks, and the other ten stand in for all of them.
+  const lent = { building_id: await addBuilding(manager, "Lent", scattered) };
+  const ids = (await manager("keyholders/list", lent)).map(it => it.listed.id);
+  const dayAt = days => new Date((end - 14 * 1440 + days * 1440) * 60_000).toISOString().slice(0, 10);
+  const goAway = (i, stand_in_id) => {
+    const trip = { first_day: dayAt(-1), last_day: dayAt(20), stand_in_id };
+    return manager("absences/add", { ...lent, keyholder_id: ids[i], trip });
+  };
+  const timeScreens = async () => {
+    await timed(manager, "keyholders/list", lent);
+    await timed(manager, "outlook/summaries");
+    await timed(supervisor, "dispatch/call_sheet", lent);
+    await timed(supervisor, "dispatch/directory");
+    const tonight = (await timed(supervisor, "watch_list/next_day")).rows.find(it => it.name == "Lent");
+    const chart = await timed(manager, "outlook/two_weeks", lent);
+    return [tonight.minutes_uncovered, chart.gaps.filter(it => it.gap.start >= chart.end - 1440).length];
+  };
+  for (const keyholder_id of ids) {
+    await Promise.all(times(50, j => {
+      const day = dayAt(2 + (j % 11));
+      const booking = { keyholder_id, start_day: day, starts_at: "23:00", end_day: day, ends_at: `23:${10 + j}` };
+      return manager("extra_hours/add", { ...lent, booking });
+    }));
+  }
+  for (let i = 0; i < 20; i++) await Promise.all(times(50, j => goAway(i, ids[20 + (j % 10)])));
+  assert.deepEqual(await timeScreens(), [1440 - 630, 630]);
+
+  // Then those ten are away too, and in the end everyone stands in for everyone else.
+  for (let i = 20; i < 30; i++) await Promise.all(times(50, j => goAway(i, ids[(i + 1 + (j % 29)) % 30])));
+  for (const [i, { absences }] of (await manager("keyholders/list", lent)).slice(0, 20).entries()) {
+    await Promise.all(absences.map(({ id, stand_in_id }, j) => {
+      const change = { was: stand_in_id, now: ids[(i + 1 + (j % 29)) % 30] };
+      return manager("absences/set_stand_in", { ...lent, keyholder_id: ids[i], id, change });
+    }));
+  }
+  assert.equal((await timeScreens())[0], 1440);
+  const [{ listed: seen, duties }] = await manager("keyholders/list", lent);
+  await timed(manager, "keyholders/remove", { ...lent, seen, warned_of: duties.map(it => it.absence_id) });
+
   // All thirty share a number, and each has a flag of their own too. Their manager has left.
   const listed = (await manager("keyholders/list", { building_id })).map(it => it.listed.id);
   const { manager_id } = rows[0];
