@@ -25,6 +25,12 @@ spec fn planned(db: State, building_id: Str, keyholder_id: Str) -> [Absence] {
   saved_row(db.keyholders, building_id, keyholder_id)?.absences else []
 }
 
+// A stand-in is another keyholder of that building.
+spec fn may_stand_in(db: State, building_id: Str, absent_id: Str, stand_in_id: Text?) -> Bool {
+  id = stand_in_id else return true
+  id != absent_id and db.keyholders.row((building_id, id)) is not none
+}
+
 export mutation add(
   user: User,
   edit db: State,
@@ -39,6 +45,29 @@ export mutation add(
       not meaning.is_available(db, building_id, keyholder_id, minute)
     }
   }
+
+  // It has the stand-in that was sent. Only they become available, and only during the trip.
+  claim if succeeds {
+    any it in planned(db, building_id, keyholder_id) {
+      it.start == trip.start() and it.end == trip.end() and it.stand_in_id == trip.stand_in_id
+    }
+  }
+
+  spec since = center.minute_of(old db, old tx.now) - 26 * 60
+  claim meaning.only_adds_cover(
+    db,
+    old db,
+    building_id,
+    trip.stand_in_id,
+    trip.start(),
+    trip.end(),
+    since,
+  )
+  claim if succeeds {
+    may_stand_in(old db, building_id, keyholder_id, trip.stand_in_id)
+  }
+
+  claim meaning.keeps_extra_hours(db, old db)
 
   // No other time away is lost, unless it ended more than 26 hours ago.
   claim db.keyholders.differs_only_at(old db.keyholders, (building_id, keyholder_id))
@@ -73,6 +102,7 @@ export mutation add(
   var text: Text = "Marked {saved.details.name} as away {absence_text(start, end, now)}"
   if stand_in is some(name) { text += ", with {name} standing in" }
   history.record(edit db, edit tx, opened.id, text)
+  proof roster.only_the_stand_in_gains(db, old db, building_id, keyholder_id, added, since)
 }
 
 // Refuses anyone but another keyholder of this building.
@@ -86,6 +116,7 @@ fn name_of_stand_in(db: State, opened: Opened, absent_id: Str, stand_in_id: Text
 
 fn with_one_more(absences: [Absence], added: Absence, now: Minute) -> List<Absence> {
   claim result.has(added)
+  claim every absence in result { absence == added or absences.has(absence) }
   claim every absence in absences { absence.end <= now - kept_minutes or result.has(absence) }
 
   var kept = absences.filter(absence => absence.end > now - kept_minutes)
@@ -104,6 +135,34 @@ export mutation set_stand_in(
   id: Text,
   change: Edit<Text?>,
 ) -> Text? {
+  // That time away has the stand-in that the form is told of. Only they become available, and only
+  // during it.
+  spec had = planned(old db, building_id, keyholder_id)
+  claim if succeeds {
+    any it in planned(db, building_id, keyholder_id) {
+      it.id == id
+        and it.stand_in_id == result
+        and meaning.only_adds_cover(db, old db, building_id, result, it.start, it.end, none)
+    }
+  }
+
+  claim if succeeds {
+    may_stand_in(old db, building_id, keyholder_id, result)
+      or any it in had { it.id == id and it.stand_in_id == result }
+  }
+
+  // No time away is lost or moved, and no other has a new stand-in.
+  claim db.keyholders.differs_only_at(old db.keyholders, (building_id, keyholder_id))
+  claim meaning.keeps_extra_hours(db, old db)
+  claim every was in had {
+    any it in planned(db, building_id, keyholder_id) {
+      it.id == was.id
+        and it.start == was.start
+        and it.end == was.end
+        and (it.id == id or it.stand_in_id == was.stand_in_id)
+    }
+  }
+
   opened = access.open(db, user, building_id, :manage)
   var saved = roster.find(db, opened, keyholder_id)
   now = center.minute_of(db, tx.now)
@@ -114,6 +173,7 @@ export mutation set_stand_in(
   if stand_in_id == was.stand_in_id { return stand_in_id }
   stand_in = name_of_stand_in(db, opened, keyholder_id, stand_in_id)
   saved.absences[at] = Absence { ..was, stand_in_id }
+  spec changed = saved.absences[at]
   roster.set_absences(edit db, opened, keyholder_id, saved.absences)
   dates = absence_text(was.start, was.end, now)
   history.record(edit db, edit tx, opened.id, match stand_in {
@@ -121,6 +181,7 @@ export mutation set_stand_in(
     none => "Cleared {saved.details.name}'s stand-in, {dates}"
   })
 
+  proof roster.only_the_stand_in_gains(db, old db, building_id, keyholder_id, changed, none)
   stand_in_id
 }
 

@@ -88,6 +88,11 @@ spec fn Schedule.is_due(self, minute: Minute) -> Bool {
 // The lowest is called first. It's the earliest of their own rank and those of whomever they're
 // standing in for, and then their own, for two who are at one place.
 pub fn Schedule.place_at(self, minute: Minute) -> (Int, Int) {
+  claim result.1 == @rank and result.0 <= @rank
+  claim every lent in @lent_hours { not lent.covers(minute) or result.0 <= lent.rank }
+  claim result.0 == @rank
+    or any lent in @lent_hours { lent.covers(minute) and result.0 == lent.rank }
+
   var earliest = @rank
   for lent in @lent_hours {
     if lent.rank < earliest and lent.covers(minute) { earliest = lent.rank }
@@ -108,24 +113,41 @@ pub fn Schedule.next_turn(self, minute: Minute) -> Minute {
 pub fn Schedule.next_change(self, minute: Minute) -> Minute {
   claim result > minute
   claim every later in minute..result { @status_at(later) == @status_at(minute) }
+  claim every later in minute..result { @place_at(later) == @place_at(minute) }
 
   var next = min(next_change_of(@hours, minute), next_edge(@absences, minute))
-  for extra in @extra_hours {
+  for done, extra in @extra_hours {
+    invariant every earlier in @extra_hours[..done] {
+      not (minute < earlier.start < next) and not (minute < earlier.end < next)
+    }
+
     if extra.start > minute { next = min(next, extra.start) }
     if extra.end > minute { next = min(next, extra.end) }
   }
 
-  for lent in @lent_hours { next = min(next, lent.next_change(minute)) }
+  spec own_change = next
+  for done, lent in @lent_hours {
+    invariant minute < next <= own_change
+    invariant every earlier in @lent_hours[..done] { earlier.is_steady(minute, next) }
 
+    next = min(next, lent.next_change(minute))
+  }
+
+  prove every line in @hours { line.is_steady(minute, next) }
+  prove every later in minute..next { @is_away(later) == @is_away(minute) }
+  prove every later in minute..next { @is_due(later) == @is_due(minute) }
   next
 }
 
 fn LentHours.next_change(self, minute: Minute) -> Minute {
-  claim result > minute
-  claim every later in minute..result { @covers(later) == @covers(minute) }
+  claim result > minute and @is_steady(minute, result)
 
   edge = next_edge(@absences, minute)
   if @is_in_force(minute) { min(edge, next_change_of(@hours, minute)) } else { edge }
+}
+
+spec fn LentHours.is_steady(self, start: Minute, end: Minute) -> Bool {
+  every minute in start..end { @covers(minute) == @covers(start) }
 }
 
 // These two look no further than midnight.

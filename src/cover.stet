@@ -87,7 +87,21 @@ pub spec fn is_true_of(schedules: [Schedule], stretch: Stretch) -> Bool {
   stretch.start < stretch.end
     and stretch.statuses.size == schedules.size
     and every minute in stretch.start..stretch.end {
-      every i in 0..schedules.size { stretch.statuses[i] == schedules[i].status_at(minute) }
+      (every i in 0..schedules.size { stretch.statuses[i] == schedules[i].status_at(minute) })
+        and is_in_order(schedules, stretch.to_call, minute)
+    }
+}
+
+// It has the position of everyone who can open up, and no other, each once and at their place.
+spec fn is_in_order(schedules: [Schedule], to_call: [Int], minute: Minute) -> Bool {
+  opaque
+  (every i in to_call { 0 <= i < schedules.size })
+    and (every i in 0..schedules.size { to_call.has(i) == schedules[i].can_open_up(minute) })
+    and every j in 0..to_call.size {
+      every i in 0..j {
+        to_call[i] != to_call[j]
+          and schedules[to_call[i]].place_at(minute) <= schedules[to_call[j]].place_at(minute)
+      }
     }
 }
 
@@ -96,12 +110,21 @@ fn statuses_at(schedules: [Schedule], minute: Minute) -> List<Status> {
 }
 
 fn calling_order(schedules: [Schedule], statuses: [Status], minute: Minute) -> List<Int> {
-  var placed = List<((Int, Int), Int)>()
-  for i, status in statuses {
-    if status is :available { placed.push((schedules[i].place_at(minute), i)) }
+  proved require statuses == statuses_at(schedules, minute)
+  claim is_in_order(schedules, result, minute)
+
+  var available = List<Int>()
+  for done, status in statuses {
+    invariant every i in available { 0 <= i < done }
+    invariant every i in 0..done { available.has(i) == schedules[i].can_open_up(minute) }
+    invariant every j in 0..available.size {
+      every i in 0..j { available[i] != available[j] }
+    }
+
+    if status is :available { available.push(done) }
   }
 
-  placed.sorted_by(it => it.0).map(it => it.1)
+  available.sorted_by(i => schedules[i].place_at(minute))
 }
 
 // Returns the next minute at which anyone could come or go, or `end` if that's sooner.
@@ -123,7 +146,10 @@ fn next_change(schedules: [Schedule], minute: Minute, end: Minute) -> Minute {
   require minute < end
   claim minute < result <= end
   claim every schedule in schedules {
-    every later in minute..result { schedule.status_at(later) == schedule.status_at(minute) }
+    every later in minute..result {
+      schedule.status_at(later) == schedule.status_at(minute)
+        and schedule.place_at(later) == schedule.place_at(minute)
+    }
   }
 
   var next = end

@@ -101,6 +101,21 @@ export query call_sheet(user: User, db: State, now: Now, building_id: Text) -> C
     is_calling_order(db, building_id, result.contacts, result.now)
   }
 
+  // Whatever gave them their hours, nobody is on it twice, or while they're away or flagged.
+  claim if succeeds {
+    every j in 0..result.contacts.size {
+      every i in 0..j { result.contacts[i].id != result.contacts[j].id }
+    }
+  }
+
+  claim if succeeds {
+    every it in result.contacts {
+      saved_row(db.keyholders, building_id, it.id) is some(saved)
+        and not meaning.has_flag(db, building_id, it.id, saved.details)
+        and every absence in saved.absences { not (absence.start <= result.now < absence.end) }
+    }
+  }
+
   // Nobody is called on a number that's flagged as not in service there.
   claim if succeeds {
     every it in result.contacts { not meaning.is_dead(db, building_id, it.phone) }
@@ -115,8 +130,9 @@ export query call_sheet(user: User, db: State, now: Now, building_id: Text) -> C
 
   opened = access.open(db, user, building_id, :dispatch)
   (entries, minute) = (roster.entries(db, opened), center.minute_of(db, now))
-  contacts = contacts_among(entries, minute)
-  proof contacts_are_the_calling_order(db, building_id, entries, contacts, minute)
+  available = calling_order(entries, minute)
+  contacts = contacts_of(available, minute)
+  proof contacts_are_the_calling_order(db, building_id, entries, available, contacts, minute)
   CallSheet {
     premises: opened.building.premises,
     manager_id: opened.building.manager_id,
@@ -129,8 +145,8 @@ export query call_sheet(user: User, db: State, now: Now, building_id: Text) -> C
   }
 }
 
-// It has everyone who is available and nobody else, each once, in the manager's order, and with the
-// name and number that are saved for them.
+// It has everyone who is available and nobody else, each once, at their place, and with the name
+// and number that are saved for them.
 spec fn is_calling_order(db: State, building_id: Str, contacts: [Contact], now: Minute) -> Bool {
   (every id: Text {
     meaning.is_available(db, building_id, id, now) == any it in contacts { it.id == id }
@@ -140,26 +156,40 @@ spec fn is_calling_order(db: State, building_id: Str, contacts: [Contact], now: 
         and it.name == saved.name
         and it.phone == saved.phone
         and it.note == saved.note
+        and names_the_absent(db, building_id, it, now)
     })
     and every j in 0..contacts.size {
       every i in 0..j {
-        meaning.comes_before(db, building_id, contacts[i].id, contacts[j].id)
+        contacts[i].id != contacts[j].id
+          and meaning.is_called_before(db, building_id, contacts[i].id, contacts[j].id, now)
       }
     }
+}
+
+// It names just those whom they're standing in for at this minute.
+spec fn names_the_absent(db: State, building_id: Str, it: Contact, now: Minute) -> Bool {
+  opaque
+  every name: Text {
+    it.stands_in_for.has(name) == any absent_id: Text {
+      meaning.is_standing_in(db, building_id, it.id, absent_id, now)
+        and saved_row(db.keyholders, building_id, absent_id)?.details.name == name
+    }
+  }
 }
 
 proof fn contacts_are_the_calling_order(
   db: State,
   building_id: Str,
   entries: [Entry],
+  available: [Entry],
   contacts: [Contact],
   now: Minute,
 ) {
-  require roster.is_the_list(db, building_id, entries) and are_contacts_of(entries, contacts, now)
+  require roster.is_the_list(db, building_id, entries)
+  require is_order_of(entries, available, now) and are_contacts_of(available, contacts, now)
   claim is_calling_order(db, building_id, contacts, now)
 
   roster.list_shows_cover(db, building_id, entries)
-  available = entries.filter(entry => entry.schedule().can_open_up(now))
   prove every entry in available { meaning.is_available(db, building_id, entry.id, now) }
   prove every it in contacts { meaning.is_available(db, building_id, it.id, now) }
   prove every entry in available {
@@ -177,41 +207,76 @@ proof fn contacts_are_the_calling_order(
   }
 
   prove every entry in available { roster.is_as_saved(db, building_id, entry) }
+  prove every i in 0..contacts.size { names_the_absent(db, building_id, contacts[i], now) } by {
+    contact_names_the_absent(db, building_id, available[i], contacts[i], now)
+  }
+
   prove every j in 0..available.size {
     every i in 0..j {
-      meaning.comes_before(db, building_id, available[i].id, available[j].id)
+      meaning.is_called_before(db, building_id, available[i].id, available[j].id, now)
     }
+  } by {
+    roster.places_give_the_order(db, building_id, available[i], available[j], now)
   }
 }
 
-spec fn are_contacts_of(entries: [Entry], contacts: [Contact], now: Minute) -> Bool {
-  available = entries.filter(entry => entry.schedule().can_open_up(now))
-  contacts.size == available.size
-    and every i in 0..contacts.size { is_contact_of(available[i], contacts[i]) }
+proof fn contact_names_the_absent(
+  db: State,
+  building_id: Str,
+  entry: Entry,
+  it: Contact,
+  now: Minute,
+) {
+  require roster.are_lent_to(db, building_id, entry.id, entry.lent_hours)
+  require is_contact_of(entry, it, now)
+  claim names_the_absent(db, building_id, it, now)
 }
 
-spec fn is_contact_of(entry: Entry, it: Contact) -> Bool {
+// It's everyone who can open up, each once and at their place.
+spec fn is_order_of(entries: [Entry], available: [Entry], now: Minute) -> Bool {
+  (every entry in available {
+    entry.schedule().can_open_up(now) and any it in entries { identical(it, entry) }
+  })
+    and (every entry in entries {
+      not entry.schedule().can_open_up(now) or any it in available { identical(it, entry) }
+    })
+    and every j in 0..available.size {
+      every i in 0..j {
+        available[i].id != available[j].id
+          and available[i].schedule().place_at(now) <= available[j].schedule().place_at(now)
+      }
+    }
+}
+
+spec fn are_contacts_of(available: [Entry], contacts: [Contact], now: Minute) -> Bool {
+  contacts.size == available.size
+    and every i in 0..contacts.size { is_contact_of(available[i], contacts[i], now) }
+}
+
+spec fn is_contact_of(entry: Entry, it: Contact, now: Minute) -> Bool {
   details = entry.details
   it.id == entry.id
     and it.name == details.name
     and it.phone == details.phone
     and it.note == details.note
-}
-
-fn contacts_among(entries: [Entry], now: Minute) -> List<Contact> {
-  claim are_contacts_of(entries, result, now)
-
-  calling_order(entries, now).map(entry => contact(entry, now))
-}
-
-pub fn calling_order(entries: [Entry], now: Minute) -> List<Entry> {
-  // It's everyone who can open up, each at their place.
-  claim is_permutation(result, entries.filter(entry => entry.schedule().can_open_up(now)))
-  claim every j in 0..result.size {
-    every i in 0..j {
-      result[i].schedule().place_at(now) <= result[j].schedule().place_at(now)
+    and every name: Text {
+      it.stands_in_for.has(name)
+        == any lent in entry.lent_hours { lent.covers(now) and lent.name == name }
     }
+}
+
+fn contacts_of(available: [Entry], now: Minute) -> List<Contact> {
+  claim are_contacts_of(available, result, now)
+
+  available.map(entry => contact(entry, now))
+}
+
+fn calling_order(entries: [Entry], now: Minute) -> List<Entry> {
+  proved require every j in 0..entries.size {
+    every i in 0..j { entries[i].id != entries[j].id }
   }
+
+  claim is_order_of(entries, result, now)
 
   // Nobody is called on a flagged number, or while they're away.
   claim every entry in result { entry.flags.is_empty() }
@@ -224,7 +289,7 @@ pub fn calling_order(entries: [Entry], now: Minute) -> List<Entry> {
 }
 
 fn contact(entry: Entry, now: Minute) -> Contact {
-  claim is_contact_of(entry, result)
+  claim is_contact_of(entry, result, now)
 
   // They can be called until then, and no longer.
   claim every minute in now..(result.until else end_of_outlook(now)) {

@@ -49,6 +49,8 @@ export mutation add(user: User, edit db: State, edit tx: Tx, building_id: Text, 
     it.end <= center.minute_of(old db, old tx.now) or planned(db, building_id, id).has(it)
   }
 
+  // Nobody becomes available at any other time.
+  claim meaning.only_adds_cover(db, old db, building_id, id, booking.start(), booking.end(), none)
   claim db.keyholders.differs_only_at(old db.keyholders, (building_id, id))
   claim meaning.keeps_time_away(db, old db)
 
@@ -71,6 +73,7 @@ export mutation add(user: User, edit db: State, edit tx: Tx, building_id: Text, 
   roster.set_extra_hours(edit db, opened, booking.keyholder_id, extra_hours)
   text: Text = "Gave {saved.details.name} extra hours, {extra_hours_text(start, end, now)}"
   history.record(edit db, edit tx, opened.id, text)
+  proof roster.only_the_extra_hours_gain(db, old db, building_id, id, start, end)
 }
 
 // Those that have just ended are kept in case the clock goes back, but only the last 50 to end, so

@@ -140,6 +140,7 @@ export mutation correct(
   change: Edit<Phone>,
 ) -> Phone {
   claim meaning.keeps_flags(db, old db) and meaning.keeps_time_away(db, old db)
+  claim meaning.keeps_extra_hours(db, old db)
 
   // A correction that's accepted is saved, and is never to a number that's flagged for them.
   claim if succeeds {

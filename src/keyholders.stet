@@ -82,6 +82,7 @@ export mutation update(
 ) -> Details {
   claim if succeeds { meaning.flag_outlasts_edit(db, old db, building_id, id) }
   claim meaning.keeps_flags(db, old db) and meaning.keeps_time_away(db, old db)
+  claim meaning.keeps_extra_hours(db, old db)
 
   // What their form is told was saved is what's saved, and nobody else changes.
   claim if succeeds { saved_row(db.keyholders, building_id, id)?.details == result }
@@ -127,12 +128,12 @@ export mutation remove(
   }
 
   roster.remove(edit db, opened, id)
-  var text: Text = "Took {name} off the list"
-  if not duties.is_empty() {
-    text += ", which leaves no stand-in for {duties_text(duties)}"
-  }
+  history.record(edit db, edit tx, opened.id, describe_removal(name, duties))
+}
 
-  history.record(edit db, edit tx, opened.id, text)
+fn describe_removal(name: Str, duties: [Duty]) -> Text {
+  if duties.is_empty() { return "Took {name} off the list" }
+  "Took {name} off the list, which leaves no stand-in for {duties_text(duties)}"
 }
 
 // Has them called just before the keyholder `before`, or last if that's none.

@@ -26,8 +26,11 @@ pub spec fn is_standing_in(
   absent_id: Str,
   minute: Minute,
 ) -> Bool {
-  saved_row(db.keyholders, building_id, absent_id) is some(absent)
-    and (any it in absent.absences { it.stand_in_id == id and it.start <= minute < it.end })
+  saved_row(db.keyholders, building_id, absent_id) is some(absent) and lends(absent, id, minute)
+}
+
+pub spec fn lends(absent: Keyholder, id: Str, minute: Minute) -> Bool {
+  (any it in absent.absences { it.stand_in_id == id and it.start <= minute < it.end })
     and any line in absent.details.hours { line.covers(minute) }
 }
 
@@ -46,8 +49,40 @@ pub spec fn keeps_time_away(after: State, before: State) -> Bool {
   }
 }
 
+pub spec fn keeps_extra_hours(after: State, before: State) -> Bool {
+  every key: (Text, Text) {
+    identical(
+      saved_row(after.keyholders, key.0, key.1)?.extra_hours,
+      saved_row(before.keyholders, key.0, key.1)?.extra_hours,
+    )
+  }
+}
+
+// Rule 15: a change makes nobody available who wasn't, apart from that one person from `start` to
+// `end`. This leaves out any time before `since`, for a change that forgets old time away.
+pub spec fn only_adds_cover(
+  after: State,
+  before: State,
+  building_id: Str,
+  person_id: Text?,
+  start: Minute,
+  end: Minute,
+  since: Minute?,
+) -> Bool {
+  opaque
+  every id: Text {
+    every minute: Minute {
+      (since is some(first) and minute < first)
+        or not is_available(after, building_id, id, minute)
+        or is_available(before, building_id, id, minute)
+        or (person_id == id and start <= minute < end)
+    }
+  }
+}
+
 // Nobody else changes, except that time away in that building may lose this person as its stand-in.
 pub spec fn only_loses_keyholder(after: State, before: State, building_id: Str, id: Str) -> Bool {
+  opaque
   every key: (Text, Text) {
     identical(after.keyholders.row(key), before.keyholders.row(key))
       or (key.0 == building_id
@@ -59,6 +94,7 @@ pub spec fn only_loses_keyholder(after: State, before: State, building_id: Str, 
 }
 
 pub spec fn only_loses_stand_in(now: Keyholder, was: Keyholder, id: Str) -> Bool {
+  opaque
   identical(now.details, was.details)
     and now.rank == was.rank
     and identical(now.extra_hours, was.extra_hours)
@@ -76,7 +112,37 @@ pub spec fn only_loses_stand_in(now: Keyholder, was: Keyholder, id: Str) -> Bool
     }
 }
 
-// Rule 8: nobody comes twice, or before someone with a lower rank.
+// Rule 8: nobody comes twice, and one of the first person's places is as early as any of the
+// second's. Two at one place go by their own.
+pub spec fn is_called_before(
+  db: State,
+  building_id: Str,
+  first: Str,
+  second: Str,
+  minute: Minute,
+) -> Bool {
+  opaque
+  first != second and any early: Text {
+    has_place_of(db, building_id, first, early, minute) and every late: Text {
+      not has_place_of(db, building_id, second, late, minute)
+        or rank_of(db, building_id, early) < rank_of(db, building_id, late)
+        or (rank_of(db, building_id, early) == rank_of(db, building_id, late)
+          and rank_of(db, building_id, first) <= rank_of(db, building_id, second))
+    }
+  }
+}
+
+pub spec fn has_place_of(
+  db: State,
+  building_id: Str,
+  id: Str,
+  other_id: Str,
+  minute: Minute,
+) -> Bool {
+  other_id == id or is_standing_in(db, building_id, id, other_id, minute)
+}
+
+// The saved order: nobody comes twice, or before someone with a lower rank.
 pub spec fn comes_before(db: State, building_id: Str, first: Str, second: Str) -> Bool {
   first != second and rank_of(db, building_id, first) <= rank_of(db, building_id, second)
 }

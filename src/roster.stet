@@ -12,8 +12,8 @@ import ./cover { Gap }
 import ./flag { Alias, Flag }
 import ./keyholder { Details, Keyholder }
 import ./meaning {
-  comes_before, flag_outlasts_edit, has_cover, has_flag, is_available, is_in_gap, keeps_flags,
-  keeps_time_away, rank_of,
+  comes_before, flag_outlasts_edit, has_cover, has_flag, is_available, is_in_gap, is_standing_in,
+  keeps_extra_hours, keeps_flags, keeps_time_away, rank_of,
 }
 import ./state { State }
 
@@ -65,6 +65,7 @@ pub fn entries(db: State, opened: Opened) -> List<Entry> {
     every i in 0..j { comes_before(db, opened.id, rows[i].0, rows[j].0) }
   }
 
+  prove are_the_rows(db, opened.id, rows)
   listed = rows.map(((id, saved)) => {
     holding = flags.holding(db, opened, id, saved.details)
     Entry {
@@ -72,7 +73,7 @@ pub fn entries(db: State, opened: Opened) -> List<Entry> {
       details: saved.details,
       rank: saved.rank,
       extra_hours: saved.extra_hours,
-      lent_hours: lent_to(id, rows),
+      lent_hours: lent_to(db, opened, id, rows),
       absences: saved.absences,
       flags: holding,
     }
@@ -84,18 +85,32 @@ pub fn entries(db: State, opened: Opened) -> List<Entry> {
 }
 
 // Returns the hours of each person who has this one as a stand-in.
-fn lent_to(id: Str, rows: [(Text, Keyholder)]) -> List<LentHours> {
-  rows.filter_map(((keyholder_id, absent)) => {
-    absences = absent.absences.filter(absence => absence.stand_in_id == id)
-    if absences.is_empty() { return none }
-    LentHours {
-      keyholder_id,
-      name: absent.details.name,
-      rank: absent.rank,
-      hours: absent.details.hours,
-      absences,
-    }
-  })
+fn lent_to(db: State, opened: Opened, id: Str, rows: [(Text, Keyholder)]) -> List<LentHours> {
+  proved require are_the_rows(db, opened.id, rows)
+  claim are_lent_to(db, opened.id, id, result)
+
+  rows.filter_map(((absent_id, absent)) => lent_by(absent_id, absent, id))
+}
+
+fn lent_by(keyholder_id: Str, absent: Keyholder, id: Str) -> LentHours? {
+  claim if result is some(lent) {
+    lent.keyholder_id == keyholder_id
+      and lent.name == absent.details.name
+      and lent.rank == absent.rank
+      and every minute: Minute { lent.covers(minute) == meaning.lends(absent, id, minute) }
+  } else {
+    every minute: Minute { not meaning.lends(absent, id, minute) }
+  }
+
+  absences = absent.absences.filter(absence => absence.stand_in_id == id)
+  if absences.is_empty() { return none }
+  LentHours {
+    keyholder_id,
+    name: absent.details.name,
+    rank: absent.rank,
+    hours: absent.details.hours,
+    absences,
+  }
 }
 
 // Each entry is one of the building's rows, just as it's saved. No row is left out, and they're in
@@ -113,9 +128,30 @@ pub spec fn is_the_list(db: State, building_id: Str, listed: [Entry]) -> Bool {
 pub spec fn is_as_saved(db: State, building_id: Str, entry: Entry) -> Bool {
   saved_row(db.keyholders, building_id, entry.id) is some(saved)
     and identical(entry.details, saved.details)
+    and entry.rank == saved.rank
+    and are_lent_to(db, building_id, entry.id, entry.lent_hours)
     and identical(entry.extra_hours, saved.extra_hours)
     and identical(entry.absences, saved.absences)
     and (entry.flags.size > 0) == has_flag(db, building_id, entry.id, saved.details)
+}
+
+// They're the hours of just those whom this person stands in for, at just those minutes.
+pub spec fn are_lent_to(db: State, building_id: Str, id: Str, lent_hours: [LentHours]) -> Bool {
+  opaque
+  (every lent in lent_hours {
+    saved_row(db.keyholders, building_id, lent.keyholder_id) is some(absent)
+      and lent.name == absent.details.name
+      and lent.rank == absent.rank
+      and every minute: Minute {
+        lent.covers(minute) == is_standing_in(db, building_id, id, lent.keyholder_id, minute)
+      }
+  })
+    and every absent_id: Text {
+      every minute: Minute {
+        not is_standing_in(db, building_id, id, absent_id, minute)
+          or any lent in lent_hours { lent.keyholder_id == absent_id }
+      }
+    }
 }
 
 pub spec fn anyone_can_open_up(entries: [Entry], minute: Minute) -> Bool {
@@ -185,16 +221,32 @@ pub fn add(edit db: State, opened: Opened, id: Str, take saved: Keyholder) {
 
 // Any time away that they stood in for is left with no stand-in.
 pub fn remove(edit db: State, opened: Opened, id: Str) {
-  for (absent_id, saved) in opened.rows(db.keyholders) {
-    if not saved.absences.any(it => it.stand_in_id == id) { continue }
-    absences = saved.absences.map(it => {
-      if it.stand_in_id == id { Absence { ..it, stand_in_id: none } } else { it }
-    })
+  claim db.keyholders.row((opened.id, id)) is none
+  claim meaning.only_loses_keyholder(db, old db, opened.id, id)
 
-    save(edit db, opened, absent_id, Keyholder { ..saved, absences })
+  // Only this building's rows change, which the proofs of State's rules need to know.
+  claim every key: (Text, Text) {
+    key.0 == opened.id or identical(db.keyholders.row(key), old db.keyholders.row(key))
+  }
+
+  for (absent_id, saved) in opened.rows(db.keyholders) {
+    invariant meaning.only_loses_keyholder(db, old db, opened.id, id)
+
+    if not saved.absences.any(it => it.stand_in_id == id) { continue }
+    save(edit db, opened, absent_id, without_stand_in(saved, id))
   }
 
   db.keyholders.remove((opened.id, id))
+}
+
+fn without_stand_in(saved: Keyholder, id: Str) -> Keyholder {
+  claim meaning.only_loses_stand_in(result, saved, id)
+
+  absences = saved.absences.map(it => {
+    if it.stand_in_id == id { Absence { ..it, stand_in_id: none } } else { it }
+  })
+
+  Keyholder { ..saved, absences }
 }
 
 // This is private, since a change to someone's details has to go through `set_details`.
@@ -208,6 +260,13 @@ pub fn set_absences(edit db: State, opened: Opened, id: Str, take absences: List
     identical(saved_row(db.keyholders, opened.id, id)?.absences, some(old absences))
   }
 
+  claim keeps_extra_hours(db, old db)
+  claim db.keyholders.differs_only_at(old db.keyholders, (opened.id, id))
+  claim identical(
+    saved_row(db.keyholders, opened.id, id)?.details,
+    saved_row(old db.keyholders, opened.id, id)?.details,
+  )
+
   save(edit db, opened, id, Keyholder { ..find(db, opened, id), absences })
 }
 
@@ -217,6 +276,18 @@ pub fn set_extra_hours(
   id: Str,
   take extra_hours: List<ExtraHours>,
 ) {
+  claim succeeds == (saved_row(old db.keyholders, opened.id, id) is not none)
+  claim if succeeds {
+    identical(saved_row(db.keyholders, opened.id, id)?.extra_hours, some(old extra_hours))
+  }
+
+  claim keeps_time_away(db, old db)
+  claim db.keyholders.differs_only_at(old db.keyholders, (opened.id, id))
+  claim identical(
+    saved_row(db.keyholders, opened.id, id)?.details,
+    saved_row(old db.keyholders, opened.id, id)?.details,
+  )
+
   save(edit db, opened, id, Keyholder { ..find(db, opened, id), extra_hours })
 }
 
@@ -226,7 +297,7 @@ pub fn set_details(edit db: State, edit tx: Tx, opened: Opened, id: Str, details
     saved_row(db.keyholders, opened.id, id) is some(after) and identical(after.details, details)
   }
 
-  claim keeps_time_away(db, old db)
+  claim keeps_time_away(db, old db) and keeps_extra_hours(db, old db)
   claim rank_of(db, opened.id, id) == rank_of(old db, opened.id, id)
   claim if succeeds { flag_outlasts_edit(db, old db, opened.id, id) }
   claim keeps_flags(db, old db)
