@@ -1,7 +1,7 @@
 # Notes
 
 ## Open questions
-None.
+- May the mail about gaps say who is away or flagged? The manager's page gives names, but rule 13 keeps them out of every mail. So for now it says how many, as in "A keyholder is away."
 
 ## Rules that must always hold
 
@@ -9,7 +9,7 @@ None.
 | Person | Sees | Does |
 |-|-|-|
 | Manager | Their own buildings, and nothing of any other | Adds, edits and removes those buildings, their keyholders, hours, time away, stand-ins and extra hours, and sets the calling order |
-| Dispatcher | Every building, who can be called there now, and its flagged numbers | Flags a wrong number, and takes a flag back |
+| Dispatcher | Every building, who can be called there now, and its flagged numbers | Flags a wrong number, takes a flag back, and tells a manager about their gaps |
 | Supervisor | What a dispatcher sees, and everyone's account | What a dispatcher does. Also invites people, gives roles, sets the center's time zone, and hands a building to another manager |
 | Anyone else | The sign-in form | Nothing |
 
@@ -35,6 +35,10 @@ None.
 14. Each time away may have one stand-in, who is another keyholder of that building. They're standing in at just those minutes of it that are in the absent person's weekly hours, as those are now. Nothing else passes on: not extra hours, not a flag, and not hours that the absent person was standing in for.
 15. Standing in and extra hours make nobody available outside the times that they were given for.
 
+### Telling a manager
+16. The mail about gaps goes only to that building's active manager, and once for each press that's accepted. Nothing is sent without a press.
+17. Telling a manager changes nobody's hours, flags or place in the order.
+
 ## Other rules
 - Every time is by the center's clock, which is UTC until a supervisor chooses a zone. On the days when the clocks change, hours follow the clock, and the chart and its totals still count 24 hours. So a handover in the lost hour happens at the jump. The repeated hour is covered the same way twice, time away included, and is drawn once.
 - Choosing another zone leaves hours and time away at the same times on the clock.
@@ -50,7 +54,8 @@ None.
 - "Fill this gap" opens the form for extra hours with that gap's start and end, and asks who. A gap that reaches the end of the two weeks is filled to there.
 - A keyholder with no weekly hours is shown as "Reserve".
 - The forms warn if the chosen person is flagged, or is away for any of the time still to come that they'd cover, and still let it be saved.
-- A gap's reason names anyone who would have covered some of it, by any kind of hours, but is away or flagged.
+- When the absent person is a reserve, both forms for a stand-in say that they get no hours from them, and still save.
+- On the manager's page, a gap's reason names anyone who would have covered some of it, by any kind of hours, but is away or flagged.
 - Nobody is mailed about stand-ins or extra hours.
 - A flag only opens a gap where nobody else is available. It's mailed either way.
 - "Not in service" is about the number. It's one flag, which holds for everyone in that building who has the number or is given it later, under any name. Taking it back lifts it from all of them. No flag reaches another building.
@@ -67,7 +72,10 @@ None.
 - A manager who is disabled or given another role keeps their buildings, which dispatch still sees, until a supervisor hands them to an active manager. Their keyholders are called as usual, and Tonight and the call sheet mark them "No active manager". The mark also goes if that manager is an active manager again.
 - The supervisors' mail about a flag names the building, says that it needs a new manager, and links to Tonight.
 - A handover mails the new manager the building's name and a link to it, and says so if anyone on its list was flagged then.
-- Mail that has to wait for the relay is tried for three days. A flag's goes to whoever can act on it when it's sent, and a handover's is dropped if they're no longer that building's active manager.
+- Tonight has "Tell the manager" for each building that has a gap in the next 24 hours and an active manager. Without either, a press is refused with the reason, and sends and saves nothing. It goes by how things stand at the press, and not by what the screen showed.
+- That mail has the building's name, a link to it and the time of the press. It lists in order each gap that was under way then, or began less than 24 hours later. Each has the times and length that the manager's page gave it, so it isn't cut off at 24 hours. Its reason counts those who are flagged or away, and says if any of it is outside everyone's hours. The history says how many gaps it had.
+- For 12 hours after a press, the row says who told the manager and when, even if the gaps have closed or the mail was dropped, and another press is refused. Those are real hours, whatever the clocks do, from the start of the minute that the row shows. A handover ends the wait, even if the building is then handed back.
+- Mail that has to wait for the relay is tried for three days. A flag's goes to whoever can act on it when it's sent. A handover's, or one about gaps, is dropped if they're no longer that building's active manager.
 
 ### Settled by the owner
 - Dispatch gets no off-duty numbers. When nobody is available, they're told who is next and from when.
