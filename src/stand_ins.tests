@@ -427,6 +427,38 @@ test "both forms warn of a stand-in who is away or flagged, and still save" with
   })
 }
 
+test "both forms say that a reserve's stand-in gets no hours from them, and still save"
+    with test_tabs {
+  play(() => {
+    mill = open_mill()
+    tab = mill.ann.open_tab("/buildings/{mill.id}")
+    tab.click("Add time away for Rae")
+    expect warnings(tab) == ["Rae has no weekly hours, so a stand-in gets none from them."]
+    for field in ["First day away", "Last day away"] { tab.type(field, "2027-01-14") }
+    tab.type("Stand-in", "Al")
+    expect warnings(tab) == ["Rae has no weekly hours, so Al gets none from them."]
+    expect not tab.has_text(css("dialog"), "They get")
+    tab.click("Save")
+    expect mill.row(mill.rae).absences.map(it => it.stand_in_id) == [some(mill.al)]
+    expect mill.gaps() == five_gaps
+
+    tab.click("Stand-in: Al for Rae, Thu Jan 14")
+    expect warnings(tab) == ["Rae has no weekly hours, so Al gets none from them."]
+    tab.type("Stand-in", "Max")
+    expect warnings(tab) == ["Rae has no weekly hours, so Max gets none from them."]
+    tab.click("Save")
+    expect mill.row(mill.rae).absences.map(it => it.stand_in_id) == [some(mill.max)]
+    expect mill.gaps() == five_gaps
+
+    for form in ["Add time away for Zoe", "Name a stand-in for Zoe, Wed Jan 13 – Fri Jan 15"] {
+      tab.click(form)
+      tab.type("Stand-in", "Al")
+      expect warnings(tab).is_empty() and tab.has_text(css("dialog"), "They get Zoe's weekly hours")
+      tab.click("Cancel")
+    }
+  })
+}
+
 test "new time away isn't saved if its stand-in was removed while the form was open"
     with test_tabs {
   play(() => {

@@ -92,6 +92,8 @@ view StandInField(
   people: List<Standing>,
   now: Minute,
 ) {
+  live choice = people.first_where(it => it.listed.id == @stand_in_id.text())
+
   <div>
     <label>
       "Stand-in"
@@ -103,11 +105,18 @@ view StandInField(
         />
       </select>
     </label>
-    <small class="muted">
-      "They get {absent.details.name}'s weekly hours and place in the order for that time."
-    </small>
+    if absent.details.hours.is_empty() {
+      stand_in = @choice?.listed.details.name else "a stand-in"
+      <small class="warning" role="status">
+        "{absent.details.name} has no weekly hours, so {stand_in} gets none from them."
+      </small>
+    } else {
+      <small class="muted">
+        "They get {absent.details.name}'s weekly hours and place in the order for that time."
+      </small>
+    }
   </div>
-  if people.first_where(it => it.listed.id == @stand_in_id.text()) is some(chosen) {
+  if @choice is some(chosen) {
     clashes = stand_in_clashes(chosen.absences, absent.details.hours, time_away, now)
     <CoverWarning chosen={chosen} clashes={clashes} now={now}/>
   }
