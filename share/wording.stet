@@ -104,6 +104,18 @@ pub fn span_text(start: Minute, end: Minute) -> Text {
   "{day_and_clock_text(start)} to {day_text(last_day)}, {end_clock_text(end)}"
 }
 
+// A gap that reaches the `horizon` of what was looked at may well go on after it.
+pub fn gap_text(start: Minute, end: Minute, horizon: Minute) -> Text {
+  if end == horizon { "From {day_and_clock_text(start)}" } else { span_text(start, end) }
+}
+
+// Says why there's a gap. Each of the `causes` is a sentence about someone who is out.
+pub fn reasons_text(causes: [Text], has_unlisted_hours: Bool) -> Text {
+  if causes.is_empty() { return "Outside everyone's hours." }
+  text = causes.join(" ")
+  if has_unlisted_hours { "{text} The rest is outside everyone's hours." } else { text }
+}
+
 // This reads like the gap that it may fill, but spells out another year, as time away does.
 pub fn extra_hours_text(start: Minute, end: Minute, now: Minute) -> Text {
   (first, last_day) = (past_text(start, now), day_of(end - 1))

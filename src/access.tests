@@ -101,7 +101,7 @@ fn one_night(keyholder_id: Str) -> Booking {
 
 const not_for_managers = """
   /_calls/people/* /_calls/dispatch/* /_calls/flags/raise /_calls/flags/take_back
-  /_calls/watch_list/* /_calls/handover/*
+  /_calls/watch_list/* /_calls/notices/* /_calls/handover/*
   /_calls/center/* except /_calls/center/clock
   """
 
@@ -110,7 +110,7 @@ const not_for_managers = """
 const not_for_dispatchers = """
   /_calls/* except /_calls/account/* /_calls/reset/* /_calls/sign_out /_calls/session
   /_calls/center/clock /_calls/dispatch/* /_calls/flags/raise /_calls/flags/take_back
-  /_calls/watch_list/*
+  /_calls/watch_list/* /_calls/notices/tell_manager
   """
 
 // This is called for each of two users, on one server. If the test can't make an export work, it

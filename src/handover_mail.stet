@@ -31,7 +31,7 @@ fn send(mailer: Mailer, site_url: Href, job: HandoverMail) {
   manager = database.members().get(job.manager_id) else return
 
   // If the mail had to wait, they may no longer be able to open its link.
-  if manager.id != building.manager_id or not in_charge.is_active(manager, :manager) { return }
+  if not in_charge.is_in_charge(manager, building) { return }
   link: Href = "{site_url}/buildings/{job.building_id}"
   text: Text = """
     Fire dispatch has made you the manager of the keyholder list for {building.premises.name}.

@@ -1,5 +1,6 @@
 // Who can see to a building. Its manager keeps it even if they're disabled or given another role.
 import server/members { Member, Members }
+import ./building { Building }
 import ./roles { Role }
 
 pub fn is_active(member: Member, role: Role) -> Bool {
@@ -8,6 +9,10 @@ pub fn is_active(member: Member, role: Role) -> Bool {
 
 pub fn is_active_manager(accounts: Members, id: Str) -> Bool {
   accounts.get(id) is some(member) and is_active(member, :manager)
+}
+
+pub fn is_in_charge(member: Member, building: Building) -> Bool {
+  member.id == building.manager_id and is_active(member, :manager)
 }
 
 // Returns the building's manager if they're active, or else each active supervisor, who can hand it

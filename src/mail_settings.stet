@@ -16,8 +16,14 @@ import server/mail
 
 pub type Mailer { pub readonly relay: mail.Relay, pub readonly sender: smtp.Address }
 
-// Makes one try at sending a mail to one person.
-pub fn Mailer.try_send(self, to: Str, subject: Str, text: Str) -> error.Verdict<Text> {
+// Makes one try at sending a mail to one person. Give a `key` only if each try sends the same mail.
+pub fn Mailer.try_send(
+  self,
+  to: Str,
+  subject: Str,
+  text: Str,
+  key: Str = "",
+) -> error.Verdict<Text> {
   address = smtp.Address.parse_international(to)
     else return :give_up(error.other("the account's address isn't valid"), none)
   message = smtp.Mail {
@@ -27,7 +33,7 @@ pub fn Mailer.try_send(self, to: Str, subject: Str, text: Str) -> error.Verdict<
     text,
   }
 
-  mail.try_send_smtp(@relay, "", message)
+  mail.try_send_smtp(@relay, key, message)
 }
 
 // Fails if a setting is missing or wrong, with a message that names it.

@@ -1,7 +1,7 @@
 // A building's cover from now to the end of the fourteenth day, for its manager.
 import text_search
 import server/backend { Now, User }
-import ../share/wall_clock { Minute, day_of, start_of }
+import ../share/wall_clock { Minute, day_of, minutes_per_day, start_of }
 import ./access { Opened }
 import ./availability { Status }
 import ./building { Premises }
@@ -126,6 +126,16 @@ fn outlook_of(entries: [Entry], start: Minute) -> Outlook {
   stretches = cover.stretches(entries.map(entry => entry.schedule()), start, end)
   gaps = roster.gaps(entries, start, end).map(gap => explain(gap, names, stretches))
   Outlook { now: start, end, names, stretches, gaps }
+}
+
+// Returns those of the two weeks' gaps that are under way, or begin within 24 hours. Each is whole.
+pub fn gaps_soon(entries: [Entry], now: Minute) -> List<ExplainedGap> {
+  names = entries.map(entry => Text(entry.details.name))
+  all_gaps = roster.gaps(entries, now, end_of_outlook(now))
+  soon = all_gaps.filter(gap => gap.start < now + minutes_per_day)
+  stretches =
+    cover.stretches(entries.map(entry => entry.schedule()), now, soon.last()?.end else now)
+  soon.map(gap => explain(gap, names, stretches))
 }
 
 fn explain(gap: Gap, names: [Text], stretches: [Stretch]) -> ExplainedGap {

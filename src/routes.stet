@@ -10,10 +10,12 @@ import ./dispatch
 import ./extra_hours
 import ./flag_mail
 import ./flags
+import ./gap_mail
 import ./handover
 import ./handover_mail
 import ./history
 import ./keyholders
+import ./notices
 import ./outlook
 import ./people
 import ./reset
@@ -39,6 +41,7 @@ pub fn add(edit router: backend.Router) {
   handover.add_routes(edit router)
   history.add_routes(edit router)
   keyholders.add_routes(edit router)
+  notices.add_routes(edit router)
   outlook.add_routes(edit router)
   people.add_routes(edit router)
   reset.add_routes(edit router)
@@ -47,6 +50,7 @@ pub fn add(edit router: backend.Router) {
   router.background(() => account_mail.send_codes(database))
   router.background(() => account_mail.send_links(database))
   router.background(() => flag_mail.send_queued())
+  router.background(() => gap_mail.send_queued())
   router.background(() => handover_mail.send_queued())
 }
 

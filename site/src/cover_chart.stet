@@ -1,8 +1,8 @@
 // The coming two weeks, drawn as a row of 24 hours for each day.
 import ../../share/wall_clock { Day, Minute, day_of, minutes_per_day, start_of, weekday_of }
-import ../../share/wording { clock_text, day_text, end_clock_text, span_text }
+import ../../share/wording { gap_text, clock_text, day_text, end_clock_text, span_text }
 import ../../src/outlook { Outlook }
-import ./gap_list { gap_text, reason_text }
+import ./gap_list { reason_text }
 
 // A time in which the same people are available, in calling order.
 data Watch { key start: Minute, end: Minute, names: List<Text> }
@@ -89,7 +89,7 @@ view DayRow(day: Day, outlook: Outlook, covered: List<Watch>, on.go: Minute) {
           is_first={@is_today and it.gap.start == outlook.now}
           on.go={on.go(value)}
           class="gap"
-          tip="{gap_text(it.gap, outlook.end)}: nobody. {reason_text(it)}"
+          tip="{gap_text(it.gap.start, it.gap.end, outlook.end)}: nobody. {reason_text(it)}"
         >
           "{clock_text(from)}–{end_clock_text(to)}"
         </Bar>

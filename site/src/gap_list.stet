@@ -1,6 +1,5 @@
 // The times when nobody could open up, in words, with the reason for each.
-import ../../share/wall_clock { Minute }
-import ../../share/wording { day_and_clock_text, duration_text, span_text }
+import ../../share/wording { duration_text, gap_text, reasons_text }
 import ../../src/cover { Gap }
 import ../../src/keyholders { Standing }
 import ../../src/outlook { ExplainedGap, Outlook }
@@ -22,13 +21,13 @@ pub view GapList(building_id: Text, outlook: Outlook, people: List<Standing>) {
     <ul>
       for i, it in outlook.gaps if @shows_all or i < shown_at_first key it.gap.start {
         <li>
-          <strong>{gap_text(it.gap, outlook.end)}</strong>
+          <strong>{gap_text(it.gap.start, it.gap.end, outlook.end)}</strong>
           <small class="muted">
             "{duration_text(it.gap.end - it.gap.start)} · {reason_text(it)}"
           </small>
           <button
             class="link"
-            aria-label="Fill this gap, {gap_text(it.gap, outlook.end)}"
+            aria-label="Fill this gap, {gap_text(it.gap.start, it.gap.end, outlook.end)}"
             on.click={@filling = it.gap}
           >
             "Fill this gap"
@@ -53,19 +52,8 @@ pub view GapList(building_id: Text, outlook: Outlook, people: List<Standing>) {
   }
 }
 
-// A gap that reaches the `end` of what was looked at may well go on after it.
-pub fn gap_text(gap: Gap, end: Minute) -> Text {
-  if gap.end == end {
-    "From {day_and_clock_text(gap.start)}"
-  } else {
-    span_text(gap.start, gap.end)
-  }
-}
-
 pub fn reason_text(explained: ExplainedGap) -> Text {
-  var reasons = explained.flagged.map(name => Text("{name}'s number is flagged."))
-  for name in explained.away { reasons.push("{name} is away.") }
-  if reasons.is_empty() { return "Outside everyone's hours." }
-  if explained.has_unlisted_hours { reasons.push("The rest is outside everyone's hours.") }
-  reasons.join(" ")
+  var causes = explained.flagged.map(name => Text("{name}'s number is flagged."))
+  for name in explained.away { causes.push("{name} is away.") }
+  reasons_text(causes, explained.has_unlisted_hours)
 }

@@ -1,0 +1,91 @@
+// Mails a manager the gaps that dispatch has told them about.
+import json { Json }
+import server/backend { Tx }
+import server/jobs
+import ../share/wall_clock { Minute }
+import ../share/wording { day_and_clock_text, duration_text, gap_text, reasons_text }
+import ./in_charge
+import ./mail_settings { Mailer }
+import ./outlook { ExplainedGap, end_of_outlook }
+import ./state { database }
+
+// It counts those who are out, and has no text, so that the mail can't name a keyholder.
+pub data MailedGap { start: Minute, end: Minute, flagged: Int, away: Int, has_unlisted_hours: Bool }
+
+pub MailedGap is Json { is_saved = true }
+
+pub fn MailedGap.new(explained: ExplainedGap) -> MailedGap {
+  MailedGap {
+    start: explained.gap.start,
+    end: explained.gap.end,
+    flagged: explained.flagged.size,
+    away: explained.away.size,
+    has_unlisted_hours: explained.has_unlisted_hours,
+  }
+}
+
+// How things stood at the press.
+pub data GapMail {
+  building_id: Text,
+  building_name: Text,
+  manager_id: Text,
+  at: Minute,
+  gaps: List<MailedGap>,
+}
+
+pub GapMail is Json { is_saved = true }
+
+data GapMails {}
+
+GapMails is jobs.Queue {
+  name = "gap_mails"
+  Value = GapMail
+}
+
+pub fn queue(edit tx: Tx, job: GapMail) { GapMails {}.add(edit tx, job.building_id, job) }
+
+// Sends the queued mail until the server stops. account_mail.stet logs any fault in the settings.
+pub fn send_queued() {
+  (mailer, site_url) = (mail_settings.mailer(), mail_settings.site_url()) catch _ { return }
+  GapMails {}.run_calls(database, :one_peer, job => {
+    send(mailer, site_url, job.value, job.idempotency_key)
+  })
+}
+
+// Every try sends the same mail, so with `key` a mailbox can hide one that a crash has repeated.
+fn send(mailer: Mailer, site_url: Href, job: GapMail, key: Str) {
+  building = database.state().buildings.get(job.building_id) else return
+  manager = database.members().get(job.manager_id) else return
+  if not in_charge.is_in_charge(manager, building) { return }
+  text = text_of(job, "{site_url}/buildings/{job.building_id}")
+  jobs.require_sent(mailer.try_send(manager.name, subject, text, key: key))
+}
+
+const subject = "Fire dispatch found a gap in your keyholders' cover"
+
+fn text_of(job: GapMail, link: Href) -> Text {
+  lines = job.gaps.map(gap => line_of(gap, end_of_outlook(job.at)))
+  """
+    Fire dispatch asks you to look at the keyholder list for {job.building_name}.
+    As it stood on {day_and_clock_text(job.at)}, nobody could open up at these times:
+
+    {lines.join("\n")}
+
+    You can see to it here:
+
+    {link}
+    """
+}
+
+fn line_of(gap: MailedGap, horizon: Minute) -> Text {
+  var causes = List<Text>()
+  if gap.flagged == 1 { causes.push("A keyholder's number is flagged.") }
+  if gap.flagged > 1 {
+    causes.push("{gap.flagged} keyholders' numbers are flagged.")
+  }
+
+  if gap.away == 1 { causes.push("A keyholder is away.") }
+  if gap.away > 1 { causes.push("{gap.away} keyholders are away.") }
+  (times, length) = (gap_text(gap.start, gap.end, horizon), duration_text(gap.end - gap.start))
+  "- {times} ({length}). {reasons_text(causes, gap.has_unlisted_hours)}"
+}

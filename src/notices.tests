@@ -1,0 +1,310 @@
+// Telling a manager about their gaps. Every answer here was worked out by hand.
+import calls { Edit, Seen }
+import server/scenarios {
+  Checkpoint, TestClient, checkpoint, kill, set_peer, start, stored_rows, wait,
+}
+import ../share/shift { hours }
+import ../share/wall_clock { Weekday, at }
+import ./absences
+import ./buildings { add_building }
+import ./dispatch
+import ./extra_hours { Booking }
+import ./flags { Dialed }
+import ./handover { Charge }
+import ./keyholders { details_of }
+import ./main { play }
+import ./people { invited }
+import ./zoe_away { go_to, january_date, whole_days }
+
+with scenarios
+
+// Ann manages it, Dee is a dispatcher, and Sue a supervisor. The rest are the keyholders' ids.
+data Mill {
+  id: Text,
+  ann: TestClient,
+  ann_id: Text,
+  dee: TestClient,
+  sue: TestClient,
+  zoe: Text,
+  al: Text,
+  rae: Text,
+}
+
+// It's Monday, January 11, at 20:00.
+fn open_mill() -> Mill {
+  go_to(11, "20:00")
+  ((ann, ann_id), (dee, _), (sue, _)) =
+    (invited("ann"), invited("dee", :dispatcher), invited("sue", :supervisor))
+  id = add_building(ann, "The Mill")
+  ids = [
+    details_of("Zoe", "555-0101", [hours(Weekday.all, "22:00", "06:00")]),
+    details_of("Al", "555-0102", [hours(Weekday.all, "08:00", "21:00")]),
+    details_of("Rae", "555-0103", []),
+  ].map(details => ann.send(Server.keyholders.add(id, details)))
+  Mill { id, ann, ann_id, dee, sue, zoe: ids[0], al: ids[1], rae: ids[2] }
+}
+
+fn Mill.telling(self) -> calls.ExportCall<()> { Server.notices.tell_manager(@id) }
+
+// Dee presses, and this returns the gaps in the one mail that Ann gets.
+fn Mill.tell(self) -> List<Text> {
+  since = checkpoint()
+  @dee.send(@telling())
+  gaps_in(only_mail(since, "ann"))
+}
+
+fn Mill.check_refused(self, reason: Str) {
+  (since, saved) = (checkpoint(), own_rows())
+  expect @dee.send(@telling()) fails e and e.message == reason
+  wait(10s)
+  expect since.outgoing_calls("MAIL").is_empty() and own_rows() == saved
+}
+
+fn own_rows() -> List<Text> {
+  stored_rows().filter(row => not row.table.starts_with("kit_")).map(row => row.value)
+}
+
+fn Mill.give_rae(self, first: Int, from: Str, last: Int, to: Str) {
+  @ann.send(Server.extra_hours.add(@id, Booking {
+    keyholder_id: @rae,
+    start_day: january_date(first),
+    starts_at: at(from),
+    end_day: january_date(last),
+    ends_at: at(to),
+  }))
+}
+
+fn Mill.flag(self, keyholder_id: Str, phone: Str) {
+  @dee.send(Server.flags.raise(@id, Seen.of(Dialed { keyholder_id, phone }), :other, "Ask for Zoe"))
+  wait(10s)  // for its mail
+}
+
+fn Mill.hand_over(self, manager_id: Str, successor_id: Str) {
+  seen = Seen.of(Charge { building_id: @id, manager_id })
+  @sue.send(Server.handover.hand_over(seen, successor_id))
+}
+
+// Returns the history's lines about telling the manager, newest first.
+fn told_lines(manager: TestClient, id: Str) -> List<Text> {
+  lines = manager.send(Server.history.page(id, none)).lines
+  lines.filter(it => it.text.starts_with("Told")).map(it => Text("{it.person}: {it.text}"))
+}
+
+// Waits for the mail. There has to be just one, for this person, and it may name no keyholder and
+// no number.
+fn only_mail(since: Checkpoint, name: Str) -> Text {
+  wait(30s)
+  [mail] = since.outgoing_calls("MAIL") else panic("not one mail")
+  expect since.outgoing_calls("MAIL {name}@example.com").size == 1
+  words: Text = "{mail.header("subject")} {mail.body.cut_text("https://").0}"
+  expect ["Zoe", "Al", "Rae", "555"].all(it => not words.contains(it))
+  mail.body
+}
+
+pub fn gaps_in(mail: Str) -> List<Text> {
+  mail.lines().filter_map(line => line.strip_prefix("- ").map(it => Text(it)))
+}
+
+const two_gaps: List<Text> = [
+  "Mon Jan 11, 21:00–22:00 (1 h). Outside everyone's hours.",
+  "Tue Jan 12, 06:00–08:00 (2 h). Outside everyone's hours.",
+]
+
+const no_gap = "That building has no gap in the next 24 hours."
+const no_manager = "That building has no active manager to tell."
+
+// ## The mail
+
+test "a press mails the manager her gaps, is in the history, and changes no cover" {
+  play(() => {
+    mill = open_mill()
+    screens = (Server.outlook.two_weeks(mill.id), Server.dispatch.call_sheet(mill.id))
+    (chart, sheet) = (mill.ann.send(screens.0), mill.dee.send(screens.1))
+    since = checkpoint()
+    mill.dee.send(mill.telling())
+    expect mill.ann.send(screens.0) == chart and mill.dee.send(screens.1) == sheet
+    expect only_mail(since, "ann").trim().lines() == [
+      "Fire dispatch asks you to look at the keyholder list for The Mill.",
+      "As it stood on Mon Jan 11, 20:00, nobody could open up at these times:",
+      "",
+      "- {two_gaps[0]}",
+      "- {two_gaps[1]}",
+      "",
+      "You can see to it here:",
+      "",
+      "https://app.example/buildings/{mill.id}",
+    ]
+    expect told_lines(mill.ann, mill.id) == ["dee: Told the manager about 2 gaps"]
+  })
+}
+
+test "a gap that begins in just 24 hours is left out" {
+  play(() => {
+    mill = open_mill()
+    go_to(11, "21:00")
+    expect mill.tell() == two_gaps
+  })
+}
+
+test "a gap that's under way starts at the press, and one that begins in time is given whole" {
+  play(() => {
+    mill = open_mill()
+    go_to(11, "21:30")
+    expect mill.tell() == [
+      "Mon Jan 11, 21:30–22:00 (30 min). Outside everyone's hours.",
+      "Tue Jan 12, 06:00–08:00 (2 h). Outside everyone's hours.",
+      "Tue Jan 12, 21:00–22:00 (1 h). Outside everyone's hours.",
+    ]
+  })
+}
+
+test "each building has its own mail, and a gap may run to the end of the two weeks" {
+  play(() => {
+    mill = open_mill()
+    school = add_building(mill.ann, "The School")
+    expect mill.tell() == two_gaps
+    since = checkpoint()
+    mill.dee.send(Server.notices.tell_manager(school))
+    mail = only_mail(since, "ann")
+    expect mail.contains("The School") and mail.contains("https://app.example/buildings/{school}")
+    expect gaps_in(mail) == ["From Mon Jan 11, 20:00 (316 h). Outside everyone's hours."]
+    expect told_lines(mill.ann, school) == ["dee: Told the manager about 1 gap"]
+  })
+}
+
+test "a reason covers all of its gap, even past the 24 hours, and names nobody" {
+  play(() => {
+    mill = open_mill()
+    mill.give_rae(11, "21:00", 12, "08:00")
+    mill.flag(mill.zoe, "555-0101")
+    go_to(11, "21:30")
+    mill.ann.send(Server.absences.add(mill.id, mill.al, whole_days(13, 13)))
+    expect mill.tell() == [
+      "Tue Jan 12, 21:00 to Thu Jan 14, 08:00 (35 h). A keyholder's number is flagged. A keyholder is away. The rest is outside everyone's hours.",
+    ]
+  })
+}
+
+test "a reason counts those who are out" {
+  is_flagged = each(false, true)
+  play(() => {
+    mill = open_mill()
+    mill.give_rae(11, "21:00", 12, "08:00")
+    for (id, phone) in [(mill.zoe, "555-0101"), (mill.rae, "555-0103")] {
+      if is_flagged {
+        mill.flag(id, phone)
+      } else {
+        mill.ann.send(Server.absences.add(mill.id, id, whole_days(11, 12)))
+      }
+    }
+
+    reason = if is_flagged {
+      "2 keyholders' numbers are flagged."
+    } else {
+      "2 keyholders are away."
+    }
+
+    expect mill.tell() == ["Mon Jan 11, 21:00 to Tue Jan 12, 08:00 (11 h). {reason}"]
+  })
+}
+
+// ## Refusals
+
+test "with no gap in the next 24 hours, a press is refused" {
+  play(() => {
+    mill = open_mill()
+    mill.give_rae(11, "21:00", 12, "08:00")
+    mill.check_refused(no_gap)
+    go_to(11, "21:00")
+    mill.check_refused(no_gap)
+    go_to(11, "21:01")
+    expect mill.tell() == ["Tue Jan 12, 21:00–22:00 (1 h). Outside everyone's hours."]
+  })
+}
+
+test "with no active manager, a press is refused" {
+  is_disabled = each(true, false)
+  play(() => {
+    mill = open_mill()
+    if is_disabled {
+      mill.sue.send(Server.people.set_disabled(mill.ann_id, true))
+    } else {
+      mill.sue.send(Server.people.set_role(mill.ann_id, :dispatcher))
+    }
+
+    mill.check_refused(no_manager)
+  })
+}
+
+test "no manager can press, or tell from the refusal that the building exists" {
+  play(() => {
+    (mill, (bo, bo_id), (cy, _)) = (open_mill(), invited("bo"), invited("cy"))
+    mill.hand_over(mill.ann_id, bo_id)
+    for manager in [copy bo, cy] {
+      for id in [copy mill.id, "no-such-building"] {
+        expect manager.send(Server.notices.tell_manager(id)) fails e
+          and e.kind is :forbidden
+          and e.message == "Only a dispatcher can do that."
+      }
+    }
+
+    expect told_lines(bo, mill.id).is_empty()
+  })
+}
+
+// ## When the relay is down
+
+test "the mail outlasts an outage and a crash, and says how things stood at the press" {
+  play(() => {
+    (mill, since) = (open_mill(), checkpoint())
+    set_peer("smtp", :down)
+    mill.dee.send(mill.telling())
+    mill.give_rae(11, "21:00", 12, "08:00")
+    wait(5s)
+    kill()
+    go_to(12, "09:00")
+    set_peer("smtp", :ok)
+    start([])
+    mail = only_mail(since, "ann")
+    expect gaps_in(mail) == two_gaps and mail.contains("As it stood on Mon Jan 11, 20:00,")
+  })
+}
+
+test "a waiting mail is dropped at a handover, and the new manager can be told at once" {
+  play(() => {
+    (mill, (_, bo_id)) = (open_mill(), invited("bo"))
+    since = checkpoint()
+    set_peer("smtp", :down)
+    mill.dee.send(mill.telling())
+    mill.hand_over(mill.ann_id, bo_id)
+    set_peer("smtp", :ok)
+    wait(15m)
+    expect only_mail(since, "bo").contains("has made you the manager")
+    again = checkpoint()
+    mill.dee.send(mill.telling())
+    expect gaps_in(only_mail(again, "bo")) == two_gaps
+  })
+}
+
+type Leaving = disabled | made_supervisor | removes_building
+
+test "a waiting mail is dropped if she's no longer an active manager, or the building has gone" {
+  leaving = each(Leaving.disabled, Leaving.made_supervisor, Leaving.removes_building)
+  play(() => {
+    (mill, since) = (open_mill(), checkpoint())
+    set_peer("smtp", :down)
+    mill.dee.send(mill.telling())
+    wait(5s)
+    match leaving {
+      :disabled => mill.sue.send(Server.people.set_disabled(mill.ann_id, true))
+      :made_supervisor => mill.sue.send(Server.people.set_role(mill.ann_id, :supervisor))
+      :removes_building => mill.ann.send(
+        Server.buildings.remove(Seen.of(mill.ann.send(Server.buildings.one(mill.id))))
+      )
+    }
+
+    set_peer("smtp", :ok)
+    wait(15m)
+    expect since.outgoing_calls("MAIL").is_empty()
+  })
+}
