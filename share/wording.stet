@@ -131,3 +131,8 @@ pub fn when_text(minute: Minute, now: Minute) -> Text {
     else => day_and_clock_text(minute)
   }
 }
+
+pub fn told_text(person: Str, at: Minute, now: Minute) -> Text {
+  text: Text = "{person} told the manager at {clock_text(at)}"
+  if day_of(at) < day_of(now) { "{text} yesterday" } else { text }
+}

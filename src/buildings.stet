@@ -62,5 +62,6 @@ export mutation remove(user: User, edit db: State, seen: Seen<OwnBuilding>) {
   _ = db.flags.remove_range(:under(opened.id))
   _ = db.aliases.remove_range(:under(opened.id))
   _ = db.history.remove_range(:under(opened.id))
+  db.notices.remove(opened.id)
   db.buildings.remove(opened.id)
 }

@@ -27,6 +27,7 @@ export mutation hand_over(
   }
 
   db.buildings.put(opened.id, Building { ..opened.building, manager_id: successor_id })
+  db.notices.remove(opened.id)  // so that the new manager can be told at once
   successor = account.name_of(db, successor_id)
   history.record(edit db, edit tx, opened.id, "Handed the building to {successor}")
   flagged = roster.entries(db, opened).count(entry => entry.is_flagged())

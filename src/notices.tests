@@ -1,20 +1,23 @@
 // Telling a manager about their gaps. Every answer here was worked out by hand.
 import calls { Edit, Seen }
+import tasks
 import server/scenarios {
-  Checkpoint, TestClient, checkpoint, kill, set_peer, start, stored_rows, wait,
+  Checkpoint, TestClient, checkpoint, kill, move_clock, set_peer, start, stored_rows, wait,
 }
 import ../share/shift { hours }
 import ../share/wall_clock { Weekday, at }
 import ./absences
 import ./buildings { add_building }
+import ./center
 import ./dispatch
 import ./extra_hours { Booking }
-import ./flags { Dialed }
+import ./flags { Delay, Dialed }
 import ./handover { Charge }
 import ./keyholders { details_of }
 import ./main { play }
 import ./people { invited }
 import ./zoe_away { go_to, january_date, whole_days }
+import ./zones { set_clock }
 
 with scenarios
 
@@ -82,6 +85,10 @@ fn Mill.flag(self, keyholder_id: Str, phone: Str) {
 fn Mill.hand_over(self, manager_id: Str, successor_id: Str) {
   seen = Seen.of(Charge { building_id: @id, manager_id })
   @sue.send(Server.handover.hand_over(seen, successor_id))
+}
+
+fn Mill.remove(self) {
+  @ann.send(Server.buildings.remove(Seen.of(@ann.send(Server.buildings.one(@id)))))
 }
 
 // Returns the history's lines about telling the manager, newest first.
@@ -252,6 +259,87 @@ test "no manager can press, or tell from the refusal that the building exists" {
   })
 }
 
+// ## The wait
+
+test "of two who press at once, one is refused, and the wait lasts 12 hours and through a restart" (
+  delays_ms: [Delay; 2],
+) {
+  play(() => {
+    (mill, since) = (open_mill(), checkpoint())
+    (desks, names) = ([copy mill.dee, copy mill.sue], ["dee", "sue"])
+    replies = simulate(only: [], () => tasks.map_index(2, i => {
+      wait(1ms * delays_ms[i])
+      desks[i].post_call(mill.telling())
+    }))
+
+    first = replies.find_where(it => it.status() < 300) else panic("both were refused")
+    told: Text = "{names[first]} told the manager at 20:00"
+    expect replies[1 - first].contains("{told}, less than 12 hours ago.")
+    expect gaps_in(only_mail(since, "ann")) == two_gaps
+    expect told_lines(mill.ann, mill.id) == ["{names[first]}: Told the manager about 2 gaps"]
+
+    kill()
+    start([])
+    go_to(12, "07:59")
+    mill.check_refused("{told} yesterday, less than 12 hours ago.")
+    go_to(12, "08:00")
+    expect mill.tell() == [
+      "Tue Jan 12, 21:00–22:00 (1 h). Outside everyone's hours.",
+      "Wed Jan 13, 06:00–08:00 (2 h). Outside everyone's hours.",
+    ]
+    mill.check_refused("dee told the manager at 08:00, less than 12 hours ago.")
+  })
+}
+
+test "a press that's sent again after a fault is accepted, and saved once" {
+  play(() => {
+    (mill, since) = (open_mill(), checkpoint())
+    same_call = mill.dee.with_header("idempotency-key", "k1")
+    _ = simulate(() => same_call.post_call(mill.telling()))
+    same_call.send(mill.telling())
+    wait(15m)
+    expect told_lines(mill.ann, mill.id) == ["dee: Told the manager about 2 gaps"]
+
+    // A crash just as the relay takes a mail repeats it, but under the same id.
+    mails = since.outgoing_calls("MAIL")
+    expect mails == since.outgoing_calls("MAIL ann@example.com")
+    expect Set.of(mails.map(it => it.header("message-id"))).size == 1
+  })
+}
+
+test "the wait is 12 real hours when the clocks change" {
+  (pressed, is_back) = each(
+    ("2027-03-13T20:00:45-05:00", "2027-03-14T09:00:00-04:00"),
+    ("2027-11-06T20:00:45-04:00", "2027-11-07T07:00:00-05:00"),
+  )
+  play(() => {
+    set_clock(pressed)
+    ((ann, _), (sue, _)) = (invited("ann"), invited("sue", :supervisor))
+    _ = sue.send(Server.center.set_zone(Edit.of(none, "America/New_York")))
+    telling = Server.notices.tell_manager(add_building(ann, "The School"))
+    sue.send(telling)
+    set_clock(is_back)
+    move_clock(-1s)
+    expect sue.send(telling) fails e and e.message.starts_with("sue told the manager at 20:00")
+    set_clock(is_back)
+    sue.send(telling)
+  })
+}
+
+test "a handover ends the wait even if it's undone, and a removed building leaves none behind" {
+  play(() => {
+    (mill, (_, bo_id)) = (open_mill(), invited("bo"))
+    _ = mill.tell()
+    mill.hand_over(mill.ann_id, bo_id)
+    mill.hand_over(bo_id, mill.ann_id)
+    wait(10s)  // for their mail
+    expect mill.tell() == two_gaps
+    mill.remove()
+    expect not stored_rows().any(row => row.table == "notices")
+    mill.check_refused("That building wasn't found. It may have been removed.")
+  })
+}
+
 // ## When the relay is down
 
 test "the mail outlasts an outage and a crash, and says how things stood at the press" {
@@ -298,9 +386,7 @@ test "a waiting mail is dropped if she's no longer an active manager, or the bui
     match leaving {
       :disabled => mill.sue.send(Server.people.set_disabled(mill.ann_id, true))
       :made_supervisor => mill.sue.send(Server.people.set_role(mill.ann_id, :supervisor))
-      :removes_building => mill.ann.send(
-        Server.buildings.remove(Seen.of(mill.ann.send(Server.buildings.one(mill.id))))
-      )
+      :removes_building => mill.remove()
     }
 
     set_peer("smtp", :ok)

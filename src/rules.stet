@@ -37,6 +37,16 @@ fn aliases_only_grow(before: State, after: State, tx: Tx) -> Bool {
   })
 }
 
+// A supervisor ends the wait by a handover, and a building that's removed takes its notice with it.
+fn only_dispatch_tells(before: State, after: State, tx: Tx) -> Bool {
+  after.notices.all_changes(before.notices, (id, was, now) => match now {
+    some(notice) => is_at_dispatch(tx)
+      and notice == Notice { user_id: tx.user_id, at: tx.now }
+      and not (was is some(earlier) and earlier.is_recent(tx.now))
+    none => is_supervisor(tx) or not after.buildings.has(id)
+  })
+}
+
 // A flag on one person has to learn their id and their new name, so that it also outlasts the next
 // rename, or their being added again. `roster.set_details` sees to that.
 fn renames_keep_flags(before: State, after: State) -> Bool {
@@ -71,6 +81,7 @@ fn all_is_recorded(before: State, after: State) -> Bool {
     })
     and after.flags.all_changes(before.flags, (key, _, _) => is_recorded(before, after, key.0))
     and after.aliases.all_changes(before.aliases, (key, _, _) => is_recorded(before, after, key.0))
+    and after.notices.all_changes(before.notices, (id, _, _) => is_recorded(before, after, id))
 }
 
 // A building that's removed takes its history with it too.
@@ -92,7 +103,8 @@ fn leaves_nothing_behind(before: State, after: State) -> Bool {
       or (after.keyholders.count_under(id) == 0
         and after.flags.count_under(id) == 0
         and after.aliases.count_under(id) == 0
-        and after.history.count_under(id) == 0)
+        and after.history.count_under(id) == 0
+        and not after.notices.has(id))
   })
 }
 

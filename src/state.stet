@@ -10,6 +10,7 @@ import ../share/phone { is_same_number }
 import ./building { Building }
 import ./flag { Alias, Flag }
 import ./keyholder { Keyholder }
+import ./notice { Notice }
 import ./roles { Role }
 
 // A form shows the message that follows each `where`.
@@ -30,6 +31,7 @@ pub type State {
   pub names: store.Table<Text, UserName> = store.Table(),
   pub buildings: store.Table<Text, Building, store.InMemory, BuildingIndexes> = store.Table(),
   pub zone_name: Text? = none,
+  pub notices: store.Table<Text, Notice> = store.Table(),  // by the building's id
 
   // The keys of these begin with a building's id, which is also their rows' owner.
   pub keyholders: store.Table<(Text, Text), Private<Keyholder>> = store.Table(),
@@ -65,6 +67,7 @@ pub State is saved_state.Stored {
       names: _,
       buildings: _,
       zone_name: _,
+      notices: _,
       keyholders: _,
       flags: _,
       aliases: _,
@@ -102,6 +105,12 @@ pub State is saved_state.Stored {
       aliases_only_grow(before, after, tx),
     )
     proved require kept_aliases
+
+    kept_notices = tx.keeps_rule(
+      "only dispatch tells a manager, in their own name, and not twice in 12 hours",
+      only_dispatch_tells(before, after, tx),
+    )
+    proved require kept_notices
 
     kept_record =
       tx.keeps_rule("every change to a building is in its history", all_is_recorded(before, after))

@@ -37,7 +37,10 @@ fn event_by(user_id: Str) -> Event {
   Event { user_id, at: Moment.epoch(), text: Private("mill", "Did something") }
 }
 
-// Ann has one building, with one flagged keyholder, who is listed again under an alias.
+fn notice_by(user_id: Str) -> Notice { Notice { user_id, at: Moment.epoch() } }
+
+// Ann has one building, with one flagged keyholder, who is listed again under an alias. Dee has
+// just told her about its gaps.
 fn sample_state() -> State {
   var sample = State {}
   sample.buildings.insert("mill", mill_of("ann"))
@@ -46,6 +49,7 @@ fn sample_state() -> State {
   sample.flags.insert(("mill", "1"), zoes_flag())
   sample.aliases.insert(("mill", "1"), alias_of("Zo"))
   sample.history.insert(("mill", "1"), event_by("ann"))
+  sample.notices.insert("mill", notice_by("dee"))
   sample
 }
 
@@ -55,6 +59,7 @@ fn remove_mill(edit current: State) {
   current.flags.remove(("mill", "1"))
   current.aliases.remove(("mill", "1"))
   current.history.remove(("mill", "1"))
+  current.notices.remove("mill")
 }
 
 // Returns whether the rules let `user_id` make this edit, if they write it in the history.
@@ -135,6 +140,17 @@ test "only its manager adds an alias to a building, and none is rewritten" {
   expect not is_allowed(user_id, rank, it => it.aliases.remove(("mill", "1")))
 }
 
+test "only dispatch tells a manager, in their own name, and not twice in 12 hours" {
+  role = each(Role.manager, Role.dispatcher, Role.supervisor)
+  (rank, may) = (role.rank(), role is not :manager)
+  backdated = Notice { user_id: "bo", at: Moment.epoch() - 12h }
+  expect is_allowed("bo", rank, it => it.notices.put("yard", notice_by("bo"))) == may
+  expect not is_allowed("bo", rank, it => it.notices.put("yard", notice_by("dee")))
+  expect not is_allowed("bo", rank, it => it.notices.put("yard", backdated))
+  expect not is_allowed("bo", rank, it => it.notices.put("mill", notice_by("bo")))
+  expect is_allowed("ann", rank, it => it.notices.remove("mill")) == (role is :supervisor)
+}
+
 test "a flag learns the id and the new name of someone who is renamed and keeps their number" {
   zoe = ("mill", "zoe")
   expect is_allowed("ann", it => it.keyholders.put(zoe, on_the_list("Zo")))
@@ -153,6 +169,7 @@ test "a flag learns the id and the new name of someone who is renamed and keeps 
 }
 
 test "every change to a building is in its history" {
+  expect not is_allowed_unrecorded("sue", Role.supervisor.rank(), it => it.notices.remove("mill"))
   expect not is_allowed_unrecorded("ann", 0, it => it.aliases.put(("mill", "2"), alias_of("Al")))
   expect not is_allowed_unrecorded(
     "ann",
@@ -174,13 +191,14 @@ test "history is in its author's name, and is never rewritten" {
 }
 
 test "nothing is kept of a building that's removed" {
-  left_behind = each(0..4)
+  left_behind = each(0..5)
   expect not is_allowed("ann", current => {
     remove_mill(edit current)
     match left_behind {
       0 => current.keyholders.put(("mill", "zoe"), on_the_list("Zoe"))
       1 => current.flags.put(("mill", "1"), zoes_flag())
       2 => current.aliases.put(("mill", "1"), alias_of("Zo"))
+      3 => current.notices.put("mill", notice_by("dee"))
       else => current.history.put(("mill", "1"), event_by("ann"))
     }
   })
