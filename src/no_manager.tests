@@ -87,7 +87,7 @@ test "Tonight and the call sheet mark a building for as long as its manager has 
     leaving.set(sue, mill.ann_id, true)
     wait(3s)
     expect tonight.texts(css("tbody tr")) == [
-      "Yard 1 Race Street Nobody now 24 h – bo",
+      "Yard 1 Race Street Nobody now Tell the manager 24 h – bo",
       "The Mill 1 Race Street Nobody from 06:00 tomorrow 12 h 1 ann No active manager",
     ]
     expect desk.texts(css(".kept-by")) == ["No active manager Last checked on Mon Jan 11, 20:00."]

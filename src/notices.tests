@@ -1,12 +1,15 @@
 // Telling a manager about their gaps. Every answer here was worked out by hand.
 import calls { Edit, Seen }
 import tasks
+import test_tabs { BrowserTab, css }
 import server/scenarios {
-  Checkpoint, TestClient, checkpoint, kill, move_clock, set_peer, start, stored_rows, wait,
+  Checkpoint, TestClient, becomes_true, checkpoint, kill, move_clock, set_peer, start, stored_rows,
+  wait,
 }
 import ../share/shift { hours }
 import ../share/wall_clock { Weekday, at }
 import ./absences
+import ./account { signed_in }
 import ./buildings { add_building }
 import ./center
 import ./dispatch
@@ -392,5 +395,92 @@ test "a waiting mail is dropped if she's no longer an active manager, or the bui
     set_peer("smtp", :ok)
     wait(15m)
     expect since.outgoing_calls("MAIL").is_empty()
+  })
+}
+
+// ## On Tonight
+
+const button = "Tell the manager about The Mill"
+
+// Returns what each row has under its next 24 hours.
+fn captions(tab: BrowserTab) -> List<Text> { tab.texts(css(".under-strip")) }
+
+test "for 12 hours Tonight says who told the manager and when, in place of the button"
+    with test_tabs {
+  play(() => {
+    mill = open_mill()
+    _ = add_building(mill.ann, "The School")
+    (desk, office) = (mill.dee.open_tab("/tonight"), mill.sue.open_tab("/tonight"))
+    since = checkpoint()
+    wait(20s)
+    expect since.outgoing_calls("MAIL").is_empty()
+    expect captions(desk) == ["Nobody now Tell the manager", "Nobody from 21:00 Tell the manager"]
+    desk.click(button)
+    expect gaps_in(only_mail(since, "ann")) == two_gaps
+    expect captions(desk)
+      == ["Nobody now Tell the manager", "Nobody from 21:00 dee told the manager at 20:00"]
+    expect captions(office) == captions(desk)
+    history = mill.ann.open_tab("/buildings/{mill.id}/history")
+    expect history.has_text(css("li:first-child"), "Told the manager about 2 gaps")
+    expect history.has_text(css("li:first-child"), "dee · Mon Jan 11, 20:00")
+
+    go_to(12, "07:59")
+    wait(20s)
+    expect captions(office)[1] == "Nobody now dee told the manager at 20:00 yesterday"
+    go_to(12, "08:00")
+    wait(20s)
+    office.click(button)
+    expect captions(office)[1] == "Nobody from 21:00 sue told the manager at 08:00"
+
+    // It's still said once the gaps have been closed.
+    mill.give_rae(12, "21:00", 13, "09:00")
+    wait(3s)
+    expect captions(desk)[1] == "Covered sue told the manager at 08:00"
+  })
+}
+
+test "there's no button without a gap, or until there's an active manager" with test_tabs {
+  play(() => {
+    (mill, (_, bo_id)) = (open_mill(), invited("bo"))
+    desk = mill.dee.open_tab("/tonight")
+    mill.sue.send(Server.people.set_disabled(mill.ann_id, true))
+    wait(3s)
+    expect captions(desk) == ["Nobody from 21:00"]
+    mill.hand_over(mill.ann_id, bo_id)
+    wait(3s)
+    expect captions(desk) == ["Nobody from 21:00 Tell the manager"]
+    desk.click(button)
+    mill.sue.send(Server.people.set_disabled(mill.ann_id, false))
+    mill.hand_over(bo_id, mill.ann_id)
+    wait(3s)
+    expect captions(desk) == ["Nobody from 21:00 Tell the manager"]
+    Mill { ..mill, ann: signed_in("ann") }.give_rae(11, "21:00", 12, "08:00")
+    wait(3s)
+    expect captions(desk) == ["Covered"]
+  })
+}
+
+test "a press from a screen that hasn't caught up is refused with the reason" with test_tabs {
+  reason = each(no_gap, no_manager, "sue told the manager at 20:00, less than 12 hours ago.")
+  play(() => {
+    mill = open_mill()
+    desk = mill.dee.open_tab("/tonight")
+    desk.set_network(:offline)
+    if reason == no_gap {
+      mill.give_rae(11, "21:00", 12, "08:00")
+    } else if reason == no_manager {
+      mill.sue.send(Server.people.set_disabled(mill.ann_id, true))
+    } else {
+      mill.sue.send(mill.telling())
+    }
+
+    wait(2s)
+    (since, saved) = (checkpoint(), own_rows())
+    desk.click(button)
+    desk.set_network(:ok)
+    expect becomes_true(20s, () => desk.has_text(css("body"), reason))
+    wait(20s)
+    expect not desk.is_visible(button)
+    expect since.outgoing_calls("MAIL").is_empty() and own_rows() == saved
   })
 }

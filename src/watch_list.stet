@@ -7,6 +7,7 @@ import ./account
 import ./center
 import ./cover { Gap }
 import ./meaning
+import ./notices { Told }
 import ./roles { Role }
 import ./roster
 import ./state { State }
@@ -21,6 +22,7 @@ pub data Row {
   minutes_uncovered: Int,
   flagged: Int,
   is_check_due: Bool,
+  told: Told?,
 }
 
 pub Row is fields.Fields
@@ -62,5 +64,6 @@ fn row_of(db: State, opened: Opened, start: Minute, now: Moment) -> Row {
     gaps,
     flagged: entries.count(entry => entry.is_flagged()),
     is_check_due: building.is_check_due(now),
+    told: notices.recent(db, opened, now),
   }
 }

@@ -25,8 +25,8 @@ test "the watch list puts the worst covered first, and looks just 24 hours ahead
     tab.click("Tonight")
     expect tab.is_visible("Buildings with a gap in the next 24 hours: 2 of 3")
     expect tab.texts(css("tbody tr")) == [
-      "Old Mill 1 Race Street Nobody now 12 h 1 ann",
-      "Depot 9 Yard Lane Nobody from 00:00 tomorrow 9 h – bo",
+      "Old Mill 1 Race Street Nobody now Tell the manager 12 h 1 ann",
+      "Depot 9 Yard Lane Nobody from 00:00 tomorrow Tell the manager 9 h – bo",
       "Annex 9 Yard Lane Covered – – bo",
     ]
     depots_gap = css("rect[width='540'][x='900']")

@@ -62,7 +62,8 @@ test "every screen is still on Sunday evening in Los Angeles, when it's Monday i
 
     desk.send(flag_zoe(mill))
     tab = desk.open_tab("/tonight")
-    expect tab.texts(css("tbody tr")) == ["Old Mill 1 Race Street Nobody now 12 h 1 ann Hand over"]
+    expect tab.texts(css("tbody tr"))
+      == ["Old Mill 1 Race Street Nobody now Tell the manager 12 h 1 ann Hand over"]
     tab.click("Old Mill")
     expect tab.is_visible("Next to be available: Al, from 18:00.")
     expect tab.is_visible("ann keeps this list. Last checked on Sun Mar 7, 17:00.")

@@ -1,9 +1,10 @@
 // Every building's next 24 hours, with the worst covered first.
 import extra/data_table { DataTable }
 import ../../share/wall_clock { Minute, minutes_per_day }
-import ../../share/wording { duration_text, when_text }
+import ../../share/wording { duration_text, told_text, when_text }
 import ../../src/account
 import ../../src/dispatch
+import ../../src/notices
 import ../../src/roles { Role }
 import ../../src/watch_list { Row }
 import ./call_sheet { NoActiveManager }
@@ -31,7 +32,11 @@ view WatchScreen() at "/tonight" in Shell {
         "name" => <div class="two-lines">
           <a href="/dispatch/{row.id}">{row.name}</a><small class="muted">{row.address}</small>
         </div>
-        "strip" => <Strip row={row} now={@watch.now}/>
+        "strip" => <Strip
+          row={row}
+          now={@watch.now}
+          has_manager={not @inactive.has(row.manager_id)}
+        />
         "minutes_uncovered" => if row.gaps.is_empty() {
           "–"
         } else {
@@ -77,7 +82,7 @@ fn columns_for(role: Role) -> List<data_table.Column> {
   columns
 }
 
-view Strip(row: Row, now: Minute) {
+view Strip(row: Row, now: Minute, has_manager: Bool) {
   <div class="two-lines">
     <svg
       class="strip"
@@ -89,12 +94,25 @@ view Strip(row: Row, now: Minute) {
         <rect x={gap.start - now} width={gap.end - gap.start} height="1"/>
       }
     </svg>
-    <small class="muted">
-      match row.gaps.first()?.start {
-        none => "Covered"
-        some(start) if start == now => "Nobody now"
-        some(start) => "Nobody from {when_text(start, now)}"
+    <div class="under-strip">
+      <small class="muted">
+        match row.gaps.first()?.start {
+          none => "Covered"
+          some(start) if start == now => "Nobody now"
+          some(start) => "Nobody from {when_text(start, now)}"
+        }
+      </small>
+      if row.told is some(told) {
+        <small>{told_text(told.person, told.at, now)}</small>
+      } else if has_manager and not row.gaps.is_empty() {
+        <button
+          class="small"
+          aria-label="Tell the manager about {row.name}"
+          on.click={await Server.notices.tell_manager(row.id)}
+        >
+          "Tell the manager"
+        </button>
       }
-    </small>
+    </div>
   </div>
 }
