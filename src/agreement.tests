@@ -2,15 +2,17 @@
 // model.tests. After each, every screen's answer has to agree with the model, and with the others.
 import calls { Edit, Seen }
 import time { Date, TimeOfDay }
-import server/scenarios { TestClient, checkpoint, kill, move_clock, start }
+import server/scenarios { TestClient, checkpoint, kill, move_clock, start, wait }
 import ../share/shift { Shift }
 import ../share/trips { Trip }
 import ../share/wall_clock { Minute, Weekday }
+import ../share/wording { day_and_clock_text, duration_text, span_text }
 import ./absences
 import ./account { joined, signed_in }
 import ./availability { Absence, Status }
 import ./buildings { add_building }
 import ./center
+import ./cover { Gap }
 import ./dispatch { CallSheet, Contact, Relief }
 import ./extra_hours { Booking }
 import ./flag { Problem }
@@ -19,6 +21,7 @@ import ./keyholder { Details }
 import ./keyholders { Listed, details_of }
 import ./main { play }
 import ./model { Hours, Leave, Model, Name, Number, Person, Slot, day, gaps_before }
+import ./notices { Told, gaps_in }
 import ./outlook { ExplainedGap, Outlook }
 import ./watch_list
 
@@ -85,11 +88,21 @@ type Change =
   | flag(is_dead: Bool)
   | take_back(is_newest: Bool)
   | correct(Number)
+  | tell_manager
   | restart
 
 data Step { pause: Pause?, who: Who, change: Change }
 
-type Run { center: Center, utc: Int, manager: TestClient, desk: TestClient, id: Text, model: Model }
+// `told_at` is in UTC too.
+type Run {
+  center: Center,
+  utc: Int,
+  manager: TestClient,
+  desk: TestClient,
+  id: Text,
+  model: Model,
+  told_at: Int? = none,
+}
 
 test "after any run of changes, in any zone, every screen agrees with a plain model" (
   center: Center,
@@ -105,6 +118,8 @@ test "after any run of changes, in any zone, every screen agrees with a plain mo
       run.make(step.change, step.who)
       run.check_screens()
     }
+
+    run.tell_manager()
   })
 }
 
@@ -135,7 +150,7 @@ fn Run.let_pass(edit self, pause: Pause) {
 }
 
 fn Run.make(edit self, change: Change, who: Who) {
-  if @model.people.is_empty() and change is not :add(_) { return }
+  if @model.people.is_empty() and change is not (:add(_) | :tell_manager) { return }
   place = who % max(1, @model.people.size)
   match change {
     :add(form) => @add(filled_in(form))
@@ -154,6 +169,7 @@ fn Run.make(edit self, change: Change, who: Who) {
     :flag(is_dead) => @flag(place, is_dead)
     :take_back(is_newest) => @take_back(place, is_newest)
     :correct(number) => @correct(place, number)
+    :tell_manager => @tell_manager()
     :restart => {
       kill()
       start([])
@@ -320,6 +336,61 @@ fn Run.correct(edit self, place: Int, number: Number) {
   @model.replace(place, Person { ..was, number })
 }
 
+fn Run.told(self) -> Told? {
+  at = try @told_at
+  if @utc - at < 12 * 60 { Told { person: "Supervisor", at: @center.clock_at(at) } } else { none }
+}
+
+fn Run.tell_manager(edit self) {
+  (since, slots) = (checkpoint(), @model.slots())
+  gaps = gaps_before(@model.end(), slots).filter(gap => gap.start - @model.now < day)
+  telling = Server.notices.tell_manager(@id)
+  if @told() is not none or gaps.is_empty() {
+    reason = if @told() is none { "no gap" } else { "less than 12 hours ago" }
+    expect @desk.send(telling) fails e and e.message.contains(reason)
+    return
+  }
+
+  @desk.send(telling)
+  @told_at = @utc
+  wait(2s)
+  [mail] = since.outgoing_calls("MAIL ann@example.com").filter(it => it.contains("nobody could"))
+    else panic("not one mail")
+  expect gaps_in(mail.body) == gaps.map(gap => mailed_line(gap, @model, slots))
+}
+
+fn mailed_line(gap: Gap, model: Model, slots: [Slot]) -> Text {
+  within = slots.filter(it => gap.start <= it.start < gap.end).map(it => it.statuses)
+  names = model.people.map(person => Text(person.name.text))
+  flagged = match names_with(:flagged, names, within).size {
+    0 => Text("")
+    1 => " A keyholder's number is flagged."
+    count => " {count} keyholders' numbers are flagged."
+  }
+
+  away = match names_with(:away, names, within).size {
+    0 => Text("")
+    1 => " A keyholder is away."
+    count => " {count} keyholders are away."
+  }
+
+  rest = if flagged.is_empty() and away.is_empty() {
+    " Outside everyone's hours."
+  } else if within.has(List.filled(names.size, Status.off_duty)) {
+    " The rest is outside everyone's hours."
+  } else {
+    ""
+  }
+
+  times: Text = if gap.end < model.end() {
+    span_text(gap.start, gap.end)
+  } else {
+    "From {day_and_clock_text(gap.start)}"
+  }
+
+  "{times} ({duration_text(gap.end - gap.start)}).{flagged}{away}{rest}"
+}
+
 fn filled_in(form: Form) -> Person {
   hours = [form.lines.0, form.lines.1].filter_map(line => line.map(hours_of))
   Person { id: "", name: form.name, number: form.number, hours }
@@ -466,6 +537,7 @@ fn Run.check_overviews(self, slots: [Slot]) {
   uncovered = tonight.sum(gap => gap.end - gap.start)
   expect watch.now == @model.now and watch.rows.map(it => it.gaps) == [tonight, []]
   expect watch.rows.map(it => (it.minutes_uncovered, it.flagged)) == [(uncovered, flagged), (0, 0)]
+  expect watch.rows.map(it => it.told) == [@told(), none]
 }
 
 fn check_reports(reports: [Report], model: Model) {

@@ -13,6 +13,7 @@ import ./flags { Dialed }
 import ./keyholder { Details }
 import ./keyholders { Listed, details_of }
 import ./main { play }
+import ./notices
 
 with scenarios
 
@@ -44,6 +45,21 @@ test "whatever changes a manager keeps repeating, the building's rows stop growi
 
     // Ranks may gain a digit, but a row or an absence for each round would take over 1,000 bytes.
     expect bytes_saved() - full < 100
+  })
+}
+
+test "however often its manager is told, the building's rows don't grow" {
+  play(() => {
+    desk = signed_in("admin")
+    telling = Server.notices.tell_manager(add_building(joined("ann"), "Old Mill"))
+    desk.send(telling)
+    once = bytes_saved()
+    for _ in 0..10 {
+      move_clock(12h)
+      desk.send(telling)
+    }
+
+    expect bytes_saved() == once
   })
 }
 

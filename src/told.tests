@@ -1,13 +1,14 @@
 // Draws changes to people's accounts and to who has a building, and checks who is told of each
-// handover and flag. Who can act is found by signing in and trying, and not from an account's
+// handover, flag and gap. Who can act is found by signing in and trying, and not from an account's
 // fields.
 import calls { Seen }
-import server/scenarios { TestClient, anonymous, as_user, checkpoint, set_peer, wait }
+import server/scenarios { TestClient, anonymous, as_user, checkpoint, move_clock, set_peer, wait }
 import ./account { signed_in }
 import ./buildings
 import ./duty_phone { Mill, open_mill }
 import ./handover { Charge }
 import ./main { play }
+import ./notices
 import ./people { id_of, invited }
 import ./roles { Role }
 import ./watch_list
@@ -21,7 +22,7 @@ with scenarios
 type Who = ann | bo | sue | sal
 type Change = give_role(Role) | disable | enable | hand_over
 
-// With `in_outage`, the relay is down when the flag is raised, and until that change has been made.
+// With `in_outage`, the relay is down when the mail is queued, and until that change has been made.
 data Round { first: (Who, Change), in_outage: (Who, Change)? }
 
 type Run { mill: Mill, admin: TestClient }
@@ -35,6 +36,22 @@ test "whatever becomes of the accounts, a flag is mailed once to just those who 
     for round in rounds {
       run.check_change(round.first.0, round.first.1)
       run.check_flag(round.in_outage)
+    }
+  })
+}
+
+test "whatever becomes of the accounts, gaps are mailed once to just the active manager" (
+  rounds: [Round; 4],
+) {
+  set_time_limit(2m)
+  play(() => {
+    run = Run()
+    run.mill.flag(run.mill.zoe, :not_in_service)  // which opens the gaps
+    wait(10s)
+    for round in rounds {
+      run.check_change(round.first.0, round.first.1)
+      run.check_press(round.in_outage)
+      move_clock(12h)
     }
   })
 }
@@ -101,6 +118,31 @@ fn Run.check_flag(self, in_outage: (Who, Change)?) {
   inactive = @mill.dee.send(Server.dispatch.inactive_managers())
   expect inactive == if path == "/tonight" { [sheet.manager_id] } else { [] }
   @mill.dee.send(Server.flags.take_back(@mill.id, sheet.flagged[0].flag_id))
+}
+
+fn Run.check_press(self, in_outage: (Who, Change)?) {
+  (since, at_press) = (checkpoint(), @active_manager())
+  if in_outage is not none { set_peer("smtp", :down, optional: true) }
+  reply = @mill.dee.post_call(Server.notices.tell_manager(@mill.id))
+  expect if at_press is none { reply.contains("no active manager") } else { reply.status() < 300 }
+  if in_outage is some((who, change)) {
+    wait(3s)
+    _ = @make(who, change)
+    set_peer("smtp", :ok, optional: true)
+  }
+
+  wait(1m)
+  still = @active_manager()
+  for name in everyone {
+    mails =
+      since.outgoing_calls("MAIL {name}@example.com").filter(it => it.contains("nobody could"))
+    expect mails.size == if at_press == name and still == name { 1 } else { 0 }
+  }
+}
+
+fn Run.active_manager(self) -> Text? {
+  (names, path) = @who_can_act()
+  if path == "/tonight" { none } else { names[0] }
 }
 
 const everyone: List<Text> = ["admin", "ann", "bo", "dee", "sue", "sal"]
