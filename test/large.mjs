@@ -99,6 +99,19 @@ try {
   const { rows } = await timed(supervisor, "watch_list/next_day");
   assert.deepEqual(rows.filter(it => it.gaps.length).map(it => it.minutes_uncovered), [1440 - 630]);
 
+  // Returns the gaps in the mail. A handover then ends the wait, so that she can be told again.
+  const { manager_id } = rows[0];
+  const tellManager = async building_id => {
+    const before = log.length;
+    await timed(supervisor, "notices/tell_manager", { building_id });
+    const mail = await eventually(() => log.slice(before).match(/nobody could open up[^]*see to it/)?.[0]);
+    await supervisor("handover/hand_over", { seen: { building_id, manager_id }, successor_id: manager_id });
+    return mail.match(/- (From )?\w{3} \w{3} \d/g).length;
+  };
+
+  // A gap that's under way may begin again within the 24 hours.
+  assert([630, 631].includes(await tellManager(building_id)));
+
   // The same list again, where everyone has 50 absences with stand-ins, and 50 extra stretches.
   // At first just 20 are away for the whole two weeks, and the other ten stand in for all of them.
   const lent = { building_id: await addBuilding(manager, "Lent", scattered) };
@@ -126,6 +139,7 @@ try {
   }
   for (let i = 0; i < 20; i++) await Promise.all(times(50, j => goAway(i, ids[20 + (j % 10)])));
   assert.deepEqual(await timeScreens(), [1440 - 630, 630]);
+  assert([630, 631].includes(await tellManager(lent.building_id)));
 
   // Then those ten are away too, and in the end everyone stands in for everyone else.
   for (let i = 20; i < 30; i++) await Promise.all(times(50, j => goAway(i, ids[(i + 1 + (j % 29)) % 30])));
@@ -136,12 +150,12 @@ try {
     }));
   }
   assert.equal((await timeScreens())[0], 1440);
+  assert.equal(await tellManager(lent.building_id), 1);
   const [{ listed: seen, duties }] = await manager("keyholders/list", lent);
   await timed(manager, "keyholders/remove", { ...lent, seen, warned_of: duties.map(it => it.absence_id) });
 
   // All thirty share a number, and each has a flag of their own too. Their manager has left.
   const listed = (await manager("keyholders/list", { building_id })).map(it => it.listed.id);
-  const { manager_id } = rows[0];
   await supervisor("people/set_disabled", { id: manager_id, is_disabled: true });
   assert.deepEqual(await timed(supervisor, "dispatch/inactive_managers"), [manager_id]);
   const report = (keyholder_id, problem) => {
