@@ -2,12 +2,13 @@
 import json { Json }
 import server/backend { Tx }
 import server/jobs
+import server/saved_state
 import ../share/wall_clock { Minute }
 import ../share/wording { day_and_clock_text, duration_text, gap_text, reasons_text }
 import ./in_charge
 import ./mail_settings { Mailer }
 import ./outlook { ExplainedGap, end_of_outlook }
-import ./state { database }
+import ./state { State, database }
 
 // It counts those who are out, and has no text, so that the mail can't name a keyholder.
 pub data MailedGap { start: Minute, end: Minute, flagged: Int, away: Int, has_unlisted_hours: Bool }
@@ -54,6 +55,16 @@ pub fn send_queued() {
 
 // Every try sends the same mail, so with `key` a mailbox can hide one that a crash has repeated.
 fn send(mailer: Mailer, site_url: Href, job: GapMail, key: Str) {
+  // Rule 16: a try sends one mail at most, and only to that building's active manager.
+  claim Mailer.try_send.calls.size <= 1
+  claim before Mailer.try_send(_, to, _, _, _) {
+    last in_charge.is_in_charge(member, checked) returned true
+      and member.name == to
+      and any saved_state.Database<State>.state(_) returned db {
+        db.buildings.row(job.building_id) == checked
+      }
+  }
+
   building = database.state().buildings.get(job.building_id) else return
   manager = database.members().get(job.manager_id) else return
   if not in_charge.is_in_charge(manager, building) { return }

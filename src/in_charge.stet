@@ -8,10 +8,14 @@ pub fn is_active(member: Member, role: Role) -> Bool {
 }
 
 pub fn is_active_manager(accounts: Members, id: Str) -> Bool {
+  claim result == (accounts.get(id) is some(it) and can_manage(it))
+
   accounts.get(id) is some(member) and is_active(member, :manager)
 }
 
 pub fn is_in_charge(member: Member, building: Building) -> Bool {
+  claim result == (member.id == building.manager_id and can_manage(member))
+
   member.id == building.manager_id and is_active(member, :manager)
 }
 

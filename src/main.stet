@@ -13,6 +13,8 @@ import server/http
 import server/private_rows
 import server/saved_state
 import ./access
+import ./gap_mail
+import ./notices
 import ./people
 import ./privacy
 import ./routes
@@ -21,6 +23,9 @@ import ./state { database }
 // The only way into a building's private rows is through access.open. The rules look inside them
 // too, but only to refuse a change.
 claim never uses private_rows.read_as except [access.open, state.State.rules]
+
+// No mail about gaps is sent without a press.
+claim never uses gap_mail.queue except [notices.tell_manager]
 
 fn main() {
   system.private_file_modes()  // so that this machine's other users can't read what it saves

@@ -167,6 +167,32 @@ pub spec fn are_the_gaps(
     and every i in 1..found.size { found[i - 1].end < found[i].start }
 }
 
+// They're the first of the gaps up to `end`, and are just those that begin within 24 hours.
+pub spec fn are_the_gaps_soon(
+  db: State,
+  building_id: Str,
+  found: [Gap],
+  now: Minute,
+  end: Minute,
+) -> Bool {
+  opaque
+  (every minute in now..now + 24 * 60 {
+    has_cover(db, building_id, minute) or is_in_gap(found, minute)
+  })
+    and (every gap in found {
+      now <= gap.start < now + 24 * 60
+        and gap.start < gap.end <= end
+        and (every minute in gap.start..gap.end { not has_cover(db, building_id, minute) })
+        and (gap.end == end or has_cover(db, building_id, gap.end))
+    })
+    and every i in 1..found.size { found[i - 1].end < found[i].start }
+}
+
+pub spec fn is_covered_for_a_day(db: State, building_id: Str, now: Minute) -> Bool {
+  opaque
+  every minute in now..now + 24 * 60 { has_cover(db, building_id, minute) }
+}
+
 pub spec fn is_in_gap(found: [Gap], minute: Minute) -> Bool {
   any gap in found { gap.start <= minute < gap.end }
 }

@@ -129,13 +129,35 @@ fn outlook_of(entries: [Entry], start: Minute) -> Outlook {
 }
 
 // Returns those of the two weeks' gaps that are under way, or begin within 24 hours. Each is whole.
-pub fn gaps_soon(entries: [Entry], now: Minute) -> List<ExplainedGap> {
+pub fn gaps_soon(db: State, opened: Opened, now: Minute) -> List<ExplainedGap> {
+  claim meaning.are_the_gaps_soon(db, opened.id, result.map(it => it.gap), now, end_of_outlook(now))
+  claim result.is_empty() == meaning.is_covered_for_a_day(db, opened.id, now)
+
+  (entries, end) = (roster.entries(db, opened), end_of_outlook(now))
+  soon = begin_soon(db, opened, roster.gaps(entries, now, end), now, end)
   names = entries.map(entry => Text(entry.details.name))
-  all_gaps = roster.gaps(entries, now, end_of_outlook(now))
-  soon = all_gaps.filter(gap => gap.start < now + minutes_per_day)
   stretches =
     cover.stretches(entries.map(entry => entry.schedule()), now, soon.last()?.end else now)
   soon.map(gap => explain(gap, names, stretches))
+}
+
+fn begin_soon(db: State, opened: Opened, gaps: [Gap], now: Minute, end: Minute) -> List<Gap> {
+  proved require meaning.are_the_gaps(db, opened.id, gaps, now, end) and now + 24 * 60 <= end
+  claim meaning.are_the_gaps_soon(db, opened.id, result, now, end)
+  claim result.is_empty() == meaning.is_covered_for_a_day(db, opened.id, now)
+
+  proof never_touch(gaps)
+  gaps.filter(gap => gap.start < now + minutes_per_day)
+}
+
+proof fn never_touch(gaps: [Gap]) {
+  require every gap in gaps { gap.start < gap.end }
+  require every i in 1..gaps.size { gaps[i - 1].end < gaps[i].start }
+  claim every j in 0..gaps.size {
+    every i in 0..j { gaps[i].end < gaps[j].start }
+  }
+
+  if gaps.size > 1 { never_touch(gaps[..gaps.size - 1]) }
 }
 
 fn explain(gap: Gap, names: [Text], stretches: [Stretch]) -> ExplainedGap {
