@@ -36,7 +36,7 @@
 15. Standing in and extra hours make nobody available outside the times that they were given for.
 
 ### Telling a manager
-16. The mail about gaps goes only to that building's active manager, and once for each press that's accepted. Nothing is sent without a press.
+16. The mail about gaps goes only to that building's active manager, and once for each press that's accepted. (A crash just as the relay takes it can repeat it, under the same id.) Nothing is sent without a press.
 17. Telling a manager changes nobody's hours, flags or place in the order.
 
 ## Other rules

@@ -3,7 +3,7 @@
 A fire dispatch center's list of who can unlock each building after an alarm.
 
 - **Managers** list their keyholders in calling order, with weekly hours and time away. They see the coming two weeks, with every gap marked and explained, and can close one with a stand-in or with extra hours. Someone with no weekly hours is a reserve.
-- **Dispatchers** pick a building and get the people available now. They can flag a wrong number, which stops counting as cover, and the manager is emailed. If it's not in service, that goes for everyone in the building who has it.
+- **Dispatchers** pick a building and get the people available now. They can flag a wrong number, which stops counting as cover, and the manager is emailed. If it's not in service, that goes for everyone in the building who has it. Tonight shows them the gaps of the next 24 hours, and has a button that emails those to the manager.
 - **Supervisors** work as dispatchers, invite everyone, and hand a building to a new manager, who is emailed. They get the mail about flags at a building with no active manager. They can demote or disable each other.
 
 NOTES.md has the rules.
@@ -33,12 +33,13 @@ The proofs about cover run from the saved rows to the answer that the server giv
 - **A flag** holds for just its own number, going by the last ten digits, however it's punctuated, and in just its own building. Unless it says "Not in service", it holds for just the ids and names that are saved for it. Flagging someone takes effect, only saves that person and the number that the dispatcher saw, and leaves the other flags. Taking a flag back leaves the others. Editing someone never lifts their flag unless it changes that number, and it would still hold if they were then added again. A correction to a number that's flagged for them is refused (share/phone.stet, src/flag.stet, src/flags.stet, src/roster.stet). This covers today's ways to edit a keyholder. A later one is checked at run time (below).
 - **A number that's flagged as not in service** is never one to call on that building's sheet, and nobody there counts as cover while they have it, whatever their name. Once such a report is accepted, the number has that flag, whatever other flags there were (src/meaning.stet, src/dispatch.stet, src/flags.stet).
 - **Who is chosen to hear of a flag,** from a list of the accounts, is the building's manager if they're an active manager, and otherwise every active supervisor. Nobody else is chosen, and someone is whenever there's an active supervisor (src/in_charge.stet). Sending them the mail is only tested.
+- **Telling a manager** is accepted just when dispatch presses, the building has an active manager and a gap in the next 24 hours, and no wait is running. It then queues one mail, and nothing else queues one. That holds, in order, just the gaps that are under way or begin within 24 hours, each to its real end or the end of the two weeks. Each try sends it at most once, and only to that building's active manager. A press changes no building, keyholder or flag (src/notices.stet, src/gap_mail.stet, src/main.stet). The mail's words and reasons, that it arrives, and how long the wait lasts are only tested.
 - **Adding, editing or removing a keyholder** changes nobody else's saved details, place, extra hours or time away, except that time away may lose the removed person as its stand-in. Someone who is added has the details that were sent, an edit saves the details that it reports, a correction changes no detail but the number, and someone who is removed is gone (src/keyholders.stet, src/flags.stet).
 - **Time away** that's added keeps that person from being available for all of it. Editing or reordering keyholders never loses any, and nor does adding or canceling another trip, until it has been over for 26 hours. Canceling a trip removes it (src/absences.stet, src/roster.stet).
 - **Stand-ins and extra hours** make nobody available but the person who was chosen, and only during that time away or that stretch. For new time away, this leaves out minutes that passed over 26 hours ago. A stand-in who is newly named is another keyholder of that building. New time away has the one that was sent, and a change saves the one that it reports and loses no time away. Extra hours that are added are saved as one stretch, and canceling removes just that one. Editing or reordering keyholders never loses any, and adding more loses none that are still to come (src/absences.stet, src/extra_hours.stet, src/roster.stet).
 - **What a building's keyholders, flags and history say** can only be read through one function, apart from the rules that check a change. It lets in just that building's manager, dispatchers and supervisors (src/access.stet).
 - **A manager's first screen has only their own buildings.** If they ask for another's details, keyholders, chart, flags, history or call sheet, they get the same refusal as from a server with no data (src/privacy.stet). That says nothing of changes, timing, or a query that's added later.
-- **No change can break these,** and each is also checked as a change is saved (src/state.stet). Only its manager changes a building or its keyholders, apart from a supervisor's handover. Only dispatch raises or takes back a flag, and the names that a flag knows someone by are never rewritten. Each change adds a line to the history, in its author's name, and no line is rewritten. Removing a building removes all of its rows. Only a supervisor sets the time zone.
+- **No change can break these,** and each is also checked as a change is saved (src/state.stet). Only its manager changes a building or its keyholders, apart from a supervisor's handover. Only dispatch raises or takes back a flag, and the names that a flag knows someone by are never rewritten. Only dispatch is recorded as telling a manager, in their own name and never during a wait, which only a supervisor can cut short. Each change adds a line to the history, in its author's name, and no line is rewritten. Removing a building removes all of its rows. Only a supervisor sets the time zone.
 
 The proofs take the word of Stet's libraries for the store, who is signed in, and whether two names are the same. They say nothing of a call that panics.
 
@@ -47,7 +48,7 @@ The proofs take the word of Stet's libraries for the store, who is signed in, an
 - No change, by any route, renames someone who keeps a flagged number without saving that name for the flag, unless it's a flag for everyone on the number (src/rules.stet).
 
 ## What's only tested
-src/agreement.tests draws runs of adds, edits, moves, time away, stand-ins, extra hours, flags, corrections, waits and restarts, in several zones and across changes of the clocks. After each step it holds the answer for each screen about cover against a plain model, and the call sheet against the chart. src/told.tests draws changes to accounts, handovers and outages of the relay, and checks who is mailed. src/zones.tests, src/duty_phone.tests, src/stand_ins.tests, src/extra_hours.tests and src/no_manager.tests have cases that were worked out by hand.
+src/agreement.tests draws runs of adds, edits, moves, time away, stand-ins, extra hours, flags, corrections, telling the manager, waits and restarts, in several zones and across changes of the clocks. After each step it holds the answer for each screen about cover against a plain model, and the call sheet against the chart. It holds each mail about gaps against that model too. src/told.tests draws changes to accounts, handovers and outages of the relay, and checks who is mailed. src/zones.tests, src/duty_phone.tests, src/stand_ins.tests, src/extra_hours.tests, src/notices.tests and src/no_manager.tests have cases that were worked out by hand.
 
 - Turning the present moment into the center's time, and typed dates into time away or extra hours.
 - That adding or moving someone saves the place that the manager chose, that an edit saves what was typed, and that a valid change is accepted.
@@ -56,9 +57,10 @@ src/agreement.tests draws runs of adds, edits, moves, time away, stand-ins, extr
 - That a flag outlasts a longer run of renaming someone, removing them and adding them again, and that it learns nobody else's name.
 - That a repeated report adds no second flag or mail, and that an earlier release's flags and waiting mail still work.
 - Which buildings are marked "No active manager".
+- That the wait after telling a manager lasts 12 hours and ends at a handover, what Tonight says of it, and that the mail names no keyholder.
 - That one building's rows stop growing, whatever its manager repeats, apart from its history (src/growth.tests).
 - That a manager learns nothing of another's building by trying to change it, and that a dispatcher isn't sent the number of someone who is off duty or away, unless it's flagged.
-- Everything on the page, including how the chart is drawn, "Fill this gap", the warnings about someone who is away or flagged, the desk's search and the links that dial a number. Also the mail, which can arrive twice after a crash, the history's wording and the accounts.
+- Everything on the page, including how the chart is drawn, "Fill this gap", the warnings about someone who is away, flagged or a reserve, the desk's search and the links that dial a number. Also the mail, which can arrive twice after a crash (one about gaps keeps its id, so many mailboxes hide the copy), the history's wording and the accounts.
 - Stale screens, people acting at once, lost replies, crashes and restarts.
 
 ## Finding your way
