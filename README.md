@@ -24,24 +24,49 @@ Open http://127.0.0.1:8081 and sign in as that supervisor. Choose the center's t
     stet accept            # records the saved types, after they change
 
 ## What's proved
-The proofs about cover run from the saved rows to the answer that the server gives a screen. src/meaning.stet says what the rules mean for those rows. They start from the present minute on the center's clock, and stop before the page.
+The proofs run from what's saved to the answer that the server gives. They don't cover the page, any mail's words or arrival, or turning the present moment and typed dates into the center's time. They trust Stet's libraries for the store, who is signed in and whether two names are the same, and say nothing of a call that panics.
 
-- **Hours** run from their start to the next time that the clock shows their end, across midnight and from Sunday into Monday (share/shift.stet).
-- **A dispatcher's call sheet** has everyone who is within their weekly or extra hours or is standing in, and is neither away nor flagged, and nobody else. Each comes once, with their saved name, number and note, and the names of just those whom they're standing in for at that minute. They're at the earliest of their own place and those people's, and two at one place go by their own. If there's nobody, the wait that it gives is right. It has that building's name, address and directions. The directory has every building, under its own name and address, and its count is zero for just those with nobody available (src/dispatch.stet).
-- **The gaps** in a manager's two weeks, on their first screen and in dispatch's next 24 hours have every minute with nobody available, and no other. The stretches that the chart is drawn from give each person's status, and the calling order, for every minute (src/outlook.stet, src/watch_list.stet).
-- **Those screens are never refused** to someone who may see them, unless the server runs out of time, and the lists of buildings leave none out.
-- **A flag** holds for just its own number, going by the last ten digits, however it's punctuated, and in just its own building. Unless it says "Not in service", it holds for just the ids and names that are saved for it. Flagging someone takes effect, only saves that person and the number that the dispatcher saw, and leaves the other flags. Taking a flag back leaves the others. Editing someone never lifts their flag unless it changes that number, and it would still hold if they were then added again. A correction to a number that's flagged for them is refused (share/phone.stet, src/flag.stet, src/flags.stet, src/roster.stet). This covers today's ways to edit a keyholder. A later one is checked at run time (below).
-- **A number that's flagged as not in service** is never one to call on that building's sheet, and nobody there counts as cover while they have it, whatever their name. Once such a report is accepted, the number has that flag, whatever other flags there were (src/meaning.stet, src/dispatch.stet, src/flags.stet).
-- **Who is chosen to hear of a flag,** from a list of the accounts, is the building's manager if they're an active manager, and otherwise every active supervisor. Nobody else is chosen, and someone is whenever there's an active supervisor (src/in_charge.stet). Sending them the mail is only tested.
-- **Telling a manager** is accepted just when dispatch presses, the building has an active manager and a gap in the next 24 hours, and no wait is running. It then queues one mail, and nothing else queues one. That holds, in order, just the gaps that are under way or begin within 24 hours, each to its real end or the end of the two weeks. Each try sends it at most once, and only to that building's active manager. A press changes no building, keyholder or flag (src/notices.stet, src/gap_mail.stet, src/main.stet). The mail's words and reasons, that it arrives, and how long the wait lasts are only tested.
-- **Adding, editing or removing a keyholder** changes nobody else's saved details, place, extra hours or time away, except that time away may lose the removed person as its stand-in. Someone who is added has the details that were sent, an edit saves the details that it reports, a correction changes no detail but the number, and someone who is removed is gone (src/keyholders.stet, src/flags.stet).
-- **Time away** that's added keeps that person from being available for all of it. Editing or reordering keyholders never loses any, and nor does adding or canceling another trip, until it has been over for 26 hours. Canceling a trip removes it (src/absences.stet, src/roster.stet).
-- **Stand-ins and extra hours** make nobody available but the person who was chosen, and only during that time away or that stretch. For new time away, this leaves out minutes that passed over 26 hours ago. A stand-in who is newly named is another keyholder of that building. New time away has the one that was sent, and a change saves the one that it reports and loses no time away. Extra hours that are added are saved as one stretch, and canceling removes just that one. Editing or reordering keyholders never loses any, and adding more loses none that are still to come (src/absences.stet, src/extra_hours.stet, src/roster.stet).
-- **What a building's keyholders, flags and history say** can only be read through one function, apart from the rules that check a change. It lets in just that building's manager, dispatchers and supervisors (src/access.stet).
-- **A manager's first screen has only their own buildings.** If they ask for another's details, keyholders, chart, flags, history or call sheet, they get the same refusal as from a server with no data (src/privacy.stet). That says nothing of changes, timing, or a query that's added later.
-- **No change can break these,** and each is also checked as a change is saved (src/state.stet). Only its manager changes a building or its keyholders, apart from a supervisor's handover. Only dispatch raises or takes back a flag, and the names that a flag knows someone by are never rewritten. Only dispatch is recorded as telling a manager, in their own name and never during a wait, which only a supervisor can cut short. Each change adds a line to the history, in its author's name, and no line is rewritten. Removing a building removes all of its rows. Only a supervisor sets the time zone.
+Someone is *available* during their weekly hours, their extra hours or while standing in, unless they're away or flagged (src/meaning.stet). "Dispatch" means dispatchers and supervisors.
 
-The proofs take the word of Stet's libraries for the store, who is signed in, and whether two names are the same. They say nothing of a call that panics.
+### Cover
+- **Weekly hours** run from their start until the clock next shows their end, across midnight and from Sunday into Monday (share/shift.stet).
+- **A call sheet has everyone who is available, once each, and nobody else.** It has the building's name, address and directions, each person's saved name, number and note, and whom they're standing in for. If there's nobody, it's right about when there will be (src/dispatch.stet).
+- **The calling order** is the manager's, except that a stand-in takes the absent person's place if that's earlier. Two at one place go by their own places (src/dispatch.stet).
+- **Dispatch's list of buildings** has every one, under its own name and address. Its count is zero for just those with nobody available (src/dispatch.stet).
+- **The gaps are every minute with nobody available, and no other.** That holds for a manager's two weeks, their first screen and Tonight, and those last two leave out no building. The chart is given each person's status, and the calling order, for every minute (src/outlook.stet, src/watch_list.stet).
+- **None of those answers is refused** to someone who may see it, unless the server runs out of time. The screens also need other answers to open, such as the list of keyholders, and those are only tested.
+
+### Flags
+- **A flag holds for one number in one building,** going by the last ten digits, however they're punctuated (share/phone.stet, src/flag.stet).
+- **"Not in service" holds for everyone there.** Once such a report is accepted, nobody is called or counts as cover on that number while the flag stands. Any other flag holds only for the people and names that are saved with it (src/meaning.stet, src/flags.stet).
+- **A report that's accepted leaves that person flagged,** on the number that the dispatcher saw. Raising a flag, or taking one back, leaves the other flags alone (src/flags.stet). That it's saved with the right name, note and reason is only tested, apart from "Not in service".
+- **An edit never lifts a flag unless it changes the number.** The flag would still hold if they were then removed and added again with those details. A correction is refused if the new number is flagged for them too (src/roster.stet, src/flags.stet).
+- **Who should hear of a flag** is the building's manager if they're active, or else every active supervisor, and nobody else (src/in_charge.stet). Only that choice is proved. That a flag's mail is queued and sent to them is tested.
+
+### Telling a manager
+- **A press is accepted just when** it comes from dispatch, the building has an active manager and a gap in the next 24 hours, and no wait is running. That a press starts the wait, and so stops a second mail for 12 hours, is only tested (src/notices.stet).
+- **Each accepted press queues one mail, and nothing else queues one.** The mail is given, in order, just the gaps that are under way or begin within 24 hours. Each runs to its real end, or to the end of the two weeks (src/notices.stet, src/main.stet). How the mail writes them out, their reasons, and the building's name and link are only tested.
+- **That mail goes only to the building's active manager,** and at most once on each try (src/gap_mail.stet).
+- **A press changes no building, keyholder or flag** (src/notices.stet).
+
+### Changing a list
+- **Adding, editing or removing a keyholder changes nobody else,** except that a removed person may be cleared as a stand-in. Someone who is added has the details that were sent, and someone who is removed is gone. After an edit, the form is told just what was saved. A correction changes no detail but the number (src/keyholders.stet, src/flags.stet).
+- **Someone who is given time away is unavailable throughout it.** Canceling it removes it (src/absences.stet).
+- **Time away and extra hours aren't lost** when keyholders are edited or reordered, or when more of the same kind is added or canceled. Only time away that has been over for 26 hours, and extra hours that are over, may be dropped (src/absences.stet, src/extra_hours.stet, src/roster.stet).
+- **A stand-in is another keyholder of that building.** New time away has the one that was sent. After a change of stand-in, the form is told just what was saved, and no time away is lost (src/absences.stet).
+- **Extra hours are saved as the one stretch that was sent,** and canceling removes just that one (src/extra_hours.stet).
+- **Naming a stand-in or giving extra hours makes only that person available,** and only during that time. For new time away, this leaves out minutes that passed over 26 hours ago (src/absences.stet, src/extra_hours.stet).
+
+### Who can see and change what
+- **Only a building's manager and dispatch can read its keyholders, flags and history** (src/access.stet). That dispatch is shown only some of those is tested.
+- **A manager's first screen has only their own buildings.** If they ask for another's details, keyholders, chart, flags, history or call sheet, they're refused as if it didn't exist (src/privacy.stet). That doesn't cover attempts to change it, how long an answer takes, or a query that's added later.
+- **No change can break these,** and each is also checked as a change is saved (src/state.stet):
+  - Only its manager changes a building or its keyholders, apart from a supervisor's handover.
+  - Only dispatch raises or takes back a flag, and the names saved with a flag are never rewritten.
+  - Only dispatch is recorded as telling a manager, in their own name and never during a wait. Only a supervisor can cut a wait short.
+  - Each change to a building adds a line to its history, in its author's name, and no line is rewritten.
+  - Removing a building also removes its keyholders, flags, history and any wait.
+  - Only a supervisor sets the time zone.
 
 ## What's checked at run time
 - Only a supervisor sets someone else's name (src/state.stet).
@@ -57,7 +82,7 @@ src/agreement.tests draws runs of adds, edits, moves, time away, stand-ins, extr
 - That a flag outlasts a longer run of renaming someone, removing them and adding them again, and that it learns nobody else's name.
 - That a repeated report adds no second flag or mail, and that an earlier release's flags and waiting mail still work.
 - Which buildings are marked "No active manager".
-- That the wait after telling a manager lasts 12 hours and ends at a handover, what Tonight says of it, and that the mail names no keyholder.
+- That telling a manager starts a wait, which lasts 12 hours and ends at a handover, what Tonight says of it, and that the mail names no keyholder.
 - That one building's rows stop growing, whatever its manager repeats, apart from its history (src/growth.tests).
 - That a manager learns nothing of another's building by trying to change it, and that a dispatcher isn't sent the number of someone who is off duty or away, unless it's flagged.
 - Everything on the page, including how the chart is drawn, "Fill this gap", the warnings about someone who is away, flagged or a reserve, the desk's search and the links that dial a number. Also the mail, which can arrive twice after a crash (one about gaps keeps its id, so many mailboxes hide the copy), the history's wording and the accounts.
