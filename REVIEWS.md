@@ -28,3 +28,32 @@ I saw each of these. They follow the written rules, but could hurt someone.
 - **Chromium.** Double presses, two rows pressed on a slow network, the mail's link when signed out, flagging, editing and removing from stale dialogs, a reserve's stand-in on both forms, a reload in a form, a handover and a demotion under an open screen, the server down under a call sheet, long text, and a phone's width.
 - 2,000 buildings on Dispatch and Tonight. The page for 30 people with 21 lines each, and 630 gaps a day, opens in about 5 s.
 - **Scenes,** for both changes of the clocks, and for relay outages of 71 and 80 hours.
+
+## 2027-01-09, a second review, at a1ab3a2
+There are two more bugs, both minor, and both in what the manager's page says. I found none in the accounts or the saved data. The code hasn't changed, so the two above are still open.
+
+### Bugs
+1. **"First call right now" says that someone is first for longer than they are (minor).** The Mill's list is Zoe, daily 08:00 to 18:00, and then Al, at any time. Ann opens its page at 02:52.
+   - Right: "Al, until 08:00", since Zoe is called first from then. NOTES.md says that this figure goes by the calling order at each minute. If the time is only meant to say how long Al is available, nothing on the page says so.
+   - Seen: "First call right now: Al, for these two weeks". The chart just below has Zoe first on all fourteen days.
+2. **Canceling time away promises cover that doesn't come (minor).** Zoe is the only keyholder, at any time, and is away on January 14 and 15. Her trip gets longer. Its dates can't be edited, so Ann adds January 14 to 20, and cancels the first one.
+   - Right: the question doesn't say that Zoe will count as cover, since she's still away (rule 6). Taking back a flag gets the like case right, with "stays out, under another flag".
+   - Seen: "Zoe will count as cover again for Thu Jan 14 – Fri Jan 15." Those days stay a gap. It says the same when she has just one trip, and her number is flagged.
+
+### For the owner to decide
+I saw each of these. They break no written rule, but could hurt someone.
+- **The last alarm's numbers stay up while the next sheet loads.** With School's sheet open and the server stalled, Dee picked the Mill. The list marked the Mill at once, beside School's numbers. The page said that it was out of date after 8 s, and the numbers went after 30 s. The sheet keeps School's heading, but a slow load's only other sign is a thin bar at the top. On a slow network, Back also briefly showed an old sheet with a number that had since been flagged. Should the sheet be blanked meanwhile?
+- **"EST" is offered as a time zone, and has no daylight saving.** At 22:30 in New York in summer, the center's clock then gives 21:30, so each change of shift comes an hour late. In winter nothing shows the mistake.
+- **Two presses of Enter flag a number as dead for everyone.** The form that "Flag as wrong" opens starts on "Not in service", which is the widest reason, and a second Enter 120 ms later saved it. Should it start with no reason chosen?
+- **A night worker is cover on the last night of their vacation.** Zoe works 22:00 to 06:00, and is away Thursday and Friday with Rae standing in. Rae's Friday night stops at midnight, and Zoe is the only cover from then until 06:00. No gap is shown.
+- **A dead number still counts at the manager's other buildings.** With Zoe's flagged as not in service at the Mill, she's still called on it at Ann's School, which shows no gap.
+- **Disabling a supervisor leaves their invitations working.** Tom invited a second address as a supervisor. After he was disabled, its link still made an active supervisor.
+- **An active account's name or address can't be changed.** Each account from ADMIN_EMAIL is "Supervisor" for good, so two of them can't be told apart on a flag or in a history.
+
+### What I tried
+- **Accounts.** Inviting again with another role, disabling someone who is invited, odd addresses, a link used twice, a forgotten password, wrong guesses, and two supervisors demoting each other at once, 40 times. Restarts with ADMIN_EMAIL naming a disabled, a demoted and a manager's account.
+- **Saved data.** Upgrades from builds of fec6044, 7122c2b and db9757a, each killed with a flag's mail waiting, and then going back. Each of the store's files cut short, changed and removed, and a second server on one folder. It either had everything or wouldn't start. I didn't try out/backup or Docker.
+- **The forms, in Chromium.** Half-typed times, years of two and five digits, removing a middle line of hours, 22 lines, pasted numbers, two tabs editing one person, and a flag raised or taken back under an open form. Dragging a row, retyping a chosen manager or zone, and the history's pages.
+- **The browser.** Back under "Remove building" and after signing out, a session that ends under a form, eight tabs, typing before the script has come, scrolling 304 buildings with long names, and the links that dial.
+- **Size.** 1,200 invitations, all mailed, and 8,000 buildings with five people each under five open screens. No query that I timed took 0.1 s, and a search reached its sheet in 0.5 s.
+- People with like names on one flagged number. Only the right ones were held.
