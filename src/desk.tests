@@ -1,0 +1,48 @@
+// Picking a building at the dispatcher's desk. Every answer here was worked out by hand.
+import test_tabs { css }
+import server/scenarios
+import ./main { play }
+import ./town { open_town }
+
+with scenarios
+
+test "Enter opens nothing for words that aren't together and in order, but a click does"
+    with test_tabs {
+  play(() => {
+    town = open_town()
+    tab = town.dee.open_tab("/dispatch")
+    for (typed, name, id) in [
+      ("100 S Main St", "School", copy town.school),
+      ("S Main St", "School", copy town.school),
+      ("100 Main St", "School", copy town.school),
+      ("40 E Elm St", "Depot", copy town.depot),
+      ("5 Oak Ave", "Clinic", copy town.clinic),
+      ("mill race", "The Mill", copy town.mill),
+    ] {
+      tab.visit("/dispatch")
+      tab.type("Find a building", typed)
+      tab.press("enter")
+      expect tab.address() == "/dispatch" and tab.texts(css(".place strong")) == [name]
+      tab.click(css(".place"))
+      expect tab.address() == "/dispatch/{id}"
+    }
+  })
+}
+
+test "Enter opens a building by words from its name or its address" with test_tabs {
+  play(() => {
+    tab = open_town().dee.open_tab("/dispatch")
+    for (typed, name) in [
+      ("100 n. main", "School"),
+      ("40 Oak Ave", "Clinic"),
+      ("school", "School"),
+      ("mill", "The Mill"),
+      ("40 w el", "Depot"),
+      ("1 Race", "The Mill"),
+    ] {
+      tab.type("Find a building", typed)
+      tab.press("enter")
+      expect tab.texts(css("h1")) == [name]
+    }
+  })
+}

@@ -1,0 +1,40 @@
+// Ann's four buildings, for the tests that need more than one.
+import server/scenarios { TestClient }
+import ../share/shift { hours }
+import ../share/wall_clock { Weekday }
+import ./buildings { add_building }
+import ./keyholders { details_of }
+import ./people { invited }
+import ./zoe_away { go_to }
+
+// Dee is a dispatcher. The rest are the buildings' ids.
+pub data Town {
+  ann: TestClient,
+  ann_id: Text,
+  dee: TestClient,
+  mill: Text,
+  school: Text,
+  clinic: Text,
+  depot: Text,
+}
+
+// It's Monday, January 11, at 20:00.
+pub fn open_town() -> Town {
+  go_to(11, "20:00")
+  ((ann, ann_id), (dee, _)) = (invited("ann"), invited("dee", :dispatcher))
+  mill = add_building(ann, "The Mill", "1 Race Street")
+  school = add_building(ann, "School", "100 N Main St")
+  clinic = add_building(ann, "Clinic", "40 Oak Ave, Suite 5")
+  depot = add_building(ann, "Depot", "40 W Elm St")
+  for (id, details) in [
+    (copy mill, details_of("Max", "217-555-0101", [hours(Weekday.all, "08:00", "18:00")])),
+    (copy mill, details_of("Al", "217-555-0102")),
+    (copy mill, details_of("Rae", "217-555-0103", [])),
+    (copy school, details_of("Bea", "217-555-0120")),
+    (copy clinic, details_of("Zoe Park", "217-555-0142")),
+  ] {
+    _ = ann.send(Server.keyholders.add(id, details))
+  }
+
+  Town { ann, ann_id, dee, mill, school, clinic, depot }
+}
