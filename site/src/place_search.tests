@@ -64,3 +64,36 @@ test "Enter opens the building at the address that's typed, and never one at ano
   expect (only_match(places, alarm) else alarm) == alarm
   expect only_match([place_at(alarm)], alarm) == alarm
 }
+
+// Several of these begin or end another, or are two others run together.
+table Token | text: Str | is_number: Bool {
+  north     | "N"       | false
+  south     | "S"       | false
+  northeast | "NE"      | false
+  elm       | "Elm"     | false
+  street    | "St"      | false
+  kings     | "King's"  | false
+  two       | "2"       | true
+  twenty    | "20"      | true
+  half      | "1/2"     | true
+}
+
+fn text_of(tokens: [Token]) -> Text { tokens.map(it => Text(it.text)).join(" ") }
+
+test "Enter opens a building just for a run of the words of its name, or of its address" (
+  name: [Token; 2],
+  address: [Token; 4],
+) {
+  place = Place { id: "it", name: text_of(name), address: text_of(address), available: 0 }
+  var searches: List<List<Token>> = [[]]
+
+  for _ in 0..3 {
+    searches = searches.flat_map(search => Token.all.map(next => search + [next]))
+    for search in searches {
+      run: Text = " {text_of(search)}{if search.last()?.is_number == true { " " } else { "" }}"
+      is_its_own = " {place.name} ".contains(run) or " {place.address} ".contains(run)
+      opened = only_match([place], text_of(search))
+      expect (text_of(search), opened is not none) == (text_of(search), is_its_own)
+    }
+  }
+}
