@@ -39,6 +39,9 @@
 16. The mail about gaps goes only to that building's active manager, and once for each press that's accepted. (A crash just as the relay takes it can repeat it, under the same id.) Nothing is sent without a press.
 17. Telling a manager changes nobody's hours, flags or place in the order.
 
+### The desk
+18. Enter opens a building only if the typed words come together and in that order, within its name or within its address. Only the last may be cut short, and never a number.
+
 ## Other rules
 - Every time is by the center's clock, which is UTC until a supervisor chooses a zone. On the days when the clocks change, hours follow the clock, and the chart and its totals still count 24 hours. So a handover in the lost hour happens at the jump. The repeated hour is covered the same way twice, time away included, and is drawn once.
 - Choosing another zone leaves hours and time away at the same times on the clock.
@@ -66,7 +69,7 @@
 - A flag on one person keeps track of up to 20 of their names or re-addings. An edit that needs more is refused, and they can then be added afresh with the right number.
 - A number has 7 to 15 digits. An extension goes in the note.
 - A building has up to 30 keyholders, each with up to 21 lines of hours, 50 stretches of extra hours and 50 absences. With absences that ended in the last 26 hours, they can have 100. Extra hours that are over never count toward the limit. If the clock goes back, the last 50 of those to end can count as cover again.
-- The desk's search ignores case, accents and punctuation. Enter opens a building only if it's the one match, each typed word begins one of its words, and each typed number is whole.
+- The desk's search ignores case, accents and punctuation. Enter opens a building only if it's the one match, and rule 18 allows it. Any word with a digit is a number, so "12" doesn't open "12B", "12-B" or "37-12". With nothing typed, Enter opens nothing.
 - A list is due for a check 90 days after it was added, or after its manager last said that it was right. It's still used meanwhile.
 - An open screen shows other people's changes at once, or within 2 seconds if they're to an account, and catches up with the clock within 15 seconds.
 - A manager who is disabled or given another role keeps their buildings, which dispatch still sees, until a supervisor hands them to an active manager. Their keyholders are called as usual, and Tonight and the call sheet mark them "No active manager". The mark also goes if that manager is an active manager again.

@@ -11,6 +11,7 @@ NOTES.md has the rules.
 ## Its limits
 - **Numbers are compared by their last ten digits,** which suits full North American numbers. Retyping 555-0101 as 1 555-0101, or 0412 345 678 as +61 412 345 678, lifts a flag though it's the same line. Mending only a wrong country code doesn't lift one.
 - **The hour that's repeated in the fall is drawn once,** since gaps and "until" go by minutes on the clock. At the first 01:50, someone whose hours began at 01:45 is shown as cover "until 06:00", though they drop off the call sheet ten minutes later, for 45 minutes. The sheet is always right about who is available now.
+- **Enter can't tell what was left off an address.** "Main St" opens 100 N Main St if that's the only match, even when the alarm is at 100 S Main St. And "Street" doesn't find "St".
 
 ## Starting it
 It's written in Stet, and needs Node 22.15 or later.

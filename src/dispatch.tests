@@ -29,7 +29,7 @@ test "a dispatcher finds a building among every manager's" with test_tabs {
     tab.type("Find a building", "mill")
     tab.press("enter")
     expect tab.address() == "/dispatch"
-    tab.type("Find a building", "mill race")
+    tab.type("Find a building", "old mill")
     tab.press("enter")
     expect tab.address() == "/dispatch/{mill.id}"
     expect tab.texts(css("ol .person")) == ["Zoe Until 20:00"]

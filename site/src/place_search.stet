@@ -13,31 +13,82 @@ pub fn matching(places: [Place], typed: Str) -> List<Place> {
 }
 
 // Returns the id that Enter opens. It never guesses, since the wrong numbers would look right. So
-// each word has to begin one of the building's, and a number has to be whole: "1 Race" lists
-// 21 Grace Street, but doesn't open it.
+// "5 Oak Ave" lists 40 Oak Ave, Suite 5, but doesn't open it.
 pub fn only_match(places: [Place], typed: Str) -> Text? {
   [only] = matching(places, typed) else return none
-  parts = parts_of(label(only))
-  numbers = parts_of(typed).filter(part => part.bytes.any(byte => byte.is_digit()))
-  is_sure = numbers.all(number => parts.has(number))
-    and words_of(typed).all(word => begins_a_part(word, parts))
-  if is_sure { only.id } else { none }
+  if has_phrase(only.name, typed) or has_phrase(only.address, typed) { only.id } else { none }
 }
 
-// It may run on into the next, as "marys" does in "Mary's".
-fn begins_a_part(word: Str, parts: [Text]) -> Bool {
-  for i in 0..parts.size {
-    if parts[i..].join("").starts_with(word) { return true }
+// Whether the typed words come together and in that order. The last may be cut short, unless it's a
+// number.
+fn has_phrase(text: Str, typed: Str) -> Bool {
+  (saved, wanted) = (letters_of(text), letters_of(typed))
+  if wanted.is_empty() { return false }
+  for start in 0..=saved.size - wanted.size {
+    end = start + wanted.size
+    cuts_a_number = saved.get(end) is some(next) and next.is_in_number and not next.begins_a_word()
+    if not saved[start].begins_a_word() or cuts_a_number { continue }
+    if are_alike(saved[start..end], wanted) { return true }
   }
 
   false
 }
 
+// What comes before a letter. A `mark` is punctuation that may divide two words, as in "N.Main". A
+// `tie` never does, as in "King's" or "1/2".
+type Divider = nothing | tie | mark | space
+
+// Any word that has a digit is a number.
+data Letter { byte: u8, after: Divider, is_in_number: Bool }
+
+fn Letter.begins_a_word(self) -> Bool { @after is :mark | :space }
+
+fn letters_of(text: Str) -> List<Letter> {
+  var letters = List<Letter>()
+  for word in spaced_words(text) {
+    is_in_number = word.bytes.any(byte => byte.is_digit())
+    var after = Divider.space
+    for byte in word.bytes {
+      if not punctuation.has(byte) {
+        letters.push(Letter { byte, after, is_in_number })
+        after = :nothing
+      } else if after is :nothing {
+        after = if is_in_number or byte == '\'' { :tie } else { :mark }
+      }
+    }
+  }
+
+  letters
+}
+
+fn are_alike(saved: [Letter], typed: [Letter]) -> Bool {
+  for i, letter in saved {
+    if letter.byte != typed[i].byte { return false }
+    if i > 0 and not can_pair(letter.after, typed[i].after, letter.is_in_number) { return false }
+  }
+
+  true
+}
+
+// Punctuation can stand for a space, or be left out, except from a number. So "coop" and "co op"
+// are both "Co-op", but "NE" isn't "N Elm", and "12" isn't "1/2".
+table can_pair(saved: Divider, typed: Divider, is_in_number: Bool) -> Bool {
+  :nothing | :nothing | _    => true
+  :nothing | :space   | _    => false
+  :space   | :nothing | _    => false
+  :nothing | _        | true => false
+  _        | :nothing | true => false
+  _        | _        | _    => true
+}
+
 fn label(place: Place) -> Text { "{place.name} {place.address}" }
 
 // The words of a search, without their case, accents or punctuation.
-fn words_of(typed: Str) -> List<Text> {
-  text_search.fold(typed).replace(",", " ").words().list().map(word => parts_of(word).join(""))
+fn words_of(typed: Str) -> List<Text> { spaced_words(typed).map(word => parts_of(word).join("")) }
+
+// The same, with their punctuation.
+fn spaced_words(text: Str) -> List<Text> {
+  text_search.fold(text).replace(",", " ").words().list().map(word => Text(word))
 }
 
 const punctuation = ascii_set_where(c => c is '!'..='/' | ':'..='@' | '['..='`' | '{'..='~')

@@ -97,3 +97,27 @@ test "Enter opens a building just for a run of the words of its name, or of its 
     }
   }
 }
+
+test "Enter doesn't mind punctuation, but it never divides or joins a number" {
+  (address, typed, opens) = each(
+    ("St. Mary’s School", "st marys", true),
+    ("St Marys School", "St. Mary's sch", true),
+    ("O'Neil Hall", "o neil", true),
+    ("Co-op", "coop", true),
+    ("Co op", "co-op", true),
+    ("Jones-Smith Hall", "smith", true),
+    ("100 N.Main St", "100 n main", true),
+    ("40 Oak Ave,Suite #5", "oak ave suite 5", true),
+    ("37-12 Main St", "37 12 main", true),
+    ("37-12 Main St", "12 Main St", false),
+    ("37-12 Main St", "3712 Main St", false),
+    ("3712 Main St", "37-12 Main St", false),
+    ("Suite B12", "suite b", false),
+    ("Suite 12-B", "suite 12", false),
+    ("1 Race Street", "depot 1", false),
+    ("1 Race Street", "", false),
+    ("1 Race Street", " . ", false),
+  )
+  expect matching([place_at(address)], typed).size == 1
+  expect (only_match([place_at(address)], typed) is not none) == opens
+}
