@@ -1,5 +1,5 @@
-// Picking a building at the dispatcher's desk. Every answer here was worked out by hand.
-import test_tabs { css }
+// Picking a building at the dispatcher's desk.
+import test_tabs { BrowserTab, css }
 import server/scenarios { main_host, wait }
 import ./main { play }
 import ./town { open_town }
@@ -70,4 +70,66 @@ test "while the server is stalled, a sheet stays up until another building is pi
     wait(11s)
     expect tab.texts(css(".dial")) == ["217-555-0102"] and not tab.screen().contains("Loading")
   })
+}
+
+table Pick | label: Str | phone: Str {
+  mill     | "The Mill" | "217-555-0102"
+  school   | "School"   | "217-555-0120"
+  clinic   | "Clinic"   | "217-555-0142"
+}
+
+type Move = click(Pick) | enter(Pick) | back | back_from_flagging
+
+// After five minutes, Back waits for the server too.
+data Step { is_much_later: Bool, is_stalled: Bool, moves: [Move; 2] }
+
+test "however a building is picked, the desk has its numbers or says that it's loading" (
+  steps: [Step; 3],
+) with test_tabs {
+  set_time_limit(2m)
+  play(() => {
+    tab = open_town().dee.open_tab("/dispatch")
+    var visited = List<Pick>()
+    for step in steps {
+      if step.is_much_later { wait(6m) }
+      if step.is_stalled { main_host().pause(10s) }
+      for move in step.moves {
+        make(tab, move, edit visited)
+        check_desk(tab, visited.last(), step.is_stalled)
+      }
+
+      wait(11s)
+      check_desk(tab, visited.last(), false)
+    }
+  })
+}
+
+fn make(tab: BrowserTab, move: Move, edit visited: List<Pick>) {
+  match move {
+    :click(pick) | :enter(pick) => {
+      tab.type("Find a building", pick.label)
+      if move is :click(_) { tab.click(css(".place")) } else { tab.press("enter") }
+      if visited.last() != pick { visited.push(pick) }
+    }
+    :back | :back_from_flagging => {
+      if visited.pop() is none { return }
+      if move is :back_from_flagging and tab.is_visible(css("ol button")) {
+        tab.click(css("ol button"))
+      }
+
+      tab.back()
+    }
+  }
+}
+
+fn check_desk(tab: BrowserTab, picked: Pick?, may_be_loading: Bool) {
+  for other in Pick.all {
+    if other == picked { continue }
+    expect not tab.screen().contains(other.phone) and tab.title() != other.label
+    expect not tab.has_text(css(".sheet-pane"), other.label)
+  }
+
+  pick = picked else return
+  if may_be_loading and tab.is_visible("Loading the call sheet…") { return }
+  expect tab.texts(css(".dial")) == [pick.phone] and tab.title() == pick.label
 }
