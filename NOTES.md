@@ -41,6 +41,7 @@
 
 ### The desk
 18. Enter opens a building only if the typed words come together and in that order, within its name or within its address. Only the last may be cut short, and never a number.
+19. The desk never shows one building's numbers while another is picked, whether by a click, Enter or Back. It says that it's loading until the picked one's sheet comes. A sheet that's only being refreshed stays up.
 
 ## Other rules
 - Every time is by the center's clock, which is UTC until a supervisor chooses a zone. On the days when the clocks change, hours follow the clock, and the chart and its totals still count 24 hours. So a handover in the lost hour happens at the jump. The repeated hour is covered the same way twice, time away included, and is drawn once.

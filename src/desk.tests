@@ -3,6 +3,7 @@ import test_tabs { BrowserTab, css }
 import server/scenarios { main_host, wait }
 import ./main { play }
 import ./town { open_town }
+import ./dispatch
 
 with scenarios
 
@@ -66,7 +67,7 @@ test "while the server is stalled, a sheet stays up until another building is pi
 
     expect tab.texts(css(".place[aria-current] strong")) == ["The Mill"]
     expect not tab.screen().contains("Bea") and not tab.screen().contains("555")
-    expect tab.texts(css(".sheet-pane [role=status]")) == ["Loading the call sheet…"]
+    expect tab.texts(css(".sheet-pane [role=status]")) == ["Loading…"]
     wait(11s)
     expect tab.texts(css(".dial")) == ["217-555-0102"] and not tab.screen().contains("Loading")
   })
@@ -91,7 +92,12 @@ test "however a building is picked, the desk has its numbers or says that it's l
     tab = open_town().dee.open_tab("/dispatch")
     var visited = List<Pick>()
     for step in steps {
-      if step.is_much_later { wait(6m) }
+      if step.is_much_later {
+        tab.hide()  // which makes the wait cheaper
+        wait(6m)
+        tab.show()
+      }
+
       if step.is_stalled { main_host().pause(10s) }
       for move in step.moves {
         make(tab, move, edit visited)
@@ -130,6 +136,23 @@ fn check_desk(tab: BrowserTab, picked: Pick?, may_be_loading: Bool) {
   }
 
   pick = picked else return
-  if may_be_loading and tab.is_visible("Loading the call sheet…") { return }
+  if may_be_loading and tab.is_visible("Loading…") { return }
   expect tab.texts(css(".dial")) == [pick.phone] and tab.title() == pick.label
+}
+
+test "a sheet goes at Back even if a flag on it is still unanswered, and that flag is saved"
+    with test_tabs {
+  play(() => {
+    town = open_town()
+    tab = town.dee.open_tab("/dispatch/{town.mill}?from=cad#top")
+    tab.click(css(".place", showing: "School"))
+    tab.click("Flag Bea's number as wrong")
+    main_host().pause(10s)
+    tab.click("Flag this number")
+    tab.back()
+    check_desk(tab, Pick.mill, true)
+    wait(15s)
+    check_desk(tab, Pick.mill, false)
+    expect town.dee.send(Server.dispatch.call_sheet(town.school)).flagged.size == 1
+  })
 }

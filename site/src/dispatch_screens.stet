@@ -39,7 +39,12 @@ view Desk(children: view()) in Shell {
         }
       </ul>
     </div>
-    <div class="sheet-pane">children()</div>
+    <div class="sheet-pane">
+      if @picked is not none { <a class="back" href="/dispatch">"← All buildings"</a> }
+
+      // The router keeps the last screen until the next has come, and that has other numbers.
+      if router.shown_url() == router.url { children() } else { <Loading/> }
+    </div>
   </div>
 }
 
@@ -56,6 +61,11 @@ view PlaceRow(place: Place, is_picked: Bool) {
   </li>
 }
 
+view Loading() {
+  <title>"Dispatch"</title>
+  <div class="waiting"><p role="status">"Loading…"</p></div>
+}
+
 view DispatchScreen() at "/dispatch" in Desk {
   <title>"Dispatch"</title>
   <div class="waiting">
@@ -70,6 +80,5 @@ view CallScreen(id: Text) at "/dispatch/{id}" in Desk {
   live inactive = await Server.dispatch.inactive_managers()
 
   <title>{@sheet.premises.name}</title>
-  <a class="back" href="/dispatch">"← All buildings"</a>
   <Sheet building_id={id} sheet={@sheet} has_manager={not @inactive.has(@sheet.manager_id)}/>
 }
