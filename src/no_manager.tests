@@ -19,7 +19,7 @@ with scenarios
 
 // Sue and Sam are the only active supervisors. Sid is disabled, and Sal has only been invited. This
 // returns Sue.
-fn add_supervisors() -> TestClient {
+pub fn add_supervisors() -> TestClient {
   [(sue, _), _, (_, sid_id)] =
     ["sue", "sam", "sid"].map(name => invited(name, :supervisor)) else panic("not three")
   sue.send(Server.people.invite("sal", "sal@example.com", :supervisor))

@@ -1,9 +1,11 @@
 // Ann's four buildings, for the tests that need more than one.
+import calls { Seen }
 import server/scenarios { TestClient }
 import ../share/shift { hours }
 import ../share/wall_clock { Weekday }
 import ./buildings { add_building }
-import ./keyholders { details_of }
+import ./flags { Dialed }
+import ./keyholders { details_of, listed }
 import ./people { invited }
 import ./zoe_away { go_to }
 
@@ -37,4 +39,11 @@ pub fn open_town() -> Town {
   }
 
   Town { ann, ann_id, dee, mill, school, clinic, depot }
+}
+
+// Dee reports that she reached someone else.
+pub fn Town.flag(self, building_id: Str, name: Str) {
+  person = listed(@ann, building_id, name)
+  dialed = Dialed { keyholder_id: person.id, phone: person.details.phone }
+  @dee.send(Server.flags.raise(building_id, Seen.of(dialed), :someone_else, ""))
 }

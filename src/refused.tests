@@ -1,0 +1,89 @@
+// Mail to a manager that the relay refuses for good.
+import calls { Seen }
+import test_tabs { BrowserTab, css }
+import server/scenarios { kill, wait }
+import ./handover { Charge }
+import ./history
+import ./main { play }
+import ./no_manager { add_supervisors }
+import ./notices
+import ./people { invited }
+import ./relay { Mail, relay, start_with_own_relay }
+import ./town { open_town }
+import ./zoe_away { go_to }
+
+with scenarios
+
+fn recipients(mails: [Mail]) -> List<Text> { mails.map(it => it.to).sorted() }
+
+test "if a flag's mail to the manager is refused, each active supervisor is mailed instead" {
+  play(() => {
+    (town, _) = (open_town(), add_supervisors())
+    start_with_own_relay()
+    town.flag(town.school, "Bea")
+    mails = relay(refusing: ["ann"])
+    expect recipients(mails) == ["sam", "sue"]
+    for mail in mails {
+      expect mail.text.contains("The manager of School couldn't be mailed about a wrong number.")
+      expect mail.text.contains("https://app.example/tonight")
+      expect not mail.text.contains("Bea") and not mail.text.contains("555-0120")
+    }
+  })
+}
+
+test "if the relay is only down for an hour, the manager gets a flag's mail, and nobody else" {
+  play(() => {
+    (town, _) = (open_town(), add_supervisors())
+    start_with_own_relay()
+    town.flag(town.school, "Bea")
+    wait(1h)
+    expect recipients(relay(refusing: [])) == ["ann"]
+  })
+}
+
+test "if a handover's mail is refused, each active supervisor is mailed instead" {
+  play(() => {
+    (town, (_, bo_id), sue) = (open_town(), invited("bo"), add_supervisors())
+    start_with_own_relay()
+    seen = Seen.of(Charge { building_id: town.school, manager_id: town.ann_id })
+    sue.send(Server.handover.hand_over(seen, bo_id))
+    mails = relay(refusing: ["bo"])
+    expect recipients(mails) == ["sam", "sue"]
+    for mail in mails {
+      expect mail.text.contains("The manager of School couldn't be mailed about being handed it.")
+      expect mail.text.contains("https://app.example/tonight")
+    }
+  })
+}
+
+// Depot is the only building with a gap, so it comes first.
+fn depot_caption(tab: BrowserTab) -> Text { copy tab.texts(css(".under-strip"))[0] }
+
+test "if the mail about gaps is refused, Tonight says so for the rest of the wait" with test_tabs {
+  play(() => {
+    (town, sue) = (open_town(), add_supervisors())
+    go_to(11, "20:00")
+    start_with_own_relay()
+    (desk, button) = (town.dee.open_tab("/tonight"), "Tell the manager about Depot")
+    desk.click(button)
+    history = town.ann.send(Server.history.page(town.depot, none))
+    expect relay(refusing: ["ann"], quiet: 30s).is_empty()
+    refused = "Nobody now The mail didn't reach the manager"
+    expect depot_caption(desk) == refused
+    expect town.ann.send(Server.history.page(town.depot, none)) == history
+
+    kill()
+    start_with_own_relay()
+    office = sue.open_tab("/tonight")
+    expect depot_caption(office) == refused
+    go_to(12, "07:59")
+    expect sue.send(Server.notices.tell_manager(town.depot)) fails e
+      and e.message == "The mail didn't reach the manager, but that was less than 12 hours ago."
+
+    go_to(12, "08:00")
+    wait(20s)
+    desk.click(button)
+    expect recipients(relay(refusing: [], quiet: 30s)) == ["ann"]
+    expect depot_caption(office) == "Nobody now dee told the manager at 08:00"
+  })
+}
