@@ -1,7 +1,9 @@
 // Mail to a manager that the relay refuses for good.
 import calls { Seen }
 import test_tabs { BrowserTab, css }
-import server/scenarios { kill, wait }
+import server/scenarios { kill, move_clock, wait }
+import ./flags { Dialed }
+import ./keyholders { listed }
 import ./handover { Charge }
 import ./history
 import ./main { play }
@@ -10,7 +12,9 @@ import ./notices
 import ./people { invited }
 import ./relay { Mail, relay, start_with_own_relay }
 import ./town { open_town }
-import ./zoe_away { go_to }
+import ./zoe_away { go_to, whole_days }
+import ./absences
+import ./dispatch
 
 with scenarios
 
@@ -85,5 +89,64 @@ test "if the mail about gaps is refused, Tonight says so for the rest of the wai
     desk.click(button)
     expect recipients(relay(refusing: [], quiet: 30s)) == ["ann"]
     expect depot_caption(office) == "Nobody now dee told the manager at 08:00"
+  })
+}
+
+type Occasion = flag | press | handover
+
+// `refused` is for Ann, Bo, Sue and Sam. With `crashes`, the server is killed while the mail waits.
+data Round { occasion: Occasion, refused: [Bool; 4], crashes: Bool }
+
+test "whatever the mail and whoever is refused, the manager gets it or else the center is told" (
+  rounds: [Round; 4],
+) {
+  set_time_limit(2m)
+  play(() => {
+    (town, (_, bo_id), sue) = (open_town(), invited("bo"), add_supervisors())
+    bea = listed(town.ann, town.school, "Bea")
+    dialed = Seen.of(Dialed { keyholder_id: bea.id, phone: bea.details.phone })
+    town.ann.send(Server.absences.add(town.school, bea.id, whole_days(11, 31)))
+    start_with_own_relay()
+    var managers = [("ann", copy town.ann_id), ("bo", bo_id)]
+    for round in rounds {
+      match round.occasion {
+        :flag => {
+          town.dee.send(Server.flags.raise(town.school, dialed, :other, ""))
+          [report] = town.dee.send(Server.dispatch.call_sheet(town.school)).flagged else never
+          town.dee.send(Server.flags.take_back(town.school, report.flag_id))
+        }
+        :press => town.dee.send(Server.notices.tell_manager(town.school))
+        :handover => {
+          seen = Seen.of(Charge { building_id: town.school, manager_id: managers[0].1 })
+          sue.send(Server.handover.hand_over(seen, managers[1].1))
+          managers.reverse()
+        }
+      }
+
+      if round.crashes {
+        kill()
+        start_with_own_relay()
+      }
+
+      var refusing = List<Text>()
+      for i, name in ["ann", "bo", "sue", "sam"] {
+        if round.refused[i] { refusing.push(name) }
+      }
+
+      (mailed, manager) = (recipients(relay(refusing)), managers[0].0)
+      if not refusing.has(manager) {
+        expect mailed == [manager]
+      } else if round.occasion is :press {
+        expect mailed.is_empty()
+      } else {
+        expect mailed == ["sam", "sue"].map(it => Text(it)).filter(it => not refusing.has(it))
+      }
+
+      if round.occasion is :press {
+        expect town.dee.send(Server.notices.tell_manager(town.school)) fails e
+          and e.message.contains("didn't reach") == refusing.has(manager)
+        move_clock(12h)
+      }
+    }
   })
 }
