@@ -43,6 +43,9 @@
 18. Enter opens a building only if the typed words come together and in that order, within its name or within its address. Only the last may be cut short, and never a number.
 19. The desk never shows one building's numbers while another is picked, whether by a click, Enter or Back. It says that it's loading until the picked one's sheet comes. A sheet that's only being refreshed stays up.
 
+### Refused mail
+20. If the relay refuses a manager's mail about a building for good, someone at the center is shown or mailed that. For a flag's or a handover's, each active supervisor is mailed.
+
 ## Other rules
 - Every time is by the center's clock, which is UTC until a supervisor chooses a zone. On the days when the clocks change, hours follow the clock, and the chart and its totals still count 24 hours. So a handover in the lost hour happens at the jump. The repeated hour is covered the same way twice, time away included, and is drawn once.
 - Choosing another zone leaves hours and time away at the same times on the clock.
@@ -75,6 +78,7 @@
 - An open screen shows other people's changes at once, or within 2 seconds if they're to an account, and catches up with the clock within 15 seconds.
 - A manager who is disabled or given another role keeps their buildings, which dispatch still sees, until a supervisor hands them to an active manager. Their keyholders are called as usual, and Tonight and the call sheet mark them "No active manager". The mark also goes if that manager is an active manager again.
 - The supervisors' mail about a flag names the building, says that it needs a new manager, and links to Tonight.
+- The supervisors' mail about a refusal names the building, says whether its manager couldn't be mailed about a wrong number or a handover, and links to Tonight. It goes to those who are active when it's sent, even if the building has been handed over since.
 - A handover mails the new manager the building's name and a link to it, and says so if anyone on its list was flagged then.
 - Tonight has "Tell the manager" for each building that has a gap in the next 24 hours and an active manager. Without either, a press is refused with the reason, and sends and saves nothing. It goes by how things stand at the press, and not by what the screen showed.
 - That mail has the building's name, a link to it and the time of the press. It lists in order each gap that was under way then, or began less than 24 hours later. Each has the times and length that the manager's page gave it, so it isn't cut off at 24 hours. Its reason counts those who are flagged or away, and says if any of it is outside everyone's hours. The history says how many gaps it had.

@@ -1,10 +1,10 @@
 // Mails each new flag to whoever can act on it, since they may not look for weeks otherwise.
-import error
 import json { Json }
 import server/backend { Tx }
 import server/jobs
 import ./in_charge
 import ./mail_settings { Mailer }
+import ./refusal_mail
 import ./state { State, database }
 
 // Who should hear is looked up at each try, in case that's changed. `told` has already been mailed.
@@ -32,42 +32,33 @@ pub fn queue(edit tx: Tx, building_id: Str) {
 // Sends the queued mail until the server stops. account_mail.stet logs any fault in the settings.
 pub fn send_queued() {
   (mailer, site_url) = (mail_settings.mailer(), mail_settings.site_url()) catch _ { return }
-  FlagMails {}.run(database, :one_peer, job => send(mailer, site_url, job.value), queue_rest)
+  FlagMails {}.run(database, :one_peer, job => send(mailer, site_url, job.value), follow_up)
 }
 
-// If the relay takes only some of the mails, this returns a job for the rest. So one full mailbox
-// neither holds up the others, nor has them mailed again.
-fn send(mailer: Mailer, site_url: Href, job: FlagMail) -> FlagMail? {
-  building = try database.state().buildings.get(job.building_id)
+// `rest` is a job for the supervisors whose mail the relay didn't take.
+type Outcome = done | refused | rest(FlagMail)
+
+fn send(mailer: Mailer, site_url: Href, job: FlagMail) -> Outcome {
+  building = database.state().buildings.get(job.building_id) else return :done
   able = in_charge.who_can_act(database.members().list().items, building.manager_id)
-  if able.is_empty() {
-    fail error.other("there's no active manager or supervisor to tell")
+  if able is [manager] and in_charge.is_active(manager, :manager) {
+    if job.told.has(manager.id) { return :done }
+    (subject, text) = for_manager(building.premises.name, "{site_url}/buildings/{job.building_id}")
+    delivery = mailer.send_to_manager(manager.name, subject, text)
+    return if delivery is :refused { :refused } else { :done }
   }
 
-  var rest = copy job, failures = List<error.Verdict<Text>>()
-  for member in able {
-    if job.told.has(member.id) { continue }
-    (subject, text) = if in_charge.is_active(member, :manager) {
-      for_manager(building.premises.name, "{site_url}/buildings/{job.building_id}")
-    } else {
-      for_supervisor(building.premises.name, "{site_url}/tonight")
-    }
-
-    verdict = mailer.try_send(member.name, subject, text)
-    if verdict is :done(_) { rest.told.push(member.id) } else { failures.push(verdict) }
-  }
-
-  first_failure = try failures.first()
-  if rest.told == job.told {
-    // The job is only given up if nobody's mail is worth another try.
-    jobs.require_sent(failures.first_where(it => it is not :give_up(_, _)) else first_failure)
-  }
-
-  rest
+  (subject, text) = for_supervisor(building.premises.name, "{site_url}/tonight")
+  told = mailer.send_to_each(able, job.told, subject, text) else return :done
+  :rest(FlagMail { ..job, told })
 }
 
-fn queue_rest(edit _db: State, edit tx: Tx, _done: FlagMail, rest: FlagMail?) {
-  if rest is some(job) { FlagMails {}.add(edit tx, job.building_id, job) }
+fn follow_up(edit _db: State, edit tx: Tx, job: FlagMail, outcome: Outcome) {
+  match outcome {
+    :done => {}
+    :refused => refusal_mail.queue(edit tx, job.building_id, :wrong_number)
+    :rest(rest) => FlagMails {}.add(edit tx, job.building_id, rest)
+  }
 }
 
 // These return a subject and a text. They're given no keyholder and no number, since a mailbox is

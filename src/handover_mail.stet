@@ -3,8 +3,9 @@ import json { Json }
 import server/backend { Tx }
 import server/jobs
 import ./in_charge
-import ./mail_settings { Mailer }
-import ./state { database }
+import ./mail_settings { Delivery, Mailer }
+import ./refusal_mail
+import ./state { State, database }
 
 // `flagged` counts the people who were flagged at the handover, since a job can't read their rows.
 pub data HandoverMail { building_id: Text, manager_id: Text, flagged: Int }
@@ -23,15 +24,16 @@ pub fn queue(edit tx: Tx, job: HandoverMail) { HandoverMails {}.add(edit tx, job
 // Sends the queued mail until the server stops. account_mail.stet logs any fault in the settings.
 pub fn send_queued() {
   (mailer, site_url) = (mail_settings.mailer(), mail_settings.site_url()) catch _ { return }
-  HandoverMails {}.run_calls(database, :one_peer, job => send(mailer, site_url, job.value))
+  HandoverMails {}.run(database, :one_peer, job => send(mailer, site_url, job.value), follow_up)
 }
 
-fn send(mailer: Mailer, site_url: Href, job: HandoverMail) {
-  building = database.state().buildings.get(job.building_id) else return
-  manager = database.members().get(job.manager_id) else return
+// Returns none if the mail is dropped.
+fn send(mailer: Mailer, site_url: Href, job: HandoverMail) -> Delivery? {
+  building = try database.state().buildings.get(job.building_id)
+  manager = try database.members().get(job.manager_id)
 
   // If the mail had to wait, they may no longer be able to open its link.
-  if not in_charge.is_in_charge(manager, building) { return }
+  if not in_charge.is_in_charge(manager, building) { return none }
   link: Href = "{site_url}/buildings/{job.building_id}"
   text: Text = """
     Fire dispatch has made you the manager of the keyholder list for {building.premises.name}.
@@ -40,7 +42,11 @@ fn send(mailer: Mailer, site_url: Href, job: HandoverMail) {
     {link}
     """
 
-  jobs.require_sent(mailer.try_send(manager.name, "You have a new keyholder list to keep", text))
+  mailer.send_to_manager(manager.name, "You have a new keyholder list to keep", text)
+}
+
+fn follow_up(edit _db: State, edit tx: Tx, job: HandoverMail, delivery: Delivery?) {
+  if delivery is some(:refused) { refusal_mail.queue(edit tx, job.building_id, :handover) }
 }
 
 table next_step(flagged: Int) -> Str {

@@ -32,7 +32,14 @@ pub fn who_can_act(everyone: [Member], manager_id: Str) -> List<Member> {
   }
 
   manager = everyone.filter(it => it.id == manager_id and is_active(it, :manager))
-  if manager.is_empty() { everyone.filter(it => is_active(it, :supervisor)) } else { manager }
+  if manager.is_empty() { supervisors(everyone) } else { manager }
+}
+
+// Returns those who are active.
+pub fn supervisors(everyone: [Member]) -> List<Member> {
+  claim result == everyone.filter(can_hand_over)
+
+  everyone.filter(it => is_active(it, :supervisor))
 }
 
 spec fn can_sign_in(member: Member) -> Bool { not (member.disabled or member.invited) }

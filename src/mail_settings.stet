@@ -9,12 +9,57 @@
 //
 // To have the server refuse to start without them, call `mailer` in main too.
 import error
+import logging
 import settings
 import smtp
 import web
+import server/jobs
 import server/mail
+import server/members { Member }
 
 pub type Mailer { pub readonly relay: mail.Relay, pub readonly sender: smtp.Address }
+
+pub type Delivery = taken | refused
+
+// Makes a job's try at mailing a manager, and fails if it's worth another. If the relay refuses the
+// mail for good, it's up to the caller to tell the center. `key` is as in `try_send`.
+pub fn Mailer.send_to_manager(self, to: Str, subject: Str, text: Str, key: Str = "") -> Delivery {
+  verdict = @try_send(to, subject, text, key: key)
+  if verdict is :give_up(reason, _) {
+    logging.warn("a manager couldn't be mailed: {reason}")
+    return :refused
+  }
+
+  jobs.require_sent(verdict)
+  :taken
+}
+
+// Makes a job's try at mailing each supervisor whose id isn't in `told`. If the relay takes only
+// some of the mails, this returns `told` for a new job. So one full mailbox neither holds up the
+// others, nor has them mailed again.
+pub fn Mailer.send_to_each(
+  self,
+  supervisors: [Member],
+  told: [Text],
+  subject: Str,
+  text: Str,
+) -> List<Text>? {
+  if supervisors.is_empty() { fail error.other("there's no active supervisor to tell") }
+  var now_told: List<Text> = told, failures = List<error.Verdict<Text>>()
+  for member in supervisors {
+    if told.has(member.id) { continue }
+    verdict = @try_send(member.name, subject, text)
+    if verdict is :done(_) { now_told.push(member.id) } else { failures.push(verdict) }
+  }
+
+  first_failure = try failures.first()
+  if now_told == told {
+    // The job is only given up if nobody's mail is worth another try.
+    jobs.require_sent(failures.first_where(it => it is not :give_up(_, _)) else first_failure)
+  }
+
+  now_told
+}
 
 // Makes one try at sending a mail to one person. Give a `key` only if each try sends the same mail.
 pub fn Mailer.try_send(

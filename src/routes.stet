@@ -18,6 +18,7 @@ import ./keyholders
 import ./notices
 import ./outlook
 import ./people
+import ./refusal_mail
 import ./reset
 import ./state { database }
 import ./watch_list
@@ -52,6 +53,7 @@ pub fn add(edit router: backend.Router) {
   router.background(() => flag_mail.send_queued())
   router.background(() => gap_mail.send_queued())
   router.background(() => handover_mail.send_queued())
+  router.background(() => refusal_mail.send_queued())
 }
 
 // Says who sent each request.
