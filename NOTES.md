@@ -1,7 +1,8 @@
 # Notes
 
 ## Open questions
-- May the mail about gaps say who is away or flagged? The manager's page gives names, but rule 13 keeps them out of every mail. So for now it says how many, as in "A keyholder is away."
+- Does rule 20 cover a handover's mail? The ticket lists only a flag's and the one about gaps, but its rule is for "a manager's mail". So for now the supervisors are mailed. A refused invitation or password reset is only logged, since People goes on showing who is just invited, and anyone can ask for a reset.
+- Who should hear if the mail about gaps is refused after its wait has ended, as after an outage of over 12 hours? The ticket has the row say so only during that wait, and has nobody mailed. So for now it's only logged. By then the row no longer says that anyone told the manager with that press.
 
 ## Rules that must always hold
 
@@ -44,7 +45,7 @@
 19. The desk never shows one building's numbers while another is picked, whether by a click, Enter or Back. It says that it's loading until the picked one's sheet comes. A sheet that's only being refreshed stays up.
 
 ### Refused mail
-20. If the relay refuses a manager's mail about a building for good, someone at the center is shown or mailed that. For a flag's or a handover's, each active supervisor is mailed.
+20. If the relay refuses a manager's mail about a building for good, someone at the center is shown or mailed that. For a flag's or a handover's, each active supervisor is mailed. For one about gaps, Tonight's row says "The mail didn't reach the manager" for the rest of that wait, in place of who told them. The wait and the history stay as they are, and nobody else is mailed.
 
 ## Other rules
 - Every time is by the center's clock, which is UTC until a supervisor chooses a zone. On the days when the clocks change, hours follow the clock, and the chart and its totals still count 24 hours. So a handover in the lost hour happens at the jump. The repeated hour is covered the same way twice, time away included, and is drawn once.
@@ -82,10 +83,12 @@
 - A handover mails the new manager the building's name and a link to it, and says so if anyone on its list was flagged then.
 - Tonight has "Tell the manager" for each building that has a gap in the next 24 hours and an active manager. Without either, a press is refused with the reason, and sends and saves nothing. It goes by how things stand at the press, and not by what the screen showed.
 - That mail has the building's name, a link to it and the time of the press. It lists in order each gap that was under way then, or began less than 24 hours later. Each has the times and length that the manager's page gave it, so it isn't cut off at 24 hours. Its reason counts those who are flagged or away, and says if any of it is outside everyone's hours. The history says how many gaps it had.
-- For 12 hours after a press, the row says who told the manager and when, even if the gaps have closed or the mail was dropped, and another press is refused. Those are real hours, whatever the clocks do, from the start of the minute that the row shows. A handover ends the wait, even if the building is then handed back.
+- For 12 hours after a press, the row says who told the manager and when, even if the gaps have closed or the mail was dropped, unless the relay refused it (rule 20). Either way another press is refused, with that reason. Those are real hours, whatever the clocks do, from the start of the minute that the row shows. A handover ends the wait, even if the building is then handed back.
+- A mail is refused for good if the relay answers that its address or the message is bad, as with "550 No such user". A full mailbox, or a refusal that's worded as the relay's own trouble, is tried again.
 - Mail that has to wait for the relay is tried for three days. A flag's goes to whoever can act on it when it's sent. A handover's, or one about gaps, is dropped if they're no longer that building's active manager.
 
 ### Settled by the owner
+- The mail about gaps counts those who are away or flagged, and names nobody.
 - Dispatch gets no off-duty numbers. When nobody is available, they're told who is next and from when.
 - A manager can't overrule a flag. A dispatcher has to take it back.
 - The center doesn't approve buildings. An invited manager may add any name and address, and if two list the same one, dispatch sees both.

@@ -3,8 +3,8 @@
 A fire dispatch center's list of who can unlock each building after an alarm.
 
 - **Managers** list their keyholders in calling order, with weekly hours and time away. They see the coming two weeks, with every gap marked and explained, and can close one with a stand-in or with extra hours. Someone with no weekly hours is a reserve.
-- **Dispatchers** pick a building and get the people available now. They can flag a wrong number, which stops counting as cover, and the manager is emailed. If it's not in service, that goes for everyone in the building who has it. Tonight shows them the gaps of the next 24 hours, and has a button that emails those to the manager.
-- **Supervisors** work as dispatchers, invite everyone, and hand a building to a new manager, who is emailed. They get the mail about flags at a building with no active manager. They can demote or disable each other.
+- **Dispatchers** pick a building and get the people available now. They can flag a wrong number, which stops counting as cover, and the manager is emailed. If it's not in service, that goes for everyone in the building who has it. Tonight shows them the gaps of the next 24 hours, and has a button that emails those to the manager. It says so if the relay refuses that mail.
+- **Supervisors** work as dispatchers, invite everyone, and hand a building to a new manager, who is emailed. They get the mail about flags at a building with no active manager, and are mailed if the relay refuses a manager's mail about a flag or a handover. They can demote or disable each other.
 
 NOTES.md has the rules.
 
@@ -12,6 +12,7 @@ NOTES.md has the rules.
 - **Numbers are compared by their last ten digits,** which suits full North American numbers. Retyping 555-0101 as 1 555-0101, or 0412 345 678 as +61 412 345 678, lifts a flag though it's the same line. Mending only a wrong country code doesn't lift one.
 - **The hour that's repeated in the fall is drawn once,** since gaps and "until" go by minutes on the clock. At the first 01:50, someone whose hours began at 01:45 is shown as cover "until 06:00", though they drop off the call sheet ten minutes later, for 45 minutes. The sheet is always right about who is available now.
 - **Enter can't tell what was left off an address.** "Main St" opens 100 N Main St if that's the only match, even when the alarm is at 100 S Main St. And "Street" doesn't find "St".
+- **A mail that bounces after the relay took it, or outlasts three days' tries, isn't shown to anyone.** Nor is a refusal of an invitation, a password reset or a supervisor's mail, or one of a mail about gaps whose wait has ended.
 
 ## Starting it
 It's written in Stet, and needs Node 22.15 or later.

@@ -136,3 +136,5 @@ pub fn told_text(person: Str, at: Minute, now: Minute) -> Text {
   text: Text = "{person} told the manager at {clock_text(at)}"
   if day_of(at) < day_of(now) { "{text} yesterday" } else { text }
 }
+
+pub const refused_text = "The mail didn't reach the manager"

@@ -6,7 +6,8 @@ import server/saved_state
 import ../share/wall_clock { Minute }
 import ../share/wording { day_and_clock_text, duration_text, gap_text, reasons_text }
 import ./in_charge
-import ./mail_settings { Mailer }
+import ./mail_settings { Delivery, Mailer }
+import ./notice { Notice }
 import ./outlook { ExplainedGap, end_of_outlook }
 import ./state { State, database }
 
@@ -48,13 +49,26 @@ pub fn queue(edit tx: Tx, job: GapMail) { GapMails {}.add(edit tx, job.building_
 // Sends the queued mail until the server stops. account_mail.stet logs any fault in the settings.
 pub fn send_queued() {
   (mailer, site_url) = (mail_settings.mailer(), mail_settings.site_url()) catch _ { return }
-  GapMails {}.run_calls(database, :one_peer, job => {
-    send(mailer, site_url, job.value, job.idempotency_key)
-  })
+  GapMails {}.run(
+    database,
+    :one_peer,
+    job => (send(mailer, site_url, job.value, job.idempotency_key), job.added_at),
+    (db, _tx, job, (delivery, pressed_at)) => {
+      if delivery is some(:refused) { mark_refused(edit db, job.building_id, pressed_at) }
+    },
+  )
 }
 
-// Every try sends the same mail, so with `key` a mailbox can hide one that a crash has repeated.
-fn send(mailer: Mailer, site_url: Href, job: GapMail, key: Str) {
+// A mail that had to wait may be refused after a later press, whose own mail may have arrived.
+fn mark_refused(edit db: State, building_id: Str, pressed_at: Moment) {
+  if db.notices.get(building_id) is some(notice) and notice.at == pressed_at {
+    db.notices.put(building_id, Notice { ..notice, is_refused: true })
+  }
+}
+
+// Returns none if the mail is dropped. Every try sends the same mail, so with `key` a mailbox can
+// hide one that a crash has repeated.
+fn send(mailer: Mailer, site_url: Href, job: GapMail, key: Str) -> Delivery? {
   // Rule 16: a try sends one mail at most, and only to that building's active manager.
   claim Mailer.try_send.calls.size <= 1
   claim before Mailer.try_send(_, to, _, _, _) {
@@ -65,11 +79,11 @@ fn send(mailer: Mailer, site_url: Href, job: GapMail, key: Str) {
       }
   }
 
-  building = database.state().buildings.get(job.building_id) else return
-  manager = database.members().get(job.manager_id) else return
-  if not in_charge.is_in_charge(manager, building) { return }
+  building = try database.state().buildings.get(job.building_id)
+  manager = try database.members().get(job.manager_id)
+  if not in_charge.is_in_charge(manager, building) { return none }
   text = text_of(job, "{site_url}/buildings/{job.building_id}")
-  jobs.require_sent(mailer.try_send(manager.name, subject, text, key: key))
+  mailer.send_to_manager(manager.name, subject, text, key: key)
 }
 
 const subject = "Fire dispatch found a gap in your keyholders' cover"

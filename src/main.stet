@@ -14,6 +14,7 @@ import server/private_rows
 import server/saved_state
 import ./access
 import ./gap_mail
+import ./mail_settings { Mailer }
 import ./notices
 import ./people
 import ./privacy
@@ -26,6 +27,9 @@ claim never uses private_rows.read_as except [access.open, state.State.rules]
 
 // No mail about gaps is sent without a press.
 claim never uses gap_mail.queue except [notices.tell_manager]
+
+// Rule 20: other code could let a refusal go unheard.
+claim never uses Mailer.try_send except [Mailer.send_to_manager, Mailer.send_to_each]
 
 fn main() {
   system.private_file_modes()  // so that this machine's other users can't read what it saves

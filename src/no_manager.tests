@@ -2,9 +2,7 @@
 import calls { Edit, Seen }
 import tasks
 import test_tabs { css }
-import server/scenarios {
-  Checkpoint, TestClient, checkpoint, kill, listen_at, set_peer, start, wait, write,
-}
+import server/scenarios { Checkpoint, TestClient, checkpoint, kill, set_peer, start, wait }
 import ./account { signed_in }
 import ./buildings { add_building }
 import ./dispatch { calls_listed }
@@ -12,6 +10,7 @@ import ./duty_phone { Mill, open_mill }
 import ./handover { Charge }
 import ./main { play }
 import ./people { id_of, invited }
+import ./relay { full, gone, listen, next_mail, start_with_own_relay, taken }
 import ./zones { set_clock }
 import ./flags { Delay }
 
@@ -210,10 +209,6 @@ fn handing_over(mill: Mill, successor_id: Str) -> calls.ExportCall<()> {
   )
 }
 
-const full = "452 4.2.2 Mailbox full"
-const gone = "550 5.1.1 No such user"
-const taken = "250 OK"
-
 test "a mailbox that's full or gone doesn't hold up another supervisor's mail, or repeat it" {
   tries: List<(Text, Text)> = each(
     [("sue", full), ("sam", taken), ("sue", full), ("sue", taken)],
@@ -222,28 +217,11 @@ test "a mailbox that's full or gone doesn't hold up another supervisor's mail, o
   play(() => {
     (mill, sue) = (open_mill(), add_supervisors())
     sue.send(Server.people.set_disabled(mill.ann_id, true))
-    start(["SMTP=127.0.0.1:2525"])
-    listen_at("relay", 2525)
+    start_with_own_relay()
+    listen()
     mill.flag(mill.zoe, :not_in_service)
-    for (name, answer) in tries {
-      expect relay_one_mail(answer).contains("<{name}@example.com>")
-    }
+    for (name, answer) in tries { expect next_mail(15m, _ => answer)?.to == name }
 
-    expect write("relay", "220 relay\r\n", 20m)[0].end is :refused
+    expect next_mail(20m, _ => taken) is none
   })
 }
-
-// The scenes' own relay takes every mail, so this plays one. It returns the line with the
-// recipient.
-fn relay_one_mail(answer: Str) -> Text {
-  for line in ["220 relay", "250 relay"] { _ = say(line) }
-  recipient = say(taken)
-  if say(answer).starts_with("DATA") {
-    for line in ["354 Go on", taken] { _ = say(line) }
-  }
-
-  listen_at("relay", 2525)
-  recipient
-}
-
-fn say(line: Str) -> Text { copy write("relay", "{line}\r\n", 15m)[0].body }

@@ -2,7 +2,7 @@
 import calls
 import server/backend { Tx, User }
 import ../share/wall_clock { Minute }
-import ../share/wording { told_text }
+import ../share/wording { refused_text, told_text }
 import ./access { Opened }
 import ./account
 import ./center
@@ -15,15 +15,21 @@ import ./notice { Notice }
 import ./outlook
 import ./state { State }
 
-pub data Told { person: Text, at: Minute }
+// If `is_refused`, the mail didn't reach the manager.
+pub data Told { person: Text, at: Minute, is_refused: Bool = false }
 
 // Returns who told the manager and when, for as long as nobody may do so again.
 pub fn recent(db: State, opened: Opened, now: Moment) -> Told? {
   claim (result is not none) == (db.notices.row(opened.id) is some(it) and it.is_recent(now))
+  claim if result is some(told) { db.notices.row(opened.id)?.is_refused == told.is_refused }
 
   notice = try db.notices.get(opened.id)
   if not notice.is_recent(now) { return none }
-  Told { person: account.name_of(db, notice.user_id), at: center.minute_of(db, notice.at) }
+  Told {
+    person: account.name_of(db, notice.user_id),
+    at: center.minute_of(db, notice.at),
+    is_refused: notice.is_refused,
+  }
 }
 
 export mutation tell_manager(user: User, edit db: State, edit tx: Tx, building_id: Text) {
@@ -66,6 +72,10 @@ export mutation tell_manager(user: User, edit db: State, edit tx: Tx, building_i
 
   at = center.minute_of(db, tx.now)
   if recent(db, opened, tx.now) is some(told) {
+    if told.is_refused {
+      fail calls.invalid("{refused_text}, but that was less than 12 hours ago.")
+    }
+
     fail calls.invalid("{told_text(told.person, told.at, at)}, less than 12 hours ago.")
   }
 

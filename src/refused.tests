@@ -1,7 +1,7 @@
 // Mail to a manager that the relay refuses for good.
 import calls { Seen }
 import test_tabs { BrowserTab, css }
-import server/scenarios { kill, move_clock, wait }
+import server/scenarios { checkpoint, kill, move_clock, wait }
 import ./flags { Dialed }
 import ./keyholders { listed }
 import ./handover { Charge }
@@ -10,7 +10,7 @@ import ./main { play }
 import ./no_manager { add_supervisors }
 import ./notices
 import ./people { invited }
-import ./relay { Mail, relay, start_with_own_relay }
+import ./relay { Mail, full, listen, next_mail, relay, taken, start_with_own_relay }
 import ./town { open_town }
 import ./zoe_away { go_to, whole_days }
 import ./absences
@@ -41,7 +41,7 @@ test "if the relay is only down for an hour, the manager gets a flag's mail, and
     start_with_own_relay()
     town.flag(town.school, "Bea")
     wait(1h)
-    expect recipients(relay(refusing: [])) == ["ann"]
+    expect recipients(relay(refusing: [], quiet: 15m)) == ["ann"]
   })
 }
 
@@ -71,7 +71,7 @@ test "if the mail about gaps is refused, Tonight says so for the rest of the wai
     (desk, button) = (town.dee.open_tab("/tonight"), "Tell the manager about Depot")
     desk.click(button)
     history = town.ann.send(Server.history.page(town.depot, none))
-    expect relay(refusing: ["ann"], quiet: 30s).is_empty()
+    expect relay(refusing: ["ann"]).is_empty()
     refused = "Nobody now The mail didn't reach the manager"
     expect depot_caption(desk) == refused
     expect town.ann.send(Server.history.page(town.depot, none)) == history
@@ -87,8 +87,29 @@ test "if the mail about gaps is refused, Tonight says so for the rest of the wai
     go_to(12, "08:00")
     wait(20s)
     desk.click(button)
-    expect recipients(relay(refusing: [], quiet: 30s)) == ["ann"]
+    expect recipients(relay(refusing: [])) == ["ann"]
     expect depot_caption(office) == "Nobody now dee told the manager at 08:00"
+  })
+}
+
+test "a mail that's refused after its wait doesn't mark a later press, whose mail was taken" {
+  play(() => {
+    town = open_town()
+    start_with_own_relay()
+    telling = Server.notices.tell_manager(town.depot)
+    town.dee.send(telling)
+    kill()
+    go_to(12, "08:00")
+    start_with_own_relay()
+    listen()
+    expect next_mail(15m, _ => full) is not none  // It's tried again in five minutes.
+    town.dee.send(telling)
+    mail = next_mail(1m, _ => taken) else panic("there's no mail")
+    expect mail.text.contains("As it stood on Tue Jan 12")
+    since = checkpoint()
+    expect relay(refusing: ["ann"], quiet: 15m).is_empty()
+    expect since.was_logged("a manager couldn't be mailed")
+    expect town.dee.send(telling) fails e and e.message.starts_with("dee told the manager at 08:00")
   })
 }
 

@@ -38,13 +38,21 @@ fn aliases_only_grow(before: State, after: State, tx: Tx) -> Bool {
 }
 
 // A supervisor ends the wait by a handover, and a building that's removed takes its notice with it.
+// A refusal is saved by the mail's job, which has no user.
 fn only_dispatch_tells(before: State, after: State, tx: Tx) -> Bool {
   after.notices.all_changes(before.notices, (id, was, now) => match now {
-    some(notice) => is_at_dispatch(tx)
-      and notice == Notice { user_id: tx.user_id, at: tx.now }
-      and not (was is some(earlier) and earlier.is_recent(tx.now))
+    some(notice) => (is_refusal(was, now) and tx.user_id.is_empty())
+      or (is_at_dispatch(tx)
+        and notice == Notice { user_id: tx.user_id, at: tx.now }
+        and not (was is some(earlier) and earlier.is_recent(tx.now)))
     none => is_supervisor(tx) or not after.buildings.has(id)
   })
+}
+
+// Nothing changes but that its mail is marked as refused. That's the relay's doing and no person's,
+// so it isn't in the history.
+fn is_refusal(was: Notice?, now: Notice?) -> Bool {
+  was is some(earlier) and now == Notice { ..earlier, is_refused: true }
 }
 
 // A flag on one person has to learn their id and their new name, so that it also outlasts the next
@@ -81,7 +89,9 @@ fn all_is_recorded(before: State, after: State) -> Bool {
     })
     and after.flags.all_changes(before.flags, (key, _, _) => is_recorded(before, after, key.0))
     and after.aliases.all_changes(before.aliases, (key, _, _) => is_recorded(before, after, key.0))
-    and after.notices.all_changes(before.notices, (id, _, _) => is_recorded(before, after, id))
+    and after.notices.all_changes(before.notices, (id, was, now) => {
+      is_refusal(was, now) or is_recorded(before, after, id)
+    })
 }
 
 // A building that's removed takes its history with it too.

@@ -151,6 +151,16 @@ test "only dispatch tells a manager, in their own name, and not twice in 12 hour
   expect is_allowed("ann", rank, it => it.notices.remove("mill")) == (role is :supervisor)
 }
 
+test "a notice can be marked as refused with no line of history, but not changed in any other way" {
+  refused = Notice { ..notice_by("dee"), is_refused: true }
+  expect is_allowed_unrecorded("", 0, it => it.notices.put("mill", refused))
+  expect not is_allowed("ann", 0, it => it.notices.put("mill", refused))
+  expect not is_allowed("", 0, it => it.notices.put("yard", refused))
+  altered =
+    each(Notice { ..refused, user_id: "bo" }, Notice { ..refused, at: Moment.epoch() - 12h })
+  expect not is_allowed("", 0, it => it.notices.put("mill", altered))
+}
+
 test "a flag learns the id and the new name of someone who is renamed and keeps their number" {
   zoe = ("mill", "zoe")
   expect is_allowed("ann", it => it.keyholders.put(zoe, on_the_list("Zo")))

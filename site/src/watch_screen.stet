@@ -1,7 +1,7 @@
 // Every building's next 24 hours, with the worst covered first.
 import extra/data_table { DataTable }
 import ../../share/wall_clock { Minute, minutes_per_day }
-import ../../share/wording { duration_text, told_text, when_text }
+import ../../share/wording { duration_text, refused_text, told_text, when_text }
 import ../../src/account
 import ../../src/dispatch
 import ../../src/notices
@@ -102,7 +102,9 @@ view Strip(row: Row, now: Minute, has_manager: Bool) {
           some(start) => "Nobody from {when_text(start, now)}"
         }
       </small>
-      if row.told is some(told) {
+      if row.told?.is_refused == true {
+        <small class="danger">{refused_text}</small>
+      } else if row.told is some(told) {
         <small>{told_text(told.person, told.at, now)}</small>
       } else if has_manager and not row.gaps.is_empty() {
         <button
