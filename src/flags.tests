@@ -10,6 +10,7 @@ import ./keyholders { details_of, listed }
 import ./main { play }
 import ./outlook { Mill, add_mill, gaps_listed }
 import ./people { invited }
+import ./town { open_town }
 
 with scenarios
 
@@ -127,6 +128,23 @@ test "a flag knows a name that's pasted in with another kind of space or accent"
     dee.send(flag_zoe(mill, :someone_else))
     _ = add_again(ann, mill, "Zoë", each("ZOË", "Zoë\u{a0}", "Zoe\u{308}"))
     expect numbers_to_call(dee, mill).is_empty()
+  })
+}
+
+test "a flag knows a name however it's spaced, and not one that's spelled differently" {
+  name = each("Zoe  Park", "Zoe\u{a0}Park", "Zoe\tPark")
+  play(() => {
+    town = open_town()
+    town.flag(town.clinic, "Zoe Park")
+    zoe = Seen.of(listed(town.ann, town.clinic, "Zoe Park"))
+    town.ann.send(Server.keyholders.remove(town.clinic, zoe))
+    _ = town.ann.send(Server.keyholders.add(town.clinic, details_of(name, "217-555-0142")))
+    sheet = Server.dispatch.call_sheet(town.clinic)
+    expect town.dee.send(sheet).contacts.is_empty()
+    expect town.ann.send(Server.keyholders.list(town.clinic)).map(it => it.status) == [:flagged]
+
+    _ = town.ann.send(Server.keyholders.add(town.clinic, details_of("Zoe Parker", "217-555-0142")))
+    expect town.dee.send(sheet).contacts.map(it => it.name) == ["Zoe Parker"]
   })
 }
 
