@@ -9,11 +9,12 @@ pub const day = 24 * 60
 pub const slot = 30
 
 // Spellings that have the same `who` are one name, and those that have the same `line` one number.
-pub table Name | text: Str | who: Int {
-  zoe          | "Zoe"     | 1
-  zoe_shouted  | "ZOE "    | 1
-  al           | "Al"      | 2
-  bea          | "Bea"     | 3
+pub table Name | text: Str        | who: Int {
+  zoe          | "Zoe Park"       | 1
+  zoe_shouted  | "ZOE PARK "      | 1
+  zoe_spaced   | "Zoe \u{a0}Park" | 1
+  al           | "Al"             | 2
+  bea          | "Bea"            | 3
 }
 
 pub table Number | text: Str       | line: Int {
