@@ -25,7 +25,7 @@
 7. Hours that cross midnight carry into the next day, and Sunday night's carry into Monday.
 8. A dispatcher gets everyone who is available now, once each, in the manager's order. Whoever is standing in at that minute has the earliest of their own place and the places of those whom they're standing in for. Two at one place go by their own places.
 9. Every minute of the coming two weeks with nobody available is marked as a gap, and no other minute is.
-10. A flag holds until the number is corrected or a dispatcher takes it back. It never lands on a number that the dispatcher didn't see.
+10. A flag holds until the number is corrected or a dispatcher takes it back. No change of spacing in a name gets round it: any run of white space counts as one space, whenever the flag was saved. It never lands on a number that the dispatcher didn't see.
 11. Nobody is called, or counts as cover, on a number that's flagged as not in service at that building.
 
 ### Mail

@@ -13,6 +13,7 @@ NOTES.md has the rules.
 - **The hour that's repeated in the fall is drawn once,** since gaps and "until" go by minutes on the clock. At the first 01:50, someone whose hours began at 01:45 is shown as cover "until 06:00", though they drop off the call sheet ten minutes later, for 45 minutes. The sheet is always right about who is available now.
 - **Enter can't tell what was left off an address.** "Main St" opens 100 N Main St if that's the only match, even when the alarm is at 100 S Main St. And "Street" doesn't find "St".
 - **A mail that bounces after the relay took it, or outlasts three days' tries, isn't shown to anyone.** Nor is a refusal of an invitation, a password reset or a supervisor's mail, or one of a mail about gaps whose wait has ended.
+- **A name that's spelled differently is another person,** so a flag on Zoe Park doesn't hold for Zoe Parker, or for ZoePark, who is added on her number. Case and extra white space make no difference.
 
 ## Starting it
 It's written in Stet, and needs Node 22.15 or later.

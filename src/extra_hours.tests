@@ -236,6 +236,21 @@ test "a gap that has begun is filled to the end of the two weeks, however long t
   })
 }
 
+test "two names that differ only in their spacing are told apart by their numbers" with test_tabs {
+  play(() => {
+    ann = open_mill().ann
+    id = add_building(ann, "Depot")
+    for (name, phone) in [("Bea Ray", "555-0101"), ("Bea  Ray", "555-0102"), ("Bea", "555-0103")] {
+      _ = ann.send(Server.keyholders.add(id, details_of(name, phone, [])))
+    }
+
+    tab = ann.open_tab("/buildings/{id}")
+    tab.click("Fill this gap, From Mon Jan 11, 20:00")
+    expect tab.texts(css("dialog option"))[1..]
+      == ["Bea Ray (555-0101)", "Bea Ray (555-0102)", "Bea"]
+  })
+}
+
 test "a form that was left doesn't lend its times to another gap" with test_tabs {
   play(() => {
     mill = open_mill()

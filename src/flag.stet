@@ -56,8 +56,9 @@ pub fn Flag.is_repeated_by(self, keyholder_id: Str, problem: Problem) -> Bool {
   not @problem.is_for_everyone() or keyholder_id == @keyholder_id
 }
 
+// Any run of white space counts as one space.
 fn is_same_name(first: Str, second: Str) -> Bool {
-  unicode.name_key(first) == unicode.name_key(second)
+  unicode.words(unicode.name_key(first)) == unicode.words(unicode.name_key(second))
 }
 
 // It's on its own number however that's typed, and on no other. Unless that number is dead, it's
@@ -72,5 +73,6 @@ pub spec fn Flag.applies_to(self, aliases: [Alias], id: Str, details: Details) -
 }
 
 pub spec fn is_same_person(id: Str, name: Str, other_id: Str, other_name: Str) -> Bool {
-  id == other_id or unicode.name_key(name) == unicode.name_key(other_name)
+  id == other_id
+    or unicode.words(unicode.name_key(name)) == unicode.words(unicode.name_key(other_name))
 }

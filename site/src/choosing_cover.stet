@@ -1,4 +1,5 @@
 // What the forms share in which a manager chooses someone to cover a time.
+import unicode
 import ../../share/shift { Shift }
 import ../../share/wall_clock { Minute }
 import ../../share/wording { absence_text }
@@ -13,7 +14,7 @@ pub view KeyholderOptions(people: List<Standing>, chosen_id: Str) {
   }
   for person in people.map(it => it.listed) {
     (name, phone) = (person.details.name, person.details.phone)
-    has_namesake = people.count(it => it.listed.details.name == name) > 1
+    has_namesake = people.count(it => unicode.words(it.listed.details.name) == unicode.words(name)) > 1
     <option value={person.id}>
       {if has_namesake { "{name} ({phone})" } else { "{name}" }}
     </option>
