@@ -5,10 +5,13 @@ import ../share/wall_clock { Weekday }
 import ./absences { trip }
 import ./account { joined }
 import ./buildings { add_building }
-import ./keyholders { details_of }
+import ./keyholders { details_of, listed }
 import ./flags { flag_zoe }
 import ./main { play }
 import ./people { invited }
+import ./town { open_town }
+import ./zoe_away { go_to }
+import ./dispatch
 
 with scenarios
 
@@ -134,6 +137,25 @@ test "a chart that's left open moves on at midnight" with test_tabs {
     wait(80s)
     expect tab.texts(css(".date")).last() == "Mon Mar 15"
     expect tab.texts(css(".stats dd"))[..2] == ["Al", "until 06:00"]
+  })
+}
+
+test "the first call lasts until someone else is first, and the sheet's until they're off"
+    with test_tabs {
+  play(() => {
+    town = open_town()
+    tab = town.ann.open_tab("/buildings/{town.mill}")
+    expect tab.texts(css(".stats dd"))[..2] == ["Al", "until 08:00 tomorrow"]
+    contacts = town.dee.send(Server.dispatch.call_sheet(town.mill)).contacts
+    expect contacts.map(it => (it.name, it.until)) == [("Al", none)]
+
+    go_to(12, "09:00")
+    tab.reload()
+    expect tab.texts(css(".stats dd"))[..2] == ["Max", "until 18:00"]
+    max_id = listed(town.ann, town.mill, "Max").id
+    town.ann.send(Server.keyholders.move(town.mill, contacts[0].id, max_id))
+    wait(3s)
+    expect tab.texts(css(".stats dd"))[..2] == ["Al", "for these two weeks"]
   })
 }
 
