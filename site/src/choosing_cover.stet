@@ -14,7 +14,8 @@ pub view KeyholderOptions(people: List<Standing>, chosen_id: Str) {
   }
   for person in people.map(it => it.listed) {
     (name, phone) = (person.details.name, person.details.phone)
-    has_namesake = people.count(it => unicode.words(it.listed.details.name) == unicode.words(name)) > 1
+    has_namesake =
+      people.count(it => unicode.words(it.listed.details.name) == unicode.words(name)) > 1
     <option value={person.id}>
       {if has_namesake { "{name} ({phone})" } else { "{name}" }}
     </option>

@@ -1,6 +1,7 @@
 // The three things that a manager most wants to know about a building's cover.
 import ../../share/wall_clock { Minute }
 import ../../share/wording { duration_text, when_text }
+import ../../src/cover { Stretch }
 import ../../src/outlook { Outlook }
 
 pub view CoverFigures(outlook: Outlook) {
@@ -19,14 +20,25 @@ view FirstCall(outlook: Outlook) {
   <div>
     <dt>"First call right now"</dt>
     if outlook.stretches[0].to_call.first() is some(first) {
-      leaves = outlook.stretches.first_where(it => it.statuses[first] is not :available)?.start
       <dd>{outlook.names[first]}</dd>
-      <dd>{until_text(leaves else outlook.end, outlook)}</dd>
+      <dd>{until_text(first_until(outlook.stretches, first) else outlook.end, outlook)}</dd>
     } else {
       <dd class="danger">"Nobody"</dd>
       <dd>{until_text(outlook.gaps[0].gap.end, outlook)}</dd>
     }
   </div>
+}
+
+// Returns when the person at that position stops being called first, if they do.
+fn first_until(stretches: [Stretch], person: Int) -> Minute? {
+  // They lead the calling order in every stretch before then, and not in the one that starts then.
+  claim any count in 0..=stretches.size {
+    (every it in stretches[..count] { it.to_call.first() == person })
+      and stretches.get(count)?.to_call.first() != person
+      and stretches.get(count)?.start == result
+  }
+
+  stretches.first_where(it => it.statuses[person] is not :available)?.start
 }
 
 fn until_text(end: Minute, outlook: Outlook) -> Text {
