@@ -58,6 +58,7 @@
 - Removing a stand-in warns whom they cover, and is stopped if that has changed since the warning. It leaves that time away with no stand-in, even if they're added again.
 - The call sheet says "Standing in for Zoe" at just those minutes, and names everyone if there are several. Its "until" is when that person stops being available for any reason. The manager's list shows it on both rows until the time away is over.
 - A stand-in's own place counts even outside their own hours. The chart and "First call right now" go by the calling order at each minute, and so does who is next when two are due together. The saved order doesn't change.
+- "First call right now" gives the time when that person stops being first, for any reason, even if they're still available.
 - Extra hours are one unbroken stretch, from a date and time to a later one, at that person's own place in the order. They may overlap, can't be added once they've passed, and leave the list when they're over or canceled. They follow the center's clock as time away does.
 - "Fill this gap" opens the form for extra hours with that gap's start and end, and asks who. A gap that reaches the end of the two weeks is filled to there.
 - A keyholder with no weekly hours is shown as "Reserve".

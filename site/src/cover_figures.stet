@@ -38,7 +38,7 @@ fn first_until(stretches: [Stretch], person: Int) -> Minute? {
       and stretches.get(count)?.start == result
   }
 
-  stretches.first_where(it => it.statuses[person] is not :available)?.start
+  stretches.first_where(it => it.to_call.first() != person)?.start
 }
 
 fn until_text(end: Minute, outlook: Outlook) -> Text {
