@@ -2,7 +2,7 @@
 import calls { Edit }
 import server/backend { Tx, User }
 import ../share/trips { Trip }
-import ../share/wall_clock { Minute }
+import ../share/wall_clock { Minute, day_of }
 import ../share/wording { absence_text }
 import ./access { Opened, saved_row }
 import ./availability { Absence }
@@ -45,6 +45,9 @@ export mutation add(
       not meaning.is_available(db, building_id, keyholder_id, minute)
     }
   }
+
+  // It starts no more than 365 days before today.
+  claim if succeeds { trip.first_day.day_number() >= day_of(center.minute_of(old db, old tx.now)) - 365 }
 
   // It has the stand-in that was sent. Only they become available, and only during the trip.
   claim if succeeds {

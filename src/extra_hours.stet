@@ -2,7 +2,7 @@
 import calls
 import time { Date, TimeOfDay }
 import server/backend { Tx, User }
-import ../share/wall_clock { Minute, minute_at }
+import ../share/wall_clock { Minute, day_of, minute_at }
 import ../share/wording { extra_hours_text }
 import ./absences { kept_minutes }
 import ./access { saved_row }
@@ -48,6 +48,9 @@ export mutation add(user: User, edit db: State, edit tx: Tx, building_id: Text, 
   claim every it in had {
     it.end <= center.minute_of(old db, old tx.now) or planned(db, building_id, id).has(it)
   }
+
+  // It starts no more than 365 days before today.
+  claim if succeeds { booking.start_day.day_number() >= day_of(center.minute_of(old db, old tx.now)) - 365 }
 
   // Nobody becomes available at any other time.
   claim meaning.only_adds_cover(db, old db, building_id, id, booking.start(), booking.end(), none)

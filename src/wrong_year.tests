@@ -1,9 +1,14 @@
 // Time away and extra hours whose start has a slip in its year.
+import calls { Edit }
 import test_tabs { css }
 import time { Date }
-import server/scenarios { stored_rows }
+import server/scenarios { move_clock, stored_rows }
 import ../share/trips { Trip }
+import ../share/wall_clock { at }
 import ./absences
+import ./account { signed_in }
+import ./center
+import ./extra_hours { Booking }
 import ./dispatch
 import ./keyholders { listed }
 import ./main { play }
@@ -48,5 +53,64 @@ test "time away can start 365 days before today, and no earlier" with test_tabs 
     tab.type("First day away", "2026-01-11")
     tab.click("Save")
     expect town.dee.send(Server.dispatch.call_sheet(town.mill)).contacts.is_empty()
+  })
+}
+
+test "a start is refused just when it's over 365 days before the center's today" {
+  (zone, today) = each(("Pacific/Honolulu", "2027-01-11"), ("Pacific/Auckland", "2027-01-12"))
+  play(() => {
+    town = open_town()
+    _ = signed_in("admin").send(Server.center.set_zone(Edit.of(none, Text(zone))))
+    al = listed(town.ann, town.mill, "Al").id
+    for days_back in [0, 364, 365, 366, 3650, 730_000] {
+      first_day = Date.from_day_number(date(today).day_number() - days_back)
+      for clock in [at("00:00"), at("23:59")] {
+        last_day = date("2027-01-15")
+        trip = Trip { first_day, leaves_at: clock, last_day }
+        booking = Booking {
+          keyholder_id: al,
+          start_day: first_day,
+          starts_at: clock,
+          end_day: last_day,
+          ends_at: clock,
+        }
+
+        for adding in [
+          Server.absences.add(town.mill, al, trip),
+          Server.extra_hours.add(town.mill, booking),
+        ] {
+          reply = town.ann.post_call(adding)
+          expect if days_back > 365 { reply.contains(too_early) } else { reply.status() < 300 }
+        }
+      }
+    }
+  })
+}
+
+test "the year is what's pointed out, even if the end has the same slip" {
+  play(() => {
+    town = open_town()
+    trip = Trip { first_day: date("0027-01-13"), last_day: date("0027-01-15") }
+    adding = Server.absences.add(town.mill, listed(town.ann, town.mill, "Al").id, trip)
+    expect town.ann.send(adding) fails e and e.message == too_early and e.field == "first_day"
+  })
+}
+
+test "what's saved stays once its start is older than that, and can still get a stand-in" {
+  play(() => {
+    town = open_town()
+    [al, rae] = ["Al", "Rae"].map(name => listed(town.ann, town.mill, name).id) else never
+    long_trip = Trip { first_day: date("2026-01-11"), last_day: date("2027-01-15") }
+    town.ann.send(Server.absences.add(town.mill, al, long_trip))
+    move_clock(48h)
+    town.ann.send(Server.absences.add(town.mill, al, Trip {
+      ..long_trip,
+      first_day: date("2027-01-15"),
+    }))
+
+    id = copy town.ann.send(Server.keyholders.list(town.mill))[1].absences[0].id
+    _ = town.ann.send(Server.absences.set_stand_in(town.mill, al, id, Edit.of(none, some(rae))))
+    expect town.dee.send(Server.dispatch.call_sheet(town.mill)).contacts.map(it => it.name)
+      == ["Rae"]
   })
 }
