@@ -54,6 +54,7 @@
 - Hours belong to the day that they start on, and stop just before their end. If they end at the time that they start, they last 24 hours.
 - Time away with no times runs from midnight to midnight. It cuts into a night that began before it, and someone counts again from the moment that it ends. "Back at 00:00" means the end of the last day.
 - Time away can't be added once it has passed, and leaves the list when it's over.
+- Time away or extra hours that start more than 365 days before the center's today are refused, and the form says to check the year. Any that are already saved stay.
 - A stand-in can be named with the time away, and named, changed or cleared until it's over. Canceling it, or removing the absent person, ends the standing in.
 - Removing a stand-in warns whom they cover, and is stopped if that has changed since the warning. It leaves that time away with no stand-in, even if they're added again.
 - The call sheet says "Standing in for Zoe" at just those minutes, and names everyone if there are several. Its "until" is when that person stops being available for any reason. The manager's list shows it on both rows until the time away is over.

@@ -1,5 +1,6 @@
 // A keyholder's vacations and other time away, and who stands in for them.
 import calls { Edit }
+import time { Date }
 import server/backend { Tx, User }
 import ../share/trips { Trip }
 import ../share/wall_clock { Minute, day_of }
@@ -47,7 +48,9 @@ export mutation add(
   }
 
   // It starts no more than 365 days before today.
-  claim if succeeds { trip.first_day.day_number() >= day_of(center.minute_of(old db, old tx.now)) - 365 }
+  claim if succeeds {
+    trip.first_day.day_number() >= day_of(center.minute_of(old db, old tx.now)) - 365
+  }
 
   // It has the stand-in that was sent. Only they become available, and only during the trip.
   claim if succeeds {
@@ -82,6 +85,7 @@ export mutation add(
   opened = access.open(db, user, building_id, :manage)
   saved = roster.find(db, opened, keyholder_id)
   (start, end, now) = (trip.start(), trip.end(), center.minute_of(db, tx.now))
+  check_year(trip.first_day, now, "first_day")
   if end <= start {
     fail calls.invalid("They have to come back after they leave.", field: "last_day")
   }
@@ -106,6 +110,18 @@ export mutation add(
   if stand_in is some(name) { text += ", with {name} standing in" }
   history.record(edit db, edit tx, opened.id, text)
   proof roster.only_the_stand_in_gains(db, old db, building_id, keyholder_id, added, since)
+}
+
+const max_days_back = 365
+
+// With a slip in its year, time away or extra hours would be under way at once.
+pub fn check_year(first_day: Date, now: Minute, field: Str) {
+  if first_day.day_number() < day_of(now) - max_days_back {
+    fail calls.invalid(
+      "That starts more than {max_days_back} days ago. Check the year.",
+      field: field,
+    )
+  }
 }
 
 // Refuses anyone but another keyholder of this building.

@@ -4,7 +4,7 @@ import time { Date, TimeOfDay }
 import server/backend { Tx, User }
 import ../share/wall_clock { Minute, day_of, minute_at }
 import ../share/wording { extra_hours_text }
-import ./absences { kept_minutes }
+import ./absences { check_year, kept_minutes }
 import ./access { saved_row }
 import ./availability { ExtraHours }
 import ./center
@@ -50,7 +50,9 @@ export mutation add(user: User, edit db: State, edit tx: Tx, building_id: Text, 
   }
 
   // It starts no more than 365 days before today.
-  claim if succeeds { booking.start_day.day_number() >= day_of(center.minute_of(old db, old tx.now)) - 365 }
+  claim if succeeds {
+    booking.start_day.day_number() >= day_of(center.minute_of(old db, old tx.now)) - 365
+  }
 
   // Nobody becomes available at any other time.
   claim meaning.only_adds_cover(db, old db, building_id, id, booking.start(), booking.end(), none)
@@ -60,6 +62,7 @@ export mutation add(user: User, edit db: State, edit tx: Tx, building_id: Text, 
   opened = access.open(db, user, building_id, :manage)
   saved = roster.find(db, opened, booking.keyholder_id)
   (start, end, now) = (booking.start(), booking.end(), center.minute_of(db, tx.now))
+  check_year(booking.start_day, now, "start_day")
   if end <= start {
     fail calls.invalid("Extra hours have to end after they start.", field: "end_day")
   }

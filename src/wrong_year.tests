@@ -46,10 +46,13 @@ test "time away can start 365 days before today, and no earlier" with test_tabs 
     town = open_town()
     (tab, saved) = (town.ann.open_tab("/buildings/{town.mill}"), own_rows())
     tab.click("Add time away for Al")
-    tab.type("First day away", "2026-01-10")
     tab.type("Last day away", "2027-01-15")
-    tab.click("Save")
-    expect tab.is_visible(too_early) and own_rows() == saved
+    for first_day in ["0027-01-13", "2026-01-10"] {
+      tab.type("First day away", first_day)
+      tab.click("Save")
+      expect tab.is_visible(too_early) and own_rows() == saved
+    }
+
     tab.type("First day away", "2026-01-11")
     tab.click("Save")
     expect town.dee.send(Server.dispatch.call_sheet(town.mill)).contacts.is_empty()

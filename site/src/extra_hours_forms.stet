@@ -9,7 +9,7 @@ import ../../src/cover { Gap }
 import ../../src/extra_hours { Booking }
 import ../../src/keyholders { Listed, Standing }
 import ./choosing_cover { CoverWarning, KeyholderOptions, overlap }
-import ./layout { Field, FormButtons }
+import ./layout { Field, FormButtons, earliest_date }
 
 // The form starts with either the person or the times filled in.
 pub type Opening = for_person(id: Text) | for_gap(Gap)
@@ -61,7 +61,7 @@ pub view ExtraHoursDialog(
         </label>
       </div>
       <div class="pair">
-        <Field label="Starts on" type="date" value={edit @draft.start_day} required/>
+        <Field label="Starts on" type="date" value={edit @draft.start_day} min={earliest_date} required/>
         <Field label="Starts at" type="time" value={edit @draft.starts_at} required/>
       </div>
       <div class="pair">

@@ -9,7 +9,7 @@ import ../../src/absences
 import ../../src/availability { Absence }
 import ../../src/keyholders { Listed, Standing }
 import ./choosing_cover { CoverWarning, KeyholderOptions, stand_in_clashes }
-import ./layout { Field, FormButtons }
+import ./layout { Field, FormButtons, earliest_date }
 
 pub view TimeAwayDialog(
   building_id: Text,
@@ -31,7 +31,7 @@ pub view TimeAwayDialog(
     >
       <h2>"When is {listed.details.name} away?"</h2>
       <div class="pair">
-        <Field label="First day away" type="date" value={edit @draft.first_day} required/>
+        <Field label="First day away" type="date" value={edit @draft.first_day} min={earliest_date} required/>
         <Field label="Leaves at" type="time" value={edit @draft.leaves_at}/>
       </div>
       <div class="pair">
