@@ -61,7 +61,13 @@ pub view ExtraHoursDialog(
         </label>
       </div>
       <div class="pair">
-        <Field label="Starts on" type="date" value={edit @draft.start_day} min={earliest_date} required/>
+        <Field
+          label="Starts on"
+          type="date"
+          value={edit @draft.start_day}
+          min={earliest_date}
+          required
+        />
         <Field label="Starts at" type="time" value={edit @draft.starts_at} required/>
       </div>
       <div class="pair">

@@ -31,7 +31,13 @@ pub view TimeAwayDialog(
     >
       <h2>"When is {listed.details.name} away?"</h2>
       <div class="pair">
-        <Field label="First day away" type="date" value={edit @draft.first_day} min={earliest_date} required/>
+        <Field
+          label="First day away"
+          type="date"
+          value={edit @draft.first_day}
+          min={earliest_date}
+          required
+        />
         <Field label="Leaves at" type="time" value={edit @draft.leaves_at}/>
       </div>
       <div class="pair">
