@@ -79,6 +79,9 @@ export mutation add(user: User, edit db: State, edit tx: Tx, building_id: Text, 
   roster.set_extra_hours(edit db, opened, booking.keyholder_id, extra_hours)
   text: Text = "Gave {saved.details.name} extra hours, {extra_hours_text(start, end, now)}"
   history.record(edit db, edit tx, opened.id, text)
+
+  // The proofs of State's rules need to know this.
+  prove db.history.count_under(building_id) > (old db.history).count_under(building_id)
   proof roster.only_the_extra_hours_gain(db, old db, building_id, id, start, end)
 }
 
