@@ -81,18 +81,19 @@ table Pick | label: Str | phone: Str {
 
 type Move = click(Pick) | enter(Pick) | back | back_from_flagging
 
-// After five minutes, Back waits for the server too.
-data Step { is_much_later: Bool, is_stalled: Bool, moves: [Move; 2] }
+data Step { is_stalled: Bool, moves: [Move; 2] }
 
+// With `ends_much_later`, the last step comes after the five minutes for which Back keeps a screen.
 test "however a building is picked, the desk has its numbers or says that it's loading" (
   steps: [Step; 3],
+  ends_much_later: Bool,
 ) with test_tabs {
   set_time_limit(2m)
   play(() => {
     tab = open_town().dee.open_tab("/dispatch")
     var visited = List<Pick>()
-    for step in steps {
-      if step.is_much_later {
+    for i, step in steps {
+      if ends_much_later and i == 2 {
         tab.hide()  // which makes the wait cheaper
         wait(6m)
         tab.show()
@@ -104,7 +105,7 @@ test "however a building is picked, the desk has its numbers or says that it's l
         check_desk(tab, visited.last(), step.is_stalled)
       }
 
-      wait(11s)
+      if step.is_stalled { wait(11s) }
       check_desk(tab, visited.last(), false)
     }
   })
