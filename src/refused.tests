@@ -15,6 +15,7 @@ import ./town { open_town }
 import ./zoe_away { go_to, whole_days }
 import ./absences
 import ./dispatch
+import ./watch_list
 
 with scenarios
 
@@ -110,6 +111,28 @@ test "a mail that's refused after its wait doesn't mark a later press, whose mai
     expect relay(refusing: ["ann"], quiet: 15m).is_empty()
     expect since.was_logged("a manager couldn't be mailed")
     expect town.dee.send(telling) fails e and e.message.starts_with("dee told the manager at 08:00")
+  })
+}
+
+test "any 550 for the manager's address is for good, and a full mailbox isn't" {
+  (answer, is_refused) = each(
+    ("550 No such user", true),
+    ("550 5.4.1 Recipient address rejected: Access denied", true),
+    ("550 5.7.1 Recipient address rejected", true),
+    ("553 5.1.3 Bad address", true),
+    ("452 4.2.2 Mailbox full", false),
+    ("450 4.7.1 Try again later", false),
+  )
+  play(() => {
+    town = open_town()
+    start_with_own_relay()
+    listen()
+    town.dee.send(Server.notices.tell_manager(town.depot))
+    expect next_mail(1m, _ => answer)?.to == "ann"
+    wait(5s)
+    rows = town.dee.send(Server.watch_list.next_day()).rows
+    expect rows.filter_map(it => it.told?.is_refused) == [is_refused]
+    expect next_mail(6m, _ => taken)?.to == if is_refused { none } else { some("ann") }
   })
 }
 
