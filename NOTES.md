@@ -86,7 +86,7 @@
 - Tonight has "Tell the manager" for each building that has a gap in the next 24 hours and an active manager. Without either, a press is refused with the reason, and sends and saves nothing. It goes by how things stand at the press, and not by what the screen showed.
 - That mail has the building's name, a link to it and the time of the press. It lists in order each gap that was under way then, or began less than 24 hours later. Each has the times and length that the manager's page gave it, so it isn't cut off at 24 hours. Its reason counts those who are flagged or away, and says if any of it is outside everyone's hours. The history says how many gaps it had.
 - For 12 hours after a press, the row says who told the manager and when, even if the gaps have closed or the mail was dropped, unless the relay refused it (rule 20). Either way another press is refused, with that reason. Those are real hours, whatever the clocks do, from the start of the minute that the row shows. A handover ends the wait, even if the building is then handed back.
-- A mail is refused for good if the relay answers that its address or the message is bad, as with "550 No such user". A full mailbox, or a refusal that's worded as the relay's own trouble, is tried again.
+- A manager's mail is refused for good if the relay answers 550 for their address, however that's worded, or says in another way that the address or the message is bad. Anything else, such as a 452 for a full mailbox, is tried again.
 - Mail that has to wait for the relay is tried for three days. A flag's goes to whoever can act on it when it's sent. A handover's, or one about gaps, is dropped if they're no longer that building's active manager.
 
 ### Settled by the owner

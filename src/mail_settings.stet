@@ -24,7 +24,12 @@ pub type Delivery = taken | refused
 // Makes a job's try at mailing a manager, and fails if it's worth another. If the relay refuses the
 // mail for good, it's up to the caller to tell the center. `key` is as in `try_send`.
 pub fn Mailer.send_to_manager(self, to: Str, subject: Str, text: Str, key: Str = "") -> Delivery {
-  verdict = @try_send(to, subject, text, key: key)
+  (verdict, is_address_refused) = @try_send(to, subject, text, key: key)
+  if is_address_refused {
+    logging.warn("a manager couldn't be mailed: the relay answered 550 for their address")
+    return :refused
+  }
+
   if verdict is :give_up(reason, _) {
     logging.warn("a manager couldn't be mailed: {reason}")
     return :refused
@@ -48,7 +53,7 @@ pub fn Mailer.send_to_each(
   var now_told: List<Text> = told, failures = List<error.Verdict<Text>>()
   for member in supervisors {
     if told.has(member.id) { continue }
-    verdict = @try_send(member.name, subject, text)
+    (verdict, _) = @try_send(member.name, subject, text)
     if verdict is :done(_) { now_told.push(member.id) } else { failures.push(verdict) }
   }
 
@@ -62,23 +67,30 @@ pub fn Mailer.send_to_each(
 }
 
 // Makes one try at sending a mail to one person. Give a `key` only if each try sends the same mail.
+// The Bool says that the relay answered 550 for the address. The verdict is to try some of those
+// again, such as "550 5.7.1", since they can also come from a wrong setting.
 pub fn Mailer.try_send(
   self,
   to: Str,
   subject: Str,
   text: Str,
   key: Str = "",
-) -> error.Verdict<Text> {
+) -> (error.Verdict<Text>, Bool) {
   address = smtp.Address.parse_international(to)
-    else return :give_up(error.other("the account's address isn't valid"), none)
+    else return (:give_up(error.other("the account's address isn't valid"), none), false)
+  domain = @sender.as_str().cut_last('@').1 else panic("an address has an @")
   message = smtp.Mail {
     sender: smtp.Mailbox { name: "", address: @sender },
     to: [smtp.Mailbox { name: "", address }],
     subject,
     text,
+    message_id: if key.is_empty() { none } else { "{key}@{domain}" },
   }
 
-  mail.try_send_smtp(@relay, key, message)
+  sent = mail.send(@relay, message, mail.Options {})
+  is_address_refused =
+    sent is :rejected(receipt) and receipt.stage is :recipients and receipt.code == 550
+  (mail.verdict(sent), is_address_refused)
 }
 
 // Fails if a setting is missing or wrong, with a message that names it.
