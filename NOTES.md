@@ -25,7 +25,7 @@
 7. Hours that cross midnight carry into the next day, and Sunday night's carry into Monday.
 8. A dispatcher gets everyone who is available now, once each, in the manager's order. Whoever is standing in at that minute has the earliest of their own place and the places of those whom they're standing in for. Two at one place go by their own places.
 9. Every minute of the coming two weeks with nobody available is marked as a gap, and no other minute is.
-10. A flag holds until the number is corrected or a dispatcher takes it back. No change of spacing in a name gets round it: any run of white space counts as one space, whenever the flag was saved. It never lands on a number that the dispatcher didn't see.
+10. A flag holds until the number is corrected or a dispatcher takes it back. It never lands on a number that the dispatcher didn't see. No change of spacing in a name gets round it: any run of white space counts as one space, whenever the flag was saved.
 11. Nobody is called, or counts as cover, on a number that's flagged as not in service at that building.
 
 ### Mail
@@ -85,7 +85,7 @@
 - A handover mails the new manager the building's name and a link to it, and says so if anyone on its list was flagged then.
 - Tonight has "Tell the manager" for each building that has a gap in the next 24 hours and an active manager. Without either, a press is refused with the reason, and sends and saves nothing. It goes by how things stand at the press, and not by what the screen showed.
 - That mail has the building's name, a link to it and the time of the press. It lists in order each gap that was under way then, or began less than 24 hours later. Each has the times and length that the manager's page gave it, so it isn't cut off at 24 hours. Its reason counts those who are flagged or away, and says if any of it is outside everyone's hours. The history says how many gaps it had.
-- For 12 hours after a press, the row says who told the manager and when, even if the gaps have closed or the mail was dropped, unless the relay refused it (rule 20). Either way another press is refused, with that reason. Those are real hours, whatever the clocks do, from the start of the minute that the row shows. A handover ends the wait, even if the building is then handed back.
+- For 12 hours after a press, the row says who told the manager and when, even if the gaps have closed or the mail was dropped, unless the relay refused it (rule 20). Either way, another press is refused. Those are real hours, whatever the clocks do, from the start of the minute that the row shows. A handover ends the wait, even if the building is then handed back.
 - A manager's mail is refused for good if the relay answers 550 for their address, however that's worded, or says in another way that the address or the message is bad. Anything else, such as a 452 for a full mailbox, is tried again.
 - Mail that has to wait for the relay is tried for three days. A flag's goes to whoever can act on it when it's sent. A handover's, or one about gaps, is dropped if they're no longer that building's active manager.
 
