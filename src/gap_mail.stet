@@ -69,7 +69,7 @@ fn mark_refused(edit db: State, building_id: Str, pressed_at: Moment) {
 // Returns none if the mail is dropped. Every try sends the same mail, so with `key` a mailbox can
 // hide one that a crash has repeated.
 fn send(mailer: Mailer, site_url: Href, job: GapMail, key: Str) -> Delivery? {
-  // Rule 16: a try sends one mail at most, and only to that building's active manager.
+  // Rule 14: a try sends one mail at most, and only to that building's active manager.
   claim Mailer.try_send.calls.size <= 1
   claim before Mailer.try_send(_, to, _, _, _) {
     last in_charge.is_in_charge(member, checked) returned true

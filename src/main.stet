@@ -28,7 +28,7 @@ claim never uses private_rows.read_as except [access.open, state.State.rules]
 // No mail about gaps is sent without a press.
 claim never uses gap_mail.queue except [notices.tell_manager]
 
-// Rule 20: other code could let a refusal go unheard.
+// Rule 15: other code could let a refusal go unheard.
 claim never uses Mailer.try_send except [Mailer.send_to_manager, Mailer.send_to_each]
 
 fn main() {

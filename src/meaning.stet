@@ -18,7 +18,7 @@ pub spec fn is_available(db: State, building_id: Str, id: Str, minute: Minute) -
     and not has_flag(db, building_id, id, saved.details)
 }
 
-// Rule 14.
+// Rule 7.
 pub spec fn is_standing_in(
   db: State,
   building_id: Str,
@@ -39,7 +39,7 @@ pub spec fn has_cover(db: State, building_id: Str, minute: Minute) -> Bool {
   any id: Text { is_available(db, building_id, id, minute) }
 }
 
-// Rule 6 rests on nobody's time away being lost.
+// Rule 5 rests on nobody's time away being lost.
 pub spec fn keeps_time_away(after: State, before: State) -> Bool {
   every key: (Text, Text) {
     identical(
@@ -58,7 +58,7 @@ pub spec fn keeps_extra_hours(after: State, before: State) -> Bool {
   }
 }
 
-// Rule 15: a change makes nobody available who wasn't, apart from that one person from `start` to
+// Rule 5: a change makes nobody available who wasn't, apart from that one person from `start` to
 // `end`. This leaves out any time before `since`, for a change that forgets old time away.
 pub spec fn only_adds_cover(
   after: State,

@@ -33,10 +33,10 @@ pub fn recent(db: State, opened: Opened, now: Moment) -> Told? {
 }
 
 export mutation tell_manager(user: User, edit db: State, edit tx: Tx, building_id: Text) {
-  // Rule 17.
+  // Rule 14: a press changes no list and no flag.
   claim identical(db, State { ..old db, notices: db.notices, history: db.history })
 
-  // Rule 16: a press that's accepted queues one mail, for that building's active manager.
+  // A press that's accepted queues one mail, for that building's active manager.
   claim gap_mail.queue.calls.size == if succeeds { 1 } else { 0 }
   claim before gap_mail.queue(_, job) {
     job.building_id == building_id
