@@ -11,9 +11,14 @@ NOTES.md has the rules.
 ## Its limits
 - **Numbers are compared by their last ten digits,** which suits full North American numbers. Retyping 555-0101 as 1 555-0101, or 0412 345 678 as +61 412 345 678, lifts a flag though it's the same line. Mending only a wrong country code doesn't lift one.
 - **The hour that's repeated in the fall is drawn once,** since gaps and "until" go by minutes on the clock. At the first 01:50, someone whose hours began at 01:45 is shown as cover "until 06:00", though they drop off the call sheet ten minutes later, for 45 minutes. The sheet is always right about who is available now.
+- **The hour that's lost in spring can show as a gap,** though it never happens. If one person's hours end at 02:00 and the next's begin at 03:00, the chart and the mail about gaps have an hour with nobody.
+- **Whole days away end at midnight.** So a night worker is cover for the rest of that last night, unless "Back at" is given.
+- **The search doesn't ignore "´" or "·".** So "oneil" finds O'Neil Hall, but not O´Neil Hall.
 - **Enter can't tell what was left off an address.** "Main St" opens 100 N Main St if that's the only match, even when the alarm is at 100 S Main St. And "Street" doesn't find "St".
 - **A mail that bounces after the relay took it, or outlasts three days' tries, isn't shown to anyone.** Nor is a refusal of an invitation, a password reset or a supervisor's mail, or one of a mail about gaps whose wait has ended.
 - **A name that's spelled differently is another person,** so a flag on Zoe Park doesn't hold for Zoe Parker, or for ZoePark, who is added on her number. Case and extra white space make no difference.
+- **A repeated report's note isn't kept.** A report that adds no new flag is accepted, but the manager never sees its note.
+- **Disabling a supervisor doesn't withdraw the invitations that they sent.** Withdraw those under People.
 - **Choose the time zone by city,** such as America/New_York, since "EST" has no daylight saving.
 
 ## Starting it
