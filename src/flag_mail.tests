@@ -3,7 +3,7 @@ import server/saved_state
 import server/scenarios { checkpoint, kill, run_command, send_sigterm, start, wait }
 import ./account { joined }
 import ./flags { flag_zoe }
-import ./main { play }
+import ./main { play, play_beside }
 import ./outlook { add_mill }
 import ./people { invited }
 
@@ -53,7 +53,7 @@ fn queue_as_earlier(_program: Str) -> u8 {
 }
 
 test "a mail that an earlier release left waiting is sent" {
-  play(other_programs: queue_as_earlier, () => {
+  play_beside(queue_as_earlier, () => {
     mill = add_mill(joined("ann"))
     send_sigterm()
     expect run_command("", program: "earlier").exit_code == 0
