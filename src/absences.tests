@@ -2,11 +2,10 @@ import test_tabs { css }
 import time { Date }
 import server/scenarios { wait }
 import ../share/wall_clock { at, march, march_date }
-import ./account { joined }
 import ./buildings { add_building }
+import ./helpers/accounts { invited }
 import ./keyholders { details_of }
 import ./main { play }
-import ./people { invited }
 
 with scenarios
 
@@ -25,7 +24,7 @@ test "a trip has all of its first and last days, unless it has times" {
 test "a manager adds time away, is told of dates that can't be right, and cancels it"
     with test_tabs {
   play(() => {
-    ann = joined("ann")
+    ann = invited("ann")
     mill = add_building(ann, "Old Mill")
     _ = ann.send(Server.keyholders.add(mill, details_of("Zoe")))
     tab = ann.open_tab("/buildings/{mill}")
@@ -52,7 +51,7 @@ test "a manager adds time away, is told of dates that can't be right, and cancel
 
 test "time away outlasts an edit, and leaves the list once it's over" {
   play(() => {
-    ann = joined("ann")
+    ann = invited("ann")
     mill = add_building(ann, "Old Mill")
     zoe = ann.send(Server.keyholders.add(mill, details_of("Zoe")))
     far_off = Trip { ..trip(20, 20), last_day: Date.of(9999, 12, 31) else never }
@@ -69,7 +68,7 @@ test "time away outlasts an edit, and leaves the list once it's over" {
 
 test "adding or canceling one absence leaves the others, even one that has begun" {
   play(() => {
-    ann = joined("ann")
+    ann = invited("ann")
     mill = add_building(ann, "Old Mill")
     zoe = ann.send(Server.keyholders.add(mill, details_of("Zoe")))
     for day in [1, 8, 15] { ann.send(Server.absences.add(mill, zoe, trip(day, day + 1))) }
@@ -82,7 +81,7 @@ test "adding or canceling one absence leaves the others, even one that has begun
 
 test "a keyholder can have 50 absences planned, and those that are over don't count" {
   play(() => {
-    ann = joined("ann")
+    ann = invited("ann")
     mill = add_building(ann, "Old Mill")
     zoe = ann.send(Server.keyholders.add(mill, details_of("Zoe")))
     ann.send(Server.absences.add(mill, zoe, trip(1, 1)))
@@ -95,7 +94,7 @@ test "a keyholder can have 50 absences planned, and those that are over don't co
 
 test "a keyholder can have 100 absences with those that have just ended, and more a day later" {
   play(() => {
-    ann = joined("ann")
+    ann = invited("ann")
     mill = add_building(ann, "Old Mill")
     zoe = ann.send(Server.keyholders.add(mill, details_of("Zoe")))
     for back_at in ["10:00", "11:00"] {
@@ -113,7 +112,7 @@ test "a keyholder can have 100 absences with those that have just ended, and mor
 
 test "nobody but the manager adds or cancels time away" {
   play(() => {
-    (ann, (bo, _)) = (joined("ann"), invited("bo", each(:manager, :dispatcher, :supervisor)))
+    (ann, bo) = (invited("ann"), invited("bo", each(:manager, :dispatcher, :supervisor)))
     mill = add_building(ann, "Old Mill")
     zoe = ann.send(Server.keyholders.add(mill, details_of("Zoe")))
     ann.send(Server.absences.add(mill, zoe, trip(3, 5)))

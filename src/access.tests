@@ -6,15 +6,15 @@ import ../share/shift { hours }
 import ../share/trips { Trip }
 import ../share/wall_clock { Weekday, at, march_date }
 import ./absences { trip }
-import ./account { joined, signed_in }
 import ./building { Premises }
 import ./buildings { add_building }
 import ./center
 import ./extra_hours { Booking }
 import ./flags { Dialed }
+import ./helpers/accounts { invited, invited_with_id, signed_in }
 import ./keyholders { Listed, details_of, listed }
 import ./main { play }
-import ./people { invited }
+import ./people
 
 // This fails if a user can see or change what's another's, or use what's only for staff. It finds
 // each export by itself.
@@ -31,7 +31,7 @@ test "each route keeps users apart" with scenarios {
 test "a manager can't tell that another's building exists" with scenarios {
   set_time_limit(5m)
   two_worlds.run(play, worlds => {
-    (ann, bo) = (joined("ann"), joined("bo"))
+    (ann, bo) = (invited("ann"), invited("bo"))
     added = worlds.secretly(owner: ann, outsiders: [bo, anonymous()], () => {
       reply =
         ann.post_call(Server.buildings.add(Premises { name: "Old Mill", address: "1 Race Street" }))
@@ -46,7 +46,7 @@ test "a manager can't tell that another's building exists" with scenarios {
 test "a dispatcher can't tell the number of someone who is away" with scenarios {
   set_time_limit(5m)
   two_worlds.run(play, worlds => {
-    (ann, (dee, _)) = (joined("ann"), invited("dee", :dispatcher))
+    (ann, dee) = (invited("ann"), invited("dee", :dispatcher))
     id = add_building(ann, "Old Mill")
     zoe = ann.send(Server.keyholders.add(id, details_of("Zoe")))
     ann.send(Server.absences.add(id, zoe, trip(1, 5)))
@@ -64,7 +64,7 @@ test "a dispatcher can't tell the number of someone who is away" with scenarios 
 test "only a supervisor can tell what someone's email address is" with scenarios {
   set_time_limit(5m)
   two_worlds.run(play, worlds => {
-    (admin, (bo, _)) = (signed_in("admin"), invited("bo"))
+    (admin, bo) = (signed_in("admin"), invited("bo"))
     _ = worlds.secretly_either(
       owner: admin,
       outsiders: [bo, anonymous()],
@@ -116,10 +116,10 @@ const not_for_dispatchers = """
 // This is called for each of two users, on one server. If the test can't make an export work, it
 // prints a line to add here, and a release waits for that.
 fn set_up_users(name: Str) -> Customer {
-  (user, signed_out, admin) = (joined(name), joined("old-{name}"), signed_in("admin"))
+  (user, signed_out, admin) = (invited(name), invited("old-{name}"), signed_in("admin"))
   expect signed_out.post("/_calls/sign_out", "").status() == 204
-  ((dispatcher, _), (leaver, leaver_id)) =
-    (invited("desk-{name}", :dispatcher), invited("left-{name}", :dispatcher))
+  (dispatcher, (leaver, leaver_id)) =
+    (invited("desk-{name}", :dispatcher), invited_with_id("left-{name}", :dispatcher))
   set_up_building(user, dispatcher, name)
   Customer {
     people: [user],

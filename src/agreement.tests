@@ -8,7 +8,6 @@ import ../share/trips { Trip }
 import ../share/wall_clock { Minute, Weekday }
 import ../share/wording { day_and_clock_text, duration_text, span_text }
 import ./absences
-import ./account { joined, signed_in }
 import ./availability { Absence, Status }
 import ./buildings { add_building }
 import ./center
@@ -17,6 +16,7 @@ import ./dispatch { CallSheet, Contact, Relief }
 import ./extra_hours { Booking }
 import ./flag { Problem }
 import ./flags { Dialed, Report }
+import ./helpers/accounts { invited, signed_in }
 import ./keyholder { Details }
 import ./keyholders { Listed, details_of }
 import ./main { play }
@@ -126,7 +126,7 @@ test "after any run of changes, in any zone, every screen agrees with a plain mo
 fn Run.new(center: Center) -> Run {
   utc = center.turn_in_utc() - 60
   set_clock(utc)
-  (manager, desk) = (joined("ann"), signed_in("admin"))
+  (manager, desk) = (invited("ann"), signed_in("admin"))
   if center.zone is some(zone) {
     _ = desk.send(Server.center.set_zone(Edit.of(none, Text(zone))))
   }

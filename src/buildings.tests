@@ -1,9 +1,8 @@
 import test_tabs { css }
 import server/scenarios { TestClient, anonymous, wait }
-import ./account { joined, signed_in }
+import ./helpers/accounts { invited, signed_in }
 import ./main { play }
 import ./outlook
-import ./people { invited }
 
 with scenarios
 
@@ -13,7 +12,7 @@ pub fn add_building(manager: TestClient, name: Str, address: Str = "1 Race Stree
 
 test "a manager adds, renames and removes a building" with test_tabs {
   play(() => {
-    tab = joined("ann").open_tab("/")
+    tab = invited("ann").open_tab("/")
     tab.click("Add a building")
     tab.type("Building name", "Old Mill")
     tab.type("Address", " ")
@@ -38,7 +37,7 @@ test "a manager adds, renames and removes a building" with test_tabs {
 
 test "another manager's building looks just like one that doesn't exist" {
   play(() => {
-    (ann, bo) = (joined("ann"), joined("bo"))
+    (ann, bo) = (invited("ann"), invited("bo"))
     mill = ann.send(Server.buildings.one(add_building(ann, "Old Mill")))
     expect bo.send(Server.outlook.summaries()).is_empty()
     for id in [copy mill.id, "no-such-id"] {
@@ -53,7 +52,7 @@ test "another manager's building looks just like one that doesn't exist" {
 
 test "a building can't be edited or removed from a screen that's behind" {
   play(() => {
-    ann = joined("ann")
+    ann = invited("ann")
     seen = ann.send(Server.buildings.one(add_building(ann, "Old Mill")))
     renaming = Edit.of(seen.premises, Premises { ..seen.premises, name: "New Mill" })
     _ = ann.send(Server.buildings.update(seen.id, renaming))
@@ -66,14 +65,14 @@ test "a building can't be edited or removed from a screen that's behind" {
 
 test "a dispatcher can't add a building" {
   play(() => {
-    (dee, _) = invited("dee", each(:dispatcher, :supervisor))
+    dee = invited("dee", each(:dispatcher, :supervisor))
     expect add_building(dee, "Old Mill") fails e and e.kind is :forbidden
   })
 }
 
 test "a list is due for a check after 90 days, until its manager says it's right" with test_tabs {
   play(() => {
-    id = add_building(joined("ann"), "Old Mill")
+    id = add_building(invited("ann"), "Old Mill")
     wait(24h * 89)
     expect not signed_in("ann").send(Server.buildings.last_check(id)).is_due
     wait(24h)

@@ -2,16 +2,15 @@ import test_tabs { css }
 import time
 import server/scenarios { wait }
 import ../share/wall_clock { march }
-import ./account { joined, signed_in }
+import ./helpers/accounts { invited, signed_in }
 import ./main { play }
-import ./people { invited }
 
 with scenarios
 
 test "everyone's clock follows the zone that a supervisor chooses, and keeps moving"
     with test_tabs {
   play(() => {
-    (ann, office) = (joined("ann").open_tab("/"), signed_in("admin").open_tab("/"))
+    (ann, office) = (invited("ann").open_tab("/"), signed_in("admin").open_tab("/"))
     expect ann.has_text(css(".alert"), "Times are in UTC")
     office.click("Choose the time zone")
     office.type("Time zone", "new york")
@@ -25,7 +24,7 @@ test "everyone's clock follows the zone that a supervisor chooses, and keeps mov
 
 test "only a supervisor chooses the zone, and only a real one" {
   play(() => {
-    (ann, _) = invited("ann", each(:manager, :dispatcher))
+    ann = invited("ann", each(:manager, :dispatcher))
     expect ann.send(Server.center.set_zone(Edit.of(none, "Asia/Tokyo"))) fails e
       and e.kind is :forbidden
     expect signed_in("admin").send(Server.center.set_zone(Edit.of(none, "Mars/Olympus"))) fails e

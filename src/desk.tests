@@ -1,9 +1,9 @@
 // Picking a building at the dispatcher's desk.
 import test_tabs { BrowserTab, css }
 import server/scenarios { main_host, wait }
+import ./dispatch
 import ./main { play }
 import ./town { open_town }
-import ./dispatch
 
 with scenarios
 

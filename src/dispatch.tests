@@ -2,14 +2,13 @@ import calls
 import test_tabs { BrowserTab, css }
 import server/scenarios { wait }
 import ./absences { trip }
-import ./account { joined }
 import ./buildings { add_building }
-import ./main { play }
-import ./outlook { add_mill }
-import ./people { invited }
 import ./flags { Dialed, flag_zoe }
+import ./helpers/accounts { invited }
 import ./keyholder { Details }
 import ./keyholders { details_of }
+import ./main { play }
+import ./outlook { add_mill }
 
 with scenarios
 
@@ -17,10 +16,10 @@ pub fn calls_listed(tab: BrowserTab) -> List<Text> { tab.texts(css("ol .person s
 
 test "a dispatcher finds a building among every manager's" with test_tabs {
   play(() => {
-    tab = invited("dee", :dispatcher).0.open_tab("/")
+    tab = invited("dee", :dispatcher).open_tab("/")
     expect tab.is_visible("No manager has added a building yet.")
-    mill = add_mill(joined("ann"))
-    _ = add_building(joined("bo"), "Café Millefeuille", "9 Yard Lane")
+    mill = add_mill(invited("ann"))
+    _ = add_building(invited("bo"), "Café Millefeuille", "9 Yard Lane")
     wait(5s)
     expect tab.texts(css(".place"))
       == ["Café Millefeuille 9 Yard Lane Nobody", "Old Mill 1 Race Street 1 to call"]
@@ -41,10 +40,10 @@ test "a dispatcher finds a building among every manager's" with test_tabs {
 
 test "a dispatcher finds a building without knowing how its manager punctuated it" with test_tabs {
   play(() => {
-    ann = joined("ann")
+    ann = invited("ann")
     _ = add_building(ann, "St Mary’s School", "5 N Main St")
     _ = add_building(ann, "Co-op", "9 Yard Lane")
-    tab = invited("dee", :dispatcher).0.open_tab("/dispatch")
+    tab = invited("dee", :dispatcher).open_tab("/dispatch")
     for typed in ["St. Mary's", "st marys", "5 N. Main St.", "school, main"] {
       tab.type("Find a building", typed)
       expect tab.texts(css(".place strong")) == ["St Mary’s School"]
@@ -58,8 +57,8 @@ test "a dispatcher finds a building without knowing how its manager punctuated i
 test "Enter doesn't open a building whose address only contains the one that's typed"
     with test_tabs {
   play(() => {
-    id = add_building(joined("ann"), "Depot", "21 Grace Street")
-    tab = invited("dee", :dispatcher).0.open_tab("/dispatch")
+    id = add_building(invited("ann"), "Depot", "21 Grace Street")
+    tab = invited("dee", :dispatcher).open_tab("/dispatch")
     for typed in ["1 Grace Street", "2 Grace Street", "21 Race Street"] {
       tab.type("Find a building", typed)
       tab.press("enter")
@@ -74,7 +73,7 @@ test "Enter doesn't open a building whose address only contains the one that's t
 
 test "an open sheet follows the clock, the manager's order and time away" with test_tabs {
   play(() => {
-    (ann, (dee, _)) = (joined("ann"), invited("dee", :dispatcher))
+    (ann, dee) = (invited("ann"), invited("dee", :dispatcher))
     mill = add_mill(ann)
     wait(8h + 59m)
     tab = dee.open_tab("/dispatch/{mill.id}")
@@ -96,12 +95,12 @@ test "an open sheet follows the clock, the manager's order and time away" with t
 
 test "a sheet has the directions, each note, and numbers that can be dialed" with test_tabs {
   play(() => {
-    ann = joined("ann")
+    ann = invited("ann")
     premises = Premises { name: "Depot", address: "9 Yard Lane", directions: "Use the north gate." }
     id = ann.send(Server.buildings.add(premises))
     porter = Details { ..details_of("Bea", "+1 (217) 555-0142"), note: "Night porter" }
     for details in [porter, details_of("Cy")] { _ = ann.send(Server.keyholders.add(id, details)) }
-    tab = invited("dee", :dispatcher).0.open_tab("/dispatch/{id}")
+    tab = invited("dee", :dispatcher).open_tab("/dispatch/{id}")
     expect tab.texts(css(".directions")) == ["Use the north gate."]
     expect tab.texts(css("ol .person")) == ["Bea Night porter", "Cy"]
     expect tab.attribute("+1 (217) 555-0142", "href") == "tel:+12175550142"
@@ -111,7 +110,7 @@ test "a sheet has the directions, each note, and numbers that can be dialed" wit
 
 test "a number that's written for callers abroad dials the person whom it's for" with test_tabs {
   play(() => {
-    ann = joined("ann")
+    ann = invited("ann")
     id = add_building(ann, "Depot")
     links = [
       ("+44 (0) 7700 900 123", "tel:+447700900123"),
@@ -122,25 +121,25 @@ test "a number that's written for callers abroad dials the person whom it's for"
       _ = ann.send(Server.keyholders.add(id, details_of("Bea", phone)))
     }
 
-    tab = invited("dee", :dispatcher).0.open_tab("/dispatch/{id}")
+    tab = invited("dee", :dispatcher).open_tab("/dispatch/{id}")
     for (phone, link) in links { expect tab.attribute(phone, "href") == link }
   })
 }
 
 test "someone who is away for the whole two weeks isn't said to be next" with test_tabs {
   play(() => {
-    ann = joined("ann")
+    ann = invited("ann")
     id = add_building(ann, "Depot")
     bea = ann.send(Server.keyholders.add(id, details_of("Bea")))
     ann.send(Server.absences.add(id, bea, trip(1, 31)))
-    tab = invited("dee", :dispatcher).0.open_tab("/dispatch/{id}")
+    tab = invited("dee", :dispatcher).open_tab("/dispatch/{id}")
     expect tab.texts(css(".relief")) == ["Nobody is due in the coming two weeks."]
   })
 }
 
 test "the calling order goes by the center's clock, and has nobody else's number" {
   play(() => {
-    (mill, (sue, _)) = (add_mill(joined("ann")), invited("sue", :supervisor))
+    (mill, sue) = (add_mill(invited("ann")), invited("sue", :supervisor))
 
     // It's 03:00 there.
     _ = sue.send(Server.center.set_zone(calls.Edit.of(none, "America/Chicago")))
@@ -153,7 +152,7 @@ test "the calling order goes by the center's clock, and has nobody else's number
 
 test "a manager can't use the dispatcher's desk, even for their own building" {
   play(() => {
-    ann = joined("ann")
+    ann = invited("ann")
     mill = add_mill(ann)
     expect ann.send(Server.dispatch.directory()) fails e
       and e.message == "Only a dispatcher can do that."
@@ -163,7 +162,7 @@ test "a manager can't use the dispatcher's desk, even for their own building" {
 
 test "a sheet that can't be kept up to date says so" with test_tabs {
   play(() => {
-    tab = invited("dee", :dispatcher).0.open_tab("/dispatch/{add_mill(joined("ann")).id}")
+    tab = invited("dee", :dispatcher).open_tab("/dispatch/{add_mill(invited("ann")).id}")
     tab.set_network(:offline)
     wait(1m)
     expect tab.has_text(css("body"), "couldn't be brought up to date")
@@ -173,7 +172,7 @@ test "a sheet that can't be kept up to date says so" with test_tabs {
 
 test "a flagged building's screens fit on a phone" with test_tabs {
   play(() => {
-    (ann, (dee, _)) = (joined("ann"), invited("dee", :dispatcher))
+    (ann, dee) = (invited("ann"), invited("dee", :dispatcher))
     mill = add_mill(ann)
     _ = ann.send(Server.keyholders.add(mill.id, details_of("Bea", "+44 (0) 7700 900 123")))
     dee.send(flag_zoe(mill))
@@ -186,8 +185,8 @@ test "a flagged building's screens fit on a phone" with test_tabs {
 
 test "the form for flagging opens in the center of the window" with test_tabs {
   play(() => {
-    mill = add_mill(joined("ann"))
-    tab = invited("dee", :dispatcher).0.open_tab("/dispatch/{mill.id}")
+    mill = add_mill(invited("ann"))
+    tab = invited("dee", :dispatcher).open_tab("/dispatch/{mill.id}")
     tab.click("Flag Zoe's number as wrong")
     for (width, height) in [(1280, 800), (360, 800)] {
       tab.resize(width, height)
@@ -201,7 +200,7 @@ test "the form for flagging opens in the center of the window" with test_tabs {
 
 test "a phone shows all of a flag's line, with its note" with test_tabs {
   play(() => {
-    (mill, (dee, _)) = (add_mill(joined("ann")), invited("dee", :dispatcher))
+    (mill, dee) = (add_mill(invited("ann")), invited("dee", :dispatcher))
     note = each("A pizza shop answered, and has never heard of her.", "x".repeat(200))
     dialed = calls.Seen.of(Dialed { keyholder_id: mill.zoe, phone: "555-0101" })
     dee.send(Server.flags.raise(mill.id, dialed, :someone_else, note))

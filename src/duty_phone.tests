@@ -11,11 +11,11 @@ import ./cover { Gap }
 import ./dispatch { CallSheet, Relief, calls_listed }
 import ./flag { Problem }
 import ./flags { Delay, Dialed }
+import ./helpers/accounts { invited, invited_with_id }
 import ./history
 import ./keyholders { Listed, details_of }
 import ./main { play }
 import ./outlook
-import ./people { invited }
 import ./watch_list
 import ./zones { set_clock }
 
@@ -27,7 +27,7 @@ pub data Mill { id: Text, ann: TestClient, ann_id: Text, dee: TestClient, zoe: L
 // Zoe has the nights and Al the days, on one phone. It's Monday, January 11.
 pub fn open_mill(clock: Str = "20:00") -> Mill {
   set_clock("2027-01-11T{clock}:00Z")
-  ((ann, ann_id), (dee, _)) = (invited("ann"), invited("dee", :dispatcher))
+  ((ann, ann_id), dee) = (invited_with_id("ann"), invited("dee", :dispatcher))
   id = add_building(ann, "The Mill")
   people = [
     details_of("Zoe", "217-555-0142", [hours(Weekday.all, "18:00", "06:00")]),
@@ -155,7 +155,7 @@ test "someone under two flags stays out until neither holds" {
 test "a report of a dead number counts after another reason, and only once" {
   (first, flags) = each((Problem.someone_else, 2), (:not_in_service, 1))
   play(() => {
-    (mill, (eve, _)) = (open_mill(), invited("eve", :dispatcher))
+    (mill, eve) = (open_mill(), invited("eve", :dispatcher))
     since = checkpoint()
     mill.flag(mill.zoe, first)
     eve.send(mill.flagging(mill.zoe, :not_in_service))
@@ -169,7 +169,7 @@ test "three reports at once leave one flag on the dead number, and one mail for 
   delays_ms: [Delay; 3],
 ) {
   play(() => {
-    (mill, (eve, _)) = (open_mill(), invited("eve", :dispatcher))
+    (mill, eve) = (open_mill(), invited("eve", :dispatcher))
     since = checkpoint()
     reports = [
       mill.flagging(mill.zoe, :someone_else),

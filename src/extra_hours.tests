@@ -5,13 +5,13 @@ import test_tabs { BrowserTab, css }
 import server/scenarios { checkpoint, kill, start, wait }
 import ../share/wall_clock { at }
 import ./buildings { add_building }
+import ./dispatch
+import ./helpers/accounts { invited }
 import ./keyholders { details_of }
 import ./main { play }
-import ./people { invited }
+import ./outlook { gaps_listed }
 import ./roles { Role }
 import ./zoe_away { Mill, five_gaps, go_to, january, january_date, open_mill }
-import ./outlook { gaps_listed }
-import ./dispatch
 
 with scenarios
 
@@ -124,7 +124,7 @@ test "nobody but the manager adds or cancels extra hours, and only for that buil
       (:supervisor, :forbidden),
     )
     mill = open_mill()
-    (bo, _) = invited("bo", role)
+    bo = invited("bo", role)
     give(mill, mill.rae, 13, "00:00", 13, "06:00")
     (had, history) = (mill.row(mill.rae).extra_hours, mill.history())
     more = booking(mill.rae, 15, "18:00", 16, "00:00")

@@ -1,17 +1,16 @@
 import server/rules
 import server/saved_state
 import server/scenarios { checkpoint, kill, run_command, send_sigterm, start, wait }
-import ./account { joined }
 import ./flags { flag_zoe }
+import ./helpers/accounts { invited }
 import ./main { play, play_beside }
 import ./outlook { add_mill }
-import ./people { invited }
 
 with scenarios
 
 test "the manager gets one mail for a flag, which has a link and no number" {
   play(() => {
-    (mill, (dee, _)) = (add_mill(joined("ann")), invited("dee", :dispatcher))
+    (mill, dee) = (add_mill(invited("ann")), invited("dee", :dispatcher))
     since = checkpoint()
     for _ in 0..2 { dee.send(flag_zoe(mill)) }
     wait(1m)
@@ -25,7 +24,7 @@ test "the manager gets one mail for a flag, which has a link and no number" {
 
 test "the mail still goes if the server is killed just after the flag" {
   play(() => {
-    (mill, (dee, _)) = (add_mill(joined("ann")), invited("dee", :dispatcher))
+    (mill, dee) = (add_mill(invited("ann")), invited("dee", :dispatcher))
     since = checkpoint()
     dee.send(flag_zoe(mill))
     kill()
@@ -54,7 +53,7 @@ fn queue_as_earlier(_program: Str) -> u8 {
 
 test "a mail that an earlier release left waiting is sent" {
   play_beside(queue_as_earlier, () => {
-    mill = add_mill(joined("ann"))
+    mill = add_mill(invited("ann"))
     send_sigterm()
     expect run_command("", program: "earlier").exit_code == 0
     since = checkpoint()

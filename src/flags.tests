@@ -2,14 +2,13 @@ import sim
 import tasks
 import test_tabs { css }
 import server/scenarios { TestClient, kill, start, wait }
-import ./account { joined }
 import ./buildings
 import ./dispatch { calls_listed }
+import ./helpers/accounts { invited }
 import ./history
 import ./keyholders { details_of, listed }
 import ./main { play }
 import ./outlook { Mill, add_mill, gaps_listed }
-import ./people { invited }
 import ./town { open_town }
 
 with scenarios
@@ -38,7 +37,7 @@ fn edit_zoe(manager: TestClient, mill: Mill, name: Str, phone: Str) {
 
 test "only another number lifts a flag, and the wrong one brings it back" {
   play(() => {
-    (ann, (dee, _)) = (joined("ann"), invited("dee", :dispatcher))
+    (ann, dee) = (invited("ann"), invited("dee", :dispatcher))
     mill = add_mill(ann)
     dee.send(flag_zoe(mill, each(:not_in_service, :someone_else)))
     kill()
@@ -54,7 +53,7 @@ test "only another number lifts a flag, and the wrong one brings it back" {
 
 test "a flag follows someone who is added again, and spares whoever really has the number" {
   play(() => {
-    (ann, (dee, _)) = (joined("ann"), invited("dee", :dispatcher))
+    (ann, dee) = (invited("ann"), invited("dee", :dispatcher))
     mill = add_mill(ann)
     dee.send(flag_zoe(mill, :someone_else))
     ann.send(Server.keyholders.remove(mill.id, Seen.of(listed(ann, mill.id, "Zoe"))))
@@ -74,7 +73,7 @@ fn add_again(manager: TestClient, mill: Mill, name: Str, new_name: Str) -> Mill 
 
 test "a flag outlasts any run of renaming someone and adding them again, until it's taken back" {
   play(() => {
-    (ann, (dee, _)) = (joined("ann"), invited("dee", :dispatcher))
+    (ann, dee) = (invited("ann"), invited("dee", :dispatcher))
     var mill = add_mill(ann), name: Text = "Zoe"
     dee.send(flag_zoe(mill, each(:not_in_service, :someone_else)))
     for step in 0..3 {
@@ -97,7 +96,7 @@ test "a flag outlasts any run of renaming someone and adding them again, until i
 
 test "a flagged person can have 20 names, and can still be corrected after that" {
   play(() => {
-    (ann, (dee, _)) = (joined("ann"), invited("dee", :dispatcher))
+    (ann, dee) = (invited("ann"), invited("dee", :dispatcher))
     mill = add_mill(ann)
     dee.send(flag_zoe(mill, :someone_else))
     for n in 2..=20 { edit_zoe(ann, mill, "Zoe {n}", "555-0101") }
@@ -111,7 +110,7 @@ test "a flagged person can have 20 names, and can still be corrected after that"
 
 test "a flag doesn't spread to someone who took the flagged person's place, with another number" {
   play(() => {
-    (ann, (dee, _)) = (joined("ann"), invited("dee", :dispatcher))
+    (ann, dee) = (invited("ann"), invited("dee", :dispatcher))
     mill = add_mill(ann)
     dee.send(flag_zoe(mill, :someone_else))
     edit_zoe(ann, mill, "Bea", "555-0199")
@@ -122,7 +121,7 @@ test "a flag doesn't spread to someone who took the flagged person's place, with
 
 test "a flag knows a name that's pasted in with another kind of space or accent" {
   play(() => {
-    (ann, (dee, _)) = (joined("ann"), invited("dee", :dispatcher))
+    (ann, dee) = (invited("ann"), invited("dee", :dispatcher))
     mill = add_mill(ann)
     edit_zoe(ann, mill, "Zoë", "555-0101")
     dee.send(flag_zoe(mill, :someone_else))
@@ -150,7 +149,7 @@ test "a flag knows a name however it's spaced, and not one that's spelled differ
 
 test "a manager who is sure of an earlier flagged number is told how to get it back" {
   play(() => {
-    (ann, (dee, _)) = (joined("ann"), invited("dee", :dispatcher))
+    (ann, dee) = (invited("ann"), invited("dee", :dispatcher))
     mill = add_mill(ann)
     dee.send(flag_zoe(mill))
     edit_zoe(ann, mill, "Zoe", "555-0199")
@@ -169,7 +168,7 @@ test "a manager who is sure of an earlier flagged number is told how to get it b
 
 test "a flag that arrives after a correction doesn't land on the new number" {
   play(() => {
-    (ann, (dee, _)) = (joined("ann"), invited("dee", :dispatcher))
+    (ann, dee) = (invited("ann"), invited("dee", :dispatcher))
     mill = add_mill(ann)
     edit_zoe(ann, mill, "Zoe", "555-0199")
     expect dee.send(flag_zoe(mill)) fails e and e.message.contains("has just changed that number")
@@ -204,8 +203,8 @@ test "the flags that come before a correction are taken, in each of the six orde
 // Two dispatchers flag Zoe's number and the manager corrects it, each after their own delay. This
 // checks all that has to hold in any order, and returns whether each flag was taken.
 fn race_flags_and_correction(delays_ms: [Int]) -> List<Bool> {
-  ann = joined("ann")
-  desks = ["dee", "eve"].map(name => invited(name, :dispatcher).0)
+  ann = invited("ann")
+  desks = ["dee", "eve"].map(name => invited(name, :dispatcher))
   mill = add_mill(ann)
   correction = Server.flags.correct(mill.id, mill.zoe, Edit.of("555-0101", "555-0199"))
   replies = simulate(only: [], () => tasks.map_index(3, i => {
@@ -233,8 +232,7 @@ fn race_flags_and_correction(delays_ms: [Int]) -> List<Bool> {
 
 test "a number that's flagged twice has one flag, and a late taking back spares a newer one" {
   play(() => {
-    (ann, (dee, _), (eve, _)) =
-      (joined("ann"), invited("dee", :dispatcher), invited("eve", :supervisor))
+    (ann, dee, eve) = (invited("ann"), invited("dee", :dispatcher), invited("eve", :supervisor))
     mill = add_mill(ann)
     for dispatcher in [copy dee, copy eve] { dispatcher.send(flag_zoe(mill)) }
     taking_back =
@@ -249,7 +247,7 @@ test "a number that's flagged twice has one flag, and a late taking back spares 
 
 test "a manager can't flag or take back, and a dispatcher can't correct" {
   play(() => {
-    (ann, (dee, _)) = (joined("ann"), invited("dee", each(:dispatcher, :supervisor)))
+    (ann, dee) = (invited("ann"), invited("dee", each(:dispatcher, :supervisor)))
     mill = add_mill(ann)
     expect ann.send(flag_zoe(mill)) fails e and e.kind is :forbidden
     dee.send(flag_zoe(mill))
@@ -262,7 +260,7 @@ test "a manager can't flag or take back, and a dispatcher can't correct" {
 
 test "a flag is saved once, with its line of history, even if the server crashes or its disk fails" {
   play(() => {
-    (ann, (dee, _)) = (joined("ann"), invited("dee", :dispatcher))
+    (ann, dee) = (invited("ann"), invited("dee", :dispatcher))
     mill = add_mill(ann)
     same_call = dee.with_header("idempotency-key", "k1")
     _ = simulate(() => same_call.post_call(flag_zoe(mill)))
@@ -275,7 +273,7 @@ test "a flag is saved once, with its line of history, even if the server crashes
 
 test "a building that's removed leaves the dispatcher's desk, flags and all" {
   play(() => {
-    (ann, (dee, _)) = (joined("ann"), invited("dee", :dispatcher))
+    (ann, dee) = (invited("ann"), invited("dee", :dispatcher))
     mill = add_mill(ann)
     dee.send(flag_zoe(mill, each(:not_in_service, :someone_else)))
     edit_zoe(ann, mill, "Zoe Quinn", "555-0101")
@@ -289,7 +287,7 @@ test "a building that's removed leaves the dispatcher's desk, flags and all" {
 
 test "a flag opens a gap on the manager's page, until they correct the number" with test_tabs {
   play(() => {
-    (ann, (dee, _)) = (joined("ann"), invited("dee", :dispatcher))
+    (ann, dee) = (invited("ann"), invited("dee", :dispatcher))
     mill = add_mill(ann)
     (page, desk) = (ann.open_tab("/buildings/{mill.id}"), dee.open_tab("/dispatch/{mill.id}"))
     expect page.count(css(".bar.gap")) == 2
@@ -322,7 +320,7 @@ test "a flag opens a gap on the manager's page, until they correct the number" w
 
 test "a dispatcher flags over a bad line, and then takes it back" with test_tabs {
   play(() => {
-    desk = invited("dee", :dispatcher).0.open_tab("/dispatch/{add_mill(joined("ann")).id}")
+    desk = invited("dee", :dispatcher).open_tab("/dispatch/{add_mill(invited("ann")).id}")
     desk.click("Flag Zoe's number as wrong")
     desk.set_network(each(:lost_request(1), :lost_reply(1)))
     desk.click("Flag this number")
@@ -336,9 +334,9 @@ test "a dispatcher flags over a bad line, and then takes it back" with test_tabs
 
 test "a dispatcher is told if the number changes while they're flagging it" with test_tabs {
   play(() => {
-    ann = joined("ann")
+    ann = invited("ann")
     mill = add_mill(ann)
-    desk = invited("dee", :dispatcher).0.open_tab("/dispatch/{mill.id}")
+    desk = invited("dee", :dispatcher).open_tab("/dispatch/{mill.id}")
     desk.click("Flag Zoe's number as wrong")
     edit_zoe(ann, mill, "Zoe", "555-0199")
     wait(2s)
@@ -352,7 +350,7 @@ test "a dispatcher is told if the number changes while they're flagging it" with
 
 test "a number that changed during the call isn't flagged by the first press" with test_tabs {
   play(() => {
-    (ann, (dee, _)) = (joined("ann"), invited("dee", :dispatcher))
+    (ann, dee) = (invited("ann"), invited("dee", :dispatcher))
     mill = add_mill(ann)
     desk = dee.open_tab("/dispatch/{mill.id}")
     edit_zoe(ann, mill, "Zoe", "555-0199")
@@ -368,9 +366,9 @@ test "a number that changed during the call isn't flagged by the first press" wi
 
 test "a flag can still be sent after that person's hours have ended" with test_tabs {
   play(() => {
-    mill = add_mill(joined("ann"))
+    mill = add_mill(invited("ann"))
     wait(10h + 59m)
-    desk = invited("dee", :dispatcher).0.open_tab("/dispatch/{mill.id}")
+    desk = invited("dee", :dispatcher).open_tab("/dispatch/{mill.id}")
     desk.click("Flag Zoe's number as wrong")
     wait(80s)
     desk.click("Flag this number")

@@ -6,10 +6,10 @@ import server/scenarios { TestClient, move_clock, stored_rows }
 import ../share/trips { Trip }
 import ../share/wall_clock { at, march_date }
 import ./absences { trip }
-import ./account { joined, signed_in }
 import ./buildings { add_building }
 import ./extra_hours { Booking }
 import ./flags { Dialed }
+import ./helpers/accounts { invited, signed_in }
 import ./keyholder { Details }
 import ./keyholders { Listed, details_of }
 import ./main { play }
@@ -51,7 +51,7 @@ test "whatever changes a manager keeps repeating, the building's rows stop growi
 test "however often its manager is told, the building's rows don't grow" {
   play(() => {
     desk = signed_in("admin")
-    telling = Server.notices.tell_manager(add_building(joined("ann"), "Old Mill"))
+    telling = Server.notices.tell_manager(add_building(invited("ann"), "Old Mill"))
     desk.send(telling)
     once = bytes_saved()
     for _ in 0..10 {
@@ -70,7 +70,7 @@ fn bytes_saved() -> Int {
 }
 
 fn Run.new() -> Run {
-  (manager, desk) = (joined("ann"), signed_in("admin"))
+  (manager, desk) = (invited("ann"), signed_in("admin"))
   id = add_building(manager, "Old Mill")
   people = ["Zoe", "Al"].map(name => {
     details = details_of(name)

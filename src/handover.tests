@@ -1,16 +1,16 @@
 import test_tabs { css }
 import server/scenarios { wait }
-import ./account { signed_in }
+import ./helpers/accounts { invited, invited_with_id, signed_in }
 import ./main { play }
 import ./outlook { add_mill }
-import ./people { invited }
+import ./people
 
 with scenarios
 
 test "a building that's handed over leaves one manager's screen, and comes to the other's"
     with test_tabs {
   play(() => {
-    ((ann, _), (bo, _)) = (invited("ann"), invited("bo"))
+    (ann, bo) = (invited("ann"), invited("bo"))
     mill = add_mill(ann)
     (anns_page, office) =
       (ann.open_tab("/buildings/{mill.id}"), signed_in("admin").open_tab("/tonight"))
@@ -29,8 +29,9 @@ test "a building that's handed over leaves one manager's screen, and comes to th
 test "only a supervisor hands over, only to an active manager, and only as they saw it"
     with test_tabs {
   play(() => {
-    ((ann, ann_id), (bo, bo_id), (_, cy_id)) = (invited("ann"), invited("bo"), invited("cy"))
-    ((dee, dee_id), supervisor) = (invited("dee", :dispatcher), signed_in("admin"))
+    ((ann, ann_id), (bo, bo_id), (_, cy_id)) =
+      (invited_with_id("ann"), invited_with_id("bo"), invited_with_id("cy"))
+    ((dee, dee_id), supervisor) = (invited_with_id("dee", :dispatcher), signed_in("admin"))
     seen = Seen.of(Charge { building_id: add_mill(ann).id, manager_id: ann_id })
     expect not dee.open_tab("/tonight").is_visible("Hand over Old Mill")
     for client in [ann, bo, dee] {

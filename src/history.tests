@@ -2,19 +2,18 @@ import calls { Edit, Seen }
 import test_tabs { css }
 import server/scenarios
 import ./absences { trip }
-import ./account { joined }
 import ./buildings { add_building }
 import ./flags { flag_zoe }
+import ./helpers/accounts { invited }
 import ./keyholders { details_of, listed }
 import ./main { play }
 import ./outlook { add_mill }
-import ./people { invited }
 
 with scenarios
 
 test "the history says who did what, newest first" with test_tabs {
   play(() => {
-    (ann, (dee, _)) = (joined("ann"), invited("dee", :dispatcher))
+    (ann, dee) = (invited("ann"), invited("dee", :dispatcher))
     mill = add_mill(ann)
     dee.send(flag_zoe(mill))
     _ = ann.send(Server.flags.correct(mill.id, mill.zoe, Edit.of("555-0101", "555-0199")))
@@ -47,7 +46,7 @@ test "the history says who did what, newest first" with test_tabs {
 
 test "the second page of history starts where the first one ends" with test_tabs {
   play(() => {
-    ann = joined("ann")
+    ann = invited("ann")
     id = add_building(ann, "Depot")
     for i in 0..30 { _ = ann.send(Server.keyholders.add(id, details_of("K{i}"))) }
     tab = ann.open_tab("/buildings/{id}/history")

@@ -1,8 +1,8 @@
 // What a mouse can find out on the page, the keyboard can too. Add each new screen here.
 import test_tabs { css }
 import server/scenarios { TestClient }
-import ./account { joined, signed_in }
 import ./flags { flag_zoe }
+import ./helpers/accounts { invited, signed_in }
 import ./main { play }
 import ./outlook { add_mill }
 
@@ -10,7 +10,7 @@ with scenarios
 
 test "no screen has a tip that only a mouse can reach" with test_tabs {
   play(() => {
-    (ann, desk) = (joined("ann"), signed_in("admin"))
+    (ann, desk) = (invited("ann"), signed_in("admin"))
     mill = add_mill(ann)
     desk.send(flag_zoe(mill))
     check_tips(ann, ["/buildings/{mill.id}", "/buildings", "/buildings/{mill.id}/history"])

@@ -2,10 +2,10 @@ import tasks
 import test_tabs { css }
 import server/scenarios { TestClient, kill, start, wait }
 import ../share/shift { Shift, any_time }
-import ./account { joined, signed_in }
 import ./buildings { add_building }
+import ./helpers/accounts { invited, invited_with_id, signed_in }
 import ./main { play }
-import ./people { invited }
+import ./people
 import ./roles
 
 with scenarios
@@ -29,7 +29,7 @@ fn names(manager: TestClient, building_id: Str) -> List<Text> {
 
 test "the calling order is the order of adding, until the manager moves someone" {
   play(() => {
-    ann = joined("ann")
+    ann = invited("ann")
     mill = add_building(ann, "Old Mill")
     ids = ["Zoe", "Al", "Max"].map(name => ann.send(Server.keyholders.add(mill, details_of(name))))
     expect names(ann, mill) == ["Zoe", "Al", "Max"]
@@ -53,7 +53,7 @@ test "nobody but the manager reads or changes a list" {
       (:dispatcher, :forbidden),
       (:supervisor, :forbidden),
     )
-    (ann, (bo, _)) = (joined("ann"), invited("bo", role))
+    (ann, bo) = (invited("ann"), invited("bo", role))
     mill = add_building(ann, "Old Mill")
     id = ann.send(Server.keyholders.add(mill, details_of("Zoe")))
     change = Edit.of(details_of("Zoe"), details_of("Bo"))
@@ -68,7 +68,7 @@ test "nobody but the manager reads or changes a list" {
 
 test "a manager who becomes a dispatcher can no longer change their list" {
   play(() => {
-    (ann, ann_id) = invited("ann")
+    (ann, ann_id) = invited_with_id("ann")
     mill = add_building(ann, "Old Mill")
     signed_in("admin").send(Server.people.set_role(ann_id, :dispatcher))
     expect ann.send(Server.keyholders.add(mill, details_of("Zoe"))) fails e and e.kind is :forbidden
@@ -77,7 +77,7 @@ test "a manager who becomes a dispatcher can no longer change their list" {
 
 test "a keyholder can't be edited or removed from a screen that's behind" {
   play(() => {
-    ann = joined("ann")
+    ann = invited("ann")
     mill = add_building(ann, "Old Mill")
     id = ann.send(Server.keyholders.add(mill, details_of("Zoe")))
     seen = listed(ann, mill, "Zoe")
@@ -92,7 +92,7 @@ test "a keyholder can't be edited or removed from a screen that's behind" {
 
 test "a keyholder is added once, even if that's sent again after the server is killed" {
   play(() => {
-    ann = joined("ann")
+    ann = invited("ann")
     mill = add_building(ann, "Old Mill")
     same_call = ann.with_header("idempotency-key", "k1")
     _ = same_call.send(Server.keyholders.add(mill, details_of("Zoe")))
@@ -105,7 +105,7 @@ test "a keyholder is added once, even if that's sent again after the server is k
 
 test "a list stops at 30, even if more are added at once" {
   play(() => {
-    ann = joined("ann")
+    ann = invited("ann")
     mill = add_building(ann, "Old Mill")
     replies =
       tasks.map_index(33, i => ann.post_call(Server.keyholders.add(mill, details_of("K{i}"))))
@@ -118,7 +118,7 @@ test "a list stops at 30, even if more are added at once" {
 
 test "a manager adds a keyholder, is told of each mistake, and edits their hours" with test_tabs {
   play(() => {
-    ann = joined("ann")
+    ann = invited("ann")
     tab = ann.open_tab("/buildings/{add_building(ann, "Old Mill")}")
     tab.click("Add a keyholder")
     tab.type("Name", "Zoe")
@@ -148,7 +148,7 @@ test "a manager adds a keyholder, is told of each mistake, and edits their hours
 
 test "someone with no weekly hours is a reserve, and isn't cover" with test_tabs {
   play(() => {
-    ann = joined("ann")
+    ann = invited("ann")
     tab = ann.open_tab("/buildings/{add_building(ann, "Old Mill")}")
     tab.click("Add a keyholder")
     tab.type("Name", "Rae")
@@ -172,7 +172,7 @@ test "someone with no weekly hours is a reserve, and isn't cover" with test_tabs
 
 test "a manager reorders the list, and removes someone though the reply is lost" with test_tabs {
   play(() => {
-    ann = joined("ann")
+    ann = invited("ann")
     mill = add_building(ann, "Old Mill")
     for name in ["Zoe", "Al", "Max"] { _ = ann.send(Server.keyholders.add(mill, details_of(name))) }
     tab = ann.open_tab("/buildings/{mill}")

@@ -1,6 +1,6 @@
 // Scenes run the real main on a simulated network, disk and clock. buildings.tests has examples.
 import server/scenarios
-import ./account { joined }  // so that stet eval has it
+import ./helpers/accounts { invited, signed_in }  // so that stet eval has them
 
 // Starts the server and runs a scene. `stet eval` only finds this if it has no other parameter.
 pub fn play(scene: fn()) { play_beside(scenarios.no_other_programs, scene) }

@@ -3,29 +3,18 @@ import calls { Edit, Seen }
 import tasks
 import test_tabs { css }
 import server/scenarios { Checkpoint, TestClient, checkpoint, kill, set_peer, start, wait }
-import ./account { signed_in }
 import ./buildings { add_building }
 import ./dispatch { calls_listed }
 import ./duty_phone { Mill, open_mill }
+import ./flags { Delay }
 import ./handover { Charge }
+import ./helpers/accounts { add_supervisors, invited_with_id, signed_in }
 import ./main { play }
-import ./people { id_of, invited }
+import ./people
 import ./relay { full, gone, listen, next_mail, start_with_own_relay, taken }
 import ./zones { set_clock }
-import ./flags { Delay }
 
 with scenarios
-
-// Sue and Sam are the only active supervisors. Sid is disabled, and Sal has only been invited. This
-// returns Sue.
-pub fn add_supervisors() -> TestClient {
-  [(sue, _), _, (_, sid_id)] =
-    ["sue", "sam", "sid"].map(name => invited(name, :supervisor)) else panic("not three")
-  sue.send(Server.people.invite("sal", "sal@example.com", :supervisor))
-  for id in [sid_id, id_of(sue, "admin")] { sue.send(Server.people.set_disabled(id, true)) }
-  wait(1m)  // for Sal's invitation
-  sue
-}
 
 type Leaving = disabled | made_dispatcher
 
@@ -76,7 +65,7 @@ test "Tonight and the call sheet mark a building for as long as its manager has 
     with test_tabs {
   (leaving, is_handed_over) = (each(Leaving.disabled, Leaving.made_dispatcher), each(false, true))
   play(() => {
-    (mill, (bo, bo_id)) = (open_mill(), invited("bo"))
+    (mill, (bo, bo_id)) = (open_mill(), invited_with_id("bo"))
     sue = add_supervisors()
     yard = add_building(bo, "Yard")
     mill.flag(mill.al, :someone_else)
@@ -111,7 +100,7 @@ test "Tonight and the call sheet mark a building for as long as its manager has 
 
 test "a handover mails the new manager, who then hears of each flag" with test_tabs {
   play(() => {
-    (mill, (bo, bo_id)) = (open_mill(), invited("bo"))
+    (mill, (bo, bo_id)) = (open_mill(), invited_with_id("bo"))
     sue = add_supervisors()
     sue.send(Server.people.set_disabled(mill.ann_id, true))
     mill.flag(mill.zoe, :someone_else)
@@ -139,7 +128,7 @@ test "a handover mails the new manager, who then hears of each flag" with test_t
 test "a handover's mail only speaks of numbers that are still to be corrected" {
   is_corrected = each(false, true)
   play(() => {
-    (mill, (_, bo_id)) = (open_mill(), invited("bo"))
+    (mill, (_, bo_id)) = (open_mill(), invited_with_id("bo"))
     mill.flag(mill.zoe, :not_in_service)
     for person in [copy mill.zoe, copy mill.al] {
       correction = Edit.of(person.details.phone, "217-555-0143")
@@ -163,7 +152,7 @@ test "a handover's mail only speaks of numbers that are still to be corrected" {
 
 test "a handover's mail outlasts an outage and a crash, unless the building has moved on" {
   play(() => {
-    (mill, (_, bo_id), (_, cy_id)) = (open_mill(), invited("bo"), invited("cy"))
+    (mill, (_, bo_id), (_, cy_id)) = (open_mill(), invited_with_id("bo"), invited_with_id("cy"))
     (admin, since) = (signed_in("admin"), checkpoint())
     set_peer("smtp", :down)
     admin.send(handing_over(mill, bo_id))
@@ -181,7 +170,7 @@ test "however a flag and a handover race, the new manager is told of the number"
   delays_ms: [Delay; 2],
 ) {
   play(() => {
-    (mill, (_, bo_id), admin) = (open_mill(), invited("bo"), signed_in("admin"))
+    (mill, (_, bo_id), admin) = (open_mill(), invited_with_id("bo"), signed_in("admin"))
     admin.send(Server.people.set_disabled(mill.ann_id, true))
     since = checkpoint()
     replies = simulate(only: [], () => tasks.map_index(2, i => {

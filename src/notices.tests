@@ -9,16 +9,16 @@ import server/scenarios {
 import ../share/shift { hours }
 import ../share/wall_clock { Weekday, at }
 import ./absences
-import ./account { signed_in }
 import ./buildings { add_building }
 import ./center
 import ./dispatch
 import ./extra_hours { Booking }
 import ./flags { Delay, Dialed }
 import ./handover { Charge }
+import ./helpers/accounts { invited, invited_with_id, signed_in }
 import ./keyholders { details_of }
 import ./main { play }
-import ./people { invited }
+import ./people
 import ./zoe_away { go_to, january_date, whole_days }
 import ./zones { set_clock }
 
@@ -39,8 +39,8 @@ data Mill {
 // It's Monday, January 11, at 20:00.
 fn open_mill() -> Mill {
   go_to(11, "20:00")
-  ((ann, ann_id), (dee, _), (sue, _)) =
-    (invited("ann"), invited("dee", :dispatcher), invited("sue", :supervisor))
+  ((ann, ann_id), dee, sue) =
+    (invited_with_id("ann"), invited("dee", :dispatcher), invited("sue", :supervisor))
   id = add_building(ann, "The Mill")
   ids = [
     details_of("Zoe", "555-0101", [hours(Weekday.all, "22:00", "06:00")]),
@@ -248,7 +248,7 @@ test "with no active manager, a press is refused" {
 
 test "no manager can press, or tell from the refusal that the building exists" {
   play(() => {
-    (mill, (bo, bo_id), (cy, _)) = (open_mill(), invited("bo"), invited("cy"))
+    (mill, (bo, bo_id), cy) = (open_mill(), invited_with_id("bo"), invited("cy"))
     mill.hand_over(mill.ann_id, bo_id)
     for manager in [copy bo, cy] {
       for id in [copy mill.id, "no-such-building"] {
@@ -317,7 +317,7 @@ test "the wait is 12 real hours when the clocks change" {
   )
   play(() => {
     set_clock(pressed)
-    ((ann, _), (sue, _)) = (invited("ann"), invited("sue", :supervisor))
+    (ann, sue) = (invited("ann"), invited("sue", :supervisor))
     _ = sue.send(Server.center.set_zone(Edit.of(none, "America/New_York")))
     telling = Server.notices.tell_manager(add_building(ann, "The School"))
     sue.send(telling)
@@ -331,7 +331,7 @@ test "the wait is 12 real hours when the clocks change" {
 
 test "a handover ends the wait even if it's undone, and a removed building leaves none behind" {
   play(() => {
-    (mill, (_, bo_id)) = (open_mill(), invited("bo"))
+    (mill, (_, bo_id)) = (open_mill(), invited_with_id("bo"))
     _ = mill.tell()
     mill.hand_over(mill.ann_id, bo_id)
     mill.hand_over(bo_id, mill.ann_id)
@@ -363,7 +363,7 @@ test "the mail outlasts an outage and a crash, and says how things stood at the 
 
 test "a waiting mail is dropped at a handover, and the new manager can be told at once" {
   play(() => {
-    (mill, (_, bo_id)) = (open_mill(), invited("bo"))
+    (mill, (_, bo_id)) = (open_mill(), invited_with_id("bo"))
     since = checkpoint()
     set_peer("smtp", :down)
     mill.dee.send(mill.telling())
@@ -441,7 +441,7 @@ test "for 12 hours Tonight says who told the manager and when, in place of the b
 
 test "there's no button without a gap, or until there's an active manager" with test_tabs {
   play(() => {
-    (mill, (_, bo_id)) = (open_mill(), invited("bo"))
+    (mill, (_, bo_id)) = (open_mill(), invited_with_id("bo"))
     desk = mill.dee.open_tab("/tonight")
     mill.sue.send(Server.people.set_disabled(mill.ann_id, true))
     wait(3s)

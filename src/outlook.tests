@@ -3,15 +3,14 @@ import server/scenarios { TestClient, wait }
 import ../share/shift { any_time, hours, weekdays }
 import ../share/wall_clock { Weekday }
 import ./absences { trip }
-import ./account { joined }
 import ./buildings { add_building }
-import ./keyholders { details_of, listed }
+import ./dispatch
 import ./flags { flag_zoe }
+import ./helpers/accounts { invited }
+import ./keyholders { details_of, listed }
 import ./main { play }
-import ./people { invited }
 import ./town { open_town }
 import ./zoe_away { go_to }
-import ./dispatch
 
 with scenarios
 
@@ -38,7 +37,7 @@ fn on_day(day: Str, selector: Str) -> Text { css(".day[aria-label='{day}'] {sele
 
 test "the chart and its list show each gap, and why" with test_tabs {
   play(() => {
-    ann = joined("ann")
+    ann = invited("ann")
     mill = add_mill(ann)
     ann.send(Server.absences.add(mill.id, mill.al, trip(7, 8)))
     tab = ann.open_tab("/buildings/{mill.id}")
@@ -60,7 +59,7 @@ test "the chart and its list show each gap, and why" with test_tabs {
 
 test "the keyboard can find out who is behind each bar, and when" with test_tabs {
   play(() => {
-    ann = joined("ann")
+    ann = invited("ann")
     tab = ann.open_tab("/buildings/{add_mill(ann).id}")
     tab.focus("More about this building")
     for (key, tip) in [
@@ -88,7 +87,7 @@ test "the keyboard can find out who is behind each bar, and when" with test_tabs
 
 test "a long list of gaps is folded until it's asked for" with test_tabs {
   play(() => {
-    ann = joined("ann")
+    ann = invited("ann")
     id = add_building(ann, "Depot")
     days = details_of("Zoe", hours: [hours(Weekday.all, "08:00", "20:00")])
     _ = ann.send(Server.keyholders.add(id, days))
@@ -101,7 +100,7 @@ test "a long list of gaps is folded until it's asked for" with test_tabs {
 
 test "a gap is drawn at its hours" with test_tabs {
   play(() => {
-    ann = joined("ann")
+    ann = invited("ann")
     tab = ann.open_tab("/buildings/{add_mill(ann).id}")
     day = tab.bounding_box(on_day("Sun Mar 7", ".track"))
     gap = tab.bounding_box(on_day("Sun Mar 7", ".gap"))
@@ -112,7 +111,7 @@ test "a gap is drawn at its hours" with test_tabs {
 
 test "an empty list is all gap, until someone is added on another device" with test_tabs {
   play(() => {
-    ann = joined("ann")
+    ann = invited("ann")
     id = add_building(ann, "Depot")
     tab = ann.open_tab("/buildings/{id}")
     expect gaps_listed(tab) == ["From Mon Mar 1, 09:00 327 h · Outside everyone's hours."]
@@ -129,7 +128,7 @@ test "an empty list is all gap, until someone is added on another device" with t
 
 test "a chart that's left open moves on at midnight" with test_tabs {
   play(() => {
-    ann = joined("ann")
+    ann = invited("ann")
     mill = add_mill(ann)
     wait(14h + 59m)
     tab = ann.open_tab("/buildings/{mill.id}")
@@ -161,7 +160,7 @@ test "the first call lasts until someone else is first, and the sheet's until th
 
 test "a manager's first screen sums up each of their buildings" with test_tabs {
   play(() => {
-    (ann, bo) = (joined("ann"), joined("bo"))
+    (ann, bo) = (invited("ann"), invited("bo"))
     mill = add_mill(ann)
     _ = ann.send(Server.keyholders.add(add_building(ann, "annex"), details_of("Bea")))
     _ = add_building(bo, "Depot")
@@ -174,7 +173,7 @@ test "a manager's first screen sums up each of their buildings" with test_tabs {
     sunday = css(".weeks > :nth-child(7) .gap")
     expect (tab.attribute(sunday, "y"), tab.attribute(sunday, "height")) == ("360", "720")
 
-    invited("dee", :dispatcher).0.send(flag_zoe(mill))
+    invited("dee", :dispatcher).send(flag_zoe(mill))
     wait(2s)
     expect tab.texts(css(".verdict"))[1]
       == "Nobody could open up now 141 h without cover in two weeks"

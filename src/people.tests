@@ -1,23 +1,9 @@
-import test_tabs { open_tab }
-import server/scenarios { TestClient, anonymous, checkpoint }
-import ./account { mailed_code, signed_in }
+import test_tabs
+import server/scenarios { anonymous, checkpoint }
+import ./helpers/accounts { id_of, invited_with_id, mailed_code, signed_in }
 import ./main { play }
 import ./people
 import ./reset
-import ./roles { Role }
-
-// Returns someone whom the supervisor has invited, and their account's id.
-pub fn invited(name: Str, role: Role = :manager) -> (TestClient, Text) {
-  (admin, since) = (signed_in("admin"), checkpoint())
-  admin.send(Server.people.invite(name, "{name}@example.com", role))
-  anonymous().send(Server.reset.set_password(mailed_code(name, since), "a-password"))
-  (signed_in(name), id_of(admin, name))
-}
-
-pub fn id_of(staff: TestClient, name: Str) -> Text {
-  everyone = staff.send(Server.people.list())
-  copy (everyone.first_where(it => it.email == "{name}@example.com") else panic("not listed")).id
-}
 
 test "a supervisor invites another, demotes them, and disables them" with scenarios, test_tabs {
   play(() => {
@@ -43,7 +29,8 @@ test "a supervisor invites another, demotes them, and disables them" with scenar
 
 test "nobody but a supervisor invites someone, gives a role or disables an account" with scenarios {
   play(() => {
-    ((ann, ann_id), (_, bo_id)) = (invited("ann", each(:manager, :dispatcher)), invited("bo"))
+    ((ann, ann_id), (_, bo_id)) =
+      (invited_with_id("ann", each(:manager, :dispatcher)), invited_with_id("bo"))
     inviting = Server.people.invite("cy", "cy@example.com", :manager)
     expect ann.send(inviting) fails e and e.kind is :forbidden
     expect ann.send(Server.people.set_role(ann_id, :supervisor)) fails e and e.kind is :forbidden
@@ -53,7 +40,7 @@ test "nobody but a supervisor invites someone, gives a role or disables an accou
 
 test "a supervisor can disable another, even the first, but not themselves" with scenarios {
   play(() => {
-    ((ann, ann_id), first) = (invited("ann", :supervisor), signed_in("admin"))
+    ((ann, ann_id), first) = (invited_with_id("ann", :supervisor), signed_in("admin"))
     ann.send(Server.people.set_disabled(id_of(ann, "admin"), true))
     expect first.send(Server.people.list()) fails e and e.kind is :signed_out
     expect ann.send(Server.people.set_disabled(ann_id, true)) fails e and e.kind is :forbidden

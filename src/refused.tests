@@ -2,20 +2,19 @@
 import calls { Seen }
 import test_tabs { BrowserTab, css }
 import server/scenarios { checkpoint, kill, move_clock, wait }
-import ./flags { Dialed }
-import ./keyholders { listed }
-import ./handover { Charge }
-import ./history
-import ./main { play }
-import ./no_manager { add_supervisors }
-import ./notices
-import ./people { invited }
-import ./relay { Mail, full, listen, next_mail, relay, taken, start_with_own_relay }
-import ./town { open_town }
-import ./zoe_away { go_to, whole_days }
 import ./absences
 import ./dispatch
+import ./flags { Dialed }
+import ./handover { Charge }
+import ./helpers/accounts { add_supervisors, invited_with_id }
+import ./history
+import ./keyholders { listed }
+import ./main { play }
+import ./notices
+import ./relay { Mail, full, listen, next_mail, relay, start_with_own_relay, taken }
+import ./town { open_town }
 import ./watch_list
+import ./zoe_away { go_to, whole_days }
 
 with scenarios
 
@@ -48,7 +47,7 @@ test "if the relay is only down for an hour, the manager gets a flag's mail, and
 
 test "if a handover's mail is refused, each active supervisor is mailed instead" {
   play(() => {
-    (town, (_, bo_id), sue) = (open_town(), invited("bo"), add_supervisors())
+    (town, (_, bo_id), sue) = (open_town(), invited_with_id("bo"), add_supervisors())
     start_with_own_relay()
     seen = Seen.of(Charge { building_id: town.school, manager_id: town.ann_id })
     sue.send(Server.handover.hand_over(seen, bo_id))
@@ -146,7 +145,7 @@ test "whatever the mail and whoever is refused, the manager gets it or else the 
 ) {
   set_time_limit(2m)
   play(() => {
-    (town, (_, bo_id), sue) = (open_town(), invited("bo"), add_supervisors())
+    (town, (_, bo_id), sue) = (open_town(), invited_with_id("bo"), add_supervisors())
     bea = listed(town.ann, town.school, "Bea")
     dialed = Seen.of(Dialed { keyholder_id: bea.id, phone: bea.details.phone })
     town.ann.send(Server.absences.add(town.school, bea.id, whole_days(11, 31)))

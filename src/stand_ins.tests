@@ -5,21 +5,20 @@ import test_tabs { BrowserTab, css }
 import server/scenarios { checkpoint, kill, start, wait }
 import ../share/shift { hours }
 import ../share/wall_clock { Minute, Weekday }
-import ./account { signed_in }
+import ./absences
 import ./buildings { add_building }
 import ./dispatch { Relief }
 import ./extra_hours { give, warnings }
 import ./handover { Charge }
+import ./helpers/accounts { invited, invited_with_id, signed_in }
 import ./keyholders { details_of }
 import ./main { play }
 import ./outlook { gaps_listed }
-import ./people { invited }
 import ./roles { Role }
 import ./watch_list
 import ./zoe_away {
   Mill, five_gaps, go_to, january, open_mill, open_mill_with_nobody_away, whole_days,
 }
-import ./absences
 
 with scenarios
 
@@ -175,7 +174,7 @@ test "nobody but the manager names a stand-in, and not from a screen that's behi
       (:supervisor, :forbidden),
     )
     mill = open_mill()
-    (bo, _) = invited("bo", role)
+    bo = invited("bo", role)
     naming = mill.naming(mill.zoe, mill.rae)
     expect bo.send(naming) fails e and e.kind == kind
     expect bo.send(Server.absences.add(mill.id, mill.al, whole_days(20, 21, mill.rae))) fails e
@@ -242,7 +241,7 @@ test "one person stands in for two, and that outlasts a handover and a restart" 
     give(mill, mill.rae, 20, "12:00", 20, "13:00")
     var managed = copy mill
     if each(false, true) {
-      (bo, bo_id) = invited("bo")
+      (bo, bo_id) = invited_with_id("bo")
       seen = Seen.of(Charge { building_id: mill.id, manager_id: mill.ann_id })
       signed_in("admin").send(Server.handover.hand_over(seen, bo_id))
       managed.ann = bo

@@ -3,17 +3,18 @@
 // fields.
 import calls { Seen }
 import server/scenarios { TestClient, anonymous, as_user, checkpoint, move_clock, set_peer, wait }
-import ./account { signed_in }
+import ./account
 import ./buildings
+import ./dispatch
 import ./duty_phone { Mill, open_mill }
+import ./flags
 import ./handover { Charge }
+import ./helpers/accounts { id_of, invited, signed_in }
 import ./main { play }
 import ./notices
-import ./people { id_of, invited }
+import ./people
 import ./roles { Role }
 import ./watch_list
-import ./dispatch
-import ./flags
 
 with scenarios
 

@@ -5,8 +5,8 @@ import ../share/shift { hours }
 import ../share/wall_clock { Weekday }
 import ./buildings { add_building }
 import ./flags { Dialed }
+import ./helpers/accounts { invited, invited_with_id }
 import ./keyholders { details_of, listed }
-import ./people { invited }
 import ./zoe_away { go_to }
 
 // Dee is a dispatcher. The rest are the buildings' ids.
@@ -23,7 +23,7 @@ pub data Town {
 // It's Monday, January 11, at 20:00.
 pub fn open_town() -> Town {
   go_to(11, "20:00")
-  ((ann, ann_id), (dee, _)) = (invited("ann"), invited("dee", :dispatcher))
+  ((ann, ann_id), dee) = (invited_with_id("ann"), invited("dee", :dispatcher))
   mill = add_building(ann, "The Mill", "1 Race Street")
   school = add_building(ann, "School", "100 N Main St")
   clinic = add_building(ann, "Clinic", "40 Oak Ave, Suite 5")

@@ -1,19 +1,18 @@
 import test_tabs { css }
 import server/scenarios
 import ./absences { trip }
-import ./account { joined }
 import ./buildings { add_building }
 import ./flags { flag_zoe }
+import ./helpers/accounts { invited }
 import ./keyholders { details_of }
 import ./main { play }
 import ./outlook { add_mill }
-import ./people { invited }
 
 with scenarios
 
 test "the watch list puts the worst covered first, and looks just 24 hours ahead" with test_tabs {
   play(() => {
-    (ann, bo, (dee, _)) = (joined("ann"), joined("bo"), invited("dee", :dispatcher))
+    (ann, bo, dee) = (invited("ann"), invited("bo"), invited("dee", :dispatcher))
     dee.send(flag_zoe(add_mill(ann)))
     for (name, day_away) in [("Annex", 3), ("Depot", 2)] {
       id = add_building(bo, name, "9 Yard Lane")

@@ -6,10 +6,10 @@ import server/scenarios { move_clock, stored_rows }
 import ../share/trips { Trip }
 import ../share/wall_clock { at }
 import ./absences
-import ./account { signed_in }
 import ./center
-import ./extra_hours { Booking }
 import ./dispatch
+import ./extra_hours { Booking }
+import ./helpers/accounts { signed_in }
 import ./keyholders { listed }
 import ./main { play }
 import ./town { open_town }

@@ -11,10 +11,10 @@ import ./buildings { add_building }
 import ./dispatch { CallSheet }
 import ./flag { Problem }
 import ./flags { Dialed }
+import ./helpers/accounts { invited, invited_with_id }
 import ./history
 import ./keyholders { Standing, details_of }
 import ./outlook
-import ./people { invited }
 import ./zones { set_clock }
 
 // Ann manages it, and Dee is a dispatcher. The rest are the keyholders' ids, in calling order.
@@ -38,7 +38,7 @@ pub fn open_mill() -> Mill {
 
 pub fn open_mill_with_nobody_away() -> Mill {
   go_to(11, "20:00")
-  ((ann, ann_id), (dee, _)) = (invited("ann"), invited("dee", :dispatcher))
+  ((ann, ann_id), dee) = (invited_with_id("ann"), invited("dee", :dispatcher))
   id = add_building(ann, "The Mill")
   ids = [
     details_of("Zoe", "555-0101", [hours(Weekday.all, "18:00", "06:00")]),

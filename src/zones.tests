@@ -6,15 +6,15 @@ import time { Date }
 import server/scenarios { TestClient, checkpoint, move_clock, wait }
 import ../share/shift { Shift, hours }
 import ../share/trips { Trip }
-import ../share/wall_clock { Weekday, at }
+import ../share/wall_clock { at }
 import ../share/wording { span_text }
 import ./absences { trip }
-import ./account { joined, signed_in }
 import ./buildings { add_building }
 import ./center
 import ./dispatch
 import ./extra_hours { Booking }
 import ./flags { flag_zoe }
+import ./helpers/accounts { invited, signed_in }
 import ./keyholders { details_of }
 import ./main { play }
 import ./outlook { add_mill, gaps_listed }
@@ -32,7 +32,7 @@ fn open_center(zone: Text, moment: Str) -> (TestClient, TestClient) {
   set_clock(moment)
   desk = signed_in("admin")
   _ = desk.send(Server.center.set_zone(Edit.of(none, zone)))
-  (joined("ann"), desk)
+  (invited("ann"), desk)
 }
 
 fn to_call(desk: TestClient, id: Str) -> List<Text> {
@@ -152,7 +152,7 @@ test "planning a trip doesn't bring someone back early, when the clocks then go 
 test "time away that's over in UTC still counts, once the center's own zone is chosen" {
   play(() => {
     set_clock("2027-03-01T17:00:00-06:00")
-    (ann, desk) = (joined("ann"), signed_in("admin"))
+    (ann, desk) = (invited("ann"), signed_in("admin"))
     id = add_building(ann, "Depot")
     bea = ann.send(Server.keyholders.add(id, details_of("Bea")))
     ann.send(Server.absences.add(id, bea, trip(1, 1)))
