@@ -1,18 +1,14 @@
 import test_tabs { css }
 import time { Date }
 import server/scenarios { wait }
-import ../share/wall_clock { at, march, march_date }
-import ./buildings { add_building }
+import ../share/wall_clock { at, march }
 import ./helpers/accounts { invited }
-import ./keyholders { details_of }
+import ./helpers/requests { add_building }
+import ./helpers/samples { details_of, trip }
+import ./keyholders
 import ./main { play }
 
 with scenarios
-
-// Whole days in March 2027. Scenes start on the 1st, at 09:00.
-pub fn trip(first: Int, last: Int) -> Trip {
-  Trip { first_day: march_date(first), last_day: march_date(last) }
-}
 
 test "a trip has all of its first and last days, unless it has times" {
   expect (trip(3, 5).start(), trip(3, 5).end()) == (march(3, "00:00"), march(6, "00:00"))

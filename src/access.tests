@@ -5,14 +5,16 @@ import server/two_worlds
 import ../share/shift { hours }
 import ../share/trips { Trip }
 import ../share/wall_clock { Weekday, at, march_date }
-import ./absences { trip }
+import ./absences
 import ./building { Premises }
-import ./buildings { add_building }
+import ./buildings
 import ./center
 import ./extra_hours { Booking }
 import ./flags { Dialed }
 import ./helpers/accounts { invited, invited_with_id, signed_in }
-import ./keyholders { Listed, details_of, listed }
+import ./helpers/requests { add_building, listed }
+import ./helpers/samples { details_of, trip }
+import ./keyholders { Listed }
 import ./main { play }
 import ./people
 

@@ -9,7 +9,6 @@ import ../share/wall_clock { Minute, Weekday }
 import ../share/wording { day_and_clock_text, duration_text, span_text }
 import ./absences
 import ./availability { Absence, Status }
-import ./buildings { add_building }
 import ./center
 import ./cover { Gap }
 import ./dispatch { CallSheet, Contact, Relief }
@@ -17,11 +16,14 @@ import ./extra_hours { Booking }
 import ./flag { Problem }
 import ./flags { Dialed, Report }
 import ./helpers/accounts { invited, signed_in }
+import ./helpers/reading { gaps_in }
+import ./helpers/requests { add_building }
+import ./helpers/samples { details_of }
 import ./keyholder { Details }
-import ./keyholders { Listed, details_of }
+import ./keyholders { Listed }
 import ./main { play }
 import ./model { Hours, Leave, Model, Name, Number, Person, Slot, day, gaps_before }
-import ./notices { Told, gaps_in }
+import ./notices { Told }
 import ./outlook { ExplainedGap, Outlook }
 import ./watch_list
 

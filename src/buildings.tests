@@ -1,14 +1,11 @@
 import test_tabs { css }
-import server/scenarios { TestClient, anonymous, wait }
+import server/scenarios { anonymous, wait }
 import ./helpers/accounts { invited, signed_in }
+import ./helpers/requests { add_building }
 import ./main { play }
 import ./outlook
 
 with scenarios
-
-pub fn add_building(manager: TestClient, name: Str, address: Str = "1 Race Street") -> Text {
-  manager.send(Server.buildings.add(Premises { name, address }))
-}
 
 test "a manager adds, renames and removes a building" with test_tabs {
   play(() => {

@@ -1,18 +1,19 @@
 import calls
-import test_tabs { BrowserTab, css }
+import test_tabs { css }
 import server/scenarios { wait }
-import ./absences { trip }
-import ./buildings { add_building }
+import ./absences
+import ./buildings
 import ./flags { Dialed, flag_zoe }
 import ./helpers/accounts { invited }
+import ./helpers/reading { calls_listed }
+import ./helpers/requests { add_building }
+import ./helpers/samples { details_of, trip }
 import ./keyholder { Details }
-import ./keyholders { details_of }
+import ./keyholders
 import ./main { play }
 import ./outlook { add_mill }
 
 with scenarios
-
-pub fn calls_listed(tab: BrowserTab) -> List<Text> { tab.texts(css("ol .person strong")) }
 
 test "a dispatcher finds a building among every manager's" with test_tabs {
   play(() => {

@@ -2,22 +2,23 @@
 import calls { Edit, Seen }
 import tasks
 import test_tabs { css }
-import time { Date }
 import server/scenarios { TestClient, checkpoint, kill, start, stored_rows, wait }
 import ../share/shift { hours }
-import ../share/wall_clock { Minute, Weekday, at, minute_at }
-import ./buildings { add_building }
+import ../share/wall_clock { Weekday, january }
 import ./cover { Gap }
-import ./dispatch { CallSheet, Relief, calls_listed }
+import ./dispatch { CallSheet, Relief }
 import ./flag { Problem }
-import ./flags { Delay, Dialed }
+import ./flags { Dialed }
 import ./helpers/accounts { invited, invited_with_id }
+import ./helpers/clock { Delay, set_clock }
+import ./helpers/reading { calls_listed }
+import ./helpers/requests { add_building }
+import ./helpers/samples { details_of }
 import ./history
-import ./keyholders { Listed, details_of }
+import ./keyholders { Listed }
 import ./main { play }
 import ./outlook
 import ./watch_list
-import ./zones { set_clock }
 
 with scenarios
 
@@ -70,10 +71,6 @@ fn Mill.flagged(self) -> List<Text> {
 
 fn Mill.flags_in_history(self) -> Int {
   @ann.send(Server.history.page(@id, none)).lines.count(line => line.text.starts_with("Flagged"))
-}
-
-fn january(day: Int, clock: Str) -> Minute {
-  minute_at(Date.parse("2027-01-{day}") else panic("not a date"), at(clock))
 }
 
 fn all_but_saturday_mornings() -> List<Gap> {

@@ -3,28 +3,20 @@ import calls { Edit, Seen }
 import tasks
 import test_tabs { BrowserTab, css }
 import server/scenarios { checkpoint, kill, start, wait }
-import ../share/wall_clock { at }
-import ./buildings { add_building }
+import ../share/wall_clock { january }
 import ./dispatch
 import ./helpers/accounts { invited }
-import ./keyholders { details_of }
+import ./helpers/clock { go_to }
+import ./helpers/reading { gaps_listed, warnings }
+import ./helpers/requests { add_building }
+import ./helpers/samples { booking, details_of }
+import ./keyholders
 import ./main { play }
-import ./outlook { gaps_listed }
+import ./outlook
 import ./roles { Role }
-import ./zoe_away { Mill, five_gaps, go_to, january, january_date, open_mill }
+import ./zoe_away { Mill, five_gaps, open_mill }
 
 with scenarios
-
-// The days are in January 2027.
-pub fn booking(id: Str, first: Int, from: Str, last: Int, to: Str) -> Booking {
-  Booking {
-    keyholder_id: id,
-    start_day: january_date(first),
-    starts_at: at(from),
-    end_day: january_date(last),
-    ends_at: at(to),
-  }
-}
 
 pub fn give(mill: Mill, id: Str, first: Int, from: Str, last: Int, to: Str) {
   mill.ann.send(Server.extra_hours.add(mill.id, booking(id, first, from, last, to)))
@@ -146,8 +138,6 @@ fn times_typed(tab: BrowserTab) -> List<Text> { time_fields.map(field => tab.val
 fn type_times(tab: BrowserTab, times: [Str]) {
   for i, field in time_fields { tab.type(field, times[i]) }
 }
-
-pub fn warnings(tab: BrowserTab) -> List<Text> { tab.texts(css("dialog .warning")) }
 
 test "a manager fills a gap, is warned of someone who is away, and cancels extra hours"
     with test_tabs {

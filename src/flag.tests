@@ -1,4 +1,4 @@
-import ./keyholders { details_of }
+import ./helpers/samples { details_of }
 
 // Unicode's White_Space.
 const spaces: [Char] = [

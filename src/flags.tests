@@ -3,12 +3,16 @@ import tasks
 import test_tabs { css }
 import server/scenarios { TestClient, kill, start, wait }
 import ./buildings
-import ./dispatch { calls_listed }
+import ./dispatch
 import ./helpers/accounts { invited }
+import ./helpers/clock { Delay }
+import ./helpers/reading { calls_listed, gaps_listed }
+import ./helpers/requests { listed }
+import ./helpers/samples { details_of }
 import ./history
-import ./keyholders { details_of, listed }
+import ./keyholders
 import ./main { play }
-import ./outlook { Mill, add_mill, gaps_listed }
+import ./outlook { Mill, add_mill }
 import ./town { open_town }
 
 with scenarios
@@ -175,9 +179,6 @@ test "a flag that arrives after a correction doesn't land on the new number" {
     expect numbers_to_call(dee, mill) == ["555-0199"]
   })
 }
-
-// A change takes about 8 ms, so calls that start this far apart can overlap or follow on.
-pub type Delay = Int where 0 <= it <= 30
 
 test "however two flags and a correction race, they end as if they had come one at a time" (
   delays_ms: [Delay; 3],

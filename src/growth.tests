@@ -5,13 +5,15 @@ import time { TimeOfDay }
 import server/scenarios { TestClient, move_clock, stored_rows }
 import ../share/trips { Trip }
 import ../share/wall_clock { at, march_date }
-import ./absences { trip }
-import ./buildings { add_building }
+import ./absences
+import ./buildings
 import ./extra_hours { Booking }
 import ./flags { Dialed }
 import ./helpers/accounts { invited, signed_in }
+import ./helpers/requests { add_building }
+import ./helpers/samples { details_of, trip }
 import ./keyholder { Details }
-import ./keyholders { Listed, details_of }
+import ./keyholders { Listed }
 import ./main { play }
 import ./notices
 

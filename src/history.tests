@@ -1,11 +1,12 @@
 import calls { Edit, Seen }
 import test_tabs { css }
 import server/scenarios
-import ./absences { trip }
-import ./buildings { add_building }
+import ./absences
 import ./flags { flag_zoe }
 import ./helpers/accounts { invited }
-import ./keyholders { details_of, listed }
+import ./helpers/requests { add_building, listed }
+import ./helpers/samples { details_of, trip }
+import ./keyholders
 import ./main { play }
 import ./outlook { add_mill }
 

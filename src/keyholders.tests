@@ -1,27 +1,14 @@
 import tasks
 import test_tabs { css }
 import server/scenarios { TestClient, kill, start, wait }
-import ../share/shift { Shift, any_time }
-import ./buildings { add_building }
 import ./helpers/accounts { invited, invited_with_id, signed_in }
+import ./helpers/requests { add_building, listed }
+import ./helpers/samples { details_of }
 import ./main { play }
 import ./people
 import ./roles
 
 with scenarios
-
-pub fn details_of(
-  name: Str,
-  phone: Str = "555-0100",
-  hours: List<Shift> = [any_time()],
-) -> Details {
-  Details { name, phone, hours }
-}
-
-pub fn listed(manager: TestClient, building_id: Str, name: Str) -> Listed {
-  everyone = manager.send(Server.keyholders.list(building_id)).map(it => it.listed)
-  copy (everyone.first_where(it => it.details.name == name) else panic("they aren't listed"))
-}
 
 fn names(manager: TestClient, building_id: Str) -> List<Text> {
   manager.send(Server.keyholders.list(building_id)).map(it => it.listed.details.name)

@@ -3,16 +3,16 @@ import calls { Edit, Seen }
 import tasks
 import test_tabs { css }
 import server/scenarios { Checkpoint, TestClient, checkpoint, kill, set_peer, start, wait }
-import ./buildings { add_building }
-import ./dispatch { calls_listed }
 import ./duty_phone { Mill, open_mill }
-import ./flags { Delay }
+import ./flags
 import ./handover { Charge }
 import ./helpers/accounts { add_supervisors, invited_with_id, signed_in }
+import ./helpers/clock { Delay, set_clock }
+import ./helpers/reading { calls_listed }
+import ./helpers/relay { full, gone, listen, next_mail, start_with_own_relay, taken }
+import ./helpers/requests { add_building }
 import ./main { play }
 import ./people
-import ./relay { full, gone, listen, next_mail, start_with_own_relay, taken }
-import ./zones { set_clock }
 
 with scenarios
 

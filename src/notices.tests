@@ -7,20 +7,22 @@ import server/scenarios {
   wait,
 }
 import ../share/shift { hours }
-import ../share/wall_clock { Weekday, at }
+import ../share/wall_clock { Weekday, at, january_date }
 import ./absences
-import ./buildings { add_building }
+import ./buildings
 import ./center
 import ./dispatch
 import ./extra_hours { Booking }
-import ./flags { Delay, Dialed }
+import ./flags { Dialed }
 import ./handover { Charge }
 import ./helpers/accounts { invited, invited_with_id, signed_in }
-import ./keyholders { details_of }
+import ./helpers/clock { Delay, go_to, set_clock }
+import ./helpers/reading { gaps_in, own_rows }
+import ./helpers/requests { add_building }
+import ./helpers/samples { details_of, whole_days }
+import ./keyholders
 import ./main { play }
 import ./people
-import ./zoe_away { go_to, january_date, whole_days }
-import ./zones { set_clock }
 
 with scenarios
 
@@ -66,10 +68,6 @@ fn Mill.check_refused(self, reason: Str) {
   expect since.outgoing_calls("MAIL").is_empty() and own_rows() == saved
 }
 
-fn own_rows() -> List<Text> {
-  stored_rows().filter(row => not row.table.starts_with("kit_")).map(row => row.value)
-}
-
 fn Mill.give_rae(self, first: Int, from: Str, last: Int, to: Str) {
   @ann.send(Server.extra_hours.add(@id, Booking {
     keyholder_id: @rae,
@@ -109,10 +107,6 @@ fn only_mail(since: Checkpoint, name: Str) -> Text {
   words: Text = "{mail.header("subject")} {mail.body.cut_text("https://").0}"
   expect ["Zoe", "Al", "Rae", "555"].all(it => not words.contains(it))
   mail.body
-}
-
-pub fn gaps_in(mail: Str) -> List<Text> {
-  mail.lines().filter_map(line => line.strip_prefix("- ").map(it => Text(it)))
 }
 
 const two_gaps: List<Text> = [

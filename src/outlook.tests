@@ -1,16 +1,18 @@
-import test_tabs { BrowserTab, css }
+import test_tabs { css }
 import server/scenarios { TestClient, wait }
 import ../share/shift { any_time, hours, weekdays }
 import ../share/wall_clock { Weekday }
-import ./absences { trip }
-import ./buildings { add_building }
+import ./absences
 import ./dispatch
 import ./flags { flag_zoe }
 import ./helpers/accounts { invited }
-import ./keyholders { details_of, listed }
+import ./helpers/clock { go_to }
+import ./helpers/reading { gaps_listed }
+import ./helpers/requests { add_building, listed }
+import ./helpers/samples { details_of, trip }
+import ./keyholders
 import ./main { play }
 import ./town { open_town }
-import ./zoe_away { go_to }
 
 with scenarios
 
@@ -26,11 +28,6 @@ pub fn add_mill(manager: TestClient) -> Mill {
     details_of("Max", "555-0103", [hours([:saturday], "00:00", "00:00")]),
   ].map(details => manager.send(Server.keyholders.add(id, details)))
   Mill { id, zoe: ids[0], al: ids[1], max: ids[2] }
-}
-
-pub fn gaps_listed(tab: BrowserTab) -> List<Text> {
-  tab.texts(css(".gaps li"))
-    .map(text => Text(text.strip_suffix(" Fill this gap") else panic("it can't be filled")))
 }
 
 fn on_day(day: Str, selector: Str) -> Text { css(".day[aria-label='{day}'] {selector}") }

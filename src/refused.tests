@@ -7,14 +7,15 @@ import ./dispatch
 import ./flags { Dialed }
 import ./handover { Charge }
 import ./helpers/accounts { add_supervisors, invited_with_id }
+import ./helpers/clock { go_to }
+import ./helpers/relay { Mail, full, listen, next_mail, relay, start_with_own_relay, taken }
+import ./helpers/requests { listed }
+import ./helpers/samples { whole_days }
 import ./history
-import ./keyholders { listed }
 import ./main { play }
 import ./notices
-import ./relay { Mail, full, listen, next_mail, relay, start_with_own_relay, taken }
 import ./town { open_town }
 import ./watch_list
-import ./zoe_away { go_to, whole_days }
 
 with scenarios
 

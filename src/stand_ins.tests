@@ -4,21 +4,22 @@ import tasks
 import test_tabs { BrowserTab, css }
 import server/scenarios { checkpoint, kill, start, wait }
 import ../share/shift { hours }
-import ../share/wall_clock { Minute, Weekday }
+import ../share/wall_clock { Minute, Weekday, january }
 import ./absences
-import ./buildings { add_building }
 import ./dispatch { Relief }
-import ./extra_hours { give, warnings }
+import ./extra_hours { give }
 import ./handover { Charge }
 import ./helpers/accounts { invited, invited_with_id, signed_in }
-import ./keyholders { details_of }
+import ./helpers/clock { go_to }
+import ./helpers/reading { gaps_listed, warnings }
+import ./helpers/requests { add_building }
+import ./helpers/samples { details_of, whole_days }
+import ./keyholders
 import ./main { play }
-import ./outlook { gaps_listed }
+import ./outlook
 import ./roles { Role }
 import ./watch_list
-import ./zoe_away {
-  Mill, five_gaps, go_to, january, open_mill, open_mill_with_nobody_away, whole_days,
-}
+import ./zoe_away { Mill, five_gaps, open_mill, open_mill_with_nobody_away }
 
 with scenarios
 

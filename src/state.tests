@@ -2,7 +2,7 @@
 // would notice if a rule were weakened or removed. The same works for a rule that you add.
 
 import ./building { Premises }
-import ./keyholders { details_of }
+import ./helpers/samples { details_of }
 
 fn on_the_list(name: Str, phone: Str = "555-0100") -> Private<Keyholder> {
   Private("mill", Keyholder { details: details_of(name, phone), rank: 0 })

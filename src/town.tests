@@ -3,11 +3,12 @@ import calls { Seen }
 import server/scenarios { TestClient }
 import ../share/shift { hours }
 import ../share/wall_clock { Weekday }
-import ./buildings { add_building }
 import ./flags { Dialed }
 import ./helpers/accounts { invited, invited_with_id }
-import ./keyholders { details_of, listed }
-import ./zoe_away { go_to }
+import ./helpers/clock { go_to }
+import ./helpers/requests { add_building, listed }
+import ./helpers/samples { details_of }
+import ./keyholders
 
 // Dee is a dispatcher. The rest are the buildings' ids.
 pub data Town {

@@ -1,10 +1,11 @@
 import test_tabs { css }
 import server/scenarios
-import ./absences { trip }
-import ./buildings { add_building }
+import ./absences
 import ./flags { flag_zoe }
 import ./helpers/accounts { invited }
-import ./keyholders { details_of }
+import ./helpers/requests { add_building }
+import ./helpers/samples { details_of, trip }
+import ./keyholders
 import ./main { play }
 import ./outlook { add_mill }
 

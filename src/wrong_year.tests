@@ -2,7 +2,7 @@
 import calls { Edit }
 import test_tabs { css }
 import time { Date }
-import server/scenarios { move_clock, stored_rows }
+import server/scenarios { move_clock }
 import ../share/trips { Trip }
 import ../share/wall_clock { at }
 import ./absences
@@ -10,7 +10,9 @@ import ./center
 import ./dispatch
 import ./extra_hours { Booking }
 import ./helpers/accounts { signed_in }
-import ./keyholders { listed }
+import ./helpers/reading { own_rows }
+import ./helpers/requests { listed }
+import ./keyholders
 import ./main { play }
 import ./town { open_town }
 
@@ -19,10 +21,6 @@ with scenarios
 const too_early = "That starts more than 365 days ago. Check the year."
 
 fn date(text: Str) -> Date { Date.parse(text) else panic("not a date") }
-
-fn own_rows() -> List<Text> {
-  stored_rows().filter(row => not row.table.starts_with("kit_")).map(row => row.value)
-}
 
 test "extra hours from the year 27 are refused, and nothing is saved" with test_tabs {
   play(() => {

@@ -1,21 +1,20 @@
 // The building that the tests of stand-ins and extra hours start from.
 import calls { Edit, Seen }
-import time { Date }
 import server/scenarios { TestClient }
 import ../share/shift { hours }
-import ../share/trips { Trip }
-import ../share/wall_clock { Minute, Weekday, at, minute_at }
+import ../share/wall_clock { Weekday }
 import ../share/wording { span_text }
 import ./absences
-import ./buildings { add_building }
 import ./dispatch { CallSheet }
 import ./flag { Problem }
 import ./flags { Dialed }
 import ./helpers/accounts { invited, invited_with_id }
+import ./helpers/clock { go_to }
+import ./helpers/requests { add_building }
+import ./helpers/samples { details_of, whole_days }
 import ./history
-import ./keyholders { Standing, details_of }
+import ./keyholders { Standing }
 import ./outlook
-import ./zones { set_clock }
 
 // Ann manages it, and Dee is a dispatcher. The rest are the keyholders' ids, in calling order.
 pub data Mill {
@@ -56,14 +55,6 @@ pub const five_gaps: List<Text> = [
   "Thu Jan 14, 23:00 to Fri Jan 15, 06:00",
   "Fri Jan 15, 18:00–24:00",
 ]
-
-pub fn go_to(day: Int, clock: Str) { set_clock("2027-01-{day}T{clock}:00Z") }
-pub fn january_date(day: Int) -> Date { Date.of(2027, 1, day) else panic("not a day in January") }
-pub fn january(day: Int, clock: Str) -> Minute { minute_at(january_date(day), at(clock)) }
-
-pub fn whole_days(first: Int, last: Int, stand_in_id: Text? = none) -> Trip {
-  Trip { first_day: january_date(first), last_day: january_date(last), stand_in_id }
-}
 
 // This is for their first time away.
 pub fn Mill.naming(self, absent_id: Str, stand_in_id: Text?) -> calls.ExportCall<Text?> {

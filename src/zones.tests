@@ -3,29 +3,27 @@
 import calls { Edit }
 import test_tabs { css }
 import time { Date }
-import server/scenarios { TestClient, checkpoint, move_clock, wait }
+import server/scenarios { TestClient, wait }
 import ../share/shift { Shift, hours }
 import ../share/trips { Trip }
 import ../share/wall_clock { at }
 import ../share/wording { span_text }
-import ./absences { trip }
-import ./buildings { add_building }
+import ./absences
 import ./center
 import ./dispatch
 import ./extra_hours { Booking }
 import ./flags { flag_zoe }
 import ./helpers/accounts { invited, signed_in }
-import ./keyholders { details_of }
+import ./helpers/clock { set_clock }
+import ./helpers/reading { gaps_listed }
+import ./helpers/requests { add_building }
+import ./helpers/samples { details_of, trip }
+import ./keyholders
 import ./main { play }
-import ./outlook { add_mill, gaps_listed }
+import ./outlook { add_mill }
 import ./watch_list
 
 with scenarios
-
-// The moment is written as the center's clock shows it, with its offset from UTC.
-pub fn set_clock(moment: Str) {
-  move_clock(Duration.from_ms((time.parse(moment) else panic("not a time")).ms() - checkpoint().at))
-}
 
 // Returns a manager and a supervisor.
 fn open_center(zone: Text, moment: Str) -> (TestClient, TestClient) {
