@@ -10,9 +10,9 @@ import ./building { Premises }
 import ./buildings
 import ./center
 import ./extra_hours { Booking }
-import ./flags { Dialed }
+import ./flags
 import ./helpers/accounts { invited, invited_with_id, signed_in }
-import ./helpers/requests { add_building, listed }
+import ./helpers/requests { add_building, flagging, listed }
 import ./helpers/samples { details_of, trip }
 import ./keyholders { Listed }
 import ./main { play }
@@ -170,8 +170,7 @@ fn set_up_building(manager: TestClient, dispatcher: TestClient, name: Str) {
   manager.send(Server.extra_hours.cancel(id, first_id, extra_id))
   manager.send(Server.keyholders.move(id, second_id, first_id))
 
-  dialed = Seen.of(Dialed { keyholder_id: first_id, phone: first.phone })
-  raising = Server.flags.raise(id, dialed, :other, "{name} note")
+  raising = flagging(id, first_id, first.phone, :other, "{name} note")
   dispatcher.send(raising)
   dispatcher.send(Server.flags.take_back(id, manager.send(Server.flags.for_manager(id))[0].flag_id))
   dispatcher.send(raising)

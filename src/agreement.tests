@@ -14,10 +14,10 @@ import ./cover { Gap }
 import ./dispatch { CallSheet, Contact, Relief }
 import ./extra_hours { Booking }
 import ./flag { Problem }
-import ./flags { Dialed, Report }
+import ./flags { Report }
 import ./helpers/accounts { invited, signed_in }
 import ./helpers/reading { gaps_in }
-import ./helpers/requests { add_building }
+import ./helpers/requests { add_building, flagging }
 import ./helpers/samples { details_of }
 import ./keyholder { Details }
 import ./keyholders { Listed }
@@ -302,10 +302,9 @@ fn Run.cancel_extra(edit self, place: Int) {
 // The note has the flag's serial in the model, so that both sides can take back the same one.
 fn Run.flag(edit self, place: Int, is_dead: Bool) {
   person = copy @model.people[place]
-  dialed = Dialed { keyholder_id: person.id, phone: person.number.text }
   note: Text = "{@model.flag(person, is_dead) else -1}"
   problem = if is_dead { Problem.not_in_service } else { :other }
-  @desk.send(Server.flags.raise(@id, Seen.of(dialed), problem, note))
+  @desk.send(flagging(@id, person.id, person.number.text, problem, note))
 }
 
 fn Run.take_back(edit self, place: Int, is_newest: Bool) {

@@ -3,10 +3,10 @@ import test_tabs { css }
 import server/scenarios { wait }
 import ./absences
 import ./buildings
-import ./flags { Dialed, flag_zoe }
+import ./flags { flag_zoe }
 import ./helpers/accounts { invited }
 import ./helpers/reading { calls_listed }
-import ./helpers/requests { add_building }
+import ./helpers/requests { add_building, flagging }
 import ./helpers/samples { details_of, trip }
 import ./keyholder { Details }
 import ./keyholders
@@ -203,8 +203,7 @@ test "a phone shows all of a flag's line, with its note" with test_tabs {
   play(() => {
     (mill, dee) = (add_mill(invited("ann")), invited("dee", :dispatcher))
     note = each("A pizza shop answered, and has never heard of her.", "x".repeat(200))
-    dialed = calls.Seen.of(Dialed { keyholder_id: mill.zoe, phone: "555-0101" })
-    dee.send(Server.flags.raise(mill.id, dialed, :someone_else, note))
+    dee.send(flagging(mill.id, mill.zoe, "555-0101", :someone_else, note))
     tab = dee.open_tab("/dispatch/{mill.id}")
     tab.resize(360, 800)
     expect tab.has_text(css(".list small"), note)

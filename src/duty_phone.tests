@@ -1,5 +1,5 @@
 // Flags on a number that several keyholders share. Every answer here was worked out by hand.
-import calls { Edit, Seen }
+import calls { Edit }
 import tasks
 import test_tabs { css }
 import server/scenarios { TestClient, checkpoint, kill, start, stored_rows, wait }
@@ -8,11 +8,11 @@ import ../share/wall_clock { Weekday, january }
 import ./cover { Gap }
 import ./dispatch { CallSheet, Relief }
 import ./flag { Problem }
-import ./flags { Dialed }
+import ./flags
 import ./helpers/accounts { invited, invited_with_id }
 import ./helpers/clock { Delay, set_clock }
 import ./helpers/reading { calls_listed }
-import ./helpers/requests { add_building }
+import ./helpers/requests { add_building, flagging }
 import ./helpers/samples { details_of }
 import ./history
 import ./keyholders { Listed }
@@ -39,8 +39,7 @@ pub fn open_mill(clock: Str = "20:00") -> Mill {
 }
 
 pub fn Mill.flagging(self, person: Listed, problem: Problem) -> calls.ExportCall<()> {
-  dialed = Dialed { keyholder_id: person.id, phone: person.details.phone }
-  Server.flags.raise(@id, Seen.of(dialed), problem, "")
+  flagging(@id, person.id, person.details.phone, problem)
 }
 
 pub fn Mill.flag(self, person: Listed, problem: Problem) { @dee.send(@flagging(person, problem)) }

@@ -7,7 +7,7 @@ import ./dispatch
 import ./helpers/accounts { invited }
 import ./helpers/clock { Delay }
 import ./helpers/reading { calls_listed, gaps_listed }
-import ./helpers/requests { listed }
+import ./helpers/requests { flagging, listed }
 import ./helpers/samples { details_of }
 import ./history
 import ./keyholders
@@ -19,12 +19,7 @@ with scenarios
 
 // Zoe is the only one available when a scene starts.
 pub fn flag_zoe(mill: Mill, problem: Problem = :not_in_service) -> calls.ExportCall<()> {
-  Server.flags.raise(
-    mill.id,
-    Seen.of(Dialed { keyholder_id: mill.zoe, phone: "555-0101" }),
-    problem,
-    "",
-  )
+  flagging(mill.id, mill.zoe, "555-0101", problem)
 }
 
 fn numbers_to_call(dispatcher: TestClient, mill: Mill) -> List<Text> {
@@ -157,8 +152,7 @@ test "a manager who is sure of an earlier flagged number is told how to get it b
     mill = add_mill(ann)
     dee.send(flag_zoe(mill))
     edit_zoe(ann, mill, "Zoe", "555-0199")
-    dialed = Seen.of(Dialed { keyholder_id: mill.zoe, phone: "555-0199" })
-    dee.send(Server.flags.raise(mill.id, dialed, :other, ""))
+    dee.send(flagging(mill.id, mill.zoe, "555-0199", :other))
 
     // Dispatch only sees the flag on the number that's saved, so it can't take back the first yet.
     going_back = Server.flags.correct(mill.id, mill.zoe, Edit.of("555-0199", "555-0101"))

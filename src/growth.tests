@@ -8,9 +8,9 @@ import ../share/wall_clock { at, march_date }
 import ./absences
 import ./buildings
 import ./extra_hours { Booking }
-import ./flags { Dialed }
+import ./flags
 import ./helpers/accounts { invited, signed_in }
-import ./helpers/requests { add_building }
+import ./helpers/requests { add_building, flagging }
 import ./helpers/samples { details_of, trip }
 import ./keyholder { Details }
 import ./keyholders { Listed }
@@ -77,8 +77,7 @@ fn Run.new() -> Run {
   people = ["Zoe", "Al"].map(name => {
     details = details_of(name)
     keyholder_id = manager.send(Server.keyholders.add(id, details))
-    dialed = Seen.of(Dialed { keyholder_id, phone: details.phone })
-    desk.send(Server.flags.raise(id, dialed, :other, ""))
+    desk.send(flagging(id, keyholder_id, details.phone, :other))
     Listed { id: keyholder_id, details }
   })
 

@@ -1,6 +1,7 @@
 import test_tabs { css }
 import server/scenarios { wait }
 import ./helpers/accounts { invited, invited_with_id, signed_in }
+import ./helpers/requests { handing_over }
 import ./main { play }
 import ./outlook { add_mill }
 import ./people
@@ -32,21 +33,21 @@ test "only a supervisor hands over, only to an active manager, and only as they 
     ((ann, ann_id), (bo, bo_id), (_, cy_id)) =
       (invited_with_id("ann"), invited_with_id("bo"), invited_with_id("cy"))
     ((dee, dee_id), supervisor) = (invited_with_id("dee", :dispatcher), signed_in("admin"))
-    seen = Seen.of(Charge { building_id: add_mill(ann).id, manager_id: ann_id })
+    mill = add_mill(ann)
     expect not dee.open_tab("/tonight").is_visible("Hand over Old Mill")
     for client in [ann, bo, dee] {
-      expect client.send(Server.handover.hand_over(seen, bo_id)) fails e
+      expect client.send(handing_over(mill.id, ann_id, bo_id)) fails e
         and e.message == "Only a supervisor can do that."
     }
 
     supervisor.send(Server.people.set_disabled(cy_id, true))
     for id in [cy_id, dee_id, "nobody"] {
-      expect supervisor.send(Server.handover.hand_over(seen, id)) fails e
+      expect supervisor.send(handing_over(mill.id, ann_id, id)) fails e
         and e.message == "Choose a manager who has an active account."
     }
 
-    supervisor.send(Server.handover.hand_over(seen, bo_id))
-    expect supervisor.send(Server.handover.hand_over(seen, ann_id)) fails e
+    supervisor.send(handing_over(mill.id, ann_id, bo_id))
+    expect supervisor.send(handing_over(mill.id, ann_id, ann_id)) fails e
       and e.code == "changed_elsewhere"
   })
 }

@@ -1,16 +1,15 @@
 // A building whose manager has been disabled, or given another role.
-import calls { Edit, Seen }
+import calls { Edit }
 import tasks
 import test_tabs { css }
 import server/scenarios { Checkpoint, TestClient, checkpoint, kill, set_peer, start, wait }
-import ./duty_phone { Mill, open_mill }
+import ./duty_phone { open_mill }
 import ./flags
-import ./handover { Charge }
 import ./helpers/accounts { add_supervisors, invited_with_id, signed_in }
 import ./helpers/clock { Delay, set_clock }
 import ./helpers/reading { calls_listed }
 import ./helpers/relay { full, gone, listen, next_mail, start_with_own_relay, taken }
-import ./helpers/requests { add_building }
+import ./helpers/requests { add_building, handing_over }
 import ./main { play }
 import ./people
 
@@ -84,7 +83,7 @@ test "Tonight and the call sheet mark a building for as long as its manager has 
     expect not mill.dee.open_tab("/dispatch/{yard}").is_visible(mark)
 
     if is_handed_over {
-      sue.send(handing_over(mill, bo_id))
+      sue.send(handing_over(mill.id, mill.ann_id, bo_id))
     } else {
       leaving.set(sue, mill.ann_id, false)
     }
@@ -107,11 +106,12 @@ test "a handover mails the new manager, who then hears of each flag" with test_t
     wait(1m)
 
     since = checkpoint()
-    expect sue.send(handing_over(mill, mill.ann_id)) fails e and e.kind is :invalid
-    expect mill.dee.send(handing_over(mill, bo_id)) fails e and e.kind is :forbidden
+    expect sue.send(handing_over(mill.id, mill.ann_id, mill.ann_id)) fails e and e.kind is :invalid
+    expect mill.dee.send(handing_over(mill.id, mill.ann_id, bo_id)) fails e and e.kind is :forbidden
     check_mailed(since, [])
-    sue.send(handing_over(mill, bo_id))
-    expect sue.send(handing_over(mill, bo_id)) fails e and e.code == "changed_elsewhere"
+    sue.send(handing_over(mill.id, mill.ann_id, bo_id))
+    expect sue.send(handing_over(mill.id, mill.ann_id, bo_id)) fails e
+      and e.code == "changed_elsewhere"
     check_mailed(since, ["bo"])
     mail = copy since.outgoing_calls("MAIL")[0].body
     expect mail.contains("The Mill") and mail.contains("It has a number to correct.")
@@ -139,7 +139,7 @@ test "a handover's mail only speaks of numbers that are still to be corrected" {
 
     wait(1m)
     since = checkpoint()
-    signed_in("admin").send(handing_over(mill, bo_id))
+    signed_in("admin").send(handing_over(mill.id, mill.ann_id, bo_id))
     check_mailed(since, ["bo"])
     mail = copy since.outgoing_calls("MAIL")[0].body
     expect if is_corrected {
@@ -155,9 +155,8 @@ test "a handover's mail outlasts an outage and a crash, unless the building has 
     (mill, (_, bo_id), (_, cy_id)) = (open_mill(), invited_with_id("bo"), invited_with_id("cy"))
     (admin, since) = (signed_in("admin"), checkpoint())
     set_peer("smtp", :down)
-    admin.send(handing_over(mill, bo_id))
-    seen = Seen.of(Charge { building_id: mill.id, manager_id: bo_id })
-    admin.send(Server.handover.hand_over(seen, cy_id))
+    admin.send(handing_over(mill.id, mill.ann_id, bo_id))
+    admin.send(handing_over(mill.id, bo_id, cy_id))
     wait(5s)
     kill()
     set_peer("smtp", :ok)
@@ -178,7 +177,7 @@ test "however a flag and a handover race, the new manager is told of the number"
       if i == 0 {
         mill.dee.post_call(mill.flagging(mill.zoe, :other))
       } else {
-        admin.post_call(handing_over(mill, bo_id))
+        admin.post_call(handing_over(mill.id, mill.ann_id, bo_id))
       }
     }))
 
@@ -190,13 +189,6 @@ test "however a flag and a handover race, the new manager is told of the number"
 }
 
 const mark = "No active manager"
-
-fn handing_over(mill: Mill, successor_id: Str) -> calls.ExportCall<()> {
-  Server.handover.hand_over(
-    Seen.of(Charge { building_id: mill.id, manager_id: mill.ann_id }),
-    successor_id,
-  )
-}
 
 test "a mailbox that's full or gone doesn't hold up another supervisor's mail, or repeat it" {
   tries: List<(Text, Text)> = each(

@@ -13,12 +13,10 @@ import ./buildings
 import ./center
 import ./dispatch
 import ./extra_hours { Booking }
-import ./flags { Dialed }
-import ./handover { Charge }
 import ./helpers/accounts { invited, invited_with_id, signed_in }
 import ./helpers/clock { Delay, go_to, set_clock }
 import ./helpers/reading { gaps_in, own_rows }
-import ./helpers/requests { add_building }
+import ./helpers/requests { add_building, flagging, handing_over }
 import ./helpers/samples { details_of, whole_days }
 import ./keyholders
 import ./main { play }
@@ -79,13 +77,12 @@ fn Mill.give_rae(self, first: Int, from: Str, last: Int, to: Str) {
 }
 
 fn Mill.flag(self, keyholder_id: Str, phone: Str) {
-  @dee.send(Server.flags.raise(@id, Seen.of(Dialed { keyholder_id, phone }), :other, "Ask for Zoe"))
+  @dee.send(flagging(@id, keyholder_id, phone, :other, "Ask for Zoe"))
   wait(10s)  // for its mail
 }
 
 fn Mill.hand_over(self, manager_id: Str, successor_id: Str) {
-  seen = Seen.of(Charge { building_id: @id, manager_id })
-  @sue.send(Server.handover.hand_over(seen, successor_id))
+  @sue.send(handing_over(@id, manager_id, successor_id))
 }
 
 fn Mill.remove(self) {

@@ -1,15 +1,13 @@
 // Mail to a manager that the relay refuses for good.
-import calls { Seen }
 import test_tabs { BrowserTab, css }
 import server/scenarios { checkpoint, kill, move_clock, wait }
 import ./absences
 import ./dispatch
-import ./flags { Dialed }
-import ./handover { Charge }
+import ./flags
 import ./helpers/accounts { add_supervisors, invited_with_id }
 import ./helpers/clock { go_to }
 import ./helpers/relay { Mail, full, listen, next_mail, relay, start_with_own_relay, taken }
-import ./helpers/requests { listed }
+import ./helpers/requests { flagging, handing_over, listed }
 import ./helpers/samples { whole_days }
 import ./history
 import ./main { play }
@@ -50,8 +48,7 @@ test "if a handover's mail is refused, each active supervisor is mailed instead"
   play(() => {
     (town, (_, bo_id), sue) = (open_town(), invited_with_id("bo"), add_supervisors())
     start_with_own_relay()
-    seen = Seen.of(Charge { building_id: town.school, manager_id: town.ann_id })
-    sue.send(Server.handover.hand_over(seen, bo_id))
+    sue.send(handing_over(town.school, town.ann_id, bo_id))
     mails = relay(refusing: ["bo"])
     expect recipients(mails) == ["sam", "sue"]
     for mail in mails {
@@ -148,21 +145,19 @@ test "whatever the mail and whoever is refused, the manager gets it or else the 
   play(() => {
     (town, (_, bo_id), sue) = (open_town(), invited_with_id("bo"), add_supervisors())
     bea = listed(town.ann, town.school, "Bea")
-    dialed = Seen.of(Dialed { keyholder_id: bea.id, phone: bea.details.phone })
     town.ann.send(Server.absences.add(town.school, bea.id, whole_days(11, 31)))
     start_with_own_relay()
     var managers = [("ann", copy town.ann_id), ("bo", bo_id)]
     for round in rounds {
       match round.occasion {
         :flag => {
-          town.dee.send(Server.flags.raise(town.school, dialed, :other, ""))
+          town.dee.send(flagging(town.school, bea.id, bea.details.phone, :other))
           [report] = town.dee.send(Server.dispatch.call_sheet(town.school)).flagged else never
           town.dee.send(Server.flags.take_back(town.school, report.flag_id))
         }
         :press => town.dee.send(Server.notices.tell_manager(town.school))
         :handover => {
-          seen = Seen.of(Charge { building_id: town.school, manager_id: managers[0].1 })
-          sue.send(Server.handover.hand_over(seen, managers[1].1))
+          sue.send(handing_over(town.school, managers[0].1, managers[1].1))
           managers.reverse()
         }
       }

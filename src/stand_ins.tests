@@ -8,11 +8,10 @@ import ../share/wall_clock { Minute, Weekday, january }
 import ./absences
 import ./dispatch { Relief }
 import ./extra_hours { give }
-import ./handover { Charge }
 import ./helpers/accounts { invited, invited_with_id, signed_in }
 import ./helpers/clock { go_to }
 import ./helpers/reading { gaps_listed, warnings }
-import ./helpers/requests { add_building }
+import ./helpers/requests { add_building, handing_over }
 import ./helpers/samples { details_of, whole_days }
 import ./keyholders
 import ./main { play }
@@ -243,8 +242,7 @@ test "one person stands in for two, and that outlasts a handover and a restart" 
     var managed = copy mill
     if each(false, true) {
       (bo, bo_id) = invited_with_id("bo")
-      seen = Seen.of(Charge { building_id: mill.id, manager_id: mill.ann_id })
-      signed_in("admin").send(Server.handover.hand_over(seen, bo_id))
+      signed_in("admin").send(handing_over(mill.id, mill.ann_id, bo_id))
       managed.ann = bo
       kill()
       start([])

@@ -1,15 +1,14 @@
 // Draws changes to people's accounts and to who has a building, and checks who is told of each
 // handover, flag and gap. Who can act is found by signing in and trying, and not from an account's
 // fields.
-import calls { Seen }
 import server/scenarios { TestClient, anonymous, as_user, checkpoint, move_clock, set_peer, wait }
 import ./account
 import ./buildings
 import ./dispatch
 import ./duty_phone { Mill, open_mill }
 import ./flags
-import ./handover { Charge }
 import ./helpers/accounts { id_of, invited, signed_in }
+import ./helpers/requests { handing_over }
 import ./main { play }
 import ./notices
 import ./people
@@ -84,8 +83,7 @@ fn Run.make(self, who: Who, change: Change) -> Bool {
     :disable | :enable => @admin.send(Server.people.set_disabled(id, change is :disable))
     :hand_over => {
       manager_id = copy @admin.send(Server.watch_list.next_day()).rows[0].manager_id
-      seen = Seen.of(Charge { building_id: @mill.id, manager_id })
-      @admin.send(Server.handover.hand_over(seen, id)) catch e {
+      @admin.send(handing_over(@mill.id, manager_id, id)) catch e {
         expect e.field == "successor_id"
         return false
       }

@@ -1,12 +1,10 @@
 // Ann's four buildings, for the tests that need more than one.
-import calls { Seen }
 import server/scenarios { TestClient }
 import ../share/shift { hours }
 import ../share/wall_clock { Weekday }
-import ./flags { Dialed }
 import ./helpers/accounts { invited, invited_with_id }
 import ./helpers/clock { go_to }
-import ./helpers/requests { add_building, listed }
+import ./helpers/requests { add_building, flagging, listed }
 import ./helpers/samples { details_of }
 import ./keyholders
 
@@ -45,6 +43,5 @@ pub fn open_town() -> Town {
 // Dee reports that she reached someone else.
 pub fn Town.flag(self, building_id: Str, name: Str) {
   person = listed(@ann, building_id, name)
-  dialed = Dialed { keyholder_id: person.id, phone: person.details.phone }
-  @dee.send(Server.flags.raise(building_id, Seen.of(dialed), :someone_else, ""))
+  @dee.send(flagging(building_id, person.id, person.details.phone, :someone_else))
 }

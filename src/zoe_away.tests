@@ -1,5 +1,5 @@
 // The building that the tests of stand-ins and extra hours start from.
-import calls { Edit, Seen }
+import calls { Edit }
 import server/scenarios { TestClient }
 import ../share/shift { hours }
 import ../share/wall_clock { Weekday }
@@ -7,10 +7,9 @@ import ../share/wording { span_text }
 import ./absences
 import ./dispatch { CallSheet }
 import ./flag { Problem }
-import ./flags { Dialed }
 import ./helpers/accounts { invited, invited_with_id }
 import ./helpers/clock { go_to }
-import ./helpers/requests { add_building }
+import ./helpers/requests { add_building, flagging }
 import ./helpers/samples { details_of, whole_days }
 import ./history
 import ./keyholders { Standing }
@@ -87,6 +86,5 @@ pub fn Mill.history(self) -> List<Text> {
 }
 
 pub fn Mill.flag(self, id: Str, problem: Problem) {
-  dialed = Dialed { keyholder_id: id, phone: @row(id).listed.details.phone }
-  @dee.send(Server.flags.raise(@id, Seen.of(dialed), problem, ""))
+  @dee.send(flagging(@id, id, @row(id).listed.details.phone, problem))
 }
