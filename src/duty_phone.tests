@@ -2,74 +2,44 @@
 import calls { Edit }
 import tasks
 import test_tabs { css }
-import server/scenarios { TestClient, checkpoint, kill, start, stored_rows, wait }
-import ../share/shift { hours }
-import ../share/wall_clock { Weekday, january }
+import server/scenarios { checkpoint, kill, start, stored_rows, wait }
+import ../share/wall_clock { january }
 import ./cover { Gap }
-import ./dispatch { CallSheet, Relief }
+import ./dispatch { Relief }
 import ./flag { Problem }
 import ./flags
-import ./helpers/accounts { invited, invited_with_id }
-import ./helpers/clock { Delay, set_clock }
+import ./helpers/accounts { invited }
+import ./helpers/clock { Delay, go_to }
 import ./helpers/reading { calls_listed }
-import ./helpers/requests { add_building, flagging }
+import ./helpers/requests { add_building }
 import ./helpers/samples { details_of }
-import ./history
-import ./keyholders { Listed }
+import ./helpers/set_ups { mill_with_a_duty_phone }
+import ./helpers/test_building { TestBuilding }
+import ./keyholders
 import ./main { play }
-import ./outlook
 import ./watch_list
 
 with scenarios
 
-// Ann manages the Mill, and Dee is a dispatcher.
-pub data Mill { id: Text, ann: TestClient, ann_id: Text, dee: TestClient, zoe: Listed, al: Listed }
-
-// Zoe has the nights and Al the days, on one phone. It's Monday, January 11.
-pub fn open_mill(clock: Str = "20:00") -> Mill {
-  set_clock("2027-01-11T{clock}:00Z")
-  ((ann, ann_id), dee) = (invited_with_id("ann"), invited("dee", :dispatcher))
-  id = add_building(ann, "The Mill")
-  people = [
-    details_of("Zoe", "217-555-0142", [hours(Weekday.all, "18:00", "06:00")]),
-    details_of("Al", "(217) 555-0142", [hours(Weekday.all, "06:00", "18:00")]),
-    details_of("Max", "217-555-0199", [hours([:saturday], "08:00", "12:00")]),
-  ].map(details => Listed { id: ann.send(Server.keyholders.add(id, details)), details })
-  Mill { id, ann, ann_id, dee, zoe: people[0], al: people[1] }
-}
-
-pub fn Mill.flagging(self, person: Listed, problem: Problem) -> calls.ExportCall<()> {
-  flagging(@id, person.id, person.details.phone, problem)
-}
-
-pub fn Mill.flag(self, person: Listed, problem: Problem) { @dee.send(@flagging(person, problem)) }
-
-fn Mill.take_back(self, name: Str, problem: Problem) {
-  [report] = @sheet().flagged.filter(it => it.name == name and it.problem == problem)
+fn take_back(mill: TestBuilding, name: Str, problem: Problem) {
+  [report] = mill.sheet().flagged.filter(it => it.name == name and it.problem == problem)
     else panic("their row doesn't have just one such flag")
-  @dee.send(Server.flags.take_back(@id, report.flag_id))
-}
-
-fn Mill.sheet(self) -> CallSheet { @dee.send(Server.dispatch.call_sheet(@id)) }
-pub fn Mill.called(self) -> List<Text> { @sheet().contacts.map(it => it.name) }
-
-fn Mill.gaps(self) -> List<Gap> {
-  @ann.send(Server.outlook.two_weeks(@id)).gaps.map(it => it.gap)
+  mill.dee.send(Server.flags.take_back(mill.id, report.flag_id))
 }
 
 // Returns who is shown as flagged, which has to be the same on every screen.
-fn Mill.flagged(self) -> List<Text> {
-  standings = @ann.send(Server.keyholders.list(@id)).filter(it => it.status is :flagged)
+fn flagged(mill: TestBuilding) -> List<Text> {
+  standings = mill.ann.send(Server.keyholders.list(mill.id)).filter(it => it.status is :flagged)
   names = standings.map(it => Text(it.listed.details.name))
-  reports = @sheet().flagged
+  reports = mill.sheet().flagged
   expect Set.of(reports.map(it => it.name)) == Set.of(names)
-  expect @ann.send(Server.flags.for_manager(@id)) == reports
-  expect @dee.send(Server.watch_list.next_day()).rows[0].flagged == names.size
+  expect mill.ann.send(Server.flags.for_manager(mill.id)) == reports
+  expect mill.dee.send(Server.watch_list.next_day()).rows[0].flagged == names.size
   names
 }
 
-fn Mill.flags_in_history(self) -> Int {
-  @ann.send(Server.history.page(@id, none)).lines.count(line => line.text.starts_with("Flagged"))
+fn flags_in_history(mill: TestBuilding) -> Int {
+  mill.history().count(line => line.starts_with("Flagged"))
 }
 
 fn all_but_saturday_mornings() -> List<Gap> {
@@ -92,45 +62,45 @@ fn every_night() -> List<Gap> {
 
 test "a number that's not in service is flagged for everyone on it, in that building alone" {
   play(() => {
-    mill = open_mill()
+    mill = mill_with_a_duty_phone()
     yard = add_building(mill.ann, "Yard")
     _ = mill.ann.send(Server.keyholders.add(yard, details_of("Al", "(217) 555-0142")))
     since = checkpoint()
-    mill.flag(mill.zoe, :not_in_service)
-    expect mill.called().is_empty() and mill.flagged() == ["Zoe", "Al"]
+    mill.flag("Zoe", :not_in_service)
+    expect mill.called().is_empty() and flagged(mill) == ["Zoe", "Al"]
     expect mill.sheet().relief == Relief { name: "Max", from: january(16, "08:00") }
     expect mill.gaps() == all_but_saturday_mornings()
     expect mill.dee.send(Server.dispatch.call_sheet(yard)).contacts.map(it => it.name) == ["Al"]
     wait(1m)
-    expect since.outgoing_calls("MAIL").size == 1 and mill.flags_in_history() == 1
+    expect since.outgoing_calls("MAIL").size == 1 and flags_in_history(mill) == 1
     expect since.outgoing_calls("MAIL ann@example.com").size == 1
 
-    mill.take_back("Al", :not_in_service)
-    expect mill.called() == ["Zoe"] and mill.flagged().is_empty() and mill.gaps().is_empty()
+    take_back(mill, "Al", :not_in_service)
+    expect mill.called() == ["Zoe"] and flagged(mill).is_empty() and mill.gaps().is_empty()
   })
 }
 
 test "the other reasons stay on one person" {
   play(() => {
-    mill = open_mill()
-    mill.flag(mill.zoe, each(:someone_else, :other))
-    expect mill.flagged() == ["Zoe"] and mill.gaps() == every_night()
+    mill = mill_with_a_duty_phone()
+    mill.flag("Zoe", each(:someone_else, :other))
+    expect flagged(mill) == ["Zoe"] and mill.gaps() == every_night()
     expect mill.sheet().relief == Relief { name: "Al", from: january(12, "06:00") }
   })
 }
 
 test "a dead number is flagged for whoever is given it, and a correction frees just one person" {
   play(() => {
-    mill = open_mill()
-    mill.flag(mill.zoe, :not_in_service)
+    mill = mill_with_a_duty_phone()
+    mill.flag("Zoe", :not_in_service)
     guard = details_of("Night guard", "+1 217 555 0142")
     guard_id = mill.ann.send(Server.keyholders.add(mill.id, guard))
-    expect mill.flagged() == ["Zoe", "Al", "Night guard"]
+    expect flagged(mill) == ["Zoe", "Al", "Night guard"]
     expect mill.gaps() == all_but_saturday_mornings()
 
-    correction = Edit.of(mill.al.details.phone, "217-555-0143")
-    _ = mill.ann.send(Server.flags.correct(mill.id, mill.al.id, correction))
-    expect mill.flagged() == ["Zoe", "Night guard"] and mill.gaps() == every_night()
+    correction = Edit.of(mill.as_added("Al").details.phone, "217-555-0143")
+    _ = mill.ann.send(Server.flags.correct(mill.id, mill.id_of("Al"), correction))
+    expect flagged(mill) == ["Zoe", "Night guard"] and mill.gaps() == every_night()
     retyping = Server.flags.correct(mill.id, guard_id, Edit.of(guard.phone, "2175550142"))
     expect mill.ann.send(retyping) fails e
       and e.message.starts_with("Dispatch flagged that number.")
@@ -139,25 +109,25 @@ test "a dead number is flagged for whoever is given it, and a correction frees j
 
 test "someone under two flags stays out until neither holds" {
   play(() => {
-    mill = open_mill("17:00")
-    mill.flag(mill.al, :someone_else)
-    set_clock("2027-01-11T20:00:00Z")
-    mill.flag(mill.zoe, :not_in_service)
-    mill.take_back("Zoe", :not_in_service)
-    expect mill.called() == ["Zoe"] and mill.flagged() == ["Al"]
+    mill = mill_with_a_duty_phone("17:00")
+    mill.flag("Al", :someone_else)
+    go_to(11, "20:00")
+    mill.flag("Zoe", :not_in_service)
+    take_back(mill, "Zoe", :not_in_service)
+    expect mill.called() == ["Zoe"] and flagged(mill) == ["Al"]
   })
 }
 
 test "a report of a dead number counts after another reason, and only once" {
   (first, flags) = each((Problem.someone_else, 2), (:not_in_service, 1))
   play(() => {
-    (mill, eve) = (open_mill(), invited("eve", :dispatcher))
+    (mill, eve) = (mill_with_a_duty_phone(), invited("eve", :dispatcher))
     since = checkpoint()
-    mill.flag(mill.zoe, first)
-    eve.send(mill.flagging(mill.zoe, :not_in_service))
-    expect mill.flagged() == ["Zoe", "Al"]
+    mill.flag("Zoe", first)
+    eve.send(mill.flagging("Zoe", :not_in_service))
+    expect flagged(mill) == ["Zoe", "Al"]
     wait(1m)
-    expect mill.flags_in_history() == flags and since.outgoing_calls("MAIL").size == flags
+    expect flags_in_history(mill) == flags and since.outgoing_calls("MAIL").size == flags
   })
 }
 
@@ -165,43 +135,43 @@ test "three reports at once leave one flag on the dead number, and one mail for 
   delays_ms: [Delay; 3],
 ) {
   play(() => {
-    (mill, eve) = (open_mill(), invited("eve", :dispatcher))
+    (mill, eve) = (mill_with_a_duty_phone(), invited("eve", :dispatcher))
     since = checkpoint()
     reports = [
-      mill.flagging(mill.zoe, :someone_else),
-      mill.flagging(mill.zoe, :not_in_service),
-      mill.flagging(mill.al, :not_in_service),
+      mill.flagging("Zoe", :someone_else),
+      mill.flagging("Zoe", :not_in_service),
+      mill.flagging("Al", :not_in_service),
     ]
     replies = simulate(only: [], () => tasks.map_index(3, i => {
       wait(1ms * delays_ms[i])
       if i == 0 { mill.dee.post_call(reports[i]) } else { eve.post_call(reports[i]) }
     }))
 
-    expect replies.all(it => it.status() == 200) and mill.flagged() == ["Zoe", "Al"]
+    expect replies.all(it => it.status() == 200) and flagged(mill) == ["Zoe", "Al"]
     wait(1m)
     flags = Set.of(mill.sheet().flagged.map(it => it.flag_id)).size
-    expect mill.flags_in_history() == flags and since.outgoing_calls("MAIL").size == flags
-    mill.take_back("Al", :not_in_service)
-    expect mill.flagged() == if flags == 2 { ["Zoe"] } else { [] }
+    expect flags_in_history(mill) == flags and since.outgoing_calls("MAIL").size == flags
+    take_back(mill, "Al", :not_in_service)
+    expect flagged(mill) == if flags == 2 { ["Zoe"] } else { [] }
   })
 }
 
 test "a report on one person outlasts a dead number that was flagged on another's row" {
   play(() => {
-    mill = open_mill()
-    mill.flag(mill.zoe, :not_in_service)
-    for person in [copy mill.zoe, copy mill.al] { mill.flag(person, :someone_else) }
-    mill.flag(mill.al, :not_in_service)
-    expect mill.flags_in_history() == 2
-    mill.take_back("Zoe", :not_in_service)
-    expect mill.flagged() == ["Al"]
+    mill = mill_with_a_duty_phone()
+    mill.flag("Zoe", :not_in_service)
+    for name in ["Zoe", "Al"] { mill.flag(name, :someone_else) }
+    mill.flag("Al", :not_in_service)
+    expect flags_in_history(mill) == 2
+    take_back(mill, "Zoe", :not_in_service)
+    expect flagged(mill) == ["Al"]
   })
 }
 
 test "everyone on a full list can be renamed and corrected, when they share a dead number" {
   play(() => {
-    mill = open_mill()
-    mill.flag(mill.zoe, :not_in_service)
+    mill = mill_with_a_duty_phone()
+    mill.flag("Zoe", :not_in_service)
     for n in 4..=30 {
       (guard, renamed) = (details_of("Guard", "2175550142"), details_of("Guard {n}", "2175550142"))
       id = mill.ann.send(Server.keyholders.add(mill.id, guard))
@@ -210,14 +180,14 @@ test "everyone on a full list can be renamed and corrected, when they share a de
       _ = mill.ann.send(Server.flags.correct(mill.id, id, Edit.of(guard.phone, "217-555-0143")))
     }
 
-    expect mill.called().size == 27 and mill.flagged() == ["Zoe", "Al"]
+    expect mill.called().size == 27 and flagged(mill) == ["Zoe", "Al"]
   })
 }
 
 test "a flag that an earlier release saved on one person holds for everyone on its number" {
   play(() => {
-    mill = open_mill()
-    mill.flag(mill.zoe, :not_in_service)
+    mill = mill_with_a_duty_phone()
+    mill.flag("Zoe", :not_in_service)
 
     // This is all that those releases saved, so nothing else may be needed to find Al.
     [row] = stored_rows("flags") else panic("not one flag")
@@ -225,10 +195,10 @@ test "a flag that an earlier release saved on one person holds for everyone on i
       expect row.value.contains(part)
     }
 
-    expect not row.value.contains(mill.al.id) and stored_rows("aliases").is_empty()
+    expect not row.value.contains(mill.id_of("Al")) and stored_rows("aliases").is_empty()
     kill()
     start([])
-    expect mill.flagged() == ["Zoe", "Al"] and mill.gaps() == all_but_saturday_mornings()
+    expect flagged(mill) == ["Zoe", "Al"] and mill.gaps() == all_but_saturday_mornings()
   })
 }
 
@@ -236,7 +206,7 @@ test "a flag that an earlier release saved on one person holds for everyone on i
 
 test "both forms say that a dead number's flag is for everyone on it" with test_tabs {
   play(() => {
-    mill = open_mill()
+    mill = mill_with_a_duty_phone()
     (page, desk) =
       (mill.ann.open_tab("/buildings/{mill.id}"), mill.dee.open_tab("/dispatch/{mill.id}"))
     desk.click("Flag Zoe's number as wrong")
@@ -272,9 +242,9 @@ test "both of someone's flags are shown, and either can be taken back first" wit
     ("Al (Reached someone else)", "Al stays out, under another flag.", 2),
   )
   play(() => {
-    mill = open_mill()
-    mill.flag(mill.al, :someone_else)
-    mill.flag(mill.zoe, :not_in_service)
+    mill = mill_with_a_duty_phone()
+    mill.flag("Al", :someone_else)
+    mill.flag("Zoe", :not_in_service)
     (page, desk) =
       (mill.ann.open_tab("/buildings/{mill.id}"), mill.dee.open_tab("/dispatch/{mill.id}"))
     expect page.count(css(".wrong-number")) == 2
@@ -283,6 +253,6 @@ test "both of someone's flags are shown, and either can be taken back first" wit
     desk.click("Take back the flag on {button}")
     expect desk.texts(css("dialog p")) == [warning]
     desk.click("Yes, the number is right")
-    expect desk.count(css("del")) == still_flagged and mill.flagged().has("Al")
+    expect desk.count(css("del")) == still_flagged and flagged(mill).has("Al")
   })
 }

@@ -1,5 +1,5 @@
 // Every answer here was worked out by hand.
-import calls { Edit, Seen }
+import calls { Edit }
 import tasks
 import test_tabs { BrowserTab, css }
 import server/scenarios { checkpoint, kill, start, wait }
@@ -10,27 +10,23 @@ import ./helpers/clock { go_to }
 import ./helpers/reading { gaps_listed, warnings }
 import ./helpers/requests { add_building }
 import ./helpers/samples { booking, details_of }
+import ./helpers/set_ups { five_gaps, mill_with_zoe_away }
 import ./keyholders
 import ./main { play }
 import ./outlook
 import ./roles { Role }
-import ./zoe_away { Mill, five_gaps, open_mill }
 
 with scenarios
 
-pub fn give(mill: Mill, id: Str, first: Int, from: Str, last: Int, to: Str) {
-  mill.ann.send(Server.extra_hours.add(mill.id, booking(id, first, from, last, to)))
-}
-
 test "extra hours count at that person's own place, and leave the list when they're over" {
   play(() => {
-    mill = open_mill()
-    expect mill.gaps() == five_gaps
+    mill = mill_with_zoe_away()
+    expect mill.gap_times() == five_gaps
     since = checkpoint()
-    give(mill, mill.rae, 13, "18:00", 14, "06:00")
-    give(mill, mill.zoe, 14, "18:00", 14, "20:00")
-    expect mill.gaps() == [five_gaps[0], five_gaps[2], five_gaps[3], five_gaps[4]]
-    give(mill, mill.rae, 14, "19:00", 14, "22:00")
+    mill.give_hours("Rae", 13, "18:00", 14, "06:00")
+    mill.give_hours("Zoe", 14, "18:00", 14, "20:00")
+    expect mill.gap_times() == [five_gaps[0], five_gaps[2], five_gaps[3], five_gaps[4]]
+    mill.give_hours("Rae", 14, "19:00", 14, "22:00")
     expect mill.history()[0] == "Gave Rae extra hours, Thu Jan 14, 19:00–22:00"
     wait(1m)
     expect since.outgoing_calls("MAIL").is_empty()
@@ -40,40 +36,40 @@ test "extra hours count at that person's own place, and leave the list when they
     go_to(14, "21:00")
     expect mill.sheet().contacts.map(it => (it.name, it.until))
       == [("Max", january(14, "23:00")), ("Rae", january(14, "22:00"))]
-    expect mill.row(mill.rae).extra_hours.map(it => it.start) == [january(14, "19:00")]
+    expect mill.row("Rae").extra_hours.map(it => it.start) == [january(14, "19:00")]
     go_to(14, "22:00")
-    expect mill.called() == ["Max"] and mill.row(mill.rae).extra_hours.is_empty()
+    expect mill.called() == ["Max"] and mill.row("Rae").extra_hours.is_empty()
   })
 }
 
 test "extra hours have to end after they start, and can have begun but not passed" {
   play(() => {
-    mill = open_mill()
-    expect give(mill, mill.rae, 12, "19:00", 12, each("19:00", "18:59")) fails e
+    mill = mill_with_zoe_away()
+    expect mill.give_hours("Rae", 12, "19:00", 12, each("19:00", "18:59")) fails e
       and e.message == "Extra hours have to end after they start."
-    expect give(mill, mill.rae, 11, "18:00", 11, each("19:00", "20:00")) fails e
+    expect mill.give_hours("Rae", 11, "18:00", 11, each("19:00", "20:00")) fails e
       and e.message == "That time has already passed."
-    expect mill.row(mill.rae).extra_hours.is_empty()
-    give(mill, mill.rae, 11, "19:00", 11, "21:00")
+    expect mill.row("Rae").extra_hours.is_empty()
+    mill.give_hours("Rae", 11, "19:00", 11, "21:00")
     expect mill.called() == ["Zoe", "Rae"]
   })
 }
 
 test "extra hours that overlap count once, outlast an edit, and are canceled one at a time" {
   play(() => {
-    mill = open_mill()
-    give(mill, mill.al, 11, "19:00", 11, "23:00")
-    give(mill, mill.al, 11, "20:00", 12, "07:00")
-    was = mill.row(mill.al).listed.details
+    mill = mill_with_zoe_away()
+    mill.give_hours("Al", 11, "19:00", 11, "23:00")
+    mill.give_hours("Al", 11, "20:00", 12, "07:00")
+    was = mill.row("Al").listed.details
     renaming = Edit.of(was, details_of("Alan", was.phone, was.hours))
-    _ = mill.ann.send(Server.keyholders.update(mill.id, mill.al, renaming))
-    mill.ann.send(Server.keyholders.move(mill.id, mill.al, mill.zoe))
+    _ = mill.ann.send(Server.keyholders.update(mill.id, mill.id_of("Al"), renaming))
+    mill.ann.send(Server.keyholders.move(mill.id, mill.id_of("Al"), mill.id_of("Zoe")))
     expect mill.sheet().contacts.map(it => (it.name, it.until))
       == [("Alan", january(12, "18:00")), ("Zoe", january(12, "06:00"))]
 
-    second = copy mill.row(mill.al).extra_hours[1].id
+    second = copy mill.row("Al").extra_hours[1].id
     for _ in 0..2 {
-      mill.ann.send(Server.extra_hours.cancel(mill.id, mill.al, second))
+      mill.ann.send(Server.extra_hours.cancel(mill.id, mill.id_of("Al"), second))
     }
 
     expect mill.sheet().contacts[0].until == january(11, "23:00")
@@ -86,10 +82,10 @@ test "extra hours that overlap count once, outlast an edit, and are canceled one
 
 test "someone who is flagged isn't cover on extra hours, and the gap names them" {
   play(() => {
-    mill = open_mill()
-    give(mill, mill.rae, 13, "00:00", 13, "06:00")
-    mill.flag(mill.rae, each(:someone_else, :not_in_service))
-    expect mill.gaps() == five_gaps
+    mill = mill_with_zoe_away()
+    mill.give_hours("Rae", 13, "00:00", 13, "06:00")
+    mill.flag("Rae", each(:someone_else, :not_in_service))
+    expect mill.gap_times() == five_gaps
     expect mill.ann.send(Server.outlook.two_weeks(mill.id)).gaps.map(it => it.flagged)
       == [["Rae"], [], [], [], []]
   })
@@ -97,12 +93,12 @@ test "someone who is flagged isn't cover on extra hours, and the gap names them"
 
 test "a keyholder can have 50 stretches, even if more come at once, and those over don't count" {
   play(() => {
-    mill = open_mill()
+    mill = mill_with_zoe_away()
     for ends_at in ["20:10", "20:20", "20:30"] {
-      adding = Server.extra_hours.add(mill.id, booking(mill.rae, 11, "19:00", 11, ends_at))
+      adding = Server.extra_hours.add(mill.id, booking(mill.id_of("Rae"), 11, "19:00", 11, ends_at))
       replies = tasks.map_index(52, _ => mill.ann.post_call(adding))
       expect replies.count(reply => reply.contains("up to 50 stretches")) == 2
-      expect mill.row(mill.rae).extra_hours.size == 50
+      expect mill.row("Rae").extra_hours.size == 50
       go_to(11, ends_at)
     }
   })
@@ -115,17 +111,17 @@ test "nobody but the manager adds or cancels extra hours, and only for that buil
       (:dispatcher, :forbidden),
       (:supervisor, :forbidden),
     )
-    mill = open_mill()
+    mill = mill_with_zoe_away()
     bo = invited("bo", role)
-    give(mill, mill.rae, 13, "00:00", 13, "06:00")
-    (had, history) = (mill.row(mill.rae).extra_hours, mill.history())
-    more = booking(mill.rae, 15, "18:00", 16, "00:00")
+    mill.give_hours("Rae", 13, "00:00", 13, "06:00")
+    (had, history) = (mill.row("Rae").extra_hours, mill.history())
+    more = booking(mill.id_of("Rae"), 15, "18:00", 16, "00:00")
     expect bo.send(Server.extra_hours.add(mill.id, more)) fails e and e.kind == kind
-    expect bo.send(Server.extra_hours.cancel(mill.id, mill.rae, had[0].id)) fails e
+    expect bo.send(Server.extra_hours.cancel(mill.id, mill.id_of("Rae"), had[0].id)) fails e
       and e.kind == kind
     expect mill.ann.send(Server.extra_hours.add(add_building(mill.ann, "Yard"), more)) fails e
       and e.kind is :not_found
-    expect mill.row(mill.rae).extra_hours == had and mill.history() == history
+    expect mill.row("Rae").extra_hours == had and mill.history() == history
   })
 }
 
@@ -142,13 +138,13 @@ fn type_times(tab: BrowserTab, times: [Str]) {
 test "a manager fills a gap, is warned of someone who is away, and cancels extra hours"
     with test_tabs {
   play(() => {
-    mill = open_mill()
+    mill = mill_with_zoe_away()
     tab = mill.ann.open_tab("/buildings/{mill.id}")
     expect tab.texts(css(".stats dd"))[4..] == ["33 h", "in 5 gaps"]
     tab.click("Fill this gap, {five_gaps[1]}")
     expect times_typed(tab) == ["2027-01-13", "18:00", "2027-01-14", "06:00"]
     tab.click("Save")
-    expect tab.count(css("dialog .field-error")) == 1 and mill.gaps() == five_gaps
+    expect tab.count(css("dialog .field-error")) == 1 and mill.gap_times() == five_gaps
     tab.type("Who", "Rae")
     expect warnings(tab).is_empty()
     tab.click("Save")
@@ -182,8 +178,8 @@ test "a manager fills a gap, is warned of someone who is away, and cancels extra
 test "the form warns of a flag, and only of time away that's within the hours to come"
     with test_tabs {
   play(() => {
-    mill = open_mill()
-    mill.flag(mill.rae, :someone_else)
+    mill = mill_with_zoe_away()
+    mill.flag("Rae", :someone_else)
     tab = mill.ann.open_tab("/buildings/{mill.id}")
     tab.click("Add extra hours for Zoe")
     for (times, count) in [
@@ -201,14 +197,14 @@ test "the form warns of a flag, and only of time away that's within the hours to
       "Rae's number is flagged, so they won't be called until it's corrected. You can still save this.",
     ]
     tab.click("Save")
-    expect mill.row(mill.rae).extra_hours.size == 1
+    expect mill.row("Rae").extra_hours.size == 1
   })
 }
 
 test "a gap that has begun is filled to the end of the two weeks, however long the form is open"
     with test_tabs {
   play(() => {
-    mill = open_mill()
+    mill = mill_with_zoe_away()
     id = add_building(mill.ann, "Depot")
     for phone in ["555-0101", "555-0102"] {
       _ = mill.ann.send(Server.keyholders.add(id, details_of("Bea", phone, [])))
@@ -228,7 +224,7 @@ test "a gap that has begun is filled to the end of the two weeks, however long t
 
 test "two names that differ only in their spacing are told apart by their numbers" with test_tabs {
   play(() => {
-    ann = open_mill().ann
+    ann = mill_with_zoe_away().ann
     id = add_building(ann, "Depot")
     for (name, phone) in [("Bea Ray", "555-0101"), ("Bea  Ray", "555-0102"), ("Bea", "555-0103")] {
       _ = ann.send(Server.keyholders.add(id, details_of(name, phone, [])))
@@ -243,7 +239,7 @@ test "two names that differ only in their spacing are told apart by their number
 
 test "a form that was left doesn't lend its times to another gap" with test_tabs {
   play(() => {
-    mill = open_mill()
+    mill = mill_with_zoe_away()
     tab = mill.ann.open_tab("/buildings/{mill.id}")
     tab.click("Fill this gap, {five_gaps[0]}")
     tab.type("Ends at", "03:00")
@@ -255,11 +251,11 @@ test "a form that was left doesn't lend its times to another gap" with test_tabs
 
 test "extra hours aren't saved for someone who was removed while the form was open" with test_tabs {
   play(() => {
-    mill = open_mill()
+    mill = mill_with_zoe_away()
     tab = mill.ann.open_tab("/buildings/{mill.id}")
     tab.click("Fill this gap, {five_gaps[0]}")
     tab.type("Who", "Rae")
-    mill.ann.send(Server.keyholders.remove(mill.id, Seen.of(mill.row(mill.rae).listed)))
+    mill.take_off_list("Rae")
     wait(5s)
     tab.click("Save")
     expect tab.has_text(css("dialog"), "That keyholder has been taken off the list.")

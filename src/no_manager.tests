@@ -3,13 +3,13 @@ import calls { Edit }
 import tasks
 import test_tabs { css }
 import server/scenarios { Checkpoint, TestClient, checkpoint, kill, set_peer, start, wait }
-import ./duty_phone { open_mill }
 import ./flags
 import ./helpers/accounts { add_supervisors, invited_with_id, signed_in }
-import ./helpers/clock { Delay, set_clock }
+import ./helpers/clock { Delay, go_to }
 import ./helpers/reading { calls_listed }
 import ./helpers/relay { full, gone, listen, next_mail, start_with_own_relay, taken }
 import ./helpers/requests { add_building, handing_over }
+import ./helpers/set_ups { mill_with_a_duty_phone }
 import ./main { play }
 import ./people
 
@@ -42,11 +42,11 @@ fn check_mailed(since: Checkpoint, names: [Text]) {
 test "a flag goes to each active supervisor while the manager has left, and then to her again" {
   leaving = each(Leaving.disabled, Leaving.made_dispatcher)
   play(() => {
-    (mill, sue) = (open_mill(), add_supervisors())
+    (mill, sue) = (mill_with_a_duty_phone(), add_supervisors())
     leaving.set(sue, mill.ann_id, true)
     expect mill.called() == ["Zoe"]
     since = checkpoint()
-    mill.flag(mill.zoe, :someone_else)
+    mill.flag("Zoe", :someone_else)
     check_mailed(since, ["sue", "sam"])
     for mail in since.outgoing_calls("MAIL") {
       expect mail.contains("The Mill") and mail.contains("needs a new manager")
@@ -55,7 +55,7 @@ test "a flag goes to each active supervisor while the manager has left, and then
 
     leaving.set(sue, mill.ann_id, false)
     since_back = checkpoint()
-    mill.flag(mill.al, :someone_else)
+    mill.flag("Al", :someone_else)
     check_mailed(since_back, ["ann"])
   })
 }
@@ -64,10 +64,10 @@ test "Tonight and the call sheet mark a building for as long as its manager has 
     with test_tabs {
   (leaving, is_handed_over) = (each(Leaving.disabled, Leaving.made_dispatcher), each(false, true))
   play(() => {
-    (mill, (bo, bo_id)) = (open_mill(), invited_with_id("bo"))
+    (mill, (bo, bo_id)) = (mill_with_a_duty_phone(), invited_with_id("bo"))
     sue = add_supervisors()
     yard = add_building(bo, "Yard")
-    mill.flag(mill.al, :someone_else)
+    mill.flag("Al", :someone_else)
     (tonight, desk) = (mill.dee.open_tab("/tonight"), mill.dee.open_tab("/dispatch/{mill.id}"))
     expect not tonight.is_visible(mark) and not desk.is_visible(mark)
 
@@ -99,10 +99,10 @@ test "Tonight and the call sheet mark a building for as long as its manager has 
 
 test "a handover mails the new manager, who then hears of each flag" with test_tabs {
   play(() => {
-    (mill, (bo, bo_id)) = (open_mill(), invited_with_id("bo"))
+    (mill, (bo, bo_id)) = (mill_with_a_duty_phone(), invited_with_id("bo"))
     sue = add_supervisors()
     sue.send(Server.people.set_disabled(mill.ann_id, true))
-    mill.flag(mill.zoe, :someone_else)
+    mill.flag("Zoe", :someone_else)
     wait(1m)
 
     since = checkpoint()
@@ -118,9 +118,9 @@ test "a handover mails the new manager, who then hears of each flag" with test_t
     link = mail.cut_text("https://app.example").1 else panic("there's no link")
     expect bo.open_tab(link.trim()).texts(css("h1")) == ["The Mill"]
 
-    set_clock("2027-01-12T07:00:00Z")
+    go_to(12, "07:00")
     on_tuesday = checkpoint()
-    mill.flag(mill.al, :someone_else)
+    mill.flag("Al", :someone_else)
     check_mailed(on_tuesday, ["bo"])
   })
 }
@@ -128,9 +128,9 @@ test "a handover mails the new manager, who then hears of each flag" with test_t
 test "a handover's mail only speaks of numbers that are still to be corrected" {
   is_corrected = each(false, true)
   play(() => {
-    (mill, (_, bo_id)) = (open_mill(), invited_with_id("bo"))
-    mill.flag(mill.zoe, :not_in_service)
-    for person in [copy mill.zoe, copy mill.al] {
+    (mill, (_, bo_id)) = (mill_with_a_duty_phone(), invited_with_id("bo"))
+    mill.flag("Zoe", :not_in_service)
+    for person in ["Zoe", "Al"].map(name => mill.as_added(name)) {
       correction = Edit.of(person.details.phone, "217-555-0143")
       if is_corrected {
         _ = mill.ann.send(Server.flags.correct(mill.id, person.id, correction))
@@ -152,7 +152,8 @@ test "a handover's mail only speaks of numbers that are still to be corrected" {
 
 test "a handover's mail outlasts an outage and a crash, unless the building has moved on" {
   play(() => {
-    (mill, (_, bo_id), (_, cy_id)) = (open_mill(), invited_with_id("bo"), invited_with_id("cy"))
+    (mill, (_, bo_id), (_, cy_id)) =
+      (mill_with_a_duty_phone(), invited_with_id("bo"), invited_with_id("cy"))
     (admin, since) = (signed_in("admin"), checkpoint())
     set_peer("smtp", :down)
     admin.send(handing_over(mill.id, mill.ann_id, bo_id))
@@ -169,13 +170,14 @@ test "however a flag and a handover race, the new manager is told of the number"
   delays_ms: [Delay; 2],
 ) {
   play(() => {
-    (mill, (_, bo_id), admin) = (open_mill(), invited_with_id("bo"), signed_in("admin"))
+    (mill, (_, bo_id), admin) =
+      (mill_with_a_duty_phone(), invited_with_id("bo"), signed_in("admin"))
     admin.send(Server.people.set_disabled(mill.ann_id, true))
     since = checkpoint()
     replies = simulate(only: [], () => tasks.map_index(2, i => {
       wait(1ms * delays_ms[i])
       if i == 0 {
-        mill.dee.post_call(mill.flagging(mill.zoe, :other))
+        mill.dee.post_call(mill.flagging("Zoe", :other))
       } else {
         admin.post_call(handing_over(mill.id, mill.ann_id, bo_id))
       }
@@ -196,11 +198,11 @@ test "a mailbox that's full or gone doesn't hold up another supervisor's mail, o
     [("sue", gone), ("sam", full), ("sue", gone), ("sam", taken), ("sue", gone)],
   )
   play(() => {
-    (mill, sue) = (open_mill(), add_supervisors())
+    (mill, sue) = (mill_with_a_duty_phone(), add_supervisors())
     sue.send(Server.people.set_disabled(mill.ann_id, true))
     start_with_own_relay()
     listen()
-    mill.flag(mill.zoe, :not_in_service)
+    mill.flag("Zoe", :not_in_service)
     for (name, answer) in tries { expect next_mail(15m, _ => answer)?.to == name }
 
     expect next_mail(20m, _ => taken) is none

@@ -1,92 +1,42 @@
 // Telling a manager about their gaps. Every answer here was worked out by hand.
-import calls { Edit, Seen }
+import calls { Edit }
 import tasks
 import test_tabs { BrowserTab, css }
 import server/scenarios {
   Checkpoint, TestClient, becomes_true, checkpoint, kill, move_clock, set_peer, start, stored_rows,
   wait,
 }
-import ../share/shift { hours }
-import ../share/wall_clock { Weekday, at, january_date }
-import ./absences
-import ./buildings
 import ./center
 import ./dispatch
-import ./extra_hours { Booking }
 import ./helpers/accounts { invited, invited_with_id, signed_in }
 import ./helpers/clock { Delay, go_to, set_clock }
 import ./helpers/reading { gaps_in, own_rows }
-import ./helpers/requests { add_building, flagging, handing_over }
-import ./helpers/samples { details_of, whole_days }
-import ./keyholders
+import ./helpers/requests { add_building, handing_over }
+import ./helpers/samples { whole_days }
+import ./helpers/set_ups { mill_with_two_gaps_a_day }
+import ./helpers/test_building { TestBuilding }
 import ./main { play }
 import ./people
 
 with scenarios
 
-// Ann manages it, Dee is a dispatcher, and Sue a supervisor. The rest are the keyholders' ids.
-data Mill {
-  id: Text,
-  ann: TestClient,
-  ann_id: Text,
-  dee: TestClient,
-  sue: TestClient,
-  zoe: Text,
-  al: Text,
-  rae: Text,
-}
-
-// It's Monday, January 11, at 20:00.
-fn open_mill() -> Mill {
-  go_to(11, "20:00")
-  ((ann, ann_id), dee, sue) =
-    (invited_with_id("ann"), invited("dee", :dispatcher), invited("sue", :supervisor))
-  id = add_building(ann, "The Mill")
-  ids = [
-    details_of("Zoe", "555-0101", [hours(Weekday.all, "22:00", "06:00")]),
-    details_of("Al", "555-0102", [hours(Weekday.all, "08:00", "21:00")]),
-    details_of("Rae", "555-0103", []),
-  ].map(details => ann.send(Server.keyholders.add(id, details)))
-  Mill { id, ann, ann_id, dee, sue, zoe: ids[0], al: ids[1], rae: ids[2] }
-}
-
-fn Mill.telling(self) -> calls.ExportCall<()> { Server.notices.tell_manager(@id) }
-
 // Dee presses, and this returns the gaps in the one mail that Ann gets.
-fn Mill.tell(self) -> List<Text> {
+fn tell(mill: TestBuilding) -> List<Text> {
   since = checkpoint()
-  @dee.send(@telling())
+  mill.dee.send(mill.telling())
   gaps_in(only_mail(since, "ann"))
 }
 
-fn Mill.check_refused(self, reason: Str) {
+fn check_refused(mill: TestBuilding, reason: Str) {
   (since, saved) = (checkpoint(), own_rows())
-  expect @dee.send(@telling()) fails e and e.message == reason
+  expect mill.dee.send(mill.telling()) fails e and e.message == reason
   wait(10s)
   expect since.outgoing_calls("MAIL").is_empty() and own_rows() == saved
 }
 
-fn Mill.give_rae(self, first: Int, from: Str, last: Int, to: Str) {
-  @ann.send(Server.extra_hours.add(@id, Booking {
-    keyholder_id: @rae,
-    start_day: january_date(first),
-    starts_at: at(from),
-    end_day: january_date(last),
-    ends_at: at(to),
-  }))
-}
-
-fn Mill.flag(self, keyholder_id: Str, phone: Str) {
-  @dee.send(flagging(@id, keyholder_id, phone, :other, "Ask for Zoe"))
+fn flag_with_a_name_in_its_note(mill: TestBuilding, name: Str) {
+  mill.flag(name, :other, note: "Ask for Zoe")
   wait(10s)  // for its mail
-}
-
-fn Mill.hand_over(self, manager_id: Str, successor_id: Str) {
-  @sue.send(handing_over(@id, manager_id, successor_id))
-}
-
-fn Mill.remove(self) {
-  @ann.send(Server.buildings.remove(Seen.of(@ann.send(Server.buildings.one(@id)))))
 }
 
 // Returns the history's lines about telling the manager, newest first.
@@ -118,7 +68,7 @@ const no_manager = "That building has no active manager to tell."
 
 test "a press mails the manager her gaps, is in the history, and changes no cover" {
   play(() => {
-    mill = open_mill()
+    mill = mill_with_two_gaps_a_day()
     screens = (Server.outlook.two_weeks(mill.id), Server.dispatch.call_sheet(mill.id))
     (chart, sheet) = (mill.ann.send(screens.0), mill.dee.send(screens.1))
     since = checkpoint()
@@ -141,17 +91,17 @@ test "a press mails the manager her gaps, is in the history, and changes no cove
 
 test "a gap that begins in just 24 hours is left out" {
   play(() => {
-    mill = open_mill()
+    mill = mill_with_two_gaps_a_day()
     go_to(11, "21:00")
-    expect mill.tell() == two_gaps
+    expect tell(mill) == two_gaps
   })
 }
 
 test "a gap that's under way starts at the press, and one that begins in time is given whole" {
   play(() => {
-    mill = open_mill()
+    mill = mill_with_two_gaps_a_day()
     go_to(11, "21:30")
-    expect mill.tell() == [
+    expect tell(mill) == [
       "Mon Jan 11, 21:30–22:00 (30 min). Outside everyone's hours.",
       "Tue Jan 12, 06:00–08:00 (2 h). Outside everyone's hours.",
       "Tue Jan 12, 21:00–22:00 (1 h). Outside everyone's hours.",
@@ -161,9 +111,9 @@ test "a gap that's under way starts at the press, and one that begins in time is
 
 test "each building has its own mail, and a gap may run to the end of the two weeks" {
   play(() => {
-    mill = open_mill()
+    mill = mill_with_two_gaps_a_day()
     school = add_building(mill.ann, "The School")
-    expect mill.tell() == two_gaps
+    expect tell(mill) == two_gaps
     since = checkpoint()
     mill.dee.send(Server.notices.tell_manager(school))
     mail = only_mail(since, "ann")
@@ -175,12 +125,12 @@ test "each building has its own mail, and a gap may run to the end of the two we
 
 test "a reason covers all of its gap, even past the 24 hours, and names nobody" {
   play(() => {
-    mill = open_mill()
-    mill.give_rae(11, "21:00", 12, "08:00")
-    mill.flag(mill.zoe, "555-0101")
+    mill = mill_with_two_gaps_a_day()
+    mill.give_hours("Rae", 11, "21:00", 12, "08:00")
+    flag_with_a_name_in_its_note(mill, "Zoe")
     go_to(11, "21:30")
-    mill.ann.send(Server.absences.add(mill.id, mill.al, whole_days(13, 13)))
-    expect mill.tell() == [
+    mill.mark_away("Al", whole_days(13, 13))
+    expect tell(mill) == [
       "Tue Jan 12, 21:00 to Thu Jan 14, 08:00 (35 h). A keyholder's number is flagged. A keyholder is away. The rest is outside everyone's hours.",
     ]
   })
@@ -189,13 +139,13 @@ test "a reason covers all of its gap, even past the 24 hours, and names nobody" 
 test "a reason counts those who are out" {
   is_flagged = each(false, true)
   play(() => {
-    mill = open_mill()
-    mill.give_rae(11, "21:00", 12, "08:00")
-    for (id, phone) in [(mill.zoe, "555-0101"), (mill.rae, "555-0103")] {
+    mill = mill_with_two_gaps_a_day()
+    mill.give_hours("Rae", 11, "21:00", 12, "08:00")
+    for name in ["Zoe", "Rae"] {
       if is_flagged {
-        mill.flag(id, phone)
+        flag_with_a_name_in_its_note(mill, name)
       } else {
-        mill.ann.send(Server.absences.add(mill.id, id, whole_days(11, 12)))
+        mill.mark_away(name, whole_days(11, 12))
       }
     }
 
@@ -205,7 +155,7 @@ test "a reason counts those who are out" {
       "2 keyholders are away."
     }
 
-    expect mill.tell() == ["Mon Jan 11, 21:00 to Tue Jan 12, 08:00 (11 h). {reason}"]
+    expect tell(mill) == ["Mon Jan 11, 21:00 to Tue Jan 12, 08:00 (11 h). {reason}"]
   })
 }
 
@@ -213,34 +163,34 @@ test "a reason counts those who are out" {
 
 test "with no gap in the next 24 hours, a press is refused" {
   play(() => {
-    mill = open_mill()
-    mill.give_rae(11, "21:00", 12, "08:00")
-    mill.check_refused(no_gap)
+    mill = mill_with_two_gaps_a_day()
+    mill.give_hours("Rae", 11, "21:00", 12, "08:00")
+    check_refused(mill, no_gap)
     go_to(11, "21:00")
-    mill.check_refused(no_gap)
+    check_refused(mill, no_gap)
     go_to(11, "21:01")
-    expect mill.tell() == ["Tue Jan 12, 21:00–22:00 (1 h). Outside everyone's hours."]
+    expect tell(mill) == ["Tue Jan 12, 21:00–22:00 (1 h). Outside everyone's hours."]
   })
 }
 
 test "with no active manager, a press is refused" {
   is_disabled = each(true, false)
   play(() => {
-    mill = open_mill()
+    (mill, sue) = (mill_with_two_gaps_a_day(), signed_in("sue"))
     if is_disabled {
-      mill.sue.send(Server.people.set_disabled(mill.ann_id, true))
+      sue.send(Server.people.set_disabled(mill.ann_id, true))
     } else {
-      mill.sue.send(Server.people.set_role(mill.ann_id, :dispatcher))
+      sue.send(Server.people.set_role(mill.ann_id, :dispatcher))
     }
 
-    mill.check_refused(no_manager)
+    check_refused(mill, no_manager)
   })
 }
 
 test "no manager can press, or tell from the refusal that the building exists" {
   play(() => {
-    (mill, (bo, bo_id), cy) = (open_mill(), invited_with_id("bo"), invited("cy"))
-    mill.hand_over(mill.ann_id, bo_id)
+    (mill, (bo, bo_id), cy) = (mill_with_two_gaps_a_day(), invited_with_id("bo"), invited("cy"))
+    signed_in("sue").send(handing_over(mill.id, mill.ann_id, bo_id))
     for manager in [copy bo, cy] {
       for id in [copy mill.id, "no-such-building"] {
         expect manager.send(Server.notices.tell_manager(id)) fails e
@@ -259,8 +209,8 @@ test "of two who press at once, one is refused, and the wait lasts 12 hours and 
   delays_ms: [Delay; 2],
 ) {
   play(() => {
-    (mill, since) = (open_mill(), checkpoint())
-    (desks, names) = ([copy mill.dee, copy mill.sue], ["dee", "sue"])
+    (mill, since) = (mill_with_two_gaps_a_day(), checkpoint())
+    (desks, names) = ([copy mill.dee, signed_in("sue")], ["dee", "sue"])
     replies = simulate(only: [], () => tasks.map_index(2, i => {
       wait(1ms * delays_ms[i])
       desks[i].post_call(mill.telling())
@@ -275,19 +225,19 @@ test "of two who press at once, one is refused, and the wait lasts 12 hours and 
     kill()
     start([])
     go_to(12, "07:59")
-    mill.check_refused("{told} yesterday, less than 12 hours ago.")
+    check_refused(mill, "{told} yesterday, less than 12 hours ago.")
     go_to(12, "08:00")
-    expect mill.tell() == [
+    expect tell(mill) == [
       "Tue Jan 12, 21:00–22:00 (1 h). Outside everyone's hours.",
       "Wed Jan 13, 06:00–08:00 (2 h). Outside everyone's hours.",
     ]
-    mill.check_refused("dee told the manager at 08:00, less than 12 hours ago.")
+    check_refused(mill, "dee told the manager at 08:00, less than 12 hours ago.")
   })
 }
 
 test "a press that's sent again after a fault is accepted, and saved once" {
   play(() => {
-    (mill, since) = (open_mill(), checkpoint())
+    (mill, since) = (mill_with_two_gaps_a_day(), checkpoint())
     same_call = mill.dee.with_header("idempotency-key", "k1")
     _ = simulate(() => same_call.post_call(mill.telling()))
     same_call.send(mill.telling())
@@ -322,15 +272,16 @@ test "the wait is 12 real hours when the clocks change" {
 
 test "a handover ends the wait even if it's undone, and a removed building leaves none behind" {
   play(() => {
-    (mill, (_, bo_id)) = (open_mill(), invited_with_id("bo"))
-    _ = mill.tell()
-    mill.hand_over(mill.ann_id, bo_id)
-    mill.hand_over(bo_id, mill.ann_id)
+    (mill, (_, bo_id)) = (mill_with_two_gaps_a_day(), invited_with_id("bo"))
+    sue = signed_in("sue")
+    _ = tell(mill)
+    sue.send(handing_over(mill.id, mill.ann_id, bo_id))
+    sue.send(handing_over(mill.id, bo_id, mill.ann_id))
     wait(10s)  // for their mail
-    expect mill.tell() == two_gaps
+    expect tell(mill) == two_gaps
     mill.remove()
     expect not stored_rows().any(row => row.table == "notices")
-    mill.check_refused("That building wasn't found. It may have been removed.")
+    check_refused(mill, "That building wasn't found. It may have been removed.")
   })
 }
 
@@ -338,10 +289,10 @@ test "a handover ends the wait even if it's undone, and a removed building leave
 
 test "the mail outlasts an outage and a crash, and says how things stood at the press" {
   play(() => {
-    (mill, since) = (open_mill(), checkpoint())
+    (mill, since) = (mill_with_two_gaps_a_day(), checkpoint())
     set_peer("smtp", :down)
     mill.dee.send(mill.telling())
-    mill.give_rae(11, "21:00", 12, "08:00")
+    mill.give_hours("Rae", 11, "21:00", 12, "08:00")
     wait(5s)
     kill()
     go_to(12, "09:00")
@@ -354,11 +305,11 @@ test "the mail outlasts an outage and a crash, and says how things stood at the 
 
 test "a waiting mail is dropped at a handover, and the new manager can be told at once" {
   play(() => {
-    (mill, (_, bo_id)) = (open_mill(), invited_with_id("bo"))
+    (mill, (_, bo_id)) = (mill_with_two_gaps_a_day(), invited_with_id("bo"))
     since = checkpoint()
     set_peer("smtp", :down)
     mill.dee.send(mill.telling())
-    mill.hand_over(mill.ann_id, bo_id)
+    signed_in("sue").send(handing_over(mill.id, mill.ann_id, bo_id))
     set_peer("smtp", :ok)
     wait(15m)
     expect only_mail(since, "bo").contains("has made you the manager")
@@ -373,13 +324,14 @@ type Leaving = disabled | made_supervisor | removes_building
 test "a waiting mail is dropped if she's no longer an active manager, or the building has gone" {
   leaving = each(Leaving.disabled, Leaving.made_supervisor, Leaving.removes_building)
   play(() => {
-    (mill, since) = (open_mill(), checkpoint())
+    (mill, since) = (mill_with_two_gaps_a_day(), checkpoint())
+    sue = signed_in("sue")
     set_peer("smtp", :down)
     mill.dee.send(mill.telling())
     wait(5s)
     match leaving {
-      :disabled => mill.sue.send(Server.people.set_disabled(mill.ann_id, true))
-      :made_supervisor => mill.sue.send(Server.people.set_role(mill.ann_id, :supervisor))
+      :disabled => sue.send(Server.people.set_disabled(mill.ann_id, true))
+      :made_supervisor => sue.send(Server.people.set_role(mill.ann_id, :supervisor))
       :removes_building => mill.remove()
     }
 
@@ -399,9 +351,9 @@ fn captions(tab: BrowserTab) -> List<Text> { tab.texts(css(".under-strip")) }
 test "for 12 hours Tonight says who told the manager and when, in place of the button"
     with test_tabs {
   play(() => {
-    mill = open_mill()
+    mill = mill_with_two_gaps_a_day()
     _ = add_building(mill.ann, "The School")
-    (desk, office) = (mill.dee.open_tab("/tonight"), mill.sue.open_tab("/tonight"))
+    (desk, office) = (mill.dee.open_tab("/tonight"), signed_in("sue").open_tab("/tonight"))
     since = checkpoint()
     wait(20s)
     expect since.outgoing_calls("MAIL").is_empty()
@@ -424,7 +376,7 @@ test "for 12 hours Tonight says who told the manager and when, in place of the b
     expect captions(office)[1] == "Nobody from 21:00 sue told the manager at 08:00"
 
     // It's still said once the gaps have been closed.
-    mill.give_rae(12, "21:00", 13, "09:00")
+    mill.give_hours("Rae", 12, "21:00", 13, "09:00")
     wait(3s)
     expect captions(desk)[1] == "Covered sue told the manager at 08:00"
   })
@@ -432,20 +384,21 @@ test "for 12 hours Tonight says who told the manager and when, in place of the b
 
 test "there's no button without a gap, or until there's an active manager" with test_tabs {
   play(() => {
-    (mill, (_, bo_id)) = (open_mill(), invited_with_id("bo"))
+    (mill, (_, bo_id)) = (mill_with_two_gaps_a_day(), invited_with_id("bo"))
+    sue = signed_in("sue")
     desk = mill.dee.open_tab("/tonight")
-    mill.sue.send(Server.people.set_disabled(mill.ann_id, true))
+    sue.send(Server.people.set_disabled(mill.ann_id, true))
     wait(3s)
     expect captions(desk) == ["Nobody from 21:00"]
-    mill.hand_over(mill.ann_id, bo_id)
+    sue.send(handing_over(mill.id, mill.ann_id, bo_id))
     wait(3s)
     expect captions(desk) == ["Nobody from 21:00 Tell the manager"]
     desk.click(button)
-    mill.sue.send(Server.people.set_disabled(mill.ann_id, false))
-    mill.hand_over(bo_id, mill.ann_id)
+    sue.send(Server.people.set_disabled(mill.ann_id, false))
+    sue.send(handing_over(mill.id, bo_id, mill.ann_id))
     wait(3s)
     expect captions(desk) == ["Nobody from 21:00 Tell the manager"]
-    Mill { ..mill, ann: signed_in("ann") }.give_rae(11, "21:00", 12, "08:00")
+    TestBuilding { ..mill, ann: signed_in("ann") }.give_hours("Rae", 11, "21:00", 12, "08:00")
     wait(3s)
     expect captions(desk) == ["Covered"]
   })
@@ -454,15 +407,15 @@ test "there's no button without a gap, or until there's an active manager" with 
 test "a press from a screen that hasn't caught up is refused with the reason" with test_tabs {
   reason = each(no_gap, no_manager, "sue told the manager at 20:00, less than 12 hours ago.")
   play(() => {
-    mill = open_mill()
+    (mill, sue) = (mill_with_two_gaps_a_day(), signed_in("sue"))
     desk = mill.dee.open_tab("/tonight")
     desk.set_network(:offline)
     if reason == no_gap {
-      mill.give_rae(11, "21:00", 12, "08:00")
+      mill.give_hours("Rae", 11, "21:00", 12, "08:00")
     } else if reason == no_manager {
-      mill.sue.send(Server.people.set_disabled(mill.ann_id, true))
+      sue.send(Server.people.set_disabled(mill.ann_id, true))
     } else {
-      mill.sue.send(mill.telling())
+      sue.send(mill.telling())
     }
 
     wait(2s)

@@ -7,31 +7,42 @@ import ../share/shift { hours }
 import ../share/wall_clock { Minute, Weekday, january }
 import ./absences
 import ./dispatch { Relief }
-import ./extra_hours { give }
 import ./helpers/accounts { invited, invited_with_id, signed_in }
 import ./helpers/clock { go_to }
 import ./helpers/reading { gaps_listed, warnings }
 import ./helpers/requests { add_building, handing_over }
 import ./helpers/samples { details_of, whole_days }
+import ./helpers/set_ups { five_gaps, mill_with_nobody_away, mill_with_zoe_away }
+import ./helpers/test_building { TestBuilding }
 import ./keyholders
 import ./main { play }
 import ./outlook
 import ./roles { Role }
 import ./watch_list
-import ./zoe_away { Mill, five_gaps, open_mill, open_mill_with_nobody_away }
 
 with scenarios
 
-fn set_zoes_hours(mill: Mill, from: Str, to: Str) {
-  was = mill.row(mill.zoe).listed.details
+// This is for Zoe's first time away.
+fn naming(mill: TestBuilding, stand_in_id: Text?) -> calls.ExportCall<Text?> {
+  absence = copy mill.row("Zoe").absences[0]
+  change = Edit.of(absence.stand_in_id, stand_in_id)
+  Server.absences.set_stand_in(mill.id, mill.id_of("Zoe"), absence.id, change)
+}
+
+fn stand_in_for_zoe(mill: TestBuilding, name: Str) {
+  _ = mill.ann.send(naming(mill, mill.id_of(name)))
+}
+
+fn set_zoes_hours(mill: TestBuilding, from: Str, to: Str) {
+  was = mill.row("Zoe").listed.details
   change = Edit.of(was, details_of(was.name, was.phone, [hours(Weekday.all, from, to)]))
-  _ = mill.ann.send(Server.keyholders.update(mill.id, mill.zoe, change))
+  _ = mill.ann.send(Server.keyholders.update(mill.id, mill.id_of("Zoe"), change))
 }
 
 test "a stand-in has the absent person's hours during their time away, and at no other time" {
   play(() => {
-    mill = open_mill()
-    mill.stand_in_for_zoe(mill.rae)
+    mill = mill_with_zoe_away()
+    stand_in_for_zoe(mill, "Rae")
     expect mill.gaps().is_empty() and mill.ann.send(Server.outlook.summaries())[0].gaps.is_empty()
     go_to(12, "23:59")
     expect mill.called() == ["Zoe"]
@@ -50,17 +61,17 @@ test "a stand-in has the absent person's hours during their time away, and at no
 
 test "a stand-in can be named, changed and cleared, and counts once" {
   play(() => {
-    mill = open_mill()
+    mill = mill_with_zoe_away()
     since = checkpoint()
-    mill.stand_in_for_zoe(mill.al)
+    stand_in_for_zoe(mill, "Al")
     expect mill.gaps().is_empty()
-    for _ in 0..2 { mill.stand_in_for_zoe(mill.max) }
+    for _ in 0..2 { stand_in_for_zoe(mill, "Max") }
     wait(1m)
     expect since.outgoing_calls("MAIL").is_empty()
     go_to(14, "21:00")
     expect mill.called() == ["Max"] and mill.dee.send(Server.dispatch.directory())[0].available == 1
-    mill.stand_in_for_zoe(none)
-    expect mill.gaps() == five_gaps[3..]
+    _ = mill.ann.send(naming(mill, none))
+    expect mill.gap_times() == five_gaps[3..]
     expect mill.history()[..4] == [
       "Cleared Zoe's stand-in, Wed Jan 13 – Fri Jan 15",
       "Named Max as Zoe's stand-in, Wed Jan 13 – Fri Jan 15",
@@ -72,12 +83,12 @@ test "a stand-in can be named, changed and cleared, and counts once" {
 
 test "only weekly hours pass on, so a stand-in's stand-in gets nothing of the first person's" {
   play(() => {
-    mill = open_mill()
-    mill.stand_in_for_zoe(mill.rae)
-    give(mill, mill.rae, 14, "18:00", 14, "19:00")
-    mill.ann.send(Server.absences.add(mill.id, mill.rae, whole_days(14, 14, mill.al)))
+    mill = mill_with_zoe_away()
+    stand_in_for_zoe(mill, "Rae")
+    mill.give_hours("Rae", 14, "18:00", 14, "19:00")
+    mill.mark_away("Rae", whole_days(14, 14, mill.id_of("Al")))
     expect mill.history()[0] == "Marked Rae as away Thu Jan 14, with Al standing in"
-    expect mill.gaps()
+    expect mill.gap_times()
       == ["Thu Jan 14, 00:00–06:00", "Thu Jan 14, 18:00–20:00", "Thu Jan 14, 23:00–24:00"]
     explained = mill.ann.send(Server.outlook.two_weeks(mill.id)).gaps
     expect explained.all(it => it.away == ["Zoe", "Rae"] and not it.has_unlisted_hours)
@@ -86,12 +97,12 @@ test "only weekly hours pass on, so a stand-in's stand-in gets nothing of the fi
 
 test "a flag on the absent person doesn't touch the stand-in, but their own does" {
   play(() => {
-    mill = open_mill()
-    mill.stand_in_for_zoe(mill.rae)
-    mill.flag(mill.zoe, :someone_else)
+    mill = mill_with_zoe_away()
+    stand_in_for_zoe(mill, "Rae")
+    mill.flag("Zoe", :someone_else)
     go_to(13, "19:00")
     expect mill.called() == ["Rae"]
-    mill.flag(mill.rae, :someone_else)
+    mill.flag("Rae", :someone_else)
     expect mill.called().is_empty()
     expect mill.sheet().relief == Relief { name: "Al", from: january(14, "06:00") }
     first = copy mill.ann.send(Server.outlook.two_weeks(mill.id)).gaps[0]
@@ -101,13 +112,13 @@ test "a flag on the absent person doesn't touch the stand-in, but their own does
 
 test "a stand-in who shares a dead number is out from when it's flagged" {
   play(() => {
-    mill = open_mill()
-    was = mill.row(mill.rae).listed.details
+    mill = mill_with_zoe_away()
+    was = mill.row("Rae").listed.details
     sharing = Edit.of(was, details_of("Rae", "555-0101", []))
-    _ = mill.ann.send(Server.keyholders.update(mill.id, mill.rae, sharing))
-    mill.stand_in_for_zoe(mill.rae)
-    mill.flag(mill.zoe, :not_in_service)
-    expect mill.row(mill.rae).status is :flagged
+    _ = mill.ann.send(Server.keyholders.update(mill.id, mill.id_of("Rae"), sharing))
+    stand_in_for_zoe(mill, "Rae")
+    mill.flag("Zoe", :not_in_service)
+    expect mill.row("Rae").status is :flagged
     go_to(13, "19:00")
     expect mill.called().is_empty()
   })
@@ -115,10 +126,10 @@ test "a stand-in who shares a dead number is out from when it's flagged" {
 
 test "a stand-in follows an edit to the absent person's hours" {
   play(() => {
-    mill = open_mill()
-    mill.stand_in_for_zoe(mill.rae)
+    mill = mill_with_zoe_away()
+    stand_in_for_zoe(mill, "Rae")
     set_zoes_hours(mill, "20:00", "06:00")
-    gaps = mill.ann.send(Server.outlook.two_weeks(mill.id)).gaps.map(it => it.gap)
+    gaps = mill.gaps()
     expect gaps.size == 13
     for i, gap in gaps {
       expect (gap.start, gap.end) == (january(12 + i, "18:00"), january(12 + i, "20:00"))
@@ -131,11 +142,11 @@ test "a stand-in follows an edit to the absent person's hours" {
 
 test "canceling the time away, or removing the absent person, ends the standing in" {
   play(() => {
-    mill = open_mill()
-    mill.stand_in_for_zoe(mill.rae)
-    zoe = mill.row(mill.zoe)
+    mill = mill_with_zoe_away()
+    stand_in_for_zoe(mill, "Rae")
+    zoe = mill.row("Zoe")
     if each(true, false) {
-      mill.ann.send(Server.absences.cancel(mill.id, mill.zoe, zoe.absences[0].id))
+      mill.ann.send(Server.absences.cancel(mill.id, mill.id_of("Zoe"), zoe.absences[0].id))
       expect mill.gaps().is_empty()
     } else {
       mill.ann.send(Server.keyholders.remove(mill.id, Seen.of(zoe.listed)))
@@ -149,18 +160,18 @@ test "canceling the time away, or removing the absent person, ends the standing 
 
 test "a stand-in has to be another keyholder of that building, for time away that isn't over" {
   play(() => {
-    mill = open_mill()
+    mill = mill_with_zoe_away()
     bea = mill.ann.send(Server.keyholders.add(add_building(mill.ann, "Yard"), details_of("Bea")))
-    mill.ann.send(Server.keyholders.remove(mill.id, Seen.of(mill.row(mill.rae).listed)))
-    (had, history) = (mill.row(mill.zoe), mill.history())
-    for id in [copy mill.zoe, bea, copy mill.rae, ""] {
-      expect mill.stand_in_for_zoe(id) fails e and e.kind is :invalid
-      adding = Server.absences.add(mill.id, mill.zoe, whole_days(20, 21, id))
+    mill.take_off_list("Rae")
+    (had, history) = (mill.row("Zoe"), mill.history())
+    for id in [mill.id_of("Zoe"), bea, mill.id_of("Rae"), ""] {
+      expect mill.ann.send(naming(mill, id)) fails e and e.kind is :invalid
+      adding = Server.absences.add(mill.id, mill.id_of("Zoe"), whole_days(20, 21, id))
       expect mill.ann.send(adding) fails e and e.kind is :invalid
     }
 
-    expect mill.row(mill.zoe) == had and mill.history() == history
-    too_late = mill.naming(mill.zoe, mill.al)
+    expect mill.row("Zoe") == had and mill.history() == history
+    too_late = naming(mill, mill.id_of("Al"))
     go_to(16, "00:00")
     expect mill.ann.send(too_late) fails e and e.kind is :not_found
   })
@@ -173,22 +184,23 @@ test "nobody but the manager names a stand-in, and not from a screen that's behi
       (:dispatcher, :forbidden),
       (:supervisor, :forbidden),
     )
-    mill = open_mill()
+    mill = mill_with_zoe_away()
     bo = invited("bo", role)
-    naming = mill.naming(mill.zoe, mill.rae)
-    expect bo.send(naming) fails e and e.kind == kind
-    expect bo.send(Server.absences.add(mill.id, mill.al, whole_days(20, 21, mill.rae))) fails e
-      and e.kind == kind
-    expect mill.gaps() == five_gaps
-    mill.stand_in_for_zoe(mill.al)
-    expect mill.ann.send(naming) fails e and e.code == "changed_elsewhere"
+    naming_rae = naming(mill, mill.id_of("Rae"))
+    expect bo.send(naming_rae) fails e and e.kind == kind
+    expect bo.send(
+      Server.absences.add(mill.id, mill.id_of("Al"), whole_days(20, 21, mill.id_of("Rae")))
+    ) fails e and e.kind == kind
+    expect mill.gap_times() == five_gaps
+    stand_in_for_zoe(mill, "Al")
+    expect mill.ann.send(naming_rae) fails e and e.code == "changed_elsewhere"
   })
 }
 
 // ## The calling order
 
 // Each person on the sheet, whom they're standing in for, and until when they can be called.
-fn sheet_at(mill: Mill, day: Int, clock: Str) -> List<(Text, List<Text>, Minute?)> {
+fn sheet_at(mill: TestBuilding, day: Int, clock: Str) -> List<(Text, List<Text>, Minute?)> {
   go_to(day, clock)
   mill.sheet().contacts.map(it => (it.name, it.stands_in_for, it.until))
 }
@@ -196,8 +208,8 @@ fn sheet_at(mill: Mill, day: Int, clock: Str) -> List<(Text, List<Text>, Minute?
 test "a stand-in is called at the absent person's place, on the sheet and the manager's page"
     with test_tabs {
   play(() => {
-    mill = open_mill()
-    mill.stand_in_for_zoe(mill.rae)
+    mill = mill_with_zoe_away()
+    stand_in_for_zoe(mill, "Rae")
     go_to(14, "21:00")
     (page, desk) =
       (mill.ann.open_tab("/buildings/{mill.id}"), mill.dee.open_tab("/dispatch/{mill.id}"))
@@ -209,7 +221,7 @@ test "a stand-in is called at the absent person's place, on the sheet and the ma
     expect page.name_of(css("{today} .several")) == "Thu Jan 14, 21:00–23:00: Rae, Max"
     expect page.texts(css(".who strong")) == ["Zoe", "Max", "Al", "Rae"]
 
-    mill.stand_in_for_zoe(mill.max)
+    stand_in_for_zoe(mill, "Max")
     wait(5s)
     expect desk.texts(css("ol .person")) == ["Max Standing in for Zoe Until 06:00 tomorrow"]
     expect desk.texts(css(".place .badge")) == ["1 to call"]
@@ -219,9 +231,9 @@ test "a stand-in is called at the absent person's place, on the sheet and the ma
 
 test "someone is only marked and moved up at the minutes when they're standing in" {
   play(() => {
-    mill = open_mill()
-    mill.stand_in_for_zoe(mill.al)
-    give(mill, mill.max, 14, "17:00", 14, "19:00")
+    mill = mill_with_zoe_away()
+    stand_in_for_zoe(mill, "Al")
+    mill.give_hours("Max", 14, "17:00", 14, "19:00")
     expect sheet_at(mill, 14, "12:00") == [("Al", [], january(16, "00:00"))]
     expect sheet_at(mill, 14, "17:59").map(it => it.0) == ["Max", "Al"]
 
@@ -235,10 +247,10 @@ test "someone is only marked and moved up at the minutes when they're standing i
 
 test "one person stands in for two, and that outlasts a handover and a restart" {
   play(() => {
-    mill = open_mill()
-    mill.stand_in_for_zoe(mill.rae)
-    mill.ann.send(Server.absences.add(mill.id, mill.al, whole_days(14, 14, mill.rae)))
-    give(mill, mill.rae, 20, "12:00", 20, "13:00")
+    mill = mill_with_zoe_away()
+    stand_in_for_zoe(mill, "Rae")
+    mill.mark_away("Al", whole_days(14, 14, mill.id_of("Rae")))
+    mill.give_hours("Rae", 20, "12:00", 20, "13:00")
     var managed = copy mill
     if each(false, true) {
       (bo, bo_id) = invited_with_id("bo")
@@ -248,7 +260,7 @@ test "one person stands in for two, and that outlasts a handover and a restart" 
       start([])
     }
 
-    expect managed.gaps().is_empty() and managed.row(mill.rae).extra_hours.size == 1
+    expect managed.gaps().is_empty() and managed.row("Rae").extra_hours.size == 1
     expect sheet_at(mill, 13, "19:00") == [("Rae", ["Zoe"], january(15, "06:00"))]
     expect sheet_at(mill, 14, "12:00") == [("Rae", ["Al"], january(15, "06:00"))]
     expect sheet_at(mill, 14, "21:00")[0] == ("Rae", ["Zoe"], january(15, "06:00"))
@@ -257,29 +269,29 @@ test "one person stands in for two, and that outlasts a handover and a restart" 
 
 test "the earliest place counts, and two at one place go by their own" {
   play(() => {
-    mill = open_mill()
-    mill.stand_in_for_zoe(mill.rae)
-    give(mill, mill.al, 14, "21:00", 14, "22:00")
-    mill.ann.send(Server.absences.add(mill.id, mill.max, whole_days(14, 14, mill.rae)))
-    mill.ann.send(Server.keyholders.move(mill.id, mill.max, none))
+    mill = mill_with_zoe_away()
+    stand_in_for_zoe(mill, "Rae")
+    mill.give_hours("Al", 14, "21:00", 14, "22:00")
+    mill.mark_away("Max", whole_days(14, 14, mill.id_of("Rae")))
+    mill.ann.send(Server.keyholders.move(mill.id, mill.id_of("Max"), none))
     expect sheet_at(mill, 14, "21:00").map(it => (it.0, it.1))
       == [("Rae", ["Zoe", "Max"]), ("Al", [])]
 
     // The list is Zoe, Al, Rae and Max, and two are at Zoe's place.
-    mill.ann.send(Server.absences.add(mill.id, mill.zoe, whole_days(14, 14, mill.al)))
+    mill.mark_away("Zoe", whole_days(14, 14, mill.id_of("Al")))
     expect mill.called() == ["Al", "Rae"]
 
     // It's now Rae, Zoe, Al and Max, so Rae's own place is the earliest, though she has no hours.
-    mill.ann.send(Server.keyholders.move(mill.id, mill.rae, mill.zoe))
+    mill.ann.send(Server.keyholders.move(mill.id, mill.id_of("Rae"), mill.id_of("Zoe")))
     expect mill.called() == ["Rae", "Al"]
   })
 }
 
 test "of two who are due together, the next is the one who would be called first" {
   play(() => {
-    mill = open_mill()
-    mill.stand_in_for_zoe(mill.rae)
-    give(mill, mill.max, 14, "18:00", 14, "19:00")
+    mill = mill_with_zoe_away()
+    stand_in_for_zoe(mill, "Rae")
+    mill.give_hours("Max", 14, "18:00", 14, "19:00")
     go_to(14, "12:00")
     expect mill.sheet().relief == Relief { name: "Rae", from: january(14, "18:00") }
   })
@@ -290,11 +302,11 @@ test "of two who are due together, the next is the one who would be called first
 test "removing a stand-in warns whom they cover, and adding them again doesn't bring that back"
     with test_tabs {
   play(() => {
-    mill = open_mill()
-    mill.stand_in_for_zoe(mill.rae)
-    mill.ann.send(Server.absences.add(mill.id, mill.zoe, whole_days(27, 27, mill.rae)))
-    mill.ann.send(Server.absences.add(mill.id, mill.zoe, whole_days(28, 28, mill.al)))
-    mill.ann.send(Server.absences.add(mill.id, mill.max, whole_days(14, 14, mill.rae)))
+    mill = mill_with_zoe_away()
+    stand_in_for_zoe(mill, "Rae")
+    mill.mark_away("Zoe", whole_days(27, 27, mill.id_of("Rae")))
+    mill.mark_away("Zoe", whole_days(28, 28, mill.id_of("Al")))
+    mill.mark_away("Max", whole_days(14, 14, mill.id_of("Rae")))
     tab = mill.ann.open_tab("/buildings/{mill.id}")
     expect tab.texts(css(".duty")) == [
       "Standing in for Zoe, Thu Jan 28",
@@ -302,26 +314,28 @@ test "removing a stand-in warns whom they cover, and adding them again doesn't b
       "Standing in for Zoe, Wed Jan 27",
       "Standing in for Max, Thu Jan 14",
     ]
-    mill.ann.send(Server.absences.cancel(mill.id, mill.max, mill.row(mill.max).absences[0].id))
+    mill.ann.send(
+      Server.absences.cancel(mill.id, mill.id_of("Max"), mill.row("Max").absences[0].id)
+    )
     wait(5s)
     tab.click("Remove Rae")
     expect tab.is_visible("Rae stands in for Zoe. That time away will have no stand-in.")
     tab.click("Remove")
-    expect mill.gaps() == five_gaps
+    expect mill.gap_times() == five_gaps
     expect mill.history()[0] == "Took Rae off the list, which leaves no stand-in for Zoe"
 
     _ = mill.ann.send(Server.keyholders.add(mill.id, details_of("Rae", "555-0104", [])))
-    expect mill.gaps() == five_gaps
-    expect mill.row(mill.zoe).absences.map(it => it.stand_in_id) == [none, none, mill.al]
+    expect mill.gap_times() == five_gaps
+    expect mill.row("Zoe").absences.map(it => it.stand_in_id) == [none, none, mill.id_of("Al")]
   })
 }
 
 test "nobody is removed who was named as a stand-in while the question was open" with test_tabs {
   play(() => {
-    mill = open_mill()
+    mill = mill_with_zoe_away()
     tab = mill.ann.open_tab("/buildings/{mill.id}")
     tab.click("Remove Rae")
-    mill.stand_in_for_zoe(mill.rae)
+    stand_in_for_zoe(mill, "Rae")
     wait(5s)
     tab.click("Remove")
     expect tab.has_text(
@@ -334,28 +348,32 @@ test "nobody is removed who was named as a stand-in while the question was open"
 
 test "standing in leaves the list when it's over, and needs no warning then" {
   play(() => {
-    mill = open_mill()
-    mill.stand_in_for_zoe(mill.rae)
+    mill = mill_with_zoe_away()
+    stand_in_for_zoe(mill, "Rae")
     go_to(16, "00:00")
-    expect mill.row(mill.rae).duties.is_empty()
-    mill.ann.send(Server.keyholders.remove(mill.id, Seen.of(mill.row(mill.rae).listed)))
+    expect mill.row("Rae").duties.is_empty()
+    mill.take_off_list("Rae")
     expect mill.history()[0] == "Took Rae off the list"
   })
 }
 
 test "if a stand-in is named and removed at once, just one of those happens" (is_swapped: Bool) {
   play(() => {
-    mill = open_mill()
-    naming = mill.naming(mill.zoe, mill.rae)
-    removing = Server.keyholders.remove(mill.id, Seen.of(mill.row(mill.rae).listed))
+    mill = mill_with_zoe_away()
+    naming_rae = naming(mill, mill.id_of("Rae"))
+    removing = Server.keyholders.remove(mill.id, Seen.of(mill.row("Rae").listed))
     replies = tasks.map_index(2, i => {
-      if (i == 0) == is_swapped { mill.ann.post_call(naming) } else { mill.ann.post_call(removing) }
+      if (i == 0) == is_swapped {
+        mill.ann.post_call(naming_rae)
+      } else {
+        mill.ann.post_call(removing)
+      }
     })
 
     expect replies.count(reply => reply.status() < 300) == 1
     is_listed = mill.ann.send(Server.keyholders.list(mill.id)).size == 4
-    expect mill.row(mill.zoe).absences[0].stand_in_id
-      == if is_listed { some(mill.rae) } else { none }
+    expect mill.row("Zoe").absences[0].stand_in_id
+      == if is_listed { some(mill.id_of("Rae")) } else { none }
   })
 }
 
@@ -370,7 +388,7 @@ fn begin_zoes_time_away(tab: BrowserTab, stand_in: Str) {
 
 test "a manager names a stand-in with the time away, changes them, and clears them" with test_tabs {
   play(() => {
-    mill = open_mill_with_nobody_away()
+    mill = mill_with_nobody_away()
     tab = mill.ann.open_tab("/buildings/{mill.id}")
     begin_zoes_time_away(tab, "Al")
     expect tab.texts(css("dialog option")) == ["Nobody", "Max", "Al", "Rae"]
@@ -385,7 +403,7 @@ test "a manager names a stand-in with the time away, changes them, and clears th
     ]
 
     tab.click("Stand-in: Al for Zoe, Wed Jan 13 – Fri Jan 15")
-    expect tab.value("Stand-in") == mill.al
+    expect tab.value("Stand-in") == mill.id_of("Al")
     tab.type("Stand-in", "Max")
     tab.click("Save")
     tab.click("Cancel Zoe's time away, Wed Jan 13 – Fri Jan 15")
@@ -402,9 +420,9 @@ test "a manager names a stand-in with the time away, changes them, and clears th
 test "both forms warn of a stand-in who is away or flagged, and still save" with test_tabs {
   play(() => {
     is_new = each(true, false)
-    mill = if is_new { open_mill_with_nobody_away() } else { open_mill() }
-    mill.ann.send(Server.absences.add(mill.id, mill.rae, whole_days(14, 14, mill.al)))
-    mill.flag(mill.max, :other)
+    mill = if is_new { mill_with_nobody_away() } else { mill_with_zoe_away() }
+    mill.mark_away("Rae", whole_days(14, 14, mill.id_of("Al")))
+    mill.flag("Max", :other)
     tab = mill.ann.open_tab("/buildings/{mill.id}")
     if is_new {
       begin_zoes_time_away(tab, "Max")
@@ -428,7 +446,7 @@ test "both forms warn of a stand-in who is away or flagged, and still save" with
 test "both forms say that a reserve's stand-in gets no hours from them, and still save"
     with test_tabs {
   play(() => {
-    mill = open_mill()
+    mill = mill_with_zoe_away()
     tab = mill.ann.open_tab("/buildings/{mill.id}")
     tab.click("Add time away for Rae")
     expect warnings(tab) == ["Rae has no weekly hours, so a stand-in gets none from them."]
@@ -437,16 +455,16 @@ test "both forms say that a reserve's stand-in gets no hours from them, and stil
     expect warnings(tab) == ["Rae has no weekly hours, so Al gets none from them."]
     expect not tab.has_text(css("dialog"), "They get")
     tab.click("Save")
-    expect mill.row(mill.rae).absences.map(it => it.stand_in_id) == [some(mill.al)]
-    expect mill.gaps() == five_gaps
+    expect mill.row("Rae").absences.map(it => it.stand_in_id) == [some(mill.id_of("Al"))]
+    expect mill.gap_times() == five_gaps
 
     tab.click("Stand-in: Al for Rae, Thu Jan 14")
     expect warnings(tab) == ["Rae has no weekly hours, so Al gets none from them."]
     tab.type("Stand-in", "Max")
     expect warnings(tab) == ["Rae has no weekly hours, so Max gets none from them."]
     tab.click("Save")
-    expect mill.row(mill.rae).absences.map(it => it.stand_in_id) == [some(mill.max)]
-    expect mill.gaps() == five_gaps
+    expect mill.row("Rae").absences.map(it => it.stand_in_id) == [some(mill.id_of("Max"))]
+    expect mill.gap_times() == five_gaps
 
     for form in ["Add time away for Zoe", "Name a stand-in for Zoe, Wed Jan 13 – Fri Jan 15"] {
       tab.click(form)
@@ -460,17 +478,17 @@ test "both forms say that a reserve's stand-in gets no hours from them, and stil
 test "new time away isn't saved if its stand-in was removed while the form was open"
     with test_tabs {
   play(() => {
-    mill = open_mill_with_nobody_away()
+    mill = mill_with_nobody_away()
     tab = mill.ann.open_tab("/buildings/{mill.id}")
     begin_zoes_time_away(tab, "Rae")
-    mill.ann.send(Server.keyholders.remove(mill.id, Seen.of(mill.row(mill.rae).listed)))
+    mill.take_off_list("Rae")
     wait(each(0s, 20s))
     for _ in 0..2 { tab.click("Save") }
     expect tab.has_text(css("dialog"), "That stand-in isn't on this building's list.")
-    expect mill.row(mill.zoe).absences.is_empty() and mill.history()[0] == "Took Rae off the list"
+    expect mill.row("Zoe").absences.is_empty() and mill.history()[0] == "Took Rae off the list"
 
     tab.type("Stand-in", "Nobody")
     tab.click("Save")
-    expect mill.gaps() == five_gaps
+    expect mill.gap_times() == five_gaps
   })
 }

@@ -5,10 +5,11 @@ import server/scenarios { TestClient, anonymous, as_user, checkpoint, move_clock
 import ./account
 import ./buildings
 import ./dispatch
-import ./duty_phone { Mill, open_mill }
 import ./flags
 import ./helpers/accounts { id_of, invited, signed_in }
 import ./helpers/requests { handing_over }
+import ./helpers/set_ups { mill_with_a_duty_phone }
+import ./helpers/test_building { TestBuilding }
 import ./main { play }
 import ./notices
 import ./people
@@ -25,7 +26,7 @@ type Change = give_role(Role) | disable | enable | hand_over
 // With `in_outage`, the relay is down when the mail is queued, and until that change has been made.
 data Round { first: (Who, Change), in_outage: (Who, Change)? }
 
-type Run { mill: Mill, admin: TestClient }
+type Run { mill: TestBuilding, admin: TestClient }
 
 test "whatever becomes of the accounts, a flag is mailed once to just those who can act on it" (
   rounds: [Round; 4],
@@ -46,7 +47,7 @@ test "whatever becomes of the accounts, gaps are mailed once to just the active 
   set_time_limit(2m)
   play(() => {
     run = Run()
-    run.mill.flag(run.mill.zoe, :not_in_service)  // which opens the gaps
+    run.mill.flag("Zoe", :not_in_service)  // which opens the gaps
     wait(10s)
     for round in rounds {
       run.check_change(round.first.0, round.first.1)
@@ -57,7 +58,7 @@ test "whatever becomes of the accounts, gaps are mailed once to just the active 
 }
 
 fn Run.new() -> Run {
-  (mill, admin) = (open_mill(), signed_in("admin"))
+  (mill, admin) = (mill_with_a_duty_phone(), signed_in("admin"))
   _ = [invited("bo"), invited("sue", :supervisor)]
   admin.send(Server.people.invite("sal", "sal@example.com", :supervisor))
   wait(10s)  // for that invitation
@@ -96,7 +97,7 @@ fn Run.make(self, who: Who, change: Change) -> Bool {
 fn Run.check_flag(self, in_outage: (Who, Change)?) {
   since = checkpoint()
   if in_outage is not none { set_peer("smtp", :down, optional: true) }
-  @mill.flag(@mill.zoe, :not_in_service)
+  @mill.flag("Zoe", :not_in_service)
   if in_outage is some((who, change)) {
     wait(3s)
     _ = @make(who, change)
