@@ -1,24 +1,23 @@
 // Picking a building at the dispatcher's desk.
 import test_tabs { BrowserTab, css }
 import server/scenarios { main_host, wait }
-import ./dispatch
+import ./helpers/set_ups { town_of_four }
 import ./main { play }
-import ./town { open_town }
 
 with scenarios
 
 test "Enter opens nothing for words that aren't together and in order, but a click does"
     with test_tabs {
   play(() => {
-    town = open_town()
+    town = town_of_four()
     tab = town.dee.open_tab("/dispatch")
     for (typed, name, id) in [
-      ("100 S Main St", "School", copy town.school),
-      ("S Main St", "School", copy town.school),
-      ("100 Main St", "School", copy town.school),
-      ("40 E Elm St", "Depot", copy town.depot),
-      ("5 Oak Ave", "Clinic", copy town.clinic),
-      ("mill race", "The Mill", copy town.mill),
+      ("100 S Main St", "School", copy town.school.id),
+      ("S Main St", "School", copy town.school.id),
+      ("100 Main St", "School", copy town.school.id),
+      ("40 E Elm St", "Depot", copy town.depot.id),
+      ("5 Oak Ave", "Clinic", copy town.clinic.id),
+      ("mill race", "The Mill", copy town.mill.id),
     ] {
       tab.visit("/dispatch")
       tab.type("Find a building", typed)
@@ -32,7 +31,7 @@ test "Enter opens nothing for words that aren't together and in order, but a cli
 
 test "Enter opens a building by words from its name or its address" with test_tabs {
   play(() => {
-    tab = open_town().dee.open_tab("/dispatch")
+    tab = town_of_four().dee.open_tab("/dispatch")
     for (typed, name) in [
       ("100 n. main", "School"),
       ("40 Oak Ave", "Clinic"),
@@ -52,8 +51,8 @@ test "while the server is stalled, a sheet stays up until another building is pi
     with test_tabs {
   is_by_enter = each(false, true)
   play(() => {
-    town = open_town()
-    tab = town.dee.open_tab("/dispatch/{town.school}")
+    town = town_of_four()
+    tab = town.dee.open_tab("/dispatch/{town.school.id}")
     wait(12s)  // so that it's refreshed during the stall
     main_host().pause(15s)
     wait(5s)
@@ -90,7 +89,7 @@ test "however a building is picked, the desk has its numbers or says that it's l
 ) with test_tabs {
   set_time_limit(2m)
   play(() => {
-    tab = open_town().dee.open_tab("/dispatch")
+    tab = town_of_four().dee.open_tab("/dispatch")
     var visited = List<Pick>()
     for i, step in steps {
       if ends_much_later and i == 2 {
@@ -144,8 +143,8 @@ fn check_desk(tab: BrowserTab, picked: Pick?, may_be_loading: Bool) {
 test "a sheet goes at Back even if a flag on it is still unanswered, and that flag is saved"
     with test_tabs {
   play(() => {
-    town = open_town()
-    tab = town.dee.open_tab("/dispatch/{town.mill}?from=cad#top")
+    town = town_of_four()
+    tab = town.dee.open_tab("/dispatch/{town.mill.id}?from=cad#top")
     tab.click(css(".place", showing: "School"))
     tab.click("Flag Bea's number as wrong")
     main_host().pause(10s)
@@ -154,6 +153,6 @@ test "a sheet goes at Back even if a flag on it is still unanswered, and that fl
     check_desk(tab, Pick.mill, true)
     wait(15s)
     check_desk(tab, Pick.mill, false)
-    expect town.dee.send(Server.dispatch.call_sheet(town.school)).flagged.size == 1
+    expect town.school.sheet().flagged.size == 1
   })
 }

@@ -3,23 +3,22 @@ import test_tabs { css }
 import server/scenarios { wait }
 import ./absences
 import ./buildings
-import ./flags { flag_zoe }
 import ./helpers/accounts { invited }
 import ./helpers/reading { calls_listed }
-import ./helpers/requests { add_building, flagging }
+import ./helpers/requests { add_building }
 import ./helpers/samples { details_of, trip }
+import ./helpers/set_ups { mill_with_sunday_gaps }
 import ./keyholder { Details }
 import ./keyholders
 import ./main { play }
-import ./outlook { add_mill }
 
 with scenarios
 
 test "a dispatcher finds a building among every manager's" with test_tabs {
   play(() => {
-    tab = invited("dee", :dispatcher).open_tab("/")
+    tab = invited("eve", :dispatcher).open_tab("/")
     expect tab.is_visible("No manager has added a building yet.")
-    mill = add_mill(invited("ann"))
+    mill = mill_with_sunday_gaps()
     _ = add_building(invited("bo"), "Café Millefeuille", "9 Yard Lane")
     wait(5s)
     expect tab.texts(css(".place"))
@@ -74,20 +73,19 @@ test "Enter doesn't open a building whose address only contains the one that's t
 
 test "an open sheet follows the clock, the manager's order and time away" with test_tabs {
   play(() => {
-    (ann, dee) = (invited("ann"), invited("dee", :dispatcher))
-    mill = add_mill(ann)
+    mill = mill_with_sunday_gaps()
     wait(8h + 59m)
-    tab = dee.open_tab("/dispatch/{mill.id}")
+    tab = mill.dee.open_tab("/dispatch/{mill.id}")
     expect calls_listed(tab) == ["Zoe"]
     wait(80s)
     expect calls_listed(tab) == ["Zoe", "Al"]
 
-    ann.send(Server.keyholders.move(mill.id, mill.al, mill.zoe))
+    mill.ann.send(Server.keyholders.move(mill.id, mill.id_of("Al"), mill.id_of("Zoe")))
     wait(5s)
     expect tab.texts(css("ol .person")) == ["Al Until 06:00 tomorrow", "Zoe Until 20:00"]
 
-    ann.send(Server.absences.add(mill.id, mill.al, trip(1, 3)))
-    ann.send(Server.absences.add(mill.id, mill.zoe, trip(1, 1)))
+    mill.mark_away("Al", trip(1, 3))
+    mill.mark_away("Zoe", trip(1, 1))
     wait(5s)
     expect calls_listed(tab).is_empty() and tab.is_visible("Nobody is available at 18:00")
     expect tab.is_visible("Next to be available: Zoe, from 06:00 tomorrow.")
@@ -140,7 +138,7 @@ test "someone who is away for the whole two weeks isn't said to be next" with te
 
 test "the calling order goes by the center's clock, and has nobody else's number" {
   play(() => {
-    (mill, sue) = (add_mill(invited("ann")), invited("sue", :supervisor))
+    (mill, sue) = (mill_with_sunday_gaps(), invited("sue", :supervisor))
 
     // It's 03:00 there.
     _ = sue.send(Server.center.set_zone(calls.Edit.of(none, "America/Chicago")))
@@ -153,17 +151,17 @@ test "the calling order goes by the center's clock, and has nobody else's number
 
 test "a manager can't use the dispatcher's desk, even for their own building" {
   play(() => {
-    ann = invited("ann")
-    mill = add_mill(ann)
-    expect ann.send(Server.dispatch.directory()) fails e
+    mill = mill_with_sunday_gaps()
+    expect mill.ann.send(Server.dispatch.directory()) fails e
       and e.message == "Only a dispatcher can do that."
-    expect ann.send(Server.dispatch.call_sheet(mill.id)) fails e and e.kind is :forbidden
+    expect mill.ann.send(Server.dispatch.call_sheet(mill.id)) fails e and e.kind is :forbidden
   })
 }
 
 test "a sheet that can't be kept up to date says so" with test_tabs {
   play(() => {
-    tab = invited("dee", :dispatcher).open_tab("/dispatch/{add_mill(invited("ann")).id}")
+    mill = mill_with_sunday_gaps()
+    tab = mill.dee.open_tab("/dispatch/{mill.id}")
     tab.set_network(:offline)
     wait(1m)
     expect tab.has_text(css("body"), "couldn't be brought up to date")
@@ -173,11 +171,13 @@ test "a sheet that can't be kept up to date says so" with test_tabs {
 
 test "a flagged building's screens fit on a phone" with test_tabs {
   play(() => {
-    (ann, dee) = (invited("ann"), invited("dee", :dispatcher))
-    mill = add_mill(ann)
-    _ = ann.send(Server.keyholders.add(mill.id, details_of("Bea", "+44 (0) 7700 900 123")))
-    dee.send(flag_zoe(mill))
-    for tab in [ann.open_tab("/buildings/{mill.id}"), dee.open_tab("/dispatch/{mill.id}")] {
+    mill = mill_with_sunday_gaps()
+    _ = mill.ann.send(Server.keyholders.add(mill.id, details_of("Bea", "+44 (0) 7700 900 123")))
+    mill.flag("Zoe", :not_in_service)
+    for tab in [
+      mill.ann.open_tab("/buildings/{mill.id}"),
+      mill.dee.open_tab("/dispatch/{mill.id}"),
+    ] {
       tab.resize(360, 800)
       expect not tab.overflows_horizontally(css("html, main"))
     }
@@ -186,8 +186,8 @@ test "a flagged building's screens fit on a phone" with test_tabs {
 
 test "the form for flagging opens in the center of the window" with test_tabs {
   play(() => {
-    mill = add_mill(invited("ann"))
-    tab = invited("dee", :dispatcher).open_tab("/dispatch/{mill.id}")
+    mill = mill_with_sunday_gaps()
+    tab = mill.dee.open_tab("/dispatch/{mill.id}")
     tab.click("Flag Zoe's number as wrong")
     for (width, height) in [(1280, 800), (360, 800)] {
       tab.resize(width, height)
@@ -201,10 +201,10 @@ test "the form for flagging opens in the center of the window" with test_tabs {
 
 test "a phone shows all of a flag's line, with its note" with test_tabs {
   play(() => {
-    (mill, dee) = (add_mill(invited("ann")), invited("dee", :dispatcher))
+    mill = mill_with_sunday_gaps()
     note = each("A pizza shop answered, and has never heard of her.", "x".repeat(200))
-    dee.send(flagging(mill.id, mill.zoe, "555-0101", :someone_else, note))
-    tab = dee.open_tab("/dispatch/{mill.id}")
+    mill.flag("Zoe", :someone_else, note: note)
+    tab = mill.dee.open_tab("/dispatch/{mill.id}")
     tab.resize(360, 800)
     expect tab.has_text(css(".list small"), note)
     expect not tab.overflows_horizontally(css("html, main, .list li, .list li *"))

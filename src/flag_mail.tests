@@ -1,18 +1,16 @@
 import server/rules
 import server/saved_state
 import server/scenarios { checkpoint, kill, run_command, send_sigterm, start, wait }
-import ./flags { flag_zoe }
-import ./helpers/accounts { invited }
+import ./helpers/set_ups { mill_with_sunday_gaps }
 import ./main { play, play_beside }
-import ./outlook { add_mill }
 
 with scenarios
 
 test "the manager gets one mail for a flag, which has a link and no number" {
   play(() => {
-    (mill, dee) = (add_mill(invited("ann")), invited("dee", :dispatcher))
+    mill = mill_with_sunday_gaps()
     since = checkpoint()
-    for _ in 0..2 { dee.send(flag_zoe(mill)) }
+    for _ in 0..2 { mill.flag("Zoe", :not_in_service) }
     wait(1m)
     mails = since.outgoing_calls("MAIL")
     expect mails.size == 1 and since.outgoing_calls("MAIL ann@example.com").size == 1
@@ -24,9 +22,9 @@ test "the manager gets one mail for a flag, which has a link and no number" {
 
 test "the mail still goes if the server is killed just after the flag" {
   play(() => {
-    (mill, dee) = (add_mill(invited("ann")), invited("dee", :dispatcher))
+    mill = mill_with_sunday_gaps()
     since = checkpoint()
-    dee.send(flag_zoe(mill))
+    mill.flag("Zoe", :not_in_service)
     kill()
     start([])
     wait(5m)
@@ -53,7 +51,7 @@ fn queue_as_earlier(_program: Str) -> u8 {
 
 test "a mail that an earlier release left waiting is sent" {
   play_beside(queue_as_earlier, () => {
-    mill = add_mill(invited("ann"))
+    mill = mill_with_sunday_gaps()
     send_sigterm()
     expect run_command("", program: "earlier").exit_code == 0
     since = checkpoint()

@@ -1,176 +1,159 @@
 import sim
 import tasks
 import test_tabs { css }
-import server/scenarios { TestClient, kill, start, wait }
-import ./buildings
+import server/scenarios { kill, start, wait }
 import ./dispatch
 import ./helpers/accounts { invited }
 import ./helpers/clock { Delay }
 import ./helpers/reading { calls_listed, gaps_listed }
-import ./helpers/requests { flagging, listed }
+import ./helpers/requests { flagging }
 import ./helpers/samples { details_of }
-import ./history
+import ./helpers/set_ups { mill_with_sunday_gaps, town_of_four }
+import ./helpers/test_building { TestBuilding }
 import ./keyholders
 import ./main { play }
-import ./outlook { Mill, add_mill }
-import ./town { open_town }
 
 with scenarios
 
-// Zoe is the only one available when a scene starts.
-pub fn flag_zoe(mill: Mill, problem: Problem = :not_in_service) -> calls.ExportCall<()> {
-  flagging(mill.id, mill.zoe, "555-0101", problem)
+fn numbers_to_call(mill: TestBuilding) -> List<Text> { mill.sheet().contacts.map(it => it.phone) }
+
+fn edit_zoe(mill: TestBuilding, name: Str, phone: Str) {
+  change = Edit.of(mill.row("Zoe").listed.details, details_of(name, phone))
+  _ = mill.ann.send(Server.keyholders.update(mill.id, mill.id_of("Zoe"), change))
 }
 
-fn numbers_to_call(dispatcher: TestClient, mill: Mill) -> List<Text> {
-  dispatcher.send(Server.dispatch.call_sheet(mill.id)).contacts.map(it => it.phone)
-}
-
-fn edit_zoe(manager: TestClient, mill: Mill, name: Str, phone: Str) {
-  everyone = manager.send(Server.keyholders.list(mill.id)).map(it => it.listed)
-  was = (everyone.first_where(it => it.id == mill.zoe) else panic("she isn't listed")).details
-  _ = manager.send(
-    Server.keyholders.update(mill.id, mill.zoe, Edit.of(was, details_of(name, phone)))
-  )
+// Takes her off the list, and adds her under this name with her first number. To the helpers she's
+// still "Zoe".
+fn add_zoe_again(edit mill: TestBuilding, name: Str) {
+  mill.take_off_list("Zoe")
+  mill.keyholders[0].id =
+    mill.ann.send(Server.keyholders.add(mill.id, details_of(name, "555-0101")))
 }
 
 test "only another number lifts a flag, and the wrong one brings it back" {
   play(() => {
-    (ann, dee) = (invited("ann"), invited("dee", :dispatcher))
-    mill = add_mill(ann)
-    dee.send(flag_zoe(mill, each(:not_in_service, :someone_else)))
+    mill = mill_with_sunday_gaps()
+    mill.flag("Zoe", each(:not_in_service, :someone_else))
     kill()
     start([])
-    edit_zoe(ann, mill, "Zoe Quinn", "(555) 0101")
-    expect numbers_to_call(dee, mill).is_empty()
-    edit_zoe(ann, mill, "Zoe Quinn", "555-0199")
-    expect numbers_to_call(dee, mill) == ["555-0199"]
-    edit_zoe(ann, mill, "Zoe Quinn", "5550101")
-    expect numbers_to_call(dee, mill).is_empty()
+    edit_zoe(mill, "Zoe Quinn", "(555) 0101")
+    expect numbers_to_call(mill).is_empty()
+    edit_zoe(mill, "Zoe Quinn", "555-0199")
+    expect numbers_to_call(mill) == ["555-0199"]
+    edit_zoe(mill, "Zoe Quinn", "5550101")
+    expect numbers_to_call(mill).is_empty()
   })
 }
 
 test "a flag follows someone who is added again, and spares whoever really has the number" {
   play(() => {
-    (ann, dee) = (invited("ann"), invited("dee", :dispatcher))
-    mill = add_mill(ann)
-    dee.send(flag_zoe(mill, :someone_else))
-    ann.send(Server.keyholders.remove(mill.id, Seen.of(listed(ann, mill.id, "Zoe"))))
+    mill = mill_with_sunday_gaps()
+    mill.flag("Zoe", :someone_else)
+    mill.take_off_list("Zoe")
     for name in ["zoe ", "Bea"] {
-      _ = ann.send(Server.keyholders.add(mill.id, details_of(name, "555-0101")))
+      _ = mill.ann.send(Server.keyholders.add(mill.id, details_of(name, "555-0101")))
     }
 
-    expect dee.send(Server.dispatch.call_sheet(mill.id)).contacts.map(it => it.name) == ["Bea"]
+    expect mill.called() == ["Bea"]
   })
-}
-
-fn add_again(manager: TestClient, mill: Mill, name: Str, new_name: Str) -> Mill {
-  manager.send(Server.keyholders.remove(mill.id, Seen.of(listed(manager, mill.id, name))))
-  zoe = manager.send(Server.keyholders.add(mill.id, details_of(new_name, "555-0101")))
-  Mill { ..mill, zoe }
 }
 
 test "a flag outlasts any run of renaming someone and adding them again, until it's taken back" {
   play(() => {
-    (ann, dee) = (invited("ann"), invited("dee", :dispatcher))
-    var mill = add_mill(ann), name: Text = "Zoe"
-    dee.send(flag_zoe(mill, each(:not_in_service, :someone_else)))
+    var mill = mill_with_sunday_gaps(), name: Text = "Zoe"
+    mill.flag("Zoe", each(:not_in_service, :someone_else))
     for step in 0..3 {
       if each(true, false) {
         name = "Zoe {step}"
-        edit_zoe(ann, mill, name, "555-0101")
+        edit_zoe(mill, name, "555-0101")
       } else {
-        mill = add_again(ann, mill, name, name)
+        add_zoe_again(edit mill, name)
       }
 
-      expect numbers_to_call(dee, mill).is_empty()
+      expect numbers_to_call(mill).is_empty()
     }
 
-    dee.send(
-      Server.flags.take_back(mill.id, ann.send(Server.flags.for_manager(mill.id))[0].flag_id)
+    mill.dee.send(
+      Server.flags.take_back(mill.id, mill.ann.send(Server.flags.for_manager(mill.id))[0].flag_id)
     )
-    expect numbers_to_call(dee, mill) == ["555-0101"]
+    expect numbers_to_call(mill) == ["555-0101"]
   })
 }
 
 test "a flagged person can have 20 names, and can still be corrected after that" {
   play(() => {
-    (ann, dee) = (invited("ann"), invited("dee", :dispatcher))
-    mill = add_mill(ann)
-    dee.send(flag_zoe(mill, :someone_else))
-    for n in 2..=20 { edit_zoe(ann, mill, "Zoe {n}", "555-0101") }
-    expect edit_zoe(ann, mill, "Zoe 21", "555-0101") fails e and e.message.contains("too often")
-    edit_zoe(ann, mill, "Zoe 2", "555-0101")
-    expect numbers_to_call(dee, mill).is_empty()
-    edit_zoe(ann, mill, "Zoe 21", "555-0199")
-    expect numbers_to_call(dee, mill) == ["555-0199"]
+    mill = mill_with_sunday_gaps()
+    mill.flag("Zoe", :someone_else)
+    for n in 2..=20 { edit_zoe(mill, "Zoe {n}", "555-0101") }
+    expect edit_zoe(mill, "Zoe 21", "555-0101") fails e and e.message.contains("too often")
+    edit_zoe(mill, "Zoe 2", "555-0101")
+    expect numbers_to_call(mill).is_empty()
+    edit_zoe(mill, "Zoe 21", "555-0199")
+    expect numbers_to_call(mill) == ["555-0199"]
   })
 }
 
 test "a flag doesn't spread to someone who took the flagged person's place, with another number" {
   play(() => {
-    (ann, dee) = (invited("ann"), invited("dee", :dispatcher))
-    mill = add_mill(ann)
-    dee.send(flag_zoe(mill, :someone_else))
-    edit_zoe(ann, mill, "Bea", "555-0199")
-    _ = add_again(ann, mill, "Bea", "Bea")
-    expect numbers_to_call(dee, mill) == ["555-0101"]
+    var mill = mill_with_sunday_gaps()
+    mill.flag("Zoe", :someone_else)
+    edit_zoe(mill, "Bea", "555-0199")
+    add_zoe_again(edit mill, "Bea")
+    expect numbers_to_call(mill) == ["555-0101"]
   })
 }
 
 test "a flag knows a name that's pasted in with another kind of space or accent" {
   play(() => {
-    (ann, dee) = (invited("ann"), invited("dee", :dispatcher))
-    mill = add_mill(ann)
-    edit_zoe(ann, mill, "Zoë", "555-0101")
-    dee.send(flag_zoe(mill, :someone_else))
-    _ = add_again(ann, mill, "Zoë", each("ZOË", "Zoë\u{a0}", "Zoe\u{308}"))
-    expect numbers_to_call(dee, mill).is_empty()
+    var mill = mill_with_sunday_gaps()
+    edit_zoe(mill, "Zoë", "555-0101")
+    mill.flag("Zoe", :someone_else)
+    add_zoe_again(edit mill, each("ZOË", "Zoë\u{a0}", "Zoe\u{308}"))
+    expect numbers_to_call(mill).is_empty()
   })
 }
 
 test "a flag knows a name however it's spaced, and not one that's spelled differently" {
   name = each("Zoe  Park", "Zoe\u{a0}Park", "Zoe\tPark")
   play(() => {
-    town = open_town()
-    town.flag(town.clinic, "Zoe Park")
-    zoe = Seen.of(listed(town.ann, town.clinic, "Zoe Park"))
-    town.ann.send(Server.keyholders.remove(town.clinic, zoe))
-    _ = town.ann.send(Server.keyholders.add(town.clinic, details_of(name, "217-555-0142")))
-    sheet = Server.dispatch.call_sheet(town.clinic)
-    expect town.dee.send(sheet).contacts.is_empty()
-    expect town.ann.send(Server.keyholders.list(town.clinic)).map(it => it.status) == [:flagged]
+    town = town_of_four()
+    town.clinic.flag("Zoe Park", :someone_else)
+    town.clinic.take_off_list("Zoe Park")
+    _ = town.ann.send(Server.keyholders.add(town.clinic.id, details_of(name, "217-555-0142")))
+    expect town.clinic.called().is_empty()
+    expect town.ann.send(Server.keyholders.list(town.clinic.id)).map(it => it.status) == [:flagged]
 
-    _ = town.ann.send(Server.keyholders.add(town.clinic, details_of("Zoe Parker", "217-555-0142")))
-    expect town.dee.send(sheet).contacts.map(it => it.name) == ["Zoe Parker"]
+    _ = town.ann.send(
+      Server.keyholders.add(town.clinic.id, details_of("Zoe Parker", "217-555-0142"))
+    )
+    expect town.clinic.called() == ["Zoe Parker"]
   })
 }
 
 test "a manager who is sure of an earlier flagged number is told how to get it back" {
   play(() => {
-    (ann, dee) = (invited("ann"), invited("dee", :dispatcher))
-    mill = add_mill(ann)
-    dee.send(flag_zoe(mill))
-    edit_zoe(ann, mill, "Zoe", "555-0199")
-    dee.send(flagging(mill.id, mill.zoe, "555-0199", :other))
+    mill = mill_with_sunday_gaps()
+    mill.flag("Zoe", :not_in_service)
+    edit_zoe(mill, "Zoe", "555-0199")
+    mill.dee.send(flagging(mill.id, mill.id_of("Zoe"), "555-0199", :other))
 
     // Dispatch only sees the flag on the number that's saved, so it can't take back the first yet.
-    going_back = Server.flags.correct(mill.id, mill.zoe, Edit.of("555-0199", "555-0101"))
-    expect ann.send(going_back) fails e and e.message.contains("save it with Edit")
-    edit_zoe(ann, mill, "Zoe", "555-0101")
-    [report] = dee.send(Server.dispatch.call_sheet(mill.id)).flagged else panic("not one flag")
-    dee.send(Server.flags.take_back(mill.id, report.flag_id))
-    expect numbers_to_call(dee, mill) == ["555-0101"]
+    going_back = Server.flags.correct(mill.id, mill.id_of("Zoe"), Edit.of("555-0199", "555-0101"))
+    expect mill.ann.send(going_back) fails e and e.message.contains("save it with Edit")
+    edit_zoe(mill, "Zoe", "555-0101")
+    [report] = mill.sheet().flagged else panic("not one flag")
+    mill.dee.send(Server.flags.take_back(mill.id, report.flag_id))
+    expect numbers_to_call(mill) == ["555-0101"]
   })
 }
 
 test "a flag that arrives after a correction doesn't land on the new number" {
   play(() => {
-    (ann, dee) = (invited("ann"), invited("dee", :dispatcher))
-    mill = add_mill(ann)
-    edit_zoe(ann, mill, "Zoe", "555-0199")
-    expect dee.send(flag_zoe(mill)) fails e and e.message.contains("has just changed that number")
-    expect numbers_to_call(dee, mill) == ["555-0199"]
+    mill = mill_with_sunday_gaps()
+    edit_zoe(mill, "Zoe", "555-0199")
+    expect mill.dee.send(mill.flagging("Zoe", :not_in_service)) fails e
+      and e.message.contains("has just changed that number")
+    expect numbers_to_call(mill) == ["555-0199"]
   })
 }
 
@@ -198,16 +181,19 @@ test "the flags that come before a correction are taken, in each of the six orde
 // Two dispatchers flag Zoe's number and the manager corrects it, each after their own delay. This
 // checks all that has to hold in any order, and returns whether each flag was taken.
 fn race_flags_and_correction(delays_ms: [Int]) -> List<Bool> {
-  ann = invited("ann")
-  desks = ["dee", "eve"].map(name => invited(name, :dispatcher))
-  mill = add_mill(ann)
-  correction = Server.flags.correct(mill.id, mill.zoe, Edit.of("555-0101", "555-0199"))
+  mill = mill_with_sunday_gaps()
+  desks = [copy mill.dee, invited("eve", :dispatcher)]
+  correction = Server.flags.correct(mill.id, mill.id_of("Zoe"), Edit.of("555-0101", "555-0199"))
   replies = simulate(only: [], () => tasks.map_index(3, i => {
     wait(1ms * delays_ms[i])
-    if i < 2 { desks[i].post_call(flag_zoe(mill)) } else { ann.post_call(correction) }
+    if i < 2 {
+      desks[i].post_call(mill.flagging("Zoe", :not_in_service))
+    } else {
+      mill.ann.post_call(correction)
+    }
   }))
 
-  expect replies[2].status() == 200 and numbers_to_call(desks[0], mill) == ["555-0199"]
+  expect replies[2].status() == 200 and numbers_to_call(mill) == ["555-0199"]
   expect replies.all(it => it.status() == 200 or it.contains("has just changed that number"))
   taken = replies[..2].map(reply => reply.status() == 200)
 
@@ -216,65 +202,64 @@ fn race_flags_and_correction(delays_ms: [Int]) -> List<Bool> {
     newest_first.push("Flagged Zoe's number, 555-0101: Not in service")
   }
 
-  lines = ann.send(Server.history.page(mill.id, none)).lines.map(line => line.text)
-  expect lines.filter(line => not line.starts_with("Added")) == newest_first
+  expect mill.history().filter(line => not line.starts_with("Added")) == newest_first
 
   // A flag that was taken is still on the old number.
-  edit_zoe(ann, mill, "Zoe", "555-0101")
-  expect numbers_to_call(desks[0], mill).is_empty() == taken.has(true)
+  edit_zoe(mill, "Zoe", "555-0101")
+  expect numbers_to_call(mill).is_empty() == taken.has(true)
   taken
 }
 
 test "a number that's flagged twice has one flag, and a late taking back spares a newer one" {
   play(() => {
-    (ann, dee, eve) = (invited("ann"), invited("dee", :dispatcher), invited("eve", :supervisor))
-    mill = add_mill(ann)
-    for dispatcher in [copy dee, copy eve] { dispatcher.send(flag_zoe(mill)) }
+    (mill, eve) = (mill_with_sunday_gaps(), invited("eve", :supervisor))
+    for dispatcher in [copy mill.dee, copy eve] {
+      dispatcher.send(mill.flagging("Zoe", :not_in_service))
+    }
+
     taking_back =
-      Server.flags.take_back(mill.id, ann.send(Server.flags.for_manager(mill.id))[0].flag_id)
+      Server.flags.take_back(mill.id, mill.ann.send(Server.flags.for_manager(mill.id))[0].flag_id)
     eve.send(taking_back)
-    expect numbers_to_call(dee, mill) == ["555-0101"]
-    eve.send(flag_zoe(mill))
-    expect dee.send(taking_back) fails e and e.message == "That flag has already been taken back."
-    expect numbers_to_call(dee, mill).is_empty()
+    expect numbers_to_call(mill) == ["555-0101"]
+    eve.send(mill.flagging("Zoe", :not_in_service))
+    expect mill.dee.send(taking_back) fails e
+      and e.message == "That flag has already been taken back."
+    expect numbers_to_call(mill).is_empty()
   })
 }
 
 test "a manager can't flag or take back, and a dispatcher can't correct" {
   play(() => {
-    (ann, dee) = (invited("ann"), invited("dee", each(:dispatcher, :supervisor)))
-    mill = add_mill(ann)
-    expect ann.send(flag_zoe(mill)) fails e and e.kind is :forbidden
-    dee.send(flag_zoe(mill))
-    flag_id = copy ann.send(Server.flags.for_manager(mill.id))[0].flag_id
-    expect ann.send(Server.flags.take_back(mill.id, flag_id)) fails e and e.kind is :forbidden
-    correction = Server.flags.correct(mill.id, mill.zoe, Edit.of("555-0101", "555-0199"))
-    expect dee.send(correction) fails e and e.message == "Only a building's manager can do that."
+    (mill, eve) = (mill_with_sunday_gaps(), invited("eve", each(:dispatcher, :supervisor)))
+    expect mill.ann.send(mill.flagging("Zoe", :not_in_service)) fails e and e.kind is :forbidden
+    eve.send(mill.flagging("Zoe", :not_in_service))
+    flag_id = copy mill.ann.send(Server.flags.for_manager(mill.id))[0].flag_id
+    expect mill.ann.send(Server.flags.take_back(mill.id, flag_id)) fails e and e.kind is :forbidden
+    correction = Server.flags.correct(mill.id, mill.id_of("Zoe"), Edit.of("555-0101", "555-0199"))
+    expect eve.send(correction) fails e and e.message == "Only a building's manager can do that."
   })
 }
 
 test "a flag is saved once, with its line of history, even if the server crashes or its disk fails" {
   play(() => {
-    (ann, dee) = (invited("ann"), invited("dee", :dispatcher))
-    mill = add_mill(ann)
-    same_call = dee.with_header("idempotency-key", "k1")
-    _ = simulate(() => same_call.post_call(flag_zoe(mill)))
-    same_call.send(flag_zoe(mill))
-    expect numbers_to_call(dee, mill).is_empty()
-    lines = ann.send(Server.history.page(mill.id, none)).lines
-    expect lines.count(line => line.text.starts_with("Flagged")) == 1
+    mill = mill_with_sunday_gaps()
+    same_call = mill.dee.with_header("idempotency-key", "k1")
+    _ = simulate(() => same_call.post_call(mill.flagging("Zoe", :not_in_service)))
+    same_call.send(mill.flagging("Zoe", :not_in_service))
+    expect numbers_to_call(mill).is_empty()
+    expect mill.history().count(line => line.starts_with("Flagged")) == 1
   })
 }
 
 test "a building that's removed leaves the dispatcher's desk, flags and all" {
   play(() => {
-    (ann, dee) = (invited("ann"), invited("dee", :dispatcher))
-    mill = add_mill(ann)
-    dee.send(flag_zoe(mill, each(:not_in_service, :someone_else)))
-    edit_zoe(ann, mill, "Zoe Quinn", "555-0101")
-    ann.send(Server.buildings.remove(Seen.of(ann.send(Server.buildings.one(mill.id)))))
-    expect dee.send(Server.dispatch.directory()).is_empty()
-    expect dee.send(flag_zoe(mill)) fails e and e.message.contains("may have been removed")
+    mill = mill_with_sunday_gaps()
+    mill.flag("Zoe", each(:not_in_service, :someone_else))
+    edit_zoe(mill, "Zoe Quinn", "555-0101")
+    mill.remove()
+    expect mill.dee.send(Server.dispatch.directory()).is_empty()
+    expect mill.dee.send(mill.flagging("Zoe", :not_in_service)) fails e
+      and e.message.contains("may have been removed")
   })
 }
 
@@ -282,9 +267,9 @@ test "a building that's removed leaves the dispatcher's desk, flags and all" {
 
 test "a flag opens a gap on the manager's page, until they correct the number" with test_tabs {
   play(() => {
-    (ann, dee) = (invited("ann"), invited("dee", :dispatcher))
-    mill = add_mill(ann)
-    (page, desk) = (ann.open_tab("/buildings/{mill.id}"), dee.open_tab("/dispatch/{mill.id}"))
+    mill = mill_with_sunday_gaps()
+    (page, desk) =
+      (mill.ann.open_tab("/buildings/{mill.id}"), mill.dee.open_tab("/dispatch/{mill.id}"))
     expect page.count(css(".bar.gap")) == 2
 
     desk.click("Flag Zoe's number as wrong")
@@ -315,7 +300,8 @@ test "a flag opens a gap on the manager's page, until they correct the number" w
 
 test "a dispatcher flags over a bad line, and then takes it back" with test_tabs {
   play(() => {
-    desk = invited("dee", :dispatcher).open_tab("/dispatch/{add_mill(invited("ann")).id}")
+    mill = mill_with_sunday_gaps()
+    desk = mill.dee.open_tab("/dispatch/{mill.id}")
     desk.click("Flag Zoe's number as wrong")
     desk.set_network(each(:lost_request(1), :lost_reply(1)))
     desk.click("Flag this number")
@@ -329,11 +315,10 @@ test "a dispatcher flags over a bad line, and then takes it back" with test_tabs
 
 test "a dispatcher is told if the number changes while they're flagging it" with test_tabs {
   play(() => {
-    ann = invited("ann")
-    mill = add_mill(ann)
-    desk = invited("dee", :dispatcher).open_tab("/dispatch/{mill.id}")
+    mill = mill_with_sunday_gaps()
+    desk = mill.dee.open_tab("/dispatch/{mill.id}")
     desk.click("Flag Zoe's number as wrong")
-    edit_zoe(ann, mill, "Zoe", "555-0199")
+    edit_zoe(mill, "Zoe", "555-0199")
     wait(2s)
     desk.click("Flag this number")
     expect desk.has_text(css("dialog"), "has changed since")
@@ -345,25 +330,24 @@ test "a dispatcher is told if the number changes while they're flagging it" with
 
 test "a number that changed during the call isn't flagged by the first press" with test_tabs {
   play(() => {
-    (ann, dee) = (invited("ann"), invited("dee", :dispatcher))
-    mill = add_mill(ann)
-    desk = dee.open_tab("/dispatch/{mill.id}")
-    edit_zoe(ann, mill, "Zoe", "555-0199")
+    mill = mill_with_sunday_gaps()
+    desk = mill.dee.open_tab("/dispatch/{mill.id}")
+    edit_zoe(mill, "Zoe", "555-0199")
     wait(5s)
     desk.click("Flag Zoe's number as wrong")
     desk.click("Flag this number")
     expect desk.has_text(css("dialog"), "has changed since")
-    expect numbers_to_call(dee, mill) == ["555-0199"]
+    expect numbers_to_call(mill) == ["555-0199"]
     desk.click("Flag this number")
-    expect numbers_to_call(dee, mill).is_empty()
+    expect numbers_to_call(mill).is_empty()
   })
 }
 
 test "a flag can still be sent after that person's hours have ended" with test_tabs {
   play(() => {
-    mill = add_mill(invited("ann"))
+    mill = mill_with_sunday_gaps()
     wait(10h + 59m)
-    desk = invited("dee", :dispatcher).open_tab("/dispatch/{mill.id}")
+    desk = mill.dee.open_tab("/dispatch/{mill.id}")
     desk.click("Flag Zoe's number as wrong")
     wait(80s)
     desk.click("Flag this number")

@@ -1,32 +1,32 @@
-import calls { Edit, Seen }
+import calls { Edit }
 import test_tabs { css }
 import server/scenarios
-import ./absences
-import ./flags { flag_zoe }
+import ./flags
 import ./helpers/accounts { invited }
-import ./helpers/requests { add_building, listed }
+import ./helpers/requests { add_building }
 import ./helpers/samples { details_of, trip }
+import ./helpers/set_ups { mill_with_sunday_gaps }
 import ./keyholders
 import ./main { play }
-import ./outlook { add_mill }
 
 with scenarios
 
 test "the history says who did what, newest first" with test_tabs {
   play(() => {
-    (ann, dee) = (invited("ann"), invited("dee", :dispatcher))
-    mill = add_mill(ann)
-    dee.send(flag_zoe(mill))
-    _ = ann.send(Server.flags.correct(mill.id, mill.zoe, Edit.of("555-0101", "555-0199")))
-    ann.send(Server.absences.add(mill.id, mill.al, trip(3, 5)))
-    ann.send(Server.keyholders.move(mill.id, mill.max, mill.al))
-    was = listed(ann, mill.id, "Al").details
+    mill = mill_with_sunday_gaps()
+    mill.flag("Zoe", :not_in_service)
+    _ = mill.ann.send(
+      Server.flags.correct(mill.id, mill.id_of("Zoe"), Edit.of("555-0101", "555-0199"))
+    )
+    mill.mark_away("Al", trip(3, 5))
+    mill.ann.send(Server.keyholders.move(mill.id, mill.id_of("Max"), mill.id_of("Al")))
+    was = mill.as_added("Al").details
     for now in [copy was, details_of("Alan", "555-0102")] {
-      _ = ann.send(Server.keyholders.update(mill.id, mill.al, Edit.of(was, now)))
+      _ = mill.ann.send(Server.keyholders.update(mill.id, mill.id_of("Al"), Edit.of(was, now)))
     }
 
-    ann.send(Server.keyholders.remove(mill.id, Seen.of(listed(ann, mill.id, "Max"))))
-    tab = ann.open_tab("/buildings/{mill.id}")
+    mill.take_off_list("Max")
+    tab = mill.ann.open_tab("/buildings/{mill.id}")
     tab.click("History")
     expect tab.texts(css("main li div span")) == [
       "Took Max off the list",

@@ -1,19 +1,17 @@
 // What a mouse can find out on the page, the keyboard can too. Add each new screen here.
 import test_tabs { css }
 import server/scenarios { TestClient }
-import ./flags { flag_zoe }
-import ./helpers/accounts { invited, signed_in }
+import ./helpers/accounts { signed_in }
+import ./helpers/set_ups { mill_with_sunday_gaps }
 import ./main { play }
-import ./outlook { add_mill }
 
 with scenarios
 
 test "no screen has a tip that only a mouse can reach" with test_tabs {
   play(() => {
-    (ann, desk) = (invited("ann"), signed_in("admin"))
-    mill = add_mill(ann)
-    desk.send(flag_zoe(mill))
-    check_tips(ann, ["/buildings/{mill.id}", "/buildings", "/buildings/{mill.id}/history"])
+    (mill, desk) = (mill_with_sunday_gaps(), signed_in("admin"))
+    desk.send(mill.flagging("Zoe", :not_in_service))
+    check_tips(mill.ann, ["/buildings/{mill.id}", "/buildings", "/buildings/{mill.id}/history"])
     check_tips(desk, ["/dispatch/{mill.id}", "/tonight", "/people", "/settings", "/account"])
   })
 }

@@ -1,43 +1,25 @@
 import test_tabs { css }
-import server/scenarios { TestClient, wait }
-import ../share/shift { any_time, hours, weekdays }
+import server/scenarios { wait }
+import ../share/shift { any_time, hours }
 import ../share/wall_clock { Weekday }
-import ./absences
-import ./dispatch
-import ./flags { flag_zoe }
 import ./helpers/accounts { invited }
 import ./helpers/clock { go_to }
 import ./helpers/reading { gaps_listed }
-import ./helpers/requests { add_building, listed }
+import ./helpers/requests { add_building }
 import ./helpers/samples { details_of, trip }
+import ./helpers/set_ups { mill_with_sunday_gaps, town_of_four }
 import ./keyholders
 import ./main { play }
-import ./town { open_town }
 
 with scenarios
-
-pub data Mill { id: Text, zoe: Text, al: Text, max: Text }
-
-// Zoe has workdays, Al has every night and Max has Saturdays, which leaves Sundays from 06:00 to
-// 18:00.
-pub fn add_mill(manager: TestClient) -> Mill {
-  id = add_building(manager, "Old Mill")
-  ids = [
-    details_of("Zoe", "555-0101", [hours(weekdays, "06:00", "20:00")]),
-    details_of("Al", "555-0102", [hours(Weekday.all, "18:00", "06:00")]),
-    details_of("Max", "555-0103", [hours([:saturday], "00:00", "00:00")]),
-  ].map(details => manager.send(Server.keyholders.add(id, details)))
-  Mill { id, zoe: ids[0], al: ids[1], max: ids[2] }
-}
 
 fn on_day(day: Str, selector: Str) -> Text { css(".day[aria-label='{day}'] {selector}") }
 
 test "the chart and its list show each gap, and why" with test_tabs {
   play(() => {
-    ann = invited("ann")
-    mill = add_mill(ann)
-    ann.send(Server.absences.add(mill.id, mill.al, trip(7, 8)))
-    tab = ann.open_tab("/buildings/{mill.id}")
+    mill = mill_with_sunday_gaps()
+    mill.mark_away("Al", trip(7, 8))
+    tab = mill.ann.open_tab("/buildings/{mill.id}")
     expect gaps_listed(tab) == [
       "Sun Mar 7, 00:00 to Mon Mar 8, 06:00 30 h · Al is away. The rest is outside everyone's hours.",
       "Mon Mar 8, 20:00–24:00 4 h · Al is away.",
@@ -56,8 +38,8 @@ test "the chart and its list show each gap, and why" with test_tabs {
 
 test "the keyboard can find out who is behind each bar, and when" with test_tabs {
   play(() => {
-    ann = invited("ann")
-    tab = ann.open_tab("/buildings/{add_mill(ann).id}")
+    mill = mill_with_sunday_gaps()
+    tab = mill.ann.open_tab("/buildings/{mill.id}")
     tab.focus("More about this building")
     for (key, tip) in [
       ("tab", "Mon Mar 1, 09:00–18:00: Zoe"),
@@ -97,8 +79,8 @@ test "a long list of gaps is folded until it's asked for" with test_tabs {
 
 test "a gap is drawn at its hours" with test_tabs {
   play(() => {
-    ann = invited("ann")
-    tab = ann.open_tab("/buildings/{add_mill(ann).id}")
+    mill = mill_with_sunday_gaps()
+    tab = mill.ann.open_tab("/buildings/{mill.id}")
     day = tab.bounding_box(on_day("Sun Mar 7", ".track"))
     gap = tab.bounding_box(on_day("Sun Mar 7", ".gap"))
     expect (gap.x - (day.x + day.width / 4.0)).abs() < 1.0
@@ -125,10 +107,9 @@ test "an empty list is all gap, until someone is added on another device" with t
 
 test "a chart that's left open moves on at midnight" with test_tabs {
   play(() => {
-    ann = invited("ann")
-    mill = add_mill(ann)
+    mill = mill_with_sunday_gaps()
     wait(14h + 59m)
-    tab = ann.open_tab("/buildings/{mill.id}")
+    tab = mill.ann.open_tab("/buildings/{mill.id}")
     expect tab.texts(css(".date")).last() == "Sun Mar 14"
     wait(80s)
     expect tab.texts(css(".date")).last() == "Mon Mar 15"
@@ -139,17 +120,17 @@ test "a chart that's left open moves on at midnight" with test_tabs {
 test "the first call lasts until someone else is first, and the sheet's until they're off"
     with test_tabs {
   play(() => {
-    town = open_town()
-    tab = town.ann.open_tab("/buildings/{town.mill}")
+    town = town_of_four()
+    tab = town.ann.open_tab("/buildings/{town.mill.id}")
     expect tab.texts(css(".stats dd"))[..2] == ["Al", "until 08:00 tomorrow"]
-    contacts = town.dee.send(Server.dispatch.call_sheet(town.mill)).contacts
+    contacts = town.mill.sheet().contacts
     expect contacts.map(it => (it.name, it.until)) == [("Al", none)]
 
     go_to(12, "09:00")
     tab.reload()
     expect tab.texts(css(".stats dd"))[..2] == ["Max", "until 18:00"]
-    max_id = listed(town.ann, town.mill, "Max").id
-    town.ann.send(Server.keyholders.move(town.mill, contacts[0].id, max_id))
+    max_id = town.mill.id_of("Max")
+    town.ann.send(Server.keyholders.move(town.mill.id, contacts[0].id, max_id))
     wait(3s)
     expect tab.texts(css(".stats dd"))[..2] == ["Al", "for these two weeks"]
   })
@@ -157,11 +138,10 @@ test "the first call lasts until someone else is first, and the sheet's until th
 
 test "a manager's first screen sums up each of their buildings" with test_tabs {
   play(() => {
-    (ann, bo) = (invited("ann"), invited("bo"))
-    mill = add_mill(ann)
-    _ = ann.send(Server.keyholders.add(add_building(ann, "annex"), details_of("Bea")))
+    (mill, bo) = (mill_with_sunday_gaps(), invited("bo"))
+    _ = mill.ann.send(Server.keyholders.add(add_building(mill.ann, "annex"), details_of("Bea")))
     _ = add_building(bo, "Depot")
-    tab = ann.open_tab("/")
+    tab = mill.ann.open_tab("/")
     expect tab.texts(css(".card h2")) == ["annex", "Old Mill"]
     expect tab.texts(css(".verdict")) == [
       "Covered around the clock No gaps in two weeks",
@@ -170,7 +150,7 @@ test "a manager's first screen sums up each of their buildings" with test_tabs {
     sunday = css(".weeks > :nth-child(7) .gap")
     expect (tab.attribute(sunday, "y"), tab.attribute(sunday, "height")) == ("360", "720")
 
-    invited("dee", :dispatcher).send(flag_zoe(mill))
+    mill.flag("Zoe", :not_in_service)
     wait(2s)
     expect tab.texts(css(".verdict"))[1]
       == "Nobody could open up now 141 h without cover in two weeks"

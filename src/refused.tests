@@ -1,18 +1,15 @@
 // Mail to a manager that the relay refuses for good.
 import test_tabs { BrowserTab, css }
 import server/scenarios { checkpoint, kill, move_clock, wait }
-import ./absences
-import ./dispatch
 import ./flags
 import ./helpers/accounts { add_supervisors, invited_with_id }
 import ./helpers/clock { go_to }
 import ./helpers/relay { Mail, full, listen, next_mail, relay, start_with_own_relay, taken }
-import ./helpers/requests { flagging, handing_over, listed }
+import ./helpers/requests { handing_over }
 import ./helpers/samples { whole_days }
+import ./helpers/set_ups { town_of_four }
 import ./history
 import ./main { play }
-import ./notices
-import ./town { open_town }
 import ./watch_list
 
 with scenarios
@@ -21,9 +18,9 @@ fn recipients(mails: [Mail]) -> List<Text> { mails.map(it => it.to).sorted() }
 
 test "if a flag's mail to the manager is refused, each active supervisor is mailed instead" {
   play(() => {
-    (town, _) = (open_town(), add_supervisors())
+    (town, _) = (town_of_four(), add_supervisors())
     start_with_own_relay()
-    town.flag(town.school, "Bea")
+    town.school.flag("Bea", :someone_else)
     mails = relay(refusing: ["ann"])
     expect recipients(mails) == ["sam", "sue"]
     for mail in mails {
@@ -36,9 +33,9 @@ test "if a flag's mail to the manager is refused, each active supervisor is mail
 
 test "if the relay is only down for an hour, the manager gets a flag's mail, and nobody else" {
   play(() => {
-    (town, _) = (open_town(), add_supervisors())
+    (town, _) = (town_of_four(), add_supervisors())
     start_with_own_relay()
-    town.flag(town.school, "Bea")
+    town.school.flag("Bea", :someone_else)
     wait(1h)
     expect recipients(relay(refusing: [], quiet: 15m)) == ["ann"]
   })
@@ -46,9 +43,9 @@ test "if the relay is only down for an hour, the manager gets a flag's mail, and
 
 test "if a handover's mail is refused, each active supervisor is mailed instead" {
   play(() => {
-    (town, (_, bo_id), sue) = (open_town(), invited_with_id("bo"), add_supervisors())
+    (town, (_, bo_id), sue) = (town_of_four(), invited_with_id("bo"), add_supervisors())
     start_with_own_relay()
-    sue.send(handing_over(town.school, town.ann_id, bo_id))
+    sue.send(handing_over(town.school.id, town.school.ann_id, bo_id))
     mails = relay(refusing: ["bo"])
     expect recipients(mails) == ["sam", "sue"]
     for mail in mails {
@@ -63,23 +60,23 @@ fn depot_caption(tab: BrowserTab) -> Text { copy tab.texts(css(".under-strip"))[
 
 test "if the mail about gaps is refused, Tonight says so for the rest of the wait" with test_tabs {
   play(() => {
-    (town, sue) = (open_town(), add_supervisors())
+    (town, sue) = (town_of_four(), add_supervisors())
     go_to(11, "20:00")
     start_with_own_relay()
     (desk, button) = (town.dee.open_tab("/tonight"), "Tell the manager about Depot")
     desk.click(button)
-    history = town.ann.send(Server.history.page(town.depot, none))
+    history = town.ann.send(Server.history.page(town.depot.id, none))
     expect relay(refusing: ["ann"]).is_empty()
     refused = "Nobody now The mail didn't reach the manager"
     expect depot_caption(desk) == refused
-    expect town.ann.send(Server.history.page(town.depot, none)) == history
+    expect town.ann.send(Server.history.page(town.depot.id, none)) == history
 
     kill()
     start_with_own_relay()
     office = sue.open_tab("/tonight")
     expect depot_caption(office) == refused
     go_to(12, "07:59")
-    expect sue.send(Server.notices.tell_manager(town.depot)) fails e
+    expect sue.send(town.depot.telling()) fails e
       and e.message == "The mail didn't reach the manager, but that was less than 12 hours ago."
 
     go_to(12, "08:00")
@@ -92,9 +89,9 @@ test "if the mail about gaps is refused, Tonight says so for the rest of the wai
 
 test "a mail that's refused after its wait doesn't mark a later press, whose mail was taken" {
   play(() => {
-    town = open_town()
+    town = town_of_four()
     start_with_own_relay()
-    telling = Server.notices.tell_manager(town.depot)
+    telling = town.depot.telling()
     town.dee.send(telling)
     kill()
     go_to(12, "08:00")
@@ -121,10 +118,10 @@ test "any 550 for the manager's address is for good, and a full mailbox isn't" {
     ("450 4.7.1 Try again later", false),
   )
   play(() => {
-    town = open_town()
+    town = town_of_four()
     start_with_own_relay()
     listen()
-    town.dee.send(Server.notices.tell_manager(town.depot))
+    town.dee.send(town.depot.telling())
     expect next_mail(1m, _ => answer)?.to == "ann"
     wait(5s)
     rows = town.dee.send(Server.watch_list.next_day()).rows
@@ -143,21 +140,20 @@ test "whatever the mail and whoever is refused, the manager gets it or else the 
 ) {
   set_time_limit(2m)
   play(() => {
-    (town, (_, bo_id), sue) = (open_town(), invited_with_id("bo"), add_supervisors())
-    bea = listed(town.ann, town.school, "Bea")
-    town.ann.send(Server.absences.add(town.school, bea.id, whole_days(11, 31)))
+    (town, (_, bo_id), sue) = (town_of_four(), invited_with_id("bo"), add_supervisors())
+    town.school.mark_away("Bea", whole_days(11, 31))
     start_with_own_relay()
-    var managers = [("ann", copy town.ann_id), ("bo", bo_id)]
+    var managers = [("ann", copy town.school.ann_id), ("bo", bo_id)]
     for round in rounds {
       match round.occasion {
         :flag => {
-          town.dee.send(flagging(town.school, bea.id, bea.details.phone, :other))
-          [report] = town.dee.send(Server.dispatch.call_sheet(town.school)).flagged else never
-          town.dee.send(Server.flags.take_back(town.school, report.flag_id))
+          town.school.flag("Bea", :other)
+          [report] = town.school.sheet().flagged else never
+          town.dee.send(Server.flags.take_back(town.school.id, report.flag_id))
         }
-        :press => town.dee.send(Server.notices.tell_manager(town.school))
+        :press => town.dee.send(town.school.telling())
         :handover => {
-          sue.send(handing_over(town.school, managers[0].1, managers[1].1))
+          sue.send(handing_over(town.school.id, managers[0].1, managers[1].1))
           managers.reverse()
         }
       }
@@ -182,7 +178,7 @@ test "whatever the mail and whoever is refused, the manager gets it or else the 
       }
 
       if round.occasion is :press {
-        expect town.dee.send(Server.notices.tell_manager(town.school)) fails e
+        expect town.dee.send(town.school.telling()) fails e
           and e.message.contains("didn't reach") == refusing.has(manager)
         move_clock(12h)
       }

@@ -12,25 +12,25 @@ import ./absences
 import ./center
 import ./dispatch
 import ./extra_hours { Booking }
-import ./flags { flag_zoe }
 import ./helpers/accounts { invited, signed_in }
 import ./helpers/clock { set_clock }
 import ./helpers/reading { gaps_listed }
 import ./helpers/requests { add_building }
 import ./helpers/samples { details_of, trip }
+import ./helpers/set_ups { mill_with_sunday_gaps }
 import ./keyholders
 import ./main { play }
-import ./outlook { add_mill }
+import ./outlook
 import ./watch_list
 
 with scenarios
 
-// Returns a manager and a supervisor.
-fn open_center(zone: Text, moment: Str) -> (TestClient, TestClient) {
+// Returns the supervisor who chose the zone.
+fn open_center(zone: Text, moment: Str) -> TestClient {
   set_clock(moment)
   desk = signed_in("admin")
   _ = desk.send(Server.center.set_zone(Edit.of(none, zone)))
-  (invited("ann"), desk)
+  desk
 }
 
 fn to_call(desk: TestClient, id: Str) -> List<Text> {
@@ -44,9 +44,9 @@ fn add_keyholder(manager: TestClient, id: Str, name: Str, line: Shift) -> Text {
 test "every screen is still on Sunday evening in Los Angeles, when it's Monday in UTC"
     with test_tabs {
   play(() => {
-    (ann, desk) = open_center("America/Los_Angeles", "2027-03-07T17:00:00-08:00")
-    mill = add_mill(ann)
-    page = ann.open_tab("/")
+    desk = open_center("America/Los_Angeles", "2027-03-07T17:00:00-08:00")
+    mill = mill_with_sunday_gaps()
+    page = mill.ann.open_tab("/")
     expect page.texts(css(".verdict"))
       == ["Nobody could open up now 13 h without cover in two weeks"]
     page.click("Old Mill")
@@ -58,7 +58,7 @@ test "every screen is still on Sunday evening in Los Angeles, when it's Monday i
     expect page.texts(css(".keyholder .status")) == ["Off duty", "Off duty", "Off duty"]
     expect page.has_text(css(".list-check"), "last checked on Sun Mar 7, 17:00.")
 
-    desk.send(flag_zoe(mill))
+    desk.send(mill.flagging("Zoe", :not_in_service))
     tab = desk.open_tab("/tonight")
     expect tab.texts(css("tbody tr"))
       == ["Old Mill 1 Race Street Nobody now Tell the manager 12 h 1 ann Hand over"]
@@ -78,7 +78,7 @@ test "time away has passed when it has on the center's clock" {
     ("Pacific/Auckland", "2027-03-09T00:00:00+13:00"),
   )
   play(() => {
-    (ann, desk) = open_center(zone, moment)
+    (desk, ann) = (open_center(zone, moment), invited("ann"))
     id = add_building(ann, "Depot")
     bea = ann.send(Server.keyholders.add(id, details_of("Bea")))
     expect ann.send(Server.absences.add(id, bea, trip(8, 8))) fails e
@@ -92,7 +92,7 @@ test "time away has passed when it has on the center's clock" {
 
 test "when the clocks go forward, a handover in the lost hour happens at the jump" {
   play(() => {
-    (ann, desk) = open_center("America/New_York", "2027-03-14T01:59:00-05:00")
+    (desk, ann) = (open_center("America/New_York", "2027-03-14T01:59:00-05:00"), invited("ann"))
     id = add_building(ann, "Depot")
     _ = add_keyholder(ann, id, "Al", hours([:saturday], "22:00", "02:30"))
     _ = add_keyholder(ann, id, "Bea", hours([:sunday], "02:30", "06:00"))
@@ -112,7 +112,7 @@ test "when the clocks go forward, a handover in the lost hour happens at the jum
 
 test "when the clocks go back, the repeated hour is covered the same way twice" {
   play(() => {
-    (ann, desk) = open_center("America/New_York", "2027-11-07T00:30:00-04:00")
+    (desk, ann) = (open_center("America/New_York", "2027-11-07T00:30:00-04:00"), invited("ann"))
     id = add_building(ann, "Depot")
     _ = add_keyholder(ann, id, "Al", hours([:saturday], "22:00", "01:15"))
     _ = add_keyholder(ann, id, "Bea", hours([:sunday], "01:45", "06:00"))
@@ -134,7 +134,7 @@ test "when the clocks go back, the repeated hour is covered the same way twice" 
 
 test "planning a trip doesn't bring someone back early, when the clocks then go back" {
   play(() => {
-    (ann, desk) = open_center("America/New_York", "2027-11-07T00:30:00-04:00")
+    (desk, ann) = (open_center("America/New_York", "2027-11-07T00:30:00-04:00"), invited("ann"))
     id = add_building(ann, "Depot")
     bea = ann.send(Server.keyholders.add(id, details_of("Bea")))
     (today, later) = (Date.of(2027, 11, 7) else never, Date.of(2027, 12, 1) else never)
@@ -164,7 +164,7 @@ test "time away that's over in UTC still counts, once the center's own zone is c
 
 test "extra hours stay at their times on the clock, when it goes back or the zone changes" {
   play(() => {
-    (ann, desk) = open_center("America/New_York", "2027-11-07T00:30:00-04:00")
+    (desk, ann) = (open_center("America/New_York", "2027-11-07T00:30:00-04:00"), invited("ann"))
     id = add_building(ann, "Depot")
     keyholder_id = ann.send(Server.keyholders.add(id, details_of("Rae", hours: [])))
     (start_day, later) = (Date.of(2027, 11, 7) else never, Date.of(2027, 12, 1) else never)
