@@ -31,3 +31,11 @@ test "nobody joins without the code that was mailed to their address" with scena
     expect anonymous().send(Server.account.sign_in("bo@example.com", "a-password")) fails _
   })
 }
+
+test "a visitor is told to ask for an invitation" with scenarios, test_tabs {
+  play(() => {
+    tab = open_tab("/")
+    expect tab.is_visible("No account yet? Ask your dispatch center for an invitation.")
+    expect not tab.screen().contains("Create an account")
+  })
+}

@@ -47,6 +47,22 @@ test "Enter opens a building by words from its name or its address" with test_ta
   })
 }
 
+test "the list goes by any part of a word, Enter by its start, and neither knows Street for St"
+    with test_tabs {
+  play(() => {
+    town = town_of_four()
+    tab = town.dee.open_tab("/dispatch")
+    tab.type("Find a building", "100 N Main Street")
+    expect tab.is_visible("No building matches that.")
+    tab.type("Find a building", "chool")
+    tab.press("enter")
+    expect tab.address() == "/dispatch" and tab.texts(css(".place strong")) == ["School"]
+    tab.type("Find a building", "Main St")
+    tab.press("enter")
+    expect tab.address() == "/dispatch/{town.school.id}"
+  })
+}
+
 test "while the server is stalled, a sheet stays up until another building is picked"
     with test_tabs {
   is_by_enter = each(false, true)

@@ -1,11 +1,13 @@
 import calls { Edit }
 import test_tabs { css }
 import server/scenarios
+import ./buildings
 import ./flags
 import ./helpers/accounts { invited }
 import ./helpers/requests { add_building }
 import ./helpers/samples { details_of, trip }
-import ./helpers/set_ups { mill_with_sunday_gaps }
+import ./helpers/set_ups { mill_with_sunday_gaps, town_of_four }
+import ./keyholder { Details }
 import ./keyholders
 import ./main { play }
 
@@ -42,6 +44,25 @@ test "the history says who did what, newest first" with test_tabs {
     ]
     expect tab.texts(css("main li small"))[4..6]
       == ["ann · Mon Mar 1, 09:00", "dee · Mon Mar 1, 09:00"]
+  })
+}
+
+test "the history has a flag's taking back, all of one edit, a renaming and a check" {
+  play(() => {
+    school = town_of_four().school
+    school.flag("Bea", :someone_else)
+    school.dee.send(Server.flags.take_back(school.id, school.sheet().flagged[0].flag_id))
+    bea = school.as_added("Bea")
+    edited = Details { ..bea.details, note: "Caretaker", phone: "217-555-0121" }
+    _ = school.ann.send(Server.keyholders.update(school.id, bea.id, Edit.of(bea.details, edited)))
+    school.rename("Academy")
+    school.ann.send(Server.buildings.confirm(school.id))
+    expect school.history()[..4] == [
+      "Checked that the list is still right",
+      "Edited the details of Academy, 100 N Main St",
+      "Changed Bea's note and number to 217-555-0121",
+      "Took back the flag on Bea's number",
+    ]
   })
 }
 

@@ -3,17 +3,17 @@ import calls { Edit }
 import tasks
 import test_tabs { BrowserTab, css }
 import server/scenarios {
-  Checkpoint, TestClient, becomes_true, checkpoint, kill, move_clock, set_peer, start, stored_rows,
-  wait,
+  Checkpoint, OutgoingCall, TestClient, becomes_true, checkpoint, kill, move_clock, set_peer, start,
+  stored_rows, wait,
 }
 import ./center
 import ./dispatch
-import ./helpers/accounts { invited, invited_with_id, signed_in }
+import ./helpers/accounts { add_supervisors, invited, invited_with_id, signed_in }
 import ./helpers/clock { Delay, go_to, set_clock }
-import ./helpers/reading { gaps_in, own_rows }
+import ./helpers/reading { gaps_in, gaps_listed, own_rows }
 import ./helpers/requests { add_building, handing_over }
 import ./helpers/samples { whole_days }
-import ./helpers/set_ups { mill_with_two_gaps_a_day }
+import ./helpers/set_ups { mill_with_two_gaps_a_day, town_of_four }
 import ./helpers/test_building { TestBuilding }
 import ./main { play }
 import ./people
@@ -156,6 +156,28 @@ test "a reason counts those who are out" {
     }
 
     expect tell(mill) == ["Mon Jan 11, 21:00 to Tue Jan 12, 08:00 (11 h). {reason}"]
+  })
+}
+
+test "someone who is both away and flagged is only said to be flagged when they aren't away"
+    with test_tabs {
+  (days, on_the_page, in_the_mail) = each(
+    (whole_days(11, 31), "Bea is away.", "A keyholder is away."),
+    (
+      whole_days(12, 12),
+      "Bea's number is flagged. Bea is away.",
+      "A keyholder's number is flagged. A keyholder is away.",
+    ),
+  )
+  play(() => {
+    (school, _) = (town_of_four().school, add_supervisors())
+    go_to(11, "20:00")
+    school.flag("Bea", :someone_else)
+    school.mark_away("Bea", days)
+    wait(10s)  // for the flag's mail
+    expect gaps_listed(school.ann.open_tab("/buildings/{school.id}"))
+      == ["From Mon Jan 11, 20:00 316 h · {on_the_page}"]
+    expect tell(school) == ["From Mon Jan 11, 20:00 (316 h). {in_the_mail}"]
   })
 }
 
@@ -338,6 +360,40 @@ test "a waiting mail is dropped if she's no longer an active manager, or the bui
     set_peer("smtp", :ok)
     wait(15m)
     expect since.outgoing_calls("MAIL").is_empty()
+  })
+}
+
+// Returns the mail that Ann gets, if Dee flags Bea and presses while the relay is down.
+fn mail_after_outage(meanwhile: fn(TestBuilding)) -> List<OutgoingCall> {
+  (school, _) = (town_of_four().school, add_supervisors())
+  since = checkpoint()
+  set_peer("smtp", :down)
+  school.flag("Bea", :someone_else)
+  school.dee.send(school.telling())
+  wait(5s)
+  meanwhile(school)
+  set_peer("smtp", :ok)
+  wait(15m)
+  expect since.outgoing_calls("MAIL") == since.outgoing_calls("MAIL ann@example.com")
+  since.outgoing_calls("MAIL")
+}
+
+test "a flag's waiting mail has the building's new name, and one about gaps its name at the press" {
+  play(() => {
+    mails = mail_after_outage(school => school.rename("Academy"))
+    names = mails.map(
+      it => (it.header("subject"), it.body.contains("Academy"), it.body.contains("School"))
+    )
+    expect names.sorted() == [
+      ("Fire dispatch found a gap in your keyholders' cover", false, true),
+      ("Fire dispatch found a wrong number on your keyholder list", true, false),
+    ]
+  })
+}
+
+test "nobody gets either of those mails if the building is removed while they wait" {
+  play(() => {
+    expect mail_after_outage(school => school.remove()).is_empty()
   })
 }
 

@@ -1,6 +1,6 @@
 import test_tabs
 import server/scenarios { anonymous, checkpoint }
-import ./helpers/accounts { id_of, invited_with_id, mailed_code, signed_in }
+import ./helpers/accounts { add_supervisors, id_of, invited_with_id, mailed_code, signed_in }
 import ./main { play }
 import ./people
 import ./reset
@@ -44,5 +44,22 @@ test "a supervisor can disable another, even the first, but not themselves" with
     ann.send(Server.people.set_disabled(id_of(ann, "admin"), true))
     expect first.send(Server.people.list()) fails e and e.kind is :signed_out
     expect ann.send(Server.people.set_disabled(ann_id, true)) fails e and e.kind is :forbidden
+  })
+}
+
+test "an invitation that's withdrawn sets no password, and leaves the list"
+    with scenarios, test_tabs {
+  play(() => {
+    (sue, since) = (add_supervisors(), checkpoint())
+    sue.send(Server.people.invite("Cy", "cy@example.com", :manager))
+    code = mailed_code("cy", since)
+    office = sue.open_tab("/people")
+    expect office.screen().contains("cy@example.com")
+    sue.send(Server.people.withdraw(id_of(sue, "cy")))
+    expect anonymous().send(Server.reset.set_password(code, "a-password")) fails _
+    expect anonymous().send(Server.account.sign_in("cy@example.com", "a-password")) fails _
+    office.reload()
+    expect office.screen().contains("sam@example.com")
+      and not office.screen().contains("cy@example.com")
   })
 }

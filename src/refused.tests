@@ -4,7 +4,7 @@ import server/scenarios { checkpoint, kill, move_clock, wait }
 import ./flags
 import ./helpers/accounts { add_supervisors, invited_with_id }
 import ./helpers/clock { go_to }
-import ./helpers/relay { Mail, full, listen, next_mail, relay, start_with_own_relay, taken }
+import ./helpers/relay { Mail, full, gone, listen, next_mail, relay, start_with_own_relay, taken }
 import ./helpers/requests { handing_over }
 import ./helpers/samples { whole_days }
 import ./helpers/set_ups { town_of_four }
@@ -28,6 +28,20 @@ test "if a flag's mail to the manager is refused, each active supervisor is mail
       expect mail.text.contains("https://app.example/tonight")
       expect not mail.text.contains("Bea") and not mail.text.contains("555-0120")
     }
+  })
+}
+
+test "a supervisor's full mailbox doesn't hold up another's mail about a refusal, or repeat it" {
+  play(() => {
+    (town, _) = (town_of_four(), add_supervisors())
+    start_with_own_relay()
+    listen()
+    town.school.flag("Bea", :someone_else)
+    for (name, answer) in [("ann", gone), ("sue", full), ("sam", taken), ("sue", taken)] {
+      expect next_mail(15m, _ => answer)?.to == name
+    }
+
+    expect next_mail(20m, _ => taken) is none
   })
 }
 

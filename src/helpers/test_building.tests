@@ -1,9 +1,10 @@
 // A building in a scene, and what Ann and Dee do there. set_ups.tests has the ones to start from.
-import calls { ExportCall, Seen }
+import calls { Edit, ExportCall, Seen }
 import server/scenarios { TestClient }
 import ../../share/trips { Trip }
 import ../../share/wording { span_text }
 import ../absences
+import ../building { Premises }
 import ../buildings
 import ../cover { Gap }
 import ../dispatch { CallSheet }
@@ -56,6 +57,11 @@ pub fn TestBuilding.give_hours(self, name: Str, first: Int, from: Str, last: Int
 
 pub fn TestBuilding.take_off_list(self, name: Str) {
   @ann.send(Server.keyholders.remove(@id, Seen.of(@row(name).listed)))
+}
+
+pub fn TestBuilding.rename(self, name: Str) {
+  was = @ann.send(Server.buildings.one(@id)).premises
+  _ = @ann.send(Server.buildings.update(@id, Edit.of(was, Premises { ..was, name })))
 }
 
 pub fn TestBuilding.remove(self) {
