@@ -14,7 +14,7 @@ import ./roles
 import ./roles { Role }
 import ./state { database, State }
 
-// If the role went to whoever joined first, a stranger could take over a new server. If no
+// A new server has nobody to invite anyone, so its first supervisor comes from the settings. If no
 // supervisor can sign in, a new ADMIN_EMAIL adds another, who can then disable the old ones.
 pub fn add_first_supervisor() {
   members.add_admin_from_env_with(

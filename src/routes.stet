@@ -48,7 +48,6 @@ pub fn add(edit router: backend.Router) {
   reset.add_routes(edit router)
   watch_list.add_routes(edit router)
   backend.add_sign_out(edit router, database)
-  router.background(() => account_mail.send_codes(database))
   router.background(() => account_mail.send_links(database))
   router.background(() => flag_mail.send_queued())
   router.background(() => gap_mail.send_queued())
