@@ -3,7 +3,7 @@ import json { Json }
 import server/backend { Tx }
 import server/jobs
 import ./in_charge
-import ./mail_settings { Mailer }
+import ./mailer { Mailer }
 import ./refusal_mail
 import ./state { State, database }
 
@@ -31,24 +31,25 @@ pub fn queue(edit tx: Tx, building_id: Str) {
 
 // Sends the queued mail until the server stops. account_mail.stet logs any fault in the settings.
 pub fn send_queued() {
-  (mailer, site_url) = (mail_settings.mailer(), mail_settings.site_url()) catch _ { return }
-  FlagMails {}.run(database, :one_peer, job => send(mailer, site_url, job.value), follow_up)
+  mailer = Mailer() catch _ { return }
+  FlagMails {}.run(database, :one_peer, job => send(mailer, job.value), follow_up)
 }
 
 // `rest` is a job for the supervisors whose mail the relay didn't take.
 type Outcome = done | refused | rest(FlagMail)
 
-fn send(mailer: Mailer, site_url: Href, job: FlagMail) -> Outcome {
+fn send(mailer: Mailer, job: FlagMail) -> Outcome {
   building = database.state().buildings.get(job.building_id) else return :done
   able = in_charge.who_can_act(database.members().list().items, building.manager_id)
   if able is [manager] and in_charge.is_active(manager, :manager) {
     if job.told.has(manager.id) { return :done }
-    (subject, text) = for_manager(building.premises.name, "{site_url}/buildings/{job.building_id}")
+    (subject, text) =
+      for_manager(building.premises.name, "{mailer.site_url}/buildings/{job.building_id}")
     delivery = mailer.send_to_manager(manager.name, subject, text)
     return if delivery is :refused { :refused } else { :done }
   }
 
-  (subject, text) = for_supervisor(building.premises.name, "{site_url}/tonight")
+  (subject, text) = for_supervisor(building.premises.name, "{mailer.site_url}/tonight")
   told = mailer.send_to_each(able, job.told, subject, text) else return :done
   :rest(FlagMail { ..job, told })
 }

@@ -6,7 +6,7 @@ import server/saved_state
 import ../share/wall_clock { Minute }
 import ../share/wording { day_and_clock_text, duration_text, gap_text, reasons_text }
 import ./in_charge
-import ./mail_settings { Delivery, Mailer }
+import ./mailer { Delivery, Mailer }
 import ./notice { Notice }
 import ./outlook { ExplainedGap, end_of_outlook }
 import ./state { State, database }
@@ -48,11 +48,11 @@ pub fn queue(edit tx: Tx, job: GapMail) { GapMails {}.add(edit tx, job.building_
 
 // Sends the queued mail until the server stops. account_mail.stet logs any fault in the settings.
 pub fn send_queued() {
-  (mailer, site_url) = (mail_settings.mailer(), mail_settings.site_url()) catch _ { return }
+  mailer = Mailer() catch _ { return }
   GapMails {}.run(
     database,
     :one_peer,
-    job => (send(mailer, site_url, job.value, job.idempotency_key), job.added_at),
+    job => (send(mailer, job.value, job.idempotency_key), job.added_at),
     (db, _tx, job, (delivery, pressed_at)) => {
       if delivery is some(:refused) { mark_refused(edit db, job.building_id, pressed_at) }
     },
@@ -68,10 +68,10 @@ fn mark_refused(edit db: State, building_id: Str, pressed_at: Moment) {
 
 // Returns none if the mail is dropped. Every try sends the same mail, so with `key` a mailbox can
 // hide one that a crash has repeated.
-fn send(mailer: Mailer, site_url: Href, job: GapMail, key: Str) -> Delivery? {
+fn send(mailer: Mailer, job: GapMail, key: Str) -> Delivery? {
   // Rule 14: a try sends one mail at most, and only to that building's active manager.
   claim Mailer.try_send.calls.size <= 1
-  claim before Mailer.try_send(_, to, _, _, _) {
+  claim before Mailer.try_send(_, _, to, _, _, _) {
     last in_charge.is_in_charge(member, checked) returned true
       and member.name == to
       and any saved_state.Database<State>.state(_) returned db {
@@ -82,7 +82,7 @@ fn send(mailer: Mailer, site_url: Href, job: GapMail, key: Str) -> Delivery? {
   building = try database.state().buildings.get(job.building_id)
   manager = try database.members().get(job.manager_id)
   if not in_charge.is_in_charge(manager, building) { return none }
-  text = text_of(job, "{site_url}/buildings/{job.building_id}")
+  text = text_of(job, "{mailer.site_url}/buildings/{job.building_id}")
   mailer.send_to_manager(manager.name, subject, text, key: key)
 }
 

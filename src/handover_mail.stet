@@ -3,7 +3,7 @@ import json { Json }
 import server/backend { Tx }
 import server/jobs
 import ./in_charge
-import ./mail_settings { Delivery, Mailer }
+import ./mailer { Delivery, Mailer }
 import ./refusal_mail
 import ./state { State, database }
 
@@ -23,18 +23,18 @@ pub fn queue(edit tx: Tx, job: HandoverMail) { HandoverMails {}.add(edit tx, job
 
 // Sends the queued mail until the server stops. account_mail.stet logs any fault in the settings.
 pub fn send_queued() {
-  (mailer, site_url) = (mail_settings.mailer(), mail_settings.site_url()) catch _ { return }
-  HandoverMails {}.run(database, :one_peer, job => send(mailer, site_url, job.value), follow_up)
+  mailer = Mailer() catch _ { return }
+  HandoverMails {}.run(database, :one_peer, job => send(mailer, job.value), follow_up)
 }
 
 // Returns none if the mail is dropped.
-fn send(mailer: Mailer, site_url: Href, job: HandoverMail) -> Delivery? {
+fn send(mailer: Mailer, job: HandoverMail) -> Delivery? {
   building = try database.state().buildings.get(job.building_id)
   manager = try database.members().get(job.manager_id)
 
   // If the mail had to wait, they may no longer be able to open its link.
   if not in_charge.is_in_charge(manager, building) { return none }
-  link: Href = "{site_url}/buildings/{job.building_id}"
+  link: Href = "{mailer.site_url}/buildings/{job.building_id}"
   text: Text = """
     Fire dispatch has made you the manager of the keyholder list for {building.premises.name}.
     {next_step(job.flagged)}

@@ -14,7 +14,7 @@ import server/private_rows
 import server/saved_state
 import ./access
 import ./gap_mail
-import ./mail_settings { Mailer }
+import ./mailer { Mailer }
 import ./notices
 import ./people
 import ./privacy

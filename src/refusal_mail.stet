@@ -3,7 +3,7 @@ import json { Json }
 import server/backend { Tx }
 import server/jobs
 import ./in_charge
-import ./mail_settings { Mailer }
+import ./mailer { Mailer }
 import ./state { State, database }
 
 // What the manager's mail was about.
@@ -29,15 +29,15 @@ pub fn queue(edit tx: Tx, building_id: Str, topic: Topic) {
 
 // Sends the queued mail until the server stops. account_mail.stet logs any fault in the settings.
 pub fn send_queued() {
-  (mailer, site_url) = (mail_settings.mailer(), mail_settings.site_url()) catch _ { return }
-  RefusalMails {}.run(database, :one_peer, job => send(mailer, site_url, job.value), queue_rest)
+  mailer = Mailer() catch _ { return }
+  RefusalMails {}.run(database, :one_peer, job => send(mailer, job.value), queue_rest)
 }
 
 // Returns a job for those whose mail the relay didn't take, if there are any.
-fn send(mailer: Mailer, site_url: Href, job: RefusalMail) -> RefusalMail? {
+fn send(mailer: Mailer, job: RefusalMail) -> RefusalMail? {
   building = try database.state().buildings.get(job.building_id)
   supervisors = in_charge.supervisors(database.members().list().items)
-  (subject, text) = wording(building.premises.name, job.topic, "{site_url}/tonight")
+  (subject, text) = wording(building.premises.name, job.topic, "{mailer.site_url}/tonight")
   RefusalMail { ..job, told: try mailer.send_to_each(supervisors, job.told, subject, text) }
 }
 
