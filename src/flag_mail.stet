@@ -1,8 +1,9 @@
 // Mails each new flag to whoever can act on it, since they may not look for weeks otherwise.
 import json { Json }
 import server/backend { Tx }
-import server/jobs
+import server/jobs { Job }
 import ./in_charge
+import ./mail_queue { Outcome }
 import ./mailer { Mailer }
 import ./refusal_mail
 import ./state { State, database }
@@ -29,37 +30,26 @@ pub fn queue(edit tx: Tx, building_id: Str) {
   FlagMails {}.add(edit tx, building_id, FlagMail { building_id })
 }
 
-// Sends the queued mail until the server stops. account_mail.stet logs any fault in the settings.
-pub fn send_queued() {
-  mailer = Mailer() catch _ { return }
-  FlagMails {}.run(database, :one_peer, job => send(mailer, job.value), follow_up)
-}
+pub fn send_queued() { mail_queue.run(FlagMails {}, send, report_refusal) }
 
-// `rest` is a job for the supervisors whose mail the relay didn't take.
-type Outcome = done | refused | rest(FlagMail)
-
-fn send(mailer: Mailer, job: FlagMail) -> Outcome {
-  building = database.state().buildings.get(job.building_id) else return :done
+fn send(mailer: Mailer, job: Job<FlagMail>) -> Outcome<FlagMail> {
+  mail = job.value
+  building = database.state().buildings.get(mail.building_id) else return :done
   able = in_charge.who_can_act(database.members().list().items, building.manager_id)
   if able is [manager] and in_charge.is_active(manager, :manager) {
-    if job.told.has(manager.id) { return :done }
-    (subject, text) =
-      for_manager(building.premises.name, "{mailer.site_url}/buildings/{job.building_id}")
-    delivery = mailer.send_to_manager(manager.name, subject, text)
-    return if delivery is :refused { :refused } else { :done }
+    if mail.told.has(manager.id) { return :done }
+    link: Href = "{mailer.site_url}/buildings/{mail.building_id}"
+    (subject, text) = for_manager(building.premises.name, link)
+    return mailer.send_to_manager(manager.name, subject, text)
   }
 
   (subject, text) = for_supervisor(building.premises.name, "{mailer.site_url}/tonight")
-  told = mailer.send_to_each(able, job.told, subject, text) else return :done
-  :rest(FlagMail { ..job, told })
+  told = mailer.send_to_each(able, mail.told, subject, text) else return :done
+  :rest(mail.building_id, FlagMail { ..mail, told })
 }
 
-fn follow_up(edit _db: State, edit tx: Tx, job: FlagMail, outcome: Outcome) {
-  match outcome {
-    :done => {}
-    :refused => refusal_mail.queue(edit tx, job.building_id, :wrong_number)
-    :rest(rest) => FlagMails {}.add(edit tx, job.building_id, rest)
-  }
+fn report_refusal(edit _db: State, edit tx: Tx, mail: FlagMail, _queued_at: Moment) {
+  refusal_mail.queue(edit tx, mail.building_id, :wrong_number)
 }
 
 // These return a subject and a text. They're given no keyholder and no number, since a mailbox is

@@ -1,12 +1,13 @@
 // Mails a manager the gaps that dispatch has told them about.
 import json { Json }
 import server/backend { Tx }
-import server/jobs
+import server/jobs { Job }
 import server/saved_state
 import ../share/wall_clock { Minute }
 import ../share/wording { day_and_clock_text, duration_text, gap_text, reasons_text }
 import ./in_charge
-import ./mailer { Delivery, Mailer }
+import ./mail_queue { Outcome }
+import ./mailer { Mailer }
 import ./notice { Notice }
 import ./outlook { ExplainedGap, end_of_outlook }
 import ./state { State, database }
@@ -46,53 +47,44 @@ GapMails is jobs.Queue {
 
 pub fn queue(edit tx: Tx, job: GapMail) { GapMails {}.add(edit tx, job.building_id, job) }
 
-// Sends the queued mail until the server stops. account_mail.stet logs any fault in the settings.
-pub fn send_queued() {
-  mailer = Mailer() catch _ { return }
-  GapMails {}.run(
-    database,
-    :one_peer,
-    job => (send(mailer, job.value, job.idempotency_key), job.added_at),
-    (db, _tx, job, (delivery, pressed_at)) => {
-      if delivery is some(:refused) { mark_refused(edit db, job.building_id, pressed_at) }
-    },
-  )
-}
+pub fn send_queued() { mail_queue.run(GapMails {}, send, report_refusal) }
 
-// A mail that had to wait may be refused after a later press, whose own mail may have arrived.
-fn mark_refused(edit db: State, building_id: Str, pressed_at: Moment) {
-  if db.notices.get(building_id) is some(notice) and notice.at == pressed_at {
-    db.notices.put(building_id, Notice { ..notice, is_refused: true })
-  }
-}
-
-// Returns none if the mail is dropped. Every try sends the same mail, so with `key` a mailbox can
-// hide one that a crash has repeated.
-fn send(mailer: Mailer, job: GapMail, key: Str) -> Delivery? {
+fn send(mailer: Mailer, job: Job<GapMail>) -> Outcome<GapMail> {
   // Rule 14: a try sends one mail at most, and only to that building's active manager.
   claim Mailer.try_send.calls.size <= 1
   claim before Mailer.try_send(_, _, to, _, _, _) {
     last in_charge.is_in_charge(member, checked) returned true
       and member.name == to
       and any saved_state.Database<State>.state(_) returned db {
-        db.buildings.row(job.building_id) == checked
+        db.buildings.row(job.value.building_id) == checked
       }
   }
 
-  building = try database.state().buildings.get(job.building_id)
-  manager = try database.members().get(job.manager_id)
-  if not in_charge.is_in_charge(manager, building) { return none }
-  text = text_of(job, "{mailer.site_url}/buildings/{job.building_id}")
-  mailer.send_to_manager(manager.name, subject, text, key: key)
+  mail = job.value
+  building = database.state().buildings.get(mail.building_id) else return :done
+  manager = database.members().get(mail.manager_id) else return :done
+  if not in_charge.is_in_charge(manager, building) { return :done }
+  text = text_of(mail, "{mailer.site_url}/buildings/{mail.building_id}")
+
+  // Every try sends the same mail, so with the key a mailbox can hide one that a crash has
+  // repeated.
+  mailer.send_to_manager(manager.name, subject, text, key: job.idempotency_key)
+}
+
+// A mail that had to wait may be refused after a later press, whose own mail may have arrived.
+fn report_refusal(edit db: State, edit _tx: Tx, mail: GapMail, pressed_at: Moment) {
+  if db.notices.get(mail.building_id) is some(notice) and notice.at == pressed_at {
+    db.notices.put(mail.building_id, Notice { ..notice, is_refused: true })
+  }
 }
 
 const subject = "Fire dispatch found a gap in your keyholders' cover"
 
-fn text_of(job: GapMail, link: Href) -> Text {
-  lines = job.gaps.map(gap => line_of(gap, end_of_outlook(job.at)))
+fn text_of(mail: GapMail, link: Href) -> Text {
+  lines = mail.gaps.map(gap => line_of(gap, end_of_outlook(mail.at)))
   """
-    Fire dispatch asks you to look at the keyholder list for {job.building_name}.
-    As it stood on {day_and_clock_text(job.at)}, nobody could open up at these times:
+    Fire dispatch asks you to look at the keyholder list for {mail.building_name}.
+    As it stood on {day_and_clock_text(mail.at)}, nobody could open up at these times:
 
     {lines.join("\n")}
 

@@ -1,9 +1,10 @@
 // Tells a manager by email that they've been handed a building.
 import json { Json }
 import server/backend { Tx }
-import server/jobs
+import server/jobs { Job }
 import ./in_charge
-import ./mailer { Delivery, Mailer }
+import ./mail_queue { Outcome }
+import ./mailer { Mailer }
 import ./refusal_mail
 import ./state { State, database }
 
@@ -21,23 +22,19 @@ HandoverMails is jobs.Queue {
 
 pub fn queue(edit tx: Tx, job: HandoverMail) { HandoverMails {}.add(edit tx, job.building_id, job) }
 
-// Sends the queued mail until the server stops. account_mail.stet logs any fault in the settings.
-pub fn send_queued() {
-  mailer = Mailer() catch _ { return }
-  HandoverMails {}.run(database, :one_peer, job => send(mailer, job.value), follow_up)
-}
+pub fn send_queued() { mail_queue.run(HandoverMails {}, send, report_refusal) }
 
-// Returns none if the mail is dropped.
-fn send(mailer: Mailer, job: HandoverMail) -> Delivery? {
-  building = try database.state().buildings.get(job.building_id)
-  manager = try database.members().get(job.manager_id)
+fn send(mailer: Mailer, job: Job<HandoverMail>) -> Outcome<HandoverMail> {
+  mail = job.value
+  building = database.state().buildings.get(mail.building_id) else return :done
+  manager = database.members().get(mail.manager_id) else return :done
 
   // If the mail had to wait, they may no longer be able to open its link.
-  if not in_charge.is_in_charge(manager, building) { return none }
-  link: Href = "{mailer.site_url}/buildings/{job.building_id}"
+  if not in_charge.is_in_charge(manager, building) { return :done }
+  link: Href = "{mailer.site_url}/buildings/{mail.building_id}"
   text: Text = """
     Fire dispatch has made you the manager of the keyholder list for {building.premises.name}.
-    {next_step(job.flagged)}
+    {next_step(mail.flagged)}
 
     {link}
     """
@@ -45,8 +42,8 @@ fn send(mailer: Mailer, job: HandoverMail) -> Delivery? {
   mailer.send_to_manager(manager.name, "You have a new keyholder list to keep", text)
 }
 
-fn follow_up(edit _db: State, edit tx: Tx, job: HandoverMail, delivery: Delivery?) {
-  if delivery is some(:refused) { refusal_mail.queue(edit tx, job.building_id, :handover) }
+fn report_refusal(edit _db: State, edit tx: Tx, mail: HandoverMail, _queued_at: Moment) {
+  refusal_mail.queue(edit tx, mail.building_id, :handover)
 }
 
 table next_step(flagged: Int) -> Str {

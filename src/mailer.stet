@@ -5,6 +5,7 @@ import smtp
 import server/jobs
 import server/mail
 import server/members { Member }
+import ./mail_queue { Outcome }
 import ./mail_settings
 
 pub type Mailer {
@@ -23,11 +24,15 @@ pub fn Mailer.new() -> Mailer {
   }
 }
 
-pub type Delivery = taken | refused
-
-// Makes a job's try at mailing a manager, and fails if it's worth another. If the relay refuses the
-// mail for good, it's up to the caller to tell the center. `key` is as in `try_send`.
-pub fn Mailer.send_to_manager(self, to: Str, subject: Str, text: Str, key: Str = "") -> Delivery {
+// Makes a job's try at mailing a manager, and fails if it's worth another. `key` is as in
+// `try_send`.
+pub fn Mailer.send_to_manager<Mail>(
+  self,
+  to: Str,
+  subject: Str,
+  text: Str,
+  key: Str = "",
+) -> Outcome<Mail> {
   verdict = @try_send(:manager, to, subject, text, key: key)
   if verdict is :give_up(reason, _) {
     logging.warn("a manager couldn't be mailed: {reason}")
@@ -35,7 +40,7 @@ pub fn Mailer.send_to_manager(self, to: Str, subject: Str, text: Str, key: Str =
   }
 
   jobs.require_sent(verdict)
-  :taken
+  :done
 }
 
 // Makes a job's try at mailing each supervisor whose id isn't in `told`. If the relay takes only

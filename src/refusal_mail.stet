@@ -1,10 +1,11 @@
 // Tells each active supervisor that the relay has refused a manager's mail for good.
 import json { Json }
 import server/backend { Tx }
-import server/jobs
+import server/jobs { Job }
 import ./in_charge
+import ./mail_queue { Outcome }
 import ./mailer { Mailer }
-import ./state { State, database }
+import ./state { database }
 
 // What the manager's mail was about.
 pub type Topic = wrong_number | handover
@@ -27,22 +28,18 @@ pub fn queue(edit tx: Tx, building_id: Str, topic: Topic) {
   RefusalMails {}.add(edit tx, building_id, RefusalMail { building_id, topic })
 }
 
-// Sends the queued mail until the server stops. account_mail.stet logs any fault in the settings.
+// This mails no manager, so it has no refusal to report.
 pub fn send_queued() {
-  mailer = Mailer() catch _ { return }
-  RefusalMails {}.run(database, :one_peer, job => send(mailer, job.value), queue_rest)
+  mail_queue.run(RefusalMails {}, send, (_, _, _, _) => {})
 }
 
-// Returns a job for those whose mail the relay didn't take, if there are any.
-fn send(mailer: Mailer, job: RefusalMail) -> RefusalMail? {
-  building = try database.state().buildings.get(job.building_id)
+fn send(mailer: Mailer, job: Job<RefusalMail>) -> Outcome<RefusalMail> {
+  mail = job.value
+  building = database.state().buildings.get(mail.building_id) else return :done
   supervisors = in_charge.supervisors(database.members().list().items)
-  (subject, text) = wording(building.premises.name, job.topic, "{mailer.site_url}/tonight")
-  RefusalMail { ..job, told: try mailer.send_to_each(supervisors, job.told, subject, text) }
-}
-
-fn queue_rest(edit _db: State, edit tx: Tx, _done: RefusalMail, rest: RefusalMail?) {
-  if rest is some(job) { RefusalMails {}.add(edit tx, job.building_id, job) }
+  (subject, text) = wording(building.premises.name, mail.topic, "{mailer.site_url}/tonight")
+  told = mailer.send_to_each(supervisors, mail.told, subject, text) else return :done
+  :rest(mail.building_id, RefusalMail { ..mail, told })
 }
 
 // This is given no keyholder and no number, since a mailbox is less private than the page.
