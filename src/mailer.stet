@@ -4,7 +4,6 @@ import logging
 import smtp
 import server/jobs
 import server/mail
-import server/members { Member }
 import ./mail_queue { Outcome }
 import ./mail_settings
 
@@ -41,33 +40,6 @@ pub fn Mailer.send_to_manager<Mail>(
 
   jobs.require_sent(verdict)
   :done
-}
-
-// Makes a job's try at mailing each supervisor whose id isn't in `told`. If the relay takes only
-// some of the mails, this returns `told` for a new job. So one full mailbox neither holds up the
-// others, nor has them mailed again.
-pub fn Mailer.send_to_each(
-  self,
-  supervisors: [Member],
-  told: [Text],
-  subject: Str,
-  text: Str,
-) -> List<Text>? {
-  if supervisors.is_empty() { fail error.other("there's no active supervisor to tell") }
-  var now_told: List<Text> = told, failures = List<error.Verdict<Text>>()
-  for member in supervisors {
-    if told.has(member.id) { continue }
-    verdict = @try_send(:supervisor, member.name, subject, text)
-    if verdict is :done(_) { now_told.push(member.id) } else { failures.push(verdict) }
-  }
-
-  first_failure = try failures.first()
-  if now_told == told {
-    // The job is only given up if nobody's mail is worth another try.
-    jobs.require_sent(failures.first_where(it => it is not :give_up(_, _)) else first_failure)
-  }
-
-  now_told
 }
 
 pub type Recipient = manager | supervisor

@@ -15,6 +15,7 @@ import server/saved_state
 import ./access
 import ./gap_mail
 import ./mailer { Mailer }
+import ./mailing { Mailing }
 import ./notices
 import ./people
 import ./privacy
@@ -29,7 +30,7 @@ claim never uses private_rows.read_as except [access.open, state.State.rules]
 claim never uses gap_mail.queue except [notices.tell_manager]
 
 // Rule 15: other code could let a refusal go unheard.
-claim never uses Mailer.try_send except [Mailer.send_to_manager, Mailer.send_to_each]
+claim never uses Mailer.try_send except [Mailer.send_to_manager, Mailing.send_to_each]
 
 fn main() {
   system.private_file_modes()  // so that this machine's other users can't read what it saves

@@ -2,7 +2,10 @@
 import calls { Edit }
 import tasks
 import test_tabs { BrowserTab, css }
-import server/scenarios { Checkpoint, OutgoingCall, TestClient, becomes_true, checkpoint, kill, move_clock, set_peer, start, stored_rows, wait }
+import server/scenarios {
+  Checkpoint, OutgoingCall, TestClient, becomes_true, checkpoint, kill, move_clock, set_peer, start,
+  stored_rows, wait,
+}
 import ./center
 import ./dispatch
 import ./helpers/accounts { add_supervisors, invited, invited_with_id, signed_in }

@@ -1,31 +1,22 @@
 // Tells each active supervisor that the relay has refused a manager's mail for good.
-import json { Json }
 import server/backend { Tx }
 import server/jobs { Job }
 import ./in_charge
 import ./mail_queue { Outcome }
 import ./mailer { Mailer }
+import ./mailing { Mailing, Topic }
 import ./state { database }
-
-// What the manager's mail was about.
-pub type Topic = wrong_number | handover
-
-pub Topic is Json { is_saved = true }
-
-// The supervisors are looked up at each try. `told` has already been mailed.
-data RefusalMail { building_id: Text, topic: Topic, told: List<Text> = [] }
-
-RefusalMail is Json { is_saved = true }
 
 data RefusalMails {}
 
 RefusalMails is jobs.Queue {
   name = "refusal_mails"
-  Value = RefusalMail
+  Value = Mailing
 }
 
+// `topic` is what the manager's mail was about.
 pub fn queue(edit tx: Tx, building_id: Str, topic: Topic) {
-  RefusalMails {}.add(edit tx, building_id, RefusalMail { building_id, topic })
+  RefusalMails {}.add(edit tx, building_id, Mailing(building_id, topic))
 }
 
 // This mails no manager, so it has no refusal to report.
@@ -33,13 +24,12 @@ pub fn send_queued() {
   mail_queue.run(RefusalMails {}, send, (_, _, _, _) => {})
 }
 
-fn send(mailer: Mailer, job: Job<RefusalMail>) -> Outcome<RefusalMail> {
+fn send(mailer: Mailer, job: Job<Mailing>) -> Outcome<Mailing> {
   mail = job.value
   building = database.state().buildings.get(mail.building_id) else return :done
   supervisors = in_charge.supervisors(database.members().list().items)
   (subject, text) = wording(building.premises.name, mail.topic, "{mailer.site_url}/tonight")
-  told = mailer.send_to_each(supervisors, mail.told, subject, text) else return :done
-  :rest(mail.building_id, RefusalMail { ..mail, told })
+  mail.send_to_each(mailer, supervisors, subject, text)
 }
 
 // This is given no keyholder and no number, since a mailbox is less private than the page.
