@@ -30,16 +30,18 @@ pub fn send_queued() { mail_queue.run(FlagMails {}, send, report_refusal) }
 fn send(mailer: Mailer, job: Job<Mailing>) -> Outcome<Mailing> {
   mail = job.value
   building = database.state().buildings.get(mail.building_id) else return :done
-  able = in_charge.who_can_act(database.members().list().items, building.manager_id)
-  if able is [manager] and in_charge.is_active(manager, :manager) {
-    if mail.has_reached(manager) { return :done }
-    link: Href = "{mailer.site_url}/buildings/{mail.building_id}"
-    (subject, text) = for_manager(building.premises.name, link)
-    return mailer.send_to_manager(manager.name, subject, text)
+  match in_charge.who_can_act(database.members().list().items, building.manager_id) {
+    :manager(manager) => {
+      if mail.has_reached(manager) { return :done }  // They were mailed as a supervisor.
+      link: Href = "{mailer.site_url}/buildings/{mail.building_id}"
+      (subject, text) = for_manager(building.premises.name, link)
+      mailer.send_to_manager(manager.name, subject, text)
+    }
+    :supervisors(supervisors) => {
+      (subject, text) = for_supervisor(building.premises.name, "{mailer.site_url}/tonight")
+      mail.send_to_each(mailer, supervisors, subject, text)
+    }
   }
-
-  (subject, text) = for_supervisor(building.premises.name, "{mailer.site_url}/tonight")
-  mail.send_to_each(mailer, able, subject, text)
 }
 
 fn report_refusal(edit _db: State, edit tx: Tx, mail: Mailing, _queued_at: Moment) {

@@ -19,20 +19,27 @@ pub fn is_in_charge(member: Member, building: Building) -> Bool {
   member.id == building.manager_id and is_active(member, :manager)
 }
 
+pub type WhoCanAct = manager(Member) | supervisors(List<Member>)
+
 // Returns the building's manager if they're active, or else each active supervisor, who can hand it
 // to another.
-pub fn who_can_act(everyone: [Member], manager_id: Str) -> List<Member> {
+pub fn who_can_act(everyone: [Member], manager_id: Str) -> WhoCanAct {
   spec managers = everyone.filter(it => it.id == manager_id and can_manage(it))
-  claim result == if managers.is_empty() { everyone.filter(can_hand_over) } else { managers }
-
-  // Nobody is left untold while there's a supervisor, and nobody gets a link that they can't open.
-  claim if everyone.any(can_hand_over) { result.size > 0 }
-  claim every it in result {
-    can_hand_over(it) or (it.id == manager_id and can_manage(it))
+  claim match result {
+    :manager(it) => managers.first() == it
+    :supervisors(listed) => managers.is_empty() and listed == everyone.filter(can_hand_over)
   }
 
-  manager = everyone.filter(it => it.id == manager_id and is_active(it, :manager))
-  if manager.is_empty() { supervisors(everyone) } else { manager }
+  // Nobody is left untold while there's a supervisor, and nobody gets a link that they can't open.
+  claim match result {
+    :manager(it) => it.id == manager_id and can_manage(it)
+    :supervisors(listed) =>
+      listed.all(can_hand_over) and (listed.size > 0 or not everyone.any(can_hand_over))
+  }
+
+  manager = everyone.first_where(it => it.id == manager_id and is_active(it, :manager))
+    else return :supervisors(supervisors(everyone))
+  :manager(manager)
 }
 
 // Returns those who are active.
