@@ -12,6 +12,7 @@ import ./flag_mail
 import ./history
 import ./keyholder { Details, Note }
 import ./meaning
+import ./raised_flags
 import ./roster
 import ./state { State }
 
@@ -91,7 +92,7 @@ export mutation raise(
   )
 
   // Two dispatchers may ring the same number during one alarm.
-  earlier = roster.flags_on(db, opened, keyholder_id, details)
+  earlier = raised_flags.on_keyholder(db, opened, keyholder_id, details)
   if earlier.any(it => it.is_repeated_by(keyholder_id, problem)) { return }
   raised = Flag {
     id: tx.new_id(),
@@ -160,7 +161,7 @@ export mutation correct(
   opened = access.open(db, user, building_id, :manage)
   saved = roster.find(db, opened, keyholder_id)
   details = Details { ..saved.details, phone: change.over(saved.details.phone) }
-  if not roster.flags_on(db, opened, keyholder_id, details).is_empty() {
+  if not raised_flags.on_keyholder(db, opened, keyholder_id, details).is_empty() {
     fail calls.invalid(advice_on_flagged(saved.details.phone, details.phone))
   }
 

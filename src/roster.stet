@@ -4,17 +4,18 @@ part roster_proofs
 import calls
 import server/backend { Tx }
 import server/private_rows { Private }
-import ../share/phone { is_same_number }
 import ../share/wall_clock { Minute }
 import ./access { Opened, saved_row }
+import ./aliases
 import ./availability { Absence, ExtraHours, LentHours, Schedule }
 import ./cover { Gap }
-import ./flag { Alias, Flag }
+import ./flag { Flag }
 import ./keyholder { Details, Keyholder }
 import ./meaning {
   comes_before, flag_outlasts_edit, has_cover, has_flag, is_available, is_in_gap, is_standing_in,
   keeps_extra_hours, keeps_flags, keeps_time_away, rank_of,
 }
+import ./raised_flags
 import ./state { State }
 
 // `flags` are those that hold for them, oldest first.
@@ -53,7 +54,7 @@ pub fn entries(db: State, opened: Opened) -> List<Entry> {
     has_cover(db, opened.id, minute) == anyone_can_open_up(result, minute)
   }
 
-  flags = flags_of(db, opened)
+  flags = raised_flags.in_building(db, opened)
   var rows = opened.rows(db.keyholders)
   rows.sort_by(((_, saved)) => saved.rank)
   prove every (id, saved) in rows {
@@ -169,42 +170,6 @@ pub fn gaps(listed: [Entry], start: Minute, end: Minute) -> List<Gap> {
   cover.gaps(listed.map(entry => entry.schedule()), start, end)
 }
 
-// Returns the flags that would hold for someone with these details.
-pub fn flags_on(db: State, opened: Opened, id: Str, details: Details) -> List<Flag> {
-  claim (result.size > 0) == has_flag(db, opened.id, id, details)
-
-  flags_of(db, opened).holding(db, opened, id, details)
-}
-
-// A building's flags, including those on numbers that have since been corrected.
-data Flags { raised: List<Flag>, aliases: List<Alias> }
-
-spec fn Flags.are_those_of(self, db: State, opened: Opened) -> Bool {
-  opened.has_just(db.flags, @raised)
-    and if @raised.is_empty() { @aliases.is_empty() } else { opened.has_just(db.aliases, @aliases) }
-}
-
-fn flags_of(db: State, opened: Opened) -> Flags {
-  claim result.are_those_of(db, opened)
-
-  raised = opened.values(db.flags)
-  if raised.is_empty() { return Flags { raised, aliases: [] } }  // Most buildings have none.
-  Flags { raised, aliases: opened.values(db.aliases) }
-}
-
-fn Flags.holding(self, db: State, opened: Opened, id: Str, details: Details) -> List<Flag> {
-  proved require @are_those_of(db, opened)
-  claim (result.size > 0) == has_flag(db, opened.id, id, details)
-  claim every raised in result { is_same_number(raised.phone, details.phone) }
-  claim every raised in result {
-    any flag_id: Text {
-      identical(saved_row(db.flags, opened.id, flag_id), some(raised))
-    }
-  }
-
-  @raised.filter(raised => raised.holds_for(@aliases, id, details))
-}
-
 pub fn find(db: State, opened: Opened, id: Str) -> Keyholder {
   claim if succeeds {
     identical(saved_row(db.keyholders, opened.id, id), some(result))
@@ -308,45 +273,9 @@ pub fn set_details(edit db: State, edit tx: Tx, opened: Opened, id: Str, details
   }
 
   saved = find(db, opened, id)
-  add_aliases(edit db, edit tx, opened, id, saved.details)
-  add_aliases(edit db, edit tx, opened, id, details)
+  aliases.remember(edit db, edit tx, opened, id, saved.details)
+  aliases.remember(edit db, edit tx, opened, id, details)
   save(edit db, opened, id, Keyholder { ..saved, details })
-}
-
-// Every one is read for each of dispatch's screens, so one manager could otherwise stall them all.
-const max_aliases_per_flag = 20
-
-fn add_aliases(edit db: State, edit tx: Tx, opened: Opened, id: Str, details: Details) {
-  claim only_adds_aliases(db, old db, opened.id) and keeps_flags(db, old db)
-  claim if succeeds and has_flag(old db, opened.id, id, details) {
-    is_known_either_way(db, opened.id, id, details)
-  }
-
-  flags = flags_of(db, opened)
-  (holding, aliases) = (flags.holding(db, opened, id, details), flags.aliases)
-  prove every alias in aliases { has_alias(db, opened.id, alias) }
-  for done, raised in holding {
-    invariant only_adds_aliases(db, old db, opened.id)
-    invariant every known in aliases { has_alias(db, opened.id, known) }
-    invariant every earlier in holding[..done] {
-      earlier.problem.is_for_everyone() or has_alias(db, opened.id, earlier.alias_for(id, details))
-    }
-
-    if raised.problem.is_for_everyone() { continue }  // It goes by no name.
-    alias = raised.alias_for(id, details)
-    if aliases.has(alias) { continue }
-    if aliases.count(known => known.flag_id == raised.id) >= max_aliases_per_flag {
-      fail calls.invalid(
-        "They've been renamed or added again too often since their number was flagged. Take them off the list, and add them with the right number."
-      )
-    }
-
-    db.aliases.insert((opened.id, tx.new_id()), Private(opened.id, alias))
-  }
-
-  prove if holding.size > 0 { is_known_either_way(db, opened.id, id, details) } by {
-    alias_is_enough(db, opened.id, holding[0], id, details)
-  }
 }
 
 pub spec fn only_ranks_differ(after: State, before: State) -> Bool {
