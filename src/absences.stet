@@ -11,6 +11,7 @@ import ./center
 import ./history
 import ./meaning
 import ./roster
+import ./roster_edits
 import ./state { State }
 
 const max_absences = 50
@@ -105,11 +106,11 @@ export mutation add(
     fail calls.invalid("They've had too much time away added lately. Try again in a day.")
   }
 
-  roster.set_absences(edit db, opened, keyholder_id, absences)
+  roster_edits.set_absences(edit db, opened, keyholder_id, absences)
   var text: Text = "Marked {saved.details.name} as away {absence_text(start, end, now)}"
   if stand_in is some(name) { text += ", with {name} standing in" }
   history.record(edit db, edit tx, opened.id, text)
-  proof roster.only_the_stand_in_gains(db, old db, building_id, keyholder_id, added, since)
+  proof roster_edits.only_the_stand_in_gains(db, old db, building_id, keyholder_id, added, since)
 }
 
 const max_days_back = 365
@@ -193,14 +194,14 @@ export mutation set_stand_in(
   stand_in = name_of_stand_in(db, opened, keyholder_id, stand_in_id)
   saved.absences[at] = Absence { ..was, stand_in_id }
   spec changed = saved.absences[at]
-  roster.set_absences(edit db, opened, keyholder_id, saved.absences)
+  roster_edits.set_absences(edit db, opened, keyholder_id, saved.absences)
   dates = absence_text(was.start, was.end, now)
   history.record(edit db, edit tx, opened.id, match stand_in {
     some(name) => "Named {name} as {saved.details.name}'s stand-in, {dates}"
     none => "Cleared {saved.details.name}'s stand-in, {dates}"
   })
 
-  proof roster.only_the_stand_in_gains(db, old db, building_id, keyholder_id, changed, none)
+  proof roster_edits.only_the_stand_in_gains(db, old db, building_id, keyholder_id, changed, none)
   stand_in_id
 }
 
@@ -228,7 +229,7 @@ export mutation cancel(
   var saved = roster.find(db, opened, keyholder_id)
   canceled =
     saved.absences.remove(saved.absences.find_where(absence => absence.id == id) else return)
-  roster.set_absences(edit db, opened, keyholder_id, saved.absences)
+  roster_edits.set_absences(edit db, opened, keyholder_id, saved.absences)
   dates = absence_text(canceled.start, canceled.end, center.minute_of(db, tx.now))
   history.record(edit db, edit tx, opened.id, "Canceled {saved.details.name}'s time away, {dates}")
 }

@@ -11,6 +11,7 @@ import ./center
 import ./history
 import ./meaning
 import ./roster
+import ./roster_edits
 import ./state { State }
 
 const max_extra_hours = 50
@@ -76,13 +77,13 @@ export mutation add(user: User, edit db: State, edit tx: Tx, building_id: Text, 
   }
 
   extra_hours = with_one_more(saved.extra_hours, ExtraHours { id: tx.new_id(), start, end }, now)
-  roster.set_extra_hours(edit db, opened, booking.keyholder_id, extra_hours)
+  roster_edits.set_extra_hours(edit db, opened, booking.keyholder_id, extra_hours)
   text: Text = "Gave {saved.details.name} extra hours, {extra_hours_text(start, end, now)}"
   history.record(edit db, edit tx, opened.id, text)
 
   // The proofs of State's rules need to know this.
   prove db.history.count_under(building_id) > (old db.history).count_under(building_id)
-  proof roster.only_the_extra_hours_gain(db, old db, building_id, id, start, end)
+  proof roster_edits.only_the_extra_hours_gain(db, old db, building_id, id, start, end)
 }
 
 // Those that have just ended are kept in case the clock goes back, but only the last 50 to end, so
@@ -121,7 +122,12 @@ export mutation cancel(
   opened = access.open(db, user, building_id, :manage)
   saved = roster.find(db, opened, keyholder_id)
   canceled = saved.extra_hours.first_where(it => it.id == id) else return
-  roster.set_extra_hours(edit db, opened, keyholder_id, saved.extra_hours.filter(it => it.id != id))
+  roster_edits.set_extra_hours(
+    edit db,
+    opened,
+    keyholder_id,
+    saved.extra_hours.filter(it => it.id != id),
+  )
   times = extra_hours_text(canceled.start, canceled.end, center.minute_of(db, tx.now))
   history.record(
     edit db,

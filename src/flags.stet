@@ -14,6 +14,7 @@ import ./keyholder { Details, Note }
 import ./meaning
 import ./raised_flags
 import ./roster
+import ./roster_edits
 import ./state { State }
 
 // The number that a dispatcher rang.
@@ -165,7 +166,7 @@ export mutation correct(
     fail calls.invalid(advice_on_flagged(saved.details.phone, details.phone))
   }
 
-  roster.set_details(edit db, edit tx, opened, keyholder_id, details)
+  roster_edits.set_details(edit db, edit tx, opened, keyholder_id, details)
   text: Text = "Corrected {details.name}'s number to {details.phone}"
   history.record(edit db, edit tx, opened.id, text)
   details.phone

@@ -10,6 +10,7 @@ import ./history
 import ./keyholder { Details, Keyholder }
 import ./meaning
 import ./roster { Entry }
+import ./roster_edits
 import ./state { State }
 
 // This is far more than a dispatcher would call, and keeps the chart quick to work out.
@@ -67,7 +68,7 @@ export mutation add(
 
   rank = if listed.last() is some(last) { roster.find(db, opened, last.id).rank + 1 } else { 0 }
   id = tx.new_id()
-  roster.add(edit db, opened, id, Keyholder { details, rank })
+  roster_edits.add(edit db, opened, id, Keyholder { details, rank })
   history.record(edit db, edit tx, opened.id, "Added {details.name}, on {details.phone}")
   id
 }
@@ -92,7 +93,7 @@ export mutation update(
   saved = roster.find(db, opened, id)
   details = change.over(saved.details)
   if details == saved.details { return details }
-  roster.set_details(edit db, edit tx, opened, id, details)
+  roster_edits.set_details(edit db, edit tx, opened, id, details)
   history.record(edit db, edit tx, opened.id, describe_edit(saved.details, details))
   details
 }
@@ -127,7 +128,7 @@ export mutation remove(
     fail calls.invalid("{name} has just been named as {duty.name}'s stand-in, so wasn't removed.")
   }
 
-  roster.remove(edit db, opened, id)
+  roster_edits.remove(edit db, opened, id)
   history.record(edit db, edit tx, opened.id, describe_removal(name, duties))
 }
 
@@ -145,7 +146,7 @@ export mutation move(
   id: Text,
   before: Text?,
 ) {
-  claim roster.only_ranks_differ(db, old db)
+  claim roster_edits.only_ranks_differ(db, old db)
 
   opened = access.open(db, user, building_id, :manage)
   var order = roster.entries(db, opened).map(entry => entry.id).filter(other => other != id)
@@ -156,7 +157,7 @@ export mutation move(
 
   name = roster.find(db, opened, id).details.name
   order.insert(place, id)
-  roster.set_order(edit db, opened, order)
+  roster_edits.set_order(edit db, opened, order)
   text: Text = "Moved {name} to place {place + 1} in the calling order"
   history.record(edit db, edit tx, opened.id, text)
 }

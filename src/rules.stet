@@ -56,7 +56,7 @@ fn is_refusal(was: Notice?, now: Notice?) -> Bool {
 }
 
 // A flag on one person has to learn their id and their new name, so that it also outlasts the next
-// rename, or their being added again. `roster.set_details` sees to that.
+// rename, or their being added again. `roster_edits.set_details` sees to that.
 fn renames_keep_flags(before: State, after: State) -> Bool {
   after.keyholders.all_changes(before.keyholders, (key, was, now) => {
     (some(earlier), some(later)) = (was, now) else return true
