@@ -1,7 +1,7 @@
 // A keyholder's vacations and other time away, and who stands in for them.
 import calls { Edit }
-import time { Date }
 import server/backend { Tx, User }
+import ../share/date_limits { check_year, kept_minutes }
 import ../share/trips { Trip }
 import ../share/wall_clock { Minute, day_of }
 import ../share/wording { absence_text }
@@ -16,11 +16,8 @@ import ./state { State }
 
 const max_absences = 50
 
-// The center's clock can go back, in the fall or to another zone, so time away and extra hours
-// that are over are kept for this long. No two zones are further apart.
-pub const kept_minutes = 26 * 60
-
-// This counts those too. It lets a full list end, and be filled again on the same day.
+// This also counts those that are over but still kept. It lets a full list end, and be filled again
+// on the same day.
 const max_saved_absences = 2 * max_absences
 
 spec fn planned(db: State, building_id: Str, keyholder_id: Str) -> [Absence] {
@@ -111,18 +108,6 @@ export mutation add(
   if stand_in is some(name) { text += ", with {name} standing in" }
   history.record(edit db, edit tx, opened.id, text)
   proof roster_edits.only_the_stand_in_gains(db, old db, building_id, keyholder_id, added, since)
-}
-
-const max_days_back = 365
-
-// With a slip in its year, time away or extra hours would be under way at once.
-pub fn check_year(first_day: Date, now: Minute, field: Str) {
-  if first_day.day_number() < day_of(now) - max_days_back {
-    fail calls.invalid(
-      "That starts more than {max_days_back} days ago. Check the year.",
-      field: field,
-    )
-  }
 }
 
 // Refuses anyone but another keyholder of this building.

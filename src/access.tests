@@ -2,6 +2,7 @@ import calls { Edit, Seen }
 import server/access_test { Customer }
 import server/scenarios { TestClient, anonymous }
 import server/two_worlds
+import ../share/bookings { Booking }
 import ../share/shift { hours }
 import ../share/trips { Trip }
 import ../share/wall_clock { Weekday, at, march_date }
@@ -9,7 +10,7 @@ import ./absences
 import ./building { Premises }
 import ./buildings
 import ./center
-import ./extra_hours { Booking }
+import ./extra_hours
 import ./flags
 import ./helpers/accounts { invited, invited_with_id, signed_in }
 import ./helpers/requests { add_building, flagging, listed }

@@ -3,6 +3,7 @@
 import calls { Edit, Seen }
 import time { Date, TimeOfDay }
 import server/scenarios { TestClient, checkpoint, kill, move_clock, start, wait }
+import ../share/bookings { Booking }
 import ../share/shift { Shift }
 import ../share/trips { Trip }
 import ../share/wall_clock { Minute, Weekday }
@@ -12,7 +13,7 @@ import ./availability { Absence, Status }
 import ./center
 import ./cover { Gap }
 import ./dispatch { CallSheet, Contact, Relief }
-import ./extra_hours { Booking }
+import ./extra_hours
 import ./flag { Problem }
 import ./flags { Report }
 import ./helpers/accounts { invited, signed_in }

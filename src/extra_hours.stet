@@ -1,10 +1,10 @@
 // Hours that a keyholder is given just once, on top of their weekly ones.
 import calls
-import time { Date, TimeOfDay }
 import server/backend { Tx, User }
-import ../share/wall_clock { Minute, day_of, minute_at }
+import ../share/bookings { Booking }
+import ../share/date_limits { check_year, kept_minutes }
+import ../share/wall_clock { Minute, day_of }
 import ../share/wording { extra_hours_text }
-import ./absences { check_year, kept_minutes }
 import ./access { saved_row }
 import ./availability { ExtraHours }
 import ./center
@@ -15,18 +15,6 @@ import ./roster_edits
 import ./state { State }
 
 const max_extra_hours = 50
-
-// What the manager's form says.
-pub data Booking {
-  keyholder_id: Text,
-  start_day: Date,
-  starts_at: TimeOfDay,
-  end_day: Date,
-  ends_at: TimeOfDay,
-}
-
-fn Booking.start(self) -> Minute { minute_at(@start_day, @starts_at) }
-fn Booking.end(self) -> Minute { minute_at(@end_day, @ends_at) }
 
 spec fn planned(db: State, building_id: Str, keyholder_id: Str) -> [ExtraHours] {
   saved_row(db.keyholders, building_id, keyholder_id)?.extra_hours else []

@@ -3,11 +3,12 @@
 import calls { Edit, Seen }
 import time { TimeOfDay }
 import server/scenarios { TestClient, move_clock, stored_rows }
+import ../share/bookings { Booking }
 import ../share/trips { Trip }
 import ../share/wall_clock { at, march_date }
 import ./absences
 import ./buildings
-import ./extra_hours { Booking }
+import ./extra_hours
 import ./flags
 import ./helpers/accounts { invited, signed_in }
 import ./helpers/requests { add_building, flagging }

@@ -3,11 +3,12 @@ import calls { Edit }
 import test_tabs { css }
 import time { Date }
 import server/scenarios { move_clock }
+import ../share/bookings { Booking }
 import ../share/trips { Trip }
 import ../share/wall_clock { at }
 import ./absences
 import ./center
-import ./extra_hours { Booking }
+import ./extra_hours
 import ./helpers/accounts { signed_in }
 import ./helpers/reading { own_rows }
 import ./helpers/set_ups { town_of_four }

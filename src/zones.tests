@@ -4,6 +4,7 @@ import calls { Edit }
 import test_tabs { css }
 import time { Date }
 import server/scenarios { TestClient, wait }
+import ../share/bookings { Booking }
 import ../share/shift { Shift, hours }
 import ../share/trips { Trip }
 import ../share/wall_clock { at }
@@ -11,7 +12,7 @@ import ../share/wording { span_text }
 import ./absences
 import ./center
 import ./dispatch
-import ./extra_hours { Booking }
+import ./extra_hours
 import ./helpers/accounts { invited, signed_in }
 import ./helpers/clock { set_clock }
 import ./helpers/reading { gaps_listed }

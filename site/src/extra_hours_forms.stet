@@ -2,14 +2,16 @@
 import editing { Draft }
 import icons { Icon }
 import widgets/dialog { AlertDialog }
-import ../../share/wall_clock { Minute, clock_of, date_of, minute_at }
+import ../../share/bookings { Booking }
+import ../../share/date_limits { earliest_date }
+import ../../share/wall_clock { Minute, clock_of, date_of }
 import ../../share/wording { extra_hours_text }
 import ../../src/availability { Absence, ExtraHours }
 import ../../src/cover { Gap }
-import ../../src/extra_hours { Booking }
+import ../../src/extra_hours
 import ../../src/keyholders { Listed, Standing }
 import ./choosing_cover { CoverWarning, KeyholderOptions, overlap }
-import ./layout { Field, FormButtons, earliest_date }
+import ./layout { Field, FormButtons }
 
 // The form starts with either the person or the times filled in.
 pub type Opening = for_person(id: Text) | for_gap(Gap)
@@ -84,9 +86,9 @@ pub view ExtraHoursDialog(
 
 fn clashes(chosen: Standing, typed: Booking?, now: Minute) -> List<Absence> {
   booking = typed else return []
-  start = minute_at(booking.start_day, booking.starts_at)
-  end = minute_at(booking.end_day, booking.ends_at)
-  chosen.absences.filter(absence => overlap(absence, start, end, now) is not none)
+  chosen.absences.filter(
+    absence => overlap(absence, booking.start(), booking.end(), now) is not none
+  )
 }
 
 pub view ExtraHoursLabel(building_id: Text, listed: Listed, extra: ExtraHours, now: Minute) {

@@ -40,9 +40,6 @@ pub view Lobby(children: view()) {
 // the div.
 pub view Field(label: Str, ...input) {<div><label>{label} <input .../></label></div>}
 
-// With no `min`, a date field refuses a year such as 0027 in its own words, before the server can.
-pub const earliest_date = "0001-01-01"
-
 // The buttons that end a form in a dialog.
 pub view FormButtons(save: Str, on.cancel) {
   <footer>

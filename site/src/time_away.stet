@@ -2,6 +2,7 @@
 import editing { Draft }
 import icons { Icon }
 import widgets/dialog { AlertDialog }
+import ../../share/date_limits { earliest_date }
 import ../../share/trips { Trip }
 import ../../share/wall_clock { Minute }
 import ../../share/wording { absence_text }
@@ -9,7 +10,7 @@ import ../../src/absences
 import ../../src/availability { Absence }
 import ../../src/keyholders { Listed, Standing }
 import ./choosing_cover { CoverWarning, KeyholderOptions, stand_in_clashes }
-import ./layout { Field, FormButtons, earliest_date }
+import ./layout { Field, FormButtons }
 
 pub view TimeAwayDialog(
   building_id: Text,

@@ -1,8 +1,8 @@
 // What a manager's forms would send.
+import ../../share/bookings { Booking }
 import ../../share/shift { Shift, any_time }
 import ../../share/trips { Trip }
 import ../../share/wall_clock { at, january_date, march_date }
-import ../extra_hours { Booking }
 import ../keyholder { Details }
 
 pub fn details_of(
