@@ -1,16 +1,35 @@
-// Finding a building by what a dispatcher types.
+// Finding a building by what a dispatcher types. The list is generous, and Enter is strict.
 import text_search
 import ../../src/dispatch { Place }
 
+const punctuation = ascii_set_where(c => c is '!'..='/' | ':'..='@' | '['..='`' | '{'..='~')
+
+// The list and Enter both divide text into these words. They lose their case and accents, but keep
+// any punctuation except commas.
+fn words_of(text: Str) -> List<Text> {
+  text_search.fold(text).replace(",", " ").words().list().map(word => Text(word))
+}
+
+// ## The list
+
 // The dispatcher can't know how the manager wrote it, so "st marys" finds "St. Mary's".
 pub fn matching(places: [Place], typed: Str) -> List<Place> {
-  words = words_of(typed)
-  if words.is_empty() { return copy places }
+  wanted = words_of(typed).map(word => joined_for_list(word))
+  if wanted.is_empty() { return copy places }
   places.filter(place => {
-    letters = parts_of(label(place)).join("")
-    words.all(word => letters.contains(word))
+    saved = joined_for_list("{place.name} {place.address}")
+    wanted.all(word => saved.contains(word))
   })
 }
+
+// Runs the text together, with no case, accents, punctuation or spaces.
+fn joined_for_list(text: Str) -> Text {
+  text_search.fold(text).bytes
+    .filter(byte => not (punctuation.has(byte) or byte.is_space()))
+    .utf8_lossy()
+}
+
+// ## Enter
 
 // Returns the id that Enter opens. It never guesses, since the wrong numbers would look right. So
 // "5 Oak Ave" lists 40 Oak Ave, Suite 5, but doesn't open it.
@@ -22,7 +41,7 @@ pub fn only_match(places: [Place], typed: Str) -> Text? {
 // Whether the typed words come together and in that order. The last may be cut short, unless it's a
 // number.
 fn has_phrase(text: Str, typed: Str) -> Bool {
-  (saved, wanted) = (letters_of(text), letters_of(typed))
+  (saved, wanted) = (letters_for_enter(text), letters_for_enter(typed))
   if wanted.is_empty() { return false }
   for start in 0..=saved.size - wanted.size {
     end = start + wanted.size
@@ -39,21 +58,21 @@ fn has_phrase(text: Str, typed: Str) -> Bool {
 type Divider = nothing | tie | mark | space
 
 // Any word that has a digit is a number.
-data Letter { byte: u8, after: Divider, is_in_number: Bool }
+data Letter { byte: u8, divider_before: Divider, is_in_number: Bool }
 
-fn Letter.begins_a_word(self) -> Bool { @after is :mark | :space }
+fn Letter.begins_a_word(self) -> Bool { @divider_before is :mark | :space }
 
-fn letters_of(text: Str) -> List<Letter> {
+fn letters_for_enter(text: Str) -> List<Letter> {
   var letters = List<Letter>()
-  for word in spaced_words(text) {
+  for word in words_of(text) {
     is_in_number = word.bytes.any(byte => byte.is_digit())
-    var after = Divider.space
+    var divider_before = Divider.space
     for byte in word.bytes {
       if not punctuation.has(byte) {
-        letters.push(Letter { byte, after, is_in_number })
-        after = :nothing
-      } else if after is :nothing {
-        after = if is_in_number or byte == '\'' { :tie } else { :mark }
+        letters.push(Letter { byte, divider_before, is_in_number })
+        divider_before = :nothing
+      } else if divider_before is :nothing {
+        divider_before = if is_in_number or byte == '\'' { :tie } else { :mark }
       }
     }
   }
@@ -64,7 +83,9 @@ fn letters_of(text: Str) -> List<Letter> {
 fn are_alike(saved: [Letter], typed: [Letter]) -> Bool {
   for i, letter in saved {
     if letter.byte != typed[i].byte { return false }
-    if i > 0 and not can_pair(letter.after, typed[i].after, letter.is_in_number) { return false }
+    if i > 0 and not can_pair(letter.divider_before, typed[i].divider_before, letter.is_in_number) {
+      return false
+    }
   }
 
   true
@@ -79,22 +100,4 @@ table can_pair(saved: Divider, typed: Divider, is_in_number: Bool) -> Bool {
   :nothing | _        | true => false
   _        | :nothing | true => false
   _        | _        | _    => true
-}
-
-fn label(place: Place) -> Text { "{place.name} {place.address}" }
-
-// The words of a search, without their case, accents or punctuation.
-fn words_of(typed: Str) -> List<Text> { spaced_words(typed).map(word => parts_of(word).join("")) }
-
-// The same, with their punctuation.
-fn spaced_words(text: Str) -> List<Text> {
-  text_search.fold(text).replace(",", " ").words().list().map(word => Text(word))
-}
-
-const punctuation = ascii_set_where(c => c is '!'..='/' | ':'..='@' | '['..='`' | '{'..='~')
-
-// The runs of letters and digits, without their case or accents.
-fn parts_of(text: Str) -> List<Text> {
-  spaced = text_search.fold(text).bytes.map(byte => if punctuation.has(byte) { ' ' } else { byte })
-  spaced.words().list().map(part => part.utf8_lossy())
 }
