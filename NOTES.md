@@ -18,7 +18,7 @@ There are no open questions. SPEC.md and README.md have the rest of the rules.
 4. Every change to a building is written in its history, under the name of whoever made it. Nobody rewrites that. When a building is removed, its keyholders, flags and history all go with it.
 
 ### Cover
-5. A keyholder is available only within their weekly hours or their extra hours, or while they're standing in. Whatever gave them those hours, they're available then unless they're away or flagged, and nobody else counts as cover or appears in the calling order.
+5. A keyholder is available just when it's within their weekly hours or their extra hours, or they're standing in, and they're neither away nor flagged. At any other time they don't count as cover or appear in the calling order, whatever gave them their hours.
 6. Hours that cross midnight carry into the next day, and Sunday night's carry into Monday.
 7. Each time away may have one stand-in, who is another keyholder of that building. They're standing in at just those minutes of it that are in the absent person's weekly hours, as those are now. Nothing else passes on: not extra hours, not a flag, and not hours that the absent person was standing in for.
 8. A dispatcher gets everyone who is available now, once each, in the manager's order. Whoever is standing in at that minute has the earliest of their own place and the places of those whom they're standing in for. Two at one place go by their own places.
