@@ -17,12 +17,12 @@ FlagMails is jobs.Queue {
   // An earlier release's job holds just the building's id.
   fn read(saved: jobs.SavedJson) -> Mailing {
     if saved.text().starts_with("\{") { return saved.read<Mailing>() }
-    Mailing(saved.text(), :wrong_number)
+    Mailing(saved.text())
   }
 }
 
 pub fn queue(edit tx: Tx, building_id: Str) {
-  FlagMails {}.add(edit tx, building_id, Mailing(building_id, :wrong_number))
+  FlagMails {}.add(edit tx, building_id, Mailing(building_id))
 }
 
 pub fn send_queued() { mail_queue.run(FlagMails {}, send, report_refusal) }
@@ -45,7 +45,7 @@ fn send(mailer: Mailer, job: Job<Mailing>) -> Outcome<Mailing> {
 }
 
 fn report_refusal(edit _db: State, edit tx: Tx, mail: Mailing, _queued_at: Moment) {
-  refusal_mail.queue(edit tx, mail.building_id, mail.topic)
+  refusal_mail.queue(edit tx, mail.building_id, :wrong_number)
 }
 
 // These return a subject and a text. They're given no keyholder and no number, since a mailbox is

@@ -7,22 +7,24 @@ import server/members { Member }
 import ./mail_queue { Outcome }
 import ./mailer { Mailer }
 
-// What has happened at the building.
+// What the manager's refused mail was about.
 pub type Topic = wrong_number | handover
 
 pub Topic is Json { is_saved = true }
 
 // Who should hear is looked up at each try, in case that's changed. `told` has the ids of those
-// who have been mailed. An earlier release saved a flag's mail with no topic.
+// who have been mailed. Only a mail about a refusal has a `topic`.
 pub type Mailing {
   pub readonly building_id: Text,
-  pub readonly topic: Topic = :wrong_number,
+  pub readonly topic: Topic? = none,
   told: List<Text> = [],
 }
 
 pub Mailing is Json { is_saved = true }
 
-pub fn Mailing.new(building_id: Str, topic: Topic) -> Mailing { Mailing { building_id, topic } }
+pub fn Mailing.new(building_id: Str, topic: Topic? = none) -> Mailing {
+  Mailing { building_id, topic }
+}
 
 pub fn Mailing.has_reached(self, member: Member) -> Bool { @told.has(member.id) }
 

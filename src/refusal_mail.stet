@@ -14,9 +14,8 @@ RefusalMails is jobs.Queue {
   Value = Mailing
 }
 
-// `topic` is what the manager's mail was about.
 pub fn queue(edit tx: Tx, building_id: Str, topic: Topic) {
-  RefusalMails {}.add(edit tx, building_id, Mailing(building_id, topic))
+  RefusalMails {}.add(edit tx, building_id, Mailing(building_id, topic: topic))
 }
 
 // This mails no manager, so it has no refusal to report.
@@ -28,7 +27,8 @@ fn send(mailer: Mailer, job: Job<Mailing>) -> Outcome<Mailing> {
   mail = job.value
   building = database.state().buildings.get(mail.building_id) else return :done
   supervisors = in_charge.supervisors(database.members().list().items)
-  (subject, text) = wording(building.premises.name, mail.topic, "{mailer.site_url}/tonight")
+  topic = mail.topic else panic("a refusal is queued with its topic")
+  (subject, text) = wording(building.premises.name, topic, "{mailer.site_url}/tonight")
   mail.send_to_each(mailer, supervisors, subject, text)
 }
 
